@@ -67,3 +67,19 @@ test "people can replace the password that they were given" with scenarios {
     expect try_login("ann", "only Ann knows").status() == 200
   })
 }
+
+test "a supervisor approves the revision that they read" with scenarios {
+  with_server(() => {
+    (ann, sue) = (hire("ann"), hire("sue", "supervisor"))
+    machine = "/machines/{ann.post("/machines", kiln_fan()).text_at("id")}"
+    expect ann.post("{machine}/approval", `{"revision":1}`).status() == 403
+    expect ann.put(machine, kiln_fan().replace("60.00", "600")).int_at("revision") == 2
+    expect sue.post("{machine}/approval", `{"revision":1}`).text_at("error") == "wrong_revision"
+    expect sue.post("{machine}/approval", `{"revision":2}`).status() == 200
+    expect ann.get("/machines").json_at("items.0.approved") == "true"
+
+    expect ann.put(machine, kiln_fan()).status() == 403
+    expect sue.put(machine, kiln_fan()).status() == 200
+    expect ann.get(machine).json_at("approval") == "null"
+  })
+}

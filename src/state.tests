@@ -1,0 +1,36 @@
+// These tests break each rule in `State.rules` on purpose. The routes never do, so nothing else
+// would notice if a rule were weakened or removed.
+import ./samples { fan, ring }
+
+fn by(name: Str) -> Stamp { Stamp { by: name, at: Moment.epoch() } }
+
+fn draft() -> Machine { Machine { profile: fan([ring(8, 60)]) } }
+
+fn approved() -> Machine { Machine { ..draft(), approval: by("sue") } }
+
+// Returns whether the rules let this person make the edit. Sue is the only supervisor.
+fn is_allowed(name: Str, make_edit: fn(edit State)) -> Bool {
+  var before = State {}
+  before.machines.put("draft", draft())
+  before.machines.put("approved", approved())
+  var after = copy before
+  var tx = saved_state.fake_tx(name, Moment.epoch(), role: if name == "sue" { 1 } else { 0 })
+  make_edit(edit after)
+  saved_state.run_rules(before, after, edit tx)
+  tx.broken_rule is none
+}
+
+test "only a supervisor approves a machine, or changes an approved one" {
+  name = each("ann", "sue")
+  expect is_allowed(name, state => state.machines.put("new", draft()))
+  expect is_allowed(name, state => state.machines.put("draft", approved())) == (name == "sue")
+  expect is_allowed(name, state => state.machines.put("approved", draft())) == (name == "sue")
+}
+
+test "a changed profile is a new draft" {
+  revised = Machine { profile: fan([ring(8, 600)]), revision: 2 }
+  expect is_allowed("sue", state => state.machines.put("approved", revised))
+  for bad in [Machine { ..revised, revision: 1 }, Machine { ..revised, approval: by("sue") }] {
+    expect not is_allowed("sue", state => state.machines.put("approved", bad))
+  }
+}
