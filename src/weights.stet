@@ -1,0 +1,124 @@
+// Weights, and where they may go. Every layout that the guide proposes is built by `Bench.add`.
+import json { Json }
+import ./profile { Hole, Hundredths, Planes, max_holes, max_planes }
+
+pub const max_weights = 64
+
+pub type Grams = Hundredths where 0 < it <= 100_000
+
+// Planes and holes are numbered from 1, in the order that the profile lists them.
+pub type PlaneNumber = Int where 1 <= it <= max_planes
+pub type HoleNumber = Int where 1 <= it <= max_holes
+
+pub data Weight { plane: PlaneNumber, hole: HoleNumber, grams: Grams }
+pub Weight is Json, Ordered
+
+// The weights on a rotor. A hole may hold several.
+pub type Layout = List<Weight> where it.size <= max_weights
+
+pub type Count = Int where 1 <= it <= 10_000
+pub data Supply { grams: Grams, count: Count }
+pub Supply is Json
+
+pub type Kit = List<Supply> where it.size <= 24
+
+// What an engineer has to work with: the rotor's holes, the kit that they brought, and the weights
+// that they found on the rotor, which may be moved.
+pub data Bench { planes: Planes, kit: Kit, found: Layout }
+
+// Every weight is in a hole that exists, and no hole holds more than its limit.
+pub spec fn fits_holes(planes: Planes, layout: [Weight]) -> Bool {
+  every weight in layout {
+    weight.plane <= planes.size
+      and weight.hole <= planes[weight.plane - 1].holes.size
+      and layout.sum(w => if w.plane == weight.plane and w.hole == weight.hole {
+        w.grams.units
+      } else {
+        0
+      }) <= planes[weight.plane - 1].holes[weight.hole - 1].max_grams.units
+  }
+}
+
+// No size is used more often than the kit and the found weights supply it.
+pub spec fn is_available(kit: [Supply], found: [Weight], layout: [Weight]) -> Bool {
+  every weight in layout {
+    layout.count(w => w.grams == weight.grams)
+      <= kit.sum(supply => if supply.grams == weight.grams { supply.count } else { 0 })
+        + found.count(w => w.grams == weight.grams)
+  }
+}
+
+pub spec fn Bench.allows(self, layout: [Weight]) -> Bool {
+  fits_holes(@planes, layout) and is_available(@kit, @found, layout)
+}
+
+pub type Misfit = no_such_hole | over_limit | not_available | too_many_weights
+
+// How much more a hole can take, in hundredths of a gram.
+pub fn room(layout: Layout, plane: PlaneNumber, number: HoleNumber, hole: Hole) -> Int {
+  hole.max_grams.units
+    - layout.sum(w => if w.plane == plane and w.hole == number { w.grams.units } else { 0 })
+}
+
+// How many weights of this size aren't on the rotor.
+pub fn Bench.spare(self, layout: Layout, grams: Grams) -> Int {
+  @kit.sum(supply => if supply.grams == grams { supply.count } else { 0 })
+    + @found.count(w => w.grams == grams)
+    - layout.count(w => w.grams == grams)
+}
+
+pub fn Bench.add(self, take layout: Layout, weight: Weight) -> Layout {
+  claim if succeeds { result == layout + [weight] }
+  claim if @allows(layout) {
+    succeeds == (layout.size < max_weights and @allows(layout + [weight]))
+  }
+
+  hole = @planes.get(weight.plane - 1)?.holes.get(weight.hole - 1) else fail Misfit.no_such_hole
+  if weight.grams.units > room(layout, weight.plane, weight.hole, hole) { fail Misfit.over_limit }
+  if @spare(layout, weight.grams) < 1 { fail Misfit.not_available }
+  if layout.size == max_weights { fail Misfit.too_many_weights }
+  layout + [weight]
+}
+
+// Fails unless these weights, which an engineer has listed, could all be fitted.
+pub fn Bench.check(self, layout: Layout) {
+  claim if succeeds { @allows(layout) }
+
+  var checked: Layout = []
+  for at, weight in layout {
+    invariant checked == layout[..at] and @allows(checked)
+
+    checked = @add(checked, weight)
+  }
+}
+
+// The weights of `layout` that `other` doesn't have, counting repeats.
+pub fn difference(layout: Layout, other: Layout) -> Layout {
+  claim every weight: Weight {
+    result.count(w => w == weight)
+      == max(layout.count(w => w == weight) - other.count(w => w == weight), 0)
+  }
+
+  var rest = copy layout
+  for weight in other {
+    if rest.find(weight) is some(at) { _ = rest.remove(at) }
+  }
+
+  rest
+}
+
+// What the engineer does to a rotor. The removals come first.
+pub data Instruction { remove: Layout, fit: Layout }
+
+pub fn instruction(from: Layout, to: Layout) -> Instruction {
+  // It takes off only weights that are on, and following it leaves exactly `to`.
+  claim every weight: Weight {
+    result.remove.count(w => w == weight) <= from.count(w => w == weight)
+      and from.count(w => w == weight)
+          - result.remove.count(w => w == weight)
+          + result.fit.count(w => w == weight)
+        == to.count(w => w == weight)
+  }
+
+  Instruction { remove: difference(from, to).sorted(), fit: difference(to, from).sorted() }
+}

@@ -1,0 +1,29 @@
+import ./samples { ring }
+
+fn at(hole: HoleNumber, grams: Grams) -> Weight { Weight { plane: 1, hole, grams } }
+
+fn bench() -> Bench {
+  Bench { planes: [ring(4, 30)], kit: [Supply { grams: 10, count: 3 }], found: [at(2, 20.5)] }
+}
+
+test "a hole may be filled to its limit, and no further" {
+  bench().check([at(1, 10), at(1, 10), at(1, 10), at(2, 20.5)])
+  expect bench().check([at(2, 20.5), at(2, 10)]) fails :over_limit
+}
+
+test "a weight needs a hole that exists" {
+  expect bench().check([at(5, 10)]) fails :no_such_hole
+  expect bench().check([Weight { plane: 2, hole: 1, grams: 10 }]) fails :no_such_hole
+}
+
+test "a weight comes from the kit or the rotor, and is used once" {
+  bench().check([at(4, 20.5)])
+  expect bench().check([at(2, 20.5), at(4, 20.5)]) fails :not_available
+  expect bench().check([at(1, 10), at(2, 10), at(3, 10), at(4, 10)]) fails :not_available
+  expect bench().check([at(1, 5)]) fails :not_available
+}
+
+test "an instruction leaves alone the weights that stay" {
+  expect instruction([at(1, 10), at(1, 10), at(2, 5)], [at(3, 5), at(1, 10)])
+    == Instruction { remove: [at(1, 10), at(2, 5)], fit: [at(3, 5)] }
+}
