@@ -67,6 +67,13 @@ pub fn Bench.spare(self, layout: Layout, grams: Grams) -> Int {
     - layout.count(w => w.grams == grams)
 }
 
+// Every size that there is, from the lightest.
+pub fn Bench.sizes(self) -> List<Grams> {
+  var sizes = (@kit.map(supply => supply.grams) + @found.map(weight => weight.grams)).sorted()
+  sizes.dedup()
+  sizes
+}
+
 pub fn Bench.add(self, take layout: Layout, weight: Weight) -> Layout {
   claim if succeeds { result == layout + [weight] }
   claim if @allows(layout) {
@@ -78,6 +85,13 @@ pub fn Bench.add(self, take layout: Layout, weight: Weight) -> Layout {
   if @spare(layout, weight.grams) < 1 { fail Misfit.not_available }
   if layout.size == max_weights { fail Misfit.too_many_weights }
   layout + [weight]
+}
+
+pub fn Bench.without(self, take layout: Layout, at: Size) -> Layout {
+  claim if @allows(old layout) { @allows(result) }
+
+  _ = layout.remove(at)
+  layout
 }
 
 // Fails unless these weights, which an engineer has listed, could all be fitted.

@@ -1,0 +1,137 @@
+// Splits a weight of any size and angle into real weights in real holes.
+//
+// It's a beam search: each round tries fitting or removing one more weight, and keeps the layouts
+// that come closest. So it prefers few changes, but may miss the very best layout.
+import ./profile { Plane, Planes }
+import ./vector { Vector, polar }
+import ./weights { Bench, Grams, Layout, PlaneNumber, Weight, max_weights }
+
+const beam_width = 48
+
+// A round that gains nothing may still lead somewhere, as when two large weights nearly cancel.
+const max_idle_rounds = 3
+
+// Another change is only worth the work if it leaves less than this share of the miss.
+const worthwhile = 0.99
+
+fn pull_of(plane: Plane, weight: Weight) -> Vector {
+  polar(F64(weight.grams), plane.holes[weight.hole - 1].degrees)
+}
+
+// The one weight that would have the same effect as all of those on this plane.
+pub fn net_weight(planes: Planes, layout: Layout, plane: PlaneNumber) -> Vector {
+  var net = Vector {}
+  for weight in layout {
+    if weight.plane == plane { net = net.plus(pull_of(planes[plane - 1], weight)) }
+  }
+
+  net
+}
+
+// `miss` is the weight that the layout still lacks.
+data Candidate { layout: Layout, miss: Vector }
+
+// The closest candidates of one round, in order.
+type Shortlist { candidates: List<Candidate> = [] }
+
+fn Shortlist.wants(self, miss: Vector) -> Bool {
+  @candidates.size < beam_width
+    or miss.squared_size() < @candidates[beam_width - 1].miss.squared_size()
+}
+
+fn Shortlist.add(edit self, take candidate: Candidate) {
+  distance = candidate.miss.squared_size()
+  at = @candidates.partition_point(other => other.miss.squared_size() <= distance)
+  @candidates.insert(at, candidate)
+  @candidates.truncate(beam_width)
+}
+
+// The misses that the search has reached, to the milligram. Without them, the beam would fill with
+// the same weights fitted in different orders.
+type Seen { misses: Set<(u64, u64)> = Set() }
+
+fn Seen.is_new(edit self, miss: Vector) -> Bool {
+  key = (rounded_bits(miss.x), rounded_bits(miss.y))
+  if @misses.has(key) { return false }
+  @misses.add(key)
+  true
+}
+
+// A target can be too large for an Int, so this stays a float. Adding 0 turns -0 into 0.
+fn rounded_bits(grams: F64) -> u64 { ((grams * 1000).round() + 0.0).bits() }
+
+// Changes one plane of `start`, to bring its net weight as near to `target` as it can. It stops
+// once it's within `close_enough` grams.
+pub fn split(
+  bench: Bench,
+  start: Layout,
+  plane: PlaneNumber,
+  target: Vector,
+  close_enough: F64,
+) -> Layout {
+  claim if bench.allows(start) { bench.allows(result) }
+
+  var best = Candidate { layout: start, miss: target.minus(net_weight(bench.planes, start, plane)) }
+  var beam: List<Candidate> = [best], seen = Seen {}, idle_rounds = 0
+  _ = seen.is_new(best.miss)
+  while best.miss.size() > close_enough and idle_rounds < max_idle_rounds {
+    invariant if bench.allows(start) {
+      bench.allows(best.layout) and every candidate in beam { bench.allows(candidate.layout) }
+    }
+
+    beam = next_round(bench, plane, beam, edit seen)
+    closest = beam.first() else break
+    if closest.miss.size() < best.miss.size() * worthwhile {
+      best = closest
+      idle_rounds = 0
+    } else {
+      idle_rounds += 1
+    }
+  }
+
+  best.layout
+}
+
+fn next_round(
+  bench: Bench,
+  plane: PlaneNumber,
+  beam: [Candidate],
+  edit seen: Seen,
+) -> List<Candidate> {
+  claim if every parent in beam { bench.allows(parent.layout) } {
+    every candidate in result { bench.allows(candidate.layout) }
+  }
+
+  ring = bench.planes[plane - 1]
+  directions = ring.holes.map(hole => polar(1, hole.degrees))
+  sizes = bench.sizes()
+  var shortlist = Shortlist {}
+  for parent in beam {
+    for at, weight in parent.layout {
+      if weight.plane != plane { continue }
+      miss = parent.miss.plus(pull_of(ring, weight))
+      if shortlist.wants(miss) and seen.is_new(miss) {
+        shortlist.add(Candidate { layout: bench.without(parent.layout, at), miss })
+      }
+    }
+
+    if parent.layout.size == max_weights { continue }
+    spare_sizes = sizes.filter(grams => bench.spare(parent.layout, grams) > 0)
+    for index, hole in ring.holes {
+      room = weights.room(parent.layout, plane, index + 1, hole)
+      for grams in spare_sizes {
+        if grams.units > room { break }
+        miss = parent.miss.minus(directions[index].scaled(F64(grams)))
+        if shortlist.wants(miss) and seen.is_new(miss) {
+          layout = bench.add(parent.layout, Weight { plane, hole: index + 1, grams }) catch _ {
+            panic("the weight is spare, and the hole has room")
+          }
+
+          shortlist.add(Candidate { layout, miss })
+        }
+      }
+    }
+  }
+
+  shortlist.candidates
+}

@@ -1,0 +1,63 @@
+import random
+import ./profile { Hundredths }
+import ./samples { ring }
+import ./weights { HoleNumber, Kit, Supply }
+
+fn at(hole: HoleNumber, grams: Grams) -> Weight { Weight { plane: 1, hole, grams } }
+
+fn kit_of(count: Int, sizes: [Grams]) -> Kit { sizes.map(grams => Supply { grams, count }) }
+
+fn miss(bench: Bench, layout: Layout, target: Vector) -> F64 {
+  target.minus(net_weight(bench.planes, layout, 1)).size()
+}
+
+test "a weight that falls between two holes is shared by them" {
+  bench = Bench { planes: [ring(4, 100)], kit: kit_of(5, [10, 30, 40, 50]), found: [] }
+  expect split(bench, [], 1, Vector { x: 40, y: 30 }, 1).sorted() == [at(1, 40), at(2, 30)]
+}
+
+test "what a full hole can't take goes to its neighbors" {
+  bench = Bench { planes: [ring(6, 20)], kit: kit_of(5, [20]), found: [] }
+  expect split(bench, [], 1, polar(40, 0), 1).sorted() == [at(1, 20), at(2, 20), at(6, 20)]
+}
+
+test "two weights that nearly cancel stand in for one that's too small to be in the kit" {
+  bench = Bench { planes: [ring(4, 50)], kit: kit_of(1, [20, 25]), found: [] }
+  expect split(bench, [], 1, polar(5, 90), 1).sorted() == [at(2, 25), at(4, 20)]
+}
+
+test "a weight that's on the rotor may be moved, but not from the other plane" {
+  found: Layout = [at(1, 20), Weight { plane: 2, hole: 1, grams: 5 }]
+  bench = Bench { planes: [ring(4, 50), ring(4, 50)], kit: [], found }
+  expect split(bench, found, 1, polar(25, 180), 1).sorted() == [at(3, 20), found[1]]
+}
+
+// The smallest miss of any layout, by trying each loose weight in each hole and in none.
+fn best_miss(bench: Bench, layout: Layout, loose: [Grams], target: Vector) -> F64 {
+  grams = loose.first() else return miss(bench, layout, target)
+  var best = best_miss(bench, layout, loose[1..], target)
+  for index, hole in bench.planes[0].holes {
+    load = layout.sum(weight => if weight.hole == index + 1 { weight.grams.units } else { 0 })
+    if load + grams.units <= hole.max_grams.units {
+      best = min(best, best_miss(bench, layout + [at(index + 1, grams)], loose[1..], target))
+    }
+  }
+
+  best
+}
+
+test "on small rotors, it comes about as close as trying every layout" {
+  var rng = random.new(1), matches = 0
+  for _ in 0..200 {
+    loose: List<Grams> = List.filled_by(5, _ => Hundredths(5 * rng.between(1, 8)))
+    planes: Planes = [ring(rng.between(3, 6), Hundredths(rng.between(20, 60)))]
+    bench = Bench { planes, kit: kit_of(1, loose), found: [] }
+    target = polar(rng.float() * 80, Hundredths(rng.below(360)))
+    excess =
+      miss(bench, split(bench, [], 1, target, 0), target) - best_miss(bench, [], loose, target)
+    expect -0.001 < excess < 5
+    if excess < 0.5 { matches += 1 }
+  }
+
+  expect matches >= 190
+}

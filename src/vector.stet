@@ -1,0 +1,19 @@
+// Complex numbers. A vibration and a weight each have a size and an angle, and add as these do.
+import ./profile { Degrees }
+
+pub data Vector { x: F64 = 0, y: F64 = 0 }
+
+pub fn polar(size: F64, degrees: Degrees) -> Vector {
+  radians = F64(degrees).to_radians()
+  Vector { x: size * radians.cos(), y: size * radians.sin() }
+}
+
+pub fn Vector.plus(self, other: Vector) -> Vector { Vector { x: @x + other.x, y: @y + other.y } }
+
+pub fn Vector.minus(self, other: Vector) -> Vector { Vector { x: @x - other.x, y: @y - other.y } }
+
+pub fn Vector.scaled(self, factor: F64) -> Vector { Vector { x: @x * factor, y: @y * factor } }
+
+pub fn Vector.squared_size(self) -> F64 { @x * @x + @y * @y }
+
+pub fn Vector.size(self) -> F64 { @squared_size().sqrt() }
