@@ -14,6 +14,17 @@ pub fn Vector.minus(self, other: Vector) -> Vector { Vector { x: @x - other.x, y
 
 pub fn Vector.scaled(self, factor: F64) -> Vector { Vector { x: @x * factor, y: @y * factor } }
 
+// Multiplies the sizes, and adds the angles.
+pub fn Vector.times(self, other: Vector) -> Vector {
+  Vector { x: @x * other.x - @y * other.y, y: @x * other.y + @y * other.x }
+}
+
+pub fn Vector.over(self, other: Vector) -> Vector {
+  @times(other.conjugate()).scaled(1 / other.squared_size())
+}
+
+pub fn Vector.conjugate(self) -> Vector { Vector { x: @x, y: -@y } }
+
 pub fn Vector.squared_size(self) -> F64 { @x * @x + @y * @y }
 
 pub fn Vector.size(self) -> F64 { @squared_size().sqrt() }
