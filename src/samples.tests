@@ -1,5 +1,7 @@
-// Machines that the tests share.
-import ./profile { Degrees, Hole, Hundredths, LoadLimit, Plane, Profile }
+// Machines that the tests share, and a simulated rotor to balance.
+import ./profile { Degrees, Hole, Hundredths, LoadLimit, Plane, Planes, Profile, Thousandths }
+import ./reading { Reading, Vibration }
+import ./weights { Grams, HoleNumber, Kit, PlaneNumber, Supply, Weight }
 
 // A plane whose holes are evenly spaced, with hole 1 at 0°.
 pub fn ring(holes: Int, max_grams: LoadLimit) -> Plane {
@@ -16,3 +18,61 @@ pub fn ring(holes: Int, max_grams: LoadLimit) -> Plane {
 pub fn fan(planes: [Plane]) -> Profile {
   Profile { name: "Kiln fan", rotor_kg: 150, rpm: 1480, unit: "mm/s", tolerance: 1, planes }
 }
+
+pub fn kit_of(count: Int, sizes: [Grams]) -> Kit { sizes.map(grams => Supply { grams, count }) }
+
+pub fn weight(plane: PlaneNumber, hole: HoleNumber, grams: Grams) -> Weight {
+  Weight { plane, hole, grams }
+}
+
+// A size and an angle in degrees.
+pub type Polar = (F64, F64)
+
+// `heavy` is each plane's unbalance in grams, and `gains[sensor][plane]` is the vibration that a
+// gram causes. It has its own arithmetic, so that it can't share a mistake with the guide.
+pub data Rotor { planes: Planes, heavy: List<Polar>, gains: List<List<Polar>> }
+
+pub fn Rotor.read(self, fitted: [Weight]) -> Reading {
+  @gains.map(gains => {
+    var parts =
+      List.filled_by(@heavy.size, i => (@heavy[i].0 * gains[i].0, @heavy[i].1 + gains[i].1))
+    for each in fitted {
+      (gain, lag) = gains[each.plane - 1]
+      parts.push(
+        (F64(each.grams) * gain, F64(@planes[each.plane - 1].holes[each.hole - 1].degrees) + lag)
+      )
+    }
+
+    var x = 0.0, y = 0.0
+    for (size, degrees) in parts {
+      x += size * degrees.to_radians().cos()
+      y += size * degrees.to_radians().sin()
+    }
+
+    shown((x * x + y * y).sqrt(), y.atan2(x).to_degrees())
+  })
+}
+
+// What a meter shows for this vibration.
+pub fn shown(amplitude: F64, degrees: F64) -> Vibration {
+  Vibration {
+    amplitude: Thousandths.units((amplitude * 1000).round().to_int_clamped(0, 100_000_000)),
+    degrees: Hundredths.units(
+      ((degrees * 100).round().to_int() else panic("it's finite")).floor_mod(36_000)
+    ),
+  }
+}
+
+pub fn narrow_rotor() -> Rotor {
+  Rotor { planes: [ring(8, 60)], heavy: [(42, 200)], gains: [[(0.2, 35)]] }
+}
+
+pub fn wide_rotor() -> Rotor {
+  Rotor {
+    planes: [ring(8, 60), ring(12, 40)],
+    heavy: [(42, 200), (30, 75)],
+    gains: [[(0.3, 35), (0.1, 300)], [(0.12, 80), (0.35, 50)]],
+  }
+}
+
+pub fn usual_kit() -> Kit { kit_of(6, [2, 5, 10, 20, 50]) }

@@ -1,11 +1,9 @@
 import random
 import ./profile { Hundredths }
-import ./samples { ring }
-import ./weights { HoleNumber, Kit, Supply }
+import ./samples { kit_of, ring }
+import ./weights { HoleNumber }
 
 fn at(hole: HoleNumber, grams: Grams) -> Weight { Weight { plane: 1, hole, grams } }
-
-fn kit_of(count: Int, sizes: [Grams]) -> Kit { sizes.map(grams => Supply { grams, count }) }
 
 fn miss(bench: Bench, layout: Layout, target: Vector) -> F64 {
   target.minus(net_weight(bench.planes, layout, 1)).size()

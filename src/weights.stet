@@ -94,6 +94,19 @@ pub fn Bench.without(self, take layout: Layout, at: Size) -> Layout {
   layout
 }
 
+pub fn Bench.without_plane(self, layout: Layout, plane: PlaneNumber) -> Layout {
+  claim if @allows(layout) { @allows(result) }
+
+  var rest = copy layout
+  while rest.find_where(weight => weight.plane == plane) is some(at) {
+    invariant if @allows(layout) { @allows(rest) }
+
+    rest = @without(rest, at)
+  }
+
+  rest
+}
+
 // Fails unless these weights, which an engineer has listed, could all be fitted.
 pub fn Bench.check(self, layout: Layout) {
   claim if succeeds { @allows(layout) }

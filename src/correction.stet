@@ -1,0 +1,97 @@
+// Chooses the real weights that should stop a rotor from shaking.
+import ./profile { Tolerance }
+import ./reading { worst }
+import ./response { Influence, largest, predict, shaking }
+import ./split { net_weight, split }
+import ./trial { Sample }
+import ./vector { Vector }
+import ./weights { Bench, Layout, instruction }
+
+// A correction that isn't expected to pass is only worth a run if it leaves less than this share.
+const worth_a_run = 0.9
+
+// No meter is good enough to plan a correction that leaves less than this share.
+const finest_share = 0.02
+
+// `goal` is the vibration below which more weights aren't worth fitting.
+data Problem { bench: read Bench, influences: [Influence], base: read Sample, goal: F64 }
+
+// Returns the layout to run next, or none if no better one was found. `base` is a failing run.
+pub fn correction(
+  bench: Bench,
+  influences: [Influence],
+  base: Sample,
+  tolerance: Tolerance,
+) -> Layout? {
+  claim if bench.allows(base.fitted) and result is some(layout) { bench.allows(layout) }
+
+  now = F64(worst(base.reading))
+  problem = Problem { bench, influences, base, goal: max(F64(tolerance) / 2, now * finest_share) }
+  var best = copy base.fitted
+  for first in influences {
+    invariant if bench.allows(base.fitted) { bench.allows(best) }
+
+    best = problem.better(best, problem.plan_from(first))
+  }
+
+  if problem.expected(best) <= max(F64(tolerance), now * worth_a_run) { best } else { none }
+}
+
+// The best layout in which `first` gets its weights first. The other plane then makes up for what
+// it can of their error, with the weights that are left.
+fn Problem.plan_from(self, first: Influence) -> Layout {
+  claim if @bench.allows(@base.fitted) { @bench.allows(result) }
+
+  vibration = shaking(@base.reading)
+  alone = @add_weight(@base.fitted, first, first.best_alone(vibration))
+  second = @influences.first_where(other => other.plane != first.plane) else return alone
+  in_turn = @better(alone, @make_up(alone, second))
+  share = first.best_with(second, vibration) else return in_turn
+  @better(in_turn, @make_up(@add_weight(@base.fitted, first, share), second))
+}
+
+fn Problem.make_up(self, layout: Layout, influence: Influence) -> Layout {
+  claim if @bench.allows(layout) { @bench.allows(result) }
+
+  left = predict(@bench.planes, @influences, @base, layout)
+  @add_weight(layout, influence, influence.best_alone(left))
+}
+
+// Changes a plane's net weight by about `added`. It tries both adjusting the weights that are there
+// and starting afresh, since those may be filling the holes that are needed.
+fn Problem.add_weight(self, layout: Layout, influence: Influence, added: Vector) -> Layout {
+  claim if @bench.allows(layout) { @bench.allows(result) }
+
+  plane = influence.plane
+  target = net_weight(@bench.planes, layout, plane).plus(added)
+  close_enough = @goal / 2 / largest(influence.per_gram)
+  adjusted = split(@bench, layout, plane, target, close_enough)
+  bare = @bench.without_plane(layout, plane)
+  if bare.size == layout.size { return adjusted }
+
+  afresh = split(@bench, bare, plane, target, close_enough)
+  adjusted_miss = target.minus(net_weight(@bench.planes, adjusted, plane)).size()
+  afresh_miss = target.minus(net_weight(@bench.planes, afresh, plane)).size()
+  if @rank(afresh, afresh_miss, close_enough) < @rank(adjusted, adjusted_miss, close_enough) {
+    afresh
+  } else {
+    adjusted
+  }
+}
+
+fn Problem.expected(self, layout: Layout) -> F64 {
+  largest(predict(@bench.planes, @influences, @base, layout))
+}
+
+fn Problem.better(self, a: Layout, b: Layout) -> Layout {
+  claim result == a or result == b
+
+  if @rank(b, @expected(b), @goal) < @rank(a, @expected(a), @goal) { b } else { a }
+}
+
+// Lower is better. Among layouts whose error is small enough, that means less work for the
+// engineer.
+fn Problem.rank(self, layout: Layout, error: F64, small_enough: F64) -> (F64, Int, F64) {
+  work = instruction(@base.fitted, layout)
+  (max(error, small_enough), work.remove.size + work.fit.size, error)
+}

@@ -1,0 +1,54 @@
+import ./samples { Rotor, kit_of, narrow_rotor, ring, usual_kit, weight, wide_rotor }
+import ./trial { Trial }
+import ./weights { Kit }
+
+fn sample(rotor: Rotor, fitted: Layout) -> Sample { Sample { fitted, reading: rotor.read(fitted) } }
+
+// The correction for a tolerance of 1, after a large trial on each plane.
+fn corrected(rotor: Rotor, kit: Kit, found: Layout = []) -> Layout? {
+  influences = List.filled_by(rotor.planes.size, i => {
+    trial = Trial.of(i + 1, sample(rotor, found), sample(rotor, found + [weight(i + 1, 1, 500)]))
+    Influence.of(rotor.planes, trial else panic("500 g is plenty"))
+  })
+
+  correction(Bench { planes: rotor.planes, kit, found }, influences, sample(rotor, found), 1)
+}
+
+fn left_after(rotor: Rotor, layout: Layout?) -> F64 {
+  F64(worst(rotor.read(layout else panic("there's no correction"))))
+}
+
+test "one correction balances a rotor at one end or both" {
+  rotor = each(narrow_rotor(), wide_rotor())
+  expect left_after(rotor, corrected(rotor, usual_kit())) <= 0.5
+}
+
+test "an end that's already balanced is left alone" {
+  rotor = Rotor { ..wide_rotor(), heavy: [(0, 0), (20, 180)] }
+  expect corrected(rotor, usual_kit()) == [weight(2, 1, 20)]
+}
+
+test "an old weight that causes the shaking is taken off" {
+  rotor = Rotor { ..narrow_rotor(), heavy: [(0, 0)] }
+  expect corrected(rotor, usual_kit(), found: [weight(1, 3, 50)]) == some([])
+}
+
+test "the two ends share a kit that has just enough" {
+  rotor = Rotor { ..wide_rotor(), heavy: [(20, 180), (30, 270)] }
+  expect corrected(rotor, kit_of(1, [20, 30]))?.sorted() == [weight(1, 1, 20), weight(2, 4, 30)]
+}
+
+test "when the holes can't take enough, it does what it can" {
+  rotor = Rotor { ..narrow_rotor(), planes: [ring(4, 10)], heavy: [(40, 180)] }
+  expect corrected(rotor, usual_kit()) == [weight(1, 1, 10)]
+}
+
+test "there's no correction if the weights would make little difference, or make it worse" {
+  expect corrected(narrow_rotor(), each(kit_of(1, [2]), kit_of(9, [500]), kit_of(1, []))) is none
+}
+
+test "ends with the same effect get no large opposing weights" {
+  rotor = Rotor { ..wide_rotor(), gains: [[(0.3, 35), (0.3, 36)], [(0.2, 80), (0.2, 80)]] }
+  layout = corrected(rotor, usual_kit()) else panic("there's no correction")
+  expect left_after(rotor, layout) <= 1 and layout.sum(each => each.grams.units) <= 5000
+}
