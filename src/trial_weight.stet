@@ -1,0 +1,80 @@
+// Chooses a trial weight: heavy enough to show on the meter, and light enough to be safe.
+import math { tau }
+import ./profile { Degrees, Hundredths, Plane, Profile }
+import ./response { weight_added }
+import ./split { net_weight, split }
+import ./trial { Sample }
+import ./vector { Vector, polar }
+import ./weights { Bench, Layout, PlaneNumber }
+
+const gravity = 9.80665
+
+// A first trial aims at this share of the heaviest, which is the usual rule in the field.
+const first_share = 0.1
+
+// A trial that's repeated has to be this much heavier to be worth the run.
+const min_growth = 1.2
+
+// Weights that cancel each other leave a net weight below this, and are no trial at all.
+const min_grams = 0.005
+
+// The weight in grams whose pull at speed equals this plane's share of the rotor's own weight. A
+// heavier one could lift the rotor in its bearing.
+pub fn heaviest_trial(profile: Profile, plane: PlaneNumber) -> F64 {
+  speed = F64(profile.rpm) * tau / 60
+  radius = F64(profile.planes[plane - 1].radius_mm) / 1000
+  kilograms = F64(profile.rotor_kg) / F64(profile.planes.size)
+  1000 * kilograms * gravity / (radius * speed * speed)
+}
+
+// Returns `base`'s layout with a trial weight on `plane`, or none if no suitable one was found.
+// `too_light` is the heaviest trial there that barely changed the reading, or 0.
+pub fn trial_layout(
+  bench: Bench,
+  base: Sample,
+  plane: PlaneNumber,
+  too_light: F64,
+  heaviest: F64,
+) -> Layout? {
+  claim if bench.allows(base.fitted) and result is some(layout) { bench.allows(layout) }
+
+  lightest = max(too_light * min_growth, min_grams)
+  already = net_weight(bench.planes, base.fitted, plane)
+  var fallback: Layout? = none, fallback_grams = 0.0
+  for wanted in sizes_to_try(too_light, heaviest) {
+    for direction in directions(bench.planes[plane - 1], base.reading[plane - 1].degrees) {
+      layout = split(bench, base.fitted, plane, already.plus(direction.scaled(wanted)), wanted / 3)
+      grams = weight_added(bench.planes, plane, base.fitted, layout).size()
+      if not lightest <= grams <= heaviest { continue }
+      if grams >= wanted / 2 { return layout }
+      if grams > fallback_grams { (fallback, fallback_grams) = (layout, grams) }
+    }
+
+    if fallback is not none { break }
+  }
+
+  fallback
+}
+
+// Each is twice the one before, for a kit that has nothing as light. The last leaves room for a
+// split to overshoot it by a third.
+fn sizes_to_try(too_light: F64, heaviest: F64) -> List<F64> {
+  largest = heaviest * 0.75
+  var sizes = List<F64>(), size = max(heaviest * first_share, too_light * 2)
+  while size < largest {
+    sizes.push(size)
+    size *= 2
+  }
+
+  sizes + [largest]
+}
+
+// The hole that's most nearly opposite the vibration is the best guess at the light side. The other
+// three quarters follow, in case the holes there are full.
+fn directions(plane: Plane, phase: Degrees) -> List<Vector> {
+  [180, 90, 270, 0].map(offset => {
+    aim = polar(1, Hundredths.units((phase.units + offset * 100) % 36_000))
+    plane.holes.map(hole => polar(1, hole.degrees)).min_by(hole => hole.minus(aim).squared_size())
+      else panic("a plane has a hole")
+  })
+}

@@ -1,0 +1,42 @@
+import ./samples { fan, kit_of, ring, shown, usual_kit, weight }
+import ./weights { Kit }
+
+// A trial of at most 200 g, on a rotor that shakes toward 90°.
+fn proposed(plane: Plane, kit: Kit, too_light: F64 = 0, found: Layout = []) -> Layout? {
+  base = Sample { fitted: found, reading: [shown(8, 90)] }
+  trial_layout(Bench { planes: [plane], kit, found }, base, 1, too_light, 200)
+}
+
+// At 1,480 rpm and 300 mm, a weight pulls with 734.8 times its own weight.
+test "the heaviest trial pulls as hard as the rotor weighs" {
+  expect heaviest_trial(fan([ring(8, 60)]), 1).to_fixed(0) == "204"
+  expect heaviest_trial(fan([ring(8, 60), ring(8, 60)]), 2).to_fixed(0) == "102"
+}
+
+test "the first trial is a tenth of that, opposite the vibration" {
+  expect proposed(ring(4, 60), usual_kit()) == [weight(1, 4, 20)]
+}
+
+test "a trial that was too light is about doubled, until that would be unsafe" {
+  kit = kit_of(1, [20, 40, 80, 160, 320])
+  expect proposed(ring(4, 500), kit, too_light: 20) == [weight(1, 4, 40)]
+  expect proposed(ring(4, 500), kit, too_light: 80) == [weight(1, 4, 160)]
+  expect proposed(ring(4, 500), kit, too_light: 160) is none
+}
+
+test "a kit with nothing near the right size gives what it safely can" {
+  expect proposed(ring(4, 500), kit_of(1, [3])) == [weight(1, 4, 3)]
+  expect proposed(ring(4, 500), kit_of(1, [200])) == [weight(1, 4, 200)]
+  expect proposed(ring(4, 500), kit_of(1, [201])) is none
+  expect proposed(ring(4, 500), []) is none
+}
+
+test "a trial goes elsewhere if its hole is unusable" {
+  var plane = ring(4, 60)
+  plane.holes[3].max_grams = 0
+  expect proposed(plane, usual_kit()) == [weight(1, 3, 20)]
+}
+
+test "taking off a weight is a trial too" {
+  expect proposed(ring(4, 20), [], found: [weight(1, 2, 20)]) == some([])
+}
