@@ -1,0 +1,121 @@
+// Decides what to run next, from what a visit's runs have shown so far.
+import ./correction { correction }
+import ./profile { Hundredths, Planes, Profile, max_planes }
+import ./reading { worst }
+import ./response { Influence, largest, predict, weight_added }
+import ./trial { Sample, Trial }
+import ./trial_weight { heaviest_trial, trial_layout }
+import ./weights { Bench, Layout, PlaneNumber }
+
+pub const max_runs = 100
+
+// Why a run is made. `undo` goes back to earlier weights, and measures them again.
+pub type Purpose = baseline | trial(PlaneNumber) | correction | undo
+
+// What a run showed.
+pub type Verdict = passed | measured | trial_accepted | trial_too_small | improved | unexpected
+
+pub type DeadEnd = no_usable_trial | no_better_weights | planes_alike | too_many_runs
+pub type Advice = run(purpose: Purpose, layout: Layout) | stuck(DeadEnd)
+
+pub data Findings {
+  base: Sample,         // The run that trials and corrections start from.
+  trials: List<Trial>,  // At most one for each plane, from this visit or a saved response.
+  // The heaviest trials that showed nothing.
+  too_light: [Hundredths; max_planes] = [0; max_planes],
+  must_undo: Bool = false,  // The last correction made things worse.
+}
+
+fn Findings.influences(self, planes: Planes) -> List<Influence> {
+  @trials.map(trial => Influence.of(planes, trial))
+}
+
+// Takes in a run that didn't pass.
+pub fn Findings.learn(edit self, planes: Planes, purpose: Purpose, sample: Sample) -> Verdict {
+  claim @base == old @base or @base == sample
+
+  match purpose {
+    :baseline | :undo => {
+      @base = sample
+      @must_undo = false
+      :measured
+    }
+    :trial(plane) => @learn_from_trial(planes, plane, sample)
+    :correction => @learn_from_correction(planes, sample)
+  }
+}
+
+fn Findings.learn_from_trial(
+  edit self,
+  planes: Planes,
+  plane: PlaneNumber,
+  sample: Sample,
+) -> Verdict {
+  if Trial.of(plane, @base, sample) is some(trial) {
+    @trials.push(trial)
+    return :trial_accepted
+  }
+
+  grams = weight_added(planes, plane, @base.fitted, sample.fitted).size()
+  @too_light[plane - 1] = Hundredths.from_float(grams, :up) else panic("real weights are finite")
+  :trial_too_small
+}
+
+// A response is trusted for as long as each correction gains half of what it predicts.
+fn Findings.learn_from_correction(edit self, planes: Planes, sample: Sample) -> Verdict {
+  (before, after) = (F64(worst(@base.reading)), F64(worst(sample.reading)))
+  expected = largest(predict(planes, @influences(planes), @base, sample.fitted))
+  @too_light = [0; max_planes]  // They were judged against a vibration that may be gone.
+  if after > before { @must_undo = true } else { @base = sample }
+  if before - after >= (before - expected) / 2 { return :improved }
+
+  @trials.clear()
+  :unexpected
+}
+
+// `fitted` is what's on the rotor now, after `run_count` runs.
+pub fn Findings.advise(
+  self,
+  profile: Profile,
+  bench: Bench,
+  fitted: Layout,
+  run_count: Int,
+) -> Advice {
+  claim if bench.allows(@base.fitted) and result is :run(_, layout) { bench.allows(layout) }
+
+  if @must_undo { return :run(:undo, @base.fitted) }
+  advice: Advice = if run_count < max_runs {
+    @next_run(profile, bench)
+  } else {
+    :stuck(:too_many_runs)
+  }
+
+  // The guide doesn't give up with a trial weight still on.
+  if advice is :stuck(_) and fitted != @base.fitted { :run(:undo, @base.fitted) } else { advice }
+}
+
+fn Findings.next_run(self, profile: Profile, bench: Bench) -> Advice {
+  claim if bench.allows(@base.fitted) and result is :run(_, layout) { bench.allows(layout) }
+
+  for plane in 1..=bench.planes.size {
+    if @trials.any(trial => trial.plane == plane) { continue }
+    too_light = F64(@too_light[plane - 1])
+    if trial_layout(bench, @base, plane, too_light, heaviest_trial(profile, plane))
+        is some(layout) {
+      return :run(:trial(plane), layout)
+    }
+  }
+
+  // If one end gave no usable trial, the other may still be enough.
+  influences = @influences(bench.planes)
+  if correction(bench, influences, @base, profile.tolerance) is some(layout) {
+    return :run(:correction, layout)
+  }
+
+  if influences.size < bench.planes.size { return :stuck(:no_usable_trial) }
+  if influences is [a, b] and a.is_like(b) {
+    :stuck(:planes_alike)
+  } else {
+    :stuck(:no_better_weights)
+  }
+}
