@@ -109,7 +109,7 @@ pub fn Bench.without_plane(self, layout: Layout, plane: PlaneNumber) -> Layout {
 
 // Fails unless these weights, which an engineer has listed, could all be fitted.
 pub fn Bench.check(self, layout: Layout) {
-  claim if succeeds { @allows(layout) }
+  claim succeeds == @allows(layout)
 
   var checked: Layout = []
   for at, weight in layout {

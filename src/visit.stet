@@ -1,0 +1,171 @@
+// One engineer's work on one machine, from the first reading to the last. The engineer and the
+// guide take turns, and the visit keeps track of which weights are on the rotor.
+import ./guide { DeadEnd, Findings, Purpose, Verdict }
+import ./profile { Profile }
+import ./reading { Reading, passes }
+import ./trial { Sample, Trial }
+import ./weights { Bench, Instruction, Kit, Layout, Weight, instruction }
+
+// What the visit is waiting for. A `fit` step has the layout that its instruction leads to.
+pub type Step = fit(Purpose, Layout) | measure(Purpose) | stuck(DeadEnd) | passed | stopped
+
+pub data Run { purpose: Purpose, sample: Sample, verdict: Verdict }
+
+pub type Refusal = wrong_step | wrong_sensors | weights_unknown
+
+// `findings` is none until the first run. `saved` is the response that the visit began with.
+pub type Visit {
+  pub readonly profile: Profile,
+  pub readonly kit: Kit,
+  pub readonly found: Layout,
+  pub readonly saved: List<Trial>,
+  pub readonly fitted: Layout,
+  pub readonly step: Step = :measure(:baseline),
+  pub readonly runs: List<Run> = [],
+  findings: Findings? = none,
+}
+  // The weights that are on, those that are asked for, and those that it may go back to.
+  claim @bench().allows(@fitted)
+  claim if @step is :fit(_, layout) { @bench().allows(layout) }
+  claim if @findings is some(findings) { @bench().allows(findings.base.fitted) }
+  claim if @step is :passed {
+    @runs.last() is some(run)
+      and run.sample.fitted == @fitted
+      and run.sample.reading.size == @profile.planes.size
+      and every vibration in run.sample.reading { vibration.amplitude <= @profile.tolerance }
+  }
+  claim every method except [confirm, stop] { @fitted == old @fitted }
+
+pub Visit is Equal
+
+fn Visit.bench(self) -> Bench { Bench { planes: @profile.planes, kit: @kit, found: @found } }
+
+pub fn Visit.start(profile: Profile, kit: Kit, found: Layout, saved: List<Trial>) -> Visit {
+  claim if succeeds {
+    result.fitted == found and result.profile == profile and result.saved == saved
+  }
+
+  Bench { planes: profile.planes, kit, found }.check(found)
+  Visit { profile, kit, found, saved, fitted: found }
+}
+
+pub fn Visit.has_ended(self) -> Bool { @step is :passed | :stopped }
+
+pub fn Visit.instruction(self) -> Instruction? {
+  if @step is :fit(_, layout) { instruction(@fitted, layout) } else { none }
+}
+
+// The engineer has carried out the instruction.
+pub fn Visit.confirm(edit self) {
+  claim succeeds == ((old self).instruction() is not none)
+  claim if fails { identical(self, old self) }
+  claim if (old self).instruction() is some(done) {
+    every weight: Weight {
+      @fitted.count(w => w == weight)
+        == (old @fitted).count(w => w == weight)
+          - done.remove.count(w => w == weight)
+          + done.fit.count(w => w == weight)
+    }
+  }
+
+  :fit(purpose, layout) = copy @step else fail Refusal.wrong_step
+  @fitted = layout
+  @step = :measure(purpose)
+}
+
+// The engineer has run the machine with the fitted weights.
+pub fn Visit.record(edit self, reading: Reading) {
+  claim if fails { identical(self, old self) }
+  claim if succeeds {
+    (@step is :passed) == every vibration in reading { vibration.amplitude <= @profile.tolerance }
+  }
+
+  :measure(purpose) = copy @step else fail Refusal.wrong_step
+  if reading.size != @profile.planes.size { fail Refusal.wrong_sensors }
+  sample = Sample { fitted: @fitted, reading }
+  if passes(reading, @profile.tolerance) {
+    @runs.push(Run { purpose, sample, verdict: :passed })
+    @step = :passed
+    return
+  }
+
+  var findings = @findings else Findings { base: sample, trials: @saved }
+  verdict = findings.learn(@profile.planes, purpose, sample)
+  @runs.push(Run { purpose, sample, verdict })
+  @step = @next_step(findings)
+  @findings = findings
+}
+
+fn Visit.next_step(self, findings: Findings) -> Step {
+  claim result is not (:passed | :stopped)
+  claim if @bench().allows(findings.base.fitted) and result is :fit(_, layout) {
+    @bench().allows(layout)
+  }
+
+  match findings.advise(@profile, @bench(), @fitted, @runs.size) {
+    :stuck(why) => :stuck(why)
+    :run(purpose, layout) if layout.sorted() == @fitted.sorted() => :measure(purpose)
+    :run(purpose, layout) => :fit(purpose, layout)
+  }
+}
+
+// Ends the visit without a pass. `seen` is the weights that are on the rotor, if someone has
+// looked. That's needed while an instruction is waiting, since it may have been partly carried out.
+pub fn Visit.stop(edit self, seen: Layout?) {
+  claim if fails { identical(self, old self) }
+  claim if succeeds { @fitted == (seen else old @fitted) }
+  claim if old @step is :fit(_, _) and seen is none { fails }
+
+  if @has_ended() { fail Refusal.wrong_step }
+  if seen is some(layout) {
+    @bench().check(layout)
+    @fitted = layout
+  } else if @step is :fit(_, _) {
+    fail Refusal.weights_unknown
+  }
+
+  @step = :stopped
+}
+
+// A visit as it's saved. It's only read back if the claims on Visit still hold.
+pub data StoredVisit {
+  profile: Profile,
+  kit: Kit,
+  found: Layout,
+  saved: List<Trial>,
+  fitted: Layout,
+  step: Step,
+  runs: List<Run>,
+  findings: Findings?,
+}
+
+pub Visit is StandIn {
+  fn stand_in(self) -> StoredVisit {
+    Visit { profile, kit, found, saved, fitted, step, runs, findings } = self
+    StoredVisit { profile, kit, found, saved, fitted, step, runs, findings }
+  }
+
+  fn from_stand_in(take stored: StoredVisit) -> Visit? {
+    StoredVisit { profile, kit, found, saved, fitted, step, runs, findings } = take stored
+    bench = Bench { planes: profile.planes, kit, found }
+    {
+      bench.check(fitted)
+      if step is :fit(_, layout) { bench.check(layout) }
+      if findings is some(known) { bench.check(known.base.fitted) }
+    } catch _ {
+      return none
+    }
+
+    if step is :passed {
+      Sample { fitted: measured, reading } = (try runs.last()).sample
+      if measured != fitted or reading.size != profile.planes.size { return none }
+      if not passes(reading, profile.tolerance) { return none }
+    }
+
+    Visit { profile, kit, found, saved, fitted, step, runs, findings }
+  }
+}
+
+pub proof fn every_visit_reads_back(visit: Visit) {
+  claim Visit.from_stand_in(visit.stand_in()) == visit
+}

@@ -1,0 +1,57 @@
+import ./samples { fan, narrow_rotor, shown, usual_kit, weight }
+
+fn started(found: Layout = []) -> Visit {
+  Visit.start(fan(narrow_rotor().planes), usual_kit(), found, [])
+}
+
+fn told_to_fit_a_trial() -> Visit {
+  var visit = started()
+  visit.record(narrow_rotor().read([]))
+  visit
+}
+
+test "a reading at the tolerance passes, with whatever was found on the rotor" {
+  var visit = started(found: [weight(1, 3, 7.5)])
+  visit.record([shown(1, 123)])
+  expect visit.step is :passed and visit.fitted == [weight(1, 3, 7.5)]
+  expect visit.stop(none) fails :wrong_step
+}
+
+test "a visit can't start with a hole that's over its limit" {
+  expect started(found: [weight(1, 3, 40), weight(1, 3, 20.01)]) fails :over_limit
+}
+
+test "a weight counts as fitted once the engineer confirms it" {
+  var visit = told_to_fit_a_trial()
+  expect visit.instruction() == Instruction { remove: [], fit: [weight(1, 2, 20)] }
+  expect visit.fitted.is_empty()
+  expect visit.record([shown(0, 0)]) fails :wrong_step
+
+  visit.confirm()
+  expect visit.fitted == [weight(1, 2, 20)]
+  expect visit.confirm() fails :wrong_step
+  expect visit.record([shown(0, 0), shown(0, 0)]) fails :wrong_sensors
+}
+
+test "a trial weight that happens to balance the rotor stays on" {
+  var visit = told_to_fit_a_trial()
+  visit.confirm()
+  visit.record([shown(0.4, 0)])
+  expect visit.step is :passed and visit.fitted == [weight(1, 2, 20)]
+}
+
+test "stopping in the middle of an instruction takes a list of what's on" {
+  var visit = told_to_fit_a_trial()
+  expect visit.stop(none) fails :weights_unknown
+  expect visit.stop([weight(1, 9, 20)]) fails :no_such_hole
+  visit.stop([weight(1, 4, 20)])
+  expect visit.step is :stopped and visit.fitted == [weight(1, 4, 20)]
+}
+
+test "a stored visit reads back, unless it breaks a rule" {
+  visit = told_to_fit_a_trial()
+  stored = visit.stand_in()
+  expect Visit.from_stand_in(stored) == visit
+  expect Visit.from_stand_in(StoredVisit { ..stored, kit: [] }) is none
+  expect Visit.from_stand_in(StoredVisit { ..stored, step: :passed }) is none
+}
