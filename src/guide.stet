@@ -19,11 +19,22 @@ pub type DeadEnd = no_usable_trial | no_better_weights | planes_alike | too_many
 pub type Advice = run(purpose: Purpose, layout: Layout) | stuck(DeadEnd)
 
 pub data Findings {
-  base: Sample,         // The run that trials and corrections start from.
-  trials: List<Trial>,  // At most one for each plane, from this visit or a saved response.
-  // The heaviest trials that showed nothing.
+  // The run that trials and corrections start from.
+  base: Sample,
+  // At most one for each plane, from this visit or a saved response.
+  trials: List<Trial>,
+  // The planes whose trials a correction has borne out.
+  confirmed: List<PlaneNumber> = [],
+  // Each plane's heaviest trial that showed nothing, in grams.
   too_light: [Hundredths; max_planes] = [0; max_planes],
-  must_undo: Bool = false,  // The last correction made things worse.
+  // The weights of `base` have to be put back and measured.
+  must_undo: Bool = false,
+  has_started_over: Bool = false,
+}
+
+fn Findings.forget_trials(edit self) {
+  @trials.clear()
+  @confirmed.clear()
 }
 
 fn Findings.influences(self, planes: Planes) -> List<Influence> {
@@ -64,23 +75,34 @@ fn Findings.learn_from_trial(
 // A response is trusted for as long as each correction gains half of what it predicts.
 fn Findings.learn_from_correction(edit self, planes: Planes, sample: Sample) -> Verdict {
   (before, after) = (F64(worst(@base.reading)), F64(worst(sample.reading)))
-  expected = largest(predict(planes, @influences(planes), @base, sample.fitted))
+  influences = @influences(planes)
+  expected = largest(predict(planes, influences, @base, sample.fitted))
+  is_as_expected = before - after >= (before - expected) / 2
+  if is_as_expected {
+    for influence in influences {
+      grams = weight_added(planes, influence.plane, @base.fitted, sample.fitted).size()
+      if grams * largest(influence.per_gram) >= before / 4 {
+        @confirmed.push_unique(influence.plane)
+      }
+    }
+  } else {
+    @forget_trials()
+  }
+
   @too_light = [0; max_planes]  // They were judged against a vibration that may be gone.
   if after > before { @must_undo = true } else { @base = sample }
-  if before - after >= (before - expected) / 2 { return :improved }
-
-  @trials.clear()
-  :unexpected
+  if is_as_expected { :improved } else { :unexpected }
 }
 
 // `fitted` is what's on the rotor now, after `run_count` runs.
 pub fn Findings.advise(
-  self,
+  edit self,
   profile: Profile,
   bench: Bench,
   fitted: Layout,
   run_count: Int,
 ) -> Advice {
+  claim @base == old @base
   claim if bench.allows(@base.fitted) and result is :run(_, layout) { bench.allows(layout) }
 
   if @must_undo { return :run(:undo, @base.fitted) }
@@ -88,6 +110,15 @@ pub fn Findings.advise(
     @next_run(profile, bench)
   } else {
     :stuck(:too_many_runs)
+  }
+
+  // These may come from one mistyped reading or a stale saved response, so measure once more.
+  is_in_doubt = @trials.any(trial => not @confirmed.has(trial.plane)) and not @has_started_over
+  if advice is :stuck(:no_better_weights | :planes_alike) and is_in_doubt {
+    @forget_trials()
+    @has_started_over = true
+    @must_undo = true
+    return :run(:undo, @base.fitted)
   }
 
   // The guide doesn't give up with a trial weight still on.

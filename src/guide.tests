@@ -1,5 +1,5 @@
 import ./reading { passes }
-import ./samples { Rotor, fan, kit_of, narrow_rotor, usual_kit, wide_rotor }
+import ./samples { Polar, Rotor, fan, kit_of, narrow_rotor, ring, usual_kit, wide_rotor }
 import ./weights { Kit }
 
 // `story` has each run's purpose and verdict, and then the dead end if there was one.
@@ -84,4 +84,12 @@ test "a kit that's too small gets as far as it can" {
   outcome = follow(narrow_rotor(), kit: kit_of(1, [20]))
   expect outcome.story.last_items(2) == ["correction: improved", "stuck: no_better_weights"]
   expect outcome.fitted.size == 1
+}
+
+test "ends that can't be told apart are measured twice before the guide gives up" {
+  gains: List<List<Polar>> = [[(0.5, 0), (0.5, 0)], [(0.5, 0), (0.5, 5)]]
+  outcome =
+    follow(Rotor { planes: [ring(8, 200), ring(8, 200)], heavy: [(80, 0), (80, 182.5)], gains })
+  expect outcome.story.count(run => run == "trial(2): trial_accepted") == 2
+  expect outcome.story.last() == "stuck: planes_alike"
 }

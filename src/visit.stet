@@ -92,11 +92,12 @@ pub fn Visit.record(edit self, reading: Reading) {
   var findings = @findings else Findings { base: sample, trials: @saved }
   verdict = findings.learn(@profile.planes, purpose, sample)
   @runs.push(Run { purpose, sample, verdict })
-  @step = @next_step(findings)
+  @step = @next_step(edit findings)
   @findings = findings
 }
 
-fn Visit.next_step(self, findings: Findings) -> Step {
+fn Visit.next_step(self, edit findings: Findings) -> Step {
+  claim findings.base == (old findings).base
   claim result is not (:passed | :stopped)
   claim if @bench().allows(findings.base.fitted) and result is :fit(_, layout) {
     @bench().allows(layout)

@@ -1,0 +1,132 @@
+// Whole visits, by a simulated engineer who keeps their own count of what's on the rotor and in the
+// box, and objects to any instruction that can't be carried out.
+import random { Rng }
+import ./profile { Hundredths, Planes, Profile }
+import ./reading { Reading }
+import ./samples { Rotor, fan, kit_of, ring, shown }
+import ./visit { Visit }
+import ./weights { Grams, Instruction, Kit, Weight }
+
+type Engineer { planes: Planes, on_rotor: List<Weight> = [], in_box: List<Grams> }
+
+fn Engineer.new(planes: Planes, kit: Kit) -> Engineer {
+  Engineer { planes, in_box: kit.flat_map(supply => List.filled(supply.count, supply.grams)) }
+}
+
+fn Engineer.carry_out(edit self, instruction: Instruction) {
+  expect not (instruction.remove + instruction.fit).is_empty()
+  for weight in instruction.remove {
+    _ = @on_rotor.remove(@on_rotor.find(weight) else panic("that weight isn't on the rotor"))
+    @in_box.push(weight.grams)
+  }
+
+  for weight in instruction.fit {
+    _ = @in_box.remove(@in_box.find(weight.grams) else panic("that weight isn't in the box"))
+    @on_rotor.push(weight)
+    in_hole = @on_rotor.filter(other => (other.plane, other.hole) == (weight.plane, weight.hole))
+    limit = @planes[weight.plane - 1].holes[weight.hole - 1].max_grams
+    expect in_hole.sum(other => other.grams.units) <= limit.units
+  }
+}
+
+// Works until the visit passes or the guide is stuck. `meter` reads the rotor as it's fitted.
+fn work(profile: Profile, kit: Kit, meter: fn([Weight]) -> Reading) -> Visit {
+  var visit = Visit.start(profile, kit, [], []), engineer = Engineer(profile.planes, kit)
+  while visit.step is not (:passed | :stuck(_)) {
+    if visit.instruction() is some(instruction) {
+      engineer.carry_out(instruction)
+      visit.confirm()
+    }
+
+    visit.record(meter(engineer.on_rotor))
+    expect visit.fitted.sorted() == engineer.on_rotor.sorted()
+    expect visit.runs.size <= 101
+  }
+
+  visit
+}
+
+// Each end shakes its own bearing most, and is 10 to 60 g out.
+fn random_rotor(edit rng: Rng) -> Rotor {
+  ends = rng.between(1, 2)
+  Rotor {
+    planes: List.filled_by(ends, _ => ring(rng.between(4, 24), 80)),
+    heavy: List.filled_by(ends, _ => (10 + 50 * rng.float(), 360 * rng.float())),
+    gains: List.filled_by(ends, sensor => List.filled_by(ends, plane => {
+      gain = if sensor == plane { 0.2 + 0.2 * rng.float() } else { 0.12 * rng.float() }
+      (gain, 360 * rng.float())
+    })),
+  }
+}
+
+fn with_noise(reading: Reading, edit rng: Rng, share: F64) -> Reading {
+  reading.map(vibration => {
+    amplitude = F64(vibration.amplitude) * (1 + share * rng.normal())
+    shown(amplitude, F64(vibration.degrees) + (share * rng.normal()).to_degrees())
+  })
+}
+
+test "ordinary rotors take one correction, or on average under two with a noisy meter" {
+  (noise, most_corrections) = each((0.0, 100), (0.03, 200))
+  var rng = random.new(7), corrections = 0
+  for _ in 0..100 {
+    rotor = random_rotor(edit rng)
+    visit = work(fan(rotor.planes), kit_of(6, [1, 2, 5, 10, 20, 50]), fitted => {
+      with_noise(rotor.read(fitted), edit rng, noise)
+    })
+
+    expect visit.step is :passed
+    corrections += visit.runs.count(run => run.purpose is :correction)
+  }
+
+  expect corrections <= most_corrections
+}
+
+test "one mistyped reading costs some runs, but not the pass" {
+  mistyped_run = each(1..=4)
+  var rng = random.new(8)
+  for _ in 0..25 {
+    rotor = random_rotor(edit rng)
+    var run = 0
+    visit = work(fan(rotor.planes), kit_of(6, [1, 2, 5, 10, 20, 50]), fitted => {
+      run += 1
+      reading = rotor.read(fitted)
+      if run != mistyped_run { return reading }
+      reading.map(vibration => shown(F64(vibration.amplitude) * 10 + 2, F64(vibration.degrees)))
+    })
+
+    expect visit.step is :passed
+  }
+}
+
+test "any instruction can be carried out, whatever the holes and the kit" (seed: u32) {
+  var rng = random.new(seed), rotor = random_rotor(edit rng)
+  for edit plane in rotor.planes {
+    for edit hole in plane.holes {
+      hole.degrees = Hundredths.units(rng.below(36_000))
+      hole.max_grams = Hundredths(rng.below(4) * rng.below(15))
+    }
+  }
+
+  kit = kit_of(rng.between(1, 3), List.filled_by(rng.below(4), _ => Hundredths(rng.between(1, 30))))
+  _ = work(fan(rotor.planes), kit, fitted => rotor.read(fitted))
+}
+
+type Steps = List<Reading> where 1 <= it.size <= 6
+
+// Generated values lean toward the ends of their ranges.
+test "any profile, kit and readings lead to an end" (profile: Profile, kit: Kit, readings: Steps) {
+  var run = 0
+  _ = work(profile, kit, _ => {
+    run += 1
+    if run > readings.size { return List.filled(profile.planes.size, shown(0, 0)) }
+    reading = readings[run - 1]
+    List.filled_by(profile.planes.size, i => reading[i % reading.size])
+  })
+}
+
+test "a machine that shakes at random isn't run forever" {
+  var rng = random.new(9)
+  visit = work(fan([ring(8, 500)]), kit_of(20, [5, 20]), _ => [shown(8, 360 * rng.float())])
+  expect visit.step is :stuck(:too_many_runs)
+}
