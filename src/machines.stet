@@ -56,6 +56,7 @@ fn revise(caller: SignedIn<Text>, request: Request, id: Str, profile: Profile) -
   database.write(request, caller, (state, tx) => {
     machine = error.found(state.machines.get(id))
     access.check_may_revise(tx, machine)
+    state.check_no_open_visit(id)
     draft = Machine { profile, revision: machine.revision + 1 }
     state.machines.put(id, draft)
     http.json_of(200, view(id, draft))

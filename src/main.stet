@@ -12,10 +12,12 @@ import ./access { Role }
 import ./accounts
 import ./machines
 import ./state { database }
+import ./visits
 
 fn add_routes(edit router: http.Router<Text>) {
   accounts.add_routes(edit router)
   machines.add_routes(edit router)
+  visits.add_routes(edit router)
   router.health("/healthz", () => true)
 }
 

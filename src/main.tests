@@ -1,7 +1,9 @@
 // These tests run the real server on a simulated network, disk and clock.
 import json
+import tasks
 import server/scenarios { Reply, TestClient, anonymous, as_user }
-import ./samples { fan, ring }
+import ./profile { Profile }
+import ./samples { fan, ring, usual_kit }
 
 fn with_server(scenario: fn()) {
   scenarios.run(main, settings: ["ADMIN_NAME=boss", "ADMIN_PASSWORD=boss password"], scenario)
@@ -81,5 +83,46 @@ test "a supervisor approves the revision that they read" with scenarios {
     expect ann.put(machine, kiln_fan()).status() == 403
     expect sue.put(machine, kiln_fan()).status() == 200
     expect ann.get(machine).json_at("approval") == "null"
+  })
+}
+
+// Returns the path of a new machine, which the admin has approved.
+fn approved_machine(profile: Profile) -> Text {
+  boss = log_in("boss")
+  machine = "/machines/{boss.post("/machines", json.encode(profile)).text_at("id")}"
+  expect boss.post("{machine}/approval", `{"revision":1}`).status() == 200
+  machine
+}
+
+// `more` is further fields of the body, each after a comma.
+fn start_visit(engineer: TestClient, machine: Str, more: Str = "") -> Reply {
+  engineer.post("{machine}/visits", `{"kit":` + json.encode(usual_kit()) + more + "\}")
+}
+
+test "a visit needs an approved profile, and found weights that fit it" with scenarios {
+  with_server(() => {
+    ann = hire("ann")
+    draft = "/machines/{ann.post("/machines", kiln_fan()).text_at("id")}"
+    expect start_visit(ann, draft).text_at("error") == "not_approved"
+
+    machine = approved_machine(fan([ring(8, 60)]))
+    expect start_visit(ann, machine, `,"found":[{"plane":1,"hole":9,"grams":5}]`).text_at("error")
+      == "no_such_hole"
+    expect start_visit(ann, machine, `,"found":[{"plane":1,"hole":8,"grams":61}]`).text_at("error")
+      == "over_limit"
+
+    id = start_visit(ann, machine).text_at("id")
+    expect ann.get("/visits/{id}").text_at("status") == "measure"
+    expect ann.get("{machine}/visits").text_at("items.0.id") == id
+    expect log_in("boss").put(machine, kiln_fan()).text_at("error") == "visit_open"
+  })
+}
+
+test "of two engineers who start on a machine at once, one is refused" with scenarios {
+  with_server(() => {
+    (engineers, machine) = ([hire("ann"), hire("bob")], approved_machine(fan([ring(8, 60)])))
+    statuses =
+      simulate(only: [], () => tasks.map_index(2, i => start_visit(engineers[i], machine).status()))
+    expect statuses.sorted() == [201, 409]
   })
 }

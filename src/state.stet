@@ -1,8 +1,10 @@
 // The stored data, and the rules that every change to it follows.
+import error
 import server/saved_state { Tx }
 import server/store
 import ./access
 import ./profile { Profile }
+import ./visit { Visit }
 
 // `by` is a member's id.
 pub data Stamp { by: Text, at: Moment }
@@ -12,18 +14,51 @@ pub fn stamp(tx: Tx) -> Stamp { Stamp { by: tx.user_id, at: tx.now } }
 // A machine with no approval is a draft.
 pub data Machine { profile: Profile, revision: Int = 1, approval: Stamp? = none }
 
-pub type State { pub machines: store.Table<Text, Machine> = store.Table() }
+// `step_number` goes up with each thing that the engineer reports, so that none is taken twice.
+pub data VisitRow {
+  machine: Text,
+  revision: Int,
+  started: Stamp,
+  ended: Stamp? = none,
+  step_number: Int = 1,
+  visit: Visit,
+}
+
+// Both are by machine, which can have only one open visit.
+pub data VisitIndexes { machine: store.Index<Text>, open: store.Index<Text> }
+
+pub VisitIndexes is store.Indexes<Text, VisitRow> {
+  fn add_keys(edit self, _id: Text, row: VisitRow) {
+    @machine.add(row.machine)
+    if not row.visit.has_ended() { @open.add_unique(row.machine) }
+  }
+}
+
+pub type State {
+  pub machines: store.Table<Text, Machine> = store.Table(),
+  pub visits: store.Table<Text, VisitRow, store.InMemory, VisitIndexes> = store.Table(),
+}
+
 pub State is store.Tables
+
+pub fn State.open_visit(self, machine: Str) -> Text? { @visits.find(it => it.open, machine)?.0 }
+
+pub fn State.check_no_open_visit(self, machine: Str) {
+  if @open_visit(machine) is not none {
+    fail error.conflict("The machine has a visit that hasn't ended.", code: "visit_open")
+  }
+}
 
 pub const database = saved_state.Database<State>.new()
 
 const max_machines = 100_000
+const max_visits_per_machine = 10_000
 
 pub State is saved_state.Stored {
   keeps_members = true
 
   fn rules(before: State, after: State, edit tx: Tx) {
-    State { machines } = after  // A new table won't compile until it's listed here.
+    State { machines, visits } = after  // A new table won't compile until it's listed here.
 
     only_drafts = machines.all_changes(before.machines, (_, was, now) => {
       was?.approval is none and now?.approval is none
@@ -42,6 +77,33 @@ pub State is saved_state.Stored {
 
     kept_revisions = tx.keeps_rule("a changed profile is a new draft", revised_as_drafts)
     proved require kept_revisions
+
+    starts_approved = visits.all_changes(before.visits, (_, was, now) => match (was, now) {
+      (none, some(row)) => before.machines.get(row.machine) is some(machine)
+        and machine.approval is not none
+        and row.visit.profile == machine.profile
+      else => true
+    })
+
+    kept_starts = tx.keeps_rule("a visit starts from an approved profile", starts_approved)
+    proved require kept_starts
+
+    tx.guard_rule(
+      "a profile doesn't change under an open visit",
+      machines.all_changes(before.machines, (id, was, now) => {
+        was?.profile == now?.profile or after.open_visit(id) is none
+      }),
+    )
+
+    tx.guard_rule(
+      "a machine has at most 10,000 visits",
+      visits.all_new_values(
+        before.visits,
+        row => row.machine,
+        id => visits.count_by(it => it.machine, id) <= max_visits_per_machine,
+      ),
+      message: "The machine has too many visits.",
+    )
 
     tx.guard_rule(
       "there are at most 100,000 machines",

@@ -8,11 +8,18 @@ fn draft() -> Machine { Machine { profile: fan([ring(8, 60)]) } }
 
 fn approved() -> Machine { Machine { ..draft(), approval: by("sue") } }
 
+fn anns_visit(machine: Str, profile: Profile = fan([ring(8, 60)])) -> VisitRow {
+  visit = Visit.start(profile, [], [], []) catch _ { panic("a bare rotor is fine") }
+  VisitRow { machine, revision: 1, started: by("ann"), visit }
+}
+
 // Returns whether the rules let this person make the edit. Sue is the only supervisor.
 fn is_allowed(name: Str, make_edit: fn(edit State)) -> Bool {
   var before = State {}
   before.machines.put("draft", draft())
   before.machines.put("approved", approved())
+  before.machines.put("visited", approved())
+  before.visits.put("open", anns_visit("visited"))
   var after = copy before
   var tx = saved_state.fake_tx(name, Moment.epoch(), role: if name == "sue" { 1 } else { 0 })
   make_edit(edit after)
@@ -33,4 +40,27 @@ test "a changed profile is a new draft" {
   for bad in [Machine { ..revised, revision: 1 }, Machine { ..revised, approval: by("sue") }] {
     expect not is_allowed("sue", state => state.machines.put("approved", bad))
   }
+}
+
+test "a visit starts from an approved profile" {
+  expect is_allowed("ann", state => state.visits.put("new", anns_visit("approved")))
+  for bad in [
+    anns_visit("draft"),
+    anns_visit("nowhere"),
+    anns_visit("approved", fan([ring(8, 600)])),
+  ] {
+    expect not is_allowed("ann", state => state.visits.put("new", bad))
+  }
+}
+
+test "a profile doesn't change under an open visit" {
+  revised = Machine { profile: fan([ring(8, 6)]), revision: 2 }
+  expect not is_allowed("sue", state => state.machines.put("visited", revised))
+}
+
+test "a machine has at most 10,000 visits" {
+  count = each(10_000, 10_001)
+  row = anns_visit("approved")
+  expect is_allowed("ann", state => for i in 0..count { state.visits.put("{i}", row) })
+    == (count == 10_000)
 }

@@ -136,6 +136,7 @@ pub fn difference(layout: Layout, other: Layout) -> Layout {
 
 // What the engineer does to a rotor. The removals come first.
 pub data Instruction { remove: Layout, fit: Layout }
+pub Instruction is Json
 
 pub fn instruction(from: Layout, to: Layout) -> Instruction {
   // It takes off only weights that are on, and following it leaves exactly `to`.
