@@ -1,7 +1,7 @@
 // Who may do what. Everyone who's signed in may see every machine and visit.
 import error
 import server/saved_state { Tx }
-import ./state { Machine }
+import ./state { Machine, VisitRow }
 
 // A role includes the ones above it here. server/members stores its rank.
 pub table Role | rank: Int {
@@ -19,4 +19,13 @@ pub fn check_supervisor(tx: Tx) {
 // Anyone may correct a draft.
 pub fn check_may_revise(tx: Tx, machine: Machine) {
   if machine.approval is not none { check_supervisor(tx) }
+}
+
+// `work` is anything that carries a visit on.
+pub type VisitAction = work | stop
+
+// A supervisor may stop anyone's visit, so that an abandoned one doesn't block its machine.
+pub fn check_may(tx: Tx, action: VisitAction, row: VisitRow) {
+  if row.started.by == tx.user_id or (action is :stop and is_supervisor(tx)) { return }
+  fail error.forbidden("This is another engineer's visit.")
 }

@@ -3,7 +3,8 @@ import json
 import tasks
 import server/scenarios { Reply, TestClient, anonymous, as_user }
 import ./profile { Profile }
-import ./samples { fan, ring, usual_kit }
+import ./samples { Rotor, fan, narrow_rotor, ring, usual_kit, wide_rotor }
+import ./weights { Weight }
 
 fn with_server(scenario: fn()) {
   scenarios.run(main, settings: ["ADMIN_NAME=boss", "ADMIN_PASSWORD=boss password"], scenario)
@@ -124,5 +125,81 @@ test "of two engineers who start on a machine at once, one is refused" with scen
     statuses =
       simulate(only: [], () => tasks.map_index(2, i => start_visit(engineers[i], machine).status()))
     expect statuses.sorted() == [201, 409]
+  })
+}
+
+// Answers the step that `shown` is at.
+fn answer(engineer: TestClient, shown: Reply, action: Str, more: Str = "") -> Reply {
+  engineer.post(
+    "/visits/{shown.text_at("id")}/{action}",
+    "\{\"step\":{shown.int_at("step")}{more}\}",
+  )
+}
+
+fn weights_at(reply: Reply, path: Str) -> List<Weight> {
+  json.try_decode<List<Weight>>(reply.json_at(path)) else panic("those aren't weights")
+}
+
+fn measure(engineer: TestClient, shown: Reply, rotor: Rotor, on_rotor: [Weight] = []) -> Reply {
+  answer(engineer, shown, "readings", `,"reading":` + json.encode(rotor.read(on_rotor)))
+}
+
+// Follows the replies' instructions until the visit passes or is stuck, and returns the last reply.
+fn work(engineer: TestClient, first: Reply, rotor: Rotor, edit on_rotor: List<Weight>) -> Reply {
+  var shown = copy first
+  while shown.text_at("status") is "measure" | "fit" {
+    if shown.text_at("status") == "fit" {
+      for weight in weights_at(shown, "instruction.remove") {
+        _ = on_rotor.remove(on_rotor.find(weight) else panic("that weight isn't on the rotor"))
+      }
+
+      on_rotor += weights_at(shown, "instruction.fit")
+      shown = answer(engineer, shown, "confirm")
+    }
+
+    shown = measure(engineer, shown, rotor, on_rotor)
+  }
+
+  shown
+}
+
+test "an engineer who follows the instructions balances both ends" with scenarios {
+  with_server(() => {
+    (ann, rotor) = (hire("ann"), wide_rotor())
+    var on_rotor = List<Weight>()
+    last = work(ann, start_visit(ann, approved_machine(fan(rotor.planes))), rotor, edit on_rotor)
+    expect last.text_at("status") == "passed" and last.int_at("runs.size") == 4
+    expect weights_at(last, "fitted").sorted() == on_rotor.sorted()
+    expect answer(ann, last, "stop").text_at("error") == "wrong_step"
+  })
+}
+
+test "a trial that barely shows is said to be unused, and replaced" with scenarios {
+  with_server(() => {
+    (ann, rotor) = (hire("ann"), narrow_rotor())
+    trial = measure(ann, start_visit(ann, approved_machine(fan(rotor.planes))), rotor)
+    expect trial.text_at("say")
+      == "Stop and isolate the machine for a trial. Fit 20 g in wheel hole 2 (45°). Then confirm."
+
+    again = measure(ann, answer(ann, trial, "confirm"), rotor)
+    expect again.text_at("runs.1.verdict") == "trial_too_small"
+      and again.text_at("purpose") == "trial"
+    expect again.text_at("say").starts_with("That trial barely changed the reading")
+  })
+}
+
+test "a step is answered once, by its engineer, in turn" with scenarios {
+  with_server(() => {
+    (ann, bob, sue) = (hire("ann"), hire("bob"), hire("sue", "supervisor"))
+    rotor = narrow_rotor()
+    first = start_visit(ann, approved_machine(fan(rotor.planes)))
+    expect measure(bob, first, rotor).status() == 403 and measure(sue, first, rotor).status() == 403
+    expect answer(ann, first, "confirm").text_at("error") == "wrong_step"
+    expect measure(ann, first, wide_rotor()).text_at("error") == "wrong_sensors"
+
+    running = answer(ann, measure(ann, first, rotor), "confirm")
+    expect measure(ann, first, rotor).text_at("error") == "wrong_step"
+    expect answer(bob, running, "stop").status() == 403
+    expect answer(sue, running, "stop").text_at("status") == "stopped"
   })
 }

@@ -88,6 +88,30 @@ pub State is saved_state.Stored {
     kept_starts = tx.keeps_rule("a visit starts from an approved profile", starts_approved)
     proved require kept_starts
 
+    only_open = visits.all_old_rows(before.visits, row => not row.visit.has_ended())
+    kept_reports = tx.keeps_rule("a visit that has ended never changes", only_open)
+    proved require kept_reports
+
+    only_own = visits.all_changes(before.visits, (_, was, now) => {
+      now is some(row)
+        and (was is none or was?.started == row.started)
+        and (row.started.by == tx.user_id
+          or (access.is_supervisor(tx) and row.visit.step is :stopped))
+    })
+
+    kept_own = tx.keeps_rule("only its engineer carries a visit on", only_own)
+    proved require kept_own
+
+    one_step = visits.all_changes(before.visits, (_, was, now) => match (was, now) {
+      (some(a), some(b)) => b.step_number > a.step_number
+        and (b.machine, b.visit.profile, b.visit.saved)
+          == (a.machine, a.visit.profile, a.visit.saved)
+      else => true
+    })
+
+    kept_steps = tx.keeps_rule("a visit moves on, and keeps what it started from", one_step)
+    proved require kept_steps
+
     tx.guard_rule(
       "a profile doesn't change under an open visit",
       machines.all_changes(before.machines, (id, was, now) => {

@@ -13,6 +13,14 @@ fn anns_visit(machine: Str, profile: Profile = fan([ring(8, 60)])) -> VisitRow {
   VisitRow { machine, revision: 1, started: by("ann"), visit }
 }
 
+fn moved_on(row: VisitRow) -> VisitRow { VisitRow { ..row, step_number: row.step_number + 1 } }
+
+fn stopped(row: VisitRow) -> VisitRow {
+  var next = moved_on(row)
+  next.visit.stop([]) catch _ { panic("the visit is open") }
+  next
+}
+
 // Returns whether the rules let this person make the edit. Sue is the only supervisor.
 fn is_allowed(name: Str, make_edit: fn(edit State)) -> Bool {
   var before = State {}
@@ -20,6 +28,7 @@ fn is_allowed(name: Str, make_edit: fn(edit State)) -> Bool {
   before.machines.put("approved", approved())
   before.machines.put("visited", approved())
   before.visits.put("open", anns_visit("visited"))
+  before.visits.put("ended", stopped(anns_visit("visited")))
   var after = copy before
   var tx = saved_state.fake_tx(name, Moment.epoch(), role: if name == "sue" { 1 } else { 0 })
   make_edit(edit after)
@@ -63,4 +72,26 @@ test "a machine has at most 10,000 visits" {
   row = anns_visit("approved")
   expect is_allowed("ann", state => for i in 0..count { state.visits.put("{i}", row) })
     == (count == 10_000)
+}
+
+test "a visit that has ended never changes" {
+  row = moved_on(stopped(anns_visit("visited")))
+  expect not is_allowed("ann", state => state.visits.put("ended", row))
+  expect not is_allowed("sue", state => state.visits.remove("ended"))
+}
+
+test "only its engineer carries a visit on" {
+  (name, row) = (each("ann", "bob", "sue"), anns_visit("visited"))
+  expect is_allowed(name, state => state.visits.put("open", moved_on(row))) == (name == "ann")
+  expect is_allowed(name, state => state.visits.put("open", stopped(row))) == (name != "bob")
+  taken_over = moved_on(VisitRow { ..row, started: by("bob") })
+  expect not is_allowed(name, state => state.visits.put("open", taken_over))
+}
+
+test "a visit moves on, and keeps what it started from" {
+  same_step = VisitRow { ..stopped(anns_visit("visited")), step_number: 1 }
+  other_profile = moved_on(anns_visit("visited", fan([ring(8, 600)])))
+  for bad in [same_step, other_profile, moved_on(anns_visit("approved"))] {
+    expect not is_allowed("ann", state => state.visits.put("open", bad))
+  }
 }

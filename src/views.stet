@@ -1,8 +1,11 @@
 // A visit as clients see it.
 import json { Json }
+import ./guide { DeadEnd, Purpose, Verdict }
+import ./reading { Reading }
 import ./state { Stamp, VisitRow }
-import ./visit { Step }
-import ./weights { Kit, Layout }
+import ./visit { Run, Step }
+import ./weights { Instruction, Kit, Layout }
+import ./wording
 
 pub type Status = fit | measure | stuck | passed | stopped
 
@@ -21,19 +24,46 @@ pub fn summary(id: Str, row: VisitRow) -> VisitSummary {
   VisitSummary { id, started: row.started, status: status_of(row.visit.step) }
 }
 
+pub type PurposeView = baseline | trial | correction | undo
+
+table purpose_view(purpose: Purpose) -> PurposeView {
+  :baseline   => :baseline
+  :trial(_)   => :trial
+  :correction => :correction
+  :undo       => :undo
+}
+
+pub data RunView { purpose: PurposeView, fitted: Layout, reading: Reading, verdict: Verdict }
+
+fn run_view(run: Run) -> RunView {
+  RunView {
+    purpose: purpose_view(run.purpose),
+    fitted: run.sample.fitted,
+    reading: run.sample.reading,
+    verdict: run.verdict,
+  }
+}
+
 pub data VisitView {
   id: Text,
   machine: Text,
   started: Stamp,
   step: Int,
   status: Status,
+  say: Text,
+  purpose: PurposeView?,
+  instruction: Instruction?,
+  dead_end: DeadEnd?,
   fitted: Layout,
   kit: Kit,
+  runs: List<RunView>,
 }
 
 pub VisitView is Json
 
 pub fn view(id: Str, row: VisitRow) -> VisitView {
+  claim result.instruction == row.visit.instruction() and result.fitted == row.visit.fitted
+
   visit = row.visit
   VisitView {
     id,
@@ -41,7 +71,16 @@ pub fn view(id: Str, row: VisitRow) -> VisitView {
     started: row.started,
     step: row.step_number,
     status: status_of(visit.step),
+    say: wording.say(visit),
+    purpose: if visit.step is :fit(purpose, _) | :measure(purpose) {
+      purpose_view(purpose)
+    } else {
+      none
+    },
+    instruction: visit.instruction(),
+    dead_end: if visit.step is :stuck(why) { why } else { none },
     fitted: visit.fitted,
     kit: visit.kit,
+    runs: visit.runs.map(run => run_view(run)),
   }
 }

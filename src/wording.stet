@@ -1,0 +1,64 @@
+// The guide's next step, in words that an engineer can follow.
+import ./guide { DeadEnd, Purpose, Verdict }
+import ./profile { Planes }
+import ./visit { Visit }
+import ./weights { Weight }
+
+pub fn say(visit: Visit) -> Text {
+  match visit.step {
+    :fit(purpose, _) => say_instruction(visit, purpose)
+    :measure(_) => "Run the machine at {visit.profile.rpm} rpm, and send each sensor's amplitude in {visit.profile.unit} and its phase."
+    :stuck(why) => explain(why)
+    :passed => "The reading passes. Leave the weights as they are."
+    :stopped => "The visit was stopped without a passing reading."
+  }
+}
+
+fn say_instruction(visit: Visit, purpose: Purpose) -> Text {
+  instruction = visit.instruction() else panic("a fit step has an instruction")
+  planes = visit.profile.planes
+  var sentences = List<Text>()
+  if visit.runs.last() is some(run) and remark(run.verdict) is some(text) { sentences.push(text) }
+  sentences.push("Stop and isolate the machine {aim(purpose)}.")
+  for weight in instruction.remove {
+    sentences.push("Take {grams(weight)} out of {place(planes, weight)}.")
+  }
+
+  for weight in instruction.fit {
+    sentences.push("Fit {grams(weight)} in {place(planes, weight)}.")
+  }
+
+  sentences.push("Then confirm.")
+  sentences.join(" ")
+}
+
+fn grams(weight: Weight) -> Text { "{weight.grams.text().without_trailing_zeros()} g" }
+
+fn place(planes: Planes, weight: Weight) -> Text {
+  plane = planes[weight.plane - 1]
+  degrees = plane.holes[weight.hole - 1].degrees.text().without_trailing_zeros()
+  "{plane.name} hole {weight.hole} ({degrees}°)"
+}
+
+table aim(purpose: Purpose) -> Str {
+  :trial(_)          => "for a trial"
+  :correction        => "for a correction"
+  :baseline or :undo => "to go back to the earlier weights"
+}
+
+table remark(verdict: Verdict) -> Str? {
+  :trial_too_small => "That trial barely changed the reading, so it won't be used."
+  :unexpected      => "That correction didn't work as predicted. Check the weights, the sensors and for loose parts."
+  _                => none
+}
+
+fn explain(why: DeadEnd) -> Str {
+  match why {
+    :no_usable_trial =>
+      "No safe trial from this kit changes the reading enough. Check the sensors and the kit."
+    :no_better_weights => "No better weights were found in this kit, within the holes' limits."
+    :planes_alike =>
+      "The two planes have nearly the same effect, so what's left can't be corrected."
+    :too_many_runs => "The readings aren't settling, so the cause may not be unbalance."
+  }
+}
