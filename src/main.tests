@@ -203,3 +203,59 @@ test "a step is answered once, by its engineer, in turn" with scenarios {
     expect answer(sue, running, "stop").text_at("status") == "stopped"
   })
 }
+
+fn report_of(reader: TestClient, shown: Reply) -> Reply {
+  reader.get("/visits/{shown.text_at("id")}/report")
+}
+
+test "the report lists the weights that are on, and the next visit starts with them"
+    with scenarios {
+  with_server(() => {
+    (ann, machine) = (hire("ann"), approved_machine(fan(wide_rotor().planes)))
+    var on_rotor = List<Weight>(), reports = List<(Reply, Text)>()
+    for rotor in [
+      wide_rotor(),
+      Rotor { ..wide_rotor(), heavy: [(60, 190), (25, 300)] },
+      wide_rotor(),
+    ] {
+      first = start_visit(ann, machine)
+      expect weights_at(first, "fitted").sorted() == on_rotor.sorted()
+      expect report_of(ann, first).status() == 409
+
+      report = report_of(ann, work(ann, first, rotor, edit on_rotor))
+      expect report.json_at("passed") == "true"
+        and weights_at(report, "fitted") == on_rotor.sorted()
+      expect report.json_at("final_reading") == json.encode(rotor.read(on_rotor))
+      reports.push((first, report.body))
+    }
+
+    expect log_in("boss").put(machine, kiln_fan()).status() == 200
+    for (visit, body) in reports { expect report_of(ann, visit).body == body }
+  })
+}
+
+test "a stopped visit's report has the trial weight that was left on" with scenarios {
+  with_server(() => {
+    (ann, rotor) = (hire("ann"), narrow_rotor())
+    trial = measure(ann, start_visit(ann, approved_machine(fan(rotor.planes))), rotor)
+    expect answer(ann, trial, "stop").text_at("error") == "weights_unknown"
+
+    report = report_of(ann, answer(ann, answer(ann, trial, "confirm"), "stop"))
+    expect report.json_at("fitted") == trial.json_at("instruction.fit")
+    expect report.json_at("passed") == "false" and report.json_at("final_reading") == "null"
+  })
+}
+
+test "once the holes are revised, the engineer has to say where the old weights are"
+    with scenarios {
+  with_server(() => {
+    (boss, machine) = (log_in("boss"), approved_machine(fan([ring(4, 60)])))
+    first = start_visit(boss, machine, `,"found":[{"plane":1,"hole":2,"grams":5}]`)
+    expect answer(boss, first, "stop").status() == 200
+    expect boss.put(machine, kiln_fan()).status() == 200
+    expect boss.post("{machine}/approval", `{"revision":2}`).status() == 200
+
+    expect start_visit(boss, machine).text_at("error") == "weights_unknown"
+    expect start_visit(boss, machine, `,"found":[{"plane":1,"hole":3,"grams":5}]`).status() == 201
+  })
+}

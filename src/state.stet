@@ -22,7 +22,7 @@ pub data VisitRow {
   ended: Stamp? = none,
   step_number: Int = 1,
   visit: Visit,
-}
+} where (ended is not none) == visit.has_ended()
 
 // Both are by machine, which can have only one open visit.
 pub data VisitIndexes { machine: store.Index<Text>, open: store.Index<Text> }
@@ -42,6 +42,10 @@ pub type State {
 pub State is store.Tables
 
 pub fn State.open_visit(self, machine: Str) -> Text? { @visits.find(it => it.open, machine)?.0 }
+
+pub fn State.last_visit(self, machine: Str) -> VisitRow? {
+  @visits.all_with_key(it => it.machine, machine).reversed().limit(1).values().first()
+}
 
 pub fn State.check_no_open_visit(self, machine: Str) {
   if @open_visit(machine) is not none {

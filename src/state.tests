@@ -16,9 +16,9 @@ fn anns_visit(machine: Str, profile: Profile = fan([ring(8, 60)])) -> VisitRow {
 fn moved_on(row: VisitRow) -> VisitRow { VisitRow { ..row, step_number: row.step_number + 1 } }
 
 fn stopped(row: VisitRow) -> VisitRow {
-  var next = moved_on(row)
-  next.visit.stop([]) catch _ { panic("the visit is open") }
-  next
+  var visit = copy row.visit
+  visit.stop([]) catch _ { panic("the visit is open") }
+  VisitRow { ..moved_on(row), ended: by("ann"), visit }
 }
 
 // Returns whether the rules let this person make the edit. Sue is the only supervisor.

@@ -5,7 +5,9 @@ import server/http { Created, Reply, Request, Response, SignedIn }
 import server/verbs { Verbs }
 import ./access
 import ./paging { Page, Wanted }
+import ./profile { Profile }
 import ./reading { Reading }
+import ./report { Report, report }
 import ./state { database, stamp, VisitRow }
 import ./views { VisitSummary, VisitView }
 import ./visit { Refusal, Visit }
@@ -18,6 +20,7 @@ pub fn add_routes(edit router: http.Router<Text>) {
   router.write("POST /visits/:id/readings", record)
   router.write("POST /visits/:id/confirm", confirm)
   router.write("POST /visits/:id/stop", stop)
+  router.read("GET /visits/:id/report", show_report)
 }
 
 fn list(_: SignedIn<Text>, request: Request, id: Str, wanted: Wanted) -> Page<VisitSummary> {
@@ -33,7 +36,14 @@ fn show(_: SignedIn<Text>, request: Request, id: Str) -> VisitView {
   database.read(request, state => views.view(id, error.found(state.visits.get(id))))
 }
 
-data NewVisit is Json { kit: Kit, found: Layout = [] }
+fn show_report(_: SignedIn<Text>, request: Request, id: Str) -> Report {
+  database.read(request, state => {
+    report(error.found(state.visits.get(id)))
+      else fail error.conflict("The visit hasn't ended.", code: "visit_open")
+  })
+}
+
+data NewVisit is Json { kit: Kit, found: Layout? }
 
 fn start(caller: SignedIn<Text>, request: Request, id: Str, new: NewVisit) -> Response {
   database.write(request, caller, (state, tx) => {
@@ -43,12 +53,28 @@ fn start(caller: SignedIn<Text>, request: Request, id: Str, new: NewVisit) -> Re
     }
 
     state.check_no_open_visit(id)
-    visit = Visit.start(machine.profile, new.kit, new.found, []) catch e { fail misfit_error(e) }
+    found = new.found else left_behind(state.last_visit(id), machine.profile)
+    visit = Visit.start(machine.profile, new.kit, found, []) catch e { fail misfit_error(e) }
     row = VisitRow { machine: id, revision: machine.revision, started: stamp(tx), visit }
     visit_id = tx.new_id()
     state.visits.insert(visit_id, row)
     Created(views.view(visit_id, row)).respond()
   })
+}
+
+// The weights that the last visit left on the rotor.
+fn left_behind(last: VisitRow?, profile: Profile) -> Layout {
+  claim if succeeds { result == (last?.visit.fitted else []) }
+
+  row = last else return []
+  if row.visit.profile.planes != profile.planes and not row.visit.fitted.is_empty() {
+    fail error.conflict(
+      "The planes have been revised, so list the weights that are on in `found`.",
+      code: "weights_unknown",
+    )
+  }
+
+  row.visit.fitted
 }
 
 data NewReading is Json { step: Int, reading: Reading }
@@ -81,20 +107,22 @@ fn take_step(
   event: Event,
 ) -> Response {
   database.write(request, caller, (state, tx) => {
-    var row = error.found(state.visits.get(id))
+    row = error.found(state.visits.get(id))
     access.check_may(tx, if event is :stop(_) { :stop } else { :work }, row)
     if step != row.step_number { fail refusal_error(:wrong_step) }
-    apply(edit row.visit, event) catch e {
+
+    var visit = copy row.visit
+    apply(edit visit, event) catch e {
       match e {
         Refusal(refusal) => fail refusal_error(refusal)
         Misfit(misfit) => fail misfit_error(misfit)
       }
     }
 
-    row.step_number += 1
-    if row.visit.has_ended() { row.ended = stamp(tx) }
-    state.visits.put(id, row)
-    http.json_of(200, views.view(id, row))
+    ended = if visit.has_ended() { some(stamp(tx)) } else { none }
+    next = VisitRow { ..row, step_number: row.step_number + 1, ended, visit }
+    state.visits.put(id, next)
+    http.json_of(200, views.view(id, next))
   })
 }
 
