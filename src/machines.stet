@@ -6,7 +6,7 @@ import server/verbs { Verbs }
 import ./access
 import ./paging { Page, Wanted }
 import ./profile { Profile }
-import ./state { database, Machine, Stamp, stamp }
+import ./state { database, Machine, SavedResponse, Stamp, stamp }
 
 pub fn add_routes(edit router: http.Router<Text>) {
   router.read("GET /machines", list)
@@ -14,9 +14,21 @@ pub fn add_routes(edit router: http.Router<Text>) {
   router.read("GET /machines/:id", show)
   router.write("PUT /machines/:id", revise)
   router.write("POST /machines/:id/approval", approve)
+  router.write("PUT /machines/:id/response", save_response)
+  router.write("DELETE /machines/:id/response", withdraw_response)
 }
 
-data MachineView { id: Text, revision: Int, approval: Stamp?, profile: Profile }
+// `planes` is those that later visits need no trial on.
+data ResponseView { visit: Text, approval: Stamp, planes: List<Int> }
+
+data MachineView {
+  id: Text,
+  revision: Int,
+  approval: Stamp?,
+  response: ResponseView?,
+  profile: Profile,
+}
+
 MachineView is Json { writes_null = true }
 
 fn view(id: Str, machine: Machine) -> MachineView {
@@ -24,6 +36,11 @@ fn view(id: Str, machine: Machine) -> MachineView {
     id,
     revision: machine.revision,
     approval: machine.approval,
+    response: machine.response.map(saved => ResponseView {
+      visit: saved.visit,
+      approval: saved.approval,
+      planes: saved.trials.map(trial => Int(trial.plane)).sorted(),
+    }),
     profile: machine.profile,
   }
 }
@@ -77,5 +94,47 @@ fn approve(caller: Staff<Text>, request: Request, id: Str, approval: Approval) -
     if machine.approval is none { machine.approval = stamp(tx) }
     state.machines.put(id, machine)
     http.json_of(200, view(id, machine))
+  })
+}
+
+data ResponseSource is Json { visit: Text }
+
+fn save_response(
+  caller: Staff<Text>,
+  request: Request,
+  id: Str,
+  source: ResponseSource,
+) -> Response {
+  database.write(request, caller, (state, tx) => {
+    access.check_supervisor(tx)
+    var machine = error.found(state.machines.get(id))
+    row = error.found(state.visits.get(source.visit))
+    if row.machine != id or row.revision != machine.revision or machine.approval is none {
+      fail error.conflict(
+        "That visit didn't use this revision of this profile.",
+        code: "wrong_revision",
+      )
+    }
+
+    if row.visit.step is not :passed {
+      fail error.conflict("That visit didn't pass.", code: "not_passed")
+    }
+
+    trials = row.visit.trials()
+    if trials.is_empty() or trials == row.visit.saved {
+      fail error.conflict("That visit has no trials of its own to save.", code: "no_trials")
+    }
+
+    machine.response = SavedResponse { visit: source.visit, approval: stamp(tx), trials }
+    state.machines.put(id, machine)
+    http.json_of(200, view(id, machine))
+  })
+}
+
+fn withdraw_response(caller: Staff<Text>, request: Request, id: Str) -> Response {
+  database.write(request, caller, (state, tx) => {
+    access.check_supervisor(tx)
+    state.machines.put(id, Machine { ..error.found(state.machines.get(id)), response: none })
+    http.empty(204)
   })
 }

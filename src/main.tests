@@ -259,3 +259,56 @@ test "once the holes are revised, the engineer has to say where the old weights 
     expect start_visit(boss, machine, `,"found":[{"plane":1,"hole":3,"grams":5}]`).status() == 201
   })
 }
+
+fn save_response(by: TestClient, machine: Str, shown: Reply) -> Reply {
+  by.put("{machine}/response", json.object().put("visit", shown.text_at("id")).finish())
+}
+
+// Returns the purpose of the first instruction of a new visit, and stops it.
+fn first_purpose(engineer: TestClient, machine: Str, more: Str = "") -> Text {
+  told = measure(engineer, start_visit(engineer, machine, `,"found":[]` + more), wide_rotor())
+  expect answer(engineer, told, "stop", `,"fitted":[]`).status() == 200
+  told.text_at("purpose")
+}
+
+test "a response spares later trials only while a supervisor has it saved" with scenarios {
+  with_server(() => {
+    (ann, sue) = (hire("ann"), hire("sue", "supervisor"))
+    machine = approved_machine(fan(wide_rotor().planes))
+    var on_rotor = List<Weight>()
+    passed = work(ann, start_visit(ann, machine), wide_rotor(), edit on_rotor)
+    expect save_response(ann, machine, passed).status() == 403
+    expect save_response(sue, machine, passed).json_at("response.planes") == "[1,2]"
+
+    worn = Rotor { ..wide_rotor(), heavy: [(60, 190), (25, 300)] }
+    later = work(ann, start_visit(ann, machine), worn, edit on_rotor)
+    expect later.text_at("status") == "passed" and later.int_at("runs.size") == 2
+    expect save_response(sue, machine, later).text_at("error") == "no_trials"
+    expect first_purpose(ann, machine) == "correction"
+    expect first_purpose(ann, machine, `,"fresh_trials":true`) == "trial"
+
+    expect ann.delete("{machine}/response").status() == 403
+    expect sue.delete("{machine}/response").status() == 204
+    expect first_purpose(ann, machine) == "trial"
+  })
+}
+
+test "a response comes from a passed visit to the same revision of the same machine"
+    with scenarios {
+  with_server(() => {
+    (boss, profile) = (log_in("boss"), fan(wide_rotor().planes))
+    machine = approved_machine(profile)
+    first = start_visit(boss, machine)
+    expect save_response(boss, machine, first).text_at("error") == "not_passed"
+
+    var on_rotor = List<Weight>()
+    passed = work(boss, first, wide_rotor(), edit on_rotor)
+    expect save_response(boss, approved_machine(profile), passed).text_at("error")
+      == "wrong_revision"
+    expect save_response(boss, machine, passed).status() == 200
+
+    expect boss.put(machine, kiln_fan()).json_at("response") == "null"
+    expect boss.post("{machine}/approval", `{"revision":2}`).status() == 200
+    expect save_response(boss, machine, passed).text_at("error") == "wrong_revision"
+  })
+}

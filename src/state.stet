@@ -4,6 +4,7 @@ import server/saved_state { Tx }
 import server/store
 import ./access
 import ./profile { Profile }
+import ./trial { Trial }
 import ./visit { Visit }
 
 // `by` is a member's id.
@@ -11,8 +12,16 @@ pub data Stamp { by: Text, at: Moment }
 
 pub fn stamp(tx: Tx) -> Stamp { Stamp { by: tx.user_id, at: tx.now } }
 
+// The trials of one visit, which later ones use in place of their own.
+pub data SavedResponse { visit: Text, approval: Stamp, trials: List<Trial> }
+
 // A machine with no approval is a draft.
-pub data Machine { profile: Profile, revision: Int = 1, approval: Stamp? = none }
+pub data Machine {
+  profile: Profile,
+  revision: Int = 1,
+  approval: Stamp? = none,
+  response: SavedResponse? = none,
+} where response is none or approval is not none
 
 // `step_number` goes up with each thing that the engineer reports, so that none is taken twice.
 pub data VisitRow {
@@ -86,10 +95,11 @@ pub State is saved_state.Stored {
       (none, some(row)) => before.machines.get(row.machine) is some(machine)
         and machine.approval is not none
         and row.visit.profile == machine.profile
+        and (row.visit.saved.is_empty() or machine.response?.trials == row.visit.saved)
       else => true
     })
 
-    kept_starts = tx.keeps_rule("a visit starts from an approved profile", starts_approved)
+    kept_starts = tx.keeps_rule("a visit starts from what was approved", starts_approved)
     proved require kept_starts
 
     only_open = visits.all_old_rows(before.visits, row => not row.visit.has_ended())

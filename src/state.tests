@@ -1,6 +1,7 @@
 // These tests break each rule in `State.rules` on purpose. The routes never do, so nothing else
 // would notice if a rule were weakened or removed.
-import ./samples { fan, ring }
+import ./samples { fan, ring, shown, weight }
+import ./trial { Sample }
 
 fn by(name: Str) -> Stamp { Stamp { by: name, at: Moment.epoch() } }
 
@@ -51,7 +52,7 @@ test "a changed profile is a new draft" {
   }
 }
 
-test "a visit starts from an approved profile" {
+test "a visit starts from what was approved" {
   expect is_allowed("ann", state => state.visits.put("new", anns_visit("approved")))
   for bad in [
     anns_visit("draft"),
@@ -94,4 +95,24 @@ test "a visit moves on, and keeps what it started from" {
   for bad in [same_step, other_profile, moved_on(anns_visit("approved"))] {
     expect not is_allowed("ann", state => state.visits.put("open", bad))
   }
+}
+
+test "only a supervisor saves a response, and a visit can't bring its own" {
+  before = Sample { fitted: [], reading: [shown(8, 0)] }
+  after = Sample { fitted: [weight(1, 1, 20)], reading: [shown(4, 0)] }
+  trials: List<Trial> = [Trial.of(1, before, after) else panic("the change is clear")]
+  machine = Machine {
+    ..approved(),
+    response: SavedResponse { visit: "ended", approval: by("sue"), trials },
+  }
+
+  name = each("ann", "sue")
+  expect is_allowed(name, state => state.machines.put("approved", machine)) == (name == "sue")
+
+  row = VisitRow {
+    ..anns_visit("approved"),
+    visit: Visit.start(approved().profile, [], [], trials),
+  }
+
+  expect not is_allowed("ann", state => state.visits.put("new", row))
 }

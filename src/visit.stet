@@ -51,6 +51,9 @@ pub fn Visit.start(profile: Profile, kit: Kit, found: Layout, saved: List<Trial>
 
 pub fn Visit.has_ended(self) -> Bool { @step is :passed | :stopped }
 
+// The trials that the guide trusts at this point.
+pub fn Visit.trials(self) -> List<Trial> { @findings?.trials else @saved }
+
 pub fn Visit.instruction(self) -> Instruction? {
   if @step is :fit(_, layout) { instruction(@fitted, layout) } else { none }
 }

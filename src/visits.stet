@@ -9,6 +9,7 @@ import ./profile { Profile }
 import ./reading { Reading }
 import ./report { Report, report }
 import ./state { database, stamp, VisitRow }
+import ./trial { Trial }
 import ./views { VisitSummary, VisitView }
 import ./visit { Refusal, Visit }
 import ./weights { Kit, Layout, Misfit }
@@ -43,7 +44,7 @@ fn show_report(_: SignedIn<Text>, request: Request, id: Str) -> Report {
   })
 }
 
-data NewVisit is Json { kit: Kit, found: Layout? }
+data NewVisit is Json { kit: Kit, found: Layout?, fresh_trials: Bool = false }
 
 fn start(caller: SignedIn<Text>, request: Request, id: Str, new: NewVisit) -> Response {
   database.write(request, caller, (state, tx) => {
@@ -54,7 +55,8 @@ fn start(caller: SignedIn<Text>, request: Request, id: Str, new: NewVisit) -> Re
 
     state.check_no_open_visit(id)
     found = new.found else left_behind(state.last_visit(id), machine.profile)
-    visit = Visit.start(machine.profile, new.kit, found, []) catch e { fail misfit_error(e) }
+    saved: List<Trial> = if new.fresh_trials { [] } else { machine.response?.trials else [] }
+    visit = Visit.start(machine.profile, new.kit, found, saved) catch e { fail misfit_error(e) }
     row = VisitRow { machine: id, revision: machine.revision, started: stamp(tx), visit }
     visit_id = tx.new_id()
     state.visits.insert(visit_id, row)
