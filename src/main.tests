@@ -312,3 +312,18 @@ test "a response comes from a passed visit to the same revision of the same mach
     expect save_response(boss, machine, passed).text_at("error") == "wrong_revision"
   })
 }
+
+test "a visit that's stuck goes on when the engineer fetches more weights" with scenarios {
+  with_server(() => {
+    (ann, rotor) = (hire("ann"), narrow_rotor())
+    first =
+      ann.post("{approved_machine(fan(rotor.planes))}/visits", `{"kit":[{"grams":20,"count":1}]}`)
+    var on_rotor = List<Weight>()
+    stuck = work(ann, first, rotor, edit on_rotor)
+    expect stuck.text_at("dead_end") == "no_better_weights"
+
+    resumed = answer(ann, stuck, "kit", `,"kit":` + json.encode(usual_kit()))
+    expect resumed.text_at("purpose") == "correction"
+    expect work(ann, resumed, rotor, edit on_rotor).text_at("status") == "passed"
+  })
+}

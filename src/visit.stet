@@ -95,18 +95,36 @@ pub fn Visit.record(edit self, reading: Reading) {
   var findings = @findings else Findings { base: sample, trials: @saved }
   verdict = findings.learn(@profile.planes, purpose, sample)
   @runs.push(Run { purpose, sample, verdict })
-  @step = @next_step(edit findings)
+  @step = @next_step(@bench(), edit findings)
   @findings = findings
 }
 
-fn Visit.next_step(self, edit findings: Findings) -> Step {
-  claim findings.base == (old findings).base
-  claim result is not (:passed | :stopped)
-  claim if @bench().allows(findings.base.fitted) and result is :fit(_, layout) {
-    @bench().allows(layout)
+// The engineer has fetched more weights, or lacks one that they listed. The kit still has to have
+// those that are on the rotor, and those that the guide may go back to. An instruction that's
+// waiting is replaced.
+pub fn Visit.change_kit(edit self, kit: Kit) {
+  claim if fails { identical(self, old self) } else { @kit == kit }
+
+  if @has_ended() { fail Refusal.wrong_step }
+  bench = Bench { ..@bench(), kit }
+  bench.check(@fitted)
+  if @findings is some(known) { bench.check(known.base.fitted) }
+  if @step is :measure(_) {
+    @kit = kit
+    return
   }
 
-  match findings.advise(@profile, @bench(), @fitted, @runs.size) {
+  var findings = @findings else panic("an instruction or a dead end follows a run")
+  step = @next_step(bench, edit findings)
+  self = Visit { ..self, kit, step, findings }
+}
+
+fn Visit.next_step(self, bench: Bench, edit findings: Findings) -> Step {
+  claim findings.base == (old findings).base
+  claim result is not (:passed | :stopped)
+  claim if bench.allows(findings.base.fitted) and result is :fit(_, layout) { bench.allows(layout) }
+
+  match findings.advise(@profile, bench, @fitted, @runs.size) {
     :stuck(why) => :stuck(why)
     :run(purpose, layout) if layout.sorted() == @fitted.sorted() => :measure(purpose)
     :run(purpose, layout) => :fit(purpose, layout)

@@ -1,4 +1,4 @@
-import ./samples { fan, narrow_rotor, shown, usual_kit, weight }
+import ./samples { fan, kit_of, narrow_rotor, shown, usual_kit, weight }
 
 fn started(found: Layout = []) -> Visit {
   Visit.start(fan(narrow_rotor().planes), usual_kit(), found, [])
@@ -54,4 +54,15 @@ test "a stored visit reads back, unless it breaks a rule" {
   expect Visit.from_stand_in(stored) == visit
   expect Visit.from_stand_in(StoredVisit { ..stored, kit: [] }) is none
   expect Visit.from_stand_in(StoredVisit { ..stored, step: :passed }) is none
+}
+
+test "an engineer who lacks a weight gets another instruction" {
+  var visit = told_to_fit_a_trial()
+  visit.change_kit(kit_of(1, [25]))
+  expect visit.instruction() == Instruction { remove: [], fit: [weight(1, 2, 25)] }
+
+  visit.confirm()
+  expect visit.change_kit(usual_kit()) fails :not_available
+  visit.change_kit(kit_of(3, [10, 25]))
+  expect visit.step is :measure(:trial(1))
 }

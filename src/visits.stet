@@ -20,6 +20,7 @@ pub fn add_routes(edit router: http.Router<Text>) {
   router.read("GET /visits/:id", show)
   router.write("POST /visits/:id/readings", record)
   router.write("POST /visits/:id/confirm", confirm)
+  router.write("POST /visits/:id/kit", change_kit)
   router.write("POST /visits/:id/stop", stop)
   router.read("GET /visits/:id/report", show_report)
 }
@@ -91,13 +92,19 @@ fn confirm(caller: SignedIn<Text>, request: Request, id: Str, done: Confirmation
   take_step(caller, request, id, done.step, :confirm)
 }
 
+data NewKit is Json { step: Int, kit: Kit }
+
+fn change_kit(caller: SignedIn<Text>, request: Request, id: Str, new: NewKit) -> Response {
+  take_step(caller, request, id, new.step, :change_kit(new.kit))
+}
+
 data Stop is Json { step: Int, fitted: Layout? }
 
 fn stop(caller: SignedIn<Text>, request: Request, id: Str, wanted: Stop) -> Response {
   take_step(caller, request, id, wanted.step, :stop(wanted.fitted))
 }
 
-type Event = record(Reading) | confirm | stop(Layout?)
+type Event = record(Reading) | confirm | change_kit(Kit) | stop(Layout?)
 
 // The client names the step that it's answering, so a late or repeated request can't answer
 // another.
@@ -132,6 +139,7 @@ fn apply(edit visit: Visit, event: Event) {
   match event {
     :record(reading) => visit.record(reading)
     :confirm => visit.confirm()
+    :change_kit(kit) => visit.change_kit(kit)
     :stop(seen) => visit.stop(seen)
   }
 }
