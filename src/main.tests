@@ -1,7 +1,9 @@
 // These tests run the real server on a simulated network, disk and clock.
 import json
 import tasks
-import server/scenarios { Reply, TestClient, anonymous, as_user }
+import server/access_test { Customer }
+import server/request_search
+import server/scenarios { Reply, TestClient, anonymous, as_user, kill, start }
 import ./profile { Profile }
 import ./samples { Rotor, fan, narrow_rotor, ring, usual_kit, wide_rotor }
 import ./weights { Weight }
@@ -326,4 +328,92 @@ test "a visit that's stuck goes on when the engineer fetches more weights" with 
     expect resumed.text_at("purpose") == "correction"
     expect work(ann, resumed, rotor, edit on_rotor).text_at("status") == "passed"
   })
+}
+
+test "when a confirmation races with its repeat and a stop, just one counts" with scenarios {
+  with_server(() => {
+    (ann, boss, rotor) = (hire("ann"), log_in("boss"), narrow_rotor())
+    trial = measure(ann, start_visit(ann, approved_machine(fan(rotor.planes))), rotor)
+    statuses = simulate(only: [], () => tasks.map_index(3, i => {
+      if i == 0 {
+        answer(boss, trial, "stop", `,"fitted":[]`).status()
+      } else {
+        answer(ann, trial, "confirm").status()
+      }
+    }))
+
+    expect statuses.sorted() == [200, 409, 409]
+    expect ann.get("/visits/{trial.text_at("id")}").int_at("fitted.size")
+      == if statuses[0] == 200 { 0 } else { 1 }
+  })
+}
+
+// Each run has a different fault inside `simulate`: a crash, a power loss, a full disk or a failed
+// sync.
+test "whatever fails, an acknowledged weight is kept, and a retry doesn't fit it twice"
+    with scenarios {
+  with_server(() => {
+    (ann, rotor) = (hire("ann"), narrow_rotor())
+    trial = measure(ann, start_visit(ann, approved_machine(fan(rotor.planes))), rotor)
+    (visit, retrying) = ("/visits/{trial.text_at("id")}", ann.with_header("idempotency-key", "k"))
+    reply = simulate(() => answer(retrying, trial, "confirm"))
+    if reply.end is :status(200) { expect ann.get(visit).body == reply.body }
+
+    expect answer(retrying, trial, "confirm").status() == 200
+    expect ann.get(visit).json_at("fitted") == trial.json_at("instruction.fit")
+  })
+}
+
+test "a visit goes on from where it was after a crash" with scenarios {
+  with_server(() => {
+    (ann, rotor) = (hire("ann"), wide_rotor())
+    trial = measure(ann, start_visit(ann, approved_machine(fan(rotor.planes))), rotor)
+    var on_rotor = weights_at(trial, "instruction.fit")
+    second = measure(ann, answer(ann, trial, "confirm"), rotor, on_rotor)
+
+    kill()
+    start([])
+    expect ann.get("/visits/{trial.text_at("id")}").body == second.body
+    expect work(ann, second, rotor, edit on_rotor).int_at("runs.size") == 4
+  })
+}
+
+// Sends each route a request that works, for the next two tests to vary. All the staff are one
+// company, so these "customers" share everything.
+fn set_up_staff(name: Str) -> Customer {
+  (supervisor, engineer) = (hire(name, "supervisor"), hire("{name}-engineer"))
+  (rotor, profile) =
+    (narrow_rotor(), Profile { ..fan(narrow_rotor().planes), name: "{name}'s fan" })
+  machine = "/machines/{engineer.post("/machines", json.encode(profile)).text_at("id")}"
+  _ = engineer.put(machine, json.encode(profile))
+  _ = supervisor.post("{machine}/approval", `{"revision":2}`)
+  var on_rotor = List<Weight>()
+  first =
+    answer(engineer, start_visit(engineer, machine), "kit", `,"kit":` + json.encode(usual_kit()))
+  _ = save_response(supervisor, machine, work(engineer, first, rotor, edit on_rotor))
+  _ = answer(engineer, start_visit(engineer, machine), "stop")
+  _ = measure(engineer, start_visit(engineer, machine), rotor)
+
+  change =
+    json.object().put("old_password", "{name}-spare password").put("password", "another password")
+  _ = hire("{name}-spare", "admin").post("/password", change.finish())
+  Customer {
+    people: [supervisor, engineer],
+    refused: [
+      (engineer, "POST DELETE /people/*"),
+      (engineer, "POST /machines/:id/approval"),
+      (engineer, "PUT DELETE /machines/:id/response"),
+    ],
+  }
+}
+
+test "strangers get nothing, and engineers don't get a supervisor's routes" with scenarios {
+  set_time_limit(5m)
+  access_test.run(with_server, set_up_staff, [:shared("/*")])
+}
+
+// This sends thousands of generated requests, and fails if one breaks a rule in state.stet, causes
+// a panic or gets a 500.
+test "no sequence of requests breaks a rule" (seed: request_search.Seed) with scenarios {
+  request_search.run(with_server, seed, set_up_staff)
 }
