@@ -6,7 +6,11 @@ import ./profile { Plane, Planes }
 import ./vector { Vector, polar }
 import ./weights { Bench, Grams, Layout, PlaneNumber, Weight, max_weights }
 
-const beam_width = 48
+// The beam narrows as the choices grow, so that a round takes about the same time on any rotor.
+// Other writers wait while it runs, and with many holes and sizes a near match is easy to find.
+fn beam_width(holes: Size, sizes: Size) -> Int {
+  (160_000 / ((holes + max_weights) * (sizes + 16))).clamp(4, 48)
+}
 
 // A round that gains nothing may still lead somewhere, as when two large weights nearly cancel.
 const max_idle_rounds = 3
@@ -32,18 +36,17 @@ pub fn net_weight(planes: Planes, layout: Layout, plane: PlaneNumber) -> Vector 
 data Candidate { layout: Layout, miss: Vector }
 
 // The closest candidates of one round, in order.
-type Shortlist { candidates: List<Candidate> = [] }
+type Shortlist { width: Int, candidates: List<Candidate> = [] }
 
 fn Shortlist.wants(self, miss: Vector) -> Bool {
-  @candidates.size < beam_width
-    or miss.squared_size() < @candidates[beam_width - 1].miss.squared_size()
+  @candidates.size < @width or miss.squared_size() < @candidates[@width - 1].miss.squared_size()
 }
 
 fn Shortlist.add(edit self, take candidate: Candidate) {
   distance = candidate.miss.squared_size()
   at = @candidates.partition_point(other => other.miss.squared_size() <= distance)
   @candidates.insert(at, candidate)
-  @candidates.truncate(beam_width)
+  @candidates.truncate(@width)
 }
 
 // The misses that the search has reached, to the milligram. Without them, the beam would fill with
@@ -105,7 +108,7 @@ fn next_round(
   ring = bench.planes[plane - 1]
   directions = ring.holes.map(hole => polar(1, hole.degrees))
   sizes = bench.sizes()
-  var shortlist = Shortlist {}
+  var shortlist = Shortlist { width: beam_width(ring.holes.size, sizes.size) }
   for parent in beam {
     for at, weight in parent.layout {
       if weight.plane != plane { continue }
@@ -117,7 +120,12 @@ fn next_round(
 
     if parent.layout.size == max_weights { continue }
     spare_sizes = sizes.filter(grams => bench.spare(parent.layout, grams) > 0)
+    heaviest = F64(spare_sizes.last() else continue)
     for index, hole in ring.holes {
+      // Skip a hole that couldn't come close enough with any weight up to the heaviest.
+      ideal = parent.miss.times(directions[index].conjugate()).x.clamp(0, heaviest)
+      if not shortlist.wants(parent.miss.minus(directions[index].scaled(ideal))) { continue }
+
       room = weights.room(parent.layout, plane, index + 1, hole)
       for grams in spare_sizes {
         if grams.units > room { break }

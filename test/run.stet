@@ -1,21 +1,119 @@
-// Tries the built server on real sockets and files. It's run in an empty folder, with the program's
-// path in PROGRAM, a free port in PORT, and its address in URL.
+// Takes the built server through a visit with the largest profile, kit and number of weights, and
+// kills it partway. It's run in an empty folder, with the program's path in PROGRAM, a free port in
+// PORT, and its address in URL.
 import exec
+import json { Json }
 import settings
 import web
+
+type Grams = Decimal(2)
+
+data Hole is Json { degrees: Int, max_grams: Grams }
+data Plane is Json { name: Text, radius_mm: Int, holes: List<Hole> }
+data Supply is Json { grams: Grams, count: Int }
+data Vibration is Json { amplitude: F64, degrees: F64 }
+data Login is Json { token: Text }
+data Machine is Json { id: Text }
+data Weight is Json { plane: Int, hole: Int, grams: Grams }
+data Visit is Json { id: Text, step: Int, status: Text, fitted: List<Weight> }
+data Report is Json { passed: Bool, fitted: List<Weight> }
 
 // Starts the server, and waits until it says that it's ready.
 fn start() -> exec.Child {
   program = settings.program("PROGRAM") else panic("PROGRAM isn't set")
-  options = exec.Start { output: :pipe, error: :inherit, overrides: exec.any_environment() }
+  options = exec.Start {
+    output: :pipe,
+    error: :inherit,
+    overrides: exec.any_environment(),
+    env: [
+      exec.Variable { name: "ADMIN_NAME", value: "boss" },
+      exec.Variable { name: "ADMIN_PASSWORD", value: "a long password" },
+    ],
+  }
+
   :started(server) = exec.start(program, options) else panic("the server didn't start")
   if Exec.stream(server, :output)?.next() is none { panic("the server didn't start") }
   server
 }
 
+fn largest_profile() -> Text {
+  holes = List.filled_by(72, i => Hole { degrees: 5 * i, max_grams: 12 })
+  json.object()
+    .put("name", "Mine fan")
+    .put("rotor_kg", 5000)
+    .put("rpm", 1480)
+    .put("unit", "mm/s")
+    .put("tolerance", 1)
+    .put("planes", List.filled(2, Plane { name: "wheel", radius_mm: 300, holes }))
+    .finish()
+}
+
+// Nearly every weight has a size of its own, which gives the search the most to try.
+fn largest_visit() -> Text {
+  kit = List.filled_by(24, i => Supply { grams: Grams.units(37 * (i + 1)), count: 10_000 })
+  found = List.filled_by(64, i => Weight {
+    plane: 1 + i % 2,
+    hole: i + 1,
+    grams: Grams.units(4 * (i + 1)),
+  })
+
+  json.object().put("kit", kit).put("found", found).finish()
+}
+
+// Each end is about 140 g out, and shakes the other's bearing a third as much as its own.
+fn reading(fitted: [Weight]) -> List<Vibration> {
+  unbalance: List<Weight> = [
+    Weight { plane: 1, hole: 9, grams: 150 },
+    Weight { plane: 2, hole: 30, grams: 130 },
+  ]
+  List.filled_by(2, sensor => {
+    var x = 0.0, y = 0.0
+    for weight in unbalance + fitted {
+      size = F64(weight.grams) * if weight.plane == sensor + 1 { 0.3 } else { 0.1 }
+      angle = F64(5 * (weight.hole - 1)).to_radians()
+      x += size * angle.cos()
+      y += size * angle.sin()
+    }
+
+    Vibration {
+      amplitude: ((x * x + y * y).sqrt() * 100).round() / 100,
+      degrees: (y.atan2(x).to_degrees().round() + 360) % 360,
+    }
+  })
+}
+
 fn main() {
   url = settings.url("URL") else panic("URL isn't set")
-  server = start()
-  _ = web.Client { site: web.site(url) }.request("/healthz", web.Request {})
+  var api = web.Client { site: web.site(url) }, server = start()
+  token = api.post_json<Login>("/login", `{"name":"boss","password":"a long password"}`).token
+  api.auth = web.bearer_from_secret(copy token, url)
+  machine = api.post_json<Machine>("/machines", largest_profile()).id
+  _ = api.post_json<Machine>("/machines/{machine}/approval", `{"revision":1}`)
+
+  var visit = api.post_json<Visit>("/machines/{machine}/visits", largest_visit())
+  while visit.status is "fit" | "measure" {
+    visit = if visit.status == "fit" {
+      api.post_json<Visit>(
+        "/visits/{visit.id}/confirm",
+        json.object().put("step", visit.step).finish(),
+      )
+    } else {
+      body = json.object().put("step", visit.step).put("reading", reading(visit.fitted)).finish()
+      api.post_json<Visit>("/visits/{visit.id}/readings", body)
+    }
+
+    if visit.step == 5 {
+      _ = exec.stop(server, :kill, 0s)
+      server = start()
+      if api.get_json<Visit>("/visits/{visit.id}") != visit { panic("a step was lost") }
+    }
+  }
+
+  report = api.get_json<Report>("/visits/{visit.id}/report")
+  if not report.passed { panic("the visit didn't pass") }
+  if report.fitted != visit.fitted.sorted_by(weight => (weight.plane, weight.hole, weight.grams)) {
+    panic("the report has other weights")
+  }
+
   if exec.stop(server, :term, 10s) is not :exited(0) { panic("the server didn't stop cleanly") }
 }
