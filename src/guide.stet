@@ -3,7 +3,7 @@ import ./correction { correction }
 import ./profile { Hundredths, Planes, Profile, max_planes }
 import ./reading { worst }
 import ./response { Influence, largest, predict, weight_added }
-import ./trial { Sample, Trial }
+import ./trial { Sample, Trial, is_clear_change }
 import ./trial_weight { heaviest_trial, trial_layout }
 import ./weights { Bench, Layout, PlaneNumber }
 
@@ -44,6 +44,11 @@ fn Findings.influences(self, planes: Planes) -> List<Influence> {
 // Takes in a run that didn't pass.
 pub fn Findings.learn(edit self, planes: Planes, purpose: Purpose, sample: Sample) -> Verdict {
   claim @base == old @base or @base == sample
+
+  // Corrections are calculated from `base` and `trials`, so a trial that's too small is in neither.
+  claim if purpose is :trial(_) and not is_clear_change((old @base).reading, sample.reading) {
+    @base == old @base and @trials == old @trials and result is :trial_too_small
+  }
 
   match purpose {
     :baseline | :undo => {

@@ -79,6 +79,8 @@ pub fn Visit.confirm(edit self) {
 // The engineer has run the machine with the fitted weights.
 pub fn Visit.record(edit self, reading: Reading) {
   claim if fails { identical(self, old self) }
+  claim succeeds == (old @step is :measure(_) and reading.size == @profile.planes.size)
+  claim if succeeds { @runs.last()?.sample == Sample { fitted: @fitted, reading } }
   claim if succeeds {
     (@step is :passed) == every vibration in reading { vibration.amplitude <= @profile.tolerance }
   }
