@@ -181,7 +181,8 @@ test "a trial that barely shows is said to be unused, and replaced" with scenari
     (ann, rotor) = (hire("ann"), narrow_rotor())
     trial = measure(ann, start_visit(ann, approved_machine(fan(rotor.planes))), rotor)
     expect trial.text_at("say")
-      == "Stop and isolate the machine for a trial. Fit 20 g in wheel hole 2 (45°). Then confirm."
+      == "Stop and isolate the machine for a trial. Fit 20 g in wheel hole 2 (45°). "
+        + "Check that the rotor has 1 weight in all, and confirm."
 
     again = measure(ann, answer(ann, trial, "confirm"), rotor)
     expect again.text_at("runs.1.verdict") == "trial_too_small"

@@ -6,7 +6,7 @@ import ./weights { Weight }
 
 pub fn say(visit: Visit) -> Text {
   match visit.step {
-    :fit(purpose, _) => say_instruction(visit, purpose)
+    :fit(purpose, layout) => say_instruction(visit, purpose, layout.size)
     :measure(_) => "Run the machine at {visit.profile.rpm} rpm, and send each sensor's amplitude in {visit.profile.unit} and its phase."
     :stuck(why) => explain(why)
     :passed => "The reading passes. Leave the weights as they are."
@@ -14,7 +14,7 @@ pub fn say(visit: Visit) -> Text {
   }
 }
 
-fn say_instruction(visit: Visit, purpose: Purpose) -> Text {
+fn say_instruction(visit: Visit, purpose: Purpose, total: Size) -> Text {
   instruction = visit.instruction() else panic("a fit step has an instruction")
   planes = visit.profile.planes
   var sentences = List<Text>()
@@ -28,7 +28,9 @@ fn say_instruction(visit: Visit, purpose: Purpose) -> Text {
     sentences.push("Fit {grams(weight)} in {place(planes, weight)}.")
   }
 
-  sentences.push("Then confirm.")
+  sentences.push(
+    "Check that the rotor has {total.with_noun("weight", "weights")} in all, and confirm."
+  )
   sentences.join(" ")
 }
 
