@@ -66,9 +66,10 @@ fn reading(fitted: [Weight]) -> List<Vibration> {
     Weight { plane: 1, hole: 9, grams: 150 },
     Weight { plane: 2, hole: 30, grams: 130 },
   ]
+  everything = unbalance + fitted
   List.filled_by(2, sensor => {
     var x = 0.0, y = 0.0
-    for weight in unbalance + fitted {
+    for weight in everything {
       size = F64(weight.grams) * if weight.plane == sensor + 1 { 0.3 } else { 0.1 }
       angle = F64(5 * (weight.hole - 1)).to_radians()
       x += size * angle.cos()
