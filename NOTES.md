@@ -16,3 +16,35 @@ SPEC.md is a short brief. These are the readings that were chosen, for the owner
 5. A visit passes only on a reading within tolerance, taken with the reported weights on.
 6. No visit uses a profile or a saved response that a supervisor hasn't approved.
 7. Two people are never guided on one machine at once, and no step of mine is counted twice.
+
+## Other rules
+**Trials**
+- A trial is clear if some sensor's vibration moved by a quarter of the worst amplitude before it. Its movement is the larger of the change in amplitude, and the smaller amplitude times the change in phase as a share of 60° (up to all of it).
+- A trial's net weight never pulls harder at speed than its plane's share of the rotor weighs. The first aims at a tenth of that, and one that's too small is followed by one about twice as heavy.
+- Each trial starts from the weights before the trials, and may move or take off weights that are already there.
+- A passing reading ends the visit, even on a trial. The trial weight then stays on, and is in the report.
+
+**Corrections**
+- A correction aims at half the tolerance with few changes, and is only proposed if it should pass or lower the worst reading by a tenth.
+- If one end gives no usable trial, the other is corrected alone. Two ends with nearly the same effect aren't solved as a pair.
+- A correction that gains less than half of what was predicted makes the visit drop its trials, saved or not, and measure new ones. If it made the reading worse, it's undone first. The machine keeps its saved response until a supervisor changes it.
+
+**Dead ends**
+- Before giving up, the guide has any trial weight taken off and the machine measured again. If it finds no correction from trials that no correction has borne out, it repeats them once.
+- A stuck visit stays open, until its kit is changed or it's stopped. After 100 runs, and one more to undo the last, it's stuck for good.
+
+**Weights**
+- Without `found`, a visit starts with the weights in the machine's last report. If there were some and the planes have been revised since, `found` is required.
+- Listed weights have to be in holes that exist, within their limits. Those in `fitted` also have to come from the kit or `found`.
+- Stopping while an instruction is waiting requires `fitted`, since it may have been partly carried out.
+- Changing the kit replaces a waiting instruction with one that starts from the confirmed weights. The new kit has to cover those, and the ones from before the current trials or correction.
+- A report has no final reading if the weights were changed after the last run.
+
+**Profiles and people**
+- Revising a profile drops its saved response, and is refused while a visit is open. A supervisor may approve their own draft, or save their own visit's response.
+- A response may cover one end of two, and later visits then trial the other.
+- Nobody can give a role above their own. Machines, visits and accounts are never deleted.
+
+**Sizes**
+- A machine has 1 or 2 planes of up to 72 holes, and carries up to 64 weights. A kit has up to 24 lines. There are up to 100,000 machines, with 10,000 visits each.
+- Grams and degrees have up to two decimal places, and amplitudes three. Angles are from 0 to under 360.

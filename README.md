@@ -1,3 +1,80 @@
 # Fan Balancing Guide
 
-An HTTP service that leads a field engineer through balancing a fan. SPEC.md describes it.
+An HTTP service that leads a field engineer through balancing a fan. It asks for a reading, proposes a trial weight for each end of the shaft, and works out a correction by influence coefficients. It splits that across the real holes with the weights in the engineer's kit, and asks for more runs until the reading passes. Supervisors approve each machine's profile, and can save a visit's measured response so that later visits need no trials.
+
+## Running it
+
+    stet build
+    ADMIN_NAME=boss ADMIN_PASSWORD='a long password' tmp/main
+
+It listens at `HOST` and `PORT` (127.0.0.1:8080), and keeps its data in `DATA` (data/). Before other machines reach it, set `HOSTS` to its names and put it behind TLS.
+
+Here is a whole visit, in another terminal:
+
+```sh
+field() { python3 -c "import json, sys; print(json.load(sys.stdin)['$1'])"; }
+post() { curl -s "127.0.0.1:8080$1" -H "Authorization: Bearer $TOKEN" --json "$2"; }
+TOKEN=$(curl -s 127.0.0.1:8080/login --json '{"name": "boss", "password": "a long password"}' | field token)
+
+FAN=$(post /machines '{"name": "Kiln fan", "rotor_kg": 150, "rpm": 1480, "unit": "mm/s", "tolerance": 1,
+  "planes": [{"name": "wheel", "radius_mm": 300, "holes": [
+    {"degrees": 0, "max_grams": 60}, {"degrees": 90, "max_grams": 60},
+    {"degrees": 180, "max_grams": 60}, {"degrees": 270, "max_grams": 60}]}]}' | field id)
+post /machines/$FAN/approval '{"revision": 1}' | field approval
+VISIT=$(post /machines/$FAN/visits '{"kit": [{"grams": 20, "count": 4}, {"grams": 30, "count": 4}]}' | field id)
+
+post /visits/$VISIT/readings '{"step": 1, "reading": [{"amplitude": 7.2, "degrees": 214}]}' | field say
+# … Fit 20 g in wheel hole 1 (0°). …
+post /visits/$VISIT/confirm '{"step": 2}' | field say
+post /visits/$VISIT/readings '{"step": 3, "reading": [{"amplitude": 4.5, "degrees": 244}]}' | field say
+# … Take 20 g out of wheel hole 1 (0°). Fit 30 g in wheel hole 1 (0°). Fit 20 g in wheel hole 2 (90°). …
+post /visits/$VISIT/confirm '{"step": 4}' | field say
+post /visits/$VISIT/readings '{"step": 5, "reading": [{"amplitude": 0.3, "degrees": 80}]}' | field say
+curl -s 127.0.0.1:8080/visits/$VISIT/report -H "Authorization: Bearer $TOKEN"
+```
+
+Planes and holes are numbered from 1, in the profile's order. A weight is `{"plane", "hole", "grams"}`, and a reading has one vibration for each plane's bearing. **Count the holes' angles in the direction in which moving a weight raises the meter's phase.** Their zero needn't match the meter's, but keep the sensors and the phase mark in the same places, and the speed the same, for every run and for as long as a response is saved.
+
+## Routes
+
+| Route | Who | Body, or what it does |
+|-|-|-|
+| `POST /login` | anyone | `name`, `password` |
+| `POST /logout`, `POST /password` | signed in | The second takes `old_password`, `password` |
+| `GET /people`, `/machines`, `/machines/:id/visits` | signed in | Lists, with `?limit=` and `?from=` the last page's `next` |
+| `POST /people` | supervisor | `name`, `password`, `role`: `engineer`, `supervisor` or `admin` |
+| `DELETE /people/:id` | supervisor | Disables someone of a lower role |
+| `POST /machines` | signed in | A profile, which starts as a draft |
+| `GET /machines/:id`, `/visits/:id` | signed in | Shows one |
+| `PUT /machines/:id` | signed in, or a supervisor once it's approved | A profile, which becomes a new draft revision |
+| `POST /machines/:id/approval` | supervisor | `revision` |
+| `PUT`, `DELETE /machines/:id/response` | supervisor | Saves the trials of a passed `visit`, or withdraws them |
+| `POST /machines/:id/visits` | signed in | `kit`, and optionally `found` (the weights already on) and `fresh_trials` |
+| `POST /visits/:id/readings` | its engineer | `step`, `reading` |
+| `POST /visits/:id/confirm` | its engineer | `step`, once the instruction has been carried out |
+| `POST /visits/:id/kit` | its engineer | `step`, and the whole `kit`, including what's been fitted from it |
+| `POST /visits/:id/stop` | its engineer, or a supervisor | `step`, and optionally `fitted` (the weights that are on) |
+| `GET /visits/:id/report` | signed in | The final report, once the visit has ended |
+
+A visit's `status` says what's next, and `say` puts it in words: `measure`, `fit` (with an `instruction`), `stuck` (with a `dead_end`), `passed` or `stopped`. Each request names the `step` that it answers, and gets 409 if the visit has moved on. A write may also carry an `idempotency-key` header. An error is `{"error": code, "message": text}`.
+
+## What's proved, and what isn't
+
+**Proved**
+- Following an `instruction` takes off only weights that are on, uses only holes that exist, leaves each within its limit, and uses no more of a size than the kit and the found weights supply. The search fits each weight through one proved check, so that part is checked on every call.
+- A trial is only kept, in a visit or a saved response, if it clearly changed the reading, and one that didn't changes nothing that corrections are calculated from. If no amplitude moved by a quarter of the worst one and no phase by 15°, the change is never clear. If an amplitude did move by that much, it always is.
+- A visit's fitted weights change only by exactly the instruction that's confirmed, or to the list that's given when it's stopped. The report lists exactly those, and a visit that has ended never changes.
+- A visit passes just when every sensor is within tolerance, in a reading that's recorded with the final weights on.
+- Only a supervisor approves a profile or saves a response, a changed profile is a draft again, and a visit uses only what was approved when it started. Only its engineer carries it on, though a supervisor may stop it.
+
+The proofs trust the server library's store and sign-in.
+
+**Checked at run time:** a machine has one open visit at most, its profile doesn't change under one, and the quotas hold.
+
+**Only tested**
+- That corrections work: against worked examples, and on simulated rotors with noise and mistyped readings. The split is a search, which may miss the best layout, and is compared with trying every layout on small rotors.
+- The size of trial weights, including their safe maximum.
+- That a visit starts with the weights that the last one left, and that a response is saved only from a passed visit to the same revision.
+- The words in `say`, the JSON, managing people, and what happens in races and crashes.
+
+Nothing can check that an engineer really did what they confirmed.
