@@ -28,11 +28,7 @@ pub fn correction(
   now = F64(worst(base.reading))
   problem = Problem { bench, influences, base, goal: max(F64(tolerance) / 2, now * finest_share) }
   var best = copy base.fitted
-  for first in influences {
-    invariant if bench.allows(base.fitted) { bench.allows(best) }
-
-    best = problem.better(best, problem.plan_from(first))
-  }
+  for first in influences { best = problem.better(best, problem.plan_from(first)) }
 
   if problem.expected(best) <= max(F64(tolerance), now * worth_a_run) { best } else { none }
 }

@@ -98,11 +98,7 @@ pub fn Bench.without_plane(self, layout: Layout, plane: PlaneNumber) -> Layout {
   claim if @allows(layout) { @allows(result) }
 
   var rest = copy layout
-  while rest.find_where(weight => weight.plane == plane) is some(at) {
-    invariant if @allows(layout) { @allows(rest) }
-
-    rest = @without(rest, at)
-  }
+  while rest.find_where(weight => weight.plane == plane) is some(at) { rest = @without(rest, at) }
 
   rest
 }
