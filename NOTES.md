@@ -34,6 +34,7 @@ SPEC.md is a short brief. These are the readings that were chosen, for the owner
 - A stuck visit stays open, until its kit is changed or it's stopped. After 100 runs, and one more to undo the last, it's stuck for good.
 
 **Weights**
+- On a machine with two planes, `say` gives each weight's plane by number as well as by name, since the names may be the same.
 - Without `found`, a visit starts with the weights in the machine's last report. If there were some and the planes have been revised since, `found` is required.
 - Listed weights have to be in holes that exist, within their limits. Those in `fitted` also have to come from the kit or `found`.
 - Stopping while an instruction is waiting requires `fitted`, since it may have been partly carried out.

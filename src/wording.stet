@@ -36,10 +36,12 @@ fn say_instruction(visit: Visit, purpose: Purpose, total: Size) -> Text {
 
 fn grams(weight: Weight) -> Text { "{weight.grams.text().without_trailing_zeros()} g" }
 
+// Two planes may have the same name, so only their numbers are sure to tell them apart.
 fn place(planes: Planes, weight: Weight) -> Text {
   plane = planes[weight.plane - 1]
+  name = if planes.size == 1 { plane.name } else { "{plane.name} (plane {weight.plane})" }
   degrees = plane.holes[weight.hole - 1].degrees.text().without_trailing_zeros()
-  "{plane.name} hole {weight.hole} ({degrees}°)"
+  "{name} hole {weight.hole} ({degrees}°)"
 }
 
 table aim(purpose: Purpose) -> Str {
