@@ -1,11 +1,12 @@
-// Whole visits, by a simulated engineer who keeps their own count of what's on the rotor and in the
-// box, and objects to any instruction that can't be carried out.
+// Whole visits, by a simulated engineer who goes by the words in `say`, keeps their own count of
+// what's on the rotor and in the box, and objects to any instruction that can't be carried out.
 import random { Rng }
 import ./profile { Hundredths, Planes, Profile }
 import ./reading { Reading }
 import ./samples { Rotor, fan, kit_of, ring, shown }
 import ./visit { Visit }
 import ./weights { Grams, Instruction, Kit, Weight }
+import ./wording { say }
 
 type Engineer { planes: Planes, on_rotor: List<Weight> = [], in_box: List<Grams> }
 
@@ -13,20 +14,69 @@ fn Engineer.new(planes: Planes, kit: Kit) -> Engineer {
   Engineer { planes, in_box: kit.flat_map(supply => List.filled(supply.count, supply.grams)) }
 }
 
-fn Engineer.carry_out(edit self, instruction: Instruction) {
-  expect not (instruction.remove + instruction.fit).is_empty()
-  for weight in instruction.remove {
-    _ = @on_rotor.remove(@on_rotor.find(weight) else panic("that weight isn't on the rotor"))
-    @in_box.push(weight.grams)
+fn Engineer.take_off(edit self, weight: Weight) {
+  _ = @on_rotor.remove(@on_rotor.find(weight) else panic("that weight isn't on the rotor"))
+  @in_box.push(weight.grams)
+}
+
+fn Engineer.fit(edit self, weight: Weight) {
+  _ = @in_box.remove(@in_box.find(weight.grams) else panic("that weight isn't in the box"))
+  @on_rotor.push(weight)
+  in_hole = @on_rotor.filter(other => (other.plane, other.hole) == (weight.plane, weight.hole))
+  limit = @planes[weight.plane - 1].holes[weight.hole - 1].max_grams
+  expect in_hole.sum(other => other.grams.units) <= limit.units
+}
+
+// What's left to read of an instruction in words.
+type Words { rest: Text }
+
+fn Words.skip(edit self, start: Str) -> Bool {
+  @rest = copy (@rest.strip_prefix(start) else return false)
+  true
+}
+
+fn Words.up_to(edit self, end: Str) -> Text {
+  (before, after) = @rest.cut_text(end)
+  passed = copy before
+  @rest = copy (after else panic("the words end too soon"))
+  passed
+}
+
+// Reads the likes of "20 g in wheel hole 2 (45°). ", and checks the angle against the profile.
+fn Words.weight(edit self, planes: Planes, preposition: Str) -> Weight {
+  grams = Hundredths.read(@up_to(" g {preposition} ")) else panic("that isn't a size")
+  for index, plane in planes {
+    label = if planes.size == 1 { "" } else { " (plane {index + 1})" }
+    if not @skip("{plane.name}{label} hole ") { continue }
+    hole = @up_to(" (").to_int() else panic("that isn't a hole")
+    expect Hundredths.read(@up_to("°). ")) == plane.holes[hole - 1].degrees
+    return Weight { plane: index + 1, hole, grams }
   }
 
-  for weight in instruction.fit {
-    _ = @in_box.remove(@in_box.find(weight.grams) else panic("that weight isn't in the box"))
-    @on_rotor.push(weight)
-    in_hole = @on_rotor.filter(other => (other.plane, other.hole) == (weight.plane, weight.hole))
-    limit = @planes[weight.plane - 1].holes[weight.hole - 1].max_grams
-    expect in_hole.sum(other => other.grams.units) <= limit.units
+  panic("the machine has no such plane")
+}
+
+// Does just what the words say, in their order, and returns what that was.
+fn Engineer.follow(edit self, said: Str) -> Instruction {
+  var words = Words { rest: said }, done = Instruction { remove: [], fit: [] }
+  _ = words.up_to("Stop and isolate the machine ")
+  _ = words.up_to(". ")
+  while words.skip("Take ") {
+    weight = words.weight(@planes, "out of")
+    @take_off(weight)
+    done.remove.push(weight)
   }
+
+  while words.skip("Fit ") {
+    weight = words.weight(@planes, "in")
+    @fit(weight)
+    done.fit.push(weight)
+  }
+
+  expect not (done.remove + done.fit).is_empty()
+  count = @on_rotor.size.with_noun("weight", "weights")
+  expect words.rest == "Check that the rotor has {count} in all, and confirm."
+  done
 }
 
 // Works until the visit passes or the guide is stuck. `meter` reads the rotor as it's fitted.
@@ -34,7 +84,7 @@ fn work(profile: Profile, kit: Kit, meter: fn([Weight]) -> Reading) -> Visit {
   var visit = Visit.start(profile, kit, [], []), engineer = Engineer(profile.planes, kit)
   while visit.step is not (:passed | :stuck(_)) {
     if visit.instruction() is some(instruction) {
-      engineer.carry_out(instruction)
+      expect engineer.follow(say(visit)) == instruction
       visit.confirm()
     }
 

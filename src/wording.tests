@@ -1,4 +1,47 @@
-import ./samples { fan, usual_kit, wide_rotor }
+import ./samples { fan, kit_of, ring, shown, usual_kit, weight, wide_rotor }
+
+test "a weight's size is given in full, and a plane by its name" {
+  var profile = fan([ring(7, 100)])
+  profile.planes[0].name = "drive end"
+  expect grams(weight(1, 1, 100)) == "100 g" and grams(weight(1, 1, 0.05)) == "0.05 g"
+  expect place(profile.planes, weight(1, 2, 5)) == "drive end hole 2 (51.42°)"
+}
+
+test "each turn of a visit that goes badly is put in words" {
+  var visit = Visit.start(fan([ring(4, 60)]), kit_of(1, [20]), [], [])
+  expect say(visit)
+    == "Run the machine at 1480 rpm, and send each sensor's amplitude in mm/s and its phase."
+
+  visit.record([shown(8, 0)])
+  visit.confirm()
+  visit.record([shown(12, 0)])
+  expect say(visit)
+    == "Stop and isolate the machine for a correction. "
+      + "Take 20 g out of wheel hole 3 (180°). Fit 20 g in wheel hole 1 (0°). "
+      + "Check that the rotor has 1 weight in all, and confirm."
+
+  visit.confirm()
+  visit.record([shown(9, 0)])
+  expect say(visit)
+    == "That correction didn't work as predicted. "
+      + "Check the weights, the sensors and for loose parts. "
+      + "Stop and isolate the machine to go back to the earlier weights. "
+      + "Take 20 g out of wheel hole 1 (0°). Check that the rotor has 0 weights in all, and confirm."
+
+  visit.confirm()
+  visit.change_kit([])
+  visit.record([shown(8, 0)])
+  expect say(visit).starts_with("No safe trial from this kit")
+
+  visit.stop(none)
+  expect say(visit) == "The visit was stopped without a passing reading."
+}
+
+test "a pass is put in words" {
+  var visit = Visit.start(fan([ring(4, 60)]), [], [], [])
+  visit.record([shown(1, 0)])
+  expect say(visit) == "The reading passes. Leave the weights as they are."
+}
 
 test "the words tell apart two planes that have the same name" {
   rotor = wide_rotor()
