@@ -1,17 +1,25 @@
 // Whole visits, by a simulated engineer who goes by the words in `say`, keeps their own count of
 // what's on the rotor and in the box, and objects to any instruction that can't be carried out.
+import math { pi }
 import random { Rng }
 import ./profile { Hundredths, Planes, Profile }
 import ./reading { Reading }
 import ./samples { Rotor, fan, kit_of, ring, shown }
 import ./visit { Visit }
-import ./weights { Grams, Instruction, Kit, Weight }
+import ./weights { Grams, Instruction, Kit, PlaneNumber, Weight }
 import ./wording { say }
 
 type Engineer { planes: Planes, on_rotor: List<Weight> = [], in_box: List<Grams> }
 
 fn Engineer.new(planes: Planes, kit: Kit) -> Engineer {
   Engineer { planes, in_box: kit.flat_map(supply => List.filled(supply.count, supply.grams)) }
+}
+
+// What a hole holds, in hundredths of a gram.
+fn load(fitted: [Weight], plane: Int, hole: Int) -> Int {
+  fitted
+    .filter(weight => (weight.plane, weight.hole) == (plane, hole))
+    .sum(each => each.grams.units)
 }
 
 fn Engineer.take_off(edit self, weight: Weight) {
@@ -22,9 +30,8 @@ fn Engineer.take_off(edit self, weight: Weight) {
 fn Engineer.fit(edit self, weight: Weight) {
   _ = @in_box.remove(@in_box.find(weight.grams) else panic("that weight isn't in the box"))
   @on_rotor.push(weight)
-  in_hole = @on_rotor.filter(other => (other.plane, other.hole) == (weight.plane, weight.hole))
   limit = @planes[weight.plane - 1].holes[weight.hole - 1].max_grams
-  expect in_hole.sum(other => other.grams.units) <= limit.units
+  expect load(@on_rotor, weight.plane, weight.hole) <= limit.units
 }
 
 // What's left to read of an instruction in words.
@@ -79,6 +86,31 @@ fn Engineer.follow(edit self, said: Str) -> Instruction {
   done
 }
 
+// How hard a change on one plane pulls at speed, as a share of the rotor's weight on that end. It
+// has its own arithmetic, so that it can't share a mistake with the guide.
+fn pull(profile: Profile, plane: PlaneNumber, from: [Weight], to: [Weight]) -> F64 {
+  var x = 0.0, y = 0.0
+  for index, hole in profile.planes[plane - 1].holes {
+    added = load(to, plane, index + 1) - load(from, plane, index + 1)
+    x += F64(added) / 100_000 * F64(hole.degrees).to_radians().cos()
+    y += F64(added) / 100_000 * F64(hole.degrees).to_radians().sin()
+  }
+
+  meters = F64(profile.planes[plane - 1].radius_mm) / 1000
+  newtons = (x * x + y * y).sqrt() * meters * (F64(profile.rpm) * pi / 30).powi(2)
+  newtons * F64(profile.planes.size) / (F64(profile.rotor_kg) * 9.80665)
+}
+
+// A trial changes its own plane, by a weight that's safe to run, and leaves the other as it was.
+fn check_trial(visit: Visit, plane: PlaneNumber, on_rotor: [Weight]) {
+  last =
+    visit.runs.last_where(run => run.purpose is not :trial(_)) else panic("there's no baseline")
+  before = last.sample.fitted
+  expect 0 < pull(visit.profile, plane, before, on_rotor) <= 1.000_001
+  expect on_rotor.filter(weight => weight.plane != plane).sorted()
+    == before.filter(weight => weight.plane != plane).sorted()
+}
+
 // Works until the visit passes or the guide is stuck. `meter` reads the rotor as it's fitted.
 fn work(profile: Profile, kit: Kit, meter: fn([Weight]) -> Reading) -> Visit {
   var visit = Visit.start(profile, kit, [], []), engineer = Engineer(profile.planes, kit)
@@ -88,6 +120,7 @@ fn work(profile: Profile, kit: Kit, meter: fn([Weight]) -> Reading) -> Visit {
       visit.confirm()
     }
 
+    if visit.step is :measure(:trial(plane)) { check_trial(visit, plane, engineer.on_rotor) }
     visit.record(meter(engineer.on_rotor))
     expect visit.fitted.sorted() == engineer.on_rotor.sorted()
     expect visit.runs.size <= 101
@@ -152,6 +185,7 @@ test "one mistyped reading costs some runs, but not the pass" {
 test "any instruction can be carried out, whatever the holes and the kit" (seed: u32) {
   var rng = random.new(seed), rotor = random_rotor(edit rng)
   for edit plane in rotor.planes {
+    plane.radius_mm = rng.between(100, 3000)
     for edit hole in plane.holes {
       hole.degrees = Hundredths.units(rng.below(36_000))
       hole.max_grams = Hundredths(rng.below(4) * rng.below(15))
@@ -160,6 +194,16 @@ test "any instruction can be carried out, whatever the holes and the kit" (seed:
 
   kit = kit_of(rng.between(1, 3), List.filled_by(rng.below(4), _ => Hundredths(rng.between(1, 30))))
   _ = work(fan(rotor.planes), kit, fitted => rotor.read(fitted))
+}
+
+test "trials that show nothing grow toward each plane's own safe maximum, and stop there" {
+  var profile = fan([ring(8, 1000), ring(8, 1000)])
+  profile.planes[each(0, 1)].radius_mm = each(60, 1500)
+  visit = work(profile, kit_of(6, [1, 5, 20, 100, 500]), _ => [shown(8, 40), shown(6, 200)])
+  expect visit.step is :stuck(:no_usable_trial)
+  for plane in 1..=2 {
+    expect visit.runs.any(run => pull(profile, plane, [], run.sample.fitted) > 0.5)
+  }
 }
 
 type Steps = List<Reading> where 1 <= it.size <= 6

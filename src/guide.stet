@@ -4,7 +4,7 @@ import ./profile { Hundredths, Planes, Profile, max_planes }
 import ./reading { worst }
 import ./response { Influence, largest, predict, weight_added }
 import ./trial { Sample, Trial, is_clear_change }
-import ./trial_weight { heaviest_trial, trial_layout }
+import ./trial_weight { heaviest_trial, is_safe_trial, trial_layout }
 import ./weights { Bench, Layout, PlaneNumber }
 
 pub const max_runs = 100
@@ -109,6 +109,9 @@ pub fn Findings.advise(
 ) -> Advice {
   claim @base == old @base
   claim if bench.allows(@base.fitted) and result is :run(_, layout) { bench.allows(layout) }
+  claim if bench.planes == profile.planes and result is :run(:trial(plane), layout) {
+    is_safe_trial(profile, plane, @base.fitted, layout)
+  }
 
   if @must_undo { return :run(:undo, @base.fitted) }
   advice: Advice = if run_count < max_runs {
@@ -132,6 +135,9 @@ pub fn Findings.advise(
 
 fn Findings.next_run(self, profile: Profile, bench: Bench) -> Advice {
   claim if bench.allows(@base.fitted) and result is :run(_, layout) { bench.allows(layout) }
+  claim if bench.planes == profile.planes and result is :run(:trial(plane), layout) {
+    is_safe_trial(profile, plane, @base.fitted, layout)
+  }
 
   for plane in 1..=bench.planes.size {
     if @trials.any(trial => trial.plane == plane) { continue }

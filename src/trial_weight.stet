@@ -27,6 +27,10 @@ pub fn heaviest_trial(profile: Profile, plane: PlaneNumber) -> F64 {
   1000 * kilograms * gravity / (radius * speed * speed)
 }
 
+pub spec fn is_safe_trial(profile: Profile, plane: PlaneNumber, from: Layout, to: Layout) -> Bool {
+  weight_added(profile.planes, plane, from, to).size() <= heaviest_trial(profile, plane)
+}
+
 // Returns `base`'s layout with a trial weight on `plane`, or none if no suitable one was found.
 // `too_light` is the heaviest trial there that barely changed the reading, or 0.
 pub fn trial_layout(
@@ -37,6 +41,9 @@ pub fn trial_layout(
   heaviest: F64,
 ) -> Layout? {
   claim if bench.allows(base.fitted) and result is some(layout) { bench.allows(layout) }
+  claim if result is some(layout) {
+    min_grams <= weight_added(bench.planes, plane, base.fitted, layout).size() <= heaviest
+  }
 
   lightest = max(too_light * min_growth, min_grams)
   already = net_weight(bench.planes, base.fitted, plane)

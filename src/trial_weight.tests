@@ -13,6 +13,12 @@ test "the heaviest trial pulls as hard as the rotor weighs" {
   expect heaviest_trial(fan([ring(8, 60), ring(8, 60)]), 2).to_fixed(0) == "102"
 }
 
+test "each plane's heaviest trial goes by its own radius" {
+  profile = fan([ring(8, 60), Plane { ..ring(8, 60), radius_mm: 600 }])
+  expect heaviest_trial(profile, 1).to_fixed(0) == "102"
+  expect heaviest_trial(profile, 2).to_fixed(0) == "51"
+}
+
 test "the first trial is a tenth of that, opposite the vibration" {
   expect proposed(ring(4, 60), usual_kit()) == [weight(1, 4, 20)]
 }

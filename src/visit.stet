@@ -4,6 +4,7 @@ import ./guide { DeadEnd, Findings, Purpose, Verdict }
 import ./profile { Profile }
 import ./reading { Reading, passes }
 import ./trial { Sample, Trial }
+import ./trial_weight { is_safe_trial }
 import ./weights { Bench, Instruction, Kit, Layout, Weight, instruction }
 
 // What the visit is waiting for. A `fit` step has the layout that its instruction leads to.
@@ -35,6 +36,14 @@ pub type Visit {
       and every vibration in run.sample.reading { vibration.amplitude <= @profile.tolerance }
   }
   claim every method except [confirm, stop] { @fitted == old @fitted }
+
+  // This isn't a claim about every Visit, so that a later change to the maximum can't make a stored
+  // one unreadable.
+  claim every method {
+    if @step != old @step and @step is :fit(:trial(plane), layout) {
+      @findings is some(findings) and is_safe_trial(@profile, plane, findings.base.fitted, layout)
+    }
+  }
 
 pub Visit is Equal
 
