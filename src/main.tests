@@ -237,6 +237,37 @@ test "the report lists the weights that are on, and the next visit starts with t
   })
 }
 
+fn id_of(reader: TestClient, name: Str) -> Text {
+  people = reader.get("/people")
+  for at in 0..people.int_at("items.size") {
+    if people.text_at("items.{at}.name") == name { return people.text_at("items.{at}.id") }
+  }
+
+  panic("nobody has that name")
+}
+
+test "the report says who worked on which revision, and how the machine shook before and after"
+    with scenarios {
+  with_server(() => {
+    (ann, boss, rotor) = (hire("ann"), log_in("boss"), narrow_rotor())
+    machine = approved_machine(fan([ring(4, 60)]))
+    expect boss.put(machine, kiln_fan()).status() == 200
+    expect boss.post("{machine}/approval", `{"revision":2}`).status() == 200
+
+    trial = measure(ann, start_visit(ann, machine), rotor)
+    on_rotor = weights_at(trial, "instruction.fit")
+    told = measure(ann, answer(ann, trial, "confirm"), rotor, on_rotor)
+    report = report_of(ann, answer(boss, told, "stop", `,"fitted":` + json.encode(on_rotor)))
+    expect "/machines/{report.text_at("machine")}" == machine and report.int_at("revision") == 2
+    expect report.json_at("profile") == kiln_fan()
+    expect report.text_at("started.by") == id_of(ann, "ann")
+    expect report.text_at("ended.by") == id_of(ann, "boss")
+    expect report.json_at("passed") == "false" and report.int_at("runs") == 2
+    expect report.json_at("first_reading") == json.encode(rotor.read([]))
+    expect report.json_at("final_reading") == json.encode(rotor.read(on_rotor))
+  })
+}
+
 test "a stopped visit's report has the trial weight that was left on" with scenarios {
   with_server(() => {
     (ann, rotor) = (hire("ann"), narrow_rotor())
@@ -313,6 +344,10 @@ test "a response comes from a passed visit to the same revision of the same mach
     expect boss.put(machine, kiln_fan()).json_at("response") == "null"
     expect boss.post("{machine}/approval", `{"revision":2}`).status() == 200
     expect save_response(boss, machine, passed).text_at("error") == "wrong_revision"
+
+    on_rotor.clear()
+    again = work(boss, start_visit(boss, machine, `,"found":[]`), narrow_rotor(), edit on_rotor)
+    expect save_response(boss, machine, again).json_at("response.planes") == "[1]"
   })
 }
 

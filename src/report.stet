@@ -30,6 +30,22 @@ pub fn report(row: VisitRow) -> Report? {
       and every vibration in reading { vibration.amplitude <= made.profile.tolerance }
   }
 
+  claim if result is some(made) {
+    (made.machine, made.revision, made.profile) == (row.machine, row.revision, row.visit.profile)
+      and made.started == row.started
+      and made.ended == row.ended
+      and made.passed == (row.visit.step is :passed)
+      and made.runs == row.visit.runs.size
+      and made.first_reading == row.visit.runs.first()?.sample.reading
+  }
+
+  // A final reading is never one that was taken with other weights on.
+  claim if result is some(made) and made.final_reading is some(reading) {
+    row.visit.runs.last() is some(run)
+      and run.sample.reading == reading
+      and is_permutation(run.sample.fitted, made.fitted)
+  }
+
   visit = row.visit
   fitted = visit.fitted.sorted()
   last = visit.runs.last()?.sample

@@ -63,6 +63,10 @@ pub VisitView is Json
 
 pub fn view(id: Str, row: VisitRow) -> VisitView {
   claim result.instruction == row.visit.instruction() and result.fitted == row.visit.fitted
+  claim result.say == wording.say(row.visit)
+  claim result.step == row.step_number and result.kit == row.visit.kit
+  claim (result.status is :fit) == (result.instruction is not none)
+  claim (result.status is :passed) == (row.visit.step is :passed)
 
   visit = row.visit
   VisitView {

@@ -5,7 +5,7 @@ import ./profile { Profile }
 import ./reading { Reading, passes }
 import ./trial { Sample, Trial }
 import ./trial_weight { is_safe_trial }
-import ./weights { Bench, Instruction, Kit, Layout, Weight, instruction }
+import ./weights { Bench, Instruction, Kit, Layout, Weight, fits_holes, instruction, is_available }
 
 // What the visit is waiting for. A `fit` step has the layout that its instruction leads to.
 pub type Step = fit(Purpose, Layout) | measure(Purpose) | stuck(DeadEnd) | passed | stopped
@@ -64,6 +64,19 @@ pub fn Visit.has_ended(self) -> Bool { @step is :passed | :stopped }
 pub fn Visit.trials(self) -> List<Trial> { @findings?.trials else @saved }
 
 pub fn Visit.instruction(self) -> Instruction? {
+  claim (result is not none) == (@step is :fit(_, _))
+
+  // It takes off only weights that are on, and what it leaves suits the holes and the kit.
+  claim if @step is :fit(_, layout) and result is some(told) {
+    fits_holes(@profile.planes, layout)
+      and is_available(@kit, @found, layout)
+      and every weight: Weight {
+        told.remove.count_of(weight) <= @fitted.count_of(weight)
+          and @fitted.count_of(weight) - told.remove.count_of(weight) + told.fit.count_of(weight)
+            == layout.count_of(weight)
+      }
+  }
+
   if @step is :fit(_, layout) { instruction(@fitted, layout) } else { none }
 }
 
