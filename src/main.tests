@@ -3,7 +3,7 @@ import json
 import tasks
 import server/access_test { Customer }
 import server/request_search
-import server/scenarios { Reply, TestClient, anonymous, as_user, kill, start }
+import server/scenarios { Reply, TestClient, anonymous, as_user, kill, move_clock, start }
 import ./profile { Profile }
 import ./samples { Rotor, fan, narrow_rotor, ring, usual_kit, wide_rotor }
 import ./weights { Weight }
@@ -277,6 +277,29 @@ test "a stopped visit's report has the trial weight that was left on" with scena
     report = report_of(ann, answer(ann, answer(ann, trial, "confirm"), "stop"))
     expect report.json_at("fitted") == trial.json_at("instruction.fit")
     expect report.json_at("passed") == "false" and report.json_at("final_reading") == "null"
+  })
+}
+
+test "each machine's weights carry over, through restarts and a clock that's set back"
+    with scenarios {
+  with_server(() => {
+    boss = log_in("boss")
+    machines = [approved_machine(fan([ring(8, 60)])), approved_machine(fan([ring(8, 60)]))]
+    var on_rotors = List.filled(2, List<Weight>())
+    for turn in 1..=8 {
+      first = start_visit(boss, machines[turn % 2])
+      expect weights_at(first, "fitted") == on_rotors[turn % 2]
+      expect first.json_at("kit") == json.encode(usual_kit())
+
+      on_rotors[turn % 2] = [Weight { plane: 1, hole: turn, grams: 5 }]
+      fitted = `,"fitted":` + json.encode(on_rotors[turn % 2])
+      expect answer(boss, first, "stop", fitted).status() == 200
+      move_clock(-2h)
+      if turn % 3 == 0 {
+        kill()
+        start([])
+      }
+    }
   })
 }
 

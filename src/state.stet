@@ -52,8 +52,19 @@ pub State is store.Tables
 
 pub fn State.open_visit(self, machine: Str) -> Text? { @visits.find(it => it.open, machine)?.0 }
 
-pub fn State.last_visit(self, machine: Str) -> VisitRow? {
-  @visits.all_with_key(it => it.machine, machine).reversed().limit(1).values().first()
+// `last` is the highest id among this machine's visits, or none if it has had none. A rule below
+// makes that the one that started last.
+pub spec fn State.is_last_visit(self, machine: Str, last: Text?) -> Bool {
+  (last is none or (last is some(id) and @visits.row(id)?.machine == machine))
+    and every other: Text {
+      if @visits.row(other)?.machine == machine { last is some(id) and other <= id }
+    }
+}
+
+pub fn State.last_visit_id(self, machine: Str) -> Text? {
+  claim @is_last_visit(machine, result)
+
+  @visits.all_with_key(it => it.machine, machine).reversed().limit(1).keys().first()
 }
 
 pub fn State.check_no_open_visit(self, machine: Str) {
@@ -94,7 +105,7 @@ pub State is saved_state.Stored {
     starts_approved = visits.all_changes(before.visits, (_, was, now) => match (was, now) {
       (none, some(row)) => before.machines.get(row.machine) is some(machine)
         and machine.approval is not none
-        and row.visit.profile == machine.profile
+        and (row.revision, row.visit.profile) == (machine.revision, machine.profile)
         and (row.visit.saved.is_empty() or machine.response?.trials == row.visit.saved)
       else => true
     })
@@ -130,6 +141,15 @@ pub State is saved_state.Stored {
       "a profile doesn't change under an open visit",
       machines.all_changes(before.machines, (id, was, now) => {
         was?.profile == now?.profile or after.open_visit(id) is none
+      }),
+    )
+
+    // `tx.new_id` promises this, and the weights that a visit starts with depend on it.
+    tx.guard_rule(
+      "a new visit sorts after its machine's earlier ones",
+      visits.all_changes(before.visits, (id, was, now) => match (was, now) {
+        (none, some(row)) if before.last_visit_id(row.machine) is some(last) => last < id
+        else => true
       }),
     )
 

@@ -30,6 +30,8 @@ fn is_allowed(name: Str, make_edit: fn(edit State)) -> Bool {
   before.machines.put("visited", approved())
   before.visits.put("open", anns_visit("visited"))
   before.visits.put("ended", stopped(anns_visit("visited")))
+  before.machines.put("idle", approved())
+  before.visits.put("last", stopped(anns_visit("idle")))
   var after = copy before
   var tx = saved_state.fake_tx(name, Moment.epoch(), role: if name == "sue" { 1 } else { 0 })
   make_edit(edit after)
@@ -57,10 +59,16 @@ test "a visit starts from what was approved" {
   for bad in [
     anns_visit("draft"),
     anns_visit("nowhere"),
+    VisitRow { ..anns_visit("approved"), revision: 2 },
     anns_visit("approved", fan([ring(8, 600)])),
   ] {
     expect not is_allowed("ann", state => state.visits.put("new", bad))
   }
+}
+
+test "a new visit sorts after its machine's earlier ones" {
+  id = each("earlier", "later")
+  expect is_allowed("ann", state => state.visits.put(id, anns_visit("idle"))) == (id == "later")
 }
 
 test "a profile doesn't change under an open visit" {

@@ -50,8 +50,10 @@ pub Visit is Equal
 fn Visit.bench(self) -> Bench { Bench { planes: @profile.planes, kit: @kit, found: @found } }
 
 pub fn Visit.start(profile: Profile, kit: Kit, found: Layout, saved: List<Trial>) -> Visit {
+  claim succeeds == (fits_holes(profile.planes, found) and is_available(kit, found, found))
   claim if succeeds {
-    result.fitted == found and result.profile == profile and result.saved == saved
+    (result.profile, result.kit, result.found, result.saved) == (profile, kit, found, saved)
+      and result.fitted == found
   }
 
   Bench { planes: profile.planes, kit, found }.check(found)

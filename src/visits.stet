@@ -8,7 +8,7 @@ import ./paging { Page, Wanted }
 import ./profile { Profile }
 import ./reading { Reading }
 import ./report { Report, report }
-import ./state { database, stamp, VisitRow }
+import ./state { database, Stamp, stamp, State, VisitRow }
 import ./trial { Trial }
 import ./views { VisitSummary, VisitView }
 import ./visit { Refusal, Visit }
@@ -49,27 +49,53 @@ data NewVisit is Json { kit: Kit, found: Layout?, fresh_trials: Bool = false }
 
 fn start(caller: SignedIn<Text>, request: Request, id: Str, new: NewVisit) -> Response {
   database.write(request, caller, (state, tx) => {
-    machine = error.found(state.machines.get(id))
-    if machine.approval is none {
-      fail error.conflict("A supervisor has to approve the profile first.", code: "not_approved")
-    }
-
-    state.check_no_open_visit(id)
-    found = new.found else left_behind(state.last_visit(id), machine.profile)
-    saved: List<Trial> = if new.fresh_trials { [] } else { machine.response?.trials else [] }
-    visit = Visit.start(machine.profile, new.kit, found, saved) catch e { fail misfit_error(e) }
-    row = VisitRow { machine: id, revision: machine.revision, started: stamp(tx), visit }
+    row = first_row(state, id, new, stamp(tx))
     visit_id = tx.new_id()
     state.visits.insert(visit_id, row)
     Created(views.view(visit_id, row)).respond()
   })
 }
 
-// The weights that the last visit left on the rotor.
-fn left_behind(last: VisitRow?, profile: Profile) -> Layout {
-  claim if succeeds { result == (last?.visit.fitted else []) }
+fn first_row(state: State, id: Str, new: NewVisit, started: Stamp) -> VisitRow {
+  claim if succeeds { result.machine == id and result.visit.kit == new.kit }
+  claim if succeeds { result.visit.fitted == result.visit.found }
+  claim if succeeds and new.found is some(listed) { result.visit.found == listed }
 
-  row = last else return []
+  // Weights that were left on aren't forgotten, nor taken to be in holes that have since changed.
+  claim if succeeds and new.found is none {
+    if state.last_visit_id(id) is some(last) {
+      state.visits.row(last) is some(row)
+        and result.visit.found == row.visit.fitted
+        and (row.visit.fitted.is_empty() or row.visit.profile.planes == result.visit.profile.planes)
+    } else {
+      result.visit.found.is_empty()
+    }
+  }
+
+  claim if succeeds {
+    if not new.fresh_trials and state.machines.row(id)?.response is some(response) {
+      result.visit.saved == response.trials
+    } else {
+      result.visit.saved.is_empty()
+    }
+  }
+
+  machine = error.found(state.machines.get(id))
+  if machine.approval is none {
+    fail error.conflict("A supervisor has to approve the profile first.", code: "not_approved")
+  }
+
+  state.check_no_open_visit(id)
+  found = new.found else left_behind(state, id, machine.profile)
+  saved: List<Trial> = if new.fresh_trials { [] } else { machine.response?.trials else [] }
+  visit = Visit.start(machine.profile, new.kit, found, saved) catch e { fail misfit_error(e) }
+  VisitRow { machine: id, revision: machine.revision, started, visit }
+}
+
+// The weights that the machine's last visit left on the rotor.
+fn left_behind(state: State, machine: Str, profile: Profile) -> Layout {
+  last = state.last_visit_id(machine) else return []
+  row = state.visits.get(last) else panic("the index only has visits that exist")
   if row.visit.profile.planes != profile.planes and not row.visit.fitted.is_empty() {
     fail error.conflict(
       "The planes have been revised, so list the weights that are on in `found`.",
