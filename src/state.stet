@@ -73,6 +73,23 @@ pub fn State.check_no_open_visit(self, machine: Str) {
   }
 }
 
+// A supervisor may stop someone else's visit, so a stop changes nothing but the weights.
+fn is_fair_change_of_weights(was: Visit, now: Visit) -> Bool {
+  if now.step is :stopped { return now.kit == was.kit and now.runs == was.runs }
+  now.fitted == was.fitted
+    or (was.step is :fit(purpose, layout)
+      and now.fitted == layout
+      and now.step == :measure(purpose))
+}
+
+fn is_fair_change_of_runs(was: Visit, now: Visit) -> Bool {
+  if now.runs.size != was.runs.size + 1 { return now.runs == was.runs }
+  run = now.runs[was.runs.size]
+  now.runs[..was.runs.size] == was.runs
+    and was.step == :measure(run.purpose)
+    and run.sample.fitted == was.fitted
+}
+
 pub const database = saved_state.Database<State>.new()
 
 const max_machines = 100_000
@@ -113,6 +130,16 @@ pub State is saved_state.Stored {
     kept_starts = tx.keeps_rule("a visit starts from what was approved", starts_approved)
     proved require kept_starts
 
+    starts_afresh = visits.all_changes(before.visits, (_, was, now) => match (was, now) {
+      (none, some(row)) => row.visit.step is :measure(:baseline)
+        and row.visit.runs.is_empty()
+        and row.visit.fitted == row.visit.found
+      else => true
+    })
+
+    kept_beginnings = tx.keeps_rule("a visit starts by measuring what was found", starts_afresh)
+    proved require kept_beginnings
+
     only_open = visits.all_old_rows(before.visits, row => not row.visit.has_ended())
     kept_reports = tx.keeps_rule("a visit that has ended never changes", only_open)
     proved require kept_reports
@@ -120,6 +147,7 @@ pub State is saved_state.Stored {
     only_own = visits.all_changes(before.visits, (_, was, now) => {
       now is some(row)
         and (was is none or was?.started == row.started)
+        and (row.ended is none or row.ended?.by == tx.user_id)
         and (row.started.by == tx.user_id
           or (access.is_supervisor(tx) and row.visit.step is :stopped))
     })
@@ -129,13 +157,29 @@ pub State is saved_state.Stored {
 
     one_step = visits.all_changes(before.visits, (_, was, now) => match (was, now) {
       (some(a), some(b)) => b.step_number > a.step_number
-        and (b.machine, b.visit.profile, b.visit.saved)
-          == (a.machine, a.visit.profile, a.visit.saved)
+        and (b.machine, b.revision, b.visit.profile, b.visit.found, b.visit.saved)
+          == (a.machine, a.revision, a.visit.profile, a.visit.found, a.visit.saved)
       else => true
     })
 
     kept_steps = tx.keeps_rule("a visit moves on, and keeps what it started from", one_step)
     proved require kept_steps
+
+    weights_tracked = visits.all_changes(before.visits, (_, was, now) => match (was, now) {
+      (some(a), some(b)) => is_fair_change_of_weights(a.visit, b.visit)
+      else => true
+    })
+
+    kept_weights = tx.keeps_rule("weights change only as instructed, or at a stop", weights_tracked)
+    proved require kept_weights
+
+    runs_tracked = visits.all_changes(before.visits, (_, was, now) => match (was, now) {
+      (some(a), some(b)) => is_fair_change_of_runs(a.visit, b.visit)
+      else => true
+    })
+
+    kept_runs = tx.keeps_rule("a run is made when it's asked for, and is kept", runs_tracked)
+    proved require kept_runs
 
     tx.guard_rule(
       "a profile doesn't change under an open visit",

@@ -1,7 +1,8 @@
 // These tests break each rule in `State.rules` on purpose. The routes never do, so nothing else
 // would notice if a rule were weakened or removed.
-import ./samples { fan, ring, shown, weight }
+import ./samples { fan, ring, shown, usual_kit, weight }
 import ./trial { Sample }
+import ./visit { StoredVisit }
 
 fn by(name: Str) -> Stamp { Stamp { by: name, at: Moment.epoch() } }
 
@@ -16,19 +17,19 @@ fn anns_visit(machine: Str, profile: Profile = fan([ring(8, 60)])) -> VisitRow {
 
 fn moved_on(row: VisitRow) -> VisitRow { VisitRow { ..row, step_number: row.step_number + 1 } }
 
-fn stopped(row: VisitRow) -> VisitRow {
+fn stopped(row: VisitRow, name: Str = "ann") -> VisitRow {
   var visit = copy row.visit
   visit.stop([]) catch _ { panic("the visit is open") }
-  VisitRow { ..moved_on(row), ended: by("ann"), visit }
+  VisitRow { ..moved_on(row), ended: by(name), visit }
 }
 
-// Returns whether the rules let this person make the edit. Sue is the only supervisor.
-fn is_allowed(name: Str, make_edit: fn(edit State)) -> Bool {
+// Returns the rule that this person breaks by making the edit, if any. Sue is the only supervisor.
+fn broken_rule(name: Str, open: VisitRow, make_edit: fn(edit State)) -> Text? {
   var before = State {}
   before.machines.put("draft", draft())
   before.machines.put("approved", approved())
   before.machines.put("visited", approved())
-  before.visits.put("open", anns_visit("visited"))
+  before.visits.put("open", open)
   before.visits.put("ended", stopped(anns_visit("visited")))
   before.machines.put("idle", approved())
   before.visits.put("last", stopped(anns_visit("idle")))
@@ -36,7 +37,11 @@ fn is_allowed(name: Str, make_edit: fn(edit State)) -> Bool {
   var tx = saved_state.fake_tx(name, Moment.epoch(), role: if name == "sue" { 1 } else { 0 })
   make_edit(edit after)
   saved_state.run_rules(before, after, edit tx)
-  tx.broken_rule is none
+  (tx.broken_rule?.text()).map(line => copy Str(line))
+}
+
+fn is_allowed(name: Str, make_edit: fn(edit State)) -> Bool {
+  broken_rule(name, anns_visit("visited"), make_edit) is none
 }
 
 test "only a supervisor approves a machine, or changes an approved one" {
@@ -92,7 +97,8 @@ test "a visit that has ended never changes" {
 test "only its engineer carries a visit on" {
   (name, row) = (each("ann", "bob", "sue"), anns_visit("visited"))
   expect is_allowed(name, state => state.visits.put("open", moved_on(row))) == (name == "ann")
-  expect is_allowed(name, state => state.visits.put("open", stopped(row))) == (name != "bob")
+  expect is_allowed(name, state => state.visits.put("open", stopped(row, name))) == (name != "bob")
+  expect not is_allowed(name, state => state.visits.put("open", stopped(row, "someone else")))
   taken_over = moved_on(VisitRow { ..row, started: by("bob") })
   expect not is_allowed(name, state => state.visits.put("open", taken_over))
 }
@@ -100,8 +106,90 @@ test "only its engineer carries a visit on" {
 test "a visit moves on, and keeps what it started from" {
   same_step = VisitRow { ..stopped(anns_visit("visited")), step_number: 1 }
   other_profile = moved_on(anns_visit("visited", fan([ring(8, 600)])))
-  for bad in [same_step, other_profile, moved_on(anns_visit("approved"))] {
+  other_revision = moved_on(VisitRow { ..anns_visit("visited"), revision: 2 })
+  for bad in [same_step, other_profile, other_revision, moved_on(anns_visit("approved"))] {
     expect not is_allowed("ann", state => state.visits.put("open", bad))
+  }
+}
+
+// Ann's visit after each of these readings. She confirms each instruction only when there's a
+// reading to follow it.
+fn after_readings(amplitudes: [F64]) -> VisitRow {
+  var visit = Visit.start(approved().profile, usual_kit(), [], [])
+  for amplitude in amplitudes {
+    if visit.step is :fit(_, _) { visit.confirm() }
+    visit.record([shown(amplitude, 0)])
+  }
+
+  ended = if visit.has_ended() { some(by("ann")) } else { none }
+  VisitRow { ..anns_visit("visited"), ended, visit }
+}
+
+fn confirmed(row: VisitRow) -> VisitRow {
+  var visit = copy row.visit
+  visit.confirm()
+  VisitRow { ..row, visit }
+}
+
+// Any code can make up a Visit in this way, as long as it's one that could exist.
+fn forged(row: VisitRow, change: fn(edit StoredVisit)) -> VisitRow {
+  var stored = row.visit.stand_in()
+  change(edit stored)
+  VisitRow { ..row, visit: Visit.from_stand_in(stored) else panic("no visit is like that") }
+}
+
+fn broken_by_step(from: VisitRow, to: VisitRow) -> Text? {
+  broken_rule("ann", from, state => state.visits.put("open", moved_on(to)))
+}
+
+test "a visit starts by measuring what was found" {
+  for bad in [
+    after_readings([8]),
+    after_readings([1]),
+    stopped(after_readings([])),
+    forged(after_readings([]), visit => { visit.fitted = [weight(1, 1, 20)] }),
+  ] {
+    row = VisitRow { ..bad, machine: "approved" }
+    expect broken_rule("ann", anns_visit("visited"), state => state.visits.put("new", row))
+      == "a visit starts by measuring what was found"
+  }
+}
+
+test "weights change only as instructed, or at a stop" {
+  (new, told) = (after_readings([]), after_readings([8]))
+  expect broken_by_step(told, confirmed(told)) is none
+  expect broken_by_step(confirmed(told), stopped(confirmed(told))) is none
+
+  other_weight = forged(confirmed(told), visit => { visit.fitted = [weight(1, 1, 2)] })
+  for (from, to) in [
+    (told, other_weight),
+    (confirmed(told), other_weight),
+    (confirmed(told), new),
+    (new, stopped(told)),
+    (new, forged(stopped(new), visit => visit.kit.clear())),
+  ] {
+    expect broken_by_step(from, to) == "weights change only as instructed, or at a stop"
+  }
+
+  expect broken_by_step(new, forged(new, visit => { visit.found = [weight(1, 1, 20)] }))
+    == "a visit moves on, and keeps what it started from"
+}
+
+test "a run is made when it's asked for, and is kept" {
+  (new, told) = (after_readings([]), after_readings([8]))
+  expect broken_by_step(new, told) is none
+  expect broken_by_step(confirmed(told), after_readings([8, 4])) is none
+
+  for (from, to) in [
+    (told, new),
+    (told, after_readings([9])),
+    (confirmed(told), after_readings([9, 4])),
+    (told, forged(told, visit => visit.runs.push(told.visit.runs[0]))),
+    (new, forged(told, visit => visit.runs.push(told.visit.runs[0]))),
+    (new, forged(told, visit => { visit.runs[0].purpose = :undo })),
+    (confirmed(told), forged(after_readings([8, 8]), visit => visit.runs[1].sample.fitted.clear())),
+  ] {
+    expect broken_by_step(from, to) == "a run is made when it's asked for, and is kept"
   }
 }
 

@@ -125,10 +125,17 @@ pub fn Visit.record(edit self, reading: Reading) {
   @findings = findings
 }
 
-// The engineer has fetched more weights, or lacks one that they listed. The kit still has to have
-// those that are on the rotor, and those that the guide may go back to. An instruction that's
+// A new kit still has to have the weights that are on, and those that the guide may go back to.
+pub spec fn Visit.can_change_kit(self, kit: Kit) -> Bool {
+  not @has_ended()
+    and is_available(kit, @found, @fitted)
+    and if @findings is some(findings) { is_available(kit, @found, findings.base.fitted) }
+}
+
+// The engineer has fetched more weights, or lacks one that they listed. An instruction that's
 // waiting is replaced.
 pub fn Visit.change_kit(edit self, kit: Kit) {
+  claim succeeds == (old self).can_change_kit(kit)
   claim if fails { identical(self, old self) } else { @kit == kit }
 
   if @has_ended() { fail Refusal.wrong_step }
@@ -157,9 +164,16 @@ fn Visit.next_step(self, bench: Bench, edit findings: Findings) -> Step {
   }
 }
 
-// Ends the visit without a pass. `seen` is the weights that are on the rotor, if someone has
-// looked. That's needed while an instruction is waiting, since it may have been partly carried out.
+// `seen` is the weights that are on the rotor, if someone has looked. That's needed while an
+// instruction is waiting, since it may have been partly carried out.
+pub spec fn Visit.can_stop(self, seen: Layout?) -> Bool {
+  not @has_ended()
+    and if seen is some(layout) { @bench().allows(layout) } else { @step is not :fit(_, _) }
+}
+
+// Ends the visit without a pass.
 pub fn Visit.stop(edit self, seen: Layout?) {
+  claim succeeds == (old self).can_stop(seen)
   claim if fails { identical(self, old self) }
   claim if succeeds { @fitted == (seen else old @fitted) }
   claim if old @step is :fit(_, _) and seen is none { fails }

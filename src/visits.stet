@@ -132,8 +132,6 @@ fn stop(caller: SignedIn<Text>, request: Request, id: Str, wanted: Stop) -> Resp
 
 type Event = record(Reading) | confirm | change_kit(Kit) | stop(Layout?)
 
-// The client names the step that it's answering, so a late or repeated request can't answer
-// another.
 fn take_step(
   caller: SignedIn<Text>,
   request: Request,
@@ -144,21 +142,49 @@ fn take_step(
   database.write(request, caller, (state, tx) => {
     row = error.found(state.visits.get(id))
     access.check_may(tx, if event is :stop(_) { :stop } else { :work }, row)
-    if step != row.step_number { fail refusal_error(:wrong_step) }
-
-    var visit = copy row.visit
-    apply(edit visit, event) catch e {
-      match e {
-        Refusal(refusal) => fail refusal_error(refusal)
-        Misfit(misfit) => fail misfit_error(misfit)
-      }
-    }
-
-    ended = if visit.has_ended() { some(stamp(tx)) } else { none }
-    next = VisitRow { ..row, step_number: row.step_number + 1, ended, visit }
+    next = next_row(row, step, event, stamp(tx))
     state.visits.put(id, next)
     http.json_of(200, views.view(id, next))
   })
+}
+
+// The client names the step that it's answering, so a late or repeated request can't answer
+// another.
+fn next_row(row: VisitRow, step: Int, event: Event, now: Stamp) -> VisitRow {
+  spec was = row.visit
+  claim succeeds == (step == row.step_number and is_acceptable(was, event))
+  claim if succeeds { result.step_number == step + 1 }
+  claim if succeeds {
+    match event {
+      :record(reading) =>
+        result.visit.fitted == was.fitted and result.visit.runs.last()?.sample.reading == reading
+      :confirm => was.step is :fit(_, layout) and result.visit.fitted == layout
+      :change_kit(kit) => result.visit.fitted == was.fitted and result.visit.kit == kit
+      :stop(seen) => result.visit.fitted == (seen else was.fitted) and result.visit.step is :stopped
+    }
+  }
+
+  if step != row.step_number { fail refusal_error(:wrong_step) }
+
+  var visit = copy row.visit
+  apply(edit visit, event) catch e {
+    match e {
+      Refusal(refusal) => fail refusal_error(refusal)
+      Misfit(misfit) => fail misfit_error(misfit)
+    }
+  }
+
+  ended = if visit.has_ended() { some(now) } else { none }
+  VisitRow { ..row, step_number: row.step_number + 1, ended, visit }
+}
+
+spec fn is_acceptable(visit: Visit, event: Event) -> Bool {
+  match event {
+    :record(reading) => visit.step is :measure(_) and reading.size == visit.profile.planes.size
+    :confirm => visit.step is :fit(_, _)
+    :change_kit(kit) => visit.can_change_kit(kit)
+    :stop(seen) => visit.can_stop(seen)
+  }
 }
 
 fn apply(edit visit: Visit, event: Event) {
