@@ -1,11 +1,11 @@
 // Chooses the real weights that should stop a rotor from shaking.
-import ./profile { Tolerance }
+import ./profile { Tolerance, max_planes }
 import ./reading { worst }
 import ./response { Influence, largest, predict, shaking }
 import ./split { net_weight, split }
 import ./trial { Sample }
 import ./vector { Vector }
-import ./weights { Bench, Layout, instruction }
+import ./weights { Bench, Layout, agree_on, differ_only_on, instruction }
 
 // A correction that isn't expected to pass is only worth a run if it leaves less than this share.
 const worth_a_run = 0.9
@@ -24,7 +24,11 @@ pub fn correction(
   tolerance: Tolerance,
 ) -> Layout? {
   claim if bench.allows(base.fitted) and result is some(layout) { bench.allows(layout) }
+  claim if result is some(layout) {
+    not influences.is_empty() and changes_only_known_planes(influences, base.fitted, layout)
+  }
 
+  if influences.is_empty() { return none }
   now = F64(worst(base.reading))
   problem = Problem { bench, influences, base, goal: max(F64(tolerance) / 2, now * finest_share) }
   var best = copy base.fitted
@@ -33,10 +37,19 @@ pub fn correction(
   if problem.expected(best) <= max(F64(tolerance), now * worth_a_run) { best } else { none }
 }
 
+spec fn changes_only_known_planes(influences: [Influence], from: Layout, to: Layout) -> Bool {
+  every plane in 1..=max_planes {
+    influences.any(influence => influence.plane == plane) or agree_on(plane, from, to)
+  }
+}
+
 // The best layout in which `first` gets its weights first. The other plane then makes up for what
 // it can of their error, with the weights that are left.
 fn Problem.plan_from(self, first: Influence) -> Layout {
   claim if @bench.allows(@base.fitted) { @bench.allows(result) }
+  claim if @influences.any(influence => influence.plane == first.plane) {
+    changes_only_known_planes(@influences, @base.fitted, result)
+  }
 
   vibration = shaking(@base.reading)
   alone = @add_weight(@base.fitted, first, first.best_alone(vibration))
@@ -48,6 +61,7 @@ fn Problem.plan_from(self, first: Influence) -> Layout {
 
 fn Problem.make_up(self, layout: Layout, influence: Influence) -> Layout {
   claim if @bench.allows(layout) { @bench.allows(result) }
+  claim differ_only_on(influence.plane, layout, result)
 
   left = predict(@bench.planes, @influences, @base, layout)
   @add_weight(layout, influence, influence.best_alone(left))
@@ -57,6 +71,7 @@ fn Problem.make_up(self, layout: Layout, influence: Influence) -> Layout {
 // and starting afresh, since those may be filling the holes that are needed.
 fn Problem.add_weight(self, layout: Layout, influence: Influence, added: Vector) -> Layout {
   claim if @bench.allows(layout) { @bench.allows(result) }
+  claim differ_only_on(influence.plane, layout, result)
 
   plane = influence.plane
   target = net_weight(@bench.planes, layout, plane).plus(added)

@@ -5,7 +5,7 @@ import ./reading { worst }
 import ./response { Influence, largest, predict, weight_added }
 import ./trial { Sample, Trial, is_clear_change }
 import ./trial_weight { heaviest_trial, is_safe_trial, trial_layout }
-import ./weights { Bench, Layout, PlaneNumber }
+import ./weights { Bench, Layout, PlaneNumber, agree_on, differ_only_on }
 
 pub const max_runs = 100
 
@@ -30,6 +30,19 @@ pub data Findings {
   // The weights of `base` have to be put back and measured.
   must_undo: Bool = false,
   has_started_over: Bool = false,
+}
+
+// Whether a run with this layout could serve its purpose. A trial changes its own plane alone, a
+// correction needs a kept trial and changes only planes that have one, and an undo changes nothing.
+pub fn Findings.supports(self, purpose: Purpose, layout: Layout) -> Bool {
+  match purpose {
+    :baseline => false
+    :trial(plane) => differ_only_on(plane, @base.fitted, layout)
+    :correction => not @trials.is_empty() and every plane in 1..=max_planes {
+      @trials.any(trial => trial.plane == plane) or agree_on(plane, @base.fitted, layout)
+    }
+    :undo => every plane in 1..=max_planes { agree_on(plane, @base.fitted, layout) }
+  }
 }
 
 fn Findings.forget_trials(edit self) {
@@ -109,6 +122,7 @@ pub fn Findings.advise(
 ) -> Advice {
   claim @base == old @base
   claim if bench.allows(@base.fitted) and result is :run(_, layout) { bench.allows(layout) }
+  claim if result is :run(purpose, layout) { @supports(purpose, layout) }
   claim if bench.planes == profile.planes and result is :run(:trial(plane), layout) {
     is_safe_trial(profile, plane, @base.fitted, layout)
   }
@@ -135,6 +149,7 @@ pub fn Findings.advise(
 
 fn Findings.next_run(self, profile: Profile, bench: Bench) -> Advice {
   claim if bench.allows(@base.fitted) and result is :run(_, layout) { bench.allows(layout) }
+  claim if result is :run(purpose, layout) { @supports(purpose, layout) }
   claim if bench.planes == profile.planes and result is :run(:trial(plane), layout) {
     is_safe_trial(profile, plane, @base.fitted, layout)
   }

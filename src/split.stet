@@ -4,7 +4,7 @@
 // that come closest. So it prefers few changes, but may miss the very best layout.
 import ./profile { Plane, Planes }
 import ./vector { Vector, polar }
-import ./weights { Bench, Grams, Layout, PlaneNumber, Weight, max_weights }
+import ./weights { Bench, Grams, Layout, PlaneNumber, Weight, differ_only_on, max_weights }
 
 // The beam narrows as the choices grow, so that a round takes about the same time on any rotor.
 // Other writers wait while it runs, and with many holes and sizes a near match is easy to find.
@@ -73,6 +73,7 @@ pub fn split(
   close_enough: F64,
 ) -> Layout {
   claim if bench.allows(start) { bench.allows(result) }
+  claim differ_only_on(plane, start, result)
 
   var best = Candidate { layout: start, miss: target.minus(net_weight(bench.planes, start, plane)) }
   var beam: List<Candidate> = [best], seen = Seen {}, idle_rounds = 0
@@ -82,7 +83,10 @@ pub fn split(
       bench.allows(best.layout) and every candidate in beam { bench.allows(candidate.layout) }
     }
 
-    beam = next_round(bench, plane, beam, edit seen)
+    invariant differ_only_on(plane, start, best.layout)
+    invariant every candidate in beam { differ_only_on(plane, start, candidate.layout) }
+
+    beam = next_round(bench, plane, beam, edit seen, proof_only(start))
     closest = beam.first() else break
     if closest.miss.size() < best.miss.size() * worthwhile {
       best = closest
@@ -100,9 +104,14 @@ fn next_round(
   plane: PlaneNumber,
   beam: [Candidate],
   edit seen: Seen,
+  start: ProofOnly<Layout>,
 ) -> List<Candidate> {
   claim if every parent in beam { bench.allows(parent.layout) } {
     every candidate in result { bench.allows(candidate.layout) }
+  }
+
+  claim if every parent in beam { differ_only_on(plane, start, parent.layout) } {
+    every candidate in result { differ_only_on(plane, start, candidate.layout) }
   }
 
   ring = bench.planes[plane - 1]

@@ -5,7 +5,7 @@ import ./response { weight_added }
 import ./split { net_weight, split }
 import ./trial { Sample }
 import ./vector { Vector, polar }
-import ./weights { Bench, Layout, PlaneNumber }
+import ./weights { Bench, Layout, PlaneNumber, differ_only_on }
 
 const gravity = 9.80665
 
@@ -41,6 +41,7 @@ pub fn trial_layout(
   heaviest: F64,
 ) -> Layout? {
   claim if bench.allows(base.fitted) and result is some(layout) { bench.allows(layout) }
+  claim if result is some(layout) { differ_only_on(plane, base.fitted, layout) }
   claim if result is some(layout) {
     min_grams <= weight_added(bench.planes, plane, base.fitted, layout).size() <= heaviest
   }

@@ -96,6 +96,7 @@ pub fn Bench.without(self, take layout: Layout, at: Size) -> Layout {
 
 pub fn Bench.without_plane(self, layout: Layout, plane: PlaneNumber) -> Layout {
   claim if @allows(layout) { @allows(result) }
+  claim differ_only_on(plane, layout, result)
 
   var rest = copy layout
   while rest.find_where(weight => weight.plane == plane) is some(at) { rest = @without(rest, at) }
@@ -128,6 +129,21 @@ pub fn difference(layout: Layout, other: Layout) -> Layout {
   }
 
   rest
+}
+
+// Whether this plane has the same weights in both layouts, in any order.
+pub fn agree_on(plane: PlaneNumber, a: Layout, b: Layout) -> Bool {
+  claim result == every weight: Weight {
+    if weight.plane == plane { a.count_of(weight) == b.count_of(weight) }
+  }
+
+  (a + b).all(weight => {
+    weight.plane != plane or a.count(w => w == weight) == b.count(w => w == weight)
+  })
+}
+
+pub fn differ_only_on(plane: PlaneNumber, a: Layout, b: Layout) -> Bool {
+  every other in 1..=max_planes { other == plane or agree_on(other, a, b) }
 }
 
 // What the engineer does to a rotor. The removals come first.

@@ -23,6 +23,19 @@ test "a weight comes from the kit or the rotor, and is used once" {
   expect bench().check([at(1, 5)]) fails :not_available
 }
 
+test "layouts agree on a plane if it has the same weights, counting repeats" {
+  layout: Layout = [at(1, 10), at(2, 5)]
+  expect agree_on(1, layout, [at(2, 5), Weight { plane: 2, hole: 1, grams: 10 }, at(1, 10)])
+  expect not agree_on(1, layout, layout + [at(2, 5)])
+  expect differ_only_on(1, layout, []) and not differ_only_on(2, layout, [])
+}
+
+test "a rotor carries at most 64 weights" {
+  ample = Bench { planes: [ring(4, 100)], kit: [Supply { grams: 1, count: 100 }], found: [] }
+  expect ample.add(List.filled(63, at(1, 1)), at(2, 1)).size == 64
+  expect ample.add(List.filled(64, at(1, 1)), at(2, 1)) fails :too_many_weights
+}
+
 test "an instruction leaves alone the weights that stay" {
   expect instruction([at(1, 10), at(1, 10), at(2, 5)], [at(3, 5), at(1, 10)])
     == Instruction { remove: [at(1, 10), at(2, 5)], fit: [at(3, 5)] }
