@@ -56,11 +56,23 @@ fn Findings.influences(self, planes: Planes) -> List<Influence> {
 
 // Takes in a run that didn't pass.
 pub fn Findings.learn(edit self, planes: Planes, purpose: Purpose, sample: Sample) -> Verdict {
+  proved require purpose is :baseline or @supports(purpose, sample.fitted)
   claim @base == old @base or @base == sample
 
   // Corrections are calculated from `base` and `trials`, so a trial that's too small is in neither.
   claim if purpose is :trial(_) and not is_clear_change((old @base).reading, sample.reading) {
     @base == old @base and @trials == old @trials and result is :trial_too_small
+  }
+
+  // A clear trial is kept, as this run and the one that it started from. Nothing else adds one.
+  claim if purpose is :trial(plane) and is_clear_change((old @base).reading, sample.reading) {
+    @trials.last() is some(kept)
+      and (kept.plane, kept.before, kept.after) == (plane, old @base, sample)
+      and @trials == old @trials + [kept]
+      and @base == old @base
+      and result is :trial_accepted
+  } else {
+    @trials == old @trials or @trials.is_empty()
   }
 
   match purpose {
@@ -80,6 +92,8 @@ fn Findings.learn_from_trial(
   plane: PlaneNumber,
   sample: Sample,
 ) -> Verdict {
+  proved require differ_only_on(plane, @base.fitted, sample.fitted)
+
   if Trial.of(plane, @base, sample) is some(trial) {
     @trials.push(trial)
     return :trial_accepted
@@ -121,6 +135,7 @@ pub fn Findings.advise(
   run_count: Int,
 ) -> Advice {
   claim @base == old @base
+  claim @trials == old @trials or @trials.is_empty()
   claim if bench.allows(@base.fitted) and result is :run(_, layout) { bench.allows(layout) }
   claim if result is :run(purpose, layout) { @supports(purpose, layout) }
   claim if bench.planes == profile.planes and result is :run(:trial(plane), layout) {

@@ -3,7 +3,7 @@
 import bytes { Bytes }
 import ./profile { Degrees }
 import ./reading { Reading, Vibration, worst }
-import ./weights { Layout, PlaneNumber }
+import ./weights { Layout, PlaneNumber, differ_only_on }
 
 // A reading, and the weights that were on the rotor when it was taken.
 pub data Sample { fitted: Layout, reading: Reading }
@@ -14,11 +14,13 @@ pub type Trial {
   pub readonly after: Sample,
 }
   claim is_clear_change(@before.reading, @after.reading)
+  claim differ_only_on(@plane, @before.fitted, @after.fitted)
 
 pub Trial is Bytes, Equal
 
 // Returns none if the trial barely changed the reading.
 pub fn Trial.of(plane: PlaneNumber, before: Sample, after: Sample) -> Trial? {
+  proved require differ_only_on(plane, before.fitted, after.fitted)
   claim (result is not none) == is_clear_change(before.reading, after.reading)
 
   if is_clear_change(before.reading, after.reading) { Trial { plane, before, after } } else { none }

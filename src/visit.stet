@@ -35,6 +35,8 @@ pub type Visit {
       and run.sample.reading.size == @profile.planes.size
       and every vibration in run.sample.reading { vibration.amplitude <= @profile.tolerance }
   }
+  claim if @findings is some(findings) { come_from_runs(findings, @saved, @runs) }
+  claim is_supported(@step, @fitted, @findings)
   claim every method except [confirm, stop] { @fitted == old @fitted }
 
   // This isn't a claim about every Visit, so that a later change to the maximum can't make a stored
@@ -46,6 +48,27 @@ pub type Visit {
   }
 
 pub Visit is Equal
+
+// The base is a run of this visit. Each trial came with the saved response, or is two such runs, of
+// which the second was made as that plane's trial.
+fn come_from_runs(findings: Findings, saved: [Trial], runs: [Run]) -> Bool {
+  runs.any(run => run.sample == findings.base) and findings.trials.all(trial => {
+    saved.has(trial)
+      or (runs.any(run => run.sample == trial.before)
+        and runs.any(run => run.sample == trial.after and run.purpose == :trial(trial.plane)))
+  })
+}
+
+// Whether the run that's being prepared or waited for could serve its purpose.
+fn is_supported(step: Step, fitted: Layout, findings: Findings?) -> Bool {
+  match (step, findings) {
+    (:fit(purpose, layout), some(known)) => known.supports(purpose, layout)
+    (:measure(purpose), some(known)) => known.supports(purpose, fitted)
+    (:measure(purpose), none) => purpose is :baseline
+    (:fit(_, _) | :stuck(_), none) => false
+    else => true
+  }
+}
 
 fn Visit.bench(self) -> Bench { Bench { planes: @profile.planes, kit: @kit, found: @found } }
 
@@ -154,6 +177,8 @@ pub fn Visit.change_kit(edit self, kit: Kit) {
 
 fn Visit.next_step(self, bench: Bench, edit findings: Findings) -> Step {
   claim findings.base == (old findings).base
+  claim findings.trials == (old findings).trials or findings.trials.is_empty()
+  claim is_supported(result, @fitted, findings)
   claim result is not (:passed | :stopped)
   claim if bench.allows(findings.base.fitted) and result is :fit(_, layout) { bench.allows(layout) }
 
@@ -218,6 +243,8 @@ pub Visit is StandIn {
       return none
     }
 
+    if findings is some(known) and not come_from_runs(known, saved, runs) { return none }
+    if not is_supported(step, fitted, findings) { return none }
     if step is :passed {
       Sample { fitted: measured, reading } = (try runs.last()).sample
       if measured != fitted or reading.size != profile.planes.size { return none }

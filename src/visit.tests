@@ -56,6 +56,30 @@ test "a stored visit reads back, unless it breaks a rule" {
   expect Visit.from_stand_in(StoredVisit { ..stored, step: :passed }) is none
 }
 
+test "a stored trial has to be two runs of its visit, or part of the saved response" {
+  var visit = told_to_fit_a_trial()
+  visit.confirm()
+  visit.record(narrow_rotor().read(visit.fitted))
+  expect visit.step is :fit(:correction, _) and Visit.from_stand_in(visit.stand_in()) == visit
+
+  var misread = visit.stand_in(), not_a_trial = visit.stand_in()
+  misread.runs[each(0, 1)].sample.reading = [shown(50, 0)]
+  not_a_trial.runs[1].purpose = :undo
+  expect Visit.from_stand_in(misread) is none and Visit.from_stand_in(not_a_trial) is none
+  expect Visit.from_stand_in(StoredVisit { ..not_a_trial, saved: visit.trials() }) is not none
+}
+
+test "a stored step has to suit what the visit has found" {
+  stored = told_to_fit_a_trial().stand_in()
+  layout: Layout = [weight(1, 2, 20)]
+  expect Visit.from_stand_in(StoredVisit { ..stored, step: :fit(:trial(1), layout) }) is not none
+  for purpose in [Purpose.correction, :trial(2), :undo, :baseline] {
+    expect Visit.from_stand_in(StoredVisit { ..stored, step: :fit(purpose, layout) }) is none
+    running = StoredVisit { ..stored, step: :measure(purpose), fitted: layout }
+    expect Visit.from_stand_in(running) is none
+  }
+}
+
 test "an engineer who lacks a weight gets another instruction" {
   var visit = told_to_fit_a_trial()
   visit.change_kit(kit_of(1, [25]))
