@@ -50,7 +50,15 @@ pub type State {
 
 pub State is store.Tables
 
-pub fn State.open_visit(self, machine: Str) -> Text? { @visits.find(it => it.open, machine)?.0 }
+pub fn State.open_visit(self, machine: Str) -> Text? {
+  claim if result is none {
+    every id: Text {
+      if @visits.row(id) is some(row) and row.machine == machine { row.visit.has_ended() }
+    }
+  }
+
+  @visits.find(it => it.open, machine)?.0
+}
 
 // `last` is the highest id among this machine's visits, or none if it has had none. A rule below
 // makes that the one that started last.
@@ -119,6 +127,28 @@ pub State is saved_state.Stored {
     kept_revisions = tx.keeps_rule("a changed profile is a new draft", revised_as_drafts)
     proved require kept_revisions
 
+    revisions_rise = machines.all_changes(before.machines, (_, was, now) => match (was, now) {
+      (some(a), some(b)) => b.revision >= a.revision
+      else => now is not none
+    })
+
+    kept_machines = tx.keeps_rule("a machine stays, and never reuses a revision", revisions_rise)
+    proved require kept_machines
+
+    responses_measured = machines.all_changes(before.machines, (id, was, now) => match now {
+      some(machine) if machine.response is some(response) => (was?.revision == machine.revision
+          and was?.response == response)
+        or (before.visits.get(response.visit) is some(row)
+          and (row.machine, row.revision) == (id, machine.revision)
+          and row.visit.step is :passed
+          and row.visit.trials() == response.trials)
+      else => true
+    })
+
+    kept_responses =
+      tx.keeps_rule("a response comes from a passed visit to its revision", responses_measured)
+    proved require kept_responses
+
     starts_approved = visits.all_changes(before.visits, (_, was, now) => match (was, now) {
       (none, some(row)) => before.machines.get(row.machine) is some(machine)
         and machine.approval is not none
@@ -181,12 +211,21 @@ pub State is saved_state.Stored {
     kept_runs = tx.keeps_rule("a run is made when it's asked for, and is kept", runs_tracked)
     proved require kept_runs
 
-    tx.guard_rule(
-      "a profile doesn't change under an open visit",
-      machines.all_changes(before.machines, (id, was, now) => {
-        was?.profile == now?.profile or after.open_visit(id) is none
-      }),
-    )
+    revised_when_idle = machines.all_changes(before.machines, (id, was, now) => {
+      was is none or was?.profile == now?.profile or after.open_visit(id) is none
+    })
+
+    kept_profiles = tx.keeps_rule("a profile doesn't change under an open visit", revised_when_idle)
+    proved require kept_profiles
+
+    // The unique index also refuses a second open visit, even in one change.
+    started_when_idle = visits.all_changes(before.visits, (_, was, now) => match (was, now) {
+      (none, some(row)) => before.open_visit(row.machine) is none
+      else => true
+    })
+
+    kept_apart = tx.keeps_rule("a visit doesn't start while another is open", started_when_idle)
+    proved require kept_apart
 
     // `tx.new_id` promises this, and the weights that a visit starts with depend on it.
     tx.guard_rule(

@@ -1,7 +1,6 @@
 // These tests break each rule in `State.rules` on purpose. The routes never do, so nothing else
 // would notice if a rule were weakened or removed.
 import ./samples { fan, ring, shown, usual_kit, weight }
-import ./trial { Sample }
 import ./visit { StoredVisit }
 
 fn by(name: Str) -> Stamp { Stamp { by: name, at: Moment.epoch() } }
@@ -32,7 +31,7 @@ fn broken_rule(name: Str, open: VisitRow, make_edit: fn(edit State)) -> Text? {
   before.visits.put("open", open)
   before.visits.put("ended", stopped(anns_visit("visited")))
   before.machines.put("idle", approved())
-  before.visits.put("last", stopped(anns_visit("idle")))
+  before.visits.put("passed", VisitRow { ..after_readings([8, 4, 1]), machine: "idle" })
   var after = copy before
   var tx = saved_state.fake_tx(name, Moment.epoch(), role: if name == "sue" { 1 } else { 0 })
   make_edit(edit after)
@@ -59,6 +58,18 @@ test "a changed profile is a new draft" {
   }
 }
 
+test "a machine stays, and never reuses a revision" {
+  expect not is_allowed("sue", state => state.machines.remove(each("draft", "approved")))
+  earlier = Machine { ..approved(), revision: 0 }
+  expect not is_allowed("sue", state => state.machines.put("approved", earlier))
+}
+
+test "a visit doesn't start while another is open" {
+  row = anns_visit("visited")
+  expect broken_rule("ann", row, state => state.visits.put("second", row))
+    == "a visit doesn't start while another is open"
+}
+
 test "a visit starts from what was approved" {
   expect is_allowed("ann", state => state.visits.put("new", anns_visit("approved")))
   for bad in [
@@ -72,8 +83,8 @@ test "a visit starts from what was approved" {
 }
 
 test "a new visit sorts after its machine's earlier ones" {
-  id = each("earlier", "later")
-  expect is_allowed("ann", state => state.visits.put(id, anns_visit("idle"))) == (id == "later")
+  id = each("earlier", "subsequent")
+  expect is_allowed("ann", state => state.visits.put(id, anns_visit("idle"))) == (id > "passed")
 }
 
 test "a profile doesn't change under an open visit" {
@@ -193,22 +204,34 @@ test "a run is made when it's asked for, and is kept" {
   }
 }
 
+// The trials of the visit that's stored as "passed".
+fn measured_trials() -> List<Trial> { after_readings([8, 4, 1]).visit.trials() }
+
+fn with_response(visit: Str, trials: [Trial] = measured_trials()) -> Machine {
+  Machine { ..approved(), response: SavedResponse { visit, approval: by("sue"), trials } }
+}
+
 test "only a supervisor saves a response, and a visit can't bring its own" {
-  before = Sample { fitted: [], reading: [shown(8, 0)] }
-  after = Sample { fitted: [weight(1, 1, 20)], reading: [shown(4, 0)] }
-  trials: List<Trial> = [Trial.of(1, before, after) else panic("the change is clear")]
-  machine = Machine {
-    ..approved(),
-    response: SavedResponse { visit: "ended", approval: by("sue"), trials },
-  }
-
   name = each("ann", "sue")
-  expect is_allowed(name, state => state.machines.put("approved", machine)) == (name == "sue")
+  expect is_allowed(name, state => state.machines.put("idle", with_response("passed")))
+    == (name == "sue")
 
-  row = VisitRow {
-    ..anns_visit("approved"),
-    visit: Visit.start(approved().profile, [], [], trials),
-  }
-
+  visit = Visit.start(approved().profile, [], [], measured_trials())
+  row = VisitRow { ..anns_visit("approved"), visit }
   expect not is_allowed("ann", state => state.visits.put("new", row))
+}
+
+test "a response comes from a passed visit to its revision" {
+  unfinished = after_readings([8, 4])
+  expect unfinished.visit.trials() == measured_trials() and measured_trials().size == 1
+  for (id, bad) in [
+    ("idle", with_response("nowhere")),
+    ("visited", with_response("open")),
+    ("approved", with_response("passed")),
+    ("idle", with_response("passed", after_readings([8, 3]).visit.trials())),
+    ("idle", Machine { ..with_response("passed"), revision: 2 }),
+  ] {
+    expect broken_rule("sue", unfinished, state => state.machines.put(id, bad))
+      == "a response comes from a passed visit to its revision"
+  }
 }
