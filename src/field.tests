@@ -5,14 +5,16 @@ import random { Rng }
 import ./profile { Hundredths, Planes, Profile }
 import ./reading { Reading }
 import ./samples { Rotor, fan, kit_of, ring, shown }
+import ./trial { Trial }
 import ./visit { Visit }
 import ./weights { Grams, Instruction, Kit, PlaneNumber, Weight }
 import ./wording { say }
 
 type Engineer { planes: Planes, on_rotor: List<Weight> = [], in_box: List<Grams> }
 
-fn Engineer.new(planes: Planes, kit: Kit) -> Engineer {
-  Engineer { planes, in_box: kit.flat_map(supply => List.filled(supply.count, supply.grams)) }
+fn Engineer.new(planes: Planes, kit: Kit, found: [Weight]) -> Engineer {
+  in_box = kit.flat_map(supply => List.filled(supply.count, supply.grams))
+  Engineer { planes, on_rotor: found, in_box }
 }
 
 // What a hole holds, in hundredths of a gram.
@@ -111,20 +113,23 @@ fn check_trial(visit: Visit, plane: PlaneNumber, on_rotor: [Weight]) {
     == before.filter(weight => weight.plane != plane).sorted()
 }
 
-// Works until the visit passes or the guide is stuck. `meter` reads the rotor as it's fitted.
-fn work(profile: Profile, kit: Kit, meter: fn([Weight]) -> Reading) -> Visit {
-  var visit = Visit.start(profile, kit, [], []), engineer = Engineer(profile.planes, kit)
-  while visit.step is not (:passed | :stuck(_)) {
-    if visit.instruction() is some(instruction) {
-      expect engineer.follow(say(visit)) == instruction
-      visit.confirm()
-    }
-
-    if visit.step is :measure(:trial(plane)) { check_trial(visit, plane, engineer.on_rotor) }
-    visit.record(meter(engineer.on_rotor))
-    expect visit.fitted.sorted() == engineer.on_rotor.sorted()
-    expect visit.runs.size <= 101
+// Follows any instruction, and makes the next run. `meter` reads the rotor as it's fitted.
+fn Engineer.make_run(edit self, edit visit: Visit, meter: fn([Weight]) -> Reading) {
+  if visit.instruction() is some(instruction) {
+    expect @follow(say(visit)) == instruction
+    visit.confirm()
   }
+
+  if visit.step is :measure(:trial(plane)) { check_trial(visit, plane, @on_rotor) }
+  visit.record(meter(@on_rotor))
+  expect visit.fitted.sorted() == @on_rotor.sorted()
+  expect visit.runs.size <= 101
+}
+
+// Works until the visit passes or the guide is stuck.
+fn work(profile: Profile, kit: Kit, meter: fn([Weight]) -> Reading) -> Visit {
+  var visit = Visit.start(profile, kit, [], []), engineer = Engineer(profile.planes, kit, [])
+  while visit.step is not (:passed | :stuck(_)) { engineer.make_run(edit visit, meter) }
 
   visit
 }
@@ -194,6 +199,47 @@ test "any instruction can be carried out, whatever the holes and the kit" (seed:
 
   kit = kit_of(rng.between(1, 3), List.filled_by(rng.below(4), _ => Hundredths(rng.between(1, 30))))
   _ = work(fan(rotor.planes), kit, fitted => rotor.read(fitted))
+}
+
+fn random_kit(edit rng: Rng) -> Kit {
+  kit_of(rng.between(1, 4), List.filled_by(rng.below(5), _ => Hundredths(5 * rng.between(1, 6))))
+}
+
+// The engineer swaps their box for another kit, which has to account for what's on the rotor.
+fn Engineer.change_kit(edit self, edit visit: Visit, kit: Kit, found: [Weight]) {
+  visit.change_kit(kit) catch _ { return }
+  @in_box = Engineer(@planes, kit, []).in_box + found.map(weight => weight.grams)
+  for weight in @on_rotor {
+    _ = @in_box.remove(@in_box.find(weight.grams) else panic("the kit lacks a fitted weight"))
+  }
+}
+
+test "instructions hold up over several visits, with old weights, old trials and changes of kit" (
+  seed: u32,
+) {
+  var rng = random.new(seed), rotor = random_rotor(edit rng)
+  for edit plane in rotor.planes { plane.radius_mm = rng.between(100, 3000) }
+
+  var found = List<Weight>(), saved = List<Trial>()
+  for _ in 0..3 {
+    for edit heavy in rotor.heavy { heavy.1 += 90 * rng.float() }
+
+    kit = random_kit(edit rng)
+    var visit = Visit.start(fan(rotor.planes), kit, found, saved)
+    var engineer = Engineer(rotor.planes, kit, found)
+    for _ in 0..12 {
+      if visit.step is :stuck(_) or rng.below(4) == 0 {
+        engineer.change_kit(edit visit, random_kit(edit rng), found)
+      } else {
+        engineer.make_run(edit visit, fitted => with_noise(rotor.read(fitted), edit rng, 0.1))
+      }
+
+      if visit.has_ended() { break }
+    }
+
+    found = engineer.on_rotor
+    if visit.step is :passed { saved = visit.trials() }
+  }
 }
 
 test "trials that show nothing grow toward each plane's own safe maximum, and stop there" {
