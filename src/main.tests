@@ -444,18 +444,23 @@ fn set_up_staff(name: Str) -> Customer {
   (rotor, profile) =
     (narrow_rotor(), Profile { ..fan(narrow_rotor().planes), name: "{name}'s fan" })
   machine = "/machines/{engineer.post("/machines", json.encode(profile)).text_at("id")}"
-  _ = engineer.put(machine, json.encode(profile))
-  _ = supervisor.post("{machine}/approval", `{"revision":2}`)
+  expect engineer.put(machine, json.encode(profile)).status() == 200
+  expect supervisor.post("{machine}/approval", `{"revision":2}`).status() == 200
   var on_rotor = List<Weight>()
   first =
     answer(engineer, start_visit(engineer, machine), "kit", `,"kit":` + json.encode(usual_kit()))
-  _ = save_response(supervisor, machine, work(engineer, first, rotor, edit on_rotor))
-  _ = answer(engineer, start_visit(engineer, machine), "stop")
-  _ = measure(engineer, start_visit(engineer, machine), rotor)
+  passed = work(engineer, first, rotor, edit on_rotor)
+  expect save_response(supervisor, machine, passed).status() == 200
+  expect answer(engineer, start_visit(engineer, machine), "stop").status() == 200
+
+  // This visit stays open, so the profile can't be revised, and the response can still be saved.
+  expect measure(engineer, start_visit(engineer, machine), rotor).status() == 200
+  expect supervisor.delete("{machine}/response").status() == 204
+  expect save_response(supervisor, machine, passed).status() == 200
 
   change =
     json.object().put("old_password", "{name}-spare password").put("password", "another password")
-  _ = hire("{name}-spare", "admin").post("/password", change.finish())
+  expect hire("{name}-spare", "admin").post("/password", change.finish()).status() == 200
   Customer {
     people: [supervisor, engineer],
     refused: [
@@ -474,5 +479,6 @@ test "strangers get nothing, and engineers don't get a supervisor's routes" with
 // This sends thousands of generated requests, and fails if one breaks a rule in state.stet, causes
 // a panic or gets a 500.
 test "no sequence of requests breaks a rule" (seed: request_search.Seed) with scenarios {
+  set_time_limit(120s)
   request_search.run(with_server, seed, set_up_staff)
 }
