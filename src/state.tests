@@ -99,6 +99,13 @@ test "a machine has at most 10,000 visits" {
     == (count == 10_000)
 }
 
+// There are four to begin with.
+test "there are at most 100,000 machines" {
+  (total, machine) = (each(100_000, 100_001), Machine { profile: fan([ring(1, 60)]) })
+  expect is_allowed("ann", state => for i in 4..total { state.machines.put("{i}", machine) })
+    == (total == 100_000)
+}
+
 test "a visit that has ended never changes" {
   row = moved_on(stopped(anns_visit("visited")))
   expect not is_allowed("ann", state => state.visits.put("ended", row))
