@@ -16,6 +16,9 @@ SPEC.md is a short brief. These are the readings that were chosen, for the owner
 5. A visit passes only on a reading within tolerance, taken with the reported weights on.
 6. No visit uses a profile or a saved response that a supervisor hasn't approved.
 7. Two people are never guided on one machine at once, and no step of mine is counted twice.
+8. The words that I follow say just what the instruction does, and leave no doubt about which end is meant.
+9. I'm never told to run a trial weight that's unsafe on its plane.
+10. Weights that an earlier visit left on are never forgotten, unless I list what I found.
 
 ## Other rules
 **Trials**

@@ -60,21 +60,37 @@ A visit's `status` says what's next, and `say` puts it in words: `measure`, `fit
 
 ## What's proved, and what isn't
 
-**Proved**
+**Proved of every visit and trial,** since they're claims on those types
 - Following an `instruction` takes off only weights that are on, uses only holes that exist, leaves each within its limit, and uses no more of a size than the kit and the found weights supply. The search fits each weight through one proved check, so that part is checked on every call.
-- A trial is only kept, in a visit or a saved response, if it clearly changed the reading, and one that didn't changes nothing that corrections are calculated from. If no amplitude moved by a quarter of the worst one and no phase by 15°, the change is never clear. If an amplitude did move by that much, it always is.
-- A visit's fitted weights change only by exactly the instruction that's confirmed, or to the list that's given when it's stopped. The report lists exactly those, and a visit that has ended never changes.
-- A visit passes just when every sensor is within tolerance, in a reading that's recorded with the final weights on.
-- Only a supervisor approves a profile or saves a response, a changed profile is a draft again, and a visit uses only what was approved when it started. Only its engineer carries it on, though a supervisor may stop it.
+- A trial is only kept, in a visit or a saved response, if it clearly changed the reading and changed no weight on the other plane. If no amplitude moved by a quarter of the worst one and no phase by 15°, the change is never clear. If an amplitude did move by that much, it always is.
+- Each trial that a visit keeps came with its saved response, or is two of its recorded runs, of which the second was made as that plane's trial.
+- A correction is only asked for when there's a kept trial, and changes only planes that have one.
+- A visit has passed only if its last reading has every sensor within tolerance, and was recorded with the final weights on.
 
-The proofs trust the server library's store and sign-in.
+**Proved of every route,** as rules of the store
+- A visit starts with no runs and with the weights that were found. Those change only to what the waiting instruction leads to, or when it's stopped. Runs are only added, one at a time, when one is asked for and with the weights that are then on. A visit that has ended never changes.
+- Only a supervisor approves a profile or saves a response, and a changed profile is a draft again. A visit uses only what was approved when it started, and records that revision.
+- A saved response is the trials of a passed visit to the same revision of the same machine.
+- Only its engineer carries a visit on, though a supervisor may stop it.
+- No visit starts, and no profile changes, while the machine has an open visit. Machines and visits are never deleted.
 
-**Checked at run time:** a machine has one open visit at most, its profile doesn't change under one, and the quotas hold.
+**Proved of the functions that today's routes call**
+- A new visit has the kit that was given, and the listed `found` weights. If none are listed, it has those of the machine's visit with the highest id, and is refused if there were some and the planes have changed since. It has the saved response unless `fresh_trials` is set.
+- A reading, confirmation, kit or stop is accepted just when it names the current step and suits it, and the step's number then goes up. The visit gets exactly that reading, that instruction's weights, that kit or that list of weights.
+- A reading within tolerance always passes. Otherwise a clear trial is always kept, and one that isn't clear changes nothing that corrections are calculated from.
+- The report lists exactly the fitted weights, and has the visit's own revision, profile, people, outcome and first reading. Any final reading is the last one, taken with those weights on.
+
+The proofs trust the server library's store and sign-in. They stop short of HTTP and JSON, so it's only tested that a route passes these functions what was sent, and replies with what they return.
+
+**Checked at run time**
+- The quotas, and that each new visit has a higher id than its machine's earlier ones.
+- That a trial's weight is within its plane's safe maximum. The search checks that on every call, and it's proved that each trial it proposes has passed the check for its own plane.
 
 **Only tested**
 - That corrections work: against worked examples, and on simulated rotors with noise and mistyped readings. The split is a search, which may miss the best layout, and is compared with trying every layout on small rotors.
-- The size of trial weights, including their safe maximum.
-- That a visit starts with the weights that the last one left, and that a response is saved only from a passed visit to the same revision.
-- The words in `say`, the JSON, managing people, and what happens in races and crashes.
+- The size of trial weights, and the formulas for a trial's net weight and its safe maximum. A simulated engineer works out each trial's pull separately.
+- The words in `say`. The simulated engineer acts on the words alone, and has to end up doing exactly the `instruction`.
+- That a valid request to start a visit or save a response is accepted, and that a visit stops asking for runs.
+- Managing people, and what happens in races and crashes.
 
 Nothing can check that an engineer really did what they confirmed.
