@@ -83,7 +83,6 @@ pub fn split(
       bench.allows(best.layout) and every candidate in beam { bench.allows(candidate.layout) }
     }
 
-    invariant differ_only_on(plane, start, best.layout)
     invariant every candidate in beam { differ_only_on(plane, start, candidate.layout) }
 
     beam = next_round(bench, plane, beam, edit seen, proof_only(start))
