@@ -64,7 +64,7 @@ A visit's `status` says what's next, and `say` puts it in words: `measure`, `fit
 - Following an `instruction` takes off only weights that are on, uses only holes that exist, leaves each within its limit, and uses no more of a size than the kit and the found weights supply. The search fits each weight through one proved check, so that part is checked on every call.
 - A trial is only kept, in a visit or a saved response, if it clearly changed the reading and changed no weight on the other plane. If no amplitude moved by a quarter of the worst one and no phase by 15°, the change is never clear. If an amplitude did move by that much, it always is.
 - Each trial that a visit keeps came with its saved response, or is two of its recorded runs, of which the second was made as that plane's trial.
-- A correction is only asked for when there's a kept trial, and changes only planes that have one.
+- A correction is only asked for when there's a kept trial, and on a plane without one it leaves the weights as they were before the trials.
 - A visit has passed only if its last reading has every sensor within tolerance, and was recorded with the final weights on.
 
 **Proved of every route,** as rules of the store
@@ -77,7 +77,7 @@ A visit's `status` says what's next, and `say` puts it in words: `measure`, `fit
 **Proved of the functions that today's routes call**
 - A new visit has the kit that was given, and the listed `found` weights. If none are listed, it has those of the machine's visit with the highest id, and is refused if there were some and the planes have changed since. It has the saved response unless `fresh_trials` is set.
 - A reading, confirmation, kit or stop is accepted just when it names the current step and suits it, and the step's number then goes up. The visit gets exactly that reading, that instruction's weights, that kit or that list of weights.
-- A reading within tolerance always passes. Otherwise a clear trial is always kept, and one that isn't clear changes nothing that corrections are calculated from.
+- A reading within tolerance always passes. When the guide weighs up a trial, it accepts every clear one, and one that isn't clear changes nothing that corrections are calculated from.
 - The report lists exactly the fitted weights, and has the visit's own revision, profile, people, outcome and first reading. Any final reading is the last one, taken with those weights on.
 
 The proofs trust the server library's store and sign-in. They stop short of HTTP and JSON, so it's only tested that a route passes these functions what was sent, and replies with what they return.
