@@ -389,6 +389,23 @@ test "a visit that's stuck goes on when the engineer fetches more weights" with 
   })
 }
 
+test "a weight that was fitted just before a change of kit isn't forgotten" with scenarios {
+  with_server(() => {
+    (ann, machine) = (hire("ann"), approved_machine(fan([ring(8, 20)])))
+    first = ann.post("{machine}/visits", `{"kit":[{"grams":10,"count":2}]}`)
+    trial = measure(ann, first, narrow_rotor())
+    ten = Weight { plane: 1, hole: 2, grams: 10 }
+    expect weights_at(trial, "instruction.fit") == [ten, ten]
+
+    // Ann fits one, and can't find the other. The hole has no room for her 20 g as well.
+    kit = `,"kit":[{"grams":10,"count":1},{"grams":20,"count":1}]`
+    expect answer(ann, trial, "kit", kit).status() == 409
+    replaced = answer(ann, trial, "kit", kit + `,"fitted":` + json.encode([ten]))
+    expect weights_at(replaced, "instruction.remove") == [ten]
+    expect weights_at(replaced, "instruction.fit") == [Weight { ..ten, grams: 20 }]
+  })
+}
+
 test "when a confirmation races with its repeat and a stop, just one counts" with scenarios {
   with_server(() => {
     (ann, boss, rotor) = (hire("ann"), log_in("boss"), narrow_rotor())
