@@ -205,9 +205,28 @@ fn random_kit(edit rng: Rng) -> Kit {
   kit_of(rng.between(1, 4), List.filled_by(rng.below(5), _ => Hundredths(5 * rng.between(1, 6))))
 }
 
-// The engineer swaps their box for another kit, which has to account for what's on the rotor.
-fn Engineer.change_kit(edit self, edit visit: Visit, kit: Kit, found: [Weight]) {
+// Carries out some of an instruction, which may be none of it or all.
+fn Engineer.begin(edit self, instruction: Instruction, edit rng: Rng) {
+  for weight in instruction.remove {
+    if rng.below(3) == 0 { return }
+    @take_off(weight)
+  }
+
+  for weight in instruction.fit {
+    if rng.below(3) == 0 { return }
+    @fit(weight)
+  }
+}
+
+// The engineer swaps their box for another kit, which has to account for what's on the rotor. They
+// may be partway through an instruction, and put things back if the kit is refused.
+fn Engineer.change_kit(edit self, edit visit: Visit, found: [Weight], edit rng: Rng) {
+  var partway = copy self
+  if visit.instruction() is some(instruction) { partway.begin(instruction, edit rng) }
+  kit = random_kit(edit rng)
   visit.change_kit(kit) catch _ { return }
+  @on_rotor = partway.on_rotor
+  expect visit.fitted.sorted() == @on_rotor.sorted()
   @in_box = Engineer(@planes, kit, []).in_box + found.map(weight => weight.grams)
   for weight in @on_rotor {
     _ = @in_box.remove(@in_box.find(weight.grams) else panic("the kit lacks a fitted weight"))
@@ -229,7 +248,7 @@ test "instructions hold up over several visits, with old weights, old trials and
     var engineer = Engineer(rotor.planes, kit, found)
     for _ in 0..12 {
       if visit.step is :stuck(_) or rng.below(4) == 0 {
-        engineer.change_kit(edit visit, random_kit(edit rng), found)
+        engineer.change_kit(edit visit, found, edit rng)
       } else {
         engineer.make_run(edit visit, fitted => with_noise(rotor.read(fitted), edit rng, 0.1))
       }

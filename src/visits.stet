@@ -164,6 +164,11 @@ fn next_row(row: VisitRow, step: Int, event: Event, now: Stamp) -> VisitRow {
     }
   }
 
+  // An instruction may be partly carried out, so it's only dropped if someone says what's on.
+  claim if succeeds and was.step is :fit(_, _) and event is not :confirm {
+    listed_weights(event) == result.visit.fitted
+  }
+
   if step != row.step_number { fail refusal_error(:wrong_step) }
 
   var visit = copy row.visit
@@ -185,6 +190,10 @@ spec fn is_acceptable(visit: Visit, event: Event) -> Bool {
     :change_kit(kit) => visit.can_change_kit(kit)
     :stop(seen) => visit.can_stop(seen)
   }
+}
+
+spec fn listed_weights(event: Event) -> Layout? {
+  if event is :stop(seen) { seen } else { none }
 }
 
 fn apply(edit visit: Visit, event: Event) {
