@@ -40,8 +40,8 @@ SPEC.md is a short brief. These are the readings that were chosen, for the owner
 - On a machine with two planes, `say` gives each weight's plane by number as well as by name, since the names may be the same.
 - Without `found`, a visit starts with the weights in the machine's last report. If there were some and the planes have been revised since, `found` is required.
 - Listed weights have to be in holes that exist, within their limits. Those in `fitted` also have to come from the kit or `found`.
-- Stopping while an instruction is waiting requires `fitted`, since it may have been partly carried out.
-- Changing the kit replaces a waiting instruction with one that starts from the confirmed weights. The new kit has to cover those, and the ones from before the current trials or correction.
+- Stopping or changing the kit while an instruction is waiting requires `fitted`, since it may have been partly carried out. At other times a change of kit refuses `fitted`.
+- Changing the kit replaces a waiting instruction with one that starts from the listed weights. The new kit has to cover the weights that are on, and the ones from before the current trials or correction.
 - A report has no final reading if the weights were changed after the last run.
 
 **Profiles and people**

@@ -52,8 +52,8 @@ Planes and holes are numbered from 1, in the profile's order. A weight is `{"pla
 | `POST /machines/:id/visits` | signed in | `kit`, and optionally `found` (the weights already on) and `fresh_trials` |
 | `POST /visits/:id/readings` | its engineer | `step`, `reading` |
 | `POST /visits/:id/confirm` | its engineer | `step`, once the instruction has been carried out |
-| `POST /visits/:id/kit` | its engineer | `step`, and the whole `kit`, including what's been fitted from it |
-| `POST /visits/:id/stop` | its engineer, or a supervisor | `step`, and optionally `fitted` (the weights that are on) |
+| `POST /visits/:id/kit` | its engineer | `step`, and the whole `kit`, including what's been fitted from it. If an instruction is waiting, also `fitted` (the weights that are on) |
+| `POST /visits/:id/stop` | its engineer, or a supervisor | `step`, and `fitted`, which is optional unless an instruction is waiting |
 | `GET /visits/:id/report` | signed in | The final report, once the visit has ended |
 
 A visit's `status` says what's next, and `say` puts it in words: `measure`, `fit` (with an `instruction`), `stuck` (with a `dead_end`), `passed` or `stopped`. Each request names the `step` that it answers, and gets 409 if the visit has moved on. A write may also carry an `idempotency-key` header. An error is `{"error": code, "message": text}`.
@@ -68,7 +68,7 @@ A visit's `status` says what's next, and `say` puts it in words: `measure`, `fit
 - A visit has passed only if its last reading has every sensor within tolerance, and was recorded with the final weights on.
 
 **Proved of every route,** as rules of the store
-- A visit starts with no runs and with the weights that were found. Those change only to what the waiting instruction leads to, or when it's stopped. Runs are only added, one at a time, when one is asked for and with the weights that are then on. A visit that has ended never changes.
+- A visit starts with no runs and with the weights that were found. Those change only while an instruction is waiting, or when it's stopped. Runs are only added, one at a time, when one is asked for and with the weights that are then on. A visit that has ended never changes.
 - Only a supervisor approves a profile or saves a response, and a changed profile is a draft again. A visit uses only what was approved when it started, and records that revision.
 - A saved response is the trials of a passed visit to the same revision of the same machine.
 - Only its engineer carries a visit on, though a supervisor may stop it.
@@ -77,6 +77,7 @@ A visit's `status` says what's next, and `say` puts it in words: `measure`, `fit
 **Proved of the functions that today's routes call**
 - A new visit has the kit that was given, and the listed `found` weights. If none are listed, it has those of the machine's visit with the highest id, and is refused if there were some and the planes have changed since. It has the saved response unless `fresh_trials` is set.
 - A reading, confirmation, kit or stop is accepted just when it names the current step and suits it, and the step's number then goes up. The visit gets exactly that reading, that instruction's weights, that kit or that list of weights.
+- An instruction that isn't confirmed is only dropped if the request lists the weights that are on, and the visit then has just those.
 - A reading within tolerance always passes. When the guide weighs up a trial, it accepts every clear one, and one that isn't clear changes nothing that corrections are calculated from.
 - The report lists exactly the fitted weights, and has the visit's own revision, profile, people, outcome and first reading. Any final reading is the last one, taken with those weights on.
 

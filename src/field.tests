@@ -7,7 +7,7 @@ import ./reading { Reading }
 import ./samples { Rotor, fan, kit_of, ring, shown }
 import ./trial { Trial }
 import ./visit { Visit }
-import ./weights { Grams, Instruction, Kit, PlaneNumber, Weight }
+import ./weights { Grams, Instruction, Kit, Layout, PlaneNumber, Weight }
 import ./wording { say }
 
 type Engineer { planes: Planes, on_rotor: List<Weight> = [], in_box: List<Grams> }
@@ -222,9 +222,14 @@ fn Engineer.begin(edit self, instruction: Instruction, edit rng: Rng) {
 // may be partway through an instruction, and put things back if the kit is refused.
 fn Engineer.change_kit(edit self, edit visit: Visit, found: [Weight], edit rng: Rng) {
   var partway = copy self
-  if visit.instruction() is some(instruction) { partway.begin(instruction, edit rng) }
+  var seen: Layout? = none
+  if visit.instruction() is some(instruction) {
+    partway.begin(instruction, edit rng)
+    seen = partway.on_rotor
+  }
+
   kit = random_kit(edit rng)
-  visit.change_kit(kit) catch _ { return }
+  visit.change_kit(kit, seen) catch _ { return }
   @on_rotor = partway.on_rotor
   expect visit.fitted.sorted() == @on_rotor.sorted()
   @in_box = Engineer(@planes, kit, []).in_box + found.map(weight => weight.grams)

@@ -81,13 +81,11 @@ pub fn State.check_no_open_visit(self, machine: Str) {
   }
 }
 
-// A supervisor may stop someone else's visit, so a stop changes nothing but the weights.
+// A supervisor may stop someone else's visit, so a stop changes nothing but the weights. While an
+// instruction is waiting, its engineer may confirm it or say how far they got.
 fn is_fair_change_of_weights(was: Visit, now: Visit) -> Bool {
   if now.step is :stopped { return now.kit == was.kit and now.runs == was.runs }
-  now.fitted == was.fitted
-    or (was.step is :fit(purpose, layout)
-      and now.fitted == layout
-      and now.step == :measure(purpose))
+  now.fitted == was.fitted or was.step is :fit(_, _)
 }
 
 fn is_fair_change_of_runs(was: Visit, now: Visit) -> Bool {
@@ -200,7 +198,8 @@ pub State is saved_state.Stored {
       else => true
     })
 
-    kept_weights = tx.keeps_rule("weights change only as instructed, or at a stop", weights_tracked)
+    kept_weights =
+      tx.keeps_rule("weights change only after an instruction, or at a stop", weights_tracked)
     proved require kept_weights
 
     runs_tracked = visits.all_changes(before.visits, (_, was, now) => match (was, now) {

@@ -173,20 +173,20 @@ test "a visit starts by measuring what was found" {
   }
 }
 
-test "weights change only as instructed, or at a stop" {
+test "weights change only after an instruction, or at a stop" {
   (new, told) = (after_readings([]), after_readings([8]))
   expect broken_by_step(told, confirmed(told)) is none
   expect broken_by_step(confirmed(told), stopped(confirmed(told))) is none
 
   other_weight = forged(confirmed(told), visit => { visit.fitted = [weight(1, 1, 2)] })
+  expect broken_by_step(told, other_weight) is none
   for (from, to) in [
-    (told, other_weight),
     (confirmed(told), other_weight),
     (confirmed(told), new),
     (new, stopped(told)),
     (new, forged(stopped(new), visit => visit.kit.clear())),
   ] {
-    expect broken_by_step(from, to) == "weights change only as instructed, or at a stop"
+    expect broken_by_step(from, to) == "weights change only after an instruction, or at a stop"
   }
 
   expect broken_by_step(new, forged(new, visit => { visit.found = [weight(1, 1, 20)] }))

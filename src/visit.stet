@@ -37,7 +37,7 @@ pub type Visit {
   }
   claim if @findings is some(findings) { come_from_runs(findings, @saved, @runs) }
   claim is_supported(@step, @fitted, @findings)
-  claim every method except [confirm, stop] { @fitted == old @fitted }
+  claim every method except [confirm, change_kit, stop] { @fitted == old @fitted }
 
   // This isn't a claim about every Visit, so that a later change to the maximum can't make a stored
   // one unreadable.
@@ -144,26 +144,32 @@ pub fn Visit.record(edit self, reading: Reading) {
   var findings = @findings else Findings { base: sample, trials: @saved }
   verdict = findings.learn(@profile.planes, purpose, sample)
   @runs.push(Run { purpose, sample, verdict })
-  @step = @next_step(@bench(), edit findings)
+  @step = @next_step(@bench(), @fitted, edit findings)
   @findings = findings
 }
 
-// A new kit still has to have the weights that are on, and those that the guide may go back to.
-pub spec fn Visit.can_change_kit(self, kit: Kit) -> Bool {
+// `seen` is the weights that are on the rotor, which are listed just when an instruction is
+// waiting. A new kit still has to have the weights that are on, and those that the guide may go
+// back to.
+pub spec fn Visit.can_change_kit(self, kit: Kit, seen: Layout?) -> Bool {
   not @has_ended()
-    and is_available(kit, @found, @fitted)
+    and (seen is not none) == (@step is :fit(_, _))
+    and Bench { ..@bench(), kit }.allows(seen else @fitted)
     and if @findings is some(findings) { is_available(kit, @found, findings.base.fitted) }
 }
 
 // The engineer has fetched more weights, or lacks one that they listed. An instruction that's
-// waiting is replaced.
-pub fn Visit.change_kit(edit self, kit: Kit) {
-  claim succeeds == (old self).can_change_kit(kit)
-  claim if fails { identical(self, old self) } else { @kit == kit }
+// waiting may have been partly carried out, so it's replaced by one that starts from `seen`.
+pub fn Visit.change_kit(edit self, kit: Kit, seen: Layout?) {
+  claim succeeds == (old self).can_change_kit(kit, seen)
+  claim if fails { identical(self, old self) }
+  claim if succeeds { @kit == kit and @fitted == (seen else old @fitted) }
 
-  if @has_ended() { fail Refusal.wrong_step }
+  if @has_ended() or (seen is not none and @step is not :fit(_, _)) { fail Refusal.wrong_step }
+  if seen is none and @step is :fit(_, _) { fail Refusal.weights_unknown }
   bench = Bench { ..@bench(), kit }
-  bench.check(@fitted)
+  fitted = copy (seen else @fitted)
+  bench.check(fitted)
   if @findings is some(known) { bench.check(known.base.fitted) }
   if @step is :measure(_) {
     @kit = kit
@@ -171,20 +177,20 @@ pub fn Visit.change_kit(edit self, kit: Kit) {
   }
 
   var findings = @findings else panic("an instruction or a dead end follows a run")
-  step = @next_step(bench, edit findings)
-  self = Visit { ..self, kit, step, findings }
+  step = @next_step(bench, fitted, edit findings)
+  self = Visit { ..self, kit, fitted, step, findings }
 }
 
-fn Visit.next_step(self, bench: Bench, edit findings: Findings) -> Step {
+fn Visit.next_step(self, bench: Bench, fitted: Layout, edit findings: Findings) -> Step {
   claim findings.base == (old findings).base
   claim findings.trials == (old findings).trials or findings.trials.is_empty()
-  claim is_supported(result, @fitted, findings)
+  claim is_supported(result, fitted, findings)
   claim result is not (:passed | :stopped)
   claim if bench.allows(findings.base.fitted) and result is :fit(_, layout) { bench.allows(layout) }
 
-  match findings.advise(@profile, bench, @fitted, @runs.size) {
+  match findings.advise(@profile, bench, fitted, @runs.size) {
     :stuck(why) => :stuck(why)
-    :run(purpose, layout) if layout.sorted() == @fitted.sorted() => :measure(purpose)
+    :run(purpose, layout) if layout.sorted() == fitted.sorted() => :measure(purpose)
     :run(purpose, layout) => :fit(purpose, layout)
   }
 }

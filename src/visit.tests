@@ -82,11 +82,29 @@ test "a stored step has to suit what the visit has found" {
 
 test "an engineer who lacks a weight gets another instruction" {
   var visit = told_to_fit_a_trial()
-  visit.change_kit(kit_of(1, [25]))
+  visit.change_kit(kit_of(1, [25]), [])
   expect visit.instruction() == Instruction { remove: [], fit: [weight(1, 2, 25)] }
 
   visit.confirm()
-  expect visit.change_kit(usual_kit()) fails :not_available
-  visit.change_kit(kit_of(3, [10, 25]))
+  expect visit.change_kit(usual_kit(), none) fails :not_available
+  visit.change_kit(kit_of(3, [10, 25]), none)
   expect visit.step is :measure(:trial(1))
+}
+
+test "a change of kit takes a list of what's on, just when an instruction is waiting" {
+  var visit = told_to_fit_a_trial()
+  expect visit.change_kit(usual_kit(), none) fails :weights_unknown
+  expect visit.change_kit(usual_kit(), [weight(1, 9, 20)]) fails :no_such_hole
+  expect visit.change_kit([], [weight(1, 2, 20)]) fails :not_available
+
+  visit.change_kit(usual_kit(), [weight(1, 2, 20)])
+  expect visit.step is :measure(:trial(1)) and visit.fitted == [weight(1, 2, 20)]
+  expect visit.change_kit(usual_kit(), []) fails :wrong_step
+}
+
+test "a weight that was fitted for a dropped trial is taken off before the guide gives up" {
+  var visit = Visit.start(fan(narrow_rotor().planes), kit_of(1, [20]), [], [])
+  visit.record(narrow_rotor().read([]))
+  visit.change_kit(kit_of(1, [0.01]), [weight(1, 2, 0.01)])
+  expect visit.instruction() == Instruction { remove: [weight(1, 2, 0.01)], fit: [] }
 }

@@ -118,10 +118,10 @@ fn confirm(caller: SignedIn<Text>, request: Request, id: Str, done: Confirmation
   take_step(caller, request, id, done.step, :confirm)
 }
 
-data NewKit is Json { step: Int, kit: Kit }
+data NewKit is Json { step: Int, kit: Kit, fitted: Layout? }
 
 fn change_kit(caller: SignedIn<Text>, request: Request, id: Str, new: NewKit) -> Response {
-  take_step(caller, request, id, new.step, :change_kit(new.kit))
+  take_step(caller, request, id, new.step, :change_kit(new.kit, new.fitted))
 }
 
 data Stop is Json { step: Int, fitted: Layout? }
@@ -130,7 +130,7 @@ fn stop(caller: SignedIn<Text>, request: Request, id: Str, wanted: Stop) -> Resp
   take_step(caller, request, id, wanted.step, :stop(wanted.fitted))
 }
 
-type Event = record(Reading) | confirm | change_kit(Kit) | stop(Layout?)
+type Event = record(Reading) | confirm | change_kit(Kit, Layout?) | stop(Layout?)
 
 fn take_step(
   caller: SignedIn<Text>,
@@ -159,7 +159,8 @@ fn next_row(row: VisitRow, step: Int, event: Event, now: Stamp) -> VisitRow {
       :record(reading) =>
         result.visit.fitted == was.fitted and result.visit.runs.last()?.sample.reading == reading
       :confirm => was.step is :fit(_, layout) and result.visit.fitted == layout
-      :change_kit(kit) => result.visit.fitted == was.fitted and result.visit.kit == kit
+      :change_kit(kit, seen) =>
+        result.visit.fitted == (seen else was.fitted) and result.visit.kit == kit
       :stop(seen) => result.visit.fitted == (seen else was.fitted) and result.visit.step is :stopped
     }
   }
@@ -187,20 +188,20 @@ spec fn is_acceptable(visit: Visit, event: Event) -> Bool {
   match event {
     :record(reading) => visit.step is :measure(_) and reading.size == visit.profile.planes.size
     :confirm => visit.step is :fit(_, _)
-    :change_kit(kit) => visit.can_change_kit(kit)
+    :change_kit(kit, seen) => visit.can_change_kit(kit, seen)
     :stop(seen) => visit.can_stop(seen)
   }
 }
 
 spec fn listed_weights(event: Event) -> Layout? {
-  if event is :stop(seen) { seen } else { none }
+  if event is :change_kit(_, seen) | :stop(seen) { seen } else { none }
 }
 
 fn apply(edit visit: Visit, event: Event) {
   match event {
     :record(reading) => visit.record(reading)
     :confirm => visit.confirm()
-    :change_kit(kit) => visit.change_kit(kit)
+    :change_kit(kit, seen) => visit.change_kit(kit, seen)
     :stop(seen) => visit.stop(seen)
   }
 }

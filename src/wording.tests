@@ -29,7 +29,7 @@ test "each turn of a visit that goes badly is put in words" {
       + "Take 20 g out of wheel hole 1 (0°). Check that the rotor has 0 weights in all, and confirm."
 
   visit.confirm()
-  visit.change_kit([])
+  visit.change_kit([], none)
   visit.record([shown(8, 0)])
   expect say(visit).starts_with("No safe trial from this kit")
 
