@@ -187,6 +187,24 @@ test "one mistyped reading costs some runs, but not the pass" {
   }
 }
 
+test "a mistyped trial is repeated, even if the other end gives no trial" {
+  rotor = Rotor {
+    planes: [ring(8, 60), ring(8, 0)],
+    heavy: [(40, 200), (0, 0)],
+    gains: [[(0.2, 35), (0.05, 0)], [(0.08, 80), (0.2, 0)]],
+  }
+
+  var run = 0
+  visit = work(fan(rotor.planes), kit_of(6, [10, 20]), fitted => {
+    run += 1
+    var reading = rotor.read(fitted)
+    if run == 2 { reading[0].amplitude *= 10 }
+    reading
+  })
+
+  expect visit.step is :passed
+}
+
 test "any instruction can be carried out, whatever the holes and the kit" (seed: u32) {
   var rng = random.new(seed), rotor = random_rotor(edit rng)
   for edit plane in rotor.planes {
