@@ -142,6 +142,14 @@ pub fn Findings.advise(
     is_safe_trial(profile, plane, @base.fitted, layout)
   }
 
+  // While there are runs left, it only gives up on trials that were borne out or have been
+  // repeated.
+  claim if result is :stuck(_) and run_count < max_runs {
+    old @has_started_over or every trial in old @trials { (old @confirmed).has(trial.plane) }
+  }
+
+  claim if @has_started_over != old @has_started_over { @trials.is_empty() }
+
   if @must_undo { return :run(:undo, @base.fitted) }
   advice: Advice = if run_count < max_runs {
     @next_run(profile, bench)
