@@ -79,6 +79,7 @@ A visit's `status` says what's next, and `say` puts it in words: `measure`, `fit
 - A reading, confirmation, kit or stop is accepted just when it names the current step and suits it, and the step's number then goes up. The visit gets exactly that reading, that instruction's weights, that kit or that list of weights.
 - An instruction that isn't confirmed is only dropped if the request lists the weights that are on, and the visit then has just those.
 - A reading within tolerance always passes. When the guide weighs up a trial, it accepts every clear one, and one that isn't clear changes nothing that corrections are calculated from.
+- Short of the limit on runs, the guide doesn't give up while it has a trial in doubt, unless it has already started over. Which trials a correction bears out is only tested.
 - The report lists exactly the fitted weights, and has the visit's own revision, profile, people, outcome and first reading. Any final reading is the last one, taken with those weights on.
 
 The proofs trust the server library's store and sign-in. They stop short of HTTP and JSON, so it's only tested that a route passes these functions what was sent, and replies with what they return.

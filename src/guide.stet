@@ -159,7 +159,7 @@ pub fn Findings.advise(
 
   // These may come from one mistyped reading or a stale saved response, so measure once more.
   is_in_doubt = @trials.any(trial => not @confirmed.has(trial.plane)) and not @has_started_over
-  if advice is :stuck(:no_better_weights | :planes_alike) and is_in_doubt {
+  if advice is :stuck(_) and run_count < max_runs and is_in_doubt {
     @forget_trials()
     @has_started_over = true
     @must_undo = true

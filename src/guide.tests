@@ -96,10 +96,10 @@ test "ends that can't be told apart are measured twice before the guide gives up
 
 test "a stale response for one end is measured again, even if the other end gives no trial" {
   planes: Planes = [ring(8, 60), ring(8, 0)]
-  rotor = Rotor { ..wide_rotor(), planes, heavy: [(40, 200), (0, 0)] }
+  rotor = Rotor { ..wide_rotor(), planes, heavy: [(25, 180), (0, 0)] }
   lively = Rotor { ..rotor, gains: [[(30, 35), (0, 0)], [(12, 80), (0, 0)]] }
   saved = follow(lively).trials
   expect saved.size == 1
-  expect follow(rotor, kit_of(1, [10, 30]), saved).story
+  expect follow(rotor, kit_of(1, [15, 25]), saved).story
     == ["undo: measured", "trial(1): trial_accepted", "correction: passed"]
 }
