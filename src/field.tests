@@ -294,6 +294,13 @@ test "trials that show nothing grow toward each plane's own safe maximum, and st
   }
 }
 
+// The safe maximum is 17 g, and 10 g barely shows.
+test "a rotor that only responds near the safe maximum is balanced" {
+  rotor = Rotor { planes: [ring(8, 100)], heavy: [(45, 200)], gains: [[(0.3, 0)]] }
+  profile = Profile { ..fan(rotor.planes), rotor_kg: 50, rpm: 2950 }
+  expect work(profile, kit_of(20, [5]), fitted => rotor.read(fitted)).step is :passed
+}
+
 type Steps = List<Reading> where 1 <= it.size <= 6
 
 // Generated values lean toward the ends of their ranges.
