@@ -294,6 +294,27 @@ test "trials that show nothing grow toward each plane's own safe maximum, and st
   }
 }
 
+test "the guide doesn't run out of trials while a clearly heavier stack of weights is safe" (
+  seed: u32,
+) {
+  var rng = random.new(seed), plane = ring(rng.between(3, 24), Hundredths(rng.between(20, 400)))
+  plane.radius_mm = rng.between(150, 1500)
+  sizes: List<Grams> = List.filled_by(rng.between(1, 3), _ => Hundredths(rng.between(2, 60)))
+  (profile, kit) = (fan([plane]), kit_of(rng.between(1, 20), sizes))
+  visit = work(profile, kit, _ => [shown(8, 40)])
+  expect visit.step is :stuck(:no_usable_trial)
+
+  hardest = visit.runs.map(run => pull(profile, 1, [], run.sample.fitted)).max()
+    else panic("there's no baseline")
+  for supply in kit {
+    for count in 1..=supply.count {
+      stack = List.filled(count, Weight { plane: 1, hole: 1, grams: supply.grams })
+      if load(stack, 1, 1) > plane.holes[0].max_grams.units { break }
+      expect not hardest * 1.25 < pull(profile, 1, [], stack) < 0.999
+    }
+  }
+}
+
 // The safe maximum is 17 g, and 10 g barely shows.
 test "a rotor that only responds near the safe maximum is balanced" {
   rotor = Rotor { planes: [ring(8, 100)], heavy: [(45, 200)], gains: [[(0.3, 0)]] }
