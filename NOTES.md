@@ -23,7 +23,7 @@ SPEC.md is a short brief. These are the readings that were chosen, for the owner
 ## Other rules
 **Trials**
 - A trial is clear if some sensor's vibration moved by a quarter of the worst amplitude before it. Its movement is the larger of the change in amplitude, and the smaller amplitude times the change in phase as a share of 60° (up to all of it).
-- A trial's net weight never pulls harder at speed than its plane's share of the rotor weighs. The first aims at a tenth of that, and one that's too small is followed by one about twice as heavy.
+- A trial's net weight never pulls harder at speed than its plane's share of the rotor weighs. The first aims at a tenth of that, and one that's too small is followed by one that aims at twice as much, and is at least a fifth heavier. They go on up to that maximum.
 - Each trial starts from the weights before the trials, and may move or take off weights that are already there.
 - A passing reading ends the visit, even on a trial. The trial weight then stays on, and is in the report.
 

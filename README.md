@@ -90,7 +90,7 @@ The proofs trust the server library's store and sign-in. They stop short of HTTP
 
 **Only tested**
 - That corrections work: against worked examples, and on simulated rotors with noise and mistyped readings. The split is a search, which may miss the best layout, and is compared with trying every layout on small rotors.
-- The size of trial weights, and the formulas for a trial's net weight and its safe maximum. A simulated engineer works out each trial's pull separately.
+- The size of trial weights, and the formulas for a trial's net weight and its safe maximum. A simulated engineer works out each trial's pull separately, and checks that the guide doesn't run out of trials while a stack of one size is safe and a quarter heavier.
 - The words in `say`. The simulated engineer acts on the words alone, and has to end up doing exactly the `instruction`.
 - That a valid request to start a visit or save a response is accepted, and that a visit stops asking for runs.
 - Managing people, and what happens in races and crashes.

@@ -300,7 +300,8 @@ test "the guide doesn't run out of trials while a clearly heavier stack of weigh
   var rng = random.new(seed), plane = ring(rng.between(3, 24), Hundredths(rng.between(20, 400)))
   plane.radius_mm = rng.between(150, 1500)
   sizes: List<Grams> = List.filled_by(rng.between(1, 3), _ => Hundredths(rng.between(2, 60)))
-  (profile, kit) = (fan([plane]), kit_of(rng.between(1, 20), sizes))
+  profile = Profile { ..fan([plane]), rpm: rng.between(50, 2000) }
+  kit = kit_of(rng.between(1, 20), sizes)
   visit = work(profile, kit, _ => [shown(8, 40)])
   expect visit.step is :stuck(:no_usable_trial)
 
@@ -320,6 +321,13 @@ test "a rotor that only responds near the safe maximum is balanced" {
   rotor = Rotor { planes: [ring(8, 100)], heavy: [(45, 200)], gains: [[(0.3, 0)]] }
   profile = Profile { ..fan(rotor.planes), rotor_kg: 50, rpm: 2950 }
   expect work(profile, kit_of(20, [5]), fitted => rotor.read(fitted)).step is :passed
+}
+
+// The safe maximum is 166 kg, and the whole kit is a tiny share of that.
+test "a slow, heavy rotor gets a trial from a kit of small weights" {
+  rotor = Rotor { planes: [ring(8, 200)], heavy: [(150, 200)], gains: [[(0.05, 0)]] }
+  profile = Profile { ..fan(rotor.planes), rotor_kg: 5000, rpm: 300 }
+  expect work(profile, kit_of(20, [20]), fitted => rotor.read(fitted)).step is :passed
 }
 
 type Steps = List<Reading> where 1 <= it.size <= 6

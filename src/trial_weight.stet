@@ -5,7 +5,7 @@ import ./response { weight_added }
 import ./split { net_weight, split }
 import ./trial { Sample }
 import ./vector { Vector, polar }
-import ./weights { Bench, Layout, PlaneNumber, differ_only_on }
+import ./weights { Bench, Layout, PlaneNumber, Weight, differ_only_on, room }
 
 const gravity = 9.80665
 
@@ -49,19 +49,61 @@ pub fn trial_layout(
   lightest = max(too_light * min_growth, min_grams)
   already = net_weight(bench.planes, base.fitted, plane)
   var fallback: Layout? = none, fallback_grams = 0.0
-  for wanted in sizes_to_try(too_light, heaviest) {
+  for aim in aims(too_light, heaviest) {
     for direction in directions(bench.planes[plane - 1], base.reading[plane - 1].degrees) {
-      layout = split(bench, base.fitted, plane, already.plus(direction.scaled(wanted)), wanted / 3)
+      target = already.plus(direction.scaled(aim.grams))
+      layout = split(bench, base.fitted, plane, target, aim.slack)
       grams = weight_added(bench.planes, plane, base.fitted, layout).size()
       if not lightest <= grams <= heaviest { continue }
-      if grams >= wanted / 2 { return layout }
+      if grams >= aim.grams / 2 { return layout }
       if grams > fallback_grams { (fallback, fallback_grams) = (layout, grams) }
     }
 
-    if fallback is not none { break }
+    if fallback is not none { return fallback }
   }
 
-  fallback
+  // The search can miss even a plain stack, if only a narrow range of weights will do, or if every
+  // size is tiny beside its aim.
+  stack = heaviest_stack(bench, base.fitted, plane, heaviest)
+  grams = weight_added(bench.planes, plane, base.fitted, stack).size()
+  if lightest <= grams <= heaviest { stack } else { none }
+}
+
+// Adds as much as it safely can of one size, in the hole that has the most room.
+fn heaviest_stack(bench: Bench, start: Layout, plane: PlaneNumber, heaviest: F64) -> Layout {
+  claim if bench.allows(start) { bench.allows(result) }
+  claim differ_only_on(plane, start, result)
+
+  holes = bench.planes[plane - 1].holes
+  rooms = List.filled_by(holes.size, i => room(start, plane, i + 1, holes[i]))
+  hole = 1 + (rooms.find_max_by(left => left) else panic("a plane has a hole"))
+  var best = copy start, best_grams = 0.0
+  for grams in bench.sizes() {
+    invariant differ_only_on(plane, start, best)
+
+    var stack = copy start, total = F64(grams)
+    while total <= heaviest {
+      invariant differ_only_on(plane, start, best) and differ_only_on(plane, start, stack)
+
+      stack = bench.add(stack, Weight { plane, hole, grams }) catch _ { break }
+      if total > best_grams { (best, best_grams) = (stack, total) }
+      total += F64(grams)
+    }
+  }
+
+  best
+}
+
+// A net weight to look for, and how far off will do.
+data Aim { grams: F64, slack: F64 }
+
+// The usual sizes settle for a third less, which may be no heavier than the last trial. So the last
+// aim for a repeat is so near the maximum that no other need follow.
+fn aims(too_light: F64, heaviest: F64) -> List<Aim> {
+  usual = sizes_to_try(too_light, heaviest).map(grams => Aim { grams, slack: grams / 3 })
+  low = max(too_light * min_growth, heaviest / min_growth)
+  if too_light == 0 or low > heaviest { return usual }
+  usual + [Aim { grams: (low + heaviest) / 2, slack: (heaviest - low) / 2 }]
 }
 
 // Each is twice the one before, for a kit that has nothing as light. The last leaves room for a

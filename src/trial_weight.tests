@@ -27,7 +27,14 @@ test "a trial that was too light is about doubled, until that would be unsafe" {
   kit = kit_of(1, [20, 40, 80, 160, 320])
   expect proposed(ring(4, 500), kit, too_light: 20) == [weight(1, 4, 40)]
   expect proposed(ring(4, 500), kit, too_light: 80) == [weight(1, 4, 160)]
-  expect proposed(ring(4, 500), kit, too_light: 160) is none
+  expect proposed(ring(4, 500), kit, too_light: 160) == [weight(1, 4, 160), weight(1, 4, 40)]
+  expect proposed(ring(4, 500), kit, too_light: 167) is none
+}
+
+test "a stack of one size is found when little else is both heavier and safe" {
+  bench = Bench { planes: [ring(20, 338)], kit: kit_of(11, [43, 24, 18]), found: [] }
+  base = Sample { fitted: [], reading: [shown(8, 40)] }
+  expect trial_layout(bench, base, 1, 43, 54.1) == List.filled(3, weight(1, 1, 18))
 }
 
 test "a kit with nothing near the right size gives what it safely can" {

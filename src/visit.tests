@@ -1,4 +1,4 @@
-import ./samples { fan, kit_of, narrow_rotor, shown, usual_kit, weight }
+import ./samples { fan, kit_of, narrow_rotor, ring, shown, usual_kit, weight }
 
 fn started(found: Layout = []) -> Visit {
   Visit.start(fan(narrow_rotor().planes), usual_kit(), found, [])
@@ -103,8 +103,8 @@ test "a change of kit takes a list of what's on, just when an instruction is wai
 }
 
 test "a weight that was fitted for a dropped trial is taken off before the guide gives up" {
-  var visit = Visit.start(fan(narrow_rotor().planes), kit_of(1, [20]), [], [])
-  visit.record(narrow_rotor().read([]))
-  visit.change_kit(kit_of(1, [0.01]), [weight(1, 2, 0.01)])
-  expect visit.instruction() == Instruction { remove: [weight(1, 2, 0.01)], fit: [] }
+  var visit = Visit.start(fan([ring(8, 600)]), kit_of(1, [20]), [], [])
+  visit.record([shown(8, 0)])
+  visit.change_kit(kit_of(1, [500]), [weight(1, 5, 500)])  // It's too heavy for a trial.
+  expect visit.instruction() == Instruction { remove: [weight(1, 5, 500)], fit: [] }
 }
