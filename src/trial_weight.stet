@@ -79,8 +79,6 @@ fn heaviest_stack(bench: Bench, start: Layout, plane: PlaneNumber, heaviest: F64
   hole = 1 + (rooms.find_max_by(left => left) else panic("a plane has a hole"))
   var best = copy start, best_grams = 0.0
   for grams in bench.sizes() {
-    invariant differ_only_on(plane, start, best)
-
     var stack = copy start, total = F64(grams)
     while total <= heaviest {
       invariant differ_only_on(plane, start, best) and differ_only_on(plane, start, stack)
