@@ -12,6 +12,13 @@ test "a quarter of the amplitude or 15° of phase is just enough" {
   }
 }
 
+test "15° is enough at any amplitude, however small" {
+  amplitude: Amplitude = each(0.001, 0.05, 8.001)
+  expect is_clear_change([at(amplitude, 0)], [at(amplitude, 15)])
+  expect is_clear_change([at(amplitude, 0)], [at(amplitude, 29.55)])
+  expect not is_clear_change([at(amplitude, 0)], [at(amplitude, 14.99)])
+}
+
 test "a phase that crosses 0° has only moved a little" {
   expect not is_clear_change([at(8, 358)], [at(8, 3)])
   expect is_clear_change([at(8, 350)], [at(8, 5)])
