@@ -44,6 +44,15 @@ pub fn is_clear_change(before: Reading, after: Reading) -> Bool {
     result
   }
 
+  // So is a turn of 15° at the sensor that shook most, if it shakes no less than it did.
+  claim if before.size == after.size and any i in 0..before.size {
+    before[i].amplitude == worst(before)
+      and 0 < before[i].amplitude <= after[i].amplitude
+      and 1500 <= (after[i].degrees.units - before[i].degrees.units).abs() <= 34_500
+  } {
+    result
+  }
+
   if before.size != after.size or worst(before) == 0 { return false }
   any i in 0..before.size { 4 * movement(before[i], after[i]) >= worst(before).units }
 }
