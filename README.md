@@ -62,7 +62,7 @@ A visit's `status` says what's next, and `say` puts it in words: `measure`, `fit
 
 **Proved of every visit and trial,** since they're claims on those types
 - Following an `instruction` takes off only weights that are on, uses only holes that exist, leaves each within its limit, and uses no more of a size than the kit and the found weights supply. The search fits each weight through one proved check, so that part is checked on every call.
-- A trial is only kept, in a visit or a saved response, if it clearly changed the reading and changed no weight on the other plane. If no amplitude moved by a quarter of the worst one and no phase by 15°, the change is never clear. If an amplitude did move by that much, it always is.
+- A trial is only kept, in a visit or a saved response, if it clearly changed the reading and changed no weight on the other plane. If no amplitude moved by a quarter of the worst one and no phase by 15°, the change is never clear. If an amplitude did move by that much, or the worst one turned by 15° without falling, it always is.
 - Each trial that a visit keeps came with its saved response, or is two of its recorded runs, of which the second was made as that plane's trial.
 - A correction is only asked for when there's a kept trial, and on a plane without one it leaves the weights as they were before the trials.
 - A visit has passed only if its last reading has every sensor within tolerance, and was recorded with the final weights on.

@@ -54,16 +54,21 @@ pub fn is_clear_change(before: Reading, after: Reading) -> Bool {
   }
 
   if before.size != after.size or worst(before) == 0 { return false }
-  any i in 0..before.size { 4 * movement(before[i], after[i]) >= worst(before).units }
+  any i in 0..before.size {
+    4 * movement(before[i], after[i]) >= worst(before).units * full_swing
+  }
 }
 
-// How far a vibration moved, in thousandths. It's exact, so that a trial on the border can be
-// checked by hand, and is never more than the distance between the two vectors: a turn of 60° moves
-// a vector by its own length, and a smaller one by at least its share of that.
+// A turn of 60° moves a vector by its own length, and a smaller one by at least its share of that.
+const full_swing = 6000
+
+// How far a vibration moved, in thousandths times `full_swing`, so that nothing is rounded and a
+// trial on the border can be checked by hand. It's never more than the distance between the
+// vectors.
 fn movement(from: Vibration, to: Vibration) -> Int {
   (a, b) = (from.amplitude.units, to.amplitude.units)
-  swing = min(a, b) * min(turn(from.degrees, to.degrees), 6000) / 6000
-  max((a - b).abs(), swing)
+  swing = min(a, b) * min(turn(from.degrees, to.degrees), full_swing)
+  max((a - b).abs() * full_swing, swing)
 }
 
 // The short way round, in hundredths of a degree.
