@@ -93,6 +93,7 @@ The proofs trust the server library's store and sign-in. They stop short of HTTP
 - The size of trial weights, and the formulas for a trial's net weight and its safe maximum. A simulated engineer works out each trial's pull separately, and checks that the guide doesn't run out of trials while a stack of one size is safe and a quarter heavier.
 - The words in `say`. The simulated engineer acts on the words alone, and has to end up doing exactly the `instruction`.
 - That a valid request to start a visit or save a response is accepted, and that a visit stops asking for runs.
+- Which roles count as a supervisor, and that an approval names the one who gave it.
 - Managing people, and what happens in races and crashes.
 
 Nothing can check that an engineer really did what they confirmed.

@@ -321,6 +321,20 @@ fn save_response(by: TestClient, machine: Str, shown: Reply) -> Reply {
   by.put("{machine}/response", json.object().put("visit", shown.text_at("id")).finish())
 }
 
+test "an approval and a saved response name the supervisor who gave them" with scenarios {
+  with_server(() => {
+    (ann, sue) = (hire("ann"), hire("sue", "supervisor"))
+    machine = approved_machine(fan(narrow_rotor().planes))
+    expect sue.post("{machine}/approval", `{"revision":1}`).status() == 200
+
+    var on_rotor = List<Weight>()
+    passed = work(ann, start_visit(ann, machine), narrow_rotor(), edit on_rotor)
+    saved = save_response(sue, machine, passed)
+    expect saved.text_at("approval.by") == id_of(ann, "boss")
+    expect saved.text_at("response.approval.by") == id_of(ann, "sue")
+  })
+}
+
 // Returns the purpose of the first instruction of a new visit, and stops it.
 fn first_purpose(engineer: TestClient, machine: Str, more: Str = "") -> Text {
   told = measure(engineer, start_visit(engineer, machine, `,"found":[]` + more), wide_rotor())
