@@ -8,6 +8,15 @@ SPEC.md is a short brief. These are the readings that were chosen, for the owner
 - **Is a profile one machine or a model?** One machine, so the weights that a visit leaves on it count against the holes' limits at the next.
 - **Who uses it?** One company. Everyone who's signed in sees every machine and visit.
 
+These could hurt someone, and SPEC.md doesn't settle them. Each says what happens today, and the alternative.
+- **Should a correction have a safe maximum?** Only the holes limit it. With a saved response, a first reading mistyped as 80 asked for about 400 g on a rotor whose trials stop at 204 g. It could be capped, or wait for a second reading.
+- **Is a trial's safe maximum too high?** It pulls as hard as the rotor weighs, ten times the first trial, and trials that show nothing grow right up to it. It only counts the net weight, so a kit of 1,000 g weights gets two that nearly cancel. It could be lower, or apply to each weight.
+- **May a report list an overloaded hole, or a weight from outside the kit?** `fitted` and `found` refuse an overloaded hole, and `fitted` a strange weight, so the engineer has to put it right first, and a supervisor who stops the visit from afar can't record it. They could be accepted and flagged.
+- **Should withdrawing a response reach an open visit?** The visit goes on using it. It could drop it at the next reading.
+- **Should the guide give up sooner?** If the holes are numbered the wrong way round, most visits take all 100 runs. It could stop after a few failed corrections, or the profile could give the direction.
+- **Are all the staff trusted not to fill it?** One engineer can use up a machine's 10,000 visits in under a minute, and it can then never be visited again. There could be a limit for each person.
+- **May a plane's name be any text?** It goes into `say` as it is, even if it's blank or reads like an instruction, and only the supervisor's approval checks that. Names could be limited to a few plain words.
+
 ## What must always hold
 1. I'm never told to use a hole that isn't there, or to load a hole past its limit.
 2. I'm never told to fit a weight that I don't have, or to take off one that isn't on.
