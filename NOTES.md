@@ -42,7 +42,7 @@ These could hurt someone, and SPEC.md doesn't settle them. Each says what happen
 - A correction that gains less than half of what was predicted makes the visit drop its trials, saved or not, and measure new ones. If it made the reading worse, it's undone first. The machine keeps its saved response until a supervisor changes it.
 
 **Dead ends**
-- Before giving up, the guide has any trial weight taken off and the machine measured again. If it finds no correction from trials that no correction has borne out, it repeats them once.
+- Before giving up, the guide has any trial weight taken off and the machine measured again, unless a change of kit lists it as off already. If it finds no correction from trials that no correction has borne out, it repeats them once.
 - A stuck visit stays open, until its kit is changed or it's stopped. After 100 runs, and one more to undo the last, it's stuck for good.
 
 **Weights**

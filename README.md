@@ -79,7 +79,7 @@ A visit's `status` says what's next, and `say` puts it in words: `measure`, `fit
 - A reading, confirmation, kit or stop is accepted just when it names the current step and suits it, and the step's number then goes up. The visit gets exactly that reading, that instruction's weights, that kit or that list of weights.
 - An instruction that isn't confirmed is only dropped if the request lists the weights that are on, and the visit then has just those.
 - A reading within tolerance always passes. When the guide weighs up a trial, it accepts every clear one, and one that isn't clear changes nothing that corrections are calculated from.
-- Short of the limit on runs, the guide doesn't give up while it has a trial in doubt, unless it has already started over. Which trials a correction bears out is only tested.
+- Short of the limit on runs, the guide only gives up if corrections have borne out all of its trials, or it has already dropped them once to measure again. Judging what a correction bears out is only tested.
 - The report lists exactly the fitted weights, and has the visit's own revision, profile, people, outcome and first reading. Any final reading is the last one, taken with those weights on.
 
 The proofs trust the server library's store and sign-in. They stop short of HTTP and JSON, so it's only tested that a route passes these functions what was sent, and replies with what they return.
@@ -90,7 +90,7 @@ The proofs trust the server library's store and sign-in. They stop short of HTTP
 
 **Only tested**
 - That corrections work: against worked examples, and on simulated rotors with noise and mistyped readings. The split is a search, which may miss the best layout, and is compared with trying every layout on small rotors.
-- The size of trial weights, and the formulas for a trial's net weight and its safe maximum. A simulated engineer works out each trial's pull separately, and checks that the guide doesn't run out of trials while a stack of one size is safe and a quarter heavier.
+- The size of trial weights, and the formulas for a trial's net weight and its safe maximum. A simulated engineer works out each trial's pull separately, and checks on bare rotors that the guide doesn't run out of trials while a stack of one size is safe and a quarter heavier.
 - The words in `say`. The simulated engineer acts on the words alone, and has to end up doing exactly the `instruction`.
 - That a valid request to start a visit or save a response is accepted, and that a visit stops asking for runs.
 - Which roles count as a supervisor, and that an approval names the one who gave it.
