@@ -3,8 +3,9 @@ import ./correction { correction }
 import ./profile { Hundredths, Planes, Profile, max_planes }
 import ./reading { worst }
 import ./response { Influence, largest, predict, weight_added }
+import ./safety { is_safe_change, safe_maximum }
 import ./trial { Sample, Trial, is_clear_change }
-import ./trial_weight { heaviest_trial, is_safe_trial, trial_layout }
+import ./trial_weight { trial_layout }
 import ./weights { Bench, Layout, PlaneNumber, agree_on, differ_only_on }
 
 pub const max_runs = 100
@@ -139,7 +140,7 @@ pub fn Findings.advise(
   claim if bench.allows(@base.fitted) and result is :run(_, layout) { bench.allows(layout) }
   claim if result is :run(purpose, layout) { @supports(purpose, layout) }
   claim if bench.planes == profile.planes and result is :run(:trial(plane), layout) {
-    is_safe_trial(profile, plane, @base.fitted, layout)
+    is_safe_change(profile, plane, @base.fitted, layout)
   }
 
   // While there are runs left, it only gives up on trials that were borne out or have been
@@ -174,14 +175,13 @@ fn Findings.next_run(self, profile: Profile, bench: Bench) -> Advice {
   claim if bench.allows(@base.fitted) and result is :run(_, layout) { bench.allows(layout) }
   claim if result is :run(purpose, layout) { @supports(purpose, layout) }
   claim if bench.planes == profile.planes and result is :run(:trial(plane), layout) {
-    is_safe_trial(profile, plane, @base.fitted, layout)
+    is_safe_change(profile, plane, @base.fitted, layout)
   }
 
   for plane in 1..=bench.planes.size {
     if @trials.any(trial => trial.plane == plane) { continue }
     too_light = F64(@too_light[plane - 1])
-    if trial_layout(bench, @base, plane, too_light, heaviest_trial(profile, plane))
-        is some(layout) {
+    if trial_layout(bench, @base, plane, too_light, safe_maximum(profile, plane)) is some(layout) {
       return :run(:trial(plane), layout)
     }
   }

@@ -1,13 +1,10 @@
 // Chooses a trial weight: heavy enough to show on the meter, and light enough to be safe.
-import math { tau }
 import ./profile { Degrees, Hundredths, Plane, Profile }
 import ./response { weight_added }
 import ./split { net_weight, split }
 import ./trial { Sample }
 import ./vector { Vector, polar }
 import ./weights { Bench, Layout, PlaneNumber, Weight, differ_only_on, room }
-
-const gravity = 9.80665
 
 // A first trial aims at this share of the heaviest, which is the usual rule in the field.
 const first_share = 0.1
@@ -17,19 +14,6 @@ const min_growth = 1.2
 
 // Weights that cancel each other leave a net weight below this, and are no trial at all.
 const min_grams = 0.005
-
-// The weight in grams whose pull at speed equals this plane's share of the rotor's own weight. A
-// heavier one could lift the rotor in its bearing.
-pub fn heaviest_trial(profile: Profile, plane: PlaneNumber) -> F64 {
-  speed = F64(profile.rpm) * tau / 60
-  radius = F64(profile.planes[plane - 1].radius_mm) / 1000
-  kilograms = F64(profile.rotor_kg) / F64(profile.planes.size)
-  1000 * kilograms * gravity / (radius * speed * speed)
-}
-
-pub spec fn is_safe_trial(profile: Profile, plane: PlaneNumber, from: Layout, to: Layout) -> Bool {
-  weight_added(profile.planes, plane, from, to).size() <= heaviest_trial(profile, plane)
-}
 
 // Returns `base`'s layout with a trial weight on `plane`, or none if no suitable one was found.
 // `too_light` is the heaviest trial there that barely changed the reading, or 0.

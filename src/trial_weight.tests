@@ -7,18 +7,6 @@ fn proposed(plane: Plane, kit: Kit, too_light: F64 = 0, found: Layout = []) -> L
   trial_layout(Bench { planes: [plane], kit, found }, base, 1, too_light, 200)
 }
 
-// At 1,480 rpm and 300 mm, a weight pulls with 734.8 times its own weight.
-test "the heaviest trial pulls as hard as the rotor weighs" {
-  expect heaviest_trial(fan([ring(8, 60)]), 1).to_fixed(0) == "204"
-  expect heaviest_trial(fan([ring(8, 60), ring(8, 60)]), 2).to_fixed(0) == "102"
-}
-
-test "each plane's heaviest trial goes by its own radius" {
-  profile = fan([ring(8, 60), Plane { ..ring(8, 60), radius_mm: 600 }])
-  expect heaviest_trial(profile, 1).to_fixed(0) == "102"
-  expect heaviest_trial(profile, 2).to_fixed(0) == "51"
-}
-
 test "the first trial is a tenth of that, opposite the vibration" {
   expect proposed(ring(4, 60), usual_kit()) == [weight(1, 4, 20)]
 }

@@ -3,8 +3,8 @@
 import ./guide { DeadEnd, Findings, Purpose, Verdict }
 import ./profile { Profile }
 import ./reading { Reading, passes }
+import ./safety { is_safe_change }
 import ./trial { Sample, Trial }
-import ./trial_weight { is_safe_trial }
 import ./weights { Bench, Instruction, Kit, Layout, Weight, fits_holes, instruction, is_available }
 
 // What the visit is waiting for. A `fit` step has the layout that its instruction leads to.
@@ -43,7 +43,7 @@ pub type Visit {
   // one unreadable.
   claim every method {
     if @step != old @step and @step is :fit(:trial(plane), layout) {
-      @findings is some(findings) and is_safe_trial(@profile, plane, findings.base.fitted, layout)
+      @findings is some(findings) and is_safe_change(@profile, plane, findings.base.fitted, layout)
     }
   }
 
