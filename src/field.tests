@@ -1,10 +1,9 @@
 // Whole visits, by a simulated engineer who goes by the words in `say`, keeps their own count of
 // what's on the rotor and in the box, and objects to any instruction that can't be carried out.
-import math { pi }
 import random { Rng }
 import ./profile { Hundredths, Planes, Profile }
 import ./reading { Reading }
-import ./samples { Rotor, fan, kit_of, ring, shown }
+import ./samples { Rotor, fan, kit_of, load, pull, ring, shown }
 import ./trial { Trial }
 import ./visit { Visit }
 import ./weights { Grams, Instruction, Kit, Layout, PlaneNumber, Weight }
@@ -15,13 +14,6 @@ type Engineer { planes: Planes, on_rotor: List<Weight> = [], in_box: List<Grams>
 fn Engineer.new(planes: Planes, kit: Kit, found: [Weight]) -> Engineer {
   in_box = kit.flat_map(supply => List.filled(supply.count, supply.grams))
   Engineer { planes, on_rotor: found, in_box }
-}
-
-// What a hole holds, in hundredths of a gram.
-fn load(fitted: [Weight], plane: Int, hole: Int) -> Int {
-  fitted
-    .filter(weight => (weight.plane, weight.hole) == (plane, hole))
-    .sum(each => each.grams.units)
 }
 
 fn Engineer.take_off(edit self, weight: Weight) {
@@ -86,21 +78,6 @@ fn Engineer.follow(edit self, said: Str) -> Instruction {
   count = @on_rotor.size.with_noun("weight", "weights")
   expect words.rest == "Check that the rotor has {count} in all, and confirm."
   done
-}
-
-// How hard a change on one plane pulls at speed, as a share of the rotor's weight on that end. It
-// has its own arithmetic, so that it can't share a mistake with the guide.
-fn pull(profile: Profile, plane: PlaneNumber, from: [Weight], to: [Weight]) -> F64 {
-  var x = 0.0, y = 0.0
-  for index, hole in profile.planes[plane - 1].holes {
-    added = load(to, plane, index + 1) - load(from, plane, index + 1)
-    x += F64(added) / 100_000 * F64(hole.degrees).to_radians().cos()
-    y += F64(added) / 100_000 * F64(hole.degrees).to_radians().sin()
-  }
-
-  meters = F64(profile.planes[plane - 1].radius_mm) / 1000
-  newtons = (x * x + y * y).sqrt() * meters * (F64(profile.rpm) * pi / 30).powi(2)
-  newtons * F64(profile.planes.size) / (F64(profile.rotor_kg) * 9.80665)
 }
 
 // A trial changes its own plane, by a weight that's safe to run, and leaves the other as it was.

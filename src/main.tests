@@ -5,8 +5,10 @@ import server/access_test { Customer }
 import server/request_search
 import server/scenarios { Reply, TestClient, anonymous, as_user, kill, move_clock, start }
 import ./profile { Profile }
-import ./samples { Rotor, fan, narrow_rotor, ring, usual_kit, wide_rotor }
-import ./weights { Weight }
+import ./samples {
+  Rotor, ample_kit, fan, narrow_rotor, pull, ring, roomy_rotor, usual_kit, wide_rotor,
+}
+import ./weights { Kit, Weight }
 
 fn with_server(scenario: fn()) {
   scenarios.run(main, settings: ["ADMIN_NAME=boss", "ADMIN_PASSWORD=boss password"], scenario)
@@ -98,8 +100,13 @@ fn approved_machine(profile: Profile) -> Text {
 }
 
 // `more` is further fields of the body, each after a comma.
-fn start_visit(engineer: TestClient, machine: Str, more: Str = "") -> Reply {
-  engineer.post("{machine}/visits", `{"kit":` + json.encode(usual_kit()) + more + "\}")
+fn start_visit(
+  engineer: TestClient,
+  machine: Str,
+  more: Str = "",
+  kit: Kit = usual_kit(),
+) -> Reply {
+  engineer.post("{machine}/visits", `{"kit":` + json.encode(kit) + more + "\}")
 }
 
 test "a visit needs an approved profile, and found weights that fit it" with scenarios {
@@ -385,6 +392,62 @@ test "a response comes from a passed visit to the same revision of the same mach
     on_rotor.clear()
     again = work(boss, start_visit(boss, machine, `,"found":[]`), narrow_rotor(), edit on_rotor)
     expect save_response(boss, machine, again).json_at("response.planes") == "[1]"
+  })
+}
+
+// The hardest that any of a visit's corrections pulled on a plane, as a share of what's safe.
+fn hardest_correction(shown: Reply, profile: Profile) -> F64 {
+  var base = List<Weight>(), hardest = 0.0
+  for at in 0..shown.int_at("runs.size") {
+    (purpose, fitted) = (shown.text_at("runs.{at}.purpose"), weights_at(shown, "runs.{at}.fitted"))
+    if purpose == "correction" {
+      for plane in 1..=profile.planes.size {
+        hardest = max(hardest, pull(profile, plane, base, fitted))
+      }
+    }
+
+    if purpose != "trial" { base = fitted }
+  }
+
+  hardest
+}
+
+test "a reading ten times as large gets a safe correction, and more of them if it's real"
+    with scenarios {
+  with_server(() => {
+    (boss, profile) = (log_in("boss"), fan(roomy_rotor(40).planes))
+    machine = approved_machine(profile)
+    var on_rotor = List<Weight>()
+    passed =
+      work(boss, start_visit(boss, machine, kit: ample_kit()), roomy_rotor(40), edit on_rotor)
+    expect passed.json_at("runs.1.fitted") == json.encode([Weight { plane: 1, hole: 1, grams: 20 }])
+    expect passed.int_at("runs.size") == 3 and save_response(boss, machine, passed).status() == 200
+
+    on_rotor.clear()
+    told = measure(boss, start_visit(boss, machine, `,"found":[]`, ample_kit()), roomy_rotor(400))
+    expect told.text_at("purpose") == "correction"
+    expect pull(profile, 1, [], weights_at(told, "instruction.fit")) <= 1
+
+    last = work(boss, told, roomy_rotor(400), edit on_rotor)
+    expect last.text_at("status") == "passed" and last.int_at("runs.size") == 3
+    expect hardest_correction(last, profile) <= 1
+  })
+}
+
+test "two planes that are far out are corrected in safe steps" with scenarios {
+  with_server(() => {
+    rotor = Rotor {
+      planes: [ring(8, 500), ring(8, 500)],
+      heavy: [(250, 180), (150, 90)],
+      gains: [[(0.2, 0), (0.05, 0)], [(0.05, 0), (0.2, 0)]],
+    }
+
+    (boss, profile) = (log_in("boss"), fan(rotor.planes))
+    var on_rotor = List<Weight>()
+    first = start_visit(boss, approved_machine(profile), kit: ample_kit())
+    last = work(boss, first, rotor, edit on_rotor)
+    expect last.text_at("status") == "passed"
+    expect hardest_correction(last, profile) <= 1
   })
 }
 

@@ -1,4 +1,5 @@
 // Machines that the tests share, and a simulated rotor to balance.
+import math { pi }
 import ./profile { Degrees, Hole, Hundredths, LoadLimit, Plane, Planes, Profile, Thousandths }
 import ./reading { Reading, Vibration }
 import ./weights { Grams, HoleNumber, Kit, PlaneNumber, Supply, Weight }
@@ -23,6 +24,28 @@ pub fn kit_of(count: Int, sizes: [Grams]) -> Kit { sizes.map(grams => Supply { g
 
 pub fn weight(plane: PlaneNumber, hole: HoleNumber, grams: Grams) -> Weight {
   Weight { plane, hole, grams }
+}
+
+// What a hole holds, in hundredths of a gram.
+pub fn load(fitted: [Weight], plane: Int, hole: Int) -> Int {
+  fitted
+    .filter(weight => (weight.plane, weight.hole) == (plane, hole))
+    .sum(each => each.grams.units)
+}
+
+// How hard a change on one plane pulls at speed, as a share of the rotor's weight on that end. It
+// has its own arithmetic, so that it can't share a mistake with the guide.
+pub fn pull(profile: Profile, plane: PlaneNumber, from: [Weight], to: [Weight]) -> F64 {
+  var x = 0.0, y = 0.0
+  for index, hole in profile.planes[plane - 1].holes {
+    added = load(to, plane, index + 1) - load(from, plane, index + 1)
+    x += F64(added) / 100_000 * F64(hole.degrees).to_radians().cos()
+    y += F64(added) / 100_000 * F64(hole.degrees).to_radians().sin()
+  }
+
+  meters = F64(profile.planes[plane - 1].radius_mm) / 1000
+  newtons = (x * x + y * y).sqrt() * meters * (F64(profile.rpm) * pi / 30).powi(2)
+  newtons * F64(profile.planes.size) / (F64(profile.rotor_kg) * 9.80665)
 }
 
 // A size and an angle in degrees.
@@ -76,3 +99,11 @@ pub fn wide_rotor() -> Rotor {
 }
 
 pub fn usual_kit() -> Kit { kit_of(6, [2, 5, 10, 20, 50]) }
+
+// Its holes take far more than its safe maximum of 204.13 g. Bare, it reads a fifth of `grams` at
+// 180°.
+pub fn roomy_rotor(grams: F64) -> Rotor {
+  Rotor { planes: [ring(8, 500)], heavy: [(grams, 180)], gains: [[(0.2, 0)]] }
+}
+
+pub fn ample_kit() -> Kit { kit_of(9, [10, 20, 50, 100]) }
