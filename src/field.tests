@@ -1,10 +1,10 @@
 // Whole visits, by a simulated engineer who goes by the words in `say`, keeps their own count of
 // what's on the rotor and in the box, and objects to any instruction that can't be carried out.
 import random { Rng }
-import ./profile { Hundredths, Planes, Profile }
+import ./profile { Hundredths, Plane, Planes, Profile }
 import ./reading { Reading }
-import ./samples { Rotor, fan, kit_of, load, pull, ring, shown }
-import ./trial { Trial }
+import ./samples { Rotor, fan, kit_of, load, pull, ring, shown, weight }
+import ./trial { Sample, Trial }
 import ./visit { Visit }
 import ./weights { Grams, Instruction, Kit, Layout, PlaneNumber, Weight }
 import ./wording { say }
@@ -80,14 +80,25 @@ fn Engineer.follow(edit self, said: Str) -> Instruction {
   done
 }
 
-// A trial changes its own plane, by a weight that's safe to run, and leaves the other as it was.
-fn check_trial(visit: Visit, plane: PlaneNumber, on_rotor: [Weight]) {
+// The weights of the run that a trial or a correction starts from.
+fn base_of(visit: Visit) -> Layout {
   last =
     visit.runs.last_where(run => run.purpose is not :trial(_)) else panic("there's no baseline")
-  before = last.sample.fitted
-  expect 0 < pull(visit.profile, plane, before, on_rotor) <= 1.000_001
+  last.sample.fitted
+}
+
+// A trial changes its own plane, and leaves the other as it was.
+fn check_trial(visit: Visit, plane: PlaneNumber, on_rotor: [Weight]) {
+  before = base_of(visit)
+  expect pull(visit.profile, plane, before, on_rotor) > 0
   expect on_rotor.filter(weight => weight.plane != plane).sorted()
     == before.filter(weight => weight.plane != plane).sorted()
+}
+
+fn check_safe(visit: Visit, on_rotor: [Weight]) {
+  for plane in 1..=visit.profile.planes.size {
+    expect pull(visit.profile, plane, base_of(visit), on_rotor) <= 1.000_001
+  }
 }
 
 // Follows any instruction, and makes the next run. `meter` reads the rotor as it's fitted.
@@ -98,6 +109,7 @@ fn Engineer.make_run(edit self, edit visit: Visit, meter: fn([Weight]) -> Readin
   }
 
   if visit.step is :measure(:trial(plane)) { check_trial(visit, plane, @on_rotor) }
+  if visit.step is :measure(:trial(_) | :correction) { check_safe(visit, @on_rotor) }
   visit.record(meter(@on_rotor))
   expect visit.fitted.sorted() == @on_rotor.sorted()
   expect visit.runs.size <= 101
@@ -105,7 +117,11 @@ fn Engineer.make_run(edit self, edit visit: Visit, meter: fn([Weight]) -> Readin
 
 // Works until the visit passes or the guide is stuck.
 fn work(profile: Profile, kit: Kit, meter: fn([Weight]) -> Reading) -> Visit {
-  var visit = Visit.start(profile, kit, [], []), engineer = Engineer(profile.planes, kit, [])
+  work_with([], profile, kit, meter)
+}
+
+fn work_with(saved: [Trial], profile: Profile, kit: Kit, meter: fn([Weight]) -> Reading) -> Visit {
+  var visit = Visit.start(profile, kit, [], saved), engineer = Engineer(profile.planes, kit, [])
   while visit.step is not (:passed | :stuck(_)) { engineer.make_run(edit visit, meter) }
 
   visit
@@ -162,6 +178,37 @@ test "one mistyped reading costs some runs, but not the pass" {
 
     expect visit.step is :passed
   }
+}
+
+// The ends may shake each other's bearings so much that a step on one alone makes things worse.
+test "a rotor that's up to seven times its safe maximum out is balanced in safe steps" (seed: u32) {
+  var rng = random.new(seed), rotor = random_rotor(edit rng)
+  for edit plane in rotor.planes {
+    plane = Plane { ..ring(plane.holes.size, 2000), radius_mm: rng.between(200, 400) }
+  }
+
+  for sensor, edit gains in rotor.gains {
+    for plane, edit gain in gains {
+      if plane != sensor { gain.0 = 0.16 * rng.float() }
+    }
+  }
+
+  (profile, kit) = (fan(rotor.planes), kit_of(40, [1, 2, 5, 10, 20, 50]))
+  saved = List.filled_by(rotor.planes.size, i => {
+    sample = Sample {
+      fitted: [weight(i + 1, 1, 500)],
+      reading: rotor.read([weight(i + 1, 1, 500)]),
+    }
+
+    Trial.of(i + 1, Sample { fitted: [], reading: rotor.read([]) }, sample) else panic("it's clear")
+  })
+
+  for i, edit heavy in rotor.heavy {
+    heavy.0 = 7 * rng.float() / pull(profile, i + 1, [], [weight(i + 1, 1, 1)])
+  }
+
+  visit = work_with(saved, profile, kit, fitted => rotor.read(fitted))
+  expect visit.step is :passed and visit.runs[1..].all(run => run.purpose is :correction)
 }
 
 test "a mistyped trial is repeated, even if the other end gives no trial" {

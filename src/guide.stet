@@ -46,6 +46,17 @@ pub fn Findings.supports(self, purpose: Purpose, layout: Layout) -> Bool {
   }
 }
 
+// Whether this layout is safe to run. Going back to earlier weights has no limit.
+pub spec fn Findings.is_safe(self, profile: Profile, purpose: Purpose, layout: Layout) -> Bool {
+  match purpose {
+    :trial(plane) => is_safe_change(profile, plane, @base.fitted, layout)
+    :correction => every plane in 1..=profile.planes.size {
+      is_safe_change(profile, plane, @base.fitted, layout)
+    }
+    :baseline | :undo => true
+  }
+}
+
 fn Findings.forget_trials(edit self) {
   @trials.clear()
   @confirmed.clear()
@@ -139,8 +150,8 @@ pub fn Findings.advise(
   claim @trials == old @trials or @trials.is_empty()
   claim if bench.allows(@base.fitted) and result is :run(_, layout) { bench.allows(layout) }
   claim if result is :run(purpose, layout) { @supports(purpose, layout) }
-  claim if bench.planes == profile.planes and result is :run(:trial(plane), layout) {
-    is_safe_change(profile, plane, @base.fitted, layout)
+  claim if bench.planes == profile.planes and result is :run(purpose, layout) {
+    @is_safe(profile, purpose, layout)
   }
 
   // While there are runs left, it only gives up on trials that were borne out or have been
@@ -174,8 +185,8 @@ pub fn Findings.advise(
 fn Findings.next_run(self, profile: Profile, bench: Bench) -> Advice {
   claim if bench.allows(@base.fitted) and result is :run(_, layout) { bench.allows(layout) }
   claim if result is :run(purpose, layout) { @supports(purpose, layout) }
-  claim if bench.planes == profile.planes and result is :run(:trial(plane), layout) {
-    is_safe_change(profile, plane, @base.fitted, layout)
+  claim if bench.planes == profile.planes and result is :run(purpose, layout) {
+    @is_safe(profile, purpose, layout)
   }
 
   for plane in 1..=bench.planes.size {

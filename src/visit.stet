@@ -3,7 +3,6 @@
 import ./guide { DeadEnd, Findings, Purpose, Verdict }
 import ./profile { Profile }
 import ./reading { Reading, passes }
-import ./safety { is_safe_change }
 import ./trial { Sample, Trial }
 import ./weights { Bench, Instruction, Kit, Layout, Weight, fits_holes, instruction, is_available }
 
@@ -42,8 +41,8 @@ pub type Visit {
   // This isn't a claim about every Visit, so that a later change to the maximum can't make a stored
   // one unreadable.
   claim every method {
-    if @step != old @step and @step is :fit(:trial(plane), layout) {
-      @findings is some(findings) and is_safe_change(@profile, plane, findings.base.fitted, layout)
+    if @step != old @step and @step is :fit(purpose, layout) {
+      @findings is some(findings) and findings.is_safe(@profile, purpose, layout)
     }
   }
 
