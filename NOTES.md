@@ -9,7 +9,6 @@ SPEC.md is a short brief. These are the readings that were chosen, for the owner
 - **Who uses it?** One company. Everyone who's signed in sees every machine and visit.
 
 These could hurt someone, and SPEC.md doesn't settle them. Each says what happens today, and the alternative.
-- **Should a correction have a safe maximum?** Only the holes limit it. With a saved response, a first reading mistyped as 80 asked for about 400 g on a rotor whose trials stop at 204 g. It could be capped, or wait for a second reading.
 - **Is a trial's safe maximum too high?** It pulls as hard as the rotor weighs, ten times the first trial, and trials that show nothing grow right up to it. It only counts the net weight, so a kit of 1,000 g weights gets two that nearly cancel. It could be lower, or apply to each weight.
 - **May a report list an overloaded hole, or a weight from outside the kit?** `fitted` and `found` refuse an overloaded hole, and `fitted` a strange weight, so the engineer has to put it right first, and a supervisor who stops the visit from afar can't record it. They could be accepted and flagged.
 - **Should withdrawing a response reach an open visit?** The visit goes on using it. It could drop it at the next reading.
@@ -26,18 +25,22 @@ These could hurt someone, and SPEC.md doesn't settle them. Each says what happen
 6. No visit uses a profile or a saved response that a supervisor hasn't approved.
 7. Two people are never guided on one machine at once, and no step of mine is counted twice.
 8. The words that I follow say just what the instruction does, and leave no doubt about which end is meant.
-9. I'm never told to run a trial weight that's unsafe on its plane.
+9. I'm never told to run a trial or a correction that's unsafe on its plane.
 10. Weights that an earlier visit left on are never forgotten, unless I list what I found.
 
 ## Other rules
+**The safe maximum**
+- A plane's safe maximum is the weight that pulls as hard at speed as that plane's share of the rotor weighs.
+- A trial or a correction changes each plane's net weight by no more than that. It's counted from the weights of the run that it's calculated from, without trial weights. Going back to earlier weights has no limit.
+
 **Trials**
 - A trial is clear if some sensor's vibration moved by a quarter of the worst amplitude before it. Its movement is the larger of the change in amplitude, and the smaller amplitude times the change in phase as a share of 60° (up to all of it).
-- A trial's net weight never pulls harder at speed than its plane's share of the rotor weighs. The first aims at a tenth of that, and one that's too small is followed by one that aims at twice as much, and is at least a fifth heavier. They go on up to that maximum.
+- The first trial aims at a tenth of the safe maximum, and one that's too small is followed by one that aims at twice as much, and is at least a fifth heavier. They go on up to that maximum.
 - Each trial starts from the weights before the trials, and may move or take off weights that are already there.
 - A passing reading ends the visit, even on a trial. The trial weight then stays on, and is in the report.
 
 **Corrections**
-- A correction aims at half the tolerance with few changes, and is only proposed if it should pass or lower the worst reading by a tenth.
+- A correction aims at half the tolerance with few changes, and is only proposed if it should pass or lower the worst reading by a tenth. If more is needed than is safe, it goes part of the way, and further corrections follow.
 - If one end gives no usable trial, the other is corrected alone. Two ends with nearly the same effect aren't solved as a pair.
 - A correction that gains less than half of what was predicted makes the visit drop its trials, saved or not, and measure new ones. If it made the reading worse, it's undone first. The machine keeps its saved response until a supervisor changes it.
 

@@ -1,7 +1,8 @@
 // Chooses the real weights that should stop a rotor from shaking.
-import ./profile { Tolerance, max_planes }
+import ./profile { Profile, max_planes }
 import ./reading { worst }
 import ./response { Influence, largest, predict, shaking }
+import ./safety { Limit, is_safe_on_every_plane, safe_maximum }
 import ./split { net_weight, split }
 import ./trial { Sample }
 import ./vector { Vector }
@@ -14,27 +15,44 @@ const worth_a_run = 0.9
 const finest_share = 0.02
 
 // `goal` is the vibration below which more weights aren't worth fitting.
-data Problem { bench: read Bench, influences: [Influence], base: read Sample, goal: F64 }
+data Problem {
+  profile: read Profile,
+  bench: read Bench,
+  influences: [Influence],
+  base: read Sample,
+  goal: F64,
+}
 
-// Returns the layout to run next, or none if no better one was found. `base` is a failing run.
+// Returns the layout to run next, or none if no better one was found. `base` is a failing run. If
+// more is needed than is safe, the layout goes part of the way.
 pub fn correction(
   bench: Bench,
   influences: [Influence],
   base: Sample,
-  tolerance: Tolerance,
+  profile: Profile,
 ) -> Layout? {
   claim if bench.allows(base.fitted) and result is some(layout) { bench.allows(layout) }
   claim if result is some(layout) {
     not influences.is_empty() and changes_only_known_planes(influences, base.fitted, layout)
   }
 
+  claim if result is some(layout) { is_safe_on_every_plane(profile, base.fitted, layout) }
+
   if influences.is_empty() { return none }
-  now = F64(worst(base.reading))
-  problem = Problem { bench, influences, base, goal: max(F64(tolerance) / 2, now * finest_share) }
+  (now, tolerance) = (F64(worst(base.reading)), F64(profile.tolerance))
+  problem = Problem {
+    profile,
+    bench,
+    influences,
+    base,
+    goal: max(tolerance / 2, now * finest_share),
+  }
+
   var best = copy base.fitted
   for first in influences { best = problem.better(best, problem.plan_from(first)) }
 
-  if problem.expected(best) <= max(F64(tolerance), now * worth_a_run) { best } else { none }
+  if not is_safe_on_every_plane(profile, base.fitted, best) { return none }
+  if problem.expected(best) <= max(tolerance, now * worth_a_run) { best } else { none }
 }
 
 spec fn changes_only_known_planes(influences: [Influence], from: Layout, to: Layout) -> Bool {
@@ -56,7 +74,20 @@ fn Problem.plan_from(self, first: Influence) -> Layout {
   second = @influences.first_where(other => other.plane != first.plane) else return alone
   in_turn = @better(alone, @make_up(alone, second))
   share = first.best_with(second, vibration) else return in_turn
-  @better(in_turn, @make_up(@add_weight(@base.fitted, first, share), second))
+  whole = @better(in_turn, @make_up(@add_weight(@base.fitted, first, share), second))
+
+  // Each plane's weight may only help if it's matched by the other's. So if either is too heavy,
+  // both go the same part of the way, which lowers every sensor by that part.
+  other_share = second.best_with(first, vibration) else return whole
+  part = min(@safe_part(first, share), @safe_part(second, other_share))
+  if part >= 1 { return whole }
+  begun = @add_weight(@base.fitted, first, share.scaled(part))
+  @better(whole, @add_weight(begun, second, other_share.scaled(part)))
+}
+
+// The share of `added` that this plane can take in one correction.
+fn Problem.safe_part(self, influence: Influence, added: Vector) -> F64 {
+  safe_maximum(@profile, influence.plane) / added.size()
 }
 
 fn Problem.make_up(self, layout: Layout, influence: Influence) -> Layout {
@@ -67,8 +98,9 @@ fn Problem.make_up(self, layout: Layout, influence: Influence) -> Layout {
   @add_weight(layout, influence, influence.best_alone(left))
 }
 
-// Changes a plane's net weight by about `added`. It tries both adjusting the weights that are there
-// and starting afresh, since those may be filling the holes that are needed.
+// Changes a plane's net weight by about `added`, or by as much of it as is safe. It tries both
+// adjusting the weights that are there and starting afresh, since those may be filling the holes
+// that are needed.
 fn Problem.add_weight(self, layout: Layout, influence: Influence, added: Vector) -> Layout {
   claim if @bench.allows(layout) { @bench.allows(result) }
   claim differ_only_on(influence.plane, layout, result)
@@ -76,11 +108,14 @@ fn Problem.add_weight(self, layout: Layout, influence: Influence, added: Vector)
   plane = influence.plane
   target = net_weight(@bench.planes, layout, plane).plus(added)
   close_enough = @goal / 2 / largest(influence.per_gram)
-  adjusted = split(@bench, layout, plane, target, close_enough)
+  limit = Limit.of(@profile, plane, @base.fitted)
+  adjusted = split(@bench, layout, plane, target, close_enough, limit)
   bare = @bench.without_plane(layout, plane)
   if bare.size == layout.size { return adjusted }
 
-  afresh = split(@bench, bare, plane, target, close_enough)
+  afresh = split(@bench, bare, plane, target, close_enough, limit)
+  if not limit.allows(@bench.planes, plane, afresh) { return adjusted }
+
   adjusted_miss = target.minus(net_weight(@bench.planes, adjusted, plane)).size()
   afresh_miss = target.minus(net_weight(@bench.planes, afresh, plane)).size()
   if @rank(afresh, afresh_miss, close_enough) < @rank(adjusted, adjusted_miss, close_enough) {

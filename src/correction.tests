@@ -1,4 +1,6 @@
-import ./samples { Rotor, kit_of, narrow_rotor, ring, usual_kit, weight, wide_rotor }
+import ./samples {
+  Rotor, ample_kit, fan, kit_of, narrow_rotor, ring, roomy_rotor, usual_kit, weight, wide_rotor,
+}
 import ./trial { Trial }
 import ./weights { Kit }
 
@@ -7,11 +9,16 @@ fn sample(rotor: Rotor, fitted: Layout) -> Sample { Sample { fitted, reading: ro
 // The correction for a tolerance of 1, after a large trial on each plane.
 fn corrected(rotor: Rotor, kit: Kit, found: Layout = []) -> Layout? {
   influences = List.filled_by(rotor.planes.size, i => {
-    trial = Trial.of(i + 1, sample(rotor, found), sample(rotor, found + [weight(i + 1, 1, 500)]))
-    Influence.of(rotor.planes, trial else panic("500 g is plenty"))
+    trial = Trial.of(i + 1, sample(rotor, found), sample(rotor, found + [weight(i + 1, 1, 5000)]))
+    Influence.of(rotor.planes, trial else panic("5 kg is plenty"))
   })
 
-  correction(Bench { planes: rotor.planes, kit, found }, influences, sample(rotor, found), 1)
+  correction(
+    Bench { planes: rotor.planes, kit, found },
+    influences,
+    sample(rotor, found),
+    fan(rotor.planes),
+  )
 }
 
 fn left_after(rotor: Rotor, layout: Layout?) -> F64 {
@@ -51,4 +58,27 @@ test "ends with the same effect get no large opposing weights" {
   rotor = Rotor { ..wide_rotor(), gains: [[(0.3, 35), (0.3, 36)], [(0.2, 80), (0.2, 80)]] }
   layout = corrected(rotor, usual_kit()) else panic("there's no correction")
   expect left_after(rotor, layout) <= 1 and layout.sum(each => each.grams.units) <= 5000
+}
+
+test "a correction goes as far as is safe, if that gains a tenth" {
+  rotor = roomy_rotor(each(400, 1900))
+  layout = corrected(rotor, ample_kit()) else panic("there's no correction")
+  expect 40 <= left_after(rotor, some([])) - left_after(rotor, layout) <= 204.13 * 0.2
+  expect corrected(roomy_rotor(2100), ample_kit()) is none
+}
+
+test "old weights come off no faster than is safe" {
+  found = List.filled(5, weight(1, 3, 100))
+  expect corrected(roomy_rotor(0), [], found) == found[..3]
+}
+
+// Any weight on one end alone makes one of the bearings worse.
+test "ends whose weights only help as a pair go part of the way together" {
+  rotor = Rotor {
+    planes: [ring(8, 1000), ring(8, 1000)],
+    heavy: [(600, 180), (300, 0)],
+    gains: [[(0.2, 0), (0.3, 0)], [(0.2, 0), (0.5, 0)]],
+  }
+
+  expect left_after(rotor, corrected(rotor, ample_kit())) < 0.86 * left_after(rotor, some([]))
 }

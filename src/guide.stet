@@ -3,7 +3,7 @@ import ./correction { correction }
 import ./profile { Hundredths, Planes, Profile, max_planes }
 import ./reading { worst }
 import ./response { Influence, largest, predict, weight_added }
-import ./safety { is_safe_change, safe_maximum }
+import ./safety { is_safe_change, is_safe_on_every_plane, safe_maximum }
 import ./trial { Sample, Trial, is_clear_change }
 import ./trial_weight { trial_layout }
 import ./weights { Bench, Layout, PlaneNumber, agree_on, differ_only_on }
@@ -50,9 +50,7 @@ pub fn Findings.supports(self, purpose: Purpose, layout: Layout) -> Bool {
 pub spec fn Findings.is_safe(self, profile: Profile, purpose: Purpose, layout: Layout) -> Bool {
   match purpose {
     :trial(plane) => is_safe_change(profile, plane, @base.fitted, layout)
-    :correction => every plane in 1..=profile.planes.size {
-      is_safe_change(profile, plane, @base.fitted, layout)
-    }
+    :correction => is_safe_on_every_plane(profile, @base.fitted, layout)
     :baseline | :undo => true
   }
 }
@@ -199,7 +197,7 @@ fn Findings.next_run(self, profile: Profile, bench: Bench) -> Advice {
 
   // If one end gave no usable trial, the other may still be enough.
   influences = @influences(bench.planes)
-  if correction(bench, influences, @base, profile.tolerance) is some(layout) {
+  if correction(bench, influences, @base, profile) is some(layout) {
     return :run(:correction, layout)
   }
 

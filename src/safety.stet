@@ -1,6 +1,6 @@
 // How much a plane's weights may be changed and still be safe to run.
 import math { tau }
-import ./profile { Profile }
+import ./profile { Planes, Profile }
 import ./response { weight_added }
 import ./weights { Layout, PlaneNumber }
 
@@ -15,6 +15,22 @@ pub fn safe_maximum(profile: Profile, plane: PlaneNumber) -> F64 {
   1000 * kilograms * gravity / (radius * speed * speed)
 }
 
-pub spec fn is_safe_change(profile: Profile, plane: PlaneNumber, from: Layout, to: Layout) -> Bool {
-  weight_added(profile.planes, plane, from, to).size() <= safe_maximum(profile, plane)
+// How far one plane's weights may be changed. `from` is the weights of the run that the change is
+// calculated from.
+pub data Limit { from: Layout, net_grams: F64 }
+
+pub fn Limit.of(profile: Profile, plane: PlaneNumber, from: Layout) -> Limit {
+  Limit { from, net_grams: safe_maximum(profile, plane) }
+}
+
+pub fn Limit.allows(self, planes: Planes, plane: PlaneNumber, to: Layout) -> Bool {
+  weight_added(planes, plane, @from, to).size() <= @net_grams
+}
+
+pub fn is_safe_change(profile: Profile, plane: PlaneNumber, from: Layout, to: Layout) -> Bool {
+  Limit.of(profile, plane, from).allows(profile.planes, plane, to)
+}
+
+pub fn is_safe_on_every_plane(profile: Profile, from: Layout, to: Layout) -> Bool {
+  every plane in 1..=profile.planes.size { is_safe_change(profile, plane, from, to) }
 }

@@ -3,6 +3,7 @@
 // It's a beam search: each round tries fitting or removing one more weight, and keeps the layouts
 // that come closest. So it prefers few changes, but may miss the very best layout.
 import ./profile { Plane, Planes }
+import ./safety { Limit }
 import ./vector { Vector, polar }
 import ./weights { Bench, Grams, Layout, PlaneNumber, Weight, differ_only_on, max_weights }
 
@@ -17,6 +18,10 @@ const max_idle_rounds = 3
 
 // Another change is only worth the work if it leaves less than this share of the miss.
 const worthwhile = 0.99
+
+// A gram past the limit counts as this many grams of miss. That's more than it could gain, so the
+// search keeps near the limit, and comes back to it if it starts outside.
+const excess_cost = 2.0
 
 fn pull_of(plane: Plane, weight: Weight) -> Vector {
   polar(F64(weight.grams), plane.holes[weight.hole - 1].degrees)
@@ -33,18 +38,35 @@ pub fn net_weight(planes: Planes, layout: Layout, plane: PlaneNumber) -> Vector 
 }
 
 // `miss` is the weight that the layout still lacks.
-data Candidate { layout: Layout, miss: Vector }
+data Candidate { layout: Layout, miss: Vector, cost: F64 }
+
+// `wanted` is the whole change that would reach the target, of which `grams` is allowed.
+data Reach { wanted: Vector, grams: F64 }
+
+fn Reach.excess(self, miss: Vector) -> F64 { max(@wanted.minus(miss).size() - @grams, 0) }
+
+// Lower is better. Within the limit, it's the square of the miss.
+fn Reach.cost(self, miss: Vector) -> F64 {
+  excess = @excess(miss)
+  if excess == 0 { miss.squared_size() } else { (miss.size() + excess_cost * excess).powi(2) }
+}
+
+// Any layout within the limit is better than one that's past it.
+fn Reach.is_gain(self, from: Vector, to: Vector) -> Bool {
+  (was_safe, is_safe) = (@excess(from) == 0, @excess(to) == 0)
+  if was_safe != is_safe { return is_safe }
+  @cost(to).sqrt() < @cost(from).sqrt() * worthwhile
+}
 
 // The closest candidates of one round, in order.
 type Shortlist { width: Int, candidates: List<Candidate> = [] }
 
-fn Shortlist.wants(self, miss: Vector) -> Bool {
-  @candidates.size < @width or miss.squared_size() < @candidates[@width - 1].miss.squared_size()
+fn Shortlist.wants(self, cost: F64) -> Bool {
+  @candidates.size < @width or cost < @candidates[@width - 1].cost
 }
 
 fn Shortlist.add(edit self, take candidate: Candidate) {
-  distance = candidate.miss.squared_size()
-  at = @candidates.partition_point(other => other.miss.squared_size() <= distance)
+  at = @candidates.partition_point(other => other.cost <= candidate.cost)
   @candidates.insert(at, candidate)
   @candidates.truncate(@width)
 }
@@ -63,31 +85,37 @@ fn Seen.is_new(edit self, miss: Vector) -> Bool {
 // A target can be too large for an Int, so this stays a float. Adding 0 turns -0 into 0.
 fn rounded_bits(grams: F64) -> u64 { ((grams * 1000).round() + 0.0).bits() }
 
-// Changes one plane of `start`, to bring its net weight as near to `target` as it can. It stops
-// once it's within `close_enough` grams.
+// Changes one plane of `start`, to bring its net weight as near to `target` as `limit` allows. It
+// stops once it's within `close_enough` grams. If `start` is past the limit, the result may be too.
 pub fn split(
   bench: Bench,
   start: Layout,
   plane: PlaneNumber,
   target: Vector,
   close_enough: F64,
+  limit: Limit,
 ) -> Layout {
   claim if bench.allows(start) { bench.allows(result) }
   claim differ_only_on(plane, start, result)
 
-  var best = Candidate { layout: start, miss: target.minus(net_weight(bench.planes, start, plane)) }
+  wanted = target.minus(net_weight(bench.planes, limit.from, plane))
+  reach = Reach { wanted, grams: limit.net_grams }
+  miss = target.minus(net_weight(bench.planes, start, plane))
+  var best = Candidate { layout: start, miss, cost: reach.cost(miss) }
   var beam: List<Candidate> = [best], seen = Seen {}, idle_rounds = 0
   _ = seen.is_new(best.miss)
-  while best.miss.size() > close_enough and idle_rounds < max_idle_rounds {
+  while (best.miss.size() > close_enough or reach.excess(best.miss) > 0)
+      and idle_rounds < max_idle_rounds {
     invariant if bench.allows(start) {
       bench.allows(best.layout) and every candidate in beam { bench.allows(candidate.layout) }
     }
 
     invariant every candidate in beam { differ_only_on(plane, start, candidate.layout) }
 
-    beam = next_round(bench, plane, beam, edit seen, proof_only(start))
-    closest = beam.first() else break
-    if closest.miss.size() < best.miss.size() * worthwhile {
+    beam = next_round(bench, plane, reach, beam, edit seen, proof_only(start))
+    nearest = beam.first() else break
+    closest = beam.first_where(candidate => reach.excess(candidate.miss) == 0) else nearest
+    if reach.is_gain(best.miss, closest.miss) {
       best = closest
       idle_rounds = 0
     } else {
@@ -101,6 +129,7 @@ pub fn split(
 fn next_round(
   bench: Bench,
   plane: PlaneNumber,
+  reach: Reach,
   beam: [Candidate],
   edit seen: Seen,
   start: ProofOnly<Layout>,
@@ -121,8 +150,9 @@ fn next_round(
     for at, weight in parent.layout {
       if weight.plane != plane { continue }
       miss = parent.miss.plus(pull_of(ring, weight))
-      if shortlist.wants(miss) and seen.is_new(miss) {
-        shortlist.add(Candidate { layout: bench.without(parent.layout, at), miss })
+      cost = reach.cost(miss)
+      if shortlist.wants(cost) and seen.is_new(miss) {
+        shortlist.add(Candidate { layout: bench.without(parent.layout, at), miss, cost })
       }
     }
 
@@ -132,18 +162,20 @@ fn next_round(
     for index, hole in ring.holes {
       // Skip a hole that couldn't come close enough with any weight up to the heaviest.
       ideal = parent.miss.times(directions[index].conjugate()).x.clamp(0, heaviest)
-      if not shortlist.wants(parent.miss.minus(directions[index].scaled(ideal))) { continue }
+      least_miss = parent.miss.minus(directions[index].scaled(ideal))
+      if not shortlist.wants(least_miss.squared_size()) { continue }
 
       room = weights.room(parent.layout, plane, index + 1, hole)
       for grams in spare_sizes {
         if grams.units > room { break }
         miss = parent.miss.minus(directions[index].scaled(F64(grams)))
-        if shortlist.wants(miss) and seen.is_new(miss) {
+        cost = reach.cost(miss)
+        if shortlist.wants(cost) and seen.is_new(miss) {
           layout = bench.add(parent.layout, Weight { plane, hole: index + 1, grams }) catch _ {
             panic("the weight is spare, and the hole has room")
           }
 
-          shortlist.add(Candidate { layout, miss })
+          shortlist.add(Candidate { layout, miss, cost })
         }
       }
     }

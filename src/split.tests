@@ -9,25 +9,35 @@ fn miss(bench: Bench, layout: Layout, target: Vector) -> F64 {
   target.minus(net_weight(bench.planes, layout, 1)).size()
 }
 
+fn unlimited(bench: Bench, start: Layout, target: Vector, close_enough: F64) -> Layout {
+  split(bench, start, 1, target, close_enough, Limit { from: start, net_grams: F64.infinity() })
+}
+
 test "a weight that falls between two holes is shared by them" {
   bench = Bench { planes: [ring(4, 100)], kit: kit_of(5, [10, 30, 40, 50]), found: [] }
-  expect split(bench, [], 1, Vector { x: 40, y: 30 }, 1).sorted() == [at(1, 40), at(2, 30)]
+  expect unlimited(bench, [], Vector { x: 40, y: 30 }, 1).sorted() == [at(1, 40), at(2, 30)]
 }
 
 test "what a full hole can't take goes to its neighbors" {
   bench = Bench { planes: [ring(6, 20)], kit: kit_of(5, [20]), found: [] }
-  expect split(bench, [], 1, polar(40, 0), 1).sorted() == [at(1, 20), at(2, 20), at(6, 20)]
+  expect unlimited(bench, [], polar(40, 0), 1).sorted() == [at(1, 20), at(2, 20), at(6, 20)]
 }
 
 test "two weights that nearly cancel stand in for one that's too small to be in the kit" {
   bench = Bench { planes: [ring(4, 50)], kit: kit_of(1, [20, 25]), found: [] }
-  expect split(bench, [], 1, polar(5, 90), 1).sorted() == [at(2, 25), at(4, 20)]
+  expect unlimited(bench, [], polar(5, 90), 1).sorted() == [at(2, 25), at(4, 20)]
 }
 
 test "a weight that's on the rotor may be moved, but not from the other plane" {
   found: Layout = [at(1, 20), Weight { plane: 2, hole: 1, grams: 5 }]
   bench = Bench { planes: [ring(4, 50), ring(4, 50)], kit: [], found }
-  expect split(bench, found, 1, polar(25, 180), 1).sorted() == [at(3, 20), found[1]]
+  expect unlimited(bench, found, polar(25, 180), 1).sorted() == [at(3, 20), found[1]]
+}
+
+test "a search that starts past the limit comes back within it" {
+  found: Layout = List.filled(4, at(1, 50))
+  bench = Bench { planes: [ring(4, 200)], kit: [], found }
+  expect split(bench, [], 1, Vector {}, 1, Limit { from: found, net_grams: 60 }) == found[..3]
 }
 
 // The smallest miss of any layout, by trying each loose weight in each hole and in none.
@@ -52,7 +62,7 @@ test "on small rotors, it comes about as close as trying every layout" {
     bench = Bench { planes, kit: kit_of(1, loose), found: [] }
     target = polar(rng.float() * 80, Hundredths(rng.below(360)))
     excess =
-      miss(bench, split(bench, [], 1, target, 0), target) - best_miss(bench, [], loose, target)
+      miss(bench, unlimited(bench, [], target, 0), target) - best_miss(bench, [], loose, target)
     expect -0.001 < excess < 5
     if excess < 0.5 { matches += 1 }
   }

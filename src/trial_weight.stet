@@ -1,6 +1,7 @@
 // Chooses a trial weight: heavy enough to show on the meter, and light enough to be safe.
-import ./profile { Degrees, Hundredths, Plane, Profile }
+import ./profile { Degrees, Hundredths, Plane }
 import ./response { weight_added }
+import ./safety { Limit }
 import ./split { net_weight, split }
 import ./trial { Sample }
 import ./vector { Vector, polar }
@@ -30,13 +31,15 @@ pub fn trial_layout(
     min_grams <= weight_added(bench.planes, plane, base.fitted, layout).size() <= heaviest
   }
 
+  // A trial that overshoots is tried in another direction below, so the search needn't bend to fit.
+  limit = Limit { from: base.fitted, net_grams: F64.infinity() }
   lightest = max(too_light * min_growth, min_grams)
   already = net_weight(bench.planes, base.fitted, plane)
   var fallback: Layout? = none, fallback_grams = 0.0
   for aim in aims(too_light, heaviest) {
     for direction in directions(bench.planes[plane - 1], base.reading[plane - 1].degrees) {
       target = already.plus(direction.scaled(aim.grams))
-      layout = split(bench, base.fitted, plane, target, aim.slack)
+      layout = split(bench, base.fitted, plane, target, aim.slack, limit)
       grams = weight_added(bench.planes, plane, base.fitted, layout).size()
       if not lightest <= grams <= heaviest { continue }
       if grams >= aim.grams / 2 { return layout }
