@@ -82,3 +82,8 @@ test "ends whose weights only help as a pair go part of the way together" {
 
   expect left_after(rotor, corrected(rotor, ample_kit())) < 0.86 * left_after(rotor, some([]))
 }
+
+test "a correction isn't made of huge weights that nearly cancel" {
+  rotor = Rotor { ..roomy_rotor(87), planes: [ring(72, 1000)] }
+  expect corrected(rotor, kit_of(4, [1000])) is none
+}

@@ -6,7 +6,7 @@ import server/request_search
 import server/scenarios { Reply, TestClient, anonymous, as_user, kill, move_clock, start }
 import ./profile { Profile }
 import ./samples {
-  Rotor, ample_kit, fan, narrow_rotor, pull, ring, roomy_rotor, usual_kit, wide_rotor,
+  Rotor, ample_kit, fan, kit_of, narrow_rotor, pull, ring, roomy_rotor, usual_kit, wide_rotor,
 }
 import ./weights { Kit, Weight }
 
@@ -463,6 +463,18 @@ test "a visit that's stuck goes on when the engineer fetches more weights" with 
     resumed = answer(ann, stuck, "kit", `,"kit":` + json.encode(usual_kit()))
     expect resumed.text_at("purpose") == "correction"
     expect work(ann, resumed, rotor, edit on_rotor).text_at("status") == "passed"
+  })
+}
+
+test "a kit of huge weights gives no trial, until small ones are added" with scenarios {
+  with_server(() => {
+    (boss, machine) = (log_in("boss"), approved_machine(fan([ring(72, 1000)])))
+    stuck = measure(boss, start_visit(boss, machine, kit: kit_of(4, [1000])), roomy_rotor(40))
+    expect stuck.text_at("status") == "stuck" and stuck.text_at("dead_end") == "no_usable_trial"
+
+    trial = answer(boss, stuck, "kit", `,"kit":` + json.encode(kit_of(4, [1000, 20])))
+    expect trial.text_at("purpose") == "trial"
+    expect weights_at(trial, "instruction.fit") == [Weight { plane: 1, hole: 1, grams: 20 }]
   })
 }
 
