@@ -95,9 +95,17 @@ fn check_trial(visit: Visit, plane: PlaneNumber, on_rotor: [Weight]) {
     == before.filter(weight => weight.plane != plane).sorted()
 }
 
+// The change is safe on each plane, and so is each weight that wasn't in its hole before.
 fn check_safe(visit: Visit, on_rotor: [Weight]) {
+  before = base_of(visit)
   for plane in 1..=visit.profile.planes.size {
-    expect pull(visit.profile, plane, base_of(visit), on_rotor) <= 1.000_001
+    expect pull(visit.profile, plane, before, on_rotor) <= 1.000_001
+  }
+
+  for added in on_rotor {
+    if on_rotor.count(other => other == added) > before.count(other => other == added) {
+      expect pull(visit.profile, added.plane, [], [added]) <= 1.000_001
+    }
   }
 }
 
@@ -305,6 +313,26 @@ test "instructions hold up over several visits, with old weights, old trials and
 
     found = engineer.on_rotor
     if visit.step is :passed { saved = visit.trials() }
+  }
+}
+
+test "weights above the safe maximum, in the kit or on the rotor, are never added or moved" (
+  seed: u32,
+) {
+  var rng = random.new(seed), rotor = random_rotor(edit rng), found = List<Weight>()
+  for index, edit plane in rotor.planes {
+    plane = Plane { ..ring(rng.between(4, 36), 1000), radius_mm: rng.between(300, 1500) }
+    for _ in 0..rng.below(4) {
+      grams = Hundredths(rng.between(20, 250))
+      found.push(weight(index + 1, rng.between(1, plane.holes.size), grams))
+    }
+  }
+
+  kit = random_kit(edit rng) + kit_of(rng.between(1, 4), [Hundredths(rng.between(20, 250))])
+  var visit = Visit.start(fan(rotor.planes), kit, found, [])
+  var engineer = Engineer(rotor.planes, kit, found)
+  while visit.step is not (:passed | :stuck(_)) {
+    engineer.make_run(edit visit, fitted => rotor.read(fitted))
   }
 }
 

@@ -2,7 +2,7 @@
 import math { tau }
 import ./profile { Planes, Profile }
 import ./response { weight_added }
-import ./weights { Layout, PlaneNumber }
+import ./weights { Layout, PlaneNumber, Weight }
 
 const gravity = 9.80665
 
@@ -28,6 +28,15 @@ pub fn Limit.allows(self, planes: Planes, plane: PlaneNumber, to: Layout) -> Boo
 }
 
 pub fn is_safe_change(profile: Profile, plane: PlaneNumber, from: Layout, to: Layout) -> Bool {
+  // No hole gains a weight that would be unsafe by itself, whether from the kit or another hole.
+  claim if result {
+    every weight: Weight {
+      if weight.plane == plane and F64(weight.grams) > safe_maximum(profile, plane) {
+        to.count_of(weight) <= from.count_of(weight)
+      }
+    }
+  }
+
   Limit.of(profile, plane, from).allows(profile.planes, plane, to)
 }
 
