@@ -9,7 +9,6 @@ SPEC.md is a short brief. These are the readings that were chosen, for the owner
 - **Who uses it?** One company. Everyone who's signed in sees every machine and visit.
 
 These could hurt someone, and SPEC.md doesn't settle them. Each says what happens today, and the alternative.
-- **Is a trial's safe maximum too high?** It pulls as hard as the rotor weighs, ten times the first trial, and trials that show nothing grow right up to it. It only counts the net weight, so a kit of 1,000 g weights gets two that nearly cancel. It could be lower, or apply to each weight.
 - **May a report list an overloaded hole, or a weight from outside the kit?** `fitted` and `found` refuse an overloaded hole, and `fitted` a strange weight, so the engineer has to put it right first, and a supervisor who stops the visit from afar can't record it. They could be accepted and flagged.
 - **Should withdrawing a response reach an open visit?** The visit goes on using it. It could drop it at the next reading.
 - **Should the guide give up sooner?** If the holes are numbered the wrong way round, most visits take all 100 runs. It could stop after a few failed corrections, or the profile could give the direction.
@@ -25,13 +24,14 @@ These could hurt someone, and SPEC.md doesn't settle them. Each says what happen
 6. No visit uses a profile or a saved response that a supervisor hasn't approved.
 7. Two people are never guided on one machine at once, and no step of mine is counted twice.
 8. The words that I follow say just what the instruction does, and leave no doubt about which end is meant.
-9. I'm never told to run a trial or a correction that's unsafe on its plane.
+9. I'm never told to run a trial or a correction that's unsafe on its plane, by its net weight or by any one weight that it adds.
 10. Weights that an earlier visit left on are never forgotten, unless I list what I found.
 
 ## Other rules
 **The safe maximum**
 - A plane's safe maximum is the weight that pulls as hard at speed as that plane's share of the rotor weighs.
 - A trial or a correction changes each plane's net weight by no more than that. It's counted from the weights of the run that it's calculated from, without trial weights. Going back to earlier weights has no limit.
+- Neither adds a single weight that's heavier than the maximum, or moves one to another hole. One that's on in that run may stay, be taken off, or be put back where it was. A weight is judged by the plane that it goes on.
 
 **Trials**
 - A trial is clear if some sensor's vibration moved by a quarter of the worst amplitude before it. Its movement is the larger of the change in amplitude, and the smaller amplitude times the change in phase as a share of 60° (up to all of it).

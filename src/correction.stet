@@ -108,7 +108,7 @@ fn Problem.add_weight(self, layout: Layout, influence: Influence, added: Vector)
   plane = influence.plane
   target = net_weight(@bench.planes, layout, plane).plus(added)
   close_enough = @goal / 2 / largest(influence.per_gram)
-  limit = Limit.of(@profile, plane, @base.fitted)
+  limit = Limit(@base.fitted, safe_maximum(@profile, plane))
   adjusted = split(@bench, layout, plane, target, close_enough, limit)
   bare = @bench.without_plane(layout, plane)
   if bare.size == layout.size { return adjusted }

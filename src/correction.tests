@@ -87,3 +87,14 @@ test "a correction isn't made of huge weights that nearly cancel" {
   rotor = Rotor { ..roomy_rotor(87), planes: [ring(72, 1000)] }
   expect corrected(rotor, kit_of(4, [1000])) is none
 }
+
+test "a weight above the safe maximum may stay or come off, but isn't moved" {
+  heavy = weight(1, 3, 300)
+  balanced_by_it = Rotor { ..roomy_rotor(0), heavy: [(320, 270)] }
+  expect corrected(balanced_by_it, kit_of(1, [20]), [heavy]) == [heavy, weight(1, 3, 20)]
+  expect corrected(roomy_rotor(0), kit_of(1, [100]), [heavy]) == [weight(1, 3, 100)]
+
+  // One hole along would balance this, and change the net weight by only 78 g.
+  fine = Rotor { ..roomy_rotor(300), planes: [ring(24, 500)] }
+  expect corrected(fine, [], [weight(1, 2, 300)]) is none
+}

@@ -15,19 +15,30 @@ pub fn safe_maximum(profile: Profile, plane: PlaneNumber) -> F64 {
   1000 * kilograms * gravity / (radius * speed * speed)
 }
 
-// How far one plane's weights may be changed. `from` is the weights of the run that the change is
-// calculated from.
-pub data Limit { from: Layout, net_grams: F64 }
+// How far one plane's weights may be changed: by their net weight, and by any one that's added.
+// `from` is the weights of the run that the change is calculated from.
+pub data Limit { from: Layout, net_grams: F64, single_grams: F64 }
 
-pub fn Limit.of(profile: Profile, plane: PlaneNumber, from: Layout) -> Limit {
-  Limit { from, net_grams: safe_maximum(profile, plane) }
+pub fn Limit.new(from: Layout, grams: F64) -> Limit {
+  Limit { from, net_grams: grams, single_grams: grams }
+}
+
+// Whether this weight may be in its hole `count` times. One that's too heavy may only be where it
+// was.
+pub fn Limit.lets_in(self, weight: Weight, count: Int) -> Bool {
+  F64(weight.grams) <= @single_grams or count <= @from.count(w => w == weight)
 }
 
 pub fn Limit.allows(self, planes: Planes, plane: PlaneNumber, to: Layout) -> Bool {
   weight_added(planes, plane, @from, to).size() <= @net_grams
+    and to.all(weight => weight.plane != plane or @lets_in(weight, to.count(w => w == weight)))
 }
 
 pub fn is_safe_change(profile: Profile, plane: PlaneNumber, from: Layout, to: Layout) -> Bool {
+  claim if result {
+    weight_added(profile.planes, plane, from, to).size() <= safe_maximum(profile, plane)
+  }
+
   // No hole gains a weight that would be unsafe by itself, whether from the kit or another hole.
   claim if result {
     every weight: Weight {
@@ -37,7 +48,7 @@ pub fn is_safe_change(profile: Profile, plane: PlaneNumber, from: Layout, to: La
     }
   }
 
-  Limit.of(profile, plane, from).allows(profile.planes, plane, to)
+  Limit(from, safe_maximum(profile, plane)).allows(profile.planes, plane, to)
 }
 
 pub fn is_safe_on_every_plane(profile: Profile, from: Layout, to: Layout) -> Bool {

@@ -112,7 +112,7 @@ pub fn split(
 
     invariant every candidate in beam { differ_only_on(plane, start, candidate.layout) }
 
-    beam = next_round(bench, plane, reach, beam, edit seen, proof_only(start))
+    beam = next_round(bench, plane, limit, reach, beam, edit seen, proof_only(start))
     nearest = beam.first() else break
     closest = beam.first_where(candidate => reach.excess(candidate.miss) == 0) else nearest
     if reach.is_gain(best.miss, closest.miss) {
@@ -129,6 +129,7 @@ pub fn split(
 fn next_round(
   bench: Bench,
   plane: PlaneNumber,
+  limit: Limit,
   reach: Reach,
   beam: [Candidate],
   edit seen: Seen,
@@ -170,8 +171,11 @@ fn next_round(
         if grams.units > room { break }
         miss = parent.miss.minus(directions[index].scaled(F64(grams)))
         cost = reach.cost(miss)
-        if shortlist.wants(cost) and seen.is_new(miss) {
-          layout = bench.add(parent.layout, Weight { plane, hole: index + 1, grams }) catch _ {
+        if not shortlist.wants(cost) { continue }
+        weight = Weight { plane, hole: index + 1, grams }
+        count = parent.layout.count(w => w == weight) + 1
+        if limit.lets_in(weight, count) and seen.is_new(miss) {
+          layout = bench.add(parent.layout, weight) catch _ {
             panic("the weight is spare, and the hole has room")
           }
 

@@ -10,7 +10,7 @@ fn miss(bench: Bench, layout: Layout, target: Vector) -> F64 {
 }
 
 fn unlimited(bench: Bench, start: Layout, target: Vector, close_enough: F64) -> Layout {
-  split(bench, start, 1, target, close_enough, Limit { from: start, net_grams: F64.infinity() })
+  split(bench, start, 1, target, close_enough, Limit(start, F64.infinity()))
 }
 
 test "a weight that falls between two holes is shared by them" {
@@ -37,7 +37,7 @@ test "a weight that's on the rotor may be moved, but not from the other plane" {
 test "a search that starts past the limit comes back within it" {
   found: Layout = List.filled(4, at(1, 50))
   bench = Bench { planes: [ring(4, 200)], kit: [], found }
-  expect split(bench, [], 1, Vector {}, 1, Limit { from: found, net_grams: 60 }) == found[..3]
+  expect split(bench, [], 1, Vector {}, 1, Limit(found, 60)) == found[..3]
 }
 
 // The smallest miss of any layout, by trying each loose weight in each hole and in none.

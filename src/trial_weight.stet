@@ -31,17 +31,23 @@ pub fn trial_layout(
     min_grams <= weight_added(bench.planes, plane, base.fitted, layout).size() <= heaviest
   }
 
+  claim if result is some(layout) {
+    Limit(base.fitted, heaviest).allows(bench.planes, plane, layout)
+  }
+
+  limit = Limit(base.fitted, heaviest)
+
   // A trial that overshoots is tried in another direction below, so the search needn't bend to fit.
-  limit = Limit { from: base.fitted, net_grams: F64.infinity() }
+  any_net = Limit { ..limit, net_grams: F64.infinity() }
   lightest = max(too_light * min_growth, min_grams)
   already = net_weight(bench.planes, base.fitted, plane)
   var fallback: Layout? = none, fallback_grams = 0.0
   for aim in aims(too_light, heaviest) {
     for direction in directions(bench.planes[plane - 1], base.reading[plane - 1].degrees) {
       target = already.plus(direction.scaled(aim.grams))
-      layout = split(bench, base.fitted, plane, target, aim.slack, limit)
+      layout = split(bench, base.fitted, plane, target, aim.slack, any_net)
       grams = weight_added(bench.planes, plane, base.fitted, layout).size()
-      if not lightest <= grams <= heaviest { continue }
+      if not (lightest <= grams and limit.allows(bench.planes, plane, layout)) { continue }
       if grams >= aim.grams / 2 { return layout }
       if grams > fallback_grams { (fallback, fallback_grams) = (layout, grams) }
     }
@@ -53,7 +59,7 @@ pub fn trial_layout(
   // size is tiny beside its aim.
   stack = heaviest_stack(bench, base.fitted, plane, heaviest)
   grams = weight_added(bench.planes, plane, base.fitted, stack).size()
-  if lightest <= grams <= heaviest { stack } else { none }
+  if lightest <= grams and limit.allows(bench.planes, plane, stack) { stack } else { none }
 }
 
 // Adds as much as it safely can of one size, in the hole that has the most room.

@@ -108,3 +108,17 @@ test "a weight that was fitted for a dropped trial is taken off before the guide
   visit.change_kit(kit_of(1, [500]), [weight(1, 5, 500)])  // It's too heavy for a trial.
   expect visit.instruction() == Instruction { remove: [weight(1, 5, 500)], fit: [] }
 }
+
+test "heavy weights that a trial takes off may be put back where they were" {
+  found: Layout = [weight(1, 1, 1000), weight(1, 35, 1000)]
+  var visit = Visit.start(fan([ring(72, 1000)]), [], found, [])
+  visit.record([shown(8, 0)])
+  expect visit.instruction() == Instruction { remove: found, fit: [] }
+
+  visit.confirm()
+  visit.change_kit(kit_of(1, [20]), none)
+  visit.record([shown(43, 0)])
+  expect visit.step is :fit(:correction, _)
+  expect visit.instruction()
+    == Instruction { remove: [], fit: [found[0], weight(1, 18, 20), found[1]] }
+}
