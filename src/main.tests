@@ -6,7 +6,8 @@ import server/request_search
 import server/scenarios { Reply, TestClient, anonymous, as_user, kill, move_clock, start }
 import ./profile { Profile }
 import ./samples {
-  Rotor, ample_kit, fan, kit_of, narrow_rotor, pull, ring, roomy_rotor, usual_kit, wide_rotor,
+  Rotor, ample_kit, fan, kit_of, narrow_rotor, pull, ring, roomy_rotor, usual_kit, weight,
+  wide_rotor,
 }
 import ./weights { Kit, Weight }
 
@@ -158,8 +159,8 @@ fn work(engineer: TestClient, first: Reply, rotor: Rotor, edit on_rotor: List<We
   var shown = copy first
   while shown.text_at("status") is "measure" | "fit" {
     if shown.text_at("status") == "fit" {
-      for weight in weights_at(shown, "instruction.remove") {
-        _ = on_rotor.remove(on_rotor.find(weight) else panic("that weight isn't on the rotor"))
+      for removed in weights_at(shown, "instruction.remove") {
+        _ = on_rotor.remove(on_rotor.find(removed) else panic("that weight isn't on the rotor"))
       }
 
       on_rotor += weights_at(shown, "instruction.fit")
@@ -284,6 +285,54 @@ test "a stopped visit's report has the trial weight that was left on" with scena
     report = report_of(ann, answer(ann, answer(ann, trial, "confirm"), "stop"))
     expect report.json_at("fitted") == trial.json_at("instruction.fit")
     expect report.json_at("passed") == "false" and report.json_at("final_reading") == "null"
+  })
+}
+
+// A field of a request that lists these weights.
+fn listing(field: Str, weights: [Weight]) -> Text { ",\"{field}\":{json.encode(weights)}" }
+
+test "a stop records an overloaded hole, and no visit starts until it's put right" with scenarios {
+  with_server(() => {
+    (ann, sue, rotor) = (hire("ann"), hire("sue", "supervisor"), roomy_rotor(40))
+    machine = approved_machine(fan(rotor.planes))
+    trial = measure(ann, start_visit(ann, machine, kit: ample_kit()), rotor)
+    on_rotor: List<Weight> = [weight(1, 2, 25), weight(1, 3, 300), weight(1, 3, 300)]
+    stopped = answer(sue, trial, "stop", listing("fitted", on_rotor))
+    expect stopped.status() == 200
+    expect stopped.text_at("say").contains("hole 3") and not stopped.contains("hole 2")
+
+    for _ in 0..2 {
+      report = report_of(ann, stopped)
+      expect weights_at(report, "fitted") == on_rotor and report.json_at("final_reading") == "null"
+      expect report.json_at("overloaded") == `[{"plane":1,"hole":3}]`
+      kill()
+      start([])
+    }
+
+    unlisted = start_visit(ann, machine)
+    expect unlisted.status() == 409 and unlisted.text_at("error") == "weights_unknown"
+    overloaded = start_visit(ann, machine, listing("found", on_rotor))
+    expect overloaded.status() == 400 and overloaded.text_at("error") == "over_limit"
+    expect start_visit(ann, machine, listing("found", on_rotor[..2])).status() == 201
+  })
+}
+
+test "a stop records weights from outside the kit, and the next visit starts with them"
+    with scenarios {
+  with_server(() => {
+    (boss, rotor) = (log_in("boss"), roomy_rotor(40))
+    machine = approved_machine(fan(rotor.planes))
+    trial = measure(boss, start_visit(boss, machine, kit: ample_kit()), rotor)
+    for bad in [List.filled(1, weight(1, 9, 25)), List.filled(65, weight(1, 2, 1))] {
+      expect answer(boss, trial, "stop", listing("fitted", bad)).status() == 400
+      expect boss.get("/visits/{trial.text_at("id")}").body == trial.body
+    }
+
+    on_rotor: List<Weight> = [weight(1, 2, 25), weight(1, 3, 250), weight(1, 3, 250)]
+    stopped = answer(boss, trial, "stop", listing("fitted", on_rotor))
+    expect stopped.status() == 200
+    expect report_of(boss, stopped).json_at("overloaded") == "[]"
+    expect weights_at(start_visit(boss, machine), "fitted") == on_rotor
   })
 }
 
