@@ -4,7 +4,9 @@ import ./guide { DeadEnd, Findings, Purpose, Verdict }
 import ./profile { Profile }
 import ./reading { Reading, passes }
 import ./trial { Sample, Trial }
-import ./weights { Bench, Instruction, Kit, Layout, Weight, fits_holes, instruction, is_available }
+import ./weights {
+  Bench, Instruction, Kit, Layout, Weight, fits_holes, has_holes_for, instruction, is_available,
+}
 
 // What the visit is waiting for. A `fit` step has the layout that its instruction leads to.
 pub type Step = fit(Purpose, Layout) | measure(Purpose) | stuck(DeadEnd) | passed | stopped
@@ -194,11 +196,15 @@ fn Visit.next_step(self, bench: Bench, fitted: Layout, edit findings: Findings) 
   }
 }
 
-// `seen` is the weights that are on the rotor, if someone has looked. That's needed while an
-// instruction is waiting, since it may have been partly carried out.
+// `seen` is the weights that are on the rotor, if someone has looked, whatever they are. That's
+// needed while an instruction is waiting, since it may have been partly carried out.
 pub spec fn Visit.can_stop(self, seen: Layout?) -> Bool {
   not @has_ended()
-    and if seen is some(layout) { @bench().allows(layout) } else { @step is not :fit(_, _) }
+    and if seen is some(layout) {
+      has_holes_for(@profile.planes, layout)
+    } else {
+      @step is not :fit(_, _)
+    }
 }
 
 // Ends the visit without a pass.

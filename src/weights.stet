@@ -26,6 +26,12 @@ pub type Kit = List<Supply> where it.size <= 24
 // that they found on the rotor, which may be moved.
 pub data Bench { planes: Planes, kit: Kit, found: Layout }
 
+pub spec fn has_holes_for(planes: Planes, layout: [Weight]) -> Bool {
+  every weight in layout {
+    weight.plane <= planes.size and weight.hole <= planes[weight.plane - 1].holes.size
+  }
+}
+
 // Every weight is in a hole that exists, and no hole holds more than its limit.
 pub spec fn fits_holes(planes: Planes, layout: [Weight]) -> Bool {
   every weight in layout {
