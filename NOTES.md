@@ -9,7 +9,6 @@ SPEC.md is a short brief. These are the readings that were chosen, for the owner
 - **Who uses it?** One company. Everyone who's signed in sees every machine and visit.
 
 These could hurt someone, and SPEC.md doesn't settle them. Each says what happens today, and the alternative.
-- **May a report list an overloaded hole, or a weight from outside the kit?** `fitted` and `found` refuse an overloaded hole, and `fitted` a strange weight, so the engineer has to put it right first, and a supervisor who stops the visit from afar can't record it. They could be accepted and flagged.
 - **Should withdrawing a response reach an open visit?** The visit goes on using it. It could drop it at the next reading.
 - **Should the guide give up sooner?** If the holes are numbered the wrong way round, most visits take all 100 runs. It could stop after a few failed corrections, or the profile could give the direction.
 - **Are all the staff trusted not to fill it?** One engineer can use up a machine's 10,000 visits in under a minute, and it can then never be visited again. There could be a limit for each person.
@@ -26,6 +25,8 @@ These could hurt someone, and SPEC.md doesn't settle them. Each says what happen
 8. The words that I follow say just what the instruction does, and leave no doubt about which end is meant.
 9. I'm never told to run a trial or a correction that's unsafe on its plane, by its net weight or by any one weight that it adds.
 10. Weights that an earlier visit left on are never forgotten, unless I list what I found.
+11. I can always stop a visit with the weights that are really in its holes, and the report lists exactly those.
+12. No visit starts with an overloaded hole.
 
 ## Other rules
 **The safe maximum**
@@ -50,8 +51,9 @@ These could hurt someone, and SPEC.md doesn't settle them. Each says what happen
 
 **Weights**
 - On a machine with two planes, `say` gives each weight's plane by number as well as by name, since the names may be the same.
-- Without `found`, a visit starts with the weights in the machine's last report. If there were some and the planes have been revised since, `found` is required.
-- Listed weights have to be in holes that exist, within their limits. Those in `fitted` also have to come from the kit or `found`.
+- Without `found`, a visit starts with the weights in the machine's last report. `found` is required if a hole was overloaded, or if there were weights and the planes have been revised since.
+- A stop takes any weights in holes that exist. If a hole is over its limit, `say` names it, and says not to run the machine until that's put right.
+- The weights in `found`, or in a change of kit's `fitted`, have to be in holes that exist, within their limits. The latter also have to come from the kit or `found`.
 - Stopping or changing the kit while an instruction is waiting requires `fitted`, since it may have been partly carried out. At other times a change of kit refuses `fitted`.
 - Changing the kit replaces a waiting instruction with one that starts from the listed weights. The new kit has to cover the weights that are on, and the ones from before the current trials or correction.
 - A report has no final reading if the weights were changed after the last run.

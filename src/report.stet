@@ -3,7 +3,7 @@ import json { Json }
 import ./profile { Profile }
 import ./reading { Reading }
 import ./state { Stamp, VisitRow }
-import ./weights { Layout }
+import ./weights { Layout, Place, is_overloaded }
 
 // `final_reading` is the last one, unless the weights were changed after it.
 pub data Report {
@@ -13,6 +13,7 @@ pub data Report {
   ended: Stamp,
   passed: Bool,
   fitted: Layout,
+  overloaded: List<Place>,
   runs: Int,
   first_reading: Reading?,
   final_reading: Reading?,
@@ -39,6 +40,12 @@ pub fn report(row: VisitRow) -> Report? {
       and made.first_reading == row.visit.runs.first()?.sample.reading
   }
 
+  claim if result is some(made) {
+    every place: Place {
+      made.overloaded.has(place) == is_overloaded(made.profile.planes, row.visit.fitted, place)
+    }
+  }
+
   // A final reading is never one that was taken with other weights on.
   claim if result is some(made) and made.final_reading is some(reading) {
     row.visit.runs.last() is some(run)
@@ -56,6 +63,7 @@ pub fn report(row: VisitRow) -> Report? {
     ended: try row.ended,
     passed: visit.step is :passed,
     fitted,
+    overloaded: visit.overloaded(),
     runs: visit.runs.size,
     first_reading: visit.runs.first()?.sample.reading,
     final_reading: if last?.fitted.sorted() == fitted { last?.reading } else { none },

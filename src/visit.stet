@@ -5,7 +5,8 @@ import ./profile { Profile }
 import ./reading { Reading, passes }
 import ./trial { Sample, Trial }
 import ./weights {
-  Bench, Instruction, Kit, Layout, Weight, fits_holes, has_holes_for, instruction, is_available,
+  Bench, Instruction, Kit, Layout, Place, Weight, check_holes, fits_holes, has_holes_for,
+  instruction, is_available,
 }
 
 // What the visit is waiting for. A `fit` step has the layout that its instruction leads to.
@@ -26,8 +27,13 @@ pub type Visit {
   pub readonly runs: List<Run> = [],
   findings: Findings? = none,
 }
-  // The weights that are on, those that are asked for, and those that it may go back to.
-  claim @bench().allows(@fitted)
+  // The weights that are on, those that are asked for, and those that it may go back to. A stop
+  // records what's really on, whether or not it should be.
+  claim if @step is :stopped {
+    has_holes_for(@profile.planes, @fitted)
+  } else {
+    @bench().allows(@fitted)
+  }
   claim if @step is :fit(_, layout) { @bench().allows(layout) }
   claim if @findings is some(findings) { @bench().allows(findings.base.fitted) }
   claim if @step is :passed {
@@ -85,6 +91,9 @@ pub fn Visit.start(profile: Profile, kit: Kit, found: Layout, saved: List<Trial>
 }
 
 pub fn Visit.has_ended(self) -> Bool { @step is :passed | :stopped }
+
+// Only a stop can leave any.
+pub fn Visit.overloaded(self) -> List<Place> { weights.overloaded(@profile.planes, @fitted) }
 
 // The trials that the guide trusts at this point.
 pub fn Visit.trials(self) -> List<Trial> { @findings?.trials else @saved }
@@ -216,7 +225,7 @@ pub fn Visit.stop(edit self, seen: Layout?) {
 
   if @has_ended() { fail Refusal.wrong_step }
   if seen is some(layout) {
-    @bench().check(layout)
+    check_holes(@profile.planes, layout)
     @fitted = layout
   } else if @step is :fit(_, _) {
     fail Refusal.weights_unknown
@@ -247,7 +256,7 @@ pub Visit is StandIn {
     StoredVisit { profile, kit, found, saved, fitted, step, runs, findings } = take stored
     bench = Bench { planes: profile.planes, kit, found }
     {
-      bench.check(fitted)
+      if step is :stopped { check_holes(profile.planes, fitted) } else { bench.check(fitted) }
       if step is :fit(_, layout) { bench.check(layout) }
       if findings is some(known) { bench.check(known.base.fitted) }
     } catch _ {

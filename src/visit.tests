@@ -56,6 +56,20 @@ test "a stored visit reads back, unless it breaks a rule" {
   expect Visit.from_stand_in(StoredVisit { ..stored, step: :passed }) is none
 }
 
+test "only a stopped visit may have strange weights or an overloaded hole" {
+  var visit = told_to_fit_a_trial()
+  expect visit.change_kit(usual_kit(), [weight(1, 2, 25)]) fails :not_available
+  expect visit.change_kit(usual_kit(), [weight(1, 2, 50), weight(1, 2, 20)]) fails :over_limit
+
+  layout: Layout = [weight(1, 2, 25), weight(1, 2, each(20, 50))]
+  expect Visit.from_stand_in(StoredVisit { ..visit.stand_in(), fitted: layout }) is none
+
+  visit.stop(layout)
+  stored = visit.stand_in()
+  expect Visit.from_stand_in(stored) == visit
+  expect Visit.from_stand_in(StoredVisit { ..stored, fitted: [weight(1, 9, 5)] }) is none
+}
+
 test "a stored trial has to be two runs of its visit, or part of the saved response" {
   var visit = told_to_fit_a_trial()
   visit.confirm()

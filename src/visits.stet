@@ -12,7 +12,7 @@ import ./state { database, Stamp, stamp, State, VisitRow }
 import ./trial { Trial }
 import ./views { VisitSummary, VisitView }
 import ./visit { Refusal, Visit }
-import ./weights { Kit, Layout, Misfit }
+import ./weights { Kit, Layout, Misfit, fits_holes }
 
 pub fn add_routes(edit router: http.Router<Text>) {
   router.read("GET /machines/:id/visits", list)
@@ -59,6 +59,7 @@ fn start(caller: SignedIn<Text>, request: Request, id: Str, new: NewVisit) -> Re
 fn first_row(state: State, id: Str, new: NewVisit, started: Stamp) -> VisitRow {
   claim if succeeds { result.machine == id and result.visit.kit == new.kit }
   claim if succeeds { result.visit.fitted == result.visit.found }
+  claim if succeeds { fits_holes(result.visit.profile.planes, result.visit.found) }
   claim if succeeds and new.found is some(listed) { result.visit.found == listed }
 
   // Weights that were left on aren't forgotten, nor taken to be in holes that have since changed.
@@ -99,6 +100,13 @@ fn left_behind(state: State, machine: Str, profile: Profile) -> Layout {
   if row.visit.profile.planes != profile.planes and not row.visit.fitted.is_empty() {
     fail error.conflict(
       "The planes have been revised, so list the weights that are on in `found`.",
+      code: "weights_unknown",
+    )
+  }
+
+  if not row.visit.overloaded().is_empty() {
+    fail error.conflict(
+      "The last visit left a hole overloaded, so list the weights that are on in `found`.",
       code: "weights_unknown",
     )
   }

@@ -13,6 +13,11 @@ pub type HoleNumber = Int where 1 <= it <= max_holes
 pub data Weight { plane: PlaneNumber, hole: HoleNumber, grams: Grams }
 pub Weight is Json, Ordered
 
+pub data Place { plane: PlaneNumber, hole: HoleNumber }
+pub Place is Json, Ordered
+
+pub fn Weight.place(self) -> Place { Place { plane: @plane, hole: @hole } }
+
 // The weights on a rotor. A hole may hold several.
 pub type Layout = List<Weight> where it.size <= max_weights
 
@@ -64,6 +69,39 @@ pub type Misfit = no_such_hole | over_limit | not_available | too_many_weights
 pub fn room(layout: Layout, plane: PlaneNumber, number: HoleNumber, hole: Hole) -> Int {
   hole.max_grams.units
     - layout.sum(w => if w.plane == plane and w.hole == number { w.grams.units } else { 0 })
+}
+
+pub fn check_holes(planes: Planes, layout: Layout) {
+  claim succeeds == has_holes_for(planes, layout)
+
+  for weight in layout {
+    if planes.get(weight.plane - 1)?.holes.get(weight.hole - 1) is none { fail Misfit.no_such_hole }
+  }
+}
+
+// The holes that are over their limits, by plane and then by hole.
+pub fn overloaded(planes: Planes, layout: Layout) -> List<Place> {
+  claim every place: Place { result.has(place) == is_overloaded(planes, layout, place) }
+  claim every i in 1..result.size { result[i - 1] < result[i] }
+
+  var places = layout.map(weight => weight.place()).filter(place => {
+    planes.get(place.plane - 1)?.holes.get(place.hole - 1) is some(hole)
+      and room(layout, place.plane, place.hole, hole) < 0
+  })
+
+  places.sort()
+  places.dedup()
+  places
+}
+
+pub spec fn is_overloaded(planes: Planes, layout: [Weight], place: Place) -> Bool {
+  place.plane <= planes.size
+    and place.hole <= planes[place.plane - 1].holes.size
+    and layout.sum(w => if w.plane == place.plane and w.hole == place.hole {
+      w.grams.units
+    } else {
+      0
+    }) > planes[place.plane - 1].holes[place.hole - 1].max_grams.units
 }
 
 // How many weights of this size aren't on the rotor.

@@ -40,3 +40,10 @@ test "an instruction leaves alone the weights that stay" {
   expect instruction([at(1, 10), at(1, 10), at(2, 5)], [at(3, 5), at(1, 10)])
     == Instruction { remove: [at(1, 10), at(2, 5)], fit: [at(3, 5)] }
 }
+
+test "each overloaded hole is listed once, by plane and then by hole" {
+  far = Weight { plane: 2, hole: 1, grams: 31 }
+  layout: Layout = [far, at(4, 20), at(3, 30), at(2, 30.01), at(4, 20)]
+  expect overloaded([ring(4, 30), ring(4, 30)], layout)
+    == [Place { plane: 1, hole: 2 }, Place { plane: 1, hole: 4 }, far.place()]
+}

@@ -2,7 +2,7 @@
 import ./guide { DeadEnd, Purpose, Verdict }
 import ./profile { Planes }
 import ./visit { Visit }
-import ./weights { Weight }
+import ./weights { Place, Weight }
 
 pub fn say(visit: Visit) -> Text {
   match visit.step {
@@ -10,8 +10,15 @@ pub fn say(visit: Visit) -> Text {
     :measure(_) => "Run the machine at {visit.profile.rpm} rpm, and send each sensor's amplitude in {visit.profile.unit} and its phase."
     :stuck(why) => explain(why)
     :passed => "The reading passes. Leave the weights as they are."
-    :stopped => "The visit was stopped without a passing reading."
+    :stopped => say_stopped(visit)
   }
+}
+
+fn say_stopped(visit: Visit) -> Text {
+  stopped = "The visit was stopped without a passing reading."
+  holes = visit.overloaded().map(hole => place(visit.profile.planes, hole))
+  if holes.is_empty() { return stopped }
+  "{stopped} Over the load limit: {holes.join(", ")}. Do not run the machine until that's put right."
 }
 
 fn say_instruction(visit: Visit, purpose: Purpose, total: Size) -> Text {
@@ -21,11 +28,11 @@ fn say_instruction(visit: Visit, purpose: Purpose, total: Size) -> Text {
   if visit.runs.last() is some(run) and remark(run.verdict) is some(text) { sentences.push(text) }
   sentences.push("Stop and isolate the machine {aim(purpose)}.")
   for weight in instruction.remove {
-    sentences.push("Take {grams(weight)} out of {place(planes, weight)}.")
+    sentences.push("Take {grams(weight)} out of {place(planes, weight.place())}.")
   }
 
   for weight in instruction.fit {
-    sentences.push("Fit {grams(weight)} in {place(planes, weight)}.")
+    sentences.push("Fit {grams(weight)} in {place(planes, weight.place())}.")
   }
 
   sentences.push(
@@ -37,11 +44,11 @@ fn say_instruction(visit: Visit, purpose: Purpose, total: Size) -> Text {
 fn grams(weight: Weight) -> Text { "{weight.grams.text().without_trailing_zeros()} g" }
 
 // Two planes may have the same name, so only their numbers are sure to tell them apart.
-fn place(planes: Planes, weight: Weight) -> Text {
-  plane = planes[weight.plane - 1]
-  name = if planes.size == 1 { plane.name } else { "{plane.name} (plane {weight.plane})" }
-  degrees = plane.holes[weight.hole - 1].degrees.text().without_trailing_zeros()
-  "{name} hole {weight.hole} ({degrees}°)"
+fn place(planes: Planes, at: Place) -> Text {
+  plane = planes[at.plane - 1]
+  name = if planes.size == 1 { plane.name } else { "{plane.name} (plane {at.plane})" }
+  degrees = plane.holes[at.hole - 1].degrees.text().without_trailing_zeros()
+  "{name} hole {at.hole} ({degrees}°)"
 }
 
 table aim(purpose: Purpose) -> Str {

@@ -4,7 +4,7 @@ test "a weight's size is given in full, and a plane by its name" {
   var profile = fan([ring(7, 100)])
   profile.planes[0].name = "drive end"
   expect grams(weight(1, 1, 100)) == "100 g" and grams(weight(1, 1, 0.05)) == "0.05 g"
-  expect place(profile.planes, weight(1, 2, 5)) == "drive end hole 2 (51.42°)"
+  expect place(profile.planes, weight(1, 2, 5).place()) == "drive end hole 2 (51.42°)"
 }
 
 test "each turn of a visit that goes badly is put in words" {
@@ -54,4 +54,13 @@ test "the words tell apart two planes that have the same name" {
     == "Stop and isolate the machine for a trial. "
       + "Take 10 g out of wheel (plane 1) hole 2 (45°). Fit 10 g in wheel (plane 2) hole 12 (330°). "
       + "Check that the rotor has 1 weight in all, and confirm."
+}
+
+test "a stop names each overloaded hole, and says not to run the machine" {
+  var visit = Visit.start(fan([ring(4, 60), ring(4, 0)]), [], [], [])
+  visit.stop([weight(2, 1, 0.01), weight(1, 2, 60), weight(1, 4, 61)])
+  expect say(visit)
+    == "The visit was stopped without a passing reading. "
+      + "Over the load limit: wheel (plane 1) hole 4 (270°), wheel (plane 2) hole 1 (0°). "
+      + "Do not run the machine until that's put right."
 }
