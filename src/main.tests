@@ -515,6 +515,53 @@ test "a visit that's stuck goes on when the engineer fetches more weights" with 
   })
 }
 
+// Does as it's told, and sends each of these amplitudes at 180°.
+fn send_all(engineer: TestClient, first: Reply, amplitudes: [F64]) -> Reply {
+  var last = copy first
+  for amplitude in amplitudes {
+    if last.text_at("status") == "fit" { last = answer(engineer, last, "confirm") }
+    last = measure(engineer, last, roomy_rotor(5 * amplitude))
+  }
+
+  last
+}
+
+// Its next run is its third correction, and the first two made things worse.
+fn twice_failed(boss: TestClient) -> Reply {
+  first = start_visit(boss, approved_machine(fan(roomy_rotor(40).planes)), kit: ample_kit())
+  send_all(boss, first, [8, 4, 12, 8, 4, 12, 8, 4])
+}
+
+test "after three corrections have failed, the last is undone and the visit is stuck for good"
+    with scenarios {
+  with_server(() => {
+    boss = log_in("boss")
+    undo = send_all(boss, twice_failed(boss), [12])
+    expect undo.text_at("purpose") == "undo"
+
+    stuck = send_all(boss, undo, [8])
+    expect stuck.text_at("status") == "stuck" and stuck.text_at("dead_end") == "corrections_failed"
+    expect stuck.int_at("runs.size") == 10 and stuck.json_at("fitted") == "[]"
+    for advice in ["direction", "angles", "sensors", "phase mark", "loose parts"] {
+      expect stuck.text_at("say").contains(advice)
+    }
+
+    kill()
+    start([])
+    changed = answer(boss, stuck, "kit", `,"kit":` + json.encode(usual_kit()))
+    expect changed.text_at("dead_end") == "corrections_failed"
+  })
+}
+
+test "a third correction may still pass, and so may the run that undoes it" with scenarios {
+  with_server(() => {
+    boss = log_in("boss")
+    passed = send_all(boss, twice_failed(boss), [0.5])
+    expect passed.text_at("status") == "passed" and passed.int_at("runs.size") == 9
+    expect send_all(boss, twice_failed(boss), [12, 0.5]).text_at("status") == "passed"
+  })
+}
+
 test "a kit of huge weights gives no trial, until small ones are added" with scenarios {
   with_server(() => {
     (boss, machine) = (log_in("boss"), approved_machine(fan([ring(72, 1000)])))
