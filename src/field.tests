@@ -117,7 +117,11 @@ fn Engineer.make_run(edit self, edit visit: Visit, meter: fn([Weight]) -> Readin
   }
 
   if visit.step is :measure(:trial(plane)) { check_trial(visit, plane, @on_rotor) }
-  if visit.step is :measure(:trial(_) | :correction) { check_safe(visit, @on_rotor) }
+  if visit.step is :measure(:trial(_) | :correction) {
+    check_safe(visit, @on_rotor)
+    expect visit.runs.count(run => run.verdict is :unexpected) < 3
+  }
+
   visit.record(meter(@on_rotor))
   expect visit.fitted.sorted() == @on_rotor.sorted()
   expect visit.runs.size <= 101
@@ -393,6 +397,23 @@ test "any profile, kit and readings lead to an end" (profile: Profile, kit: Kit,
     reading = readings[run - 1]
     List.filled_by(profile.planes.size, i => reading[i % reading.size])
   })
+}
+
+test "holes that are counted the wrong way round don't take many runs" {
+  var rng = random.new(10), runs = 0
+  for _ in 0..40 {
+    var rotor = random_rotor(edit rng)
+    profile = fan(rotor.planes)
+    for edit plane in rotor.planes {
+      for edit hole in plane.holes {
+        hole.degrees = Hundredths.units((36_000 - hole.degrees.units) % 36_000)
+      }
+    }
+
+    runs += work(profile, kit_of(6, [1, 2, 5, 10, 20, 50]), fitted => rotor.read(fitted)).runs.size
+  }
+
+  expect runs <= 40 * 20
 }
 
 test "a machine that shakes at random isn't run forever" {

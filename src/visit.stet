@@ -54,6 +54,16 @@ pub type Visit {
     }
   }
 
+  // After three corrections have failed, no method comes up with another, or with a trial. All that
+  // can follow is an undo, or the run for an instruction that was already waiting.
+  claim every method {
+    if @runs.count(run => run.verdict is :unexpected) >= 3
+        and @step != old @step
+        and @step is :fit(purpose, _) | :measure(purpose) {
+      purpose is :undo or (@step is :measure(_) and old @step == :fit(purpose, @fitted))
+    }
+  }
+
 pub Visit is Equal
 
 // The base is a run of this visit. Each trial came with the saved response, or is two such runs, of
