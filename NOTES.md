@@ -10,7 +10,6 @@ SPEC.md is a short brief. These are the readings that were chosen, for the owner
 
 These could hurt someone, and SPEC.md doesn't settle them. Each says what happens today, and the alternative.
 - **Should withdrawing a response reach an open visit?** The visit goes on using it. It could drop it at the next reading.
-- **Should the guide give up sooner?** If the holes are numbered the wrong way round, most visits take all 100 runs. It could stop after a few failed corrections, or the profile could give the direction.
 - **Are all the staff trusted not to fill it?** One engineer can use up a machine's 10,000 visits in under a minute, and it can then never be visited again. There could be a limit for each person.
 - **May a plane's name be any text?** It goes into `say` as it is, even if it's blank or reads like an instruction, and only the supervisor's approval checks that. Names could be limited to a few plain words.
 
@@ -47,6 +46,7 @@ These could hurt someone, and SPEC.md doesn't settle them. Each says what happen
 
 **Dead ends**
 - Before giving up, the guide has any trial weight taken off and the machine measured again, unless a change of kit lists it as off already. If it finds no correction from trials that no correction has borne out, it repeats them once.
+- After a visit's third correction with the verdict `unexpected`, in a row or not, it asks for no more trials or corrections. If that one made the reading worse, it's undone and measured first. Unless that reading passes, the dead end is `corrections_failed`, which comes before every other. A change of kit doesn't lift it.
 - A stuck visit stays open, until its kit is changed or it's stopped. After 100 runs, and one more to undo the last, it's stuck for good.
 
 **Weights**

@@ -419,5 +419,19 @@ test "holes that are counted the wrong way round don't take many runs" {
 test "a machine that shakes at random isn't run forever" {
   var rng = random.new(9)
   visit = work(fan([ring(8, 500)]), kit_of(20, [5, 20]), _ => [shown(8, 360 * rng.float())])
-  expect visit.step is :stuck(:too_many_runs)
+  expect visit.step is :stuck(:corrections_failed)
+}
+
+// Its two holes can only take an eighth off a vibration at these angles, and each correction gains
+// just over half of that.
+test "a machine that barely improves with each correction isn't run forever" {
+  rotor = Rotor { planes: [ring(2, 500)], heavy: [(50, 61)], gains: [[(1000, 0)]] }
+  var run = 0
+  visit = work(fan(rotor.planes), kit_of(20, [0.01, 0.05, 0.2, 1, 5, 20]), fitted => {
+    run += 1
+    if run <= 2 { return rotor.read(fitted) }
+    [shown(50_000 * 0.93.powi(run - 2), if run % 2 == 1 { 61 } else { 119 })]
+  })
+
+  expect visit.step is :stuck(:too_many_runs) and visit.runs.size == 100
 }

@@ -9,6 +9,7 @@ import ./trial_weight { trial_layout }
 import ./weights { Bench, Layout, PlaneNumber, agree_on, differ_only_on }
 
 pub const max_runs = 100
+pub const max_failed_corrections = 3
 
 // Why a run is made. `undo` goes back to earlier weights, and measures them again.
 pub type Purpose = baseline | trial(PlaneNumber) | correction | undo
@@ -16,7 +17,13 @@ pub type Purpose = baseline | trial(PlaneNumber) | correction | undo
 // What a run showed.
 pub type Verdict = passed | measured | trial_accepted | trial_too_small | improved | unexpected
 
-pub type DeadEnd = no_usable_trial | no_better_weights | planes_alike | too_many_runs
+pub type DeadEnd =
+  | no_usable_trial
+  | no_better_weights
+  | planes_alike
+  | too_many_runs
+  | corrections_failed
+
 pub type Advice = run(purpose: Purpose, layout: Layout) | stuck(DeadEnd)
 
 pub data Findings {
@@ -136,13 +143,15 @@ fn Findings.learn_from_correction(edit self, planes: Planes, sample: Sample) -> 
   if is_as_expected { :improved } else { :unexpected }
 }
 
-// `fitted` is what's on the rotor now, after `run_count` runs.
+// `fitted` is what's on the rotor now, after `run_count` runs. `failure_count` of them were
+// corrections with the verdict `unexpected`.
 pub fn Findings.advise(
   edit self,
   profile: Profile,
   bench: Bench,
   fitted: Layout,
   run_count: Int,
+  failure_count: Int,
 ) -> Advice {
   claim @base == old @base
   claim @trials == old @trials or @trials.is_empty()
@@ -160,8 +169,16 @@ pub fn Findings.advise(
 
   claim if @has_started_over != old @has_started_over { @trials.is_empty() }
 
+  claim if failure_count >= max_failed_corrections {
+    result is :run(:undo, _) | :stuck(:corrections_failed)
+  } else {
+    result is not :stuck(:corrections_failed)
+  }
+
   if @must_undo { return :run(:undo, @base.fitted) }
-  advice: Advice = if run_count < max_runs {
+  advice: Advice = if failure_count >= max_failed_corrections {
+    :stuck(:corrections_failed)
+  } else if run_count < max_runs {
     @next_run(profile, bench)
   } else {
     :stuck(:too_many_runs)

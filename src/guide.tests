@@ -11,7 +11,8 @@ fn follow(rotor: Rotor, kit: Kit = usual_kit(), saved: List<Trial> = []) -> Outc
   var findings = Findings { base: Sample { fitted: [], reading: rotor.read([]) }, trials: saved }
   var story = List<Text>(), fitted: Layout = []
   loop {
-    match findings.advise(profile, bench, fitted, story.size + 1) {
+    failure_count = story.count(run => run == "correction: unexpected")
+    match findings.advise(profile, bench, fitted, story.size + 1, failure_count) {
       :stuck(why) => {
         story.push("stuck: {why.name}")
         break
@@ -102,4 +103,12 @@ test "a stale response for one end is measured again, even if the other end give
   expect saved.size == 1
   expect follow(rotor, kit_of(1, [15, 25]), saved).story
     == ["undo: measured", "trial(1): trial_accepted", "correction: passed"]
+}
+
+test "failed corrections come before every other dead end" {
+  rotor = narrow_rotor()
+  bench = Bench { planes: rotor.planes, kit: [], found: [] }
+  var findings = Findings { base: Sample { fitted: [], reading: rotor.read([]) }, trials: [] }
+  expect findings.advise(fan(rotor.planes), bench, [], each(10, 100), 3)
+    is :stuck(:corrections_failed)
 }

@@ -208,7 +208,8 @@ fn Visit.next_step(self, bench: Bench, fitted: Layout, edit findings: Findings) 
   claim result is not (:passed | :stopped)
   claim if bench.allows(findings.base.fitted) and result is :fit(_, layout) { bench.allows(layout) }
 
-  match findings.advise(@profile, bench, fitted, @runs.size) {
+  failure_count = @runs.count(run => run.verdict is :unexpected)
+  match findings.advise(@profile, bench, fitted, @runs.size, failure_count) {
     :stuck(why) => :stuck(why)
     :run(purpose, layout) if layout.sorted() == fitted.sorted() => :measure(purpose)
     :run(purpose, layout) => :fit(purpose, layout)

@@ -136,3 +136,15 @@ test "heavy weights that a trial takes off may be put back where they were" {
   expect visit.instruction()
     == Instruction { remove: [], fit: [found[0], weight(1, 18, 20), found[1]] }
 }
+
+test "failed corrections needn't be in a row, and one that did no harm stays on" {
+  var visit = Visit.start(fan([ring(8, 500)]), kit_of(9, [10, 20, 50, 100]), [], [])
+  for amplitude in [16, 8, 15, 7, 5, 5, 2, 5] {
+    if visit.step is :fit(_, _) { visit.confirm() }
+    visit.record([shown(F64(amplitude), 180)])
+  }
+
+  expect visit.runs.filter(run => run.purpose is :correction).map(run => run.verdict.name)
+    == ["unexpected", "improved", "unexpected", "unexpected"]
+  expect visit.step is :stuck(:corrections_failed) and visit.fitted == visit.runs[7].sample.fitted
+}

@@ -71,5 +71,6 @@ fn explain(why: DeadEnd) -> Str {
     :planes_alike =>
       "The two planes have nearly the same effect, so what's left can't be corrected."
     :too_many_runs => "The readings aren't settling, so the cause may not be unbalance."
+    :corrections_failed => "Three corrections didn't work as predicted. Check the direction of the holes' angles, the sensors and the phase mark, and for loose parts."
   }
 }
