@@ -32,6 +32,7 @@ These could hurt someone, and SPEC.md doesn't settle them. Each says what happen
 - A plane's safe maximum is the weight that pulls as hard at speed as that plane's share of the rotor weighs.
 - A trial or a correction changes each plane's net weight by no more than that. It's counted from the weights of the run that it's calculated from, without trial weights. Going back to earlier weights has no limit.
 - Neither adds a single weight that's heavier than the maximum, or moves one to another hole. One that's on in that run may stay, be taken off, or be put back where it was. A weight is judged by the plane that it goes on.
+- If an earlier build left an unsafe instruction waiting, confirming it leads to an undo, with no run in between. If it had been confirmed already, `say` tells me not to run the machine, but to undo it and stop the visit.
 
 **Trials**
 - A trial is clear if some sensor's vibration moved by a quarter of the worst amplitude before it. Its movement is the larger of the change in amplitude, and the smaller amplitude times the change in phase as a share of 60° (up to all of it).

@@ -54,7 +54,7 @@ pub fn Findings.supports(self, purpose: Purpose, layout: Layout) -> Bool {
 }
 
 // Whether this layout is safe to run. Going back to earlier weights has no limit.
-pub spec fn Findings.is_safe(self, profile: Profile, purpose: Purpose, layout: Layout) -> Bool {
+pub fn Findings.is_safe(self, profile: Profile, purpose: Purpose, layout: Layout) -> Bool {
   match purpose {
     :trial(plane) => is_safe_change(profile, plane, @base.fitted, layout)
     :correction => is_safe_on_every_plane(profile, @base.fitted, layout)

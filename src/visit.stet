@@ -125,10 +125,19 @@ pub fn Visit.instruction(self) -> Instruction? {
   if @step is :fit(_, layout) { instruction(@fitted, layout) } else { none }
 }
 
+// Whether the run that's waited for is unsafe. It can be only if the visit was saved under looser
+// limits.
+pub fn Visit.is_unsafe_to_run(self) -> Bool {
+  @step is :measure(purpose)
+    and @findings is some(findings)
+    and not findings.is_safe(@profile, purpose, @fitted)
+}
+
 // The engineer has carried out the instruction.
 pub fn Visit.confirm(edit self) {
   claim succeeds == ((old self).instruction() is not none)
   claim if fails { identical(self, old self) }
+  claim if succeeds { not @is_unsafe_to_run() }
   claim if (old self).instruction() is some(done) {
     every weight: Weight {
       @fitted.count(w => w == weight)
@@ -141,6 +150,9 @@ pub fn Visit.confirm(edit self) {
   :fit(purpose, layout) = copy @step else fail Refusal.wrong_step
   @fitted = layout
   @step = :measure(purpose)
+  if @is_unsafe_to_run() and @findings is some(findings) {
+    @step = :fit(:undo, findings.base.fitted)
+  }
 }
 
 // The engineer has run the machine with the fitted weights.

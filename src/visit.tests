@@ -1,4 +1,5 @@
 import ./samples { fan, kit_of, narrow_rotor, ring, shown, usual_kit, weight }
+import ./wording
 
 fn started(found: Layout = []) -> Visit {
   Visit.start(fan(narrow_rotor().planes), usual_kit(), found, [])
@@ -147,4 +148,22 @@ test "failed corrections needn't be in a row, and one that did no harm stays on"
   expect visit.runs.filter(run => run.purpose is :correction).map(run => run.verdict.name)
     == ["unexpected", "improved", "unexpected", "unexpected"]
   expect visit.step is :stuck(:corrections_failed) and visit.fitted == visit.runs[7].sample.fitted
+}
+
+test "an unsafe instruction that an earlier build saved is undone without being run" {
+  var visit = Visit.start(fan([ring(8, 500)]), kit_of(9, [20, 100, 300]), [], [])
+  visit.record([shown(8, 180)])
+  visit.confirm()
+  visit.record([shown(4, 180)])
+
+  purpose = each(Purpose.correction, :trial(1))
+  layout: Layout = each(List.filled(4, weight(1, 1, 100)), [weight(1, 1, 300), weight(1, 5, 300)])
+  waiting = StoredVisit { ..visit.stand_in(), step: :fit(purpose, layout) }
+  visit = Visit.from_stand_in(waiting) else panic("it still has to be read")
+  visit.confirm()
+  expect visit.step == :fit(:undo, []) and visit.fitted == layout
+
+  confirmed = StoredVisit { ..waiting, step: :measure(purpose), fitted: layout }
+  visit = Visit.from_stand_in(confirmed) else panic("it still has to be read")
+  expect wording.say(visit).starts_with("Do not run the machine")
 }

@@ -7,6 +7,7 @@ import ./weights { Place, Weight }
 pub fn say(visit: Visit) -> Text {
   match visit.step {
     :fit(purpose, layout) => say_instruction(visit, purpose, layout.size)
+    :measure(_) if visit.is_unsafe_to_run() => "Do not run the machine: the last change of weights is past the safe maximum. Undo it, and stop the visit with the weights that are then on."
     :measure(_) => "Run the machine at {visit.profile.rpm} rpm, and send each sensor's amplitude in {visit.profile.unit} and its phase."
     :stuck(why) => explain(why)
     :passed => "The reading passes. Leave the weights as they are."
