@@ -66,6 +66,10 @@ fn Shortlist.wants(self, cost: F64) -> Bool {
 }
 
 fn Shortlist.add(edit self, take candidate: Candidate) {
+  claim every kept in @candidates {
+    kept.layout == candidate.layout or (old @candidates).any(was => was.layout == kept.layout)
+  }
+
   at = @candidates.partition_point(other => other.cost <= candidate.cost)
   @candidates.insert(at, candidate)
   @candidates.truncate(@width)
