@@ -1,17 +1,7 @@
 # Notes
 
 ## Open questions
-SPEC.md is a short brief. These are the readings that were chosen, for the owner to confirm.
-- **What does a supervisor approve?** Both the profile, before any visit can use its holes and limits, and each response that's saved to it.
-- **What is "barely"?** Less than a quarter of the worst vibration before the trial.
-- **Which weights are "available"?** The kit that the engineer lists for the visit, with a count of each size, and the weights that were already on the rotor.
-- **Is a profile one machine or a model?** One machine, so the weights that a visit leaves on it count against the holes' limits at the next.
-- **Who uses it?** One company. Everyone who's signed in sees every machine and visit.
-
-These could hurt someone, and SPEC.md doesn't settle them. Each says what happens today, and the alternative.
-- **Should withdrawing a response reach an open visit?** The visit goes on using it. It could drop it at the next reading.
-- **Are all the staff trusted not to fill it?** One engineer can use up a machine's 10,000 visits in under a minute, and it can then never be visited again. There could be a limit for each person.
-- **May a plane's name be any text?** It goes into `say` as it is, even if it's blank or reads like an instruction, and only the supervisor's approval checks that. Names could be limited to a few plain words.
+There are none.
 
 ## What must always hold
 1. I'm never told to use a hole that isn't there, or to load a hole past its limit.
@@ -35,7 +25,7 @@ These could hurt someone, and SPEC.md doesn't settle them. Each says what happen
 - If an earlier build left an unsafe instruction waiting, confirming it leads to an undo, with no run in between. If it had been confirmed already, `say` tells me not to run the machine, but to undo it and stop the visit.
 
 **Trials**
-- A trial is clear if some sensor's vibration moved by a quarter of the worst amplitude before it. Its movement is the larger of the change in amplitude, and the smaller amplitude times the change in phase as a share of 60° (up to all of it).
+- A trial barely changed the reading unless it's clear. It's clear if some sensor's vibration moved by a quarter of the worst amplitude before it. Its movement is the larger of the change in amplitude, and the smaller amplitude times the change in phase as a share of 60° (up to all of it).
 - The first trial aims at a tenth of the safe maximum, and one that's too small is followed by one that aims at twice as much, and is at least a fifth heavier. They go on up to that maximum.
 - Each trial starts from the weights before the trials, and may move or take off weights that are already there.
 - A passing reading ends the visit, even on a trial. The trial weight then stays on, and is in the report.
@@ -51,6 +41,7 @@ These could hurt someone, and SPEC.md doesn't settle them. Each says what happen
 - A stuck visit stays open, until its kit is changed or it's stopped. After 100 runs, and one more to undo the last, it's stuck for good.
 
 **Weights**
+- The available weights are the kit that the engineer lists for the visit, with a count of each size, and those that were already on the rotor.
 - On a machine with two planes, `say` gives each weight's plane by number as well as by name, since the names may be the same.
 - Without `found`, a visit starts with the weights in the machine's last report. `found` is required if a hole was overloaded, or if there were weights and the planes have been revised since.
 - A stop takes any weights in holes that exist. If a hole is over its limit, `say` names it, and says not to run the machine until that's put right.
@@ -60,10 +51,15 @@ These could hurt someone, and SPEC.md doesn't settle them. Each says what happen
 - A report has no final reading if the weights were changed after the last run.
 
 **Profiles and people**
+- A profile is one machine and not a model, so the weights that a visit leaves on it count against the holes' limits at the next.
+- A supervisor approves both the profile, before any visit can use its holes and limits, and each response that's saved to it.
+- An open visit keeps the response that it started with, even if that's withdrawn.
+- A plane's name may be any text that a supervisor approves, and goes into `say` as it is.
+- One company uses the service. Everyone who's signed in sees every machine and visit.
 - Revising a profile drops its saved response, and is refused while a visit is open. A supervisor may approve their own draft, or save their own visit's response.
 - A response may cover one end of two, and later visits then trial the other.
 - Nobody can give a role above their own. Machines, visits and accounts are never deleted.
 
 **Sizes**
-- A machine has 1 or 2 planes of up to 72 holes, and carries up to 64 weights. A kit has up to 24 lines. There are up to 100,000 machines, with 10,000 visits each.
+- A machine has 1 or 2 planes of up to 72 holes, and carries up to 64 weights. A kit has up to 24 lines. There are up to 100,000 machines, with 10,000 visits each. Staff are trusted with those quotas, so there's no limit for each person.
 - Grams and degrees have up to two decimal places, and amplitudes three. Angles are from 0 to under 360.
