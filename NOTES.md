@@ -1,7 +1,7 @@
 # Notes
 
 ## Open questions
-There are none.
+- May the `fitted` of a change of holes alter a hole that was blocked already, and stays so? The ticket gives it a change of kit's rules, but names only a confirmation and a change of kit for `hole_blocked`. For now it may, so that I can correct what I said was in the hole, and a new baseline follows.
 
 ## What must always hold
 1. I'm never told to use a hole that isn't there, or to load a hole past its limit.
@@ -12,21 +12,23 @@ There are none.
 6. No visit uses a profile or a saved response that a supervisor hasn't approved.
 7. Two people are never guided on one machine at once, and no step of mine is counted twice.
 8. The words that I follow say just what the instruction does, and leave no doubt about which end is meant.
-9. I'm never told to run a trial or a correction that's unsafe on its plane, by its net weight or by any one weight that it adds.
+9. I'm never told to run a change of weights that's unsafe on its plane, by its net weight or by any one weight that it adds, whoever chose it.
 10. Weights that an earlier visit left on are never forgotten, unless I list what I found.
 11. I can always stop a visit with the weights that are really in its holes, and the report lists exactly those.
 12. No visit starts with an overloaded hole.
+13. I'm never told to put a weight in a blocked hole, or to take one out of it, not even by an undo.
+14. Every run is recorded, and calculated from, with the weights that I said were on.
 
 ## Other rules
 **The safe maximum**
 - A plane's safe maximum is the weight that pulls as hard at speed as that plane's share of the rotor weighs.
-- A trial or a correction changes each plane's net weight by no more than that. It's counted from the weights of the run that it's calculated from, without trial weights. Going back to earlier weights has no limit.
-- Neither adds a single weight that's heavier than the maximum, or moves one to another hole. One that's on in that run may stay, be taken off, or be put back where it was. A weight is judged by the plane that it goes on.
+- A trial, a correction or a new baseline changes each plane's net weight by no more than that. It's counted from the weights of the run that it's calculated from, without trial weights. Going back to earlier weights has no limit.
+- None of them adds a single weight that's heavier than the maximum, or moves one to another hole. One that's on in that run may stay, be taken off, or be put back where it was. A weight is judged by the plane that it goes on.
 - If an earlier build left an unsafe instruction waiting, confirming it leads to an undo, with no run in between. If it had been confirmed already, `say` tells me not to run the machine, but to undo it and stop the visit.
 
 **Trials**
 - A trial barely changed the reading unless it's clear. It's clear if some sensor's vibration moved by a quarter of the worst amplitude before it. Its movement is the larger of the change in amplitude, and the smaller amplitude times the change in phase as a share of 60° (up to all of it).
-- The first trial aims at a tenth of the safe maximum, and one that's too small is followed by one that aims at twice as much, and is at least a fifth heavier. They go on up to that maximum.
+- The first trial aims at a tenth of the safe maximum, and one that's too small is followed by one that aims at twice as much, and is at least a fifth heavier. They go on up to that maximum. If I fit a lighter one than an earlier one that was too small, the next is sized from the heavier.
 - Each trial starts from the weights before the trials, and may move or take off weights that are already there.
 - A passing reading ends the visit, even on a trial. The trial weight then stays on, and is in the report.
 
@@ -35,18 +37,32 @@ There are none.
 - If one end gives no usable trial, the other is corrected alone. Two ends with nearly the same effect aren't solved as a pair.
 - A correction that gains less than half of what was predicted makes the visit drop its trials, saved or not, and measure new ones. If it made the reading worse, it's undone first. The machine keeps its saved response until a supervisor changes it.
 
+**Blocked holes**
+- What's in a blocked hole stays, counts in every calculation and against the kit, and is in the report.
+- A change of holes gives the whole list. Like a change of kit, it replaces a waiting instruction, leaves a waiting run as it is, and tries again from a dead end. It drops no trial by itself.
+- If a blocked hole holds something other than it did in the run that the guide calculates from, a `baseline` with the weights as they are takes the place of the next instruction or dead end, and the guide then calculates from that. Kept trials, trials that were too small and failed corrections all still count. Once it's asked for, freeing the hole doesn't call it off.
+- If that run would be an unsafe change, the change of holes gets 409 `unsafe_weights`.
+- A confirmation or a change of kit whose `fitted` alters a blocked hole gets 409 `hole_blocked`, unless it gets a 400 first. A stop may alter one.
+- Without `blocked`, a visit starts with the blocked holes in the machine's last report, or none if the planes have been revised since.
+- At a dead end, `say` names each blocked hole.
+
+**Confirming other weights**
+- A confirmation's `fitted` is a plain confirmation if it's what the instruction leads to, in any order. Otherwise it's checked as a change of kit's is, and becomes the visit's weights.
+- They're run under the same purpose if they're safe and serve it, counted from the run that the guide calculates from. A trial changes its own plane alone, and its net weight by at least half as much as the one that was asked for. A correction changes only planes that have a kept trial, and promises a pass or a gain of a tenth. An undo has to be exact.
+- Otherwise I get an instruction from them to the weights that were asked for, or an undo if an earlier build asked for unsafe ones. `say` begins by telling me not to run the machine as it is, for as long as an instruction waits with those weights on.
+
 **Dead ends**
-- Before giving up, the guide has any trial weight taken off and the machine measured again, unless a change of kit lists it as off already. If it finds no correction from trials that no correction has borne out, it repeats them once.
-- After a visit's third correction with the verdict `unexpected`, in a row or not, it asks for no more trials or corrections. If that one made the reading worse, it's undone and measured first. Unless that reading passes, the dead end is `corrections_failed`, which comes before every other. A change of kit doesn't lift it.
-- A stuck visit stays open, until its kit is changed or it's stopped. After 100 runs, and one more to undo the last, it's stuck for good.
+- Before giving up, the guide has any trial weight taken off and the machine measured again, unless a change of kit or holes lists it as off already, or its hole is blocked. If it finds no correction from trials that no correction has borne out, it repeats them once.
+- After a visit's third correction with the verdict `unexpected`, in a row or not, it asks for no more trials or corrections. If that one made the reading worse, it's undone and measured first, or measured as it is if a blocked hole prevents that. Unless that reading passes, the dead end is `corrections_failed`, which comes before every other. A change of kit or holes doesn't lift it.
+- A stuck visit stays open, until its kit or holes are changed or it's stopped. After 100 runs, and one more for an undo or a new baseline, it's stuck for good.
 
 **Weights**
 - The available weights are the kit that the engineer lists for the visit, with a count of each size, and those that were already on the rotor.
 - On a machine with two planes, `say` gives each weight's plane by number as well as by name, since the names may be the same.
 - Without `found`, a visit starts with the weights in the machine's last report. `found` is required if a hole was overloaded, or if there were weights and the planes have been revised since.
 - A stop takes any weights in holes that exist. If a hole is over its limit, `say` names it, and says not to run the machine until that's put right.
-- The weights in `found`, or in a change of kit's `fitted`, have to be in holes that exist, within their limits. The latter also have to come from the kit or `found`.
-- Stopping or changing the kit while an instruction is waiting requires `fitted`, since it may have been partly carried out. At other times a change of kit refuses `fitted`.
+- The weights in `found`, or in any `fitted` but a stop's, have to be in holes that exist, within their limits. The latter also have to come from the kit or `found`.
+- Stopping, or changing the kit or holes, while an instruction is waiting requires `fitted`, since it may have been partly carried out. At other times a change of kit or holes refuses `fitted`.
 - Changing the kit replaces a waiting instruction with one that starts from the listed weights. The new kit has to cover the weights that are on, and the ones from before the current trials or correction.
 - A report has no final reading if the weights were changed after the last run.
 
