@@ -6,7 +6,7 @@ import ./safety { Limit, is_safe_on_every_plane, safe_maximum }
 import ./split { net_weight, split }
 import ./trial { Sample }
 import ./vector { Vector }
-import ./weights { Bench, Layout, agree_on, differ_only_on, instruction }
+import ./weights { Bench, Layout, agree_in, agree_on, differ_only_on, instruction }
 
 // A correction that isn't expected to pass is only worth a run if it leaves less than this share.
 const worth_a_run = 0.9
@@ -37,6 +37,7 @@ pub fn correction(
   }
 
   claim if result is some(layout) { is_safe_on_every_plane(profile, base.fitted, layout) }
+  claim if result is some(layout) { agree_in(bench.blocked, base.fitted, layout) }
 
   if influences.is_empty() { return none }
   (now, tolerance) = (F64(worst(base.reading)), F64(profile.tolerance))
@@ -65,6 +66,7 @@ spec fn changes_only_known_planes(influences: [Influence], from: Layout, to: Lay
 // it can of their error, with the weights that are left.
 fn Problem.plan_from(self, first: Influence) -> Layout {
   claim if @bench.allows(@base.fitted) { @bench.allows(result) }
+  claim agree_in(@bench.blocked, @base.fitted, result)
   claim if @influences.any(influence => influence.plane == first.plane) {
     changes_only_known_planes(@influences, @base.fitted, result)
   }
@@ -92,7 +94,7 @@ fn Problem.safe_part(self, influence: Influence, added: Vector) -> F64 {
 
 fn Problem.make_up(self, layout: Layout, influence: Influence) -> Layout {
   claim if @bench.allows(layout) { @bench.allows(result) }
-  claim differ_only_on(influence.plane, layout, result)
+  claim differ_only_on(influence.plane, layout, result) and agree_in(@bench.blocked, layout, result)
 
   left = predict(@bench.planes, @influences, @base, layout)
   @add_weight(layout, influence, influence.best_alone(left))
@@ -103,7 +105,7 @@ fn Problem.make_up(self, layout: Layout, influence: Influence) -> Layout {
 // that are needed.
 fn Problem.add_weight(self, layout: Layout, influence: Influence, added: Vector) -> Layout {
   claim if @bench.allows(layout) { @bench.allows(result) }
-  claim differ_only_on(influence.plane, layout, result)
+  claim differ_only_on(influence.plane, layout, result) and agree_in(@bench.blocked, layout, result)
 
   plane = influence.plane
   target = net_weight(@bench.planes, layout, plane).plus(added)

@@ -1,20 +1,21 @@
 import ./samples {
-  Rotor, ample_kit, fan, kit_of, narrow_rotor, ring, roomy_rotor, usual_kit, weight, wide_rotor,
+  Rotor, ample_kit, fan, holes, kit_of, narrow_rotor, ring, roomy_rotor, usual_kit, weight,
+  wide_rotor,
 }
 import ./trial { Trial }
-import ./weights { Kit }
+import ./weights { Kit, Places }
 
 fn sample(rotor: Rotor, fitted: Layout) -> Sample { Sample { fitted, reading: rotor.read(fitted) } }
 
 // The correction for a tolerance of 1, after a large trial on each plane.
-fn corrected(rotor: Rotor, kit: Kit, found: Layout = []) -> Layout? {
+fn corrected(rotor: Rotor, kit: Kit, found: Layout = [], blocked: Places = []) -> Layout? {
   influences = List.filled_by(rotor.planes.size, i => {
     trial = Trial.of(i + 1, sample(rotor, found), sample(rotor, found + [weight(i + 1, 1, 5000)]))
     Influence.of(rotor.planes, trial else panic("5 kg is plenty"))
   })
 
   correction(
-    Bench { planes: rotor.planes, kit, found },
+    Bench { planes: rotor.planes, kit, found, blocked },
     influences,
     sample(rotor, found),
     fan(rotor.planes),
@@ -38,6 +39,12 @@ test "an end that's already balanced is left alone" {
 test "an old weight that causes the shaking is taken off" {
   rotor = Rotor { ..narrow_rotor(), heavy: [(0, 0)] }
   expect corrected(rotor, usual_kit(), found: [weight(1, 3, 50)]) == some([])
+}
+
+test "an old weight in a blocked hole is balanced where it is" {
+  rotor = Rotor { ..narrow_rotor(), heavy: [(0, 0)] }
+  found: Layout = [weight(1, 3, 50), weight(1, 5, 20)]
+  expect corrected(rotor, usual_kit(), found, holes([3])) == [found[0], weight(1, 7, 50)]
 }
 
 test "the two ends share a kit that has just enough" {

@@ -6,7 +6,7 @@ import ./response { Influence, largest, predict, weight_added }
 import ./safety { is_safe_change, is_safe_on_every_plane, safe_maximum }
 import ./trial { Sample, Trial, is_clear_change }
 import ./trial_weight { trial_layout }
-import ./weights { Bench, Layout, PlaneNumber, agree_on, differ_only_on }
+import ./weights { Bench, Layout, PlaneNumber, agree_in, agree_on, differ_only_on }
 
 pub const max_runs = 100
 pub const max_failed_corrections = 3
@@ -157,6 +157,7 @@ pub fn Findings.advise(
   claim @trials == old @trials or @trials.is_empty()
   claim if bench.allows(@base.fitted) and result is :run(_, layout) { bench.allows(layout) }
   claim if result is :run(purpose, layout) { @supports(purpose, layout) }
+  claim if result is :run(_, layout) { agree_in(bench.blocked, @base.fitted, layout) }
   claim if bench.planes == profile.planes and result is :run(purpose, layout) {
     @is_safe(profile, purpose, layout)
   }
@@ -200,6 +201,7 @@ pub fn Findings.advise(
 fn Findings.next_run(self, profile: Profile, bench: Bench) -> Advice {
   claim if bench.allows(@base.fitted) and result is :run(_, layout) { bench.allows(layout) }
   claim if result is :run(purpose, layout) { @supports(purpose, layout) }
+  claim if result is :run(_, layout) { agree_in(bench.blocked, @base.fitted, layout) }
   claim if bench.planes == profile.planes and result is :run(purpose, layout) {
     @is_safe(profile, purpose, layout)
   }

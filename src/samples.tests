@@ -2,15 +2,15 @@
 import math { pi }
 import ./profile { Degrees, Hole, Hundredths, LoadLimit, Plane, Planes, Profile, Thousandths }
 import ./reading { Reading, Vibration }
-import ./weights { Grams, HoleNumber, Kit, PlaneNumber, Supply, Weight }
+import ./weights { Grams, HoleNumber, Kit, Place, PlaneNumber, Supply, Weight }
 
 // A plane whose holes are evenly spaced, with hole 1 at 0°.
-pub fn ring(holes: Int, max_grams: LoadLimit) -> Plane {
+pub fn ring(count: Int, max_grams: LoadLimit) -> Plane {
   Plane {
     name: "wheel",
     radius_mm: 300,
-    holes: List.filled_by(holes, i => Hole {
-      degrees: Hundredths.units(i * 36_000 / holes),
+    holes: List.filled_by(count, i => Hole {
+      degrees: Hundredths.units(i * 36_000 / count),
       max_grams,
     }),
   }
@@ -24,6 +24,10 @@ pub fn kit_of(count: Int, sizes: [Grams]) -> Kit { sizes.map(grams => Supply { g
 
 pub fn weight(plane: PlaneNumber, hole: HoleNumber, grams: Grams) -> Weight {
   Weight { plane, hole, grams }
+}
+
+pub fn holes(numbers: [HoleNumber], plane: PlaneNumber = 1) -> List<Place> {
+  numbers.map(hole => Place { plane, hole })
 }
 
 // What a hole holds, in hundredths of a gram.

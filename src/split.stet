@@ -5,7 +5,9 @@
 import ./profile { Plane, Planes }
 import ./safety { Limit }
 import ./vector { Vector, polar }
-import ./weights { Bench, Grams, Layout, PlaneNumber, Weight, differ_only_on, max_weights }
+import ./weights {
+  Bench, Grams, Layout, PlaneNumber, Weight, agree_in, differ_only_on, max_weights,
+}
 
 // The beam narrows as the choices grow, so that a round takes about the same time on any rotor.
 // Other writers wait while it runs, and with many holes and sizes a near match is easy to find.
@@ -100,7 +102,7 @@ pub fn split(
   limit: Limit,
 ) -> Layout {
   claim if bench.allows(start) { bench.allows(result) }
-  claim differ_only_on(plane, start, result)
+  claim differ_only_on(plane, start, result) and agree_in(bench.blocked, start, result)
 
   wanted = target.minus(net_weight(bench.planes, limit.from, plane))
   reach = Reach { wanted, grams: limit.net_grams }
@@ -115,6 +117,7 @@ pub fn split(
     }
 
     invariant every candidate in beam { differ_only_on(plane, start, candidate.layout) }
+    invariant every candidate in beam { agree_in(bench.blocked, start, candidate.layout) }
 
     beam = next_round(bench, plane, limit, reach, beam, edit seen, proof_only(start))
     nearest = beam.first() else break
@@ -147,13 +150,18 @@ fn next_round(
     every candidate in result { differ_only_on(plane, start, candidate.layout) }
   }
 
+  claim if every parent in beam { agree_in(bench.blocked, start, parent.layout) } {
+    every candidate in result { agree_in(bench.blocked, start, candidate.layout) }
+  }
+
   ring = bench.planes[plane - 1]
+  is_free = List.filled_by(ring.holes.size, i => bench.is_free(plane, i + 1))
   directions = ring.holes.map(hole => polar(1, hole.degrees))
   sizes = bench.sizes()
   var shortlist = Shortlist { width: beam_width(ring.holes.size, sizes.size) }
   for parent in beam {
     for at, weight in parent.layout {
-      if weight.plane != plane { continue }
+      if weight.plane != plane or not is_free[weight.hole - 1] { continue }
       miss = parent.miss.plus(pull_of(ring, weight))
       cost = reach.cost(miss)
       if shortlist.wants(cost) and seen.is_new(miss) {
@@ -165,6 +173,8 @@ fn next_round(
     spare_sizes = sizes.filter(grams => bench.spare(parent.layout, grams) > 0)
     heaviest = F64(spare_sizes.last() else continue)
     for index, hole in ring.holes {
+      if not is_free[index] { continue }
+
       // Skip a hole that couldn't come close enough with any weight up to the heaviest.
       ideal = parent.miss.times(directions[index].conjugate()).x.clamp(0, heaviest)
       least_miss = parent.miss.minus(directions[index].scaled(ideal))

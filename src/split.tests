@@ -1,6 +1,6 @@
 import random
 import ./profile { Hundredths }
-import ./samples { kit_of, ring }
+import ./samples { holes, kit_of, ring }
 import ./weights { HoleNumber }
 
 fn at(hole: HoleNumber, grams: Grams) -> Weight { Weight { plane: 1, hole, grams } }
@@ -38,6 +38,18 @@ test "a search that starts past the limit comes back within it" {
   found: Layout = List.filled(4, at(1, 50))
   bench = Bench { planes: [ring(4, 200)], kit: [], found }
   expect split(bench, [], 1, Vector {}, 1, Limit(found, 60)) == found[..3]
+}
+
+test "a blocked hole gets no weight, and keeps the one that it has" {
+  found: Layout = [at(4, 20)]
+  bench = Bench { planes: [ring(6, 50)], kit: kit_of(5, [20]), found, blocked: holes([1, 4]) }
+  expect unlimited(bench, found, Vector {}, 1).sorted() == [at(2, 20), at(4, 20), at(6, 20)]
+}
+
+test "a hole that's blocked on one plane is free on the other" {
+  planes: Planes = [ring(4, 50), ring(4, 50)]
+  bench = Bench { planes, kit: kit_of(5, [20]), found: [], blocked: holes([1], plane: 2) }
+  expect unlimited(bench, [], polar(20, 0), 1) == [at(1, 20)]
 }
 
 // The smallest miss of any layout, by trying each loose weight in each hole and in none.

@@ -5,7 +5,7 @@ import ./safety { Limit }
 import ./split { net_weight, split }
 import ./trial { Sample }
 import ./vector { Vector, polar }
-import ./weights { Bench, Layout, PlaneNumber, Weight, differ_only_on, room }
+import ./weights { Bench, HoleNumber, Layout, PlaneNumber, Weight, agree_in, differ_only_on, room }
 
 // A first trial aims at this share of the heaviest, which is the usual rule in the field.
 const first_share = 0.1
@@ -27,6 +27,7 @@ pub fn trial_layout(
 ) -> Layout? {
   claim if bench.allows(base.fitted) and result is some(layout) { bench.allows(layout) }
   claim if result is some(layout) { differ_only_on(plane, base.fitted, layout) }
+  claim if result is some(layout) { agree_in(bench.blocked, base.fitted, layout) }
   claim if result is some(layout) {
     min_grams <= weight_added(bench.planes, plane, base.fitted, layout).size() <= heaviest
   }
@@ -35,6 +36,8 @@ pub fn trial_layout(
     Limit(base.fitted, heaviest).allows(bench.planes, plane, layout)
   }
 
+  free = bench.free_holes(plane)
+  if free.is_empty() { return none }
   limit = Limit(base.fitted, heaviest)
 
   // A trial that overshoots is tried in another direction below, so the search needn't bend to fit.
@@ -43,7 +46,7 @@ pub fn trial_layout(
   already = net_weight(bench.planes, base.fitted, plane)
   var fallback: Layout? = none, fallback_grams = 0.0
   for aim in aims(too_light, heaviest) {
-    for direction in directions(bench.planes[plane - 1], base.reading[plane - 1].degrees) {
+    for direction in directions(bench.planes[plane - 1], free, base.reading[plane - 1].degrees) {
       target = already.plus(direction.scaled(aim.grams))
       layout = split(bench, base.fitted, plane, target, aim.slack, any_net)
       grams = weight_added(bench.planes, plane, base.fitted, layout).size()
@@ -62,19 +65,21 @@ pub fn trial_layout(
   if lightest <= grams and limit.allows(bench.planes, plane, stack) { stack } else { none }
 }
 
-// Adds as much as it safely can of one size, in the hole that has the most room.
+// Adds as much as it safely can of one size, in the free hole that has the most room.
 fn heaviest_stack(bench: Bench, start: Layout, plane: PlaneNumber, heaviest: F64) -> Layout {
   claim if bench.allows(start) { bench.allows(result) }
-  claim differ_only_on(plane, start, result)
+  claim differ_only_on(plane, start, result) and agree_in(bench.blocked, start, result)
 
   holes = bench.planes[plane - 1].holes
-  rooms = List.filled_by(holes.size, i => room(start, plane, i + 1, holes[i]))
-  hole = 1 + (rooms.find_max_by(left => left) else panic("a plane has a hole"))
+  free = bench.free_holes(plane)
+  hole = free.max_by(number => room(start, plane, number, holes[number - 1]))
+    else panic("a trial needs a free hole")
   var best = copy start, best_grams = 0.0
   for grams in bench.sizes() {
     var stack = copy start, total = F64(grams)
     while total <= heaviest {
       invariant differ_only_on(plane, start, best) and differ_only_on(plane, start, stack)
+      invariant agree_in(bench.blocked, start, best) and agree_in(bench.blocked, start, stack)
 
       stack = bench.add(stack, Weight { plane, hole, grams }) catch _ { break }
       if total > best_grams { (best, best_grams) = (stack, total) }
@@ -110,12 +115,12 @@ fn sizes_to_try(too_light: F64, heaviest: F64) -> List<F64> {
   sizes + [largest]
 }
 
-// The hole that's most nearly opposite the vibration is the best guess at the light side. The other
-// three quarters follow, in case the holes there are full.
-fn directions(plane: Plane, phase: Degrees) -> List<Vector> {
+// The free hole that's most nearly opposite the vibration is the best guess at the light side. The
+// other three quarters follow, in case the holes there are full.
+fn directions(plane: Plane, free: [HoleNumber], phase: Degrees) -> List<Vector> {
+  holes = free.map(number => polar(1, plane.holes[number - 1].degrees))
   [180, 90, 270, 0].map(offset => {
     aim = polar(1, Hundredths.units((phase.units + offset * 100) % 36_000))
-    plane.holes.map(hole => polar(1, hole.degrees)).min_by(hole => hole.minus(aim).squared_size())
-      else panic("a plane has a hole")
+    holes.min_by(hole => hole.minus(aim).squared_size()) else panic("a trial needs a free hole")
   })
 }

@@ -1,4 +1,4 @@
-import ./samples { fan, kit_of, ring, shown, usual_kit, weight }
+import ./samples { fan, holes, kit_of, ring, shown, usual_kit, weight }
 import ./weights { Kit }
 
 // A trial of at most 200 g, on a rotor that shakes toward 90°.
@@ -36,6 +36,22 @@ test "a trial goes elsewhere if its hole is unusable" {
   var plane = ring(4, 60)
   plane.holes[3].max_grams = 0
   expect proposed(plane, usual_kit()) == [weight(1, 3, 20)]
+}
+
+test "a trial goes in the nearest free hole, and there's none without one" {
+  bench = Bench { planes: [ring(8, 60)], kit: usual_kit(), found: [], blocked: holes([6, 7]) }
+  base = Sample { fitted: [], reading: [shown(8, 90)] }
+  expect trial_layout(bench, base, 1, 0, 200) == [weight(1, 8, 20)]
+
+  all_blocked = Bench { ..bench, blocked: holes([1, 2, 3, 4, 5, 6, 7, 8]) }
+  expect trial_layout(all_blocked, base, 1, 0, 200) is none
+}
+
+test "a stack doesn't go in a blocked hole, however much room it has" {
+  var plane = ring(4, 40)
+  plane.holes[0].max_grams = 500
+  bench = Bench { planes: [plane], kit: kit_of(9, [20]), found: [], blocked: holes([1]) }
+  expect heaviest_stack(bench, [], 1, 200) == List.filled(2, weight(1, 2, 20))
 }
 
 test "taking off a weight is a trial too" {

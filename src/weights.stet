@@ -18,6 +18,9 @@ pub Place is Json, Ordered
 
 pub fn Weight.place(self) -> Place { Place { plane: @plane, hole: @hole } }
 
+// Holes by plane and then by number, without repeats.
+pub type Places = List<Place> where every i in 1..it.size { it[i - 1] < it[i] }
+
 // The weights on a rotor. A hole may hold several.
 pub type Layout = List<Weight> where it.size <= max_weights
 
@@ -28,8 +31,24 @@ pub Supply is Json
 pub type Kit = List<Supply> where it.size <= 24
 
 // What an engineer has to work with: the rotor's holes, the kit that they brought, and the weights
-// that they found on the rotor, which may be moved.
-pub data Bench { planes: Planes, kit: Kit, found: Layout }
+// that they found on the rotor, which may be moved. Nothing goes into a blocked hole or comes out.
+pub data Bench { planes: Planes, kit: Kit, found: Layout, blocked: Places = [] }
+
+pub fn Bench.is_free(self, plane: PlaneNumber, hole: HoleNumber) -> Bool {
+  not @blocked.has(Place { plane, hole })
+}
+
+// The numbers of this plane's holes that aren't blocked.
+pub fn Bench.free_holes(self, plane: PlaneNumber) -> List<HoleNumber> {
+  claim every hole in result { @is_free(plane, hole) }
+
+  var free = List<HoleNumber>()
+  for hole in 1..=@planes[plane - 1].holes.size {
+    if @is_free(plane, hole) { free.push(hole) }
+  }
+
+  free
+}
 
 pub spec fn has_holes_for(planes: Planes, layout: [Weight]) -> Bool {
   every weight in layout {
@@ -138,12 +157,15 @@ pub fn Bench.without(self, take layout: Layout, at: Size) -> Layout {
   layout
 }
 
+// Takes every weight off this plane, apart from those in blocked holes.
 pub fn Bench.without_plane(self, layout: Layout, plane: PlaneNumber) -> Layout {
   claim if @allows(layout) { @allows(result) }
-  claim differ_only_on(plane, layout, result)
+  claim differ_only_on(plane, layout, result) and agree_in(@blocked, layout, result)
 
   var rest = copy layout
-  while rest.find_where(weight => weight.plane == plane) is some(at) { rest = @without(rest, at) }
+  while rest.find_where(w => w.plane == plane and @is_free(plane, w.hole)) is some(at) {
+    rest = @without(rest, at)
+  }
 
   rest
 }
@@ -188,6 +210,17 @@ pub fn agree_on(plane: PlaneNumber, a: Layout, b: Layout) -> Bool {
 
 pub fn differ_only_on(plane: PlaneNumber, a: Layout, b: Layout) -> Bool {
   every other in 1..=max_planes { other == plane or agree_on(other, a, b) }
+}
+
+// Whether each of these holes has the same weights in both layouts.
+pub fn agree_in(holes: [Place], a: Layout, b: Layout) -> Bool {
+  claim result == every weight: Weight {
+    if holes.has(weight.place()) { a.count_of(weight) == b.count_of(weight) }
+  }
+
+  (a + b).all(weight => {
+    not holes.has(weight.place()) or a.count(w => w == weight) == b.count(w => w == weight)
+  })
 }
 
 // What the engineer does to a rotor. The removals come first.
