@@ -6,10 +6,10 @@ import server/request_search
 import server/scenarios { Reply, TestClient, anonymous, as_user, kill, move_clock, start }
 import ./profile { Profile }
 import ./samples {
-  Rotor, ample_kit, fan, kit_of, narrow_rotor, pull, ring, roomy_rotor, usual_kit, weight,
+  Rotor, ample_kit, fan, holes, kit_of, narrow_rotor, pull, ring, roomy_rotor, usual_kit, weight,
   wide_rotor,
 }
-import ./weights { Kit, Weight }
+import ./weights { HoleNumber, Kit, Weight }
 
 fn with_server(scenario: fn()) {
   scenarios.run(main, settings: ["ADMIN_NAME=boss", "ADMIN_PASSWORD=boss password"], scenario)
@@ -588,6 +588,34 @@ test "a weight that was fitted just before a change of kit isn't forgotten" with
     replaced = answer(ann, trial, "kit", kit + `,"fitted":` + json.encode([ten]))
     expect weights_at(replaced, "instruction.remove") == [ten]
     expect weights_at(replaced, "instruction.fit") == [Weight { ..ten, grams: 20 }]
+  })
+}
+
+// A field of a request that lists these holes of plane 1 as blocked.
+fn blocking(numbers: [HoleNumber]) -> Text { `,"blocked":` + json.encode(holes(numbers)) }
+
+test "blocked holes carry over to the next visit, until the planes are revised" with scenarios {
+  with_server(() => {
+    (boss, rotor) = (log_in("boss"), roomy_rotor(40))
+    machine = approved_machine(fan(rotor.planes))
+    for bad in [(1, 9), (2, 1), (1, 73), (3, 1), (1, 0)] {
+      refused = start_visit(boss, machine, ",\"blocked\":[\{\"plane\":{bad.0},\"hole\":{bad.1}\}]")
+      expect refused.status() == 400 and refused.text_at("error") == "no_such_hole"
+    }
+
+    first = start_visit(boss, machine, blocking([5, 1, 5]))
+    expect first.json_at("blocked") == `[{"plane":1,"hole":1},{"plane":1,"hole":5}]`
+    expect report_of(boss, answer(boss, first, "stop")).json_at("blocked")
+      == first.json_at("blocked")
+
+    for revision, planes in [rotor.planes, [ring(6, 500)]] {
+      expect boss.put(machine, json.encode(Profile { ..fan(planes), rpm: 990 })).status() == 200
+      expect boss.post("{machine}/approval", "\{\"revision\":{revision + 2}\}").status() == 200
+      next = start_visit(boss, machine, `,"found":[]`)
+      expect next.json_at("blocked")
+        == if planes == rotor.planes { first.json_at("blocked") } else { "[]" }
+      expect answer(boss, next, "stop").status() == 200
+    }
   })
 }
 

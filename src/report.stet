@@ -3,7 +3,7 @@ import json { Json }
 import ./profile { Profile }
 import ./reading { Reading }
 import ./state { Stamp, VisitRow }
-import ./weights { Layout, Place, is_overloaded }
+import ./weights { Layout, Place, Places, is_overloaded }
 
 // `final_reading` is the last one, unless the weights were changed after it.
 pub data Report {
@@ -14,6 +14,7 @@ pub data Report {
   passed: Bool,
   fitted: Layout,
   overloaded: List<Place>,
+  blocked: Places,
   runs: Int,
   first_reading: Reading?,
   final_reading: Reading?,
@@ -36,6 +37,7 @@ pub fn report(row: VisitRow) -> Report? {
       and made.started == row.started
       and made.ended == row.ended
       and made.passed == (row.visit.step is :passed)
+      and made.blocked == row.visit.blocked
       and made.runs == row.visit.runs.size
       and made.first_reading == row.visit.runs.first()?.sample.reading
   }
@@ -64,6 +66,7 @@ pub fn report(row: VisitRow) -> Report? {
     passed: visit.step is :passed,
     fitted,
     overloaded: visit.overloaded(),
+    blocked: visit.blocked,
     runs: visit.runs.size,
     first_reading: visit.runs.first()?.sample.reading,
     final_reading: if last?.fitted.sorted() == fitted { last?.reading } else { none },

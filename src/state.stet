@@ -84,7 +84,10 @@ pub fn State.check_no_open_visit(self, machine: Str) {
 // A supervisor may stop someone else's visit, so a stop changes nothing but the weights. While an
 // instruction is waiting, its engineer may confirm it or say how far they got.
 fn is_fair_change_of_weights(was: Visit, now: Visit) -> Bool {
-  if now.step is :stopped { return now.kit == was.kit and now.runs == was.runs }
+  if now.step is :stopped {
+    return now.kit == was.kit and now.blocked == was.blocked and now.runs == was.runs
+  }
+
   now.fitted == was.fitted or was.step is :fit(_, _)
 }
 

@@ -1,6 +1,6 @@
 // These tests break each rule in `State.rules` on purpose. The routes never do, so nothing else
 // would notice if a rule were weakened or removed.
-import ./samples { fan, ring, shown, usual_kit, weight }
+import ./samples { fan, holes, ring, shown, usual_kit, weight }
 import ./visit { StoredVisit }
 
 fn by(name: Str) -> Stamp { Stamp { by: name, at: Moment.epoch() } }
@@ -185,6 +185,7 @@ test "weights change only after an instruction, or at a stop" {
     (confirmed(told), new),
     (new, stopped(told)),
     (new, forged(stopped(new), visit => visit.kit.clear())),
+    (new, forged(stopped(new), visit => { visit.blocked = holes([1]) })),
   ] {
     expect broken_by_step(from, to) == "weights change only after an instruction, or at a stop"
   }

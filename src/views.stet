@@ -4,7 +4,7 @@ import ./guide { DeadEnd, Purpose, Verdict }
 import ./reading { Reading }
 import ./state { Stamp, VisitRow }
 import ./visit { Run, Step }
-import ./weights { Instruction, Kit, Layout }
+import ./weights { Instruction, Kit, Layout, Places }
 import ./wording
 
 pub type Status = fit | measure | stuck | passed | stopped
@@ -55,6 +55,7 @@ pub data VisitView {
   instruction: Instruction?,
   dead_end: DeadEnd?,
   fitted: Layout,
+  blocked: Places,
   kit: Kit,
   runs: List<RunView>,
 }
@@ -65,6 +66,7 @@ pub fn view(id: Str, row: VisitRow) -> VisitView {
   claim result.instruction == row.visit.instruction() and result.fitted == row.visit.fitted
   claim result.say == wording.say(row.visit)
   claim result.step == row.step_number and result.kit == row.visit.kit
+  claim result.blocked == row.visit.blocked
   claim (result.status is :fit) == (result.instruction is not none)
   claim (result.status is :passed) == (row.visit.step is :passed)
 
@@ -84,6 +86,7 @@ pub fn view(id: Str, row: VisitRow) -> VisitView {
     instruction: visit.instruction(),
     dead_end: if visit.step is :stuck(why) { why } else { none },
     fitted: visit.fitted,
+    blocked: visit.blocked,
     kit: visit.kit,
     runs: visit.runs.map(run => run_view(run)),
   }

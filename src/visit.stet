@@ -5,8 +5,8 @@ import ./profile { Profile }
 import ./reading { Reading, passes }
 import ./trial { Sample, Trial }
 import ./weights {
-  Bench, Instruction, Kit, Layout, Place, Weight, check_holes, fits_holes, has_holes_for,
-  instruction, is_available,
+  Bench, Instruction, Kit, Layout, Place, Places, Weight, agree_in, check_blocked, check_holes,
+  fits_holes, has_holes_for, has_places, instruction, is_available,
 }
 
 // What the visit is waiting for. A `fit` step has the layout that its instruction leads to.
@@ -14,7 +14,7 @@ pub type Step = fit(Purpose, Layout) | measure(Purpose) | stuck(DeadEnd) | passe
 
 pub data Run { purpose: Purpose, sample: Sample, verdict: Verdict }
 
-pub type Refusal = wrong_step | wrong_sensors | weights_unknown
+pub type Refusal = wrong_step | wrong_sensors | weights_unknown | hole_blocked
 
 // `findings` is none until the first run. `saved` is the response that the visit began with.
 pub type Visit {
@@ -23,6 +23,7 @@ pub type Visit {
   pub readonly found: Layout,
   pub readonly saved: List<Trial>,
   pub readonly fitted: Layout,
+  pub readonly blocked: Places = [],
   pub readonly step: Step = :measure(:baseline),
   pub readonly runs: List<Run> = [],
   findings: Findings? = none,
@@ -44,6 +45,14 @@ pub type Visit {
   }
   claim if @findings is some(findings) { come_from_runs(findings, @saved, @runs) }
   claim is_supported(@step, @fitted, @findings)
+  claim has_places(@profile.planes, @blocked)
+
+  // An instruction leaves each blocked hole as it is, and so would going back to the base.
+  claim if @step is :fit(_, layout) {
+    agree_in(@blocked, @fitted, layout)
+      and if @findings is some(findings) { agree_in(@blocked, @fitted, findings.base.fitted) }
+  }
+
   claim every method except [confirm, change_kit, stop] { @fitted == old @fitted }
 
   // This isn't a claim about every Visit, so that a later change to the maximum can't make a stored
@@ -87,17 +96,29 @@ fn is_supported(step: Step, fitted: Layout, findings: Findings?) -> Bool {
   }
 }
 
-fn Visit.bench(self) -> Bench { Bench { planes: @profile.planes, kit: @kit, found: @found } }
+fn Visit.bench(self) -> Bench {
+  Bench { planes: @profile.planes, kit: @kit, found: @found, blocked: @blocked }
+}
 
-pub fn Visit.start(profile: Profile, kit: Kit, found: Layout, saved: List<Trial>) -> Visit {
-  claim succeeds == (fits_holes(profile.planes, found) and is_available(kit, found, found))
+pub fn Visit.start(
+  profile: Profile,
+  kit: Kit,
+  found: Layout,
+  saved: List<Trial>,
+  blocked: Places = [],
+) -> Visit {
+  claim succeeds
+    == (fits_holes(profile.planes, found)
+      and is_available(kit, found, found)
+      and has_places(profile.planes, blocked))
   claim if succeeds {
     (result.profile, result.kit, result.found, result.saved) == (profile, kit, found, saved)
-      and result.fitted == found
+      and (result.fitted, result.blocked) == (found, blocked)
   }
 
   Bench { planes: profile.planes, kit, found }.check(found)
-  Visit { profile, kit, found, saved, fitted: found }
+  check_blocked(profile.planes, blocked)
+  Visit { profile, kit, found, saved, fitted: found, blocked }
 }
 
 pub fn Visit.has_ended(self) -> Bool { @step is :passed | :stopped }
@@ -187,6 +208,7 @@ pub spec fn Visit.can_change_kit(self, kit: Kit, seen: Layout?) -> Bool {
   not @has_ended()
     and (seen is not none) == (@step is :fit(_, _))
     and Bench { ..@bench(), kit }.allows(seen else @fitted)
+    and agree_in(@blocked, @fitted, seen else @fitted)
     and if @findings is some(findings) { is_available(kit, @found, findings.base.fitted) }
 }
 
@@ -203,6 +225,7 @@ pub fn Visit.change_kit(edit self, kit: Kit, seen: Layout?) {
   fitted = copy (seen else @fitted)
   bench.check(fitted)
   if @findings is some(known) { bench.check(known.base.fitted) }
+  if not agree_in(@blocked, @fitted, fitted) { fail Refusal.hole_blocked }
   if @step is :measure(_) {
     @kit = kit
     return
@@ -267,34 +290,41 @@ pub data StoredVisit {
   step: Step,
   runs: List<Run>,
   findings: Findings?,
+  blocked: Places = [],
 }
 
 pub Visit is StandIn {
   fn stand_in(self) -> StoredVisit {
-    Visit { profile, kit, found, saved, fitted, step, runs, findings } = self
-    StoredVisit { profile, kit, found, saved, fitted, step, runs, findings }
+    Visit { profile, kit, found, saved, fitted, step, runs, findings, blocked } = self
+    StoredVisit { profile, kit, found, saved, fitted, step, runs, findings, blocked }
   }
 
   fn from_stand_in(take stored: StoredVisit) -> Visit? {
-    StoredVisit { profile, kit, found, saved, fitted, step, runs, findings } = take stored
+    StoredVisit { profile, kit, found, saved, fitted, step, runs, findings, blocked } = take stored
     bench = Bench { planes: profile.planes, kit, found }
     {
       if step is :stopped { check_holes(profile.planes, fitted) } else { bench.check(fitted) }
       if step is :fit(_, layout) { bench.check(layout) }
       if findings is some(known) { bench.check(known.base.fitted) }
+      check_blocked(profile.planes, blocked)
     } catch _ {
       return none
     }
 
     if findings is some(known) and not come_from_runs(known, saved, runs) { return none }
     if not is_supported(step, fitted, findings) { return none }
+    if step is :fit(_, layout) and findings is some(known) {
+      if not agree_in(blocked, fitted, layout) { return none }
+      if not agree_in(blocked, fitted, known.base.fitted) { return none }
+    }
+
     if step is :passed {
       Sample { fitted: measured, reading } = (try runs.last()).sample
       if measured != fitted or reading.size != profile.planes.size { return none }
       if not passes(reading, profile.tolerance) { return none }
     }
 
-    Visit { profile, kit, found, saved, fitted, step, runs, findings }
+    Visit { profile, kit, found, saved, fitted, step, runs, findings, blocked }
   }
 }
 

@@ -1,4 +1,4 @@
-import ./samples { fan, kit_of, narrow_rotor, ring, shown, usual_kit, weight }
+import ./samples { fan, holes, kit_of, narrow_rotor, ring, shown, usual_kit, weight }
 import ./wording
 
 fn started(found: Layout = []) -> Visit {
@@ -166,4 +166,22 @@ test "an unsafe instruction that an earlier build saved is undone without being 
   confirmed = StoredVisit { ..waiting, step: :measure(purpose), fitted: layout }
   visit = Visit.from_stand_in(confirmed) else panic("it still has to be read")
   expect wording.say(visit).starts_with("Do not run the machine")
+}
+
+test "a change of kit can't alter a blocked hole, but a stop can" {
+  found: Layout = [weight(1, 2, 5)]
+  var visit = Visit.start(fan(narrow_rotor().planes), usual_kit(), found, [], holes([2]))
+  visit.record(narrow_rotor().read(found))
+  altered: Layout = each([], [weight(1, 2, 10)], found + found)
+  expect visit.change_kit(usual_kit(), altered) fails :hole_blocked
+
+  visit.change_kit(usual_kit(), found + [weight(1, 3, 5)])
+  visit.stop(altered)
+  expect visit.fitted == altered and visit.blocked == holes([2])
+}
+
+test "a stored visit's blocked holes exist, and its instruction leaves them alone" {
+  stored = told_to_fit_a_trial().stand_in()
+  expect Visit.from_stand_in(StoredVisit { ..stored, blocked: holes([1, 3]) }) is not none
+  expect Visit.from_stand_in(StoredVisit { ..stored, blocked: holes([each(2, 9)]) }) is none
 }

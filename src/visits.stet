@@ -12,7 +12,9 @@ import ./state { database, Stamp, stamp, State, VisitRow }
 import ./trial { Trial }
 import ./views { VisitSummary, VisitView }
 import ./visit { Refusal, Visit }
-import ./weights { Kit, Layout, Misfit, fits_holes }
+import ./weights {
+  HoleNumber, Kit, Layout, Misfit, Place, Places, PlaneNumber, fits_holes, in_order,
+}
 
 pub fn add_routes(edit router: http.Router<Text>) {
   router.read("GET /machines/:id/visits", list)
@@ -45,18 +47,40 @@ fn show_report(_: SignedIn<Text>, request: Request, id: Str) -> Report {
   })
 }
 
-data NewVisit is Json { kit: Kit, found: Layout?, fresh_trials: Bool = false }
+// It isn't a Place, so that a hole that no profile could have gets the same error as any other.
+data ListedHole is Json { plane: Int, hole: Int }
+
+fn places_of(listed: [ListedHole]) -> Places {
+  in_order(listed.map(each => Place {
+    plane: PlaneNumber.of(each.plane) else fail misfit_error(:no_such_hole_to_block),
+    hole: HoleNumber.of(each.hole) else fail misfit_error(:no_such_hole_to_block),
+  }))
+}
+
+data NewVisit is Json {
+  kit: Kit,
+  found: Layout?,
+  blocked: List<ListedHole>?,
+  fresh_trials: Bool = false,
+}
 
 fn start(caller: SignedIn<Text>, request: Request, id: Str, new: NewVisit) -> Response {
+  blocked = new.blocked.map(listed => places_of(listed))
   database.write(request, caller, (state, tx) => {
-    row = first_row(state, id, new, stamp(tx))
+    row = first_row(state, id, new, blocked, stamp(tx))
     visit_id = tx.new_id()
     state.visits.insert(visit_id, row)
     Created(views.view(visit_id, row)).respond()
   })
 }
 
-fn first_row(state: State, id: Str, new: NewVisit, started: Stamp) -> VisitRow {
+fn first_row(
+  state: State,
+  id: Str,
+  new: NewVisit,
+  listed_holes: Places?,
+  started: Stamp,
+) -> VisitRow {
   claim if succeeds { result.machine == id and result.visit.kit == new.kit }
   claim if succeeds { result.visit.fitted == result.visit.found }
   claim if succeeds { fits_holes(result.visit.profile.planes, result.visit.found) }
@@ -70,6 +94,18 @@ fn first_row(state: State, id: Str, new: NewVisit, started: Stamp) -> VisitRow {
         and (row.visit.fitted.is_empty() or row.visit.profile.planes == result.visit.profile.planes)
     } else {
       result.visit.found.is_empty()
+    }
+  }
+
+  claim if succeeds {
+    if listed_holes is some(listed) {
+      result.visit.blocked == listed
+    } else if state.last_visit_id(id) is some(last)
+        and state.visits.row(last) is some(row)
+        and row.visit.profile.planes == result.visit.profile.planes {
+      result.visit.blocked == row.visit.blocked
+    } else {
+      result.visit.blocked.is_empty()
     }
   }
 
@@ -88,8 +124,12 @@ fn first_row(state: State, id: Str, new: NewVisit, started: Stamp) -> VisitRow {
 
   state.check_no_open_visit(id)
   found = new.found else left_behind(state, id, machine.profile)
+  blocked = listed_holes else left_blocked(state, id, machine.profile)
   saved: List<Trial> = if new.fresh_trials { [] } else { machine.response?.trials else [] }
-  visit = Visit.start(machine.profile, new.kit, found, saved) catch e { fail misfit_error(e) }
+  visit = Visit.start(machine.profile, new.kit, found, saved, blocked) catch e {
+    fail misfit_error(e)
+  }
+
   VisitRow { machine: id, revision: machine.revision, started, visit }
 }
 
@@ -112,6 +152,13 @@ fn left_behind(state: State, machine: Str, profile: Profile) -> Layout {
   }
 
   row.visit.fitted
+}
+
+// The holes that were blocked when the machine's last visit ended, if they're still the same holes.
+fn left_blocked(state: State, machine: Str, profile: Profile) -> Places {
+  last = state.last_visit_id(machine) else return []
+  row = state.visits.get(last) else panic("the index only has visits that exist")
+  if row.visit.profile.planes == profile.planes { row.visit.blocked } else { [] }
 }
 
 data NewReading is Json { step: Int, reading: Reading }
@@ -223,6 +270,8 @@ fn refusal_error(refusal: Refusal) -> error.Error {
       "An instruction is waiting, so list the weights that are on in `fitted`.",
       code: "weights_unknown",
     )
+    :hole_blocked =>
+      error.conflict("`fitted` changes what's in a blocked hole.", code: "hole_blocked")
   }
 }
 
@@ -230,6 +279,10 @@ fn misfit_error(misfit: Misfit) -> error.Error {
   match misfit {
     :no_such_hole => error.bad_request(
       "A weight is in a hole that the profile doesn't have.",
+      code: "no_such_hole",
+    )
+    :no_such_hole_to_block => error.bad_request(
+      "A blocked hole is one that the profile doesn't have.",
       code: "no_such_hole",
     )
     :over_limit => error.bad_request("A hole would hold more than its limit.", code: "over_limit")

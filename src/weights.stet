@@ -56,6 +56,12 @@ pub spec fn has_holes_for(planes: Planes, layout: [Weight]) -> Bool {
   }
 }
 
+pub spec fn has_places(planes: Planes, places: [Place]) -> Bool {
+  every place in places {
+    place.plane <= planes.size and place.hole <= planes[place.plane - 1].holes.size
+  }
+}
+
 // Every weight is in a hole that exists, and no hole holds more than its limit.
 pub spec fn fits_holes(planes: Planes, layout: [Weight]) -> Bool {
   every weight in layout {
@@ -82,7 +88,12 @@ pub spec fn Bench.allows(self, layout: [Weight]) -> Bool {
   fits_holes(@planes, layout) and is_available(@kit, @found, layout)
 }
 
-pub type Misfit = no_such_hole | over_limit | not_available | too_many_weights
+pub type Misfit =
+  | no_such_hole
+  | no_such_hole_to_block
+  | over_limit
+  | not_available
+  | too_many_weights
 
 // How much more a hole can take, in hundredths of a gram.
 pub fn room(layout: Layout, plane: PlaneNumber, number: HoleNumber, hole: Hole) -> Int {
@@ -98,19 +109,36 @@ pub fn check_holes(planes: Planes, layout: Layout) {
   }
 }
 
+pub fn check_blocked(planes: Planes, blocked: Places) {
+  claim succeeds == has_places(planes, blocked)
+
+  for place in blocked {
+    if planes.get(place.plane - 1)?.holes.get(place.hole - 1) is none {
+      fail Misfit.no_such_hole_to_block
+    }
+  }
+}
+
+pub fn in_order(take places: List<Place>) -> Places {
+  claim every place: Place { result.has(place) == (old places).has(place) }
+  claim every i in 1..result.size { result[i - 1] < result[i] }
+
+  places.sort()
+  places.dedup()
+  places
+}
+
 // The holes that are over their limits, by plane and then by hole.
 pub fn overloaded(planes: Planes, layout: Layout) -> List<Place> {
   claim every place: Place { result.has(place) == is_overloaded(planes, layout, place) }
   claim every i in 1..result.size { result[i - 1] < result[i] }
 
-  var places = layout.map(weight => weight.place()).filter(place => {
+  places = layout.map(weight => weight.place()).filter(place => {
     planes.get(place.plane - 1)?.holes.get(place.hole - 1) is some(hole)
       and room(layout, place.plane, place.hole, hole) < 0
   })
 
-  places.sort()
-  places.dedup()
-  places
+  in_order(places)
 }
 
 pub spec fn is_overloaded(planes: Planes, layout: [Weight], place: Place) -> Bool {

@@ -9,10 +9,16 @@ pub fn say(visit: Visit) -> Text {
     :fit(purpose, layout) => say_instruction(visit, purpose, layout.size)
     :measure(_) if visit.is_unsafe_to_run() => "Do not run the machine: the last change of weights is past the safe maximum. Undo it, and stop the visit with the weights that are then on."
     :measure(_) => "Run the machine at {visit.profile.rpm} rpm, and send each sensor's amplitude in {visit.profile.unit} and its phase."
-    :stuck(why) => explain(why)
+    :stuck(why) => say_stuck(visit, why)
     :passed => "The reading passes. Leave the weights as they are."
     :stopped => say_stopped(visit)
   }
+}
+
+fn say_stuck(visit: Visit, why: DeadEnd) -> Text {
+  holes = visit.blocked.map(hole => place(visit.profile.planes, hole))
+  if holes.is_empty() { return explain(why) }
+  "{explain(why)} These holes are blocked: {holes.join(", ")}."
 }
 
 fn say_stopped(visit: Visit) -> Text {

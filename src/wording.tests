@@ -1,4 +1,4 @@
-import ./samples { fan, kit_of, ring, shown, usual_kit, weight, wide_rotor }
+import ./samples { fan, holes, kit_of, ring, shown, usual_kit, weight, wide_rotor }
 
 test "a weight's size is given in full, and a plane by its name" {
   var profile = fan([ring(7, 100)])
@@ -63,4 +63,13 @@ test "a stop names each overloaded hole, and says not to run the machine" {
     == "The visit was stopped without a passing reading. "
       + "Over the load limit: wheel (plane 1) hole 4 (270°), wheel (plane 2) hole 1 (0°). "
       + "Do not run the machine until that's put right."
+}
+
+test "a dead end names each blocked hole" {
+  blocked = holes([4]) + holes([1], plane: 2)
+  var visit = Visit.start(fan([ring(4, 60), ring(4, 60)]), [], [], [], blocked)
+  visit.record([shown(8, 0), shown(8, 0)])
+  expect say(visit)
+    == "No safe trial from this kit changes the reading enough. Check the sensors and the kit. "
+      + "These holes are blocked: wheel (plane 1) hole 4 (270°), wheel (plane 2) hole 1 (0°)."
 }
