@@ -11,7 +11,8 @@ import ./weights { Bench, Layout, PlaneNumber, agree_in, agree_on, differ_only_o
 pub const max_runs = 100
 pub const max_failed_corrections = 3
 
-// Why a run is made. `undo` goes back to earlier weights, and measures them again.
+// Why a run is made. `baseline` is the first, or one that replaces a base that blocked holes keep
+// the rotor from going back to. `undo` goes back to earlier weights, and measures them again.
 pub type Purpose = baseline | trial(PlaneNumber) | correction | undo
 
 // What a run showed.
@@ -58,7 +59,10 @@ pub fn Findings.is_safe(self, profile: Profile, purpose: Purpose, layout: Layout
   match purpose {
     :trial(plane) => is_safe_change(profile, plane, @base.fitted, layout)
     :correction => is_safe_on_every_plane(profile, @base.fitted, layout)
-    :baseline | :undo => true
+    :baseline => every plane in 1..=profile.planes.size {
+      agree_on(plane, @base.fitted, layout) or is_safe_change(profile, plane, @base.fitted, layout)
+    }
+    :undo => true
   }
 }
 
@@ -75,6 +79,7 @@ fn Findings.influences(self, planes: Planes) -> List<Influence> {
 pub fn Findings.learn(edit self, planes: Planes, purpose: Purpose, sample: Sample) -> Verdict {
   proved require purpose is :baseline or @supports(purpose, sample.fitted)
   claim @base == old @base or @base == sample
+  claim if purpose is :baseline | :undo { @base == sample and @trials == old @trials }
 
   // Corrections are calculated from `base` and `trials`, so a trial that's too small is in neither.
   claim if purpose is :trial(_) and not is_clear_change((old @base).reading, sample.reading) {

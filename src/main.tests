@@ -619,6 +619,136 @@ test "blocked holes carry over to the next visit, until the planes are revised" 
   })
 }
 
+// A visit to a new fan that reads 8 at 180°, which has been told to fit 20 g in hole 1.
+fn told_a_trial(engineer: TestClient) -> Reply {
+  machine = approved_machine(fan(roomy_rotor(40).planes))
+  trial = measure(engineer, start_visit(engineer, machine, kit: ample_kit()), roomy_rotor(40))
+  expect weights_at(trial, "instruction.fit") == [weight(1, 1, 20)]
+  trial
+}
+
+// The same visit, once that trial has read 4 at 180°.
+fn told_a_correction(engineer: TestClient) -> Reply {
+  running = answer(engineer, told_a_trial(engineer), "confirm")
+  measure(engineer, running, roomy_rotor(40), [weight(1, 1, 20)])
+}
+
+fn is_refused(reply: Reply, status: Int, code: Str) -> Bool {
+  reply.status() == status and reply.text_at("error") == code
+}
+
+fn is_unchanged(reader: TestClient, shown: Reply) -> Bool {
+  reader.get("/visits/{shown.text_at("id")}").body == shown.body
+}
+
+test "a trial whose hole is blocked goes elsewhere, and the visit passes without that hole"
+    with scenarios {
+  with_server(() => {
+    ann = hire("ann")
+    trial = told_a_trial(ann)
+    expect trial.json_at("blocked") == "[]"
+    expect is_refused(answer(ann, trial, "holes", blocking([1])), 409, "weights_unknown")
+
+    moved = answer(ann, trial, "holes", blocking([1]) + listing("fitted", []))
+    expect moved.text_at("purpose") == "trial"
+    var on_rotor = List<Weight>()
+    last = work(ann, moved, roomy_rotor(40), edit on_rotor)
+    expect last.text_at("status") == "passed"
+    for at in 0..last.int_at("runs.size") {
+      expect weights_at(last, "runs.{at}.fitted").all(each => each.hole != 1)
+    }
+
+    expect report_of(ann, last).json_at("blocked") == `[{"plane":1,"hole":1}]`
+    expect is_refused(answer(ann, last, "holes", blocking([])), 409, "wrong_step")
+  })
+}
+
+test "a trial weight that seizes stays on, and costs one run but no trial" with scenarios {
+  with_server(() => {
+    (ann, sue, rotor) = (hire("ann"), hire("sue", "supervisor"), roomy_rotor(40))
+    seized = weight(1, 1, 20)
+    baseline =
+      answer(ann, told_a_correction(ann), "holes", blocking([1]) + listing("fitted", [seized]))
+    expect baseline.text_at("status") == "measure" and baseline.text_at("purpose") == "baseline"
+
+    told = measure(ann, baseline, rotor, [seized])
+    expect told.text_at("purpose") == "correction"
+    expect (weights_at(told, "instruction.remove") + weights_at(told, "instruction.fit")).all(
+      each => each.hole != 1
+    )
+    kit = `,"kit":` + json.encode(ample_kit())
+    expect is_refused(answer(ann, told, "kit", kit + listing("fitted", [])), 409, "hole_blocked")
+
+    var on_rotor: List<Weight> = [seized]
+    passed = work(ann, told, rotor, edit on_rotor)
+    expect passed.text_at("status") == "passed"
+    expect List.filled_by(passed.int_at("runs.size"), at => passed.text_at("runs.{at}.purpose"))
+      == ["baseline", "trial", "baseline", "correction"]
+    expect weights_at(report_of(ann, passed), "fitted").filter(each => each.hole == 1) == [seized]
+
+    machine = "/machines/{passed.text_at("machine")}"
+    expect save_response(sue, machine, passed).status() == 200
+    kill()
+    start([])
+    expect ann.get(machine).int_at("revision") == 1
+      and ann.get(machine).json_at("approval") != "null"
+
+    next = start_visit(ann, machine)
+    expect next.json_at("blocked") == `[{"plane":1,"hole":1}]`
+    expect answer(ann, next, "stop", listing("fitted", [])).status() == 200
+    expect start_visit(ann, machine, blocking([])).json_at("blocked") == "[]"
+  })
+}
+
+test "with every hole blocked a visit is stuck, until its engineer frees them" with scenarios {
+  with_server(() => {
+    (ann, sue, rotor) = (hire("ann"), hire("sue", "supervisor"), roomy_rotor(40))
+    machine = approved_machine(fan(rotor.planes))
+    first = start_visit(ann, machine, blocking([8, 7, 6, 5, 4, 3, 3, 2, 1]), ample_kit())
+    expect first.json_at("blocked") == json.encode(holes([1, 2, 3, 4, 5, 6, 7, 8]))
+
+    stuck = measure(ann, first, rotor)
+    expect stuck.text_at("status") == "stuck" and stuck.text_at("dead_end") == "no_usable_trial"
+    expect stuck.text_at("say").contains("blocked: wheel hole 1 (0°), ")
+    expect is_refused(answer(ann, stuck, "holes", blocking([9])), 400, "no_such_hole")
+    expect answer(sue, stuck, "holes", blocking([])).status() == 403
+    expect weights_at(answer(ann, stuck, "holes", blocking([])), "instruction.fit")
+      == [weight(1, 1, 20)]
+  })
+}
+
+test "a hole can't be blocked with unsafe weights in it, but the visit can be stopped"
+    with scenarios {
+  with_server(() => {
+    ann = hire("ann")
+    (trial, fitted) = (told_a_trial(ann), listing("fitted", List.filled(3, weight(1, 1, 100))))
+    refused = answer(ann, trial, "holes", blocking([1]) + fitted)
+    expect is_refused(refused, 409, "unsafe_weights") and is_unchanged(ann, trial)
+    expect refused.text_at("message").starts_with("Do not run the machine")
+    expect answer(ann, trial, "stop", fitted).status() == 200
+  })
+}
+
+test "when blocking a hole races with the confirmation that fills it, just one counts"
+    with scenarios {
+  with_server(() => {
+    ann = hire("ann")
+    trial = told_a_trial(ann)
+    statuses = simulate(only: [], () => tasks.map_index(2, i => {
+      if i == 0 {
+        answer(ann, trial, "holes", blocking([1]) + listing("fitted", [])).status()
+      } else {
+        answer(ann, trial, "confirm").status()
+      }
+    }))
+
+    expect statuses.sorted() == [200, 409]
+    shown = ann.get("/visits/{trial.text_at("id")}")
+    expect (shown.int_at("blocked.size"), shown.int_at("fitted.size"))
+      == if statuses[0] == 200 { (1, 0) } else { (0, 1) }
+  })
+}
+
 test "when a confirmation races with its repeat and a stop, just one counts" with scenarios {
   with_server(() => {
     (ann, boss, rotor) = (hire("ann"), log_in("boss"), narrow_rotor())
@@ -679,7 +809,7 @@ fn set_up_staff(name: Str) -> Customer {
   var on_rotor = List<Weight>()
   first =
     answer(engineer, start_visit(engineer, machine), "kit", `,"kit":` + json.encode(usual_kit()))
-  passed = work(engineer, first, rotor, edit on_rotor)
+  passed = work(engineer, answer(engineer, first, "holes", blocking([5])), rotor, edit on_rotor)
   expect save_response(supervisor, machine, passed).status() == 200
   expect answer(engineer, start_visit(engineer, machine), "stop").status() == 200
 

@@ -14,7 +14,7 @@ pub type Step = fit(Purpose, Layout) | measure(Purpose) | stuck(DeadEnd) | passe
 
 pub data Run { purpose: Purpose, sample: Sample, verdict: Verdict }
 
-pub type Refusal = wrong_step | wrong_sensors | weights_unknown | hole_blocked
+pub type Refusal = wrong_step | wrong_sensors | weights_unknown | hole_blocked | unsafe_weights
 
 // `findings` is none until the first run. `saved` is the response that the visit began with.
 pub type Visit {
@@ -53,7 +53,9 @@ pub type Visit {
       and if @findings is some(findings) { agree_in(@blocked, @fitted, findings.base.fitted) }
   }
 
-  claim every method except [confirm, change_kit, stop] { @fitted == old @fitted }
+  claim every method except [confirm, change_kit, change_holes, change_bench, stop] {
+    @fitted == old @fitted
+  }
 
   // This isn't a claim about every Visit, so that a later change to the maximum can't make a stored
   // one unreadable.
@@ -63,13 +65,18 @@ pub type Visit {
     }
   }
 
+  // No method leads to an unsafe run, whoever chose the weights.
+  claim every method {
+    if @is_unsafe_to_run() { (old self).is_unsafe_to_run() }
+  }
+
   // After three corrections have failed, no method comes up with another, or with a trial. All that
-  // can follow is an undo, or the run for an instruction that was already waiting.
+  // can follow is an undo, a baseline, or the run for an instruction that was already waiting.
   claim every method {
     if @runs.count(run => run.verdict is :unexpected) >= 3
         and @step != old @step
         and @step is :fit(purpose, _) | :measure(purpose) {
-      purpose is :undo or (@step is :measure(_) and old @step == :fit(purpose, @fitted))
+      purpose is :undo | :baseline or (@step is :measure(_) and old @step == :fit(purpose, @fitted))
     }
   }
 
@@ -88,10 +95,10 @@ fn come_from_runs(findings: Findings, saved: [Trial], runs: [Run]) -> Bool {
 // Whether the run that's being prepared or waited for could serve its purpose.
 fn is_supported(step: Step, fitted: Layout, findings: Findings?) -> Bool {
   match (step, findings) {
+    (:measure(:baseline), _) => true
     (:fit(purpose, layout), some(known)) => known.supports(purpose, layout)
     (:measure(purpose), some(known)) => known.supports(purpose, fitted)
-    (:measure(purpose), none) => purpose is :baseline
-    (:fit(_, _) | :stuck(_), none) => false
+    (:fit(_, _) | :measure(_) | :stuck(_), none) => false
     else => true
   }
 }
@@ -218,22 +225,68 @@ pub fn Visit.change_kit(edit self, kit: Kit, seen: Layout?) {
   claim succeeds == (old self).can_change_kit(kit, seen)
   claim if fails { identical(self, old self) }
   claim if succeeds { @kit == kit and @fitted == (seen else old @fitted) }
+  claim @blocked == old @blocked
 
-  if @has_ended() or (seen is not none and @step is not :fit(_, _)) { fail Refusal.wrong_step }
-  if seen is none and @step is :fit(_, _) { fail Refusal.weights_unknown }
+  fitted = @weights_on(seen)
   bench = Bench { ..@bench(), kit }
-  fitted = copy (seen else @fitted)
   bench.check(fitted)
   if @findings is some(known) { bench.check(known.base.fitted) }
   if not agree_in(@blocked, @fitted, fitted) { fail Refusal.hole_blocked }
+  @change_bench(kit, copy @blocked, fitted)
+}
+
+pub spec fn Visit.can_change_holes(self, blocked: Places, seen: Layout?) -> Bool {
+  not @has_ended()
+    and (seen is not none) == (@step is :fit(_, _))
+    and has_places(@profile.planes, blocked)
+    and @bench().allows(seen else @fitted)
+    and not @would_need_unsafe_baseline(blocked, seen else @fitted)
+}
+
+// The engineer lists every hole that they can't use. `seen` is as for a change of kit.
+pub fn Visit.change_holes(edit self, blocked: Places, seen: Layout?) {
+  claim succeeds == (old self).can_change_holes(blocked, seen)
+  claim if fails { identical(self, old self) }
+  claim if succeeds { @blocked == blocked and @fitted == (seen else old @fitted) }
+  claim @kit == old @kit
+
+  fitted = @weights_on(seen)
+  check_blocked(@profile.planes, blocked)
+  @bench().check(fitted)
+  if @would_need_unsafe_baseline(blocked, fitted) { fail Refusal.unsafe_weights }
+  @change_bench(copy @kit, blocked, fitted)
+}
+
+fn Visit.would_need_unsafe_baseline(self, blocked: Places, fitted: Layout) -> Bool {
+  @findings is some(findings)
+    and not agree_in(blocked, fitted, findings.base.fitted)
+    and not findings.is_safe(@profile, :baseline, fitted)
+}
+
+// Fails unless the visit is open, and `seen` is listed just when an instruction is waiting.
+fn Visit.weights_on(self, seen: Layout?) -> Layout {
+  if @has_ended() or (seen is not none and @step is not :fit(_, _)) { fail Refusal.wrong_step }
+  if seen is none and @step is :fit(_, _) { fail Refusal.weights_unknown }
+  seen else @fitted
+}
+
+// A waiting run goes ahead, but an instruction or a dead end is worked out again.
+fn Visit.change_bench(edit self, kit: Kit, blocked: Places, fitted: Layout) {
+  proved require not @has_ended() and (@step is :fit(_, _) or fitted == @fitted)
+  proved require has_places(@profile.planes, blocked)
+  proved require Bench { ..@bench(), kit }.allows(fitted)
+  proved require if @findings is some(known) { Bench { ..@bench(), kit }.allows(known.base.fitted) }
+  proved require @step is :measure(_) or not @would_need_unsafe_baseline(blocked, fitted)
+  claim (@kit, @blocked, @fitted) == (kit, blocked, fitted)
+
   if @step is :measure(_) {
-    @kit = kit
+    self = Visit { ..self, kit, blocked }
     return
   }
 
   var findings = @findings else panic("an instruction or a dead end follows a run")
-  step = @next_step(bench, fitted, edit findings)
-  self = Visit { ..self, kit, fitted, step, findings }
+  step = @next_step(Bench { ..@bench(), kit, blocked }, fitted, edit findings)
+  self = Visit { ..self, kit, blocked, fitted, step, findings }
 }
 
 fn Visit.next_step(self, bench: Bench, fitted: Layout, edit findings: Findings) -> Step {
@@ -243,6 +296,11 @@ fn Visit.next_step(self, bench: Bench, fitted: Layout, edit findings: Findings) 
   claim result is not (:passed | :stopped)
   claim if bench.allows(findings.base.fitted) and result is :fit(_, layout) { bench.allows(layout) }
 
+  // It asks for a baseline just when the rotor can't go back to the base, and then drops nothing.
+  claim (result is :measure(:baseline)) == not agree_in(bench.blocked, fitted, findings.base.fitted)
+  claim if result is :measure(:baseline) { findings == old findings }
+
+  if not agree_in(bench.blocked, fitted, findings.base.fitted) { return :measure(:baseline) }
   failure_count = @runs.count(run => run.verdict is :unexpected)
   match findings.advise(@profile, bench, fitted, @runs.size, failure_count) {
     :stuck(why) => :stuck(why)

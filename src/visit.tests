@@ -1,4 +1,4 @@
-import ./samples { fan, holes, kit_of, narrow_rotor, ring, shown, usual_kit, weight }
+import ./samples { ample_kit, fan, holes, kit_of, narrow_rotor, ring, shown, usual_kit, weight }
 import ./wording
 
 fn started(found: Layout = []) -> Visit {
@@ -91,7 +91,7 @@ test "a stored step has to suit what the visit has found" {
   for purpose in [Purpose.correction, :trial(2), :undo, :baseline] {
     expect Visit.from_stand_in(StoredVisit { ..stored, step: :fit(purpose, layout) }) is none
     running = StoredVisit { ..stored, step: :measure(purpose), fitted: layout }
-    expect Visit.from_stand_in(running) is none
+    expect (Visit.from_stand_in(running) is none) == (purpose is not :baseline)
   }
 }
 
@@ -184,4 +184,83 @@ test "a stored visit's blocked holes exist, and its instruction leaves them alon
   stored = told_to_fit_a_trial().stand_in()
   expect Visit.from_stand_in(StoredVisit { ..stored, blocked: holes([1, 3]) }) is not none
   expect Visit.from_stand_in(StoredVisit { ..stored, blocked: holes([each(2, 9)]) }) is none
+}
+
+// Does as it's told on a fan with roomy holes, and sends each of these amplitudes at 180°. Its
+// first trial is 20 g in hole 1.
+fn after(amplitudes: [F64]) -> Visit {
+  var visit = Visit.start(fan([ring(8, 500)]), ample_kit(), [], [])
+  for amplitude in amplitudes {
+    if visit.step is :fit(_, _) { visit.confirm() }
+    visit.record([shown(amplitude, 180)])
+  }
+
+  visit
+}
+
+test "a hole that's blocked while a run waits leaves that run as it is" {
+  var visit = after([8])
+  visit.confirm()
+  expect visit.change_holes(holes([1]), []) fails :wrong_step
+  visit.change_holes(holes([1]), none)
+  expect visit.step is :measure(:trial(1))
+
+  visit.record([shown(4, 180)])
+  expect visit.step is :measure(:baseline) and visit.trials().size == 1
+  visit.change_holes([], none)
+  expect visit.step is :measure(:baseline)
+}
+
+test "a trial that was too small and seized is followed by a baseline, and a heavier one" {
+  var visit = after([8, 7.9])
+  visit.change_holes(holes([1]), [weight(1, 1, 20)])
+  visit.record([shown(7.9, 180)])
+  expect visit.step is :fit(:trial(1), _)
+  expect visit.instruction() == Instruction { remove: [], fit: [weight(1, 2, 50)] }
+}
+
+test "a hole that can't take back its old weight calls for a baseline too" {
+  var visit = Visit.start(fan([ring(4, 20)]), [], [weight(1, 2, 20)], [])
+  visit.record([shown(8, 90)])
+  visit.change_holes(holes([2]), [])
+  expect visit.step is :measure(:baseline) and visit.fitted.is_empty()
+}
+
+test "a failed correction that seizes is measured and not undone, and still counts" {
+  var visit = after([8, 4, 12, 8, 4, 12, 8, 4, 12])
+  expect visit.step is :fit(:undo, _)
+  seized = copy visit.fitted
+  visit.change_holes(holes([1]), seized)
+  expect visit.step is :measure(:baseline)
+
+  visit.record([shown(12, 180)])
+  expect visit.step is :stuck(:corrections_failed) and visit.fitted == seized
+  visit.change_holes([], none)
+  expect visit.step is :stuck(:corrections_failed)
+}
+
+test "unsafe weights are refused just when they'd have to be run as a baseline" {
+  var visit = after([8])
+  heavy: Layout = List.filled(3, weight(1, 2, 100))
+  expect visit.change_holes(holes([1]), heavy + [weight(1, 1, 10)]) fails :unsafe_weights
+  expect visit.change_holes(holes([1]), [weight(1, 1, 25)]) fails :not_available
+
+  visit.change_holes(holes([1]), heavy)
+  expect visit.instruction() == Instruction { remove: heavy, fit: [weight(1, 2, 20)] }
+}
+
+test "a baseline isn't run with huge weights that cancel" {
+  var visit = Visit.start(fan([ring(8, 500)]), kit_of(2, [20, 300]), [], [])
+  visit.record([shown(8, 180)])
+  expect visit.change_holes(holes([1]), [
+    weight(1, 1, 300),
+    weight(1, 5, 300),
+  ]) fails :unsafe_weights
+}
+
+test "a change of holes may put right what was said to be in a blocked one" {
+  var visit = after([8])
+  visit.change_holes(holes([1]), [])
+  visit.change_holes(holes([1]), [weight(1, 1, 20)])
+  expect visit.step is :measure(:baseline)
 }

@@ -23,6 +23,7 @@ pub fn add_routes(edit router: http.Router<Text>) {
   router.write("POST /visits/:id/readings", record)
   router.write("POST /visits/:id/confirm", confirm)
   router.write("POST /visits/:id/kit", change_kit)
+  router.write("POST /visits/:id/holes", change_holes)
   router.write("POST /visits/:id/stop", stop)
   router.read("GET /visits/:id/report", show_report)
 }
@@ -179,13 +180,24 @@ fn change_kit(caller: SignedIn<Text>, request: Request, id: Str, new: NewKit) ->
   take_step(caller, request, id, new.step, :change_kit(new.kit, new.fitted))
 }
 
+data NewHoles is Json { step: Int, blocked: List<ListedHole>, fitted: Layout? }
+
+fn change_holes(caller: SignedIn<Text>, request: Request, id: Str, new: NewHoles) -> Response {
+  take_step(caller, request, id, new.step, :change_holes(places_of(new.blocked), new.fitted))
+}
+
 data Stop is Json { step: Int, fitted: Layout? }
 
 fn stop(caller: SignedIn<Text>, request: Request, id: Str, wanted: Stop) -> Response {
   take_step(caller, request, id, wanted.step, :stop(wanted.fitted))
 }
 
-type Event = record(Reading) | confirm | change_kit(Kit, Layout?) | stop(Layout?)
+type Event =
+  | record(Reading)
+  | confirm
+  | change_kit(Kit, Layout?)
+  | change_holes(Places, Layout?)
+  | stop(Layout?)
 
 fn take_step(
   caller: SignedIn<Text>,
@@ -216,9 +228,13 @@ fn next_row(row: VisitRow, step: Int, event: Event, now: Stamp) -> VisitRow {
       :confirm => was.step is :fit(_, layout) and result.visit.fitted == layout
       :change_kit(kit, seen) =>
         result.visit.fitted == (seen else was.fitted) and result.visit.kit == kit
+      :change_holes(blocked, seen) =>
+        result.visit.fitted == (seen else was.fitted) and result.visit.blocked == blocked
       :stop(seen) => result.visit.fitted == (seen else was.fitted) and result.visit.step is :stopped
     }
   }
+
+  claim if succeeds and event is not :change_holes(_, _) { result.visit.blocked == was.blocked }
 
   // An instruction may be partly carried out, so it's only dropped if someone says what's on.
   claim if succeeds and was.step is :fit(_, _) and event is not :confirm {
@@ -244,12 +260,13 @@ spec fn is_acceptable(visit: Visit, event: Event) -> Bool {
     :record(reading) => visit.step is :measure(_) and reading.size == visit.profile.planes.size
     :confirm => visit.step is :fit(_, _)
     :change_kit(kit, seen) => visit.can_change_kit(kit, seen)
+    :change_holes(blocked, seen) => visit.can_change_holes(blocked, seen)
     :stop(seen) => visit.can_stop(seen)
   }
 }
 
 spec fn listed_weights(event: Event) -> Layout? {
-  if event is :change_kit(_, seen) | :stop(seen) { seen } else { none }
+  if event is :change_kit(_, seen) | :change_holes(_, seen) | :stop(seen) { seen } else { none }
 }
 
 fn apply(edit visit: Visit, event: Event) {
@@ -257,6 +274,7 @@ fn apply(edit visit: Visit, event: Event) {
     :record(reading) => visit.record(reading)
     :confirm => visit.confirm()
     :change_kit(kit, seen) => visit.change_kit(kit, seen)
+    :change_holes(blocked, seen) => visit.change_holes(blocked, seen)
     :stop(seen) => visit.stop(seen)
   }
 }
@@ -269,6 +287,10 @@ fn refusal_error(refusal: Refusal) -> error.Error {
     :weights_unknown => error.conflict(
       "An instruction is waiting, so list the weights that are on in `fitted`.",
       code: "weights_unknown",
+    )
+    :unsafe_weights => error.conflict(
+      "Do not run the machine: those weights are an unsafe change. Put that right in the free holes and list them again, or stop the visit.",
+      code: "unsafe_weights",
     )
     :hole_blocked =>
       error.conflict("`fitted` changes what's in a blocked hole.", code: "hole_blocked")

@@ -8,11 +8,27 @@ pub fn say(visit: Visit) -> Text {
   match visit.step {
     :fit(purpose, layout) => say_instruction(visit, purpose, layout.size)
     :measure(_) if visit.is_unsafe_to_run() => "Do not run the machine: the last change of weights is past the safe maximum. Undo it, and stop the visit with the weights that are then on."
-    :measure(_) => "Run the machine at {visit.profile.rpm} rpm, and send each sensor's amplitude in {visit.profile.unit} and its phase."
+    :measure(:baseline) if not visit.runs.is_empty() => say_new_baseline(visit)
+    :measure(_) => say_run(visit)
     :stuck(why) => say_stuck(visit, why)
     :passed => "The reading passes. Leave the weights as they are."
     :stopped => say_stopped(visit)
   }
+}
+
+fn say_run(visit: Visit) -> Text {
+  "Run the machine at {visit.profile.rpm} rpm, and send each sensor's amplitude in {visit.profile.unit} and its phase."
+}
+
+fn say_new_baseline(visit: Visit) -> Text {
+  var sentences = List<Text>()
+  if visit.runs.last() is some(run) and remark(run.verdict) is some(text) { sentences.push(text) }
+  sentences.push(
+    "A blocked hole holds something other than it did in the run that the guide calculates from, so a new baseline is needed."
+  )
+  sentences.push("Leave the weights as they are.")
+  sentences.push(say_run(visit))
+  sentences.join(" ")
 }
 
 fn say_stuck(visit: Visit, why: DeadEnd) -> Text {

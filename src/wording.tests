@@ -73,3 +73,16 @@ test "a dead end names each blocked hole" {
     == "No safe trial from this kit changes the reading enough. Check the sensors and the kit. "
       + "These holes are blocked: wheel (plane 1) hole 4 (270°), wheel (plane 2) hole 1 (0°)."
 }
+
+test "a new baseline is explained" {
+  var visit = Visit.start(fan([ring(4, 60)]), kit_of(1, [20]), [], [])
+  visit.record([shown(8, 0)])
+  visit.confirm()
+  visit.change_holes(holes([3]), none)
+  visit.record([shown(8, 0)])
+  expect say(visit)
+    == "That trial barely changed the reading, so it won't be used. "
+      + "A blocked hole holds something other than it did in the run that the guide calculates from, "
+      + "so a new baseline is needed. Leave the weights as they are. "
+      + "Run the machine at 1480 rpm, and send each sensor's amplitude in mm/s and its phase."
+}
