@@ -1,5 +1,5 @@
 // Chooses the real weights that should stop a rotor from shaking.
-import ./profile { Profile, max_planes }
+import ./profile { Profile, Tolerance, max_planes }
 import ./reading { worst }
 import ./response { Influence, largest, predict, shaking }
 import ./safety { Limit, is_safe_on_every_plane, safe_maximum }
@@ -53,7 +53,12 @@ pub fn correction(
   for first in influences { best = problem.better(best, problem.plan_from(first)) }
 
   if not is_safe_on_every_plane(profile, base.fitted, best) { return none }
-  if problem.expected(best) <= max(tolerance, now * worth_a_run) { best } else { none }
+  if problem.expected(best) <= most_to_leave(base, profile.tolerance) { best } else { none }
+}
+
+// The most vibration that a correction may be expected to leave, and still be worth a run.
+pub fn most_to_leave(base: Sample, tolerance: Tolerance) -> F64 {
+  max(F64(tolerance), F64(worst(base.reading)) * worth_a_run)
 }
 
 spec fn changes_only_known_planes(influences: [Influence], from: Layout, to: Layout) -> Bool {

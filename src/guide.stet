@@ -1,5 +1,5 @@
 // Decides what to run next, from what a visit's runs have shown so far.
-import ./correction { correction }
+import ./correction { correction, most_to_leave }
 import ./profile { Hundredths, Planes, Profile, max_planes }
 import ./reading { worst }
 import ./response { Influence, largest, predict, weight_added }
@@ -10,6 +10,10 @@ import ./weights { Bench, Layout, PlaneNumber, agree_in, agree_on, differ_only_o
 
 pub const max_runs = 100
 pub const max_failed_corrections = 3
+
+// Sines and cosines are rounded, which mustn't count against weights that are just enough. This is
+// far below the smallest step of a weight or a reading.
+const rounding = 0.000_001
 
 // Why a run is made. `baseline` is the first, or one that replaces a base that blocked holes keep
 // the rotor from going back to. `undo` goes back to earlier weights, and measures them again.
@@ -63,6 +67,26 @@ pub fn Findings.is_safe(self, profile: Profile, purpose: Purpose, layout: Layout
       agree_on(plane, @base.fitted, layout) or is_safe_change(profile, plane, @base.fitted, layout)
     }
     :undo => true
+  }
+}
+
+// Whether `fitted`, which the engineer chose in place of `asked`, is worth running for this
+// purpose.
+pub fn Findings.is_served_by(
+  self,
+  profile: Profile,
+  purpose: Purpose,
+  asked: Layout,
+  fitted: Layout,
+) -> Bool {
+  if not @supports(purpose, fitted) { return false }
+  planes = profile.planes
+  match purpose {
+    :trial(plane) => weight_added(planes, plane, @base.fitted, fitted).size() + rounding
+      >= weight_added(planes, plane, @base.fitted, asked).size() / 2
+    :correction => largest(predict(planes, @influences(planes), @base, fitted))
+      <= most_to_leave(@base, profile.tolerance) + rounding
+    :baseline | :undo => true
   }
 }
 
@@ -122,7 +146,8 @@ fn Findings.learn_from_trial(
   }
 
   grams = weight_added(planes, plane, @base.fitted, sample.fitted).size()
-  @too_light[plane - 1] = Hundredths.from_float(grams, :up) else panic("real weights are finite")
+  tried = Hundredths.from_float(grams, :up) else panic("real weights are finite")
+  @too_light[plane - 1] = max(@too_light[plane - 1], tried)  // The engineer may have fitted less.
   :trial_too_small
 }
 

@@ -676,6 +676,7 @@ test "a trial weight that seizes stays on, and costs one run but no trial" with 
     expect (weights_at(told, "instruction.remove") + weights_at(told, "instruction.fit")).all(
       each => each.hole != 1
     )
+    expect is_refused(answer(ann, told, "confirm", listing("fitted", [])), 409, "hole_blocked")
     kit = `,"kit":` + json.encode(ample_kit())
     expect is_refused(answer(ann, told, "kit", kit + listing("fitted", [])), 409, "hole_blocked")
 
@@ -726,6 +727,63 @@ test "a hole can't be blocked with unsafe weights in it, but the visit can be st
     expect is_refused(refused, 409, "unsafe_weights") and is_unchanged(ann, trial)
     expect refused.text_at("message").starts_with("Do not run the machine")
     expect answer(ann, trial, "stop", fitted).status() == 200
+  })
+}
+
+test "a trial that went in another hole is recorded and calculated from as it was fitted"
+    with scenarios {
+  with_server(() => {
+    (ann, rotor) = (hire("ann"), roomy_rotor(40))
+    var on_rotor: List<Weight> = [weight(1, 3, 20)]
+    running = answer(ann, told_a_trial(ann), "confirm", listing("fitted", on_rotor))
+    told = measure(ann, running, rotor, on_rotor)
+    expect weights_at(told, "runs.1.fitted") == on_rotor
+    expect told.json_at("runs.1.reading") == `[{"amplitude":8.944,"degrees":153.43}]`
+    expect told.text_at("runs.1.verdict") == "trial_accepted"
+
+    last = work(ann, told, rotor, edit on_rotor)
+    expect last.text_at("status") == "passed" and last.int_at("runs.size") == 3
+  })
+}
+
+test "another trial is only run if it's from the kit, safe and heavy enough" with scenarios {
+  with_server(() => {
+    ann = hire("ann")
+    half = answer(ann, told_a_trial(ann), "confirm", listing("fitted", [weight(1, 1, 10)]))
+    expect half.text_at("status") == "measure" and half.text_at("purpose") == "trial"
+
+    opposed: List<Weight> = [weight(1, 1, 20), weight(1, 5, 20)]
+    for on_rotor in [opposed, List.filled(3, weight(1, 1, 100))] {
+      trial = told_a_trial(ann)
+      held = answer(ann, trial, "confirm", listing("fitted", on_rotor))
+      expect weights_at(held, "fitted") == on_rotor and held.text_at("status") == "fit"
+      expect held.int_at("step") == trial.int_at("step") + 1
+      expect held.text_at("say").starts_with("Do not run the machine as it is")
+
+      kill()
+      start([])
+      expect is_unchanged(ann, held)
+      expect is_refused(measure(ann, held, roomy_rotor(40)), 409, "wrong_step")
+      expect weights_at(answer(ann, held, "confirm"), "fitted") == [weight(1, 1, 20)]
+    }
+
+    trial = told_a_trial(ann)
+    strange = answer(ann, trial, "confirm", listing("fitted", [weight(1, 1, 25)]))
+    expect is_refused(strange, 400, "not_available") and is_unchanged(ann, trial)
+  })
+}
+
+test "another correction is only run if it promises a gain" with scenarios {
+  with_server(() => {
+    (ann, pair) = (hire("ann"), List.filled(2, weight(1, 1, 20)))
+    running = answer(ann, told_a_correction(ann), "confirm", listing("fitted", pair))
+    expect running.text_at("status") == "measure" and running.text_at("purpose") == "correction"
+    report = report_of(ann, measure(ann, running, roomy_rotor(40), pair))
+    expect report.json_at("passed") == "true" and weights_at(report, "fitted") == pair
+
+    held = answer(ann, told_a_correction(ann), "confirm", listing("fitted", [weight(1, 5, 50)]))
+    expect held.text_at("status") == "fit" and held.int_at("runs.size") == 2
+    expect held.text_at("say").contains("Take 50 g out of wheel hole 5 (180°).")
   })
 }
 

@@ -17,6 +17,8 @@ pub data Run { purpose: Purpose, sample: Sample, verdict: Verdict }
 pub type Refusal = wrong_step | wrong_sensors | weights_unknown | hole_blocked | unsafe_weights
 
 // `findings` is none until the first run. `saved` is the response that the visit began with.
+// `is_held_back` is set while an instruction waits with weights on that were confirmed, but can't
+// be run.
 pub type Visit {
   pub readonly profile: Profile,
   pub readonly kit: Kit,
@@ -25,6 +27,7 @@ pub type Visit {
   pub readonly fitted: Layout,
   pub readonly blocked: Places = [],
   pub readonly step: Step = :measure(:baseline),
+  pub readonly is_held_back: Bool = false,
   pub readonly runs: List<Run> = [],
   findings: Findings? = none,
 }
@@ -76,7 +79,8 @@ pub type Visit {
     if @runs.count(run => run.verdict is :unexpected) >= 3
         and @step != old @step
         and @step is :fit(purpose, _) | :measure(purpose) {
-      purpose is :undo | :baseline or (@step is :measure(_) and old @step == :fit(purpose, @fitted))
+      purpose is :undo | :baseline
+        or (@step is :measure(_) and old @step is :fit(asked_for, _) and asked_for == purpose)
     }
   }
 
@@ -161,12 +165,19 @@ pub fn Visit.is_unsafe_to_run(self) -> Bool {
     and not findings.is_safe(@profile, purpose, @fitted)
 }
 
-// The engineer has carried out the instruction.
-pub fn Visit.confirm(edit self) {
-  claim succeeds == ((old self).instruction() is not none)
+pub spec fn Visit.can_confirm(self, seen: Layout?) -> Bool {
+  @step is :fit(_, _)
+    and if seen is some(listed) {
+      @bench().allows(listed) and agree_in(@blocked, @fitted, listed)
+    }
+}
+
+// The engineer has carried out the instruction, or has fitted `seen` instead.
+pub fn Visit.confirm(edit self, seen: Layout? = none) {
+  claim succeeds == (old self).can_confirm(seen)
   claim if fails { identical(self, old self) }
   claim if succeeds { not @is_unsafe_to_run() }
-  claim if (old self).instruction() is some(done) {
+  claim if seen is none and (old self).instruction() is some(done) {
     every weight: Weight {
       @fitted.count(w => w == weight)
         == (old @fitted).count(w => w == weight)
@@ -175,12 +186,43 @@ pub fn Visit.confirm(edit self) {
     }
   }
 
-  :fit(purpose, layout) = copy @step else fail Refusal.wrong_step
-  @fitted = layout
-  @step = :measure(purpose)
-  if @is_unsafe_to_run() and @findings is some(findings) {
-    @step = :fit(:undo, findings.base.fitted)
+  claim if succeeds and seen is some(listed) { is_permutation(@fitted, listed) }
+
+  // Other weights are run just when they're safe and serve the purpose. Otherwise the engineer is
+  // warned, and led on to the weights that were asked for.
+  claim if succeeds
+      and old @step is :fit(purpose, asked)
+      and old @findings is some(known)
+      and known.is_safe(@profile, purpose, asked) {
+    if @fitted == asked
+        or (known.is_safe(@profile, purpose, @fitted)
+          and known.is_served_by(@profile, purpose, asked, @fitted)) {
+      @step == :measure(purpose) and not @is_held_back
+    } else {
+      @step == old @step and @is_held_back
+    }
   }
+
+  :fit(purpose, asked) = copy @step else fail Refusal.wrong_step
+  var fitted = copy asked
+  if seen is some(listed) {
+    @bench().check(listed)
+    if not agree_in(@blocked, @fitted, listed) { fail Refusal.hole_blocked }
+    if listed.sorted() != asked.sorted() { fitted = listed }
+  }
+
+  findings = @findings else panic("an instruction follows a run")
+  is_as_asked = fitted == asked
+  is_worth_running = is_as_asked or findings.is_served_by(@profile, purpose, asked, fitted)
+  step: Step = if is_worth_running and findings.is_safe(@profile, purpose, fitted) {
+    :measure(purpose)
+  } else if findings.is_safe(@profile, purpose, asked) {
+    :fit(purpose, asked)
+  } else {
+    step_toward(:undo, findings.base.fitted, fitted)  // It was asked for under looser limits.
+  }
+
+  self = Visit { ..self, fitted, step, is_held_back: not is_as_asked and step is :fit(_, _) }
 }
 
 // The engineer has run the machine with the fitted weights.
@@ -286,7 +328,8 @@ fn Visit.change_bench(edit self, kit: Kit, blocked: Places, fitted: Layout) {
 
   var findings = @findings else panic("an instruction or a dead end follows a run")
   step = @next_step(Bench { ..@bench(), kit, blocked }, fitted, edit findings)
-  self = Visit { ..self, kit, blocked, fitted, step, findings }
+  is_held_back = @is_held_back and step is :fit(_, _) and fitted.sorted() == @fitted.sorted()
+  self = Visit { ..self, kit, blocked, fitted, step, is_held_back, findings }
 }
 
 fn Visit.next_step(self, bench: Bench, fitted: Layout, edit findings: Findings) -> Step {
@@ -304,9 +347,12 @@ fn Visit.next_step(self, bench: Bench, fitted: Layout, edit findings: Findings) 
   failure_count = @runs.count(run => run.verdict is :unexpected)
   match findings.advise(@profile, bench, fitted, @runs.size, failure_count) {
     :stuck(why) => :stuck(why)
-    :run(purpose, layout) if layout.sorted() == fitted.sorted() => :measure(purpose)
-    :run(purpose, layout) => :fit(purpose, layout)
+    :run(purpose, layout) => step_toward(purpose, layout, fitted)
   }
+}
+
+fn step_toward(purpose: Purpose, layout: Layout, fitted: Layout) -> Step {
+  if layout.sorted() == fitted.sorted() { :measure(purpose) } else { :fit(purpose, layout) }
 }
 
 // `seen` is the weights that are on the rotor, if someone has looked, whatever they are. That's
@@ -349,16 +395,29 @@ pub data StoredVisit {
   runs: List<Run>,
   findings: Findings?,
   blocked: Places = [],
+  is_held_back: Bool = false,
 }
 
 pub Visit is StandIn {
   fn stand_in(self) -> StoredVisit {
-    Visit { profile, kit, found, saved, fitted, step, runs, findings, blocked } = self
-    StoredVisit { profile, kit, found, saved, fitted, step, runs, findings, blocked }
+    Visit { profile, kit, found, saved, fitted, step, runs, findings, blocked, is_held_back } = self
+    StoredVisit { profile, kit, found, saved, fitted, step, runs, findings, blocked, is_held_back }
   }
 
   fn from_stand_in(take stored: StoredVisit) -> Visit? {
-    StoredVisit { profile, kit, found, saved, fitted, step, runs, findings, blocked } = take stored
+    StoredVisit {
+      profile,
+      kit,
+      found,
+      saved,
+      fitted,
+      step,
+      runs,
+      findings,
+      blocked,
+      is_held_back,
+    } = take stored
+
     bench = Bench { planes: profile.planes, kit, found }
     {
       if step is :stopped { check_holes(profile.planes, fitted) } else { bench.check(fitted) }
@@ -382,7 +441,7 @@ pub Visit is StandIn {
       if not passes(reading, profile.tolerance) { return none }
     }
 
-    Visit { profile, kit, found, saved, fitted, step, runs, findings, blocked }
+    Visit { profile, kit, found, saved, fitted, step, runs, findings, blocked, is_held_back }
   }
 }
 

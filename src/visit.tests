@@ -1,4 +1,7 @@
-import ./samples { ample_kit, fan, holes, kit_of, narrow_rotor, ring, shown, usual_kit, weight }
+import ./samples {
+  ample_kit, fan, holes, kit_of, narrow_rotor, ring, shown, usual_kit, weight, wide_rotor,
+}
+import ./weights { Grams }
 import ./wording
 
 fn started(found: Layout = []) -> Visit {
@@ -263,4 +266,124 @@ test "a change of holes may put right what was said to be in a blocked one" {
   visit.change_holes(holes([1]), [])
   visit.change_holes(holes([1]), [weight(1, 1, 20)])
   expect visit.step is :measure(:baseline)
+}
+
+test "the weights that were asked for are a plain confirmation, in any order" {
+  var plain = Visit.start(fan([ring(8, 60)]), usual_kit(), [weight(1, 3, 5)], [])
+  plain.record([shown(8, 180)])
+  var listed = copy plain
+  plain.confirm()
+  listed.confirm(plain.fitted.reversed())
+  expect plain.fitted.size == 2 and listed == plain
+  expect listed.confirm(plain.fitted) fails :wrong_step
+}
+
+test "other weights are refused as a change of kit's would be" {
+  var visit = after([8])
+  visit.change_holes(holes([5]), [])
+  expect visit.confirm([weight(1, 9, 20)]) fails :no_such_hole
+  expect visit.confirm(List.filled(6, weight(1, 1, 100))) fails :over_limit
+  expect visit.confirm([weight(1, 1, 20), weight(1, 5, 10)]) fails :hole_blocked
+}
+
+test "another trial needs half the weight that was asked for, in any hole" {
+  (hole, grams) = (each(1..=72), each<Grams>(9.99, 10))
+  var visit = Visit.start(fan([ring(72, 500)]), kit_of(1, [9.99, 10, 20]), [weight(1, 8, 333)], [])
+  visit.record([shown(8, 180)])
+  expect visit.instruction()?.fit == [weight(1, 1, 20)]
+  visit.confirm(visit.found + [weight(1, hole, grams)])
+  expect (visit.step is :measure(:trial(1))) == (grams == 10)
+}
+
+test "a lighter trial that shows nothing doesn't set the next one back" {
+  var visit = after([8, 8, 8])
+  expect visit.instruction()?.fit == [weight(1, 1, 100)]
+  visit.confirm([weight(1, 1, 100)])
+  visit.record([shown(8, 180)])
+  asked = copy visit.step
+
+  visit.confirm([weight(1, 1, 50), weight(1, 1, 20), weight(1, 1, 10)])
+  visit.record([shown(8, 180)])
+  expect visit.runs.size == 5 and visit.step == asked
+}
+
+test "another trial has to leave the other plane as it was before the trials" {
+  rotor = wide_rotor()
+  var visit = Visit.start(fan(rotor.planes), usual_kit(), [], [])
+  visit.record(rotor.read([]))
+  visit.confirm()
+  visit.record(rotor.read(visit.fitted))
+  visit.confirm(visit.fitted + [weight(2, 1, 20)])
+  expect visit.step is :fit(:trial(2), _) and visit.is_held_back
+
+  visit.confirm([weight(2, 1, 20)])
+  expect visit.step is :measure(:trial(2)) and not visit.is_held_back
+}
+
+test "another correction has to be safe, and to promise a gain of a tenth" {
+  var visit = after([8, 4])
+  visit.change_kit(kit_of(2, [3.99, 4, 20, 76, 76.01, 300]), copy visit.fitted)
+  (grams, is_run) = each<(Grams, Bool)>((3.99, false), (4, true), (76, true), (76.01, false))
+  var with_huge_pair = copy visit
+  visit.confirm([weight(1, 1, grams)])
+  expect (visit.step is :measure(:correction)) == is_run
+
+  with_huge_pair.confirm([weight(1, 1, grams), weight(1, 3, 300), weight(1, 7, 300)])
+  expect with_huge_pair.step is :fit(:correction, _)
+}
+
+test "another correction that promises a pass needn't gain a tenth" {
+  var visit = after([1.05, 5.05])
+  visit.change_kit(kit_of(1, [0.25, 5, 20]), copy visit.fitted)
+  visit.confirm([weight(1, 5, 0.25)])
+  expect visit.step is :measure(:correction)
+}
+
+test "another correction is judged by what its own weights promised" {
+  var visit = after([8, 4])
+  visit.confirm([weight(1, 1, 10)])
+  visit.record([shown(6, 180)])
+  expect visit.runs[2].verdict is :improved
+}
+
+test "another correction can't change a plane that has no kept trial" {
+  rotor = wide_rotor()
+  blocked = holes(List.filled_by(12, i => i + 1), plane: 2)
+  var visit = Visit.start(fan(rotor.planes), usual_kit(), [], [], blocked)
+  visit.record([shown(8, 180), shown(2, 180)])
+  visit.confirm()
+  visit.record([shown(6, 180), shown(1.5, 180)])
+  :fit(:correction, asked) = copy visit.step else panic("one end is corrected alone")
+
+  // The other end is freed behind the guide's back, which would otherwise ask for a trial on it.
+  visit =
+    Visit.from_stand_in(StoredVisit { ..visit.stand_in(), blocked: [] }) else panic("it's valid")
+  visit.confirm(asked + [weight(2, 1, 2)])
+  expect visit.step == :fit(:correction, asked)
+}
+
+test "an undo has to be exact" {
+  var visit = after([8, 4, 12])
+  visit.confirm([weight(1, 1, 10), weight(1, 5, 10)])
+  expect visit.step == :fit(:undo, []) and visit.is_held_back
+  visit.confirm([])
+  expect visit.step is :measure(:undo)
+}
+
+test "the warning lasts while an instruction waits with those weights on" {
+  var visit = after([8])
+  heavy: Layout = List.filled(3, weight(1, 1, 100))
+  visit.confirm(heavy)
+  visit.change_holes(holes([5]), heavy)
+  expect visit.is_held_back
+  visit.change_kit(ample_kit(), [])
+  expect not visit.is_held_back
+}
+
+test "an unsafe instruction that an earlier build saved isn't given again" {
+  unsafe: Layout = List.filled(4, weight(1, 1, 100))
+  waiting = StoredVisit { ..after([8, 4]).stand_in(), step: :fit(:correction, unsafe) }
+  var visit = Visit.from_stand_in(waiting) else panic("it still has to be read")
+  visit.confirm(unsafe[..3])
+  expect visit.step == :fit(:undo, []) and visit.is_held_back
 }

@@ -168,10 +168,10 @@ fn record(caller: SignedIn<Text>, request: Request, id: Str, new: NewReading) ->
   take_step(caller, request, id, new.step, :record(new.reading))
 }
 
-data Confirmation is Json { step: Int }
+data Confirmation is Json { step: Int, fitted: Layout? }
 
 fn confirm(caller: SignedIn<Text>, request: Request, id: Str, done: Confirmation) -> Response {
-  take_step(caller, request, id, done.step, :confirm)
+  take_step(caller, request, id, done.step, :confirm(done.fitted))
 }
 
 data NewKit is Json { step: Int, kit: Kit, fitted: Layout? }
@@ -194,7 +194,7 @@ fn stop(caller: SignedIn<Text>, request: Request, id: Str, wanted: Stop) -> Resp
 
 type Event =
   | record(Reading)
-  | confirm
+  | confirm(Layout?)
   | change_kit(Kit, Layout?)
   | change_holes(Places, Layout?)
   | stop(Layout?)
@@ -225,7 +225,8 @@ fn next_row(row: VisitRow, step: Int, event: Event, now: Stamp) -> VisitRow {
     match event {
       :record(reading) =>
         result.visit.fitted == was.fitted and result.visit.runs.last()?.sample.reading == reading
-      :confirm => was.step is :fit(_, layout) and result.visit.fitted == layout
+      :confirm(none) => was.step is :fit(_, layout) and result.visit.fitted == layout
+      :confirm(some(listed)) => is_permutation(result.visit.fitted, listed)
       :change_kit(kit, seen) =>
         result.visit.fitted == (seen else was.fitted) and result.visit.kit == kit
       :change_holes(blocked, seen) =>
@@ -237,7 +238,7 @@ fn next_row(row: VisitRow, step: Int, event: Event, now: Stamp) -> VisitRow {
   claim if succeeds and event is not :change_holes(_, _) { result.visit.blocked == was.blocked }
 
   // An instruction may be partly carried out, so it's only dropped if someone says what's on.
-  claim if succeeds and was.step is :fit(_, _) and event is not :confirm {
+  claim if succeeds and was.step is :fit(_, _) and event is not :confirm(_) {
     listed_weights(event) == result.visit.fitted
   }
 
@@ -258,7 +259,7 @@ fn next_row(row: VisitRow, step: Int, event: Event, now: Stamp) -> VisitRow {
 spec fn is_acceptable(visit: Visit, event: Event) -> Bool {
   match event {
     :record(reading) => visit.step is :measure(_) and reading.size == visit.profile.planes.size
-    :confirm => visit.step is :fit(_, _)
+    :confirm(seen) => visit.can_confirm(seen)
     :change_kit(kit, seen) => visit.can_change_kit(kit, seen)
     :change_holes(blocked, seen) => visit.can_change_holes(blocked, seen)
     :stop(seen) => visit.can_stop(seen)
@@ -272,7 +273,7 @@ spec fn listed_weights(event: Event) -> Layout? {
 fn apply(edit visit: Visit, event: Event) {
   match event {
     :record(reading) => visit.record(reading)
-    :confirm => visit.confirm()
+    :confirm(seen) => visit.confirm(seen)
     :change_kit(kit, seen) => visit.change_kit(kit, seen)
     :change_holes(blocked, seen) => visit.change_holes(blocked, seen)
     :stop(seen) => visit.stop(seen)

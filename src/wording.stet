@@ -48,6 +48,12 @@ fn say_instruction(visit: Visit, purpose: Purpose, total: Size) -> Text {
   instruction = visit.instruction() else panic("a fit step has an instruction")
   planes = visit.profile.planes
   var sentences = List<Text>()
+  if visit.is_held_back {
+    sentences.push(
+      "Do not run the machine as it is: the weights that you confirmed are unsafe, or don't serve the run's purpose."
+    )
+  }
+
   if visit.runs.last() is some(run) and remark(run.verdict) is some(text) { sentences.push(text) }
   sentences.push("Stop and isolate the machine {aim(purpose)}.")
   for weight in instruction.remove {
