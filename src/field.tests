@@ -2,14 +2,19 @@
 // what's on the rotor and in the box, and objects to any instruction that can't be carried out.
 import random { Rng }
 import ./profile { Hundredths, Plane, Planes, Profile }
-import ./reading { Reading }
+import ./reading { Reading, worst }
 import ./samples { Rotor, fan, kit_of, load, pull, ring, shown, weight }
 import ./trial { Sample, Trial }
-import ./visit { Visit }
-import ./weights { Grams, Instruction, Kit, Layout, PlaneNumber, Weight }
+import ./visit { Refusal, Visit }
+import ./weights { Grams, Instruction, Kit, Layout, Place, PlaneNumber, Weight, in_order }
 import ./wording { say }
 
-type Engineer { planes: Planes, on_rotor: List<Weight> = [], in_box: List<Grams> }
+type Engineer {
+  planes: Planes,
+  on_rotor: List<Weight> = [],
+  in_box: List<Grams>,
+  blocked: List<Place> = [],
+}
 
 fn Engineer.new(planes: Planes, kit: Kit, found: [Weight]) -> Engineer {
   in_box = kit.flat_map(supply => List.filled(supply.count, supply.grams))
@@ -17,11 +22,13 @@ fn Engineer.new(planes: Planes, kit: Kit, found: [Weight]) -> Engineer {
 }
 
 fn Engineer.take_off(edit self, weight: Weight) {
+  expect not @blocked.has(weight.place())
   _ = @on_rotor.remove(@on_rotor.find(weight) else panic("that weight isn't on the rotor"))
   @in_box.push(weight.grams)
 }
 
 fn Engineer.fit(edit self, weight: Weight) {
+  expect not @blocked.has(weight.place())
   _ = @in_box.remove(@in_box.find(weight.grams) else panic("that weight isn't in the box"))
   @on_rotor.push(weight)
   limit = @planes[weight.plane - 1].holes[weight.hole - 1].max_grams
@@ -80,11 +87,16 @@ fn Engineer.follow(edit self, said: Str) -> Instruction {
   done
 }
 
-// The weights of the run that a trial or a correction starts from.
+// The weights of the run that changes are counted from. It's never a trial, or a correction that
+// made things worse.
 fn base_of(visit: Visit) -> Layout {
-  last =
-    visit.runs.last_where(run => run.purpose is not :trial(_)) else panic("there's no baseline")
-  last.sample.fitted
+  var base = copy visit.runs[0].sample
+  for run in visit.runs {
+    is_worse = run.purpose is :correction and worst(run.sample.reading) > worst(base.reading)
+    if run.purpose is not :trial(_) and not is_worse { base = run.sample }
+  }
+
+  base.fitted
 }
 
 // A trial changes its own plane, and leaves the other as it was.
@@ -122,7 +134,14 @@ fn Engineer.make_run(edit self, edit visit: Visit, meter: fn([Weight]) -> Readin
     expect visit.runs.count(run => run.verdict is :unexpected) < 3
   }
 
+  if visit.step is :measure(:baseline) and not visit.runs.is_empty() {
+    check_safe(visit, @on_rotor)
+  }
+
+  if visit.step is :measure(:undo) { expect @on_rotor.sorted() == base_of(visit).sorted() }
+
   visit.record(meter(@on_rotor))
+  expect visit.runs.last()?.sample.fitted.sorted() == @on_rotor.sorted()
   expect visit.fitted.sorted() == @on_rotor.sorted()
   expect visit.runs.size <= 101
 }
@@ -317,6 +336,99 @@ test "instructions hold up over several visits, with old weights, old trials and
 
     found = engineer.on_rotor
     if visit.step is :passed { saved = visit.trials() }
+  }
+}
+
+fn Engineer.any_hole(self, edit rng: Rng) -> Place {
+  plane = rng.between(1, @planes.size)
+  Place { plane, hole: rng.between(1, @planes[plane - 1].holes.size) }
+}
+
+// Takes off a weight or fits one, at random, where the holes let them.
+fn Engineer.slip(edit self, edit rng: Rng) {
+  if rng.below(3) == 0 and rng.choice(@on_rotor) is some(chosen) {
+    if not @blocked.has(chosen.place()) { @take_off(copy chosen) }
+    return
+  }
+
+  (at, grams) = (@any_hole(edit rng), copy (rng.choice(@in_box) else return))
+  limit = @planes[at.plane - 1].holes[at.hole - 1].max_grams
+  has_room = load(@on_rotor, at.plane, at.hole) + grams.units <= limit.units
+  if has_room and not @blocked.has(at) { @fit(weight(at.plane, at.hole, grams)) }
+}
+
+// Follows the instruction with a slip or two, and owns up to them.
+fn Engineer.improvise(edit self, edit visit: Visit, edit rng: Rng) {
+  asked = copy visit.step
+  _ = @follow(say(visit))
+  for _ in 0..rng.between(1, 2) { @slip(edit rng) }
+
+  visit.confirm(@on_rotor)
+  expect visit.fitted.sorted() == @on_rotor.sorted()
+  if visit.step is not :measure(_) {
+    expect visit.step == asked and say(visit).starts_with("Do not run the machine")
+  }
+}
+
+// Some holes come free and others seize, mostly ones with a weight in them. The engineer may be
+// partway through an instruction, and puts things back if the weights are refused.
+fn Engineer.change_holes(edit self, edit visit: Visit, edit rng: Rng) {
+  var partway = copy self
+  var seen: Layout? = none
+  if visit.instruction() is some(instruction) {
+    partway.begin(instruction, edit rng)
+    if rng.below(3) == 0 { partway.slip(edit rng) }
+    seen = partway.on_rotor
+  }
+
+  partway.blocked = @blocked.filter(_ => rng.below(4) > 0) + [@any_hole(edit rng)]
+  if rng.choice(partway.on_rotor) is some(seized) { partway.blocked.push(seized.place()) }
+  visit.change_holes(in_order(partway.blocked), seen) catch Refusal.unsafe_weights { return }
+  self = partway
+  expect visit.fitted.sorted() == @on_rotor.sorted()
+}
+
+test "instructions stay possible and runs stay safe, as holes seize and other weights are fitted" (
+  seed: u32,
+) {
+  var rng = random.new(seed), rotor = random_rotor(edit rng)
+  for edit plane in rotor.planes { plane.radius_mm = rng.between(100, 3000) }
+
+  kit = random_kit(edit rng) + kit_of(2, [5, 70])
+  var visit = Visit.start(fan(rotor.planes), kit, [], [])
+  var engineer = Engineer(rotor.planes, kit, [])
+  for _ in 0..30 {
+    if visit.step is :stuck(_) or rng.below(4) == 0 {
+      engineer.change_holes(edit visit, edit rng)
+    } else if visit.step is :fit(_, _) and rng.below(2) == 0 {
+      engineer.improvise(edit visit, edit rng)
+    } else {
+      engineer.make_run(edit visit, fitted => with_noise(rotor.read(fitted), edit rng, 0.2))
+    }
+
+    if visit.has_ended() { break }
+  }
+}
+
+test "ordinary rotors still pass when their first trial weight seizes" {
+  var rng = random.new(11)
+  for _ in 0..50 {
+    var rotor = random_rotor(edit rng)
+    for edit plane in rotor.planes { plane = ring(rng.between(8, 24), 80) }
+
+    kit = kit_of(6, [1, 2, 5, 10, 20, 50])
+    var visit = Visit.start(fan(rotor.planes), kit, [], [])
+    var engineer = Engineer(rotor.planes, kit, [])
+    while visit.step is not (:passed | :stuck(_)) {
+      if visit.runs.size == 2 {
+        engineer.blocked = [visit.fitted[0].place()]
+        visit.change_holes(in_order(engineer.blocked), copy visit.fitted)
+      }
+
+      engineer.make_run(edit visit, fitted => rotor.read(fitted))
+    }
+
+    expect visit.step is :passed
   }
 }
 

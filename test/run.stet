@@ -1,6 +1,7 @@
-// Takes the built server through a visit with the largest profile, kit and number of weights, and
-// kills it partway. It's run in an empty folder, with the program's path in PROGRAM, a free port in
-// PORT, and its address in URL.
+// Takes the built server through two visits with the largest profile, kit and number of weights,
+// and kills it partway. In the second, holes are blocked and each confirmation lists the weights.
+// It's run in an empty folder, with the program's path in PROGRAM, a free port in PORT, and its
+// address in URL.
 import exec
 import json { Json }
 import settings
@@ -15,7 +16,18 @@ data Vibration is Json { amplitude: F64, degrees: F64 }
 data Login is Json { token: Text }
 data Machine is Json { id: Text }
 data Weight is Json { plane: Int, hole: Int, grams: Grams }
-data Visit is Json { id: Text, step: Int, status: Text, fitted: List<Weight> }
+data Place is Json { plane: Int, hole: Int }
+data Instruction is Json { remove: List<Weight>, fit: List<Weight> }
+
+data Visit is Json {
+  id: Text,
+  step: Int,
+  status: Text,
+  fitted: List<Weight>,
+  blocked: List<Place>,
+  instruction: Instruction?,
+}
+
 data Report is Json { passed: Bool, fitted: List<Weight> }
 
 // Starts the server, and waits until it says that it's ready.
@@ -83,37 +95,68 @@ fn reading(fitted: [Weight]) -> List<Vibration> {
   })
 }
 
+// The quarter of each plane's holes around its heavy spot, listed so many times over that the body
+// is nearly as large as it may be. With many more, the 64 weights couldn't balance this rotor.
+fn largest_blocking(visit: Visit) -> Text {
+  blocked = List.filled_by(2800, i => Place { plane: 1 + i % 2, hole: 1 + i % 2 * 20 + i / 2 % 18 })
+  json.object().put("step", visit.step).put("blocked", blocked).put("fitted", visit.fitted).finish()
+}
+
+// The weights that are on once the instruction has been carried out.
+fn followed(visit: Visit) -> List<Weight> {
+  told = visit.instruction else panic("there's no instruction")
+  for weight in told.remove + told.fit {
+    if visit.blocked.has(Place { plane: weight.plane, hole: weight.hole }) {
+      panic("that hole is blocked")
+    }
+  }
+
+  var fitted = visit.fitted + told.fit
+  for weight in told.remove {
+    _ = fitted.remove(fitted.find(weight) else panic("it isn't on"))
+  }
+
+  fitted
+}
+
 fn main() {
   url = settings.url("URL") else panic("URL isn't set")
   var api = web.Client { site: web.site(url) }, server = start()
   token = api.post_json<Login>("/login", `{"name":"boss","password":"a long password"}`).token
   api.auth = web.bearer_from_secret(copy token, url)
-  machine = api.post_json<Machine>("/machines", largest_profile()).id
-  _ = api.post_json<Machine>("/machines/{machine}/approval", `{"revision":1}`)
+  for is_blocking in [false, true] {
+    machine = api.post_json<Machine>("/machines", largest_profile()).id
+    _ = api.post_json<Machine>("/machines/{machine}/approval", `{"revision":1}`)
 
-  var visit = api.post_json<Visit>("/machines/{machine}/visits", largest_visit())
-  while visit.status is "fit" | "measure" {
-    visit = if visit.status == "fit" {
-      api.post_json<Visit>(
-        "/visits/{visit.id}/confirm",
-        json.object().put("step", visit.step).finish(),
-      )
-    } else {
-      body = json.object().put("step", visit.step).put("reading", reading(visit.fitted)).finish()
-      api.post_json<Visit>("/visits/{visit.id}/readings", body)
+    var visit = api.post_json<Visit>("/machines/{machine}/visits", largest_visit())
+    while visit.status is "fit" | "measure" {
+      visit = if visit.status == "fit" {
+        var body = json.object().put("step", visit.step)
+        if is_blocking { body = body.put("fitted", followed(visit)) }
+        api.post_json<Visit>("/visits/{visit.id}/confirm", body.finish())
+      } else {
+        body = json.object().put("step", visit.step).put("reading", reading(visit.fitted)).finish()
+        api.post_json<Visit>("/visits/{visit.id}/readings", body)
+      }
+
+      if is_blocking and visit.step == 4 {
+        visit = api.post_json<Visit>("/visits/{visit.id}/holes", largest_blocking(visit))
+        if visit.blocked.size != 36 { panic("other holes are blocked") }
+      }
+
+      if visit.step == 5 {
+        _ = exec.stop(server, :kill, 0s)
+        server = start()
+        if api.get_json<Visit>("/visits/{visit.id}") != visit { panic("a step was lost") }
+      }
     }
 
-    if visit.step == 5 {
-      _ = exec.stop(server, :kill, 0s)
-      server = start()
-      if api.get_json<Visit>("/visits/{visit.id}") != visit { panic("a step was lost") }
+    report = api.get_json<Report>("/visits/{visit.id}/report")
+    if not report.passed { panic("the visit didn't pass") }
+    if report.fitted
+        != visit.fitted.sorted_by(weight => (weight.plane, weight.hole, weight.grams)) {
+      panic("the report has other weights")
     }
-  }
-
-  report = api.get_json<Report>("/visits/{visit.id}/report")
-  if not report.passed { panic("the visit didn't pass") }
-  if report.fitted != visit.fitted.sorted_by(weight => (weight.plane, weight.hole, weight.grams)) {
-    panic("the report has other weights")
   }
 
   if exec.stop(server, :term, 10s) is not :exited(0) { panic("the server didn't stop cleanly") }
