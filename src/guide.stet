@@ -70,6 +70,18 @@ pub fn Findings.is_safe(self, profile: Profile, purpose: Purpose, layout: Layout
   }
 }
 
+// So a trial or a correction that seizes can be run again as a baseline.
+pub proof fn safe_run_is_safe_baseline(
+  findings: Findings,
+  profile: Profile,
+  purpose: Purpose,
+  layout: Layout,
+) {
+  claim if findings.supports(purpose, layout) and findings.is_safe(profile, purpose, layout) {
+    findings.is_safe(profile, :baseline, layout)
+  }
+}
+
 // Whether `fitted`, which the engineer chose in place of `asked`, is worth running for this
 // purpose.
 pub fn Findings.is_served_by(

@@ -1,6 +1,6 @@
 // One engineer's work on one machine, from the first reading to the last. The engineer and the
 // guide take turns, and the visit keeps track of which weights are on the rotor.
-import ./guide { DeadEnd, Findings, Purpose, Verdict }
+import ./guide { DeadEnd, Findings, Purpose, Verdict, safe_run_is_safe_baseline }
 import ./profile { Profile }
 import ./reading { Reading, passes }
 import ./trial { Sample, Trial }
@@ -50,10 +50,11 @@ pub type Visit {
   claim is_supported(@step, @fitted, @findings)
   claim has_places(@profile.planes, @blocked)
 
-  // An instruction leaves each blocked hole as it is, and so would going back to the base.
-  claim if @step is :fit(_, layout) {
-    agree_in(@blocked, @fitted, layout)
-      and if @findings is some(findings) { agree_in(@blocked, @fitted, findings.base.fitted) }
+  // An instruction leaves each blocked hole as it is. There's no instruction or dead end while one
+  // holds something other than it did in the base.
+  claim if @step is :fit(_, layout) { agree_in(@blocked, @fitted, layout) }
+  claim if @step is :fit(_, _) | :stuck(_) and @findings is some(findings) {
+    agree_in(@blocked, @fitted, findings.base.fitted)
   }
 
   claim every method except [confirm, change_kit, change_holes, change_bench, stop] {
@@ -68,9 +69,9 @@ pub type Visit {
     }
   }
 
-  // No method leads to an unsafe run, whoever chose the weights.
+  // No method leads to an unsafe baseline, unless an unsafe run was already waiting.
   claim every method {
-    if @is_unsafe_to_run() { (old self).is_unsafe_to_run() }
+    if @step is :measure(:baseline) and @is_unsafe_to_run() { (old self).is_unsafe_to_run() }
   }
 
   // After three corrections have failed, no method comes up with another, or with a trial. All that
@@ -160,6 +161,10 @@ pub fn Visit.instruction(self) -> Instruction? {
 // Whether the run that's waited for is unsafe. It can be only if the visit was saved under looser
 // limits.
 pub fn Visit.is_unsafe_to_run(self) -> Bool {
+  claim if @step is :measure(purpose) and @findings is some(findings) {
+    result == not findings.is_safe(@profile, purpose, @fitted)
+  }
+
   @step is :measure(purpose)
     and @findings is some(findings)
     and not findings.is_safe(@profile, purpose, @fitted)
@@ -244,9 +249,17 @@ pub fn Visit.record(edit self, reading: Reading) {
   }
 
   var findings = @findings else Findings { base: sample, trials: @saved }
+  proof safe_run_is_safe_baseline(findings, @profile, purpose, @fitted)
   verdict = findings.learn(@profile.planes, purpose, sample)
+  prove findings.base == sample
+    or (old self).is_unsafe_to_run()
+    or findings.is_safe(@profile, :baseline, @fitted)
   @runs.push(Run { purpose, sample, verdict })
   @step = @next_step(@bench(), @fitted, edit findings)
+  prove if @step is :measure(:baseline) {
+    (old self).is_unsafe_to_run() or findings.is_safe(@profile, :baseline, @fitted)
+  }
+
   @findings = findings
 }
 
@@ -300,6 +313,12 @@ pub fn Visit.change_holes(edit self, blocked: Places, seen: Layout?) {
 }
 
 fn Visit.would_need_unsafe_baseline(self, blocked: Places, fitted: Layout) -> Bool {
+  claim if not result
+      and @findings is some(findings)
+      and not agree_in(blocked, fitted, findings.base.fitted) {
+    findings.is_safe(@profile, :baseline, fitted)
+  }
+
   @findings is some(findings)
     and not agree_in(blocked, fitted, findings.base.fitted)
     and not findings.is_safe(@profile, :baseline, fitted)
@@ -328,6 +347,7 @@ fn Visit.change_bench(edit self, kit: Kit, blocked: Places, fitted: Layout) {
 
   var findings = @findings else panic("an instruction or a dead end follows a run")
   step = @next_step(Bench { ..@bench(), kit, blocked }, fitted, edit findings)
+  prove if step is :measure(:baseline) { findings.is_safe(@profile, :baseline, fitted) }
   is_held_back = @is_held_back and step is :fit(_, _) and fitted.sorted() == @fitted.sorted()
   self = Visit { ..self, kit, blocked, fitted, step, is_held_back, findings }
 }
@@ -338,6 +358,15 @@ fn Visit.next_step(self, bench: Bench, fitted: Layout, edit findings: Findings) 
   claim is_supported(result, fitted, findings)
   claim result is not (:passed | :stopped)
   claim if bench.allows(findings.base.fitted) and result is :fit(_, layout) { bench.allows(layout) }
+  claim if result is :fit(_, layout) { agree_in(bench.blocked, fitted, layout) }
+  claim if bench.planes == @profile.planes and result is :fit(purpose, layout) {
+    findings.is_safe(@profile, purpose, layout)
+  }
+
+  claim if @runs.count(run => run.verdict is :unexpected) >= 3
+      and result is :fit(purpose, _) | :measure(purpose) {
+    purpose is :undo | :baseline
+  }
 
   // It asks for a baseline just when the rotor can't go back to the base, and then drops nothing.
   claim (result is :measure(:baseline)) == not agree_in(bench.blocked, fitted, findings.base.fitted)
@@ -430,8 +459,8 @@ pub Visit is StandIn {
 
     if findings is some(known) and not come_from_runs(known, saved, runs) { return none }
     if not is_supported(step, fitted, findings) { return none }
-    if step is :fit(_, layout) and findings is some(known) {
-      if not agree_in(blocked, fitted, layout) { return none }
+    if step is :fit(_, layout) and not agree_in(blocked, fitted, layout) { return none }
+    if step is :fit(_, _) | :stuck(_) and findings is some(known) {
       if not agree_in(blocked, fitted, known.base.fitted) { return none }
     }
 

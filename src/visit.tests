@@ -187,6 +187,9 @@ test "a stored visit's blocked holes exist, and its instruction leaves them alon
   stored = told_to_fit_a_trial().stand_in()
   expect Visit.from_stand_in(StoredVisit { ..stored, blocked: holes([1, 3]) }) is not none
   expect Visit.from_stand_in(StoredVisit { ..stored, blocked: holes([each(2, 9)]) }) is none
+
+  seized = StoredVisit { ..stored, blocked: holes([3]), fitted: [weight(1, 3, 5)] }
+  expect Visit.from_stand_in(StoredVisit { ..seized, step: :stuck(:no_usable_trial) }) is none
 }
 
 // Does as it's told on a fan with roomy holes, and sends each of these amplitudes at 180°. Its
