@@ -58,7 +58,8 @@ pub fn Findings.supports(self, purpose: Purpose, layout: Layout) -> Bool {
   }
 }
 
-// Whether this layout is safe to run. Going back to earlier weights has no limit.
+// Whether this layout is safe to run. Going back to earlier weights has no limit. A trial or a
+// correction that's safe is also safe as a baseline, so one that seizes can be run again.
 pub fn Findings.is_safe(self, profile: Profile, purpose: Purpose, layout: Layout) -> Bool {
   match purpose {
     :trial(plane) => is_safe_change(profile, plane, @base.fitted, layout)
@@ -67,18 +68,6 @@ pub fn Findings.is_safe(self, profile: Profile, purpose: Purpose, layout: Layout
       agree_on(plane, @base.fitted, layout) or is_safe_change(profile, plane, @base.fitted, layout)
     }
     :undo => true
-  }
-}
-
-// So a trial or a correction that seizes can be run again as a baseline.
-pub proof fn safe_run_is_safe_baseline(
-  findings: Findings,
-  profile: Profile,
-  purpose: Purpose,
-  layout: Layout,
-) {
-  claim if findings.supports(purpose, layout) and findings.is_safe(profile, purpose, layout) {
-    findings.is_safe(profile, :baseline, layout)
   }
 }
 

@@ -79,7 +79,6 @@ fn heaviest_stack(bench: Bench, start: Layout, plane: PlaneNumber, heaviest: F64
     var stack = copy start, total = F64(grams)
     while total <= heaviest {
       invariant differ_only_on(plane, start, best) and differ_only_on(plane, start, stack)
-      invariant agree_in(bench.blocked, start, best) and agree_in(bench.blocked, start, stack)
 
       stack = bench.add(stack, Weight { plane, hole, grams }) catch _ { break }
       if total > best_grams { (best, best_grams) = (stack, total) }

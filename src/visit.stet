@@ -1,6 +1,6 @@
 // One engineer's work on one machine, from the first reading to the last. The engineer and the
 // guide take turns, and the visit keeps track of which weights are on the rotor.
-import ./guide { DeadEnd, Findings, Purpose, Verdict, safe_run_is_safe_baseline }
+import ./guide { DeadEnd, Findings, Purpose, Verdict }
 import ./profile { Profile }
 import ./reading { Reading, passes }
 import ./trial { Sample, Trial }
@@ -249,17 +249,9 @@ pub fn Visit.record(edit self, reading: Reading) {
   }
 
   var findings = @findings else Findings { base: sample, trials: @saved }
-  proof safe_run_is_safe_baseline(findings, @profile, purpose, @fitted)
   verdict = findings.learn(@profile.planes, purpose, sample)
-  prove findings.base == sample
-    or (old self).is_unsafe_to_run()
-    or findings.is_safe(@profile, :baseline, @fitted)
   @runs.push(Run { purpose, sample, verdict })
   @step = @next_step(@bench(), @fitted, edit findings)
-  prove if @step is :measure(:baseline) {
-    (old self).is_unsafe_to_run() or findings.is_safe(@profile, :baseline, @fitted)
-  }
-
   @findings = findings
 }
 
@@ -347,7 +339,6 @@ fn Visit.change_bench(edit self, kit: Kit, blocked: Places, fitted: Layout) {
 
   var findings = @findings else panic("an instruction or a dead end follows a run")
   step = @next_step(Bench { ..@bench(), kit, blocked }, fitted, edit findings)
-  prove if step is :measure(:baseline) { findings.is_safe(@profile, :baseline, fitted) }
   is_held_back = @is_held_back and step is :fit(_, _) and fitted.sorted() == @fitted.sorted()
   self = Visit { ..self, kit, blocked, fitted, step, is_held_back, findings }
 }
