@@ -39,7 +39,7 @@
 
 **Blocked holes**
 - What's in a blocked hole stays, counts in every calculation and against the kit, and is in the report.
-- A change of holes gives the whole list. Like a change of kit, it replaces a waiting instruction, leaves a waiting run as it is, and tries again from a dead end. It drops no trial by itself.
+- A change of holes gives the whole list. Like a change of kit, it replaces a waiting instruction, leaves a waiting run as it is, and tries again from a dead end. It drops no trial by itself, but if it leaves no correction, trials that haven't been borne out are repeated once, as before any dead end.
 - If a blocked hole holds something other than it did in the run that the guide calculates from, a `baseline` with the weights as they are takes the place of the next instruction or dead end, and the guide then calculates from that. Kept trials, trials that were too small and failed corrections all still count. Once it's asked for, freeing the hole doesn't call it off.
 - If that run would be an unsafe change, the change of holes gets 409 `unsafe_weights`.
 - A confirmation or a change of kit whose `fitted` alters a blocked hole gets 409 `hole_blocked`, unless it gets a 400 first. A stop may alter one.
