@@ -1,7 +1,7 @@
 # Notes
 
 ## Open questions
-- May the `fitted` of a change of holes alter a hole that was blocked already, and stays so? The ticket gives it a change of kit's rules, but names only a confirmation and a change of kit for `hole_blocked`. For now it may, so that I can correct what I said was in the hole, and a new baseline follows.
+- Should I be able to amend a reading that passed by mistake, such as 0.8 for 8? Amending works until I send another reading, but that one has ended the visit, and its report never changes (rule 4). For now it gets 409 `wrong_step`, and I start a new visit.
 
 ## What must always hold
 1. I'm never told to use a hole that isn't there, or to load a hole past its limit.
@@ -18,6 +18,8 @@
 12. No visit starts with an overloaded hole.
 13. I'm never told to put a weight in a blocked hole, or to take one out of it, not even by an undo.
 14. Every run is recorded, and calculated from, with the weights that I said were on.
+15. A reading that I've replaced plays no part in any later calculation.
+16. Amending never changes a run's weights or purpose, nor anything in an earlier run.
 
 ## Other rules
 **The safe maximum**
@@ -42,7 +44,7 @@
 - A change of holes gives the whole list. Like a change of kit, it replaces a waiting instruction, leaves a waiting run as it is, and tries again from a dead end. It drops no trial by itself, but if it leaves no correction, trials that haven't been borne out are repeated once, as before any dead end.
 - If a blocked hole holds something other than it did in the run that the guide calculates from, a `baseline` with the weights as they are takes the place of the next instruction or dead end, and the guide then calculates from that. Kept trials, trials that were too small and failed corrections all still count. Once it's asked for, freeing the hole doesn't call it off.
 - If that run would be an unsafe change, the change of holes gets 409 `unsafe_weights`.
-- A confirmation or a change of kit whose `fitted` alters a blocked hole gets 409 `hole_blocked`, unless it gets a 400 first. A stop may alter one.
+- A confirmation, a change of kit or an amendment whose `fitted` alters a blocked hole gets 409 `hole_blocked`, unless it gets a 400 first. A stop may alter one. So may a change of holes, even if the hole was blocked already.
 - Without `blocked`, a visit starts with the blocked holes in the machine's last report, or none if the planes have been revised since.
 - At a dead end, `say` names each blocked hole.
 
@@ -51,10 +53,17 @@
 - They're run under the same purpose if they're safe and serve it, counted from the run that the guide calculates from. A trial changes its own plane alone, and its net weight by at least half as much as the one that was asked for. A correction changes only planes that have a kept trial, and promises a pass or a gain of a tenth. An undo has to be exact.
 - Otherwise I get an instruction from them to the weights that were asked for, or an undo if an earlier build asked for unsafe ones. `say` begins by telling me not to run the machine as it is, for as long as an instruction waits with those weights on.
 
+**Amending a reading**
+- The last run's reading can be replaced any number of times, while the visit is open. The run's `first_sent` stays the one that I sent at first, even if I amend it back to that.
+- The run is judged again by what the guide knew before it. The instruction, run or dead end that was waiting is worked out again, from the weights, kit and blocked holes as they are now. That goes for a run with weights of my own, and for a new baseline.
+- A passing reading only ends the visit if that run's weights are on (rule 5). Otherwise the run's verdict is `passed`, and I get an `undo` to its weights, which are measured again.
+- The new reading may change which run the guide calculates from. If the kit no longer has that run's weights, or a blocked hole holds something else, a new baseline is asked for (rules 2 and 13). If that would be an unsafe change, the amendment gets 409 `unsafe_weights` (rule 9).
+- A reading that an earlier build took gets 409 `reading_too_old`, unless it's the visit's first.
+
 **Dead ends**
-- Before giving up, the guide has any trial weight taken off and the machine measured again, unless a change of kit or holes lists it as off already, or its hole is blocked. If it finds no correction from trials that no correction has borne out, it repeats them once.
-- After a visit's third correction with the verdict `unexpected`, in a row or not, it asks for no more trials or corrections. If that one made the reading worse, it's undone and measured first, or measured as it is if a blocked hole prevents that. Unless that reading passes, the dead end is `corrections_failed`, which comes before every other. A change of kit or holes doesn't lift it.
-- A stuck visit stays open, until its kit or holes are changed or it's stopped. After 100 runs, and one more for an undo or a new baseline, it's stuck for good.
+- Before giving up, the guide has any trial weight taken off and the machine measured again, unless it's off already at a change of kit or holes or an amendment, or its hole is blocked. If it finds no correction from trials that no correction has borne out, it repeats them once.
+- After a visit's third correction with the verdict `unexpected`, in a row or not, it asks for no more trials or corrections. If that one made the reading worse, it's undone and measured first, or measured as it is if a blocked hole prevents that. Unless that reading passes, the dead end is `corrections_failed`, which comes before every other. A change of kit or holes doesn't lift it. Amending that correction's reading can, until the next one is sent.
+- A stuck visit stays open, until its kit, holes or last reading are changed or it's stopped. After 100 runs, and one more for an undo or a new baseline, it's stuck for good.
 
 **Weights**
 - The available weights are the kit that the engineer lists for the visit, with a count of each size, and those that were already on the rotor.
@@ -62,8 +71,8 @@
 - Without `found`, a visit starts with the weights in the machine's last report. `found` is required if a hole was overloaded, or if there were weights and the planes have been revised since.
 - A stop takes any weights in holes that exist. If a hole is over its limit, `say` names it, and says not to run the machine until that's put right.
 - The weights in `found`, or in any `fitted` but a stop's, have to be in holes that exist, within their limits. The latter also have to come from the kit or `found`.
-- Stopping, or changing the kit or holes, while an instruction is waiting requires `fitted`, since it may have been partly carried out. At other times a change of kit or holes refuses `fitted`.
-- Changing the kit replaces a waiting instruction with one that starts from the listed weights. The new kit has to cover the weights that are on, and the ones from before the current trials or correction.
+- Stopping, amending, or changing the kit or holes, while an instruction is waiting requires `fitted`, since it may have been partly carried out. At other times only a stop takes `fitted`.
+- Changing the kit replaces a waiting instruction with one that starts from the listed weights. The new kit has to cover the weights that are on, and the ones from before the current trials or correction, if the old kit did.
 - A report has no final reading if the weights were changed after the last run.
 
 **Profiles and people**
