@@ -242,17 +242,25 @@ pub fn Visit.record(edit self, reading: Reading) {
   :measure(purpose) = copy @step else fail Refusal.wrong_step
   if reading.size != @profile.planes.size { fail Refusal.wrong_sensors }
   sample = Sample { fitted: @fitted, reading }
-  if passes(reading, @profile.tolerance) {
-    @runs.push(Run { purpose, sample, verdict: :passed })
-    @step = :passed
-    return
+  var (verdict, findings) = @judge(@findings, purpose, sample)
+  runs = @runs + [Run { purpose, sample, verdict }]
+  step = if verdict is :passed {
+    Step.passed
+  } else {
+    next_step(@profile, @bench(), runs, @fitted, edit findings)
   }
 
-  var findings = @findings else Findings { base: sample, trials: @saved }
+  self = Visit { ..self, step, runs, findings }
+}
+
+// What a run showed, and what the guide then knows. `known` is what it knew before that run.
+fn Visit.judge(self, known: Findings?, purpose: Purpose, sample: Sample) -> (Verdict, Findings) {
+  proved require is_supported(:measure(purpose), sample.fitted, known)
+
+  var findings = known else Findings { base: sample, trials: @saved }
+  if passes(sample.reading, @profile.tolerance) { return (:passed, findings) }
   verdict = findings.learn(@profile.planes, purpose, sample)
-  @runs.push(Run { purpose, sample, verdict })
-  @step = @next_step(@bench(), @fitted, edit findings)
-  @findings = findings
+  (verdict, findings)
 }
 
 // `seen` is the weights that are on the rotor, which are listed just when an instruction is
@@ -338,23 +346,29 @@ fn Visit.change_bench(edit self, kit: Kit, blocked: Places, fitted: Layout) {
   }
 
   var findings = @findings else panic("an instruction or a dead end follows a run")
-  step = @next_step(Bench { ..@bench(), kit, blocked }, fitted, edit findings)
+  step = next_step(@profile, Bench { ..@bench(), kit, blocked }, @runs, fitted, edit findings)
   is_held_back = @is_held_back and step is :fit(_, _) and fitted.sorted() == @fitted.sorted()
   self = Visit { ..self, kit, blocked, fitted, step, is_held_back, findings }
 }
 
-fn Visit.next_step(self, bench: Bench, fitted: Layout, edit findings: Findings) -> Step {
+fn next_step(
+  profile: Profile,
+  bench: Bench,
+  runs: [Run],
+  fitted: Layout,
+  edit findings: Findings,
+) -> Step {
   claim findings.base == (old findings).base
   claim findings.trials == (old findings).trials or findings.trials.is_empty()
   claim is_supported(result, fitted, findings)
   claim result is not (:passed | :stopped)
   claim if bench.allows(findings.base.fitted) and result is :fit(_, layout) { bench.allows(layout) }
   claim if result is :fit(_, layout) { agree_in(bench.blocked, fitted, layout) }
-  claim if bench.planes == @profile.planes and result is :fit(purpose, layout) {
-    findings.is_safe(@profile, purpose, layout)
+  claim if bench.planes == profile.planes and result is :fit(purpose, layout) {
+    findings.is_safe(profile, purpose, layout)
   }
 
-  claim if @runs.count(run => run.verdict is :unexpected) >= 3
+  claim if runs.count(run => run.verdict is :unexpected) >= 3
       and result is :fit(purpose, _) | :measure(purpose) {
     purpose is :undo | :baseline
   }
@@ -364,8 +378,8 @@ fn Visit.next_step(self, bench: Bench, fitted: Layout, edit findings: Findings) 
   claim if result is :measure(:baseline) { findings == old findings }
 
   if not agree_in(bench.blocked, fitted, findings.base.fitted) { return :measure(:baseline) }
-  failure_count = @runs.count(run => run.verdict is :unexpected)
-  match findings.advise(@profile, bench, fitted, @runs.size, failure_count) {
+  failure_count = runs.count(run => run.verdict is :unexpected)
+  match findings.advise(profile, bench, fitted, runs.size, failure_count) {
     :stuck(why) => :stuck(why)
     :run(purpose, layout) => step_toward(purpose, layout, fitted)
   }
