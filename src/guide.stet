@@ -100,6 +100,12 @@ fn Findings.influences(self, planes: Planes) -> List<Influence> {
   @trials.map(trial => Influence.of(planes, trial))
 }
 
+// Takes in a run that passed. If the rotor has other weights by now, it has to go back to these.
+pub fn Findings.settle_on(edit self, sample: Sample) {
+  @base = sample
+  @must_undo = true
+}
+
 // Takes in a run that didn't pass.
 pub fn Findings.learn(edit self, planes: Planes, purpose: Purpose, sample: Sample) -> Verdict {
   proved require purpose is :baseline or @supports(purpose, sample.fitted)

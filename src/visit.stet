@@ -12,13 +12,21 @@ import ./weights {
 // What the visit is waiting for. A `fit` step has the layout that its instruction leads to.
 pub type Step = fit(Purpose, Layout) | measure(Purpose) | stuck(DeadEnd) | passed | stopped
 
-pub data Run { purpose: Purpose, sample: Sample, verdict: Verdict }
+// `first_sent` is the reading that the run had before it was first amended. It's only for show.
+pub data Run { purpose: Purpose, sample: Sample, verdict: Verdict, first_sent: Reading? = none }
 
-pub type Refusal = wrong_step | wrong_sensors | weights_unknown | hole_blocked | unsafe_weights
+pub type Refusal =
+  | wrong_step
+  | wrong_sensors
+  | weights_unknown
+  | hole_blocked
+  | unsafe_weights
+  | reading_too_old
 
 // `findings` is none until the first run. `saved` is the response that the visit began with.
 // `is_held_back` is set while an instruction waits with weights on that were confirmed, but can't
-// be run.
+// be run. `prior` is what `findings` was just before the last run, unless an earlier build took
+// that.
 pub type Visit {
   pub readonly profile: Profile,
   pub readonly kit: Kit,
@@ -30,6 +38,7 @@ pub type Visit {
   pub readonly is_held_back: Bool = false,
   pub readonly runs: List<Run> = [],
   findings: Findings? = none,
+  prior: Findings? = none,
 }
   // The weights that are on, those that are asked for, and those that it may go back to. A stop
   // records what's really on, whether or not it should be.
@@ -47,6 +56,7 @@ pub type Visit {
       and every vibration in run.sample.reading { vibration.amplitude <= @profile.tolerance }
   }
   claim if @findings is some(findings) { come_from_runs(findings, @saved, @runs) }
+  claim if @prior is some(prior) { led_to_last_run(prior, @saved, @runs) }
   claim is_supported(@step, @fitted, @findings)
   claim has_places(@profile.planes, @blocked)
 
@@ -57,7 +67,7 @@ pub type Visit {
     agree_in(@blocked, @fitted, findings.base.fitted)
   }
 
-  claim every method except [confirm, change_kit, change_holes, change_bench, stop] {
+  claim every method except [confirm, amend, change_kit, change_holes, change_bench, stop] {
     @fitted == old @fitted
   }
 
@@ -95,6 +105,13 @@ fn come_from_runs(findings: Findings, saved: [Trial], runs: [Run]) -> Bool {
       or (runs.any(run => run.sample == trial.before)
         and runs.any(run => run.sample == trial.after and run.purpose == :trial(trial.plane)))
   })
+}
+
+// The last run was asked for with these findings, and they have nothing from it.
+fn led_to_last_run(findings: Findings, saved: [Trial], runs: [Run]) -> Bool {
+  runs.last() is some(last)
+    and come_from_runs(findings, saved, runs[..runs.size - 1])
+    and is_supported(:measure(last.purpose), last.sample.fitted, findings)
 }
 
 // Whether the run that's being prepared or waited for could serve its purpose.
@@ -244,13 +261,43 @@ pub fn Visit.record(edit self, reading: Reading) {
   sample = Sample { fitted: @fitted, reading }
   var (verdict, findings) = @judge(@findings, purpose, sample)
   runs = @runs + [Run { purpose, sample, verdict }]
-  step = if verdict is :passed {
-    Step.passed
-  } else {
-    next_step(@profile, @bench(), runs, @fitted, edit findings)
+  step = @step_after(runs, @fitted, edit findings)
+  self = Visit { ..self, step, runs, findings, prior: @findings }
+}
+
+// The engineer mistyped the last run's reading. `seen` is as for a change of kit.
+pub fn Visit.amend(edit self, reading: Reading, seen: Layout?) {
+  last = copy (@runs.last() else fail Refusal.wrong_step)
+  var fitted = @weights_on(seen)
+  if reading.size != @profile.planes.size { fail Refusal.wrong_sensors }
+  @bench().check(fitted)
+  if not agree_in(@blocked, @fitted, fitted) { fail Refusal.hole_blocked }
+  if @prior is none and not (@runs.size == 1 and last.purpose is :baseline) {
+    fail Refusal.reading_too_old
   }
 
-  self = Visit { ..self, step, runs, findings }
+  sample = Sample { ..last.sample, reading }
+  var (verdict, findings) = @judge(@prior, last.purpose, sample)
+  @bench().check(findings.base.fitted)
+  if not agree_in(@blocked, fitted, findings.base.fitted)
+      and not findings.is_safe(@profile, :baseline, fitted) {
+    fail Refusal.unsafe_weights
+  }
+
+  // The same weights in another order are no reason for another run.
+  if fitted.sorted() == findings.base.fitted.sorted() { fitted = findings.base.fitted }
+
+  first_sent = last.first_sent else last.sample.reading
+  runs = @runs[..@runs.size - 1] + [Run { ..last, sample, verdict, first_sent }]
+  step = @step_after(runs, fitted, edit findings)
+  self = Visit {
+    ..self,
+    fitted,
+    step,
+    is_held_back: @stays_held_back(step, fitted),
+    runs,
+    findings,
+  }
 }
 
 // What a run showed, and what the guide then knows. `known` is what it knew before that run.
@@ -258,9 +305,22 @@ fn Visit.judge(self, known: Findings?, purpose: Purpose, sample: Sample) -> (Ver
   proved require is_supported(:measure(purpose), sample.fitted, known)
 
   var findings = known else Findings { base: sample, trials: @saved }
-  if passes(sample.reading, @profile.tolerance) { return (:passed, findings) }
+  if passes(sample.reading, @profile.tolerance) {
+    findings.settle_on(sample)
+    return (:passed, findings)
+  }
+
   verdict = findings.learn(@profile.planes, purpose, sample)
   (verdict, findings)
+}
+
+// What follows the last of `runs`, with `fitted` on the rotor.
+fn Visit.step_after(self, runs: [Run], fitted: Layout, edit findings: Findings) -> Step {
+  if runs.last() is some(run) and run.verdict is :passed and run.sample.fitted == fitted {
+    return :passed
+  }
+
+  next_step(@profile, @bench(), runs, fitted, edit findings)
 }
 
 // `seen` is the weights that are on the rotor, which are listed just when an instruction is
@@ -347,8 +407,12 @@ fn Visit.change_bench(edit self, kit: Kit, blocked: Places, fitted: Layout) {
 
   var findings = @findings else panic("an instruction or a dead end follows a run")
   step = next_step(@profile, Bench { ..@bench(), kit, blocked }, @runs, fitted, edit findings)
-  is_held_back = @is_held_back and step is :fit(_, _) and fitted.sorted() == @fitted.sorted()
+  is_held_back = @stays_held_back(step, fitted)
   self = Visit { ..self, kit, blocked, fitted, step, is_held_back, findings }
+}
+
+fn Visit.stays_held_back(self, step: Step, fitted: Layout) -> Bool {
+  @is_held_back and step is :fit(_, _) and fitted.sorted() == @fitted.sorted()
 }
 
 fn next_step(
@@ -430,12 +494,38 @@ pub data StoredVisit {
   findings: Findings?,
   blocked: Places = [],
   is_held_back: Bool = false,
+  prior: Findings? = none,
 }
 
 pub Visit is StandIn {
   fn stand_in(self) -> StoredVisit {
-    Visit { profile, kit, found, saved, fitted, step, runs, findings, blocked, is_held_back } = self
-    StoredVisit { profile, kit, found, saved, fitted, step, runs, findings, blocked, is_held_back }
+    Visit {
+      profile,
+      kit,
+      found,
+      saved,
+      fitted,
+      step,
+      runs,
+      findings,
+      blocked,
+      is_held_back,
+      prior,
+    } = self
+
+    StoredVisit {
+      profile,
+      kit,
+      found,
+      saved,
+      fitted,
+      step,
+      runs,
+      findings,
+      blocked,
+      is_held_back,
+      prior,
+    }
   }
 
   fn from_stand_in(take stored: StoredVisit) -> Visit? {
@@ -450,6 +540,7 @@ pub Visit is StandIn {
       findings,
       blocked,
       is_held_back,
+      prior,
     } = take stored
 
     bench = Bench { planes: profile.planes, kit, found }
@@ -463,6 +554,7 @@ pub Visit is StandIn {
     }
 
     if findings is some(known) and not come_from_runs(known, saved, runs) { return none }
+    if prior is some(known) and not led_to_last_run(known, saved, runs) { return none }
     if not is_supported(step, fitted, findings) { return none }
     if step is :fit(_, layout) and not agree_in(blocked, fitted, layout) { return none }
     if step is :fit(_, _) | :stuck(_) and findings is some(known) {
@@ -475,7 +567,7 @@ pub Visit is StandIn {
       if not passes(reading, profile.tolerance) { return none }
     }
 
-    Visit { profile, kit, found, saved, fitted, step, runs, findings, blocked, is_held_back }
+    Visit { profile, kit, found, saved, fitted, step, runs, findings, blocked, is_held_back, prior }
   }
 }
 

@@ -80,7 +80,8 @@ test "a stored trial has to be two runs of its visit, or part of the saved respo
   visit.record(narrow_rotor().read(visit.fitted))
   expect visit.step is :fit(:correction, _) and Visit.from_stand_in(visit.stand_in()) == visit
 
-  var misread = visit.stand_in(), not_a_trial = visit.stand_in()
+  stored = StoredVisit { ..visit.stand_in(), prior: none }  // That has its own check.
+  var misread = copy stored, not_a_trial = copy stored
   misread.runs[each(0, 1)].sample.reading = [shown(50, 0)]
   not_a_trial.runs[1].purpose = :undo
   expect Visit.from_stand_in(misread) is none and Visit.from_stand_in(not_a_trial) is none
@@ -389,4 +390,136 @@ test "an unsafe instruction that an earlier build saved isn't given again" {
   var visit = Visit.from_stand_in(waiting) else panic("it still has to be read")
   visit.confirm(unsafe[..3])
   expect visit.step == :fit(:undo, []) and visit.is_held_back
+}
+
+// Amends the last reading to this amplitude at 180°, with the weights as they were last reported.
+fn Visit.amend_to(edit self, amplitude: F64) {
+  seen: Layout? = if @step is :fit(_, _) { @fitted } else { none }
+  @amend([shown(amplitude, 180)], seen)
+}
+
+fn Visit.without_first_sent(self) -> Visit {
+  runs = @runs.map(run => Run { ..run, first_sent: none })
+  Visit.from_stand_in(StoredVisit { ..@stand_in(), runs }) else panic("it's only for show")
+}
+
+// These runs have every purpose and verdict, and end in the third failed correction.
+test "an amended visit is the one that typing it right would have given" {
+  amplitudes: List<F64> = [16, 16, 8, 12, 12, 6, 8, 7.9, 4, 20]
+  (count, wrong, right) = (each(1..=10), each(2.0, 7.9, 80.0), each(0.5, 3.0, 8.0, 30.0))
+  var visit = after(amplitudes[..count - 1] + [wrong])
+  visit.amend_to(40)
+  visit.amend_to(right)
+  expect visit.without_first_sent() == after(amplitudes[..count - 1] + [right])
+  expect visit.runs.filter_map(run => run.first_sent) == [[shown(wrong, 180)]]
+}
+
+test "amending the third failed correction lifts its dead end, and amending it back restores it" {
+  var visit = after([8, 4, 12, 8, 4, 12, 8, 4, 7.9])
+  expect visit.step is :stuck(:corrections_failed)
+  expect visit.amend([shown(2, 180)], copy visit.fitted) fails :wrong_step
+  visit.amend_to(2)
+  expect visit.step is :fit(:correction, _) and visit.trials().size == 1
+
+  visit.confirm()
+  visit.amend_to(7.9)
+  expect visit.step is :fit(:undo, _) and visit.trials().is_empty()
+  expect visit.runs[8].first_sent == visit.runs[8].sample.reading
+  visit.amend([shown(7.9, 180)], visit.runs[8].sample.fitted.reversed())
+  expect visit.step is :stuck(:corrections_failed)
+}
+
+test "amending brings back a saved response that the slip had dropped" {
+  saved = after([8, 4]).trials()
+  var visit = Visit.start(fan([ring(8, 500)]), ample_kit(), [], saved)
+  visit.record([shown(8, 180)])
+  visit.confirm()
+  visit.record([shown(20, 180)])
+  expect visit.trials().is_empty()
+  visit.amend_to(2)
+  expect visit.trials() == saved
+}
+
+test "an amendment's weights are checked as a change of kit's are" {
+  var visit = after([8])
+  visit.change_holes(holes([5]), [])
+  reading: Reading = [shown(4, 180)]
+  expect visit.amend(reading, [weight(1, 9, 20)]) fails :no_such_hole
+  expect visit.amend(reading, [weight(1, 1, 25)]) fails :not_available
+  expect visit.amend(reading, List.filled(6, weight(1, 1, 100))) fails :over_limit
+  expect visit.amend(reading, [weight(1, 5, 10)]) fails :hole_blocked
+
+  visit.amend(reading, [weight(1, 1, 20)])
+  expect visit.step is :measure(:trial(1)) and visit.runs[0].sample.fitted.is_empty()
+}
+
+test "a visit that has ended can't be amended" {
+  var visit = after([8, each(4, 0.8)])
+  if not visit.has_ended() { visit.stop([]) }
+  expect visit.amend([shown(8, 180)], none) fails :wrong_step
+}
+
+test "a reading that's amended to a pass only ends the visit with its own weights on" {
+  var visit = after([8, 4, 9])
+  measured = copy visit.fitted
+  visit.confirm()
+  visit.amend_to(0.9)
+  expect visit.runs[2].verdict is :passed and visit.step == :fit(:undo, measured)
+  expect wording.say(visit).starts_with("That reading passes, but the weights have been changed")
+
+  var listed = copy visit
+  listed.amend([shown(0.9, 180)], measured.reversed())
+  expect listed.step is :passed and listed.runs.size == 3
+
+  visit.confirm()
+  amplitude = each(0.9, 2.0)
+  visit.record([shown(amplitude, 180)])
+  expect if amplitude < 1 { visit.step is :passed } else { visit.step is :fit(:correction, _) }
+}
+
+test "the warning not to run the machine outlasts an amendment" {
+  var visit = after([80])
+  visit.confirm(List.filled(3, weight(1, 1, 100)))
+  visit.amend_to(8)
+  expect visit.is_held_back
+  visit.amend([shown(8, 180)], [])
+  expect not visit.is_held_back
+}
+
+test "an amendment calls for a baseline if a blocked hole prevents an undo, unless that's unsafe" {
+  var visit = after([80, 76, 70, 60])
+  expect visit.runs[3].verdict is :trial_accepted
+  visit.confirm()
+  visit.record([shown(40, 180)])
+  var further = copy visit
+  visit.change_holes(holes([1]), copy visit.fitted)
+  visit.amend_to(400)
+  expect visit.step is :measure(:baseline)
+
+  further.confirm()
+  further.change_holes(holes([1]), none)
+  expect further.amend_to(400) fails :unsafe_weights
+}
+
+test "of the readings that an earlier build took, only a visit's first can be amended" {
+  amplitudes: List<F64> = each([80], [8, 40])
+  stored = StoredVisit { ..after(amplitudes).stand_in(), prior: none }
+  var visit = Visit.from_stand_in(stored) else panic("it still has to be read")
+  if amplitudes.size > 1 {
+    expect visit.amend_to(4) fails :reading_too_old
+    visit.confirm()
+    visit.record([shown(5, 180)])
+  }
+
+  visit.amend_to(8)
+  expect visit.runs.last()?.sample.reading == [shown(8, 180)]
+}
+
+test "what a stored visit knew before its last run suits that run, and has nothing from it" {
+  stored = after([8, 4]).stand_in()
+  expect Visit.from_stand_in(StoredVisit { ..stored, prior: stored.findings }) is none
+
+  var not_asked_for = after([8, 8]).stand_in()
+  not_asked_for.runs[1].purpose = :correction
+  expect Visit.from_stand_in(not_asked_for) is none
 }

@@ -295,6 +295,10 @@ fn refusal_error(refusal: Refusal) -> error.Error {
     )
     :hole_blocked =>
       error.conflict("`fitted` changes what's in a blocked hole.", code: "hole_blocked")
+    :reading_too_old => error.conflict(
+      "That reading was sent before readings could be amended.",
+      code: "reading_too_old",
+    )
   }
 }
 

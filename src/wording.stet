@@ -87,6 +87,7 @@ table aim(purpose: Purpose) -> Str {
 }
 
 table remark(verdict: Verdict) -> Str? {
+  :passed          => "That reading passes, but the weights have been changed since it was taken."
   :trial_too_small => "That trial barely changed the reading, so it won't be used."
   :unexpected      => "That correction didn't work as predicted. Check the weights, the sensors and for loose parts."
   _                => none
