@@ -15,8 +15,8 @@ pub const max_failed_corrections = 3
 // far below the smallest step of a weight or a reading.
 const rounding = 0.000_001
 
-// Why a run is made. `baseline` is the first, or one that replaces a base that blocked holes keep
-// the rotor from going back to. `undo` goes back to earlier weights, and measures them again.
+// Why a run is made. `baseline` is the first, or one that replaces a base that the rotor can't go
+// back to. `undo` goes back to earlier weights, and measures them again.
 pub type Purpose = baseline | trial(PlaneNumber) | correction | undo
 
 // What a run showed.

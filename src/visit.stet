@@ -21,6 +21,7 @@ pub type Refusal =
   | weights_unknown
   | hole_blocked
   | unsafe_weights
+  | unsafe_if_amended
   | reading_too_old
 
 // `findings` is none until the first run. `saved` is the response that the visit began with.
@@ -41,14 +42,17 @@ pub type Visit {
   prior: Findings? = none,
 }
   // The weights that are on, those that are asked for, and those that it may go back to. A stop
-  // records what's really on, whether or not it should be.
+  // records what's really on, whether or not it should be. An amendment may bring back a base whose
+  // weights have left the kit, and then a baseline has to replace it.
   claim if @step is :stopped {
     has_holes_for(@profile.planes, @fitted)
   } else {
     @bench().allows(@fitted)
   }
   claim if @step is :fit(_, layout) { @bench().allows(layout) }
-  claim if @findings is some(findings) { @bench().allows(findings.base.fitted) }
+  claim if @findings is some(findings) and @step is not (:measure(:baseline) | :stopped) {
+    @bench().allows(findings.base.fitted)
+  }
   claim if @step is :passed {
     @runs.last() is some(run)
       and run.sample.fitted == @fitted
@@ -278,10 +282,9 @@ pub fn Visit.amend(edit self, reading: Reading, seen: Layout?) {
 
   sample = Sample { ..last.sample, reading }
   var (verdict, findings) = @judge(@prior, last.purpose, sample)
-  @bench().check(findings.base.fitted)
-  if not agree_in(@blocked, fitted, findings.base.fitted)
+  if not @bench().can_reach(fitted, findings.base.fitted)
       and not findings.is_safe(@profile, :baseline, fitted) {
-    fail Refusal.unsafe_weights
+    fail Refusal.unsafe_if_amended
   }
 
   // The same weights in another order are no reason for another run.
@@ -331,7 +334,9 @@ pub spec fn Visit.can_change_kit(self, kit: Kit, seen: Layout?) -> Bool {
     and (seen is not none) == (@step is :fit(_, _))
     and Bench { ..@bench(), kit }.allows(seen else @fitted)
     and agree_in(@blocked, @fitted, seen else @fitted)
-    and if @findings is some(findings) { is_available(kit, @found, findings.base.fitted) }
+    and if @findings is some(findings) and @bench().allows(findings.base.fitted) {
+      is_available(kit, @found, findings.base.fitted)
+    }
 }
 
 // The engineer has fetched more weights, or lacks one that they listed. An instruction that's
@@ -345,7 +350,10 @@ pub fn Visit.change_kit(edit self, kit: Kit, seen: Layout?) {
   fitted = @weights_on(seen)
   bench = Bench { ..@bench(), kit }
   bench.check(fitted)
-  if @findings is some(known) { bench.check(known.base.fitted) }
+  if @findings is some(known) and @bench().can_fit(known.base.fitted) {
+    bench.check(known.base.fitted)
+  }
+
   if not agree_in(@blocked, @fitted, fitted) { fail Refusal.hole_blocked }
   @change_bench(kit, copy @blocked, fitted)
 }
@@ -396,7 +404,10 @@ fn Visit.change_bench(edit self, kit: Kit, blocked: Places, fitted: Layout) {
   proved require not @has_ended() and (@step is :fit(_, _) or fitted == @fitted)
   proved require has_places(@profile.planes, blocked)
   proved require Bench { ..@bench(), kit }.allows(fitted)
-  proved require if @findings is some(known) { Bench { ..@bench(), kit }.allows(known.base.fitted) }
+  proved require if @findings is some(known) and @step is not :measure(:baseline) {
+    Bench { ..@bench(), kit }.allows(known.base.fitted)
+  }
+
   proved require @step is :measure(_) or not @would_need_unsafe_baseline(blocked, fitted)
   claim (@kit, @blocked, @fitted) == (kit, blocked, fitted)
 
@@ -426,7 +437,7 @@ fn next_step(
   claim findings.trials == (old findings).trials or findings.trials.is_empty()
   claim is_supported(result, fitted, findings)
   claim result is not (:passed | :stopped)
-  claim if bench.allows(findings.base.fitted) and result is :fit(_, layout) { bench.allows(layout) }
+  claim if result is :fit(_, layout) { bench.allows(layout) }
   claim if result is :fit(_, layout) { agree_in(bench.blocked, fitted, layout) }
   claim if bench.planes == profile.planes and result is :fit(purpose, layout) {
     findings.is_safe(profile, purpose, layout)
@@ -438,10 +449,12 @@ fn next_step(
   }
 
   // It asks for a baseline just when the rotor can't go back to the base, and then drops nothing.
-  claim (result is :measure(:baseline)) == not agree_in(bench.blocked, fitted, findings.base.fitted)
+  claim (result is :measure(:baseline))
+    == not (bench.allows(findings.base.fitted)
+      and agree_in(bench.blocked, fitted, findings.base.fitted))
   claim if result is :measure(:baseline) { findings == old findings }
 
-  if not agree_in(bench.blocked, fitted, findings.base.fitted) { return :measure(:baseline) }
+  if not bench.can_reach(fitted, findings.base.fitted) { return :measure(:baseline) }
   failure_count = runs.count(run => run.verdict is :unexpected)
   match findings.advise(profile, bench, fitted, runs.size, failure_count) {
     :stuck(why) => :stuck(why)
@@ -547,7 +560,10 @@ pub Visit is StandIn {
     {
       if step is :stopped { check_holes(profile.planes, fitted) } else { bench.check(fitted) }
       if step is :fit(_, layout) { bench.check(layout) }
-      if findings is some(known) { bench.check(known.base.fitted) }
+      if findings is some(known) and step is not (:measure(:baseline) | :stopped) {
+        bench.check(known.base.fitted)
+      }
+
       check_blocked(profile.planes, blocked)
     } catch _ {
       return none

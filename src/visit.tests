@@ -498,7 +498,7 @@ test "an amendment calls for a baseline if a blocked hole prevents an undo, unle
 
   further.confirm()
   further.change_holes(holes([1]), none)
-  expect further.amend_to(400) fails :unsafe_weights
+  expect further.amend_to(400) fails :unsafe_if_amended
 }
 
 test "of the readings that an earlier build took, only a visit's first can be amended" {
@@ -522,4 +522,32 @@ test "what a stored visit knew before its last run suits that run, and has nothi
   var not_asked_for = after([8, 8]).stand_in()
   not_asked_for.runs[1].purpose = :correction
   expect Visit.from_stand_in(not_asked_for) is none
+}
+
+test "an amendment calls for a baseline if the kit has lost the weights to go back to" {
+  var visit = after([8, 4, 9])
+  visit.confirm()
+  expect visit.runs[2].sample.fitted.has(weight(1, 1, 50))
+  visit.change_kit(kit_of(9, [20]), none)
+  visit.amend_to(each(0.9, 2.0))
+  expect visit.step is :measure(:baseline) and visit.fitted.is_empty()
+  expect wording.say(visit).contains("With these holes and this kit, the rotor can't go back")
+  expect Visit.from_stand_in(visit.stand_in()) == visit
+  expect Visit.from_stand_in(StoredVisit { ..visit.stand_in(), step: :stuck(:planes_alike) })
+    is none
+
+  var stopped = copy visit
+  stopped.stop(none)
+  expect Visit.from_stand_in(stopped.stand_in()) == stopped
+
+  visit.change_kit(kit_of(2, [20]), none)
+  visit.record([shown(8, 180)])
+  expect visit.step == :fit(:correction, List.filled(2, weight(1, 1, 20)))
+}
+
+test "a new kit still has to cover the base while a blocked hole's baseline waits" {
+  var visit = after([8, 4, 2])
+  visit.change_holes(holes([1]), [])
+  expect visit.step is :measure(:baseline)
+  expect visit.change_kit(kit_of(9, [20]), none) fails :not_available
 }

@@ -209,6 +209,20 @@ pub fn Bench.check(self, layout: Layout) {
   }
 }
 
+pub fn Bench.can_fit(self, layout: Layout) -> Bool {
+  claim result == @allows(layout)
+
+  @check(layout) catch _ { return false }
+  true
+}
+
+// Whether an instruction could lead from `fitted` to `layout`.
+pub fn Bench.can_reach(self, fitted: Layout, layout: Layout) -> Bool {
+  claim result == (@allows(layout) and agree_in(@blocked, fitted, layout))
+
+  @can_fit(layout) and agree_in(@blocked, fitted, layout)
+}
+
 // The weights of `layout` that `other` doesn't have, counting repeats.
 pub fn difference(layout: Layout, other: Layout) -> Layout {
   claim every weight: Weight {

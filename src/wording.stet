@@ -23,9 +23,13 @@ fn say_run(visit: Visit) -> Text {
 fn say_new_baseline(visit: Visit) -> Text {
   var sentences = List<Text>()
   if visit.runs.last() is some(run) and remark(run.verdict) is some(text) { sentences.push(text) }
-  sentences.push(
-    "A blocked hole holds something other than it did in the run that the guide calculates from, so a new baseline is needed."
-  )
+  reason = if visit.runs.last()?.first_sent is none {
+    "A blocked hole holds something other than it did in the run that the guide calculates from"
+  } else {
+    "With these holes and this kit, the rotor can't go back to the run that the guide calculates from"
+  }
+
+  sentences.push("{reason}, so a new baseline is needed.")
   sentences.push("Leave the weights as they are.")
   sentences.push(say_run(visit))
   sentences.join(" ")
