@@ -787,6 +787,146 @@ test "another correction is only run if it promises a gain" with scenarios {
   })
 }
 
+// A reading of one vibration, in JSON.
+fn typed(amplitude: F64, degrees: F64 = 180) -> Text {
+  json.encode([samples.shown(amplitude, degrees)])
+}
+
+fn send(engineer: TestClient, shown: Reply, reading: Str) -> Reply {
+  answer(engineer, shown, "readings", `,"reading":` + reading)
+}
+
+fn amend(engineer: TestClient, shown: Reply, reading: Str, more: Str = "") -> Reply {
+  answer(engineer, shown, "amend", `,"reading":` + reading + more)
+}
+
+fn new_visit(engineer: TestClient) -> Reply {
+  start_visit(engineer, approved_machine(fan(roomy_rotor(40).planes)), kit: ample_kit())
+}
+
+fn is_told(shown: Reply, purpose: Str, remove: [Weight], fit: [Weight]) -> Bool {
+  (shown.text_at("status"), shown.text_at("purpose")) == ("fit", purpose)
+    and weights_at(shown, "instruction.remove") == remove
+    and weights_at(shown, "instruction.fit") == fit
+}
+
+test "a first reading that's amended is the one that the visit and its report go by"
+    with scenarios {
+  with_server(() => {
+    ann = hire("ann")
+    mistyped = send(ann, new_visit(ann), typed(80))
+    expect not mistyped.contains("first_sent")
+    expect is_refused(amend(ann, mistyped, typed(8)), 409, "weights_unknown")
+
+    trial = amend(ann, mistyped, typed(8), listing("fitted", []))
+    expect trial.int_at("step") == mistyped.int_at("step") + 1 and trial.int_at("runs.size") == 1
+    expect trial.json_at("runs.0.reading") == typed(8)
+    expect trial.json_at("runs.0.first_sent") == typed(80)
+    expect is_told(trial, "trial", [], [weight(1, 1, 20)])
+
+    told = send_all(ann, trial, [4])
+    expect is_told(told, "correction", [weight(1, 1, 20)], [weight(1, 1, 50), weight(1, 5, 10)])
+    passed = send_all(ann, told, [0])
+    report = report_of(ann, passed)
+    expect report.json_at("passed") == "true" and report.int_at("runs") == 3
+    expect report.json_at("first_reading") == typed(8)
+    expect is_refused(amend(ann, passed, typed(8)), 409, "wrong_step")
+  })
+}
+
+test "a trial can be amended twice, after a change of holes and a restart" with scenarios {
+  with_server(() => {
+    (ann, fitted) = (hire("ann"), listing("fitted", [weight(1, 1, 20)]))
+    mistyped = send(ann, answer(ann, told_a_trial(ann), "confirm"), typed(4, 280))
+    blocked = answer(ann, mistyped, "holes", blocking([5]) + fitted)
+    kill()
+    start([])
+
+    told = amend(ann, amend(ann, blocked, typed(4, 108), fitted), typed(4), fitted)
+    expect told.int_at("runs.size") == 2 and not told.json_at("runs.0").contains("first_sent")
+    expect told.json_at("runs.1.first_sent") == typed(4, 280)
+    expect told.json_at("blocked") == json.encode(holes([5]))
+    expect is_told(told, "correction", [], [weight(1, 1, 20)])
+  })
+}
+
+test "a trial can be amended after the next one has been confirmed" with scenarios {
+  with_server(() => {
+    ann = hire("ann")
+    mistyped = send_all(ann, told_a_trial(ann), [8])
+    expect mistyped.text_at("runs.1.verdict") == "trial_too_small"
+    running = answer(ann, mistyped, "confirm")
+    expect weights_at(running, "fitted") == [weight(1, 1, 50)]
+
+    told = amend(ann, running, typed(4))
+    expect weights_at(told, "runs.1.fitted") == [weight(1, 1, 20)]
+    expect told.text_at("runs.1.verdict") == "trial_accepted"
+    expect is_told(told, "correction", [], [weight(1, 5, 10)])
+  })
+}
+
+// A visit whose correction, of `correction_weights`, was sent as 9 at 180°.
+fn told_to_undo(engineer: TestClient) -> Reply {
+  undo = send_all(engineer, told_a_correction(engineer), [9])
+  expect undo.text_at("runs.2.verdict") == "unexpected"
+  expect is_told(undo, "undo", correction_weights(), [])
+  undo
+}
+
+fn correction_weights() -> List<Weight> { [weight(1, 1, 50), weight(1, 5, 10)] }
+
+test "a correction that's amended to an improvement needs no undo and no new trial" with scenarios {
+  with_server(() => {
+    ann = hire("ann")
+    told = amend(ann, told_to_undo(ann), typed(2), listing("fitted", correction_weights()))
+    expect told.text_at("runs.2.verdict") == "improved"
+    expect is_told(told, "correction", [weight(1, 5, 10)], [])
+  })
+}
+
+test "a correction that's amended to a pass ends the visit" with scenarios {
+  with_server(() => {
+    ann = hire("ann")
+    fitted = listing("fitted", each(correction_weights(), correction_weights().reversed()))
+    passed = amend(ann, told_to_undo(ann), typed(0.9), fitted)
+    expect passed.text_at("status") == "passed"
+
+    report = report_of(ann, passed)
+    expect report.int_at("runs") == 3 and weights_at(report, "fitted") == correction_weights()
+    expect report.json_at("final_reading") == typed(0.9)
+  })
+}
+
+test "an amendment that's early, late, malformed or someone else's changes nothing" with scenarios {
+  with_server(() => {
+    (ann, sue, bare) = (hire("ann"), hire("sue", "supervisor"), listing("fitted", []))
+    first = new_visit(ann)
+    expect is_refused(amend(ann, first, typed(8)), 409, "wrong_step") and is_unchanged(ann, first)
+
+    trial = send(ann, first, typed(8))
+    expect is_refused(amend(ann, first, typed(4), bare), 409, "wrong_step")
+    two = json.encode(wide_rotor().read([]))
+    expect is_refused(amend(ann, trial, two, bare), 400, "wrong_sensors")
+    expect amend(sue, trial, typed(4), bare).status() == 403
+    expect is_unchanged(ann, trial)
+  })
+}
+
+test "when an amendment races with the next reading, just one counts" with scenarios {
+  with_server(() => {
+    ann = hire("ann")
+    running = answer(ann, told_a_trial(ann), "confirm")
+    statuses = simulate(only: [], () => tasks.map_index(2, i => {
+      (if i == 0 { amend(ann, running, typed(9)) } else { send(ann, running, typed(4)) }).status()
+    }))
+
+    expect statuses.sorted() == [200, 409]
+    shown = ann.get("/visits/{running.text_at("id")}")
+    expect (shown.int_at("runs.size"), shown.json_at("runs.0.reading"))
+      == if statuses[0] == 200 { (1, typed(9)) } else { (2, typed(8)) }
+  })
+}
+
 test "when blocking a hole races with the confirmation that fills it, just one counts"
     with scenarios {
   with_server(() => {
@@ -872,7 +1012,8 @@ fn set_up_staff(name: Str) -> Customer {
   expect answer(engineer, start_visit(engineer, machine), "stop").status() == 200
 
   // This visit stays open, so the profile can't be revised, and the response can still be saved.
-  expect measure(engineer, start_visit(engineer, machine), rotor).status() == 200
+  told = measure(engineer, start_visit(engineer, machine), rotor)
+  expect amend(engineer, told, typed(9), `,"fitted":` + told.json_at("fitted")).status() == 200
   expect supervisor.delete("{machine}/response").status() == 204
   expect save_response(supervisor, machine, passed).status() == 200
 

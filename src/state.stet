@@ -5,7 +5,7 @@ import server/store
 import ./access
 import ./profile { Profile }
 import ./trial { Trial }
-import ./visit { Visit }
+import ./visit { Run, Visit }
 
 // `by` is a member's id.
 pub data Stamp { by: Text, at: Moment }
@@ -88,15 +88,28 @@ fn is_fair_change_of_weights(was: Visit, now: Visit) -> Bool {
     return now.kit == was.kit and now.blocked == was.blocked and now.runs == was.runs
   }
 
-  now.fitted == was.fitted or was.step is :fit(_, _)
+  now.fitted.sorted() == was.fitted.sorted() or was.step is :fit(_, _)
 }
 
 fn is_fair_change_of_runs(was: Visit, now: Visit) -> Bool {
-  if now.runs.size != was.runs.size + 1 { return now.runs == was.runs }
+  if now.runs.size != was.runs.size + 1 {
+    return now.runs == was.runs or is_amended(was.runs, now.runs)
+  }
+
   run = now.runs[was.runs.size]
   now.runs[..was.runs.size] == was.runs
     and was.step == :measure(run.purpose)
     and run.sample.fitted == was.fitted
+    and run.first_sent is none
+}
+
+// Only the last run's reading and verdict differ, and it shows the reading that was sent at first.
+fn is_amended(was: [Run], now: [Run]) -> Bool {
+  was.last() is some(a)
+    and now.last() is some(b)
+    and now[..now.size - 1] == was[..was.size - 1]
+    and (b.purpose, b.sample.fitted) == (a.purpose, a.sample.fitted)
+    and b.first_sent == (a.first_sent else a.sample.reading)
 }
 
 pub const database = saved_state.Database<State>.new()

@@ -243,3 +243,28 @@ test "a response comes from a passed visit to its revision" {
       == "a response comes from a passed visit to its revision"
   }
 }
+
+fn amended(row: VisitRow, amplitude: F64) -> VisitRow {
+  var visit = copy row.visit
+  visit.amend([shown(amplitude, 0)], row.visit.fitted)
+  VisitRow { ..row, visit }
+}
+
+test "an amendment changes only the last run's reading and verdict, and shows the first reading" {
+  was = after_readings([8, 8])
+  once = amended(was, 7.9)
+  twice = amended(once, 4)
+  expect broken_by_step(was, once) is none and broken_by_step(once, twice) is none
+
+  for (from, to) in [
+    (was, after_readings([8, 7.9])),
+    (was, amended(after_readings([8.1, 8]), 7.9)),
+    (was, forged(once, visit => visit.runs[1].sample.fitted.clear())),
+    (was, forged(once, visit => { visit.runs[1].purpose = :baseline })),
+    (once, forged(twice, visit => { visit.runs[1].first_sent = [shown(7.9, 0)] })),
+    (once, was),
+    (confirmed(after_readings([8])), once),
+  ] {
+    expect broken_by_step(from, to) == "a run is made when it's asked for, and is kept"
+  }
+}

@@ -33,13 +33,20 @@ table purpose_view(purpose: Purpose) -> PurposeView {
   :undo       => :undo
 }
 
-pub data RunView { purpose: PurposeView, fitted: Layout, reading: Reading, verdict: Verdict }
+pub data RunView {
+  purpose: PurposeView,
+  fitted: Layout,
+  reading: Reading,
+  first_sent: Reading?,
+  verdict: Verdict,
+}
 
 fn run_view(run: Run) -> RunView {
   RunView {
     purpose: purpose_view(run.purpose),
     fitted: run.sample.fitted,
     reading: run.sample.reading,
+    first_sent: run.first_sent,
     verdict: run.verdict,
   }
 }

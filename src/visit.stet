@@ -269,8 +269,25 @@ pub fn Visit.record(edit self, reading: Reading) {
   self = Visit { ..self, step, runs, findings, prior: @findings }
 }
 
+pub spec fn Visit.can_amend(self, reading: Reading, seen: Layout?) -> Bool {
+  not @has_ended()
+    and (seen is not none) == (@step is :fit(_, _))
+    and reading.size == @profile.planes.size
+    and @bench().allows(seen else @fitted)
+    and agree_in(@blocked, @fitted, seen else @fitted)
+    and @runs.last() is some(last)
+    and (@prior is not none or (@runs.size == 1 and last.purpose is :baseline))
+    and @can_go_on_safely(
+      @judge(@prior, last.purpose, Sample { ..last.sample, reading }).1,
+      seen else @fitted,
+    )
+}
+
 // The engineer mistyped the last run's reading. `seen` is as for a change of kit.
 pub fn Visit.amend(edit self, reading: Reading, seen: Layout?) {
+  claim succeeds == (old self).can_amend(reading, seen)
+  claim if fails { identical(self, old self) }
+
   last = copy (@runs.last() else fail Refusal.wrong_step)
   var fitted = @weights_on(seen)
   if reading.size != @profile.planes.size { fail Refusal.wrong_sensors }
@@ -282,10 +299,7 @@ pub fn Visit.amend(edit self, reading: Reading, seen: Layout?) {
 
   sample = Sample { ..last.sample, reading }
   var (verdict, findings) = @judge(@prior, last.purpose, sample)
-  if not @bench().can_reach(fitted, findings.base.fitted)
-      and not findings.is_safe(@profile, :baseline, fitted) {
-    fail Refusal.unsafe_if_amended
-  }
+  if not @can_go_on_safely(findings, fitted) { fail Refusal.unsafe_if_amended }
 
   // The same weights in another order are no reason for another run.
   if fitted.sorted() == findings.base.fitted.sorted() { fitted = findings.base.fitted }
@@ -301,6 +315,11 @@ pub fn Visit.amend(edit self, reading: Reading, seen: Layout?) {
     runs,
     findings,
   }
+}
+
+// Whether the rotor can go back to the base, or else be run as it is for a new one.
+fn Visit.can_go_on_safely(self, findings: Findings, fitted: Layout) -> Bool {
+  @bench().can_reach(fitted, findings.base.fitted) or findings.is_safe(@profile, :baseline, fitted)
 }
 
 // What a run showed, and what the guide then knows. `known` is what it knew before that run.

@@ -21,6 +21,7 @@ pub fn add_routes(edit router: http.Router<Text>) {
   router.write("POST /machines/:id/visits", start)
   router.read("GET /visits/:id", show)
   router.write("POST /visits/:id/readings", record)
+  router.write("POST /visits/:id/amend", amend)
   router.write("POST /visits/:id/confirm", confirm)
   router.write("POST /visits/:id/kit", change_kit)
   router.write("POST /visits/:id/holes", change_holes)
@@ -168,6 +169,12 @@ fn record(caller: SignedIn<Text>, request: Request, id: Str, new: NewReading) ->
   take_step(caller, request, id, new.step, :record(new.reading))
 }
 
+data Amendment is Json { step: Int, reading: Reading, fitted: Layout? }
+
+fn amend(caller: SignedIn<Text>, request: Request, id: Str, new: Amendment) -> Response {
+  take_step(caller, request, id, new.step, :amend(new.reading, new.fitted))
+}
+
 data Confirmation is Json { step: Int, fitted: Layout? }
 
 fn confirm(caller: SignedIn<Text>, request: Request, id: Str, done: Confirmation) -> Response {
@@ -194,6 +201,7 @@ fn stop(caller: SignedIn<Text>, request: Request, id: Str, wanted: Stop) -> Resp
 
 type Event =
   | record(Reading)
+  | amend(Reading, Layout?)
   | confirm(Layout?)
   | change_kit(Kit, Layout?)
   | change_holes(Places, Layout?)
@@ -225,6 +233,10 @@ fn next_row(row: VisitRow, step: Int, event: Event, now: Stamp) -> VisitRow {
     match event {
       :record(reading) =>
         result.visit.fitted == was.fitted and result.visit.runs.last()?.sample.reading == reading
+      :amend(reading, seen) => is_permutation(result.visit.fitted, seen else was.fitted)
+        and result.visit.runs.size == was.runs.size
+        and result.visit.runs.last()?.sample.reading == reading
+        and result.visit.kit == was.kit
       :confirm(none) => was.step is :fit(_, layout) and result.visit.fitted == layout
       :confirm(some(listed)) => is_permutation(result.visit.fitted, listed)
       :change_kit(kit, seen) =>
@@ -239,7 +251,11 @@ fn next_row(row: VisitRow, step: Int, event: Event, now: Stamp) -> VisitRow {
 
   // An instruction may be partly carried out, so it's only dropped if someone says what's on.
   claim if succeeds and was.step is :fit(_, _) and event is not :confirm(_) {
-    listed_weights(event) == result.visit.fitted
+    if event is :amend(_, seen) {
+      seen is not none
+    } else {
+      listed_weights(event) == result.visit.fitted
+    }
   }
 
   if step != row.step_number { fail refusal_error(:wrong_step) }
@@ -259,6 +275,7 @@ fn next_row(row: VisitRow, step: Int, event: Event, now: Stamp) -> VisitRow {
 spec fn is_acceptable(visit: Visit, event: Event) -> Bool {
   match event {
     :record(reading) => visit.step is :measure(_) and reading.size == visit.profile.planes.size
+    :amend(reading, seen) => visit.can_amend(reading, seen)
     :confirm(seen) => visit.can_confirm(seen)
     :change_kit(kit, seen) => visit.can_change_kit(kit, seen)
     :change_holes(blocked, seen) => visit.can_change_holes(blocked, seen)
@@ -273,6 +290,7 @@ spec fn listed_weights(event: Event) -> Layout? {
 fn apply(edit visit: Visit, event: Event) {
   match event {
     :record(reading) => visit.record(reading)
+    :amend(reading, seen) => visit.amend(reading, seen)
     :confirm(seen) => visit.confirm(seen)
     :change_kit(kit, seen) => visit.change_kit(kit, seen)
     :change_holes(blocked, seen) => visit.change_holes(blocked, seen)
