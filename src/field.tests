@@ -87,13 +87,15 @@ fn Engineer.follow(edit self, said: Str) -> Instruction {
   done
 }
 
-// The weights of the run that changes are counted from. It's never a trial, or a correction that
-// made things worse.
+// The weights of the run that changes are counted from. It's never a correction that made things
+// worse, or a trial that didn't pass.
 fn base_of(visit: Visit) -> Layout {
   var base = copy visit.runs[0].sample
   for run in visit.runs {
     is_worse = run.purpose is :correction and worst(run.sample.reading) > worst(base.reading)
-    if run.purpose is not :trial(_) and not is_worse { base = run.sample }
+    if run.verdict is :passed or (run.purpose is not :trial(_) and not is_worse) {
+      base = run.sample
+    }
   }
 
   base.fitted
@@ -407,6 +409,91 @@ test "instructions stay possible and runs stay safe, as holes seize and other we
     }
 
     if visit.has_ended() { break }
+  }
+}
+
+// The engineer may be partway through an instruction, and puts things back if it's refused.
+fn Engineer.amend(edit self, edit visit: Visit, reading: Reading, edit rng: Rng) {
+  var partway = copy self
+  var seen: Layout? = none
+  if visit.instruction() is some(instruction) {
+    partway.begin(instruction, edit rng)
+    seen = partway.on_rotor
+  }
+
+  was = copy visit
+  visit.amend(reading, seen) catch Refusal.unsafe_if_amended { return }
+  self = partway
+  expect visit.fitted.sorted() == @on_rotor.sorted()
+  expect (visit.kit, visit.blocked) == (was.kit, was.blocked)
+  expect visit.runs.map(run => (run.purpose, run.sample.fitted))
+    == was.runs.map(run => (run.purpose, run.sample.fitted))
+  expect (visit.step is :passed)
+    == (worst(reading) <= 1 and was.runs.last()?.sample.fitted.sorted() == @on_rotor.sorted())
+}
+
+// A reading that fails, in which each amplitude and phase may be far out.
+fn mistyped(reading: Reading, edit rng: Rng) -> Reading {
+  reading.map(vibration => {
+    amplitude = F64(vibration.amplitude) * 10.0.powi(rng.between(-1, 1)) + 1.1
+    shown(amplitude, F64(vibration.degrees) + 100 * F64(rng.below(3)))
+  })
+}
+
+test "instructions stay possible and runs stay safe, as readings are amended among other changes" (
+  seed: u32,
+) {
+  var rng = random.new(seed), rotor = random_rotor(edit rng)
+  for edit plane in rotor.planes { plane.radius_mm = rng.between(100, 3000) }
+
+  kit = random_kit(edit rng) + kit_of(2, [5, 70])
+  var visit = Visit.start(fan(rotor.planes), kit, [], [])
+  var engineer = Engineer(rotor.planes, kit, [])
+  for _ in 0..40 {
+    match rng.below(10) {
+      0 | 1 | 2 if visit.runs.last() is some(run) => {
+        real = rotor.read(run.sample.fitted)
+        reading = match rng.below(5) {
+          0 => real.map(_ => shown(0.9, 0))
+          1 | 2 => mistyped(real, edit rng)
+          else => real
+        }
+
+        engineer.amend(edit visit, reading, edit rng)
+      }
+      3 => engineer.change_holes(edit visit, edit rng)
+      4 | 5 => engineer.change_kit(edit visit, [], edit rng)
+      6 | 7 if visit.step is :fit(_, _) => engineer.improvise(edit visit, edit rng)
+      _ if visit.step is :stuck(_) => engineer.change_kit(edit visit, [], edit rng)
+      else => engineer.make_run(edit visit, fitted => mistyped(rotor.read(fitted), edit rng))
+    }
+
+    expect Visit.from_stand_in(visit.stand_in()) == visit
+    if visit.has_ended() { break }
+  }
+}
+
+test "slips that are amended cost no run, even if the next instruction has been confirmed" {
+  var rng = random.new(12)
+  for _ in 0..50 {
+    (rotor, kit) = (random_rotor(edit rng), kit_of(6, [1, 2, 5, 10, 20, 50]))
+    var visit = Visit.start(fan(rotor.planes), kit, [], [])
+    var engineer = Engineer(rotor.planes, kit, [])
+    while visit.step is not (:passed | :stuck(_)) {
+      engineer.make_run(edit visit, fitted => mistyped(rotor.read(fitted), edit rng))
+      real = rotor.read(engineer.on_rotor)
+      if visit.step is :fit(_, _) and worst(real) > 1 and rng.below(2) == 0 {
+        _ = engineer.follow(say(visit))
+        visit.confirm()
+      }
+
+      visit.amend(real, visit.instruction().map(_ => engineer.on_rotor))
+    }
+
+    typed_right = work(fan(rotor.planes), kit, fitted => rotor.read(fitted))
+    expect visit.step is :passed
+    expect visit.runs.map(run => (run.purpose, run.sample.fitted.sorted(), run.verdict))
+      == typed_right.runs.map(run => (run.purpose, run.sample.fitted.sorted(), run.verdict))
   }
 }
 

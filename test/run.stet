@@ -1,5 +1,6 @@
 // Takes the built server through two visits with the largest profile, kit and number of weights,
-// and kills it partway. In the second, holes are blocked and each confirmation lists the weights.
+// and kills it partway. In the second, holes are blocked, each confirmation lists the weights, and
+// each reading is mistyped and then amended.
 // It's run in an empty folder, with the program's path in PROGRAM, a free port in PORT, and its
 // address in URL.
 import exec
@@ -102,6 +103,17 @@ fn largest_blocking(visit: Visit) -> Text {
   json.object().put("step", visit.step).put("blocked", blocked).put("fitted", visit.fitted).finish()
 }
 
+// Sends a reading that's far too large, and then puts it right.
+fn mistype_and_amend(api: web.Client, visit: Visit) -> Visit {
+  right = reading(visit.fitted)
+  wrong = right.map(each => Vibration { ..each, amplitude: each.amplitude.ceil() * 10 + 10 })
+  sent = json.object().put("step", visit.step).put("reading", wrong)
+  next = api.post_json<Visit>("/visits/{visit.id}/readings", sent.finish())
+  var body = json.object().put("step", next.step).put("reading", right)
+  if next.status == "fit" { body = body.put("fitted", next.fitted) }
+  api.post_json<Visit>("/visits/{visit.id}/amend", body.finish())
+}
+
 // The weights that are on once the instruction has been carried out.
 fn followed(visit: Visit) -> List<Weight> {
   told = visit.instruction else panic("there's no instruction")
@@ -134,17 +146,19 @@ fn main() {
         var body = json.object().put("step", visit.step)
         if is_blocking { body = body.put("fitted", followed(visit)) }
         api.post_json<Visit>("/visits/{visit.id}/confirm", body.finish())
+      } else if is_blocking {
+        mistype_and_amend(api, visit)
       } else {
         body = json.object().put("step", visit.step).put("reading", reading(visit.fitted)).finish()
         api.post_json<Visit>("/visits/{visit.id}/readings", body)
       }
 
-      if is_blocking and visit.step == 4 {
+      if is_blocking and visit.step == 6 {
         visit = api.post_json<Visit>("/visits/{visit.id}/holes", largest_blocking(visit))
         if visit.blocked.size != 36 { panic("other holes are blocked") }
       }
 
-      if visit.step == 5 {
+      if visit.step == if is_blocking { 7 } else { 5 } {
         _ = exec.stop(server, :kill, 0s)
         server = start()
         if api.get_json<Visit>("/visits/{visit.id}") != visit { panic("a step was lost") }
