@@ -53,6 +53,7 @@ pub type Visit {
   claim if @findings is some(findings) and @step is not (:measure(:baseline) | :stopped) {
     @bench().allows(findings.base.fitted)
   }
+  claim every run in @runs { has_holes_for(@profile.planes, run.sample.fitted) }
   claim if @step is :passed {
     @runs.last() is some(run)
       and run.sample.fitted == @fitted
@@ -74,6 +75,8 @@ pub type Visit {
   claim every method except [confirm, amend, change_kit, change_holes, change_bench, stop] {
     @fitted == old @fitted
   }
+
+  claim every method except [record] { @prior == old @prior }
 
   // This isn't a claim about every Visit, so that a later change to the maximum can't make a stored
   // one unreadable.
@@ -256,6 +259,7 @@ pub fn Visit.record(edit self, reading: Reading) {
   claim if fails { identical(self, old self) }
   claim succeeds == (old @step is :measure(_) and reading.size == @profile.planes.size)
   claim if succeeds { @runs.last()?.sample == Sample { fitted: @fitted, reading } }
+  claim if succeeds { @prior == old @findings }
   claim if succeeds {
     (@step is :passed) == every vibration in reading { vibration.amplitude <= @profile.tolerance }
   }
@@ -287,6 +291,37 @@ pub spec fn Visit.can_amend(self, reading: Reading, seen: Layout?) -> Bool {
 pub fn Visit.amend(edit self, reading: Reading, seen: Layout?) {
   claim succeeds == (old self).can_amend(reading, seen)
   claim if fails { identical(self, old self) }
+  claim if succeeds { is_permutation(@fitted, seen else old @fitted) }
+  claim (@kit, @blocked) == (old @kit, old @blocked)
+  claim if succeeds {
+    (old @runs).last() is some(was)
+      and @runs.last() is some(now)
+      and @runs[..@runs.size - 1] == (old @runs)[..(old @runs).size - 1]
+      and (now.purpose, now.sample.fitted, now.sample.reading)
+        == (was.purpose, was.sample.fitted, reading)
+      and now.first_sent == (was.first_sent else was.sample.reading)
+  }
+
+  claim if succeeds and @runs.last() is some(run) {
+    (@step is :passed)
+      == (is_permutation(@fitted, run.sample.fitted)
+        and every vibration in reading { vibration.amplitude <= @profile.tolerance })
+  }
+
+  // It's judged as a new run is, by what the guide knew before it.
+  claim if succeeds and @runs.last() is some(run) {
+    (verdict, judged) = (old self).judge(old @prior, run.purpose, run.sample)
+    run.verdict == verdict
+      and @findings is some(findings)
+      and findings.base == judged.base
+      and (findings.trials == judged.trials or findings.trials.is_empty())
+  }
+
+  // What was safe may not be from another base, so this holds even if the step is as it was.
+  claim if succeeds and @step is :measure(:baseline) { not @is_unsafe_to_run() }
+  claim if succeeds and @step is :fit(purpose, layout) {
+    @findings is some(findings) and findings.is_safe(@profile, purpose, layout)
+  }
 
   last = copy (@runs.last() else fail Refusal.wrong_step)
   var fitted = @weights_on(seen)
@@ -302,7 +337,7 @@ pub fn Visit.amend(edit self, reading: Reading, seen: Layout?) {
   if not @can_go_on_safely(findings, fitted) { fail Refusal.unsafe_if_amended }
 
   // The same weights in another order are no reason for another run.
-  if fitted.sorted() == findings.base.fitted.sorted() { fitted = findings.base.fitted }
+  fitted = @bench().ordered_like(fitted, findings.base.fitted)
 
   first_sent = last.first_sent else last.sample.reading
   runs = @runs[..@runs.size - 1] + [Run { ..last, sample, verdict, first_sent }]
@@ -325,6 +360,9 @@ fn Visit.can_go_on_safely(self, findings: Findings, fitted: Layout) -> Bool {
 // What a run showed, and what the guide then knows. `known` is what it knew before that run.
 fn Visit.judge(self, known: Findings?, purpose: Purpose, sample: Sample) -> (Verdict, Findings) {
   proved require is_supported(:measure(purpose), sample.fitted, known)
+  claim (result.0 is :passed)
+    == every vibration in sample.reading { vibration.amplitude <= @profile.tolerance }
+  claim if result.0 is :passed { result.1.base == sample }
 
   var findings = known else Findings { base: sample, trials: @saved }
   if passes(sample.reading, @profile.tolerance) {
@@ -338,6 +376,26 @@ fn Visit.judge(self, known: Findings?, purpose: Purpose, sample: Sample) -> (Ver
 
 // What follows the last of `runs`, with `fitted` on the rotor.
 fn Visit.step_after(self, runs: [Run], fitted: Layout, edit findings: Findings) -> Step {
+  claim findings.base == (old findings).base
+  claim (result is :passed)
+    == (runs.last() is some(run) and run.verdict is :passed and run.sample.fitted == fitted)
+  claim findings.trials == (old findings).trials or findings.trials.is_empty()
+  claim is_supported(result, fitted, findings) and result is not :stopped
+  claim if result is :fit(purpose, layout) {
+    @bench().allows(layout)
+      and agree_in(@blocked, fitted, layout)
+      and findings.is_safe(@profile, purpose, layout)
+  }
+
+  claim if runs.count(run => run.verdict is :unexpected) >= 3
+      and result is :fit(purpose, _) | :measure(purpose) {
+    purpose is :undo | :baseline
+  }
+
+  claim if result is not :passed {
+    (result is :measure(:baseline)) == not @bench().can_reach(fitted, findings.base.fitted)
+  }
+
   if runs.last() is some(run) and run.verdict is :passed and run.sample.fitted == fitted {
     return :passed
   }
@@ -583,6 +641,7 @@ pub Visit is StandIn {
         bench.check(known.base.fitted)
       }
 
+      for run in runs { check_holes(profile.planes, run.sample.fitted) }
       check_blocked(profile.planes, blocked)
     } catch _ {
       return none
@@ -608,4 +667,35 @@ pub Visit is StandIn {
 
 pub proof fn every_visit_reads_back(visit: Visit) {
   claim Visit.from_stand_in(visit.stand_in()) == visit
+}
+
+// Sends `a` in one copy of a visit and `b` in another, and amends both to `right`. The guide ends
+// up the same in both, so the reading that was replaced plays no part.
+pub fn amended_from_either(visit: Visit, a: Reading, b: Reading, right: Reading) -> (Visit, Visit) {
+  claim if succeeds {
+    (one, other) = result
+    (one.step, one.findings?.base, one.prior) == (other.step, other.findings?.base, other.prior)
+      and one.runs.last()?.verdict == other.runs.last()?.verdict
+  }
+
+  tested claim if succeeds { result.0.findings == result.1.findings }
+
+  var one = copy visit, other = copy visit
+  one.record(a)
+  other.record(b)
+  prove one.prior == other.prior
+  prove one.runs.last()?.purpose == other.runs.last()?.purpose
+  prove one.runs.last()?.sample.fitted == other.runs.last()?.sample.fitted
+  prove one.runs[..one.runs.size - 1] == other.runs[..other.runs.size - 1]
+  one.amend(right, if one.step is :fit(_, _) { some(visit.fitted) } else { none })
+  other.amend(right, if other.step is :fit(_, _) { some(visit.fitted) } else { none })
+  prove one.runs.last()?.sample == other.runs.last()?.sample
+  prove one.runs.last()?.verdict == other.runs.last()?.verdict
+  prove one.findings?.base == other.findings?.base
+  prove one.fitted == other.fitted
+  prove one.runs.size == other.runs.size
+  prove one.runs.count(run => run.verdict is :unexpected)
+    == other.runs.count(run => run.verdict is :unexpected)
+  prove one.step == other.step
+  (one, other)
 }

@@ -414,6 +414,15 @@ test "an amended visit is the one that typing it right would have given" {
   expect visit.runs.filter_map(run => run.first_sent) == [[shown(wrong, 180)]]
 }
 
+test "the reading that an amendment replaces makes no difference" {
+  amplitudes: List<F64> = [16, 16, 8, 12, 12, 6, 8, 7.9, 4]
+  var visit = after(amplitudes[..each(0..=9)])
+  if visit.step is :fit(_, _) { visit.confirm() }
+  right: Reading = [shown(each(0.5, 3.0, 8.0, 30.0), 180)]
+  (one, other) = amended_from_either(visit, [shown(80, 10)], [shown(7.9, 180)], right)
+  expect one.without_first_sent() == other.without_first_sent()
+}
+
 test "amending the third failed correction lifts its dead end, and amending it back restores it" {
   var visit = after([8, 4, 12, 8, 4, 12, 8, 4, 7.9])
   expect visit.step is :stuck(:corrections_failed)
@@ -522,6 +531,12 @@ test "what a stored visit knew before its last run suits that run, and has nothi
   var not_asked_for = after([8, 8]).stand_in()
   not_asked_for.runs[1].purpose = :correction
   expect Visit.from_stand_in(not_asked_for) is none
+}
+
+test "a stored run's weights are in holes that exist" {
+  var stored = after([8, 8, 8]).stand_in()
+  stored.runs[1].sample.fitted = [weight(1, 9, 20)]
+  expect Visit.from_stand_in(stored) is none
 }
 
 test "an amendment calls for a baseline if the kit has lost the weights to go back to" {

@@ -223,6 +223,17 @@ pub fn Bench.can_reach(self, fitted: Layout, layout: Layout) -> Bool {
   @can_fit(layout) and agree_in(@blocked, fitted, layout)
 }
 
+// `layout`, in the order of `other` if that has the same weights.
+pub fn Bench.ordered_like(self, layout: Layout, other: Layout) -> Layout {
+  claim result == if is_permutation(layout, other) { other } else { layout }
+  claim if @allows(layout) { @allows(result) }
+  claim if @allows(layout) and result == other {
+    @can_reach(layout, other) and @can_reach(other, other)
+  }
+
+  if layout.sorted() == other.sorted() { other } else { layout }
+}
+
 // The weights of `layout` that `other` doesn't have, counting repeats.
 pub fn difference(layout: Layout, other: Layout) -> Layout {
   claim every weight: Weight {
