@@ -1,6 +1,6 @@
 # Fan Balancing Guide
 
-An HTTP service that leads a field engineer through balancing a fan. It asks for a reading, proposes a trial weight for each end of the shaft, and works out a correction by influence coefficients. It splits that across the real holes with the weights in the engineer's kit, and asks for more runs until the reading passes. A correction that would be unsafe in one go is made in several. It works around holes that are blocked, and carries on from other weights if the engineer fitted those instead. Supervisors approve each machine's profile, and can save a visit's measured response so that later visits need no trials.
+An HTTP service that leads a field engineer through balancing a fan. It asks for a reading, proposes a trial weight for each end of the shaft, and works out a correction by influence coefficients. It splits that across the real holes with the weights in the engineer's kit, and asks for more runs until the reading passes. A correction that would be unsafe in one go is made in several. It works around holes that are blocked, carries on from other weights if the engineer fitted those instead, and lets them put right a mistyped reading. Supervisors approve each machine's profile, and can save a visit's measured response so that later visits need no trials.
 
 ## Running it
 
@@ -51,6 +51,7 @@ Planes and holes are numbered from 1, in the profile's order. A weight is `{"pla
 | `PUT`, `DELETE /machines/:id/response` | supervisor | Saves the trials of a passed `visit`, or withdraws them |
 | `POST /machines/:id/visits` | signed in | `kit`, and optionally `found` (the weights already on), `blocked` (the holes that can't be used) and `fresh_trials` |
 | `POST /visits/:id/readings` | its engineer | `step`, `reading` |
+| `POST /visits/:id/amend` | its engineer | `step`, and a `reading` that replaces the last run's. If an instruction is waiting, also `fitted`. The run then shows `first_sent` too |
 | `POST /visits/:id/confirm` | its engineer | `step`, once the instruction has been carried out, and optionally `fitted` (all the weights that are now on). Other weights are only run if they're safe and serve the purpose |
 | `POST /visits/:id/kit` | its engineer | `step`, and the whole `kit`, including what's been fitted from it. If an instruction is waiting, also `fitted` (the weights that are on) |
 | `POST /visits/:id/holes` | its engineer | `step`, and the whole list of `blocked` holes. If an instruction is waiting, also `fitted` |
@@ -66,13 +67,14 @@ A visit's `status` says what's next, and `say` puts it in words: `measure`, `fit
 - No `instruction` changes what's in a blocked hole, not even an undo. There's no instruction or dead end while a blocked hole holds something other than it did in the run that the guide calculates from.
 - A trial is only kept, in a visit or a saved response, if it clearly changed the reading and changed no weight on the other plane. If no amplitude moved by a quarter of the worst one and no phase by 15°, the change is never clear. If an amplitude did move by that much, or the worst one turned by 15° without falling, it always is.
 - Each trial that a visit keeps came with its saved response, or is two of its recorded runs, of which the second was made as that plane's trial.
+- The run that the guide calculates from, and each of those trials, has its reading as it now stands, and never one that was replaced.
 - A correction is only asked for when there's a kept trial, and on a plane without one it leaves the weights as they were before the trials.
-- After three corrections with the verdict `unexpected`, no new trial or correction is asked for, even after a change of kit or holes. Giving that verdict is only tested.
+- After three corrections with the verdict `unexpected`, no new trial or correction is asked for, even after a change of kit or holes, unless an amendment changes one of those verdicts. Giving that verdict is only tested.
 - Only a stopped visit can have an overloaded hole, or a weight that's neither from the kit nor found. So no visit starts with an overloaded hole.
 - A visit has passed only if its last reading has every sensor within tolerance, and was recorded with the final weights on.
 
 **Proved of every route,** as rules of the store
-- A visit starts with no runs and with the weights that were found. Those change only while an instruction is waiting, or when it's stopped. Runs are only added, one at a time, when one is asked for and with the weights that are then on. A visit that has ended never changes.
+- A visit starts with no runs and with the weights that were found. Those change only while an instruction is waiting, or when it's stopped. Runs are added one at a time, when one is asked for and with the weights that are then on. Only the last one ever changes, and only in its reading and verdict, and its `first_sent` is then the reading that it was added with. A visit that has ended never changes.
 - Only a supervisor approves a profile or saves a response, and a changed profile is a draft again. A visit uses only what was approved when it started, and records that revision.
 - A saved response is the trials of a passed visit to the same revision of the same machine.
 - Only its engineer carries a visit on, though a supervisor may stop it.
@@ -80,24 +82,26 @@ A visit's `status` says what's next, and `say` puts it in words: `measure`, `fit
 
 **Proved of the functions that today's routes call**
 - A new visit has the kit that was given, and the listed `found` weights. If none are listed, it has those of the machine's visit with the highest id, and is refused if they overload a hole, or if there were some and the planes have changed since. It has the listed `blocked` holes, or else that visit's if the planes are the same, or else none. It has the saved response unless `fresh_trials` is set.
-- A reading, confirmation, kit, list of holes or stop is accepted just when it names the current step and suits it, and the step's number then goes up. The visit gets exactly that reading, that instruction's weights, that kit, those holes or that list of weights. Only a list of holes changes which are blocked, and no confirmation or change of kit alters what's in one.
+- A reading, amendment, confirmation, kit, list of holes or stop is accepted just when it names the current step and suits it, and the step's number then goes up. The visit gets exactly that reading, that instruction's weights, that kit, those holes or that list of weights. Only a list of holes changes which are blocked, and no confirmation or change of kit alters what's in one.
 - Other weights that are confirmed in place of a safe instruction's are run, under the same purpose, just when they're safe and are judged to serve it. Otherwise the visit still waits for the weights that it asked for. That judgment, of half a trial or a tenth's gain, is only tested.
+- An amendment adds no run, and leaves the kit and the blocked holes as they are. The run is judged as a new one is, by what the guide knew just before it. The visit passes just when the new reading is within tolerance and that run's weights are on.
+- If a reading is amended straight away, the verdict, the run that the guide calculates from and the next step are the same whatever it replaced. That the kept trials are too, and that all of it is as if the reading had been typed right, is only tested.
 - When the guide weighs up a new baseline, that becomes the run that it calculates from, and its trials are kept.
 - Any list of up to 64 weights in holes that exist suits a stop.
 - An instruction that isn't confirmed is only dropped if the request lists the weights that are on, and the visit then has just those.
-- A reading within tolerance always passes. When the guide weighs up a trial, it accepts every clear one, and one that isn't clear changes nothing that corrections are calculated from.
+- A new reading within tolerance always passes. When the guide weighs up a trial, it accepts every clear one, and one that isn't clear changes nothing that corrections are calculated from.
 - Short of the limit on runs, the guide only gives up if corrections have borne out all of its trials, or it has already dropped them once to measure again. Judging what a correction bears out is only tested.
-- When the guide is told of three failed corrections, it gives an undo or `corrections_failed`, unless a blocked hole calls for a baseline first. It never gives that dead end sooner.
+- When the guide is told of three failed corrections, it gives an undo or `corrections_failed`, unless a new baseline is needed first. It never gives that dead end sooner.
 - The report lists exactly the fitted weights, and the overloaded and blocked holes, and has the visit's own revision, profile, people, outcome and first reading. Any final reading is the last one, taken with those weights on.
 
 The proofs trust the server library's store and sign-in. They stop short of HTTP and JSON, so it's only tested that a route passes these functions what was sent, and replies with what they return.
 
 **Checked at run time**
 - The quotas, and that each new visit has a higher id than its machine's earlier ones.
-- That a trial or a correction is safe: it changes a plane's net weight by no more than the safe maximum, and no hole gains a weight that's heavier than that. It's proved that the check means this, and that each one that the guide proposes has passed it, a trial on its own plane and a correction on every plane. Nor can a confirmation lead to a run that fails it, whatever weights it lists. A new baseline passes it on each plane whose weights have changed, unless an earlier build had left an unsafe run waiting.
+- That a trial or a correction is safe: it changes a plane's net weight by no more than the safe maximum, and no hole gains a weight that's heavier than that. It's proved that the check means this, and that each one that the guide proposes has passed it, a trial on its own plane and a correction on every plane. Nor can a confirmation lead to a run that fails it, whatever weights it lists. The instruction or baseline that follows an amendment has passed it by the new reading. A new baseline passes it on each plane whose weights have changed, unless an earlier build had left an unsafe run waiting.
 
 **Only tested**
-- That corrections work: against worked examples, on simulated rotors with noise, mistyped readings or a seized trial weight, and in safe steps on rotors that are up to seven times their safe maximum out. The split is a search, which may miss the best layout, and is compared with trying every layout on small rotors.
+- That corrections work: against worked examples, on simulated rotors with noise, mistyped readings (amended or not) or a seized trial weight, and in safe steps on rotors that are up to seven times their safe maximum out. The split is a search, which may miss the best layout, and is compared with trying every layout on small rotors.
 - The size of trial weights, and the formulas for a net weight and the safe maximum. A simulated engineer works out the pull of each trial, correction and new weight separately, and checks on bare rotors that the guide doesn't run out of trials while a stack of one size is safe and a quarter heavier.
 - The words in `say`, including the warnings not to run the machine. The simulated engineer acts on the words alone, has to end up doing exactly the `instruction`, and refuses to touch a blocked hole.
 - That a valid request to start a visit or save a response is accepted, and that a visit stops asking for runs.
