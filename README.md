@@ -62,12 +62,14 @@ A visit's `status` says what's next, and `say` puts it in words: `measure`, `fit
 
 ## What's proved, and what isn't
 
+The *base* is the run that the guide calculates its trials and corrections from.
+
 **Proved of every visit and trial,** since they're claims on those types
-- Following an `instruction` takes off only weights that are on, uses only holes that exist, leaves each within its limit, and uses no more of a size than the kit and the found weights supply. The search fits each weight through one proved check, so that part is checked on every call.
-- No `instruction` changes what's in a blocked hole, not even an undo. There's no instruction or dead end while a blocked hole holds something other than it did in the run that the guide calculates from.
+- Following an `instruction` takes off only weights that are on, uses only holes that exist, leaves each within its limit, and uses no more of a size than the kit and the found weights supply. A found weight always counts as usable, even if it's been lost since. For the weights that the search picks, the holes, limits and supply are checked on every call.
+- No `instruction` changes what's in a blocked hole, not even an undo. There's no instruction or dead end while a blocked hole holds something other than it did in the base.
 - A trial is only kept, in a visit or a saved response, if it clearly changed the reading and changed no weight on the other plane. If no amplitude moved by a quarter of the worst one and no phase by 15°, the change is never clear. If an amplitude did move by that much, or the worst one turned by 15° without falling, it always is.
 - Each trial that a visit keeps came with its saved response, or is two of its recorded runs, of which the second was made as that plane's trial.
-- The run that the guide calculates from, and each of those trials, has its reading as it now stands, and never one that was replaced.
+- The base and the kept trials never hold a reading that an amendment has replaced.
 - A correction is only asked for when there's a kept trial, and on a plane without one it leaves the weights as they were before the trials.
 - After three corrections with the verdict `unexpected`, no new trial or correction is asked for, even after a change of kit or holes, unless an amendment changes one of those verdicts. Giving that verdict is only tested.
 - Only a stopped visit can have an overloaded hole, or a weight that's neither from the kit nor found. So no visit starts with an overloaded hole.
@@ -81,27 +83,40 @@ A visit's `status` says what's next, and `say` puts it in words: `measure`, `fit
 - No visit starts, and no profile changes, while the machine has an open visit. Machines and visits are never deleted.
 
 **Proved of the functions that today's routes call**
-- A new visit has the kit that was given, and the listed `found` weights. If none are listed, it has those of the machine's visit with the highest id, and is refused if they overload a hole, or if there were some and the planes have changed since. It has the listed `blocked` holes, or else that visit's if the planes are the same, or else none. It has the saved response unless `fresh_trials` is set.
-- A reading, amendment, confirmation, kit, list of holes or stop is accepted just when it names the current step and suits it, and the step's number then goes up. The visit gets exactly that reading, that instruction's weights, that kit, those holes or that list of weights. Only a list of holes changes which are blocked, and no confirmation or change of kit alters what's in one.
+- A new visit has the `kit`, `found` weights and `blocked` holes that were listed, and the saved response unless `fresh_trials` is set.
+- Without `found`, it has the weights that the machine's last visit left on. It's refused if they overload a hole, or if there were some and the planes have changed since. Without `blocked`, it has that visit's blocked holes, or none if the planes have changed.
+- A reading, amendment, confirmation, kit, list of holes or stop is accepted just when it names the current step and is valid at that step, and the step's number then goes up. The visit records exactly what was sent, or the instruction's weights after a plain confirmation.
+- Only a list of holes changes which are blocked, and no confirmation or change of kit alters what's in one.
 - Other weights that are confirmed in place of a safe instruction's are run, under the same purpose, just when they're safe and are judged to serve it. Otherwise the visit still waits for the weights that it asked for. That judgment, of half a trial or a tenth's gain, is only tested.
-- An amendment adds no run, and leaves the kit and the blocked holes as they are. The run is judged as a new one is, by what the guide knew just before it. The visit passes just when the new reading is within tolerance and that run's weights are on.
-- If a reading is amended straight away, the verdict, the run that the guide calculates from and the next step are the same whatever it replaced. That the kept trials are too, and that all of it is as if the reading had been typed right, is only tested.
-- When the guide weighs up a new baseline, that becomes the run that it calculates from, and its trials are kept.
-- Any list of up to 64 weights in holes that exist suits a stop.
+- An amendment adds no run, and leaves the kit and the blocked holes as they are. The run's verdict and the base come from the new reading, and from what the guide knew just before that run. The visit passes just when the new reading is within tolerance and that run's weights are on.
+- If a reading is amended before anything else is done, the next step is the same whatever it replaced. That's only tested for a later amendment, such as one after a confirmation. It's also only tested that the right trials are kept, and that the result is as if the reading had been typed right.
+- A stop takes any list of up to 64 weights in holes that exist.
 - An instruction that isn't confirmed is only dropped if the request lists the weights that are on, and the visit then has just those.
-- A new reading within tolerance always passes. When the guide weighs up a trial, it accepts every clear one, and one that isn't clear changes nothing that corrections are calculated from.
-- Short of the limit on runs, the guide only gives up if corrections have borne out all of its trials, or it has already dropped them once to measure again. Judging what a correction bears out is only tested.
-- When the guide is told of three failed corrections, it gives an undo or `corrections_failed`, unless a new baseline is needed first. It never gives that dead end sooner.
+- A new reading within tolerance always passes.
 - The report lists exactly the fitted weights, and the overloaded and blocked holes, and has the visit's own revision, profile, people, outcome and first reading. Any final reading is the last one, taken with those weights on.
+
+**Proved of the guide's decisions, one at a time.** It's only tested that a visit gives the guide the right run and counts, and acts on its answer.
+- A clear trial is accepted. One that isn't clear changes neither the base nor the kept trials.
+- A new baseline becomes the base, and drops no trial by itself.
+- Short of the limit on runs, the guide doesn't give up while it has a trial that no correction has borne out, unless it has already dropped its trials once to measure again. Judging what a correction bears out is only tested. A dead end is no proof that the fan can't be balanced with the kit.
+- After three failed corrections, it gives an undo or `corrections_failed`, unless a new baseline is needed first. It never gives that dead end sooner.
 
 The proofs trust the server library's store and sign-in. They stop short of HTTP and JSON, so it's only tested that a route passes these functions what was sent, and replies with what they return.
 
 **Checked at run time**
 - The quotas, and that each new visit has a higher id than its machine's earlier ones.
-- That a trial or a correction is safe: it changes a plane's net weight by no more than the safe maximum, and no hole gains a weight that's heavier than that. It's proved that the check means this, and that each one that the guide proposes has passed it, a trial on its own plane and a correction on every plane. Nor can a confirmation lead to a run that fails it, whatever weights it lists. The instruction or baseline that follows an amendment has passed it by the new reading. A new baseline passes it on each plane whose weights have changed, unless an earlier build had left an unsafe run waiting.
+- That a change of weights is safe: counted from the base, a plane's net weight changes by no more than the safe maximum, and no hole gains a weight that's heavier than that. The check is proved to mean this, and these are proved to have passed it:
+  - each instruction for a trial or a correction, including one that follows an amendment;
+  - each trial or correction that's run after a confirmation, whatever weights it lists;
+  - each new baseline, on the planes whose weights have changed, unless an earlier build had left an unsafe run waiting.
+- The same check is made when a trial or a correction needs no instruction, because its weights are already on after an amendment or a change of kit or holes. That such a run has passed it isn't proved.
+
+**Not checked for safety**
+- An undo, which goes back to weights that have been run.
+- The weights listed at a stop, and a visit's first run. So if a visit is stopped with unsafe weights on, the next one says to run the machine with them (bug 1 in REVIEWS.md).
 
 **Only tested**
-- That corrections work: against worked examples, on simulated rotors with noise, mistyped readings (amended or not) or a seized trial weight, and in safe steps on rotors that are up to seven times their safe maximum out. The split is a search, which may miss the best layout, and is compared with trying every layout on small rotors.
+- That corrections work: against worked examples, on simulated rotors with noise, mistyped readings (amended or not) or a seized trial weight, and in safe steps on rotors that are up to seven times their safe maximum out. The split is a search, which may miss the best layout and give up although some weights would pass. It's compared with trying every layout on small rotors.
 - The size of trial weights, and the formulas for a net weight and the safe maximum. A simulated engineer works out the pull of each trial, correction and new weight separately, and checks on bare rotors that the guide doesn't run out of trials while a stack of one size is safe and a quarter heavier.
 - The words in `say`, including the warnings not to run the machine. The simulated engineer acts on the words alone, has to end up doing exactly the `instruction`, and refuses to touch a blocked hole.
 - That a valid request to start a visit or save a response is accepted, and that a visit stops asking for runs.
