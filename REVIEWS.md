@@ -1,5 +1,41 @@
 # Reviews
 
+## 2027-01-08, at 07a0019
+Two more bugs, neither of them dangerous, and six more gaps for the owner. All were seen in the built server. The code hasn't changed since the review below, so its findings still stand, and the numbers here carry on from it.
+
+**What I tried**
+- 6,000 visits to simulated rotors with 3 to 16 holes, uneven limits, found weights and blocked holes, looking for a way on at each dead end. In 5,000 more, every trial was too small, to see which safe ones the guide never tries.
+- 24 fans with 80 visits each, half of them with saved responses.
+- 600 visits from each of the builds at 3cd7359, 24768d9 and e87aa1a, left at any step and carried on by this one. Each read back as it was.
+- Accounts and passwords, misspelled and repeated fields, odd numbers, and idempotency keys that were reused, or replayed all through a visit of 100 runs. Each was handled rightly.
+- A second server on the same data, and each data file cut short, altered or removed. The server either refused to start or still had every machine.
+
+The cases use the fan and kit of the review below, unless they say otherwise.
+
+### Bugs
+**3. The guide says that there's no usable trial, without trying one, when taking a weight off would do.**
+- Input: the fan runs at 2,960 rpm, so its safe maximum is 51 g, and has three holes, at 0°, 120° and 240°. Start with a kit of nine 100 g weights, and `found` as 50 g in hole 1. That weight is all that's wrong with the rotor. Send 8 at 0°.
+- It also happens on the usual fan and kit, with holes of 100 g, 100 g `found` in hole 1, and the other seven blocked. It happens too if holes 1 to 3 each hold 100 g, and the other five are blocked.
+- Right answer: a trial that takes off the weight in hole 1. It's safe, and NOTES.md says that a trial "may move or take off weights that are already there". On this rotor it passes. Given a saved response, the guide itself asks for just that change, as a correction.
+- What it did: `stuck`, with `no_usable_trial`, straight after the first reading, at each of 12 phases. It said "No safe trial from this kit changes the reading enough. Check the sensors and the kit."
+
+**4. If one weight of a trial seizes, the guide gives up with the others still on.** This one is minor, and the report does list them.
+- Input: holes of 10 g, and a kit of two 10 g weights. Send 8 at 180°, and confirm the trial, which is 10 g in each of holes 2 and 8. Block hole 2. Then confirm each instruction, and send 8 at 180° for each run.
+- Right answer: the weight in hole 8 is off at the dead end. NOTES.md says "Before giving up, the guide has any trial weight taken off", unless it's off already or "its hole is blocked", and hole 8 is free.
+- What it did: after a new baseline and one more trial, its undo said "Fit 10 g in wheel hole 8". It then gave `no_usable_trial`, with both weights on. If that's wanted, NOTES.md should say that a new baseline adopts all of a trial's weights.
+
+### Gaps for the owner to decide
+6. **A wrong confirmation can't be put right.** I confirmed the first trial, as if I then saw that the 20 g was in hole 2. `confirm`, `kit`, `holes` and `amend` each answer that `fitted` with 409 `wrong_step`. Only a stop takes it. If I run on and the reading passes, the report says hole 1 for good.
+7. **A lost kit weight can't always be reported, and may then be asked for.** With one each of 10, 20 and 50 g, I sent 8, 4 and 2 at 180°, and was told to take the 10 g out. As if I'd dropped it, I sent a kit without it, and got 400 `not_available`, "A weight is neither in the kit nor one that was found". I confirmed and sent 3 at 0°, and the undo said to fit that 10 g. NOTES.md allows the refusal, but it's at odds with rule 2, as gap 3 is.
+8. **Weights pile up from visit to visit.** With each end never more than 80 g out, 7 of the 12 two-plane fans reached the limit of 64 weights within 80 visits. One ended with 2.66 kg that nearly cancels. All those visits passed, but the limit has two costs:
+   - With 64 weights found on plane 1 and none on plane 2, which was 50 g out, the visit ended in `no_usable_trial` and never tried plane 2.
+   - A stop that lists a 65th weight gets 400, despite rule 11.
+9. **A weight that's over the safe maximum can't simply be taken off, even if it's the whole fault.** With 250 g found in hole 1 of a rotor that's otherwise true, and a kit of two 20 g, the visit ended in `no_usable_trial`. That follows from rule 9, but `say` blames the sensors and the kit, and doesn't mention the weight.
+10. **Sending an approved profile again, unchanged, loses its saved response for good.** `PUT /machines/:id` made it a new draft. Once that was approved, saving the same visit again got 409 `wrong_revision`, so the next visit needs trials.
+11. **Accounts have no way back.** No route resets a forgotten password or enables a disabled person, and adding their name again gets 409 `taken`. Nobody can disable an admin, even one who has left: another admin gets 403 `outranked`.
+
+Gap 5 isn't confined to small kits. On two planes with the usual kit, found weights and some unusable holes, one visit gave `no_better_weights` at 1.04, when one more 10 g would have read 0.83.
+
 ## 2027-01-08, at 131575e
 Two bugs, and five gaps for the owner to decide. All were seen in the built server.
 
