@@ -912,6 +912,117 @@ test "an amendment that's early, late, malformed or someone else's changes nothi
   })
 }
 
+fn machine_of(shown: Reply) -> Text { "/machines/{shown.text_at("machine")}" }
+
+// This many weights of 100 g, in hole 1.
+fn hundreds(count: Int) -> List<Weight> { List.filled(count, weight(1, 1, 100)) }
+
+fn is_warned(reply: Reply, code: Str) -> Bool {
+  is_refused(reply, 409, code) and reply.text_at("message").starts_with("Do not run the machine")
+}
+
+test "after a stop with unsafe weights, no visit starts until safe ones are listed" with scenarios {
+  with_server(() => {
+    (ann, fitted) = (hire("ann"), listing("fitted", hundreds(5)))
+    stopped = answer(ann, answer(ann, told_a_trial(ann), "confirm", fitted), "stop", fitted)
+    kill()
+    start([])
+
+    machine = machine_of(stopped)
+    expect is_warned(start_visit(ann, machine), "weights_unknown")
+    for count in [5, 3] {
+      found = listing("found", hundreds(count))
+      expect is_warned(start_visit(ann, machine, found), "unsafe_weights")
+      expect is_refused(start_visit(ann, machine, found + blocking([9])), 400, "no_such_hole")
+    }
+
+    expect is_refused(start_visit(ann, machine, listing("found", hundreds(6))), 400, "over_limit")
+    nowhere = listing("found", [weight(1, 9, 500)])
+    expect is_refused(start_visit(ann, machine, nowhere), 400, "no_such_hole")
+    expect start_visit(ann, machine, listing("found", hundreds(2))).status() == 201
+
+    expect stopped.text_at("say")
+      .starts_with("The visit was stopped before it passed. Do not run the machine")
+    report = report_of(ann, stopped)
+    expect weights_at(report, "fitted") == hundreds(5) and report.json_at("unsafe") == "true"
+  })
+}
+
+test "a stop is judged by its net change and by each weight, even before any run" with scenarios {
+  with_server(() => {
+    ann = hire("ann")
+    for (on_rotor, is_unsafe) in [
+      (hundreds(2), false),
+      (hundreds(2) + [weight(1, 1, 10)], true),
+      (hundreds(0) + [weight(1, 1, 250), weight(1, 5, 250)], true),
+    ] {
+      for open in [told_a_trial(ann), new_visit(ann)] {
+        stopped = answer(ann, open, "stop", listing("fitted", on_rotor))
+        expect (stopped.text_at("say") != "The visit was stopped before it passed.") == is_unsafe
+        expect report_of(ann, stopped).json_at("unsafe") == "{is_unsafe}"
+
+        next = start_visit(ann, machine_of(stopped))
+        expect if is_unsafe {
+          is_warned(next, "weights_unknown")
+        } else {
+          weights_at(next, "fitted") == on_rotor
+        }
+      }
+    }
+  })
+}
+
+// A visit that waits to run its second correction, which leaves eight weights with a net 407 g.
+fn far_from_bare(engineer: TestClient) -> Reply {
+  first = send_all(engineer, new_visit(engineer), [8.4, 8, 7.4, 6.4, 5.4])
+  second = send(engineer, answer(engineer, first, "confirm"), typed(4.34, 178))
+  running = answer(engineer, second, "confirm")
+  expect running.text_at("purpose") == "correction" and running.int_at("fitted.size") == 8
+  running
+}
+
+test "a stop with the weights of an earlier run is safe, however far back that is" with scenarios {
+  with_server(() => {
+    ann = hire("ann")
+    told = send(ann, far_from_bare(ann), typed(1.5))
+    stopped = answer(ann, told, "stop", listing("fitted", []))
+    expect report_of(ann, stopped).json_at("unsafe") == "false"
+    expect start_visit(ann, machine_of(stopped)).status() == 201
+  })
+}
+
+test "after an unsafe stop, `found` is only trusted once the planes have been revised"
+    with scenarios {
+  with_server(() => {
+    (boss, planes) = (log_in("boss"), roomy_rotor(40).planes)
+    machine = approved_machine(fan(planes))
+    first = start_visit(boss, machine, listing("found", hundreds(3)))
+    expect answer(boss, first, "stop", listing("fitted", [])).status() == 200
+
+    for at, revised in [Profile { ..fan(planes), rpm: 100 }, fan([ring(6, 500)])] {
+      expect boss.put(machine, json.encode(revised)).status() == 200
+      expect boss.post("{machine}/approval", "\{\"revision\":{at + 2}\}").status() == 200
+      expect is_warned(start_visit(boss, machine), "weights_unknown")
+      next = start_visit(boss, machine, listing("found", []))
+      expect if revised.planes == planes {
+        is_warned(next, "unsafe_weights")
+      } else {
+        next.status() == 201
+      }
+    }
+  })
+}
+
+test "a stop doesn't deny that there was a passing reading" with scenarios {
+  with_server(() => {
+    ann = hire("ann")
+    undo = amend(ann, told_to_undo(ann), typed(0.9), listing("fitted", []))
+    stopped = answer(ann, undo, "stop", listing("fitted", correction_weights()))
+    expect report_of(ann, stopped).json_at("final_reading") == typed(0.9)
+    expect stopped.text_at("say") == "The visit was stopped before it passed."
+  })
+}
+
 test "when an amendment races with the next reading, just one counts" with scenarios {
   with_server(() => {
     ann = hire("ann")
