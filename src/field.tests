@@ -90,7 +90,7 @@ fn Engineer.follow(edit self, said: Str) -> Instruction {
 // The weights of the run that changes are counted from. It's never a correction that made things
 // worse, or a trial that didn't pass.
 fn base_of(visit: Visit) -> Layout {
-  var base = copy visit.runs[0].sample
+  var base = copy (visit.runs.first() else return visit.found).sample
   for run in visit.runs {
     is_worse = run.purpose is :correction and worst(run.sample.reading) > worst(base.reading)
     if run.verdict is :passed or (run.purpose is not :trial(_) and not is_worse) {
@@ -110,17 +110,16 @@ fn check_trial(visit: Visit, plane: PlaneNumber, on_rotor: [Weight]) {
 }
 
 // The change is safe on each plane, and so is each weight that wasn't in its hole before.
-fn check_safe(visit: Visit, on_rotor: [Weight]) {
+fn is_safe(visit: Visit, on_rotor: [Weight]) -> Bool {
   before = base_of(visit)
   for plane in 1..=visit.profile.planes.size {
-    expect pull(visit.profile, plane, before, on_rotor) <= 1.000_001
+    if pull(visit.profile, plane, before, on_rotor) > 1.000_000_001 { return false }
   }
 
-  for added in on_rotor {
-    if on_rotor.count(other => other == added) > before.count(other => other == added) {
-      expect pull(visit.profile, added.plane, [], [added]) <= 1.000_001
-    }
-  }
+  on_rotor.all(added => {
+    on_rotor.count(other => other == added) <= before.count(other => other == added)
+      or pull(visit.profile, added.plane, [], [added]) <= 1.000_000_001
+  })
 }
 
 // Follows any instruction, and makes the next run. `meter` reads the rotor as it's fitted.
@@ -132,12 +131,12 @@ fn Engineer.make_run(edit self, edit visit: Visit, meter: fn([Weight]) -> Readin
 
   if visit.step is :measure(:trial(plane)) { check_trial(visit, plane, @on_rotor) }
   if visit.step is :measure(:trial(_) | :correction) {
-    check_safe(visit, @on_rotor)
+    expect is_safe(visit, @on_rotor)
     expect visit.runs.count(run => run.verdict is :unexpected) < 3
   }
 
   if visit.step is :measure(:baseline) and not visit.runs.is_empty() {
-    check_safe(visit, @on_rotor)
+    expect is_safe(visit, @on_rotor)
   }
 
   if visit.step is :measure(:undo) { expect @on_rotor.sorted() == base_of(visit).sorted() }
@@ -280,6 +279,13 @@ fn random_kit(edit rng: Rng) -> Kit {
   kit_of(rng.between(1, 4), List.filled_by(rng.below(5), _ => Hundredths(5 * rng.between(1, 6))))
 }
 
+// Up to four weights, each in a hole of its own.
+fn random_found(planes: Planes, edit rng: Rng) -> Layout {
+  List.filled_by(rng.below(5), i => {
+    weight(rng.between(1, planes.size), i + 1, Hundredths(10 * rng.between(1, 8)))
+  })
+}
+
 // Carries out some of an instruction, which may be none of it or all.
 fn Engineer.begin(edit self, instruction: Instruction, edit rng: Rng) {
   for weight in instruction.remove {
@@ -295,7 +301,7 @@ fn Engineer.begin(edit self, instruction: Instruction, edit rng: Rng) {
 
 // The engineer swaps their box for another kit, which has to account for what's on the rotor. They
 // may be partway through an instruction, and put things back if the kit is refused.
-fn Engineer.change_kit(edit self, edit visit: Visit, found: [Weight], edit rng: Rng) {
+fn Engineer.change_kit(edit self, edit visit: Visit, edit rng: Rng) {
   var partway = copy self
   var seen: Layout? = none
   if visit.instruction() is some(instruction) {
@@ -307,7 +313,7 @@ fn Engineer.change_kit(edit self, edit visit: Visit, found: [Weight], edit rng: 
   visit.change_kit(kit, seen) catch _ { return }
   @on_rotor = partway.on_rotor
   expect visit.fitted.sorted() == @on_rotor.sorted()
-  @in_box = Engineer(@planes, kit, []).in_box + found.map(weight => weight.grams)
+  @in_box = Engineer(@planes, kit, []).in_box + visit.found.map(weight => weight.grams)
   for weight in @on_rotor {
     _ = @in_box.remove(@in_box.find(weight.grams) else panic("the kit lacks a fitted weight"))
   }
@@ -328,7 +334,7 @@ test "instructions hold up over several visits, with old weights, old trials and
     var engineer = Engineer(rotor.planes, kit, found)
     for _ in 0..12 {
       if visit.step is :stuck(_) or rng.below(4) == 0 {
-        engineer.change_kit(edit visit, found, edit rng)
+        engineer.change_kit(edit visit, edit rng)
       } else {
         engineer.make_run(edit visit, fitted => with_noise(rotor.read(fitted), edit rng, 0.1))
       }
@@ -440,6 +446,26 @@ fn mistyped(reading: Reading, edit rng: Rng) -> Reading {
   })
 }
 
+fn Engineer.take_any_turn(edit self, edit visit: Visit, rotor: Rotor, edit rng: Rng) {
+  match rng.below(10) {
+    0 | 1 | 2 if visit.runs.last() is some(run) => {
+      real = rotor.read(run.sample.fitted)
+      reading = match rng.below(5) {
+        0 => real.map(_ => shown(0.9, 0))
+        1 | 2 => mistyped(real, edit rng)
+        else => real
+      }
+
+      @amend(edit visit, reading, edit rng)
+    }
+    3 => @change_holes(edit visit, edit rng)
+    4 | 5 => @change_kit(edit visit, edit rng)
+    6 | 7 if visit.step is :fit(_, _) => @improvise(edit visit, edit rng)
+    _ if visit.step is :stuck(_) => @change_kit(edit visit, edit rng)
+    else => @make_run(edit visit, fitted => mistyped(rotor.read(fitted), edit rng))
+  }
+}
+
 test "instructions stay possible and runs stay safe, as readings are amended among other changes" (
   seed: u32,
 ) {
@@ -450,25 +476,35 @@ test "instructions stay possible and runs stay safe, as readings are amended amo
   var visit = Visit.start(fan(rotor.planes), kit, [], [])
   var engineer = Engineer(rotor.planes, kit, [])
   for _ in 0..40 {
-    match rng.below(10) {
-      0 | 1 | 2 if visit.runs.last() is some(run) => {
-        real = rotor.read(run.sample.fitted)
-        reading = match rng.below(5) {
-          0 => real.map(_ => shown(0.9, 0))
-          1 | 2 => mistyped(real, edit rng)
-          else => real
-        }
-
-        engineer.amend(edit visit, reading, edit rng)
-      }
-      3 => engineer.change_holes(edit visit, edit rng)
-      4 | 5 => engineer.change_kit(edit visit, [], edit rng)
-      6 | 7 if visit.step is :fit(_, _) => engineer.improvise(edit visit, edit rng)
-      _ if visit.step is :stuck(_) => engineer.change_kit(edit visit, [], edit rng)
-      else => engineer.make_run(edit visit, fitted => mistyped(rotor.read(fitted), edit rng))
-    }
-
+    engineer.take_any_turn(edit visit, rotor, edit rng)
     expect Visit.from_stand_in(visit.stand_in()) == visit
+    if visit.has_ended() { break }
+  }
+}
+
+// Stops a copy of the visit, after changing a few weights.
+fn Engineer.try_stopping(take self, take visit: Visit, edit rng: Rng) {
+  for _ in 0..rng.below(4) { @slip(edit rng) }
+
+  visit.stop(@on_rotor)
+  expect visit.fitted == @on_rotor
+  has_run = visit.runs.any(run => run.sample.fitted.sorted() == @on_rotor.sorted())
+  expect say(visit).contains("Do not run the machine") == not (has_run or is_safe(visit, @on_rotor))
+}
+
+test "a stop at any step warns of just the weights that are unsafe, and haven't been run" (
+  seed: u32,
+) {
+  var rng = random.new(seed), rotor = random_rotor(edit rng)
+  for edit plane in rotor.planes { plane.radius_mm = rng.between(100, 3000) }
+
+  kit = random_kit(edit rng) + kit_of(2, [5, 70])
+  found = random_found(rotor.planes, edit rng)
+  var visit = Visit.start(fan(rotor.planes), kit, found, [])
+  var engineer = Engineer(rotor.planes, kit, found)
+  for _ in 0..20 {
+    engineer.try_stopping(visit, edit rng)
+    engineer.take_any_turn(edit visit, rotor, edit rng)
     if visit.has_ended() { break }
   }
 }

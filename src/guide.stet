@@ -3,7 +3,7 @@ import ./correction { correction, most_to_leave }
 import ./profile { Hundredths, Planes, Profile, max_planes }
 import ./reading { worst }
 import ./response { Influence, largest, predict, weight_added }
-import ./safety { is_safe_change, is_safe_on_every_plane, safe_maximum }
+import ./safety { is_safe_baseline, is_safe_change, is_safe_on_every_plane, safe_maximum }
 import ./trial { Sample, Trial, is_clear_change }
 import ./trial_weight { trial_layout }
 import ./weights { Bench, Layout, PlaneNumber, agree_in, agree_on, differ_only_on }
@@ -64,9 +64,7 @@ pub fn Findings.is_safe(self, profile: Profile, purpose: Purpose, layout: Layout
   match purpose {
     :trial(plane) => is_safe_change(profile, plane, @base.fitted, layout)
     :correction => is_safe_on_every_plane(profile, @base.fitted, layout)
-    :baseline => every plane in 1..=profile.planes.size {
-      agree_on(plane, @base.fitted, layout) or is_safe_change(profile, plane, @base.fitted, layout)
-    }
+    :baseline => is_safe_baseline(profile, @base.fitted, layout)
     :undo => true
   }
 }

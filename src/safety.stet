@@ -2,7 +2,7 @@
 import math { tau }
 import ./profile { Planes, Profile }
 import ./response { weight_added }
-import ./weights { Layout, PlaneNumber, Weight }
+import ./weights { Layout, PlaneNumber, Weight, agree_on }
 
 const gravity = 9.80665
 
@@ -53,4 +53,11 @@ pub fn is_safe_change(profile: Profile, plane: PlaneNumber, from: Layout, to: La
 
 pub fn is_safe_on_every_plane(profile: Profile, from: Layout, to: Layout) -> Bool {
   every plane in 1..=profile.planes.size { is_safe_change(profile, plane, from, to) }
+}
+
+// A new baseline is judged on each plane whose weights have changed.
+pub fn is_safe_baseline(profile: Profile, from: Layout, to: Layout) -> Bool {
+  every plane in 1..=profile.planes.size {
+    agree_on(plane, from, to) or is_safe_change(profile, plane, from, to)
+  }
 }

@@ -184,6 +184,18 @@ pub State is saved_state.Stored {
     kept_beginnings = tx.keeps_rule("a visit starts by measuring what was found", starts_afresh)
     proved require kept_beginnings
 
+    starts_safely = visits.all_changes(before.visits, (_, was, now) => match (was, now) {
+      (none, some(row))
+        if before.last_visit_id(row.machine) is some(id) and before.visits.get(id) is some(last) =>
+          last.visit.profile.planes != row.visit.profile.planes
+            or not last.visit.is_unsafe_to_leave(row.visit.found)
+      else => true
+    })
+
+    kept_warnings =
+      tx.keeps_rule("a visit starts with weights that the last could safely leave", starts_safely)
+    proved require kept_warnings
+
     only_open = visits.all_old_rows(before.visits, row => not row.visit.has_ended())
     kept_reports = tx.keeps_rule("a visit that has ended never changes", only_open)
     proved require kept_reports

@@ -32,6 +32,10 @@ fn broken_rule(name: Str, open: VisitRow, make_edit: fn(edit State)) -> Text? {
   before.visits.put("ended", stopped(anns_visit("visited")))
   before.machines.put("idle", approved())
   before.visits.put("passed", VisitRow { ..after_readings([8, 4, 1]), machine: "idle" })
+  broken_from(before, name, make_edit)
+}
+
+fn broken_from(before: State, name: Str, make_edit: fn(edit State)) -> Text? {
   var after = copy before
   var tx = saved_state.fake_tx(name, Moment.epoch(), role: if name == "sue" { 1 } else { 0 })
   make_edit(edit after)
@@ -170,6 +174,23 @@ test "a visit starts by measuring what was found" {
     row = VisitRow { ..bad, machine: "approved" }
     expect broken_rule("ann", anns_visit("visited"), state => state.visits.put("new", row))
       == "a visit starts by measuring what was found"
+  }
+}
+
+test "a visit starts with weights that the last could safely leave" {
+  count = each(3, 4)
+  profile = fan([ring(8, 500)])
+  var before = State {}
+  before.machines.put("fan", Machine { ..approved(), profile })
+  before.visits.put("first", stopped(anns_visit("fan", profile)))
+
+  visit = Visit.start(profile, [], List.filled(count, weight(1, 1, 60)), [])
+  row = VisitRow { ..anns_visit("fan"), visit }
+  broken = broken_from(before, "ann", state => state.visits.put("second", row))
+  expect if count == 3 {
+    broken is none
+  } else {
+    broken == "a visit starts with weights that the last could safely leave"
   }
 }
 

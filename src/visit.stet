@@ -3,6 +3,7 @@
 import ./guide { DeadEnd, Findings, Purpose, Verdict }
 import ./profile { Profile }
 import ./reading { Reading, passes }
+import ./safety { is_safe_baseline }
 import ./trial { Sample, Trial }
 import ./weights {
   Bench, Instruction, Kit, Layout, Place, Places, Weight, agree_in, check_blocked, check_holes,
@@ -192,6 +193,17 @@ pub fn Visit.is_unsafe_to_run(self) -> Bool {
   @step is :measure(purpose)
     and @findings is some(findings)
     and not findings.is_safe(@profile, purpose, @fitted)
+}
+
+// Whether these weights would be unsafe at a stop, and so for the next visit's first run.
+pub fn Visit.is_unsafe_to_leave(self, layout: Layout) -> Bool {
+  claim result
+    == (not is_safe_baseline(@profile, @findings?.base.fitted else @found, layout)
+      and every run in @runs { not is_permutation(run.sample.fitted, layout) })
+
+  sorted = layout.sorted()
+  if @runs.any(run => run.sample.fitted.sorted() == sorted) { return false }
+  not is_safe_baseline(@profile, @findings?.base.fitted else @found, layout)
 }
 
 pub spec fn Visit.can_confirm(self, seen: Layout?) -> Bool {
