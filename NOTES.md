@@ -20,6 +20,7 @@
 14. Every run is recorded, and calculated from, with the weights that I said were on.
 15. A reading that I've replaced plays no part in any later calculation.
 16. Amending never changes a run's weights or purpose, nor anything in an earlier run.
+17. No stop leads to my being told to run weights that these rules call unsafe.
 
 ## Other rules
 **The safe maximum**
@@ -65,11 +66,16 @@
 - After a visit's third correction with the verdict `unexpected`, in a row or not, it asks for no more trials or corrections. If that one made the reading worse, it's undone and measured first, or measured as it is if a blocked hole prevents that. Unless that reading passes, the dead end is `corrections_failed`, which comes before every other. A change of kit or holes doesn't lift it. Amending that correction's reading can, until the next one is sent.
 - A stuck visit stays open, until its kit, holes or last reading are changed or it's stopped. After 100 runs, and one more for an undo or a new baseline, it's stuck for good.
 
+**Stopping**
+- A stop's `say` begins "The visit was stopped before it passed."
+- Its weights are unsafe if they'd be unsafe as a new baseline, unless one of that visit's runs had exactly them. Before any run, they're counted from the weights that it started with. The stop still succeeds, `say` tells me not to run the machine, and the report has `unsafe` true. That goes for stops under earlier builds too.
+- After an unsafe stop, starting without `found` gets 409 `weights_unknown`. A `found` that would also have been unsafe at that stop gets 409 `unsafe_weights`, unless it gets a 400 first. Both say not to run the machine. If the planes have been revised since, `found` is still required, and is trusted.
+
 **Weights**
 - The available weights are the kit that the engineer lists for the visit, with a count of each size, and those that were already on the rotor.
 - On a machine with two planes, `say` gives each weight's plane by number as well as by name, since the names may be the same.
-- Without `found`, a visit starts with the weights in the machine's last report. `found` is required if a hole was overloaded, or if there were weights and the planes have been revised since.
-- A stop takes any weights in holes that exist. If a hole is over its limit, `say` names it, and says not to run the machine until that's put right.
+- Without `found`, a visit starts with the weights in the machine's last report. `found` is required if they were unsafe or a hole was overloaded, or if there were weights and the planes have been revised since.
+- A stop takes any weights in holes that exist, and lists 64 at most. If a hole is over its limit, `say` names it, and says not to run the machine until that's put right.
 - The weights in `found`, or in any `fitted` but a stop's, have to be in holes that exist, within their limits. The latter also have to come from the kit or `found`.
 - Stopping, amending, or changing the kit or holes, while an instruction is waiting requires `fitted`, since it may have been partly carried out. At other times only a stop takes `fitted`.
 - Changing the kit replaces a waiting instruction with one that starts from the listed weights. The new kit has to cover the weights that are on, and the ones from before the current trials or correction, if the old kit did.

@@ -237,6 +237,7 @@ test "the report lists the weights that are on, and the next visit starts with t
       expect report.json_at("passed") == "true"
         and weights_at(report, "fitted") == on_rotor.sorted()
       expect report.json_at("final_reading") == json.encode(rotor.read(on_rotor))
+      expect report.json_at("unsafe") == "false"
       reports.push((first, report.body))
     }
 
@@ -296,7 +297,8 @@ test "a stop records an overloaded hole, and no visit starts until it's put righ
     (ann, sue, rotor) = (hire("ann"), hire("sue", "supervisor"), roomy_rotor(40))
     machine = approved_machine(fan(rotor.planes))
     trial = measure(ann, start_visit(ann, machine, kit: ample_kit()), rotor)
-    on_rotor: List<Weight> = [weight(1, 2, 25), weight(1, 3, 300), weight(1, 3, 300)]
+    opposed = List.filled(6, weight(1, 3, 100)) + List.filled(5, weight(1, 7, 100))
+    on_rotor: List<Weight> = [weight(1, 2, 25)] + opposed
     stopped = answer(sue, trial, "stop", listing("fitted", on_rotor))
     expect stopped.status() == 200
     expect stopped.text_at("say").contains("hole 3") and not stopped.contains("hole 2")
@@ -313,7 +315,7 @@ test "a stop records an overloaded hole, and no visit starts until it's put righ
     expect unlisted.status() == 409 and unlisted.text_at("error") == "weights_unknown"
     overloaded = start_visit(ann, machine, listing("found", on_rotor))
     expect overloaded.status() == 400 and overloaded.text_at("error") == "over_limit"
-    expect start_visit(ann, machine, listing("found", on_rotor[..2])).status() == 201
+    expect start_visit(ann, machine, listing("found", opposed[1..])).status() == 201
   })
 }
 
@@ -328,7 +330,8 @@ test "a stop records weights from outside the kit, and the next visit starts wit
       expect boss.get("/visits/{trial.text_at("id")}").body == trial.body
     }
 
-    on_rotor: List<Weight> = [weight(1, 2, 25), weight(1, 3, 250), weight(1, 3, 250)]
+    on_rotor: List<Weight> =
+      [weight(1, 2, 25)] + List.filled(4, weight(1, 3, 125)) + List.filled(4, weight(1, 7, 125))
     stopped = answer(boss, trial, "stop", listing("fitted", on_rotor))
     expect stopped.status() == 200
     expect report_of(boss, stopped).json_at("overloaded") == "[]"

@@ -14,6 +14,7 @@ pub data Report {
   passed: Bool,
   fitted: Layout,
   overloaded: List<Place>,
+  unsafe: Bool,
   blocked: Places,
   runs: Int,
   first_reading: Reading?,
@@ -38,6 +39,7 @@ pub fn report(row: VisitRow) -> Report? {
       and made.ended == row.ended
       and made.passed == (row.visit.step is :passed)
       and made.blocked == row.visit.blocked
+      and made.unsafe == row.visit.is_unsafe_to_leave(row.visit.fitted)
       and made.runs == row.visit.runs.size
       and made.first_reading == row.visit.runs.first()?.sample.reading
   }
@@ -66,6 +68,7 @@ pub fn report(row: VisitRow) -> Report? {
     passed: visit.step is :passed,
     fitted,
     overloaded: visit.overloaded(),
+    unsafe: visit.was_left_unsafe(),
     blocked: visit.blocked,
     runs: visit.runs.size,
     first_reading: visit.runs.first()?.sample.reading,

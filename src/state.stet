@@ -188,12 +188,12 @@ pub State is saved_state.Stored {
       (none, some(row))
         if before.last_visit_id(row.machine) is some(id) and before.visits.get(id) is some(last) =>
           last.visit.profile.planes != row.visit.profile.planes
-            or not last.visit.is_unsafe_to_leave(row.visit.found)
+            or not (last.visit.was_left_unsafe() and last.visit.is_unsafe_to_leave(row.visit.found))
       else => true
     })
 
     kept_warnings =
-      tx.keeps_rule("a visit starts with weights that the last could safely leave", starts_safely)
+      tx.keeps_rule("after an unsafe stop, a visit starts with safe weights", starts_safely)
     proved require kept_warnings
 
     only_open = visits.all_old_rows(before.visits, row => not row.visit.has_ended())

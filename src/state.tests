@@ -177,20 +177,21 @@ test "a visit starts by measuring what was found" {
   }
 }
 
-test "a visit starts with weights that the last could safely leave" {
-  count = each(3, 4)
+test "after an unsafe stop, a visit starts with safe weights" {
+  (left, found) = (each(3, 4), each(3, 4))  // Four of these weights are an unsafe change.
   profile = fan([ring(8, 500)])
-  var before = State {}
+  var last = Visit.start(profile, [], [], []), before = State {}
+  last.stop(List.filled(left, weight(1, 1, 60)))
   before.machines.put("fan", Machine { ..approved(), profile })
-  before.visits.put("first", stopped(anns_visit("fan", profile)))
+  before.visits.put("first", VisitRow { ..anns_visit("fan"), ended: by("ann"), visit: last })
 
-  visit = Visit.start(profile, [], List.filled(count, weight(1, 1, 60)), [])
+  visit = Visit.start(profile, [], List.filled(found, weight(1, 1, 60)), [])
   row = VisitRow { ..anns_visit("fan"), visit }
   broken = broken_from(before, "ann", state => state.visits.put("second", row))
-  expect if count == 3 {
-    broken is none
+  expect if (left, found) == (4, 4) {
+    broken == "after an unsafe stop, a visit starts with safe weights"
   } else {
-    broken == "a visit starts with weights that the last could safely leave"
+    broken is none
   }
 }
 

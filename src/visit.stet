@@ -206,6 +206,8 @@ pub fn Visit.is_unsafe_to_leave(self, layout: Layout) -> Bool {
   not is_safe_baseline(@profile, @findings?.base.fitted else @found, layout)
 }
 
+pub fn Visit.was_left_unsafe(self) -> Bool { @step is :stopped and @is_unsafe_to_leave(@fitted) }
+
 pub spec fn Visit.can_confirm(self, seen: Layout?) -> Bool {
   @step is :fit(_, _)
     and if seen is some(listed) {

@@ -125,42 +125,64 @@ fn first_row(
   }
 
   state.check_no_open_visit(id)
-  found = new.found else left_behind(state, id, machine.profile)
-  blocked = listed_holes else left_blocked(state, id, machine.profile)
+  previous = last_visit(state, id)
+  found = new.found else left_behind(previous, machine.profile)
+  blocked = listed_holes else left_blocked(previous, machine.profile)
   saved: List<Trial> = if new.fresh_trials { [] } else { machine.response?.trials else [] }
   visit = Visit.start(machine.profile, new.kit, found, saved, blocked) catch e {
     fail misfit_error(e)
   }
 
+  if previous is some(last)
+      and last.profile.planes == machine.profile.planes
+      and last.was_left_unsafe()
+      and last.is_unsafe_to_leave(found) {
+    fail error.conflict(
+      "Do not run the machine: the last visit left unsafe weights on, and those in `found` are unsafe too. Put that right, and list them again.",
+      code: "unsafe_weights",
+    )
+  }
+
   VisitRow { machine: id, revision: machine.revision, started, visit }
 }
 
+fn last_visit(state: State, machine: Str) -> Visit? {
+  id = try state.last_visit_id(machine)
+  row = state.visits.get(id) else panic("the index only has visits that exist")
+  row.visit
+}
+
 // The weights that the machine's last visit left on the rotor.
-fn left_behind(state: State, machine: Str, profile: Profile) -> Layout {
-  last = state.last_visit_id(machine) else return []
-  row = state.visits.get(last) else panic("the index only has visits that exist")
-  if row.visit.profile.planes != profile.planes and not row.visit.fitted.is_empty() {
+fn left_behind(previous: Visit?, profile: Profile) -> Layout {
+  last = previous else return []
+  if last.was_left_unsafe() {
+    fail error.conflict(
+      "Do not run the machine: the last visit left unsafe weights on. Put that right, and list the weights that are then on in `found`.",
+      code: "weights_unknown",
+    )
+  }
+
+  if last.profile.planes != profile.planes and not last.fitted.is_empty() {
     fail error.conflict(
       "The planes have been revised, so list the weights that are on in `found`.",
       code: "weights_unknown",
     )
   }
 
-  if not row.visit.overloaded().is_empty() {
+  if not last.overloaded().is_empty() {
     fail error.conflict(
       "The last visit left a hole overloaded, so list the weights that are on in `found`.",
       code: "weights_unknown",
     )
   }
 
-  row.visit.fitted
+  last.fitted
 }
 
 // The holes that were blocked when the machine's last visit ended, if they're still the same holes.
-fn left_blocked(state: State, machine: Str, profile: Profile) -> Places {
-  last = state.last_visit_id(machine) else return []
-  row = state.visits.get(last) else panic("the index only has visits that exist")
-  if row.visit.profile.planes == profile.planes { row.visit.blocked } else { [] }
+fn left_blocked(previous: Visit?, profile: Profile) -> Places {
+  last = previous else return []
+  if last.profile.planes == profile.planes { last.blocked } else { [] }
 }
 
 data NewReading is Json { step: Int, reading: Reading }

@@ -42,10 +42,18 @@ fn say_stuck(visit: Visit, why: DeadEnd) -> Text {
 }
 
 fn say_stopped(visit: Visit) -> Text {
-  stopped = "The visit was stopped without a passing reading."
+  var sentences: List<Text> = ["The visit was stopped before it passed."]
+  if visit.was_left_unsafe() {
+    sentences.push("Do not run the machine: its weights are an unsafe change.")
+  }
+
   holes = visit.overloaded().map(hole => place(visit.profile.planes, hole))
-  if holes.is_empty() { return stopped }
-  "{stopped} Over the load limit: {holes.join(", ")}. Do not run the machine until that's put right."
+  if not holes.is_empty() {
+    sentences.push("Over the load limit: {holes.join(", ")}.")
+    sentences.push("Do not run the machine until that's put right.")
+  }
+
+  sentences.join(" ")
 }
 
 fn say_instruction(visit: Visit, purpose: Purpose, total: Size) -> Text {

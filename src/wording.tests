@@ -34,7 +34,7 @@ test "each turn of a visit that goes badly is put in words" {
   expect say(visit).starts_with("No safe trial from this kit")
 
   visit.stop(none)
-  expect say(visit) == "The visit was stopped without a passing reading."
+  expect say(visit) == "The visit was stopped before it passed."
 }
 
 test "a pass is put in words" {
@@ -60,9 +60,18 @@ test "a stop names each overloaded hole, and says not to run the machine" {
   var visit = Visit.start(fan([ring(4, 60), ring(4, 0)]), [], [], [])
   visit.stop([weight(2, 1, 0.01), weight(1, 2, 60), weight(1, 4, 61)])
   expect say(visit)
-    == "The visit was stopped without a passing reading. "
+    == "The visit was stopped before it passed. "
       + "Over the load limit: wheel (plane 1) hole 4 (270°), wheel (plane 2) hole 1 (0°). "
       + "Do not run the machine until that's put right."
+}
+
+test "a stop that's both unsafe and overloaded gives both warnings" {
+  var visit = Visit.start(fan([ring(4, 60)]), [], [], [])
+  visit.stop([weight(1, 1, 300)])
+  expect say(visit)
+    == "The visit was stopped before it passed. "
+      + "Do not run the machine: its weights are an unsafe change. "
+      + "Over the load limit: wheel hole 1 (0°). Do not run the machine until that's put right."
 }
 
 test "a dead end names each blocked hole" {
