@@ -1026,6 +1026,41 @@ test "a stop doesn't deny that there was a passing reading" with scenarios {
   })
 }
 
+fn is_stuck(shown: Reply, dead_end: Str) -> Bool {
+  shown.text_at("status") == "stuck" and shown.text_at("dead_end") == dead_end
+}
+
+test "an amendment that makes the weights unsafe is kept, and the visit says not to run them"
+    with scenarios {
+  with_server(() => {
+    ann = hire("ann")
+    running = answer(ann, far_from_bare(ann), "holes", blocking([1]))
+    stuck = amend(ann, running, typed(12))
+    expect stuck.status() == 200 and is_stuck(stuck, "unsafe_weights")
+    expect stuck.text_at("say").starts_with("Do not run the machine")
+    expect stuck.json_at("runs.5.reading") == typed(12)
+    expect stuck.json_at("runs.5.first_sent") == typed(4.34, 178)
+
+    kill()
+    start([])
+    expect is_refused(send(ann, stuck, typed(1)), 409, "wrong_step")
+    expect is_warned(answer(ann, stuck, "holes", blocking([1, 5])), "unsafe_weights")
+    expect is_unchanged(ann, stuck)
+    match each("free", "amend", "stop") {
+      "free" => {
+        undo = answer(ann, stuck, "holes", blocking([]))
+        expect is_told(undo, "undo", weights_at(running, "fitted").sorted(), [])
+      }
+      "amend" => {
+        expect amend(ann, stuck, typed(4.34, 178)).text_at("purpose") == "baseline"
+      }
+      else => {
+        expect report_of(ann, answer(ann, stuck, "stop")).json_at("unsafe") == "true"
+      }
+    }
+  })
+}
+
 test "when an amendment races with the next reading, just one counts" with scenarios {
   with_server(() => {
     ann = hire("ann")
