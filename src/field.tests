@@ -418,18 +418,17 @@ test "instructions stay possible and runs stay safe, as holes seize and other we
   }
 }
 
-// The engineer may be partway through an instruction, and puts things back if it's refused.
+// The engineer may be partway through an instruction.
 fn Engineer.amend(edit self, edit visit: Visit, reading: Reading, edit rng: Rng) {
-  var partway = copy self
   var seen: Layout? = none
   if visit.instruction() is some(instruction) {
-    partway.begin(instruction, edit rng)
-    seen = partway.on_rotor
+    @begin(instruction, edit rng)
+    seen = @on_rotor
   }
 
   was = copy visit
-  visit.amend(reading, seen) catch Refusal.unsafe_if_amended { return }
-  self = partway
+  visit.amend(reading, seen)
+  if say(visit).contains("Run the machine") { expect is_safe(visit, @on_rotor) }
   expect visit.fitted.sorted() == @on_rotor.sorted()
   expect (visit.kit, visit.blocked) == (was.kit, was.blocked)
   expect visit.runs.map(run => (run.purpose, run.sample.fitted))
@@ -479,6 +478,28 @@ test "instructions stay possible and runs stay safe, as readings are amended amo
     engineer.take_any_turn(edit visit, rotor, edit rng)
     expect Visit.from_stand_in(visit.stand_in()) == visit
     if visit.has_ended() { break }
+  }
+}
+
+// Each step is near the safe maximum, so counting from the run before makes many of them unsafe.
+test "no amendment leads to an unsafe run, on a rotor that's far out and has a seized weight" (
+  seed: u32,
+) {
+  var rng = random.new(seed), rotor = random_rotor(edit rng)
+  for edit plane in rotor.planes { plane.radius_mm = 4000 / rotor.planes.size }
+
+  kit = kit_of(9, [1, 2, 5, 10])
+  var visit = Visit.start(fan(rotor.planes), kit, [], [])
+  var engineer = Engineer(rotor.planes, kit, [])
+  loop {
+    engineer.make_run(edit visit, fitted => rotor.read(fitted))
+    if visit.step is not :fit(_, _) { break }
+    _ = engineer.follow(say(visit))
+    visit.confirm()
+
+    var amended = copy visit, other = copy engineer
+    other.change_holes(edit amended, edit rng)
+    other.amend(edit amended, mistyped(rotor.read([]), edit rng), edit rng)
   }
 }
 

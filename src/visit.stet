@@ -287,6 +287,7 @@ pub fn Visit.record(edit self, reading: Reading) {
   self = Visit { ..self, step, runs, findings, prior: @findings }
 }
 
+// What the reading says is never a reason to refuse it, or the visit would go on from a wrong one.
 pub spec fn Visit.can_amend(self, reading: Reading, seen: Layout?) -> Bool {
   not @has_ended()
     and (seen is not none) == (@step is :fit(_, _))
@@ -295,10 +296,6 @@ pub spec fn Visit.can_amend(self, reading: Reading, seen: Layout?) -> Bool {
     and agree_in(@blocked, @fitted, seen else @fitted)
     and @runs.last() is some(last)
     and (@prior is not none or (@runs.size == 1 and last.purpose is :baseline))
-    and @can_go_on_safely(
-      @judge(@prior, last.purpose, Sample { ..last.sample, reading }).1,
-      seen else @fitted,
-    )
 }
 
 // The engineer mistyped the last run's reading. `seen` is as for a change of kit.
