@@ -20,7 +20,7 @@
 14. Every run is recorded, and calculated from, with the weights that I said were on.
 15. A reading that I've replaced plays no part in any later calculation.
 16. Amending never changes a run's weights or purpose, nor anything in an earlier run.
-17. No stop leads to my being told to run weights that these rules call unsafe.
+17. Neither a stop nor an amendment leads to my being told to run weights that these rules call unsafe.
 
 ## Other rules
 **The safe maximum**
@@ -44,7 +44,7 @@
 - What's in a blocked hole stays, counts in every calculation and against the kit, and is in the report.
 - A change of holes gives the whole list. Like a change of kit, it replaces a waiting instruction, leaves a waiting run as it is, and tries again from a dead end. It drops no trial by itself, but if it leaves no correction, trials that haven't been borne out are repeated once, as before any dead end.
 - If a blocked hole holds something other than it did in the run that the guide calculates from, a `baseline` with the weights as they are takes the place of the next instruction or dead end, and the guide then calculates from that. Kept trials, trials that were too small and failed corrections all still count. Once it's asked for, freeing the hole doesn't call it off.
-- If that run would be an unsafe change, the change of holes gets 409 `unsafe_weights`.
+- If that run would be an unsafe change, the change of holes gets 409 `unsafe_weights`, even at the dead end of that name. If only the kit calls for that run, the holes are accepted, and the visit stays stuck.
 - A confirmation, a change of kit or an amendment whose `fitted` alters a blocked hole gets 409 `hole_blocked`, unless it gets a 400 first. A stop may alter one. So may a change of holes, even if the hole was blocked already.
 - Without `blocked`, a visit starts with the blocked holes in the machine's last report, or none if the planes have been revised since.
 - At a dead end, `say` names each blocked hole.
@@ -58,12 +58,13 @@
 - The last run's reading can be replaced any number of times, while the visit is open. The run's `first_sent` stays the one that I sent at first, even if I amend it back to that.
 - The run is judged again by what the guide knew before it. The instruction, run or dead end that was waiting is worked out again, from the weights, kit and blocked holes as they are now. That goes for a run with weights of my own, and for a new baseline.
 - A passing reading only ends the visit if that run's weights are on (rule 5). Otherwise the run's verdict is `passed`, and I get an `undo` to its weights, which are measured again.
-- The new reading may change which run the guide calculates from. If the kit no longer has that run's weights, or a blocked hole holds something else, a new baseline is asked for (rules 2 and 13). If that would be an unsafe change, the amendment gets 409 `unsafe_weights` (rule 9).
+- The new reading may change which run the guide calculates from. If the kit no longer has that run's weights, or a blocked hole holds something else, a new baseline is asked for (rules 2 and 13). If that would be an unsafe change, the amendment still counts, and the dead end is `unsafe_weights` (rule 9).
 - A reading that an earlier build took gets 409 `reading_too_old`, unless it's the visit's first.
 
 **Dead ends**
 - Before giving up, the guide has any trial weight taken off and the machine measured again, unless it's off already at a change of kit or holes or an amendment, or its hole is blocked. If it finds no correction from trials that no correction has borne out, it repeats them once.
-- After a visit's third correction with the verdict `unexpected`, in a row or not, it asks for no more trials or corrections. If that one made the reading worse, it's undone and measured first, or measured as it is if a blocked hole prevents that. Unless that reading passes, the dead end is `corrections_failed`, which comes before every other. A change of kit or holes doesn't lift it. Amending that correction's reading can, until the next one is sent.
+- After a visit's third correction with the verdict `unexpected`, in a row or not, it asks for no more trials or corrections. If that one made the reading worse, it's undone and measured first, or measured as it is if a blocked hole prevents that. Unless that reading passes, the dead end is `corrections_failed`, which comes before every other but `unsafe_weights`. A change of kit or holes doesn't lift it. Amending that correction's reading can, until the next one is sent.
+- If a new baseline is needed but would be unsafe, the dead end is `unsafe_weights`, which comes before every other. Its `say` begins "Do not run the machine". A change of kit or holes, or an amendment, tries again.
 - A stuck visit stays open, until its kit, holes or last reading are changed or it's stopped. After 100 runs, and one more for an undo or a new baseline, it's stuck for good.
 
 **Stopping**

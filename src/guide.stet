@@ -28,6 +28,7 @@ pub type DeadEnd =
   | planes_alike
   | too_many_runs
   | corrections_failed
+  | unsafe_weights
 
 pub type Advice = run(purpose: Purpose, layout: Layout) | stuck(DeadEnd)
 
@@ -204,6 +205,7 @@ pub fn Findings.advise(
   }
 
   claim if @has_started_over != old @has_started_over { @trials.is_empty() }
+  claim result is not :stuck(:unsafe_weights)
 
   claim if failure_count >= max_failed_corrections {
     result is :run(:undo, _) | :stuck(:corrections_failed)

@@ -22,13 +22,12 @@ pub type Refusal =
   | weights_unknown
   | hole_blocked
   | unsafe_weights
-  | unsafe_if_amended
   | reading_too_old
 
 // `findings` is none until the first run. `saved` is the response that the visit began with.
 // `is_held_back` is set while an instruction waits with weights on that were confirmed, but can't
-// be run. `prior` is what `findings` was just before the last run, unless an earlier build took
-// that.
+// be run, and outlasts the dead end `unsafe_weights`. `prior` is what `findings` was just before
+// the last run, unless an earlier build took that.
 pub type Visit {
   pub readonly profile: Profile,
   pub readonly kit: Kit,
@@ -51,9 +50,10 @@ pub type Visit {
     @bench().allows(@fitted)
   }
   claim if @step is :fit(_, layout) { @bench().allows(layout) }
-  claim if @findings is some(findings) and @step is not (:measure(:baseline) | :stopped) {
-    @bench().allows(findings.base.fitted)
-  }
+  claim if @findings is some(findings)
+      and @step is not (:measure(:baseline) | :stuck(:unsafe_weights) | :stopped) {
+        @bench().allows(findings.base.fitted)
+      }
   claim every run in @runs { has_holes_for(@profile.planes, run.sample.fitted) }
   claim if @step is :passed {
     @runs.last() is some(run)
@@ -66,10 +66,10 @@ pub type Visit {
   claim is_supported(@step, @fitted, @findings)
   claim has_places(@profile.planes, @blocked)
 
-  // An instruction leaves each blocked hole as it is. There's no instruction or dead end while one
-  // holds something other than it did in the base.
+  // An instruction leaves each blocked hole as it is. The guide gives no advice while one holds
+  // something other than it did in the base.
   claim if @step is :fit(_, layout) { agree_in(@blocked, @fitted, layout) }
-  claim if @step is :fit(_, _) | :stuck(_) and @findings is some(findings) {
+  claim if is_advice(@step) and @findings is some(findings) {
     agree_in(@blocked, @fitted, findings.base.fitted)
   }
 
@@ -120,6 +120,12 @@ fn led_to_last_run(findings: Findings, saved: [Trial], runs: [Run]) -> Bool {
   runs.last() is some(last)
     and come_from_runs(findings, saved, runs[..runs.size - 1])
     and is_supported(:measure(last.purpose), last.sample.fitted, findings)
+}
+
+// Whether this step is advice from the guide, which takes it that the rotor can go back to the
+// base.
+fn is_advice(step: Step) -> Bool {
+  step is :fit(_, _) | :stuck(_) and step is not :stuck(:unsafe_weights)
 }
 
 // Whether the run that's being prepared or waited for could serve its purpose.
@@ -345,7 +351,6 @@ pub fn Visit.amend(edit self, reading: Reading, seen: Layout?) {
 
   sample = Sample { ..last.sample, reading }
   var (verdict, findings) = @judge(@prior, last.purpose, sample)
-  if not @can_go_on_safely(findings, fitted) { fail Refusal.unsafe_if_amended }
 
   // The same weights in another order are no reason for another run.
   fitted = @bench().ordered_like(fitted, findings.base.fitted)
@@ -361,11 +366,6 @@ pub fn Visit.amend(edit self, reading: Reading, seen: Layout?) {
     runs,
     findings,
   }
-}
-
-// Whether the rotor can go back to the base, or else be run as it is for a new one.
-fn Visit.can_go_on_safely(self, findings: Findings, fitted: Layout) -> Bool {
-  @bench().can_reach(fitted, findings.base.fitted) or findings.is_safe(@profile, :baseline, fitted)
 }
 
 // What a run showed, and what the guide then knows. `known` is what it knew before that run.
@@ -404,7 +404,12 @@ fn Visit.step_after(self, runs: [Run], fitted: Layout, edit findings: Findings) 
   }
 
   claim if result is not :passed {
-    (result is :measure(:baseline)) == not @bench().can_reach(fitted, findings.base.fitted)
+    (result is :measure(:baseline) | :stuck(:unsafe_weights))
+      == not @bench().can_reach(fitted, findings.base.fitted)
+  }
+
+  claim if result is :measure(:baseline) | :stuck(:unsafe_weights) {
+    (result is :measure(_)) == findings.is_safe(@profile, :baseline, fitted)
   }
 
   if runs.last() is some(run) and run.verdict is :passed and run.sample.fitted == fitted {
@@ -492,11 +497,11 @@ fn Visit.change_bench(edit self, kit: Kit, blocked: Places, fitted: Layout) {
   proved require not @has_ended() and (@step is :fit(_, _) or fitted == @fitted)
   proved require has_places(@profile.planes, blocked)
   proved require Bench { ..@bench(), kit }.allows(fitted)
-  proved require if @findings is some(known) and @step is not :measure(:baseline) {
+  proved require if @findings is some(known)
+      and @step is not (:measure(:baseline) | :stuck(:unsafe_weights)) {
     Bench { ..@bench(), kit }.allows(known.base.fitted)
   }
 
-  proved require @step is :measure(_) or not @would_need_unsafe_baseline(blocked, fitted)
   claim (@kit, @blocked, @fitted) == (kit, blocked, fitted)
 
   if @step is :measure(_) {
@@ -511,7 +516,9 @@ fn Visit.change_bench(edit self, kit: Kit, blocked: Places, fitted: Layout) {
 }
 
 fn Visit.stays_held_back(self, step: Step, fitted: Layout) -> Bool {
-  @is_held_back and step is :fit(_, _) and fitted.sorted() == @fitted.sorted()
+  @is_held_back
+    and step is :fit(_, _) | :stuck(:unsafe_weights)
+    and fitted.sorted() == @fitted.sorted()
 }
 
 fn next_step(
@@ -536,13 +543,21 @@ fn next_step(
     purpose is :undo | :baseline
   }
 
-  // It asks for a baseline just when the rotor can't go back to the base, and then drops nothing.
-  claim (result is :measure(:baseline))
+  // A baseline is needed just when the rotor can't go back to the base. It's asked for just when
+  // it's safe, and nothing is dropped.
+  claim (result is :measure(:baseline) | :stuck(:unsafe_weights))
     == not (bench.allows(findings.base.fitted)
       and agree_in(bench.blocked, fitted, findings.base.fitted))
-  claim if result is :measure(:baseline) { findings == old findings }
+  claim if result is :measure(:baseline) | :stuck(:unsafe_weights) {
+    findings == old findings
+      and (result is :measure(_)) == findings.is_safe(profile, :baseline, fitted)
+  }
 
-  if not bench.can_reach(fitted, findings.base.fitted) { return :measure(:baseline) }
+  if not bench.can_reach(fitted, findings.base.fitted) {
+    if not findings.is_safe(profile, :baseline, fitted) { return :stuck(:unsafe_weights) }
+    return :measure(:baseline)
+  }
+
   failure_count = runs.count(run => run.verdict is :unexpected)
   match findings.advise(profile, bench, fitted, runs.size, failure_count) {
     :stuck(why) => :stuck(why)
@@ -648,7 +663,8 @@ pub Visit is StandIn {
     {
       if step is :stopped { check_holes(profile.planes, fitted) } else { bench.check(fitted) }
       if step is :fit(_, layout) { bench.check(layout) }
-      if findings is some(known) and step is not (:measure(:baseline) | :stopped) {
+      if findings is some(known)
+          and step is not (:measure(:baseline) | :stuck(:unsafe_weights) | :stopped) {
         bench.check(known.base.fitted)
       }
 
@@ -662,7 +678,7 @@ pub Visit is StandIn {
     if prior is some(known) and not led_to_last_run(known, saved, runs) { return none }
     if not is_supported(step, fitted, findings) { return none }
     if step is :fit(_, layout) and not agree_in(blocked, fitted, layout) { return none }
-    if step is :fit(_, _) | :stuck(_) and findings is some(known) {
+    if is_advice(step) and findings is some(known) {
       if not agree_in(blocked, fitted, known.base.fitted) { return none }
     }
 

@@ -507,7 +507,20 @@ test "an amendment calls for a baseline if a blocked hole prevents an undo, unle
 
   further.confirm()
   further.change_holes(holes([1]), none)
-  expect further.amend_to(400) fails :unsafe_if_amended
+  further.amend_to(400)
+  expect further.step is :stuck(:unsafe_weights)
+  expect Visit.from_stand_in(further.stand_in()) == further
+  further.change_kit(ample_kit(), none)
+  expect further.step is :stuck(:unsafe_weights)
+}
+
+test "unsafe weights come before three failed corrections" {
+  var visit = after([80, 40, 120, 80, 40, 120, 80, 76, 70, 60, 40])
+  visit.confirm()
+  visit.change_holes(holes([1]), none)
+  visit.amend_to(400)
+  expect visit.runs.count(run => run.verdict is :unexpected) == 3
+  expect visit.step is :stuck(:unsafe_weights)
 }
 
 test "of the readings that an earlier build took, only a visit's first can be amended" {

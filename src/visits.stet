@@ -333,10 +333,6 @@ fn refusal_error(refusal: Refusal) -> error.Error {
       "Do not run the machine: those weights are an unsafe change. Put that right in the free holes and list them again, or stop the visit.",
       code: "unsafe_weights",
     )
-    :unsafe_if_amended => error.conflict(
-      "Do not run the machine: by that reading its weights are an unsafe change, which these holes and this kit can't undo. Change those and amend again, or stop the visit.",
-      code: "unsafe_weights",
-    )
     :hole_blocked =>
       error.conflict("`fitted` changes what's in a blocked hole.", code: "hole_blocked")
     :reading_too_old => error.conflict(

@@ -114,5 +114,6 @@ fn explain(why: DeadEnd) -> Str {
       "The two planes have nearly the same effect, so what's left can't be corrected."
     :too_many_runs => "The readings aren't settling, so the cause may not be unbalance."
     :corrections_failed => "Three corrections didn't work as predicted. Check the direction of the holes' angles, the sensors and the phase mark, and for loose parts."
+    :unsafe_weights => "Do not run the machine: its weights are an unsafe change, which these holes and this kit can't undo. Change the holes or the kit, amend the last reading if it's wrong, or stop the visit."
   }
 }
