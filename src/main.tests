@@ -9,7 +9,7 @@ import ./samples {
   Rotor, ample_kit, fan, holes, kit_of, narrow_rotor, pull, ring, roomy_rotor, usual_kit, weight,
   wide_rotor,
 }
-import ./weights { HoleNumber, Kit, Weight }
+import ./weights { HoleNumber, Kit, Supply, Weight }
 
 fn with_server(scenario: fn()) {
   scenarios.run(main, settings: ["ADMIN_NAME=boss", "ADMIN_PASSWORD=boss password"], scenario)
@@ -1057,6 +1057,65 @@ test "an amendment that makes the weights unsafe is kept, and the visit says not
       else => {
         expect report_of(ann, answer(ann, stuck, "stop")).json_at("unsafe") == "true"
       }
+    }
+  })
+}
+
+// A field of a request that lists these sizes and counts.
+fn supplying(field: Str, supplies: [Supply]) -> Text { ",\"{field}\":{json.encode(supplies)}" }
+
+test "a found weight that's listed as lost is never asked for" with scenarios {
+  with_server(() => {
+    (ann, machine) = (hire("ann"), approved_machine(fan(roomy_rotor(40).planes)))
+    first = start_visit(ann, machine, listing("found", [weight(1, 3, 20)]), [])
+    (trial, bare) = (send(ann, first, typed(8)), supplying("kit", []) + listing("fitted", []))
+    baseline = answer(ann, trial, "kit", bare + supplying("lost", kit_of(1, [20])))
+    expect baseline.text_at("status") == "measure" and baseline.text_at("purpose") == "baseline"
+    expect first.json_at("lost") == "[]"
+      and baseline.json_at("lost") == json.encode(kit_of(1, [20]))
+
+    kill()
+    start([])
+    stuck = answer(ann, send(ann, baseline, typed(8)), "kit", supplying("kit", []))
+    expect is_stuck(stuck, "no_usable_trial") and stuck.json_at("lost") == baseline.json_at("lost")
+    turned_up = answer(ann, stuck, "kit", supplying("kit", []) + supplying("lost", []))
+    expect is_told(turned_up, "trial", [], [weight(1, 1, 20)])
+  })
+}
+
+test "only a weight that was found, and is off, can be lost" with scenarios {
+  with_server(() => {
+    (ann, machine) = (hire("ann"), approved_machine(fan(roomy_rotor(40).planes)))
+    found: List<Weight> = [weight(1, 3, 20)]
+    trial = send(ann, start_visit(ann, machine, listing("found", found), []), typed(8))
+    (kit, lost, fitted) = each<(Kit, Kit, List<Weight>)>(
+      ([], kit_of(2, [20]), []),
+      (ample_kit(), kit_of(1, [20, 20]), []),
+      (ample_kit(), kit_of(1, [10]), []),
+      ([], kit_of(1, [20]), found),
+    )
+
+    body = supplying("kit", kit) + supplying("lost", lost) + listing("fitted", fitted)
+    expect is_refused(answer(ann, trial, "kit", body), 400, "not_available")
+    expect is_unchanged(ann, trial)
+  })
+}
+
+test "a kit weight that's dropped can leave the kit, and is never asked for" with scenarios {
+  with_server(() => {
+    (ann, machine) = (hire("ann"), approved_machine(fan(roomy_rotor(40).planes)))
+    told = send_all(ann, start_visit(ann, machine, kit: kit_of(1, [10, 20, 50])), [8, 4, 2])
+    expect is_told(told, "correction", [weight(1, 5, 10)], [])
+
+    body = supplying("kit", kit_of(1, [20, 50])) + listing("fitted", [weight(1, 1, 50)])
+    var shown = answer(ann, told, "kit", body)
+    expect shown.status() == 200
+    expect shown.text_at("status") == "measure" and shown.text_at("purpose") == "baseline"
+    while shown.text_at("status") != "stuck" {
+      shown = send(ann, shown, typed(3, 0))
+      if shown.text_at("status") != "fit" { continue }
+      expect weights_at(shown, "instruction.fit").all(each => each.grams != 10)
+      shown = answer(ann, shown, "confirm")
     }
   })
 }
