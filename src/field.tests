@@ -300,7 +300,7 @@ fn Engineer.begin(edit self, instruction: Instruction, edit rng: Rng) {
 }
 
 // The engineer swaps their box for another kit, which has to account for what's on the rotor. They
-// may be partway through an instruction, and put things back if the kit is refused.
+// may be partway through an instruction, and put things back if the kit doesn't.
 fn Engineer.change_kit(edit self, edit visit: Visit, edit rng: Rng) {
   var partway = copy self
   var seen: Layout? = none
@@ -309,14 +309,28 @@ fn Engineer.change_kit(edit self, edit visit: Visit, edit rng: Rng) {
     seen = partway.on_rotor
   }
 
-  kit = random_kit(edit rng)
-  visit.change_kit(kit, seen) catch _ { return }
-  @on_rotor = partway.on_rotor
-  expect visit.fitted.sorted() == @on_rotor.sorted()
-  @in_box = Engineer(@planes, kit, []).in_box + visit.found.map(weight => weight.grams)
-  for weight in @on_rotor {
-    _ = @in_box.remove(@in_box.find(weight.grams) else panic("the kit lacks a fitted weight"))
+  var kit = random_kit(edit rng)
+  if rng.below(2) == 0 {
+    for grams, on in partway.on_rotor.group_by(weight => weight.grams) {
+      kit += kit_of(on.size, [grams])
+    }
   }
+
+  partway.in_box = Engineer(@planes, kit, []).in_box + visit.found.map(weight => weight.grams)
+  for weight in partway.on_rotor {
+    at = partway.in_box.find(weight.grams) else {
+      expect visit.change_kit(kit, seen) fails :not_available
+      return
+    }
+
+    _ = partway.in_box.remove(at)
+  }
+
+  was = copy visit.step
+  visit.change_kit(kit, seen)
+  self = partway
+  expect visit.fitted.sorted() == @on_rotor.sorted()
+  if was is :measure(_) { expect visit.step == was }
 }
 
 test "instructions hold up over several visits, with old weights, old trials and changes of kit" (

@@ -420,16 +420,12 @@ fn Visit.step_after(self, runs: [Run], fitted: Layout, edit findings: Findings) 
 }
 
 // `seen` is the weights that are on the rotor, which are listed just when an instruction is
-// waiting. A new kit still has to have the weights that are on, and those that the guide may go
-// back to.
+// waiting. A new kit need only cover those, since any other weight may have been lost.
 pub spec fn Visit.can_change_kit(self, kit: Kit, seen: Layout?) -> Bool {
   not @has_ended()
     and (seen is not none) == (@step is :fit(_, _))
     and Bench { ..@bench(), kit }.allows(seen else @fitted)
     and agree_in(@blocked, @fitted, seen else @fitted)
-    and if @findings is some(findings) and @bench().allows(findings.base.fitted) {
-      is_available(kit, @found, findings.base.fitted)
-    }
 }
 
 // The engineer has fetched more weights, or lacks one that they listed. An instruction that's
