@@ -79,7 +79,8 @@
 - A stop takes any weights in holes that exist, and lists 64 at most. If a hole is over its limit, `say` names it, and says not to run the machine until that's put right.
 - The weights in `found`, or in any `fitted` but a stop's, have to be in holes that exist, within their limits. The latter also have to come from the kit or `found`.
 - Stopping, amending, or changing the kit or holes, while an instruction is waiting requires `fitted`, since it may have been partly carried out. At other times only a stop takes `fitted`.
-- Changing the kit replaces a waiting instruction with one that starts from the listed weights. The new kit has to cover the weights that are on, and the ones from before the current trials or correction, if the old kit did.
+- Changing the kit replaces a waiting instruction with one that starts from the listed weights. The new kit and the found weights need only cover the weights that are on.
+- If they don't cover the run that the guide calculates from, a new baseline replaces the next instruction or dead end. A waiting run still goes ahead.
 - A report has no final reading if the weights were changed after the last run.
 
 **Profiles and people**

@@ -42,18 +42,17 @@ pub type Visit {
   prior: Findings? = none,
 }
   // The weights that are on, those that are asked for, and those that it may go back to. A stop
-  // records what's really on, whether or not it should be. An amendment may bring back a base whose
-  // weights have left the kit, and then a baseline has to replace it.
+  // records what's really on, whether or not it should be. The base's weights may leave the kit,
+  // and then a baseline has to replace it before the guide gives more advice.
   claim if @step is :stopped {
     has_holes_for(@profile.planes, @fitted)
   } else {
     @bench().allows(@fitted)
   }
   claim if @step is :fit(_, layout) { @bench().allows(layout) }
-  claim if @findings is some(findings)
-      and @step is not (:measure(:baseline) | :stuck(:unsafe_weights) | :stopped) {
-        @bench().allows(findings.base.fitted)
-      }
+  claim if is_advice(@step) and @findings is some(findings) {
+    @bench().allows(findings.base.fitted)
+  }
   claim every run in @runs { has_holes_for(@profile.planes, run.sample.fitted) }
   claim if @step is :passed {
     @runs.last() is some(run)
@@ -201,15 +200,20 @@ pub fn Visit.is_unsafe_to_run(self) -> Bool {
     and not findings.is_safe(@profile, purpose, @fitted)
 }
 
+// The weights of the base, or before any run, the ones that the visit started with.
+pub fn Visit.base_weights(self) -> Layout { @findings?.base.fitted else @found }
+
+pub fn Visit.can_go_back(self) -> Bool { @bench().can_reach(@fitted, @base_weights()) }
+
 // Whether these weights would be unsafe at a stop, and so for the next visit's first run.
 pub fn Visit.is_unsafe_to_leave(self, layout: Layout) -> Bool {
   claim result
-    == (not is_safe_baseline(@profile, @findings?.base.fitted else @found, layout)
+    == (not is_safe_baseline(@profile, @base_weights(), layout)
       and every run in @runs { not is_permutation(run.sample.fitted, layout) })
 
   sorted = layout.sorted()
   if @runs.any(run => run.sample.fitted.sorted() == sorted) { return false }
-  not is_safe_baseline(@profile, @findings?.base.fitted else @found, layout)
+  not is_safe_baseline(@profile, @base_weights(), layout)
 }
 
 pub fn Visit.was_left_unsafe(self) -> Bool { @step is :stopped and @is_unsafe_to_leave(@fitted) }
@@ -437,12 +441,7 @@ pub fn Visit.change_kit(edit self, kit: Kit, seen: Layout?) {
   claim @blocked == old @blocked
 
   fitted = @weights_on(seen)
-  bench = Bench { ..@bench(), kit }
-  bench.check(fitted)
-  if @findings is some(known) and @bench().can_fit(known.base.fitted) {
-    bench.check(known.base.fitted)
-  }
-
+  Bench { ..@bench(), kit }.check(fitted)
   if not agree_in(@blocked, @fitted, fitted) { fail Refusal.hole_blocked }
   @change_bench(kit, copy @blocked, fitted)
 }
@@ -493,11 +492,6 @@ fn Visit.change_bench(edit self, kit: Kit, blocked: Places, fitted: Layout) {
   proved require not @has_ended() and (@step is :fit(_, _) or fitted == @fitted)
   proved require has_places(@profile.planes, blocked)
   proved require Bench { ..@bench(), kit }.allows(fitted)
-  proved require if @findings is some(known)
-      and @step is not (:measure(:baseline) | :stuck(:unsafe_weights)) {
-    Bench { ..@bench(), kit }.allows(known.base.fitted)
-  }
-
   claim (@kit, @blocked, @fitted) == (kit, blocked, fitted)
 
   if @step is :measure(_) {
@@ -659,10 +653,7 @@ pub Visit is StandIn {
     {
       if step is :stopped { check_holes(profile.planes, fitted) } else { bench.check(fitted) }
       if step is :fit(_, layout) { bench.check(layout) }
-      if findings is some(known)
-          and step is not (:measure(:baseline) | :stuck(:unsafe_weights) | :stopped) {
-        bench.check(known.base.fitted)
-      }
+      if is_advice(step) and findings is some(known) { bench.check(known.base.fitted) }
 
       for run in runs { check_holes(profile.planes, run.sample.fitted) }
       check_blocked(profile.planes, blocked)

@@ -573,9 +573,38 @@ test "an amendment calls for a baseline if the kit has lost the weights to go ba
   expect visit.step == :fit(:correction, List.filled(2, weight(1, 1, 20)))
 }
 
-test "a new kit still has to cover the base while a blocked hole's baseline waits" {
+test "a new kit needn't cover the base while a blocked hole's baseline waits" {
   var visit = after([8, 4, 2])
   visit.change_holes(holes([1]), [])
   expect visit.step is :measure(:baseline)
-  expect visit.change_kit(kit_of(9, [20]), none) fails :not_available
+  visit.change_kit(kit_of(9, [20]), none)
+  expect visit.step is :measure(:baseline)
+}
+
+test "a waiting run goes ahead without the base's weights, and a baseline takes its undo's place" {
+  var visit = after([8, 4, 2])
+  visit.confirm()
+  visit.change_kit(kit_of(9, [20, 50]), none)
+  expect visit.step is :measure(:correction) and Visit.from_stand_in(visit.stand_in()) == visit
+
+  var improved = copy visit
+  improved.record([shown(1.001, 180)])
+  expect improved.step is not :measure(:baseline)
+  visit.record([shown(3, 0)])
+  expect visit.step is :measure(:baseline) and visit.fitted == [weight(1, 1, 50)]
+}
+
+test "a kit that calls for an unsafe baseline is a dead end, until the weights turn up" {
+  var visit = after([80, 76, 70, 60, 40, 5])
+  expect visit.runs.last()?.verdict == :improved
+  visit.confirm([])
+  asked = copy visit.step
+  visit.change_kit([], [])
+  expect visit.step is :stuck(:unsafe_weights) and Visit.from_stand_in(visit.stand_in()) == visit
+
+  expect visit.change_holes(holes([1]), none) fails :unsafe_weights
+  visit.change_holes(holes([3]), none)
+  expect visit.step is :stuck(:unsafe_weights)
+  visit.change_kit(ample_kit(), none)
+  expect visit.step == asked and wording.say(visit).starts_with("Do not run the machine as it is")
 }

@@ -2,7 +2,7 @@
 import ./guide { DeadEnd, Purpose, Verdict }
 import ./profile { Planes }
 import ./visit { Visit }
-import ./weights { Place, Weight }
+import ./weights { Place, Weight, agree_in }
 
 pub fn say(visit: Visit) -> Text {
   match visit.step {
@@ -23,7 +23,10 @@ fn say_run(visit: Visit) -> Text {
 fn say_new_baseline(visit: Visit) -> Text {
   var sentences = List<Text>()
   if visit.runs.last() is some(run) and remark(run.verdict) is some(text) { sentences.push(text) }
-  reason = if visit.runs.last()?.first_sent is none {
+  reason = if visit.can_go_back() {
+    "The rotor couldn't go back to the run that the guide calculates from"
+  } else if visit.runs.last()?.first_sent is none
+      and not agree_in(visit.blocked, visit.fitted, visit.base_weights()) {
     "A blocked hole holds something other than it did in the run that the guide calculates from"
   } else {
     "With these holes and this kit, the rotor can't go back to the run that the guide calculates from"

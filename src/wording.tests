@@ -95,3 +95,17 @@ test "a new baseline is explained" {
       + "so a new baseline is needed. Leave the weights as they are. "
       + "Run the machine at 1480 rpm, and send each sensor's amplitude in mm/s and its phase."
 }
+
+test "a new baseline that the kit called for isn't blamed on a blocked hole" {
+  var visit = Visit.start(fan([ring(8, 500)]), kit_of(1, [10, 20, 50]), [], [])
+  for amplitude in [8.0, 4.0] {
+    visit.record([shown(amplitude, 180)])
+    visit.confirm()
+  }
+
+  visit.record([shown(2, 180)])
+  visit.change_kit(kit_of(1, [20, 50]), [weight(1, 1, 50)])
+  expect say(visit).starts_with("With these holes and this kit, the rotor can't go back")
+  visit.change_kit(kit_of(1, [10, 20, 50]), none)
+  expect say(visit).starts_with("The rotor couldn't go back")
+}
