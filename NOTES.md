@@ -5,7 +5,7 @@
 
 ## What must always hold
 1. I'm never told to use a hole that isn't there, or to load a hole past its limit.
-2. I'm never told to fit a weight that I don't have, or to take off one that isn't on.
+2. I'm never told to fit a weight that I don't have, or that I've said I no longer have, or to take off one that isn't on.
 3. A trial that barely changed the reading is never used to calculate a correction.
 4. The final report lists exactly the weights that are still fitted, and never changes.
 5. A visit passes only on a reading within tolerance, taken with the reported weights on.
@@ -74,12 +74,13 @@
 
 **Weights**
 - The available weights are the kit that the engineer lists for the visit, with a count of each size, and those that were already on the rotor.
+- A change of kit may give `lost`, the whole list of found weights that I can't use any more. It starts empty, and stays as it was if it's left out. Listing more of a size than were found gets 400 `not_available`. It isn't held to a kit's 24 lines, since 64 sizes may be found.
 - On a machine with two planes, `say` gives each weight's plane by number as well as by name, since the names may be the same.
 - Without `found`, a visit starts with the weights in the machine's last report. `found` is required if they were unsafe or a hole was overloaded, or if there were weights and the planes have been revised since.
 - A stop takes any weights in holes that exist, and lists 64 at most. If a hole is over its limit, `say` names it, and says not to run the machine until that's put right.
 - The weights in `found`, or in any `fitted` but a stop's, have to be in holes that exist, within their limits. The latter also have to come from the kit or `found`.
 - Stopping, amending, or changing the kit or holes, while an instruction is waiting requires `fitted`, since it may have been partly carried out. At other times only a stop takes `fitted`.
-- Changing the kit replaces a waiting instruction with one that starts from the listed weights. The new kit and the found weights need only cover the weights that are on.
+- Changing the kit replaces a waiting instruction with one that starts from the listed weights. The new kit and the remaining found weights need only cover the weights that are on.
 - If they don't cover the run that the guide calculates from, a new baseline replaces the next instruction or dead end. A waiting run still goes ahead.
 - A report has no final reading if the weights were changed after the last run.
 

@@ -6,7 +6,7 @@ import ./reading { Reading, worst }
 import ./samples { Rotor, fan, kit_of, load, pull, ring, shown, weight }
 import ./trial { Sample, Trial }
 import ./visit { Refusal, Visit }
-import ./weights { Grams, Instruction, Kit, Layout, Place, PlaneNumber, Weight, in_order }
+import ./weights { Grams, Instruction, Kit, Layout, Lost, Place, PlaneNumber, Weight, in_order }
 import ./wording { say }
 
 type Engineer {
@@ -14,6 +14,7 @@ type Engineer {
   on_rotor: List<Weight> = [],
   in_box: List<Grams>,
   blocked: List<Place> = [],
+  lost: List<Grams> = [],
 }
 
 fn Engineer.new(planes: Planes, kit: Kit, found: [Weight]) -> Engineer {
@@ -300,7 +301,8 @@ fn Engineer.begin(edit self, instruction: Instruction, edit rng: Rng) {
 }
 
 // The engineer swaps their box for another kit, which has to account for what's on the rotor. They
-// may be partway through an instruction, and put things back if the kit doesn't.
+// may have lost found weights, or be partway through an instruction, and put things back if the kit
+// doesn't.
 fn Engineer.change_kit(edit self, edit visit: Visit, edit rng: Rng) {
   var partway = copy self
   var seen: Layout? = none
@@ -317,9 +319,15 @@ fn Engineer.change_kit(edit self, edit visit: Visit, edit rng: Rng) {
   }
 
   partway.in_box = Engineer(@planes, kit, []).in_box + visit.found.map(weight => weight.grams)
-  for weight in partway.on_rotor {
-    at = partway.in_box.find(weight.grams) else {
-      expect visit.change_kit(kit, seen) fails :not_available
+  var lost: Lost? = none
+  if rng.below(2) == 0 {
+    partway.lost = visit.found.filter(_ => rng.below(3) == 0).map(weight => weight.grams)
+    lost = kit_of(1, partway.lost)
+  }
+
+  for grams in partway.lost + partway.on_rotor.map(weight => weight.grams) {
+    at = partway.in_box.find(grams) else {
+      expect visit.change_kit(kit, seen, lost) fails :not_available
       return
     }
 
@@ -327,7 +335,7 @@ fn Engineer.change_kit(edit self, edit visit: Visit, edit rng: Rng) {
   }
 
   was = copy visit.step
-  visit.change_kit(kit, seen)
+  visit.change_kit(kit, seen, lost)
   self = partway
   expect visit.fitted.sorted() == @on_rotor.sorted()
   if was is :measure(_) { expect visit.step == was }

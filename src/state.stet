@@ -85,7 +85,7 @@ pub fn State.check_no_open_visit(self, machine: Str) {
 // instruction is waiting, its engineer may confirm it or say how far they got.
 fn is_fair_change_of_weights(was: Visit, now: Visit) -> Bool {
   if now.step is :stopped {
-    return now.kit == was.kit and now.blocked == was.blocked and now.runs == was.runs
+    return (now.kit, now.lost, now.blocked, now.runs) == (was.kit, was.lost, was.blocked, was.runs)
   }
 
   now.fitted.sorted() == was.fitted.sorted() or was.step is :fit(_, _)
@@ -177,6 +177,7 @@ pub State is saved_state.Stored {
     starts_afresh = visits.all_changes(before.visits, (_, was, now) => match (was, now) {
       (none, some(row)) => row.visit.step is :measure(:baseline)
         and row.visit.runs.is_empty()
+        and row.visit.lost.is_empty()
         and row.visit.fitted == row.visit.found
       else => true
     })

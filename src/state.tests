@@ -1,6 +1,6 @@
 // These tests break each rule in `State.rules` on purpose. The routes never do, so nothing else
 // would notice if a rule were weakened or removed.
-import ./samples { fan, holes, ring, shown, usual_kit, weight }
+import ./samples { fan, holes, kit_of, ring, shown, usual_kit, weight }
 import ./visit { StoredVisit }
 
 fn by(name: Str) -> Stamp { Stamp { by: name, at: Moment.epoch() } }
@@ -214,6 +214,20 @@ test "weights change only after an instruction, or at a stop" {
 
   expect broken_by_step(new, forged(new, visit => { visit.found = [weight(1, 1, 20)] }))
     == "a visit moves on, and keeps what it started from"
+}
+
+test "a visit doesn't start with a lost weight, and a stop doesn't lose one" {
+  new = forged(after_readings([]), visit => {
+    visit.found = [weight(1, 1, 20)]
+    visit.fitted = visit.found
+  })
+
+  lacking = forged(new, visit => { visit.lost = kit_of(1, [20]) })
+  elsewhere = VisitRow { ..lacking, machine: "approved" }
+  expect broken_rule("ann", new, state => state.visits.put("new", elsewhere))
+    == "a visit starts by measuring what was found"
+  expect broken_by_step(new, stopped(lacking))
+    == "weights change only after an instruction, or at a stop"
 }
 
 test "a run is made when it's asked for, and is kept" {

@@ -4,7 +4,7 @@ import ./guide { DeadEnd, Purpose, Verdict }
 import ./reading { Reading }
 import ./state { Stamp, VisitRow }
 import ./visit { Run, Step }
-import ./weights { Instruction, Kit, Layout, Places }
+import ./weights { Instruction, Kit, Layout, Lost, Places }
 import ./wording
 
 pub type Status = fit | measure | stuck | passed | stopped
@@ -64,6 +64,7 @@ pub data VisitView {
   fitted: Layout,
   blocked: Places,
   kit: Kit,
+  lost: Lost,
   runs: List<RunView>,
 }
 
@@ -73,7 +74,7 @@ pub fn view(id: Str, row: VisitRow) -> VisitView {
   claim result.instruction == row.visit.instruction() and result.fitted == row.visit.fitted
   claim result.say == wording.say(row.visit)
   claim result.step == row.step_number and result.kit == row.visit.kit
-  claim result.blocked == row.visit.blocked
+  claim result.blocked == row.visit.blocked and result.lost == row.visit.lost
   claim (result.status is :fit) == (result.instruction is not none)
   claim (result.status is :passed) == (row.visit.step is :passed)
 
@@ -95,6 +96,7 @@ pub fn view(id: Str, row: VisitRow) -> VisitView {
     fitted: visit.fitted,
     blocked: visit.blocked,
     kit: visit.kit,
+    lost: visit.lost,
     runs: visit.runs.map(run => run_view(run)),
   }
 }

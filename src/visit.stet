@@ -6,8 +6,9 @@ import ./reading { Reading, passes }
 import ./safety { is_safe_baseline }
 import ./trial { Sample, Trial }
 import ./weights {
-  Bench, Instruction, Kit, Layout, Place, Places, Weight, agree_in, check_blocked, check_holes,
-  fits_holes, has_holes_for, has_places, instruction, is_available,
+  Bench, Instruction, Kit, Layout, Lost, Place, Places, Weight, agree_in, check_blocked,
+  check_holes, check_lost, fits_holes, has_holes_for, has_places, instruction, is_available,
+  were_found,
 }
 
 // What the visit is waiting for. A `fit` step has the layout that its instruction leads to.
@@ -32,6 +33,7 @@ pub type Visit {
   pub readonly profile: Profile,
   pub readonly kit: Kit,
   pub readonly found: Layout,
+  pub readonly lost: Lost = [],
   pub readonly saved: List<Trial>,
   pub readonly fitted: Layout,
   pub readonly blocked: Places = [],
@@ -64,6 +66,7 @@ pub type Visit {
   claim if @prior is some(prior) { led_to_last_run(prior, @saved, @runs) }
   claim is_supported(@step, @fitted, @findings)
   claim has_places(@profile.planes, @blocked)
+  claim were_found(@lost, @found)
 
   // An instruction leaves each blocked hole as it is. The guide gives no advice while one holds
   // something other than it did in the base.
@@ -139,7 +142,7 @@ fn is_supported(step: Step, fitted: Layout, findings: Findings?) -> Bool {
 }
 
 fn Visit.bench(self) -> Bench {
-  Bench { planes: @profile.planes, kit: @kit, found: @found, blocked: @blocked }
+  Bench { planes: @profile.planes, kit: @kit, found: @found, lost: @lost, blocked: @blocked }
 }
 
 pub fn Visit.start(
@@ -151,11 +154,12 @@ pub fn Visit.start(
 ) -> Visit {
   claim succeeds
     == (fits_holes(profile.planes, found)
-      and is_available(kit, found, found)
+      and is_available(kit, found, [], found)
       and has_places(profile.planes, blocked))
   claim if succeeds {
     (result.profile, result.kit, result.found, result.saved) == (profile, kit, found, saved)
       and (result.fitted, result.blocked) == (found, blocked)
+      and result.lost.is_empty()
   }
 
   Bench { planes: profile.planes, kit, found }.check(found)
@@ -177,7 +181,7 @@ pub fn Visit.instruction(self) -> Instruction? {
   // It takes off only weights that are on, and what it leaves suits the holes and the kit.
   claim if @step is :fit(_, layout) and result is some(told) {
     fits_holes(@profile.planes, layout)
-      and is_available(@kit, @found, layout)
+      and is_available(@kit, @found, @lost, layout)
       and every weight: Weight {
         told.remove.count_of(weight) <= @fitted.count_of(weight)
           and @fitted.count_of(weight) - told.remove.count_of(weight) + told.fit.count_of(weight)
@@ -313,7 +317,7 @@ pub fn Visit.amend(edit self, reading: Reading, seen: Layout?) {
   claim succeeds == (old self).can_amend(reading, seen)
   claim if fails { identical(self, old self) }
   claim if succeeds { is_permutation(@fitted, seen else old @fitted) }
-  claim (@kit, @blocked) == (old @kit, old @blocked)
+  claim (@kit, @lost, @blocked) == (old @kit, old @lost, old @blocked)
   claim if succeeds {
     (old @runs).last() is some(was)
       and @runs.last() is some(now)
@@ -425,25 +429,30 @@ fn Visit.step_after(self, runs: [Run], fitted: Layout, edit findings: Findings) 
 
 // `seen` is the weights that are on the rotor, which are listed just when an instruction is
 // waiting. A new kit need only cover those, since any other weight may have been lost.
-pub spec fn Visit.can_change_kit(self, kit: Kit, seen: Layout?) -> Bool {
+pub spec fn Visit.can_change_kit(self, kit: Kit, seen: Layout?, listed_lost: Lost?) -> Bool {
   not @has_ended()
     and (seen is not none) == (@step is :fit(_, _))
-    and Bench { ..@bench(), kit }.allows(seen else @fitted)
+    and were_found(listed_lost else @lost, @found)
+    and Bench { ..@bench(), kit, lost: listed_lost else @lost }.allows(seen else @fitted)
     and agree_in(@blocked, @fitted, seen else @fitted)
 }
 
 // The engineer has fetched more weights, or lacks one that they listed. An instruction that's
 // waiting may have been partly carried out, so it's replaced by one that starts from `seen`.
-pub fn Visit.change_kit(edit self, kit: Kit, seen: Layout?) {
-  claim succeeds == (old self).can_change_kit(kit, seen)
+// `listed_lost` replaces the whole list of found weights that they can't use any more.
+pub fn Visit.change_kit(edit self, kit: Kit, seen: Layout?, listed_lost: Lost? = none) {
+  claim succeeds == (old self).can_change_kit(kit, seen, listed_lost)
   claim if fails { identical(self, old self) }
   claim if succeeds { @kit == kit and @fitted == (seen else old @fitted) }
+  claim if succeeds { @lost == (listed_lost else old @lost) }
   claim @blocked == old @blocked
 
   fitted = @weights_on(seen)
-  Bench { ..@bench(), kit }.check(fitted)
+  lost = copy (listed_lost else @lost)
+  check_lost(lost, @found)
+  Bench { ..@bench(), kit, lost }.check(fitted)
   if not agree_in(@blocked, @fitted, fitted) { fail Refusal.hole_blocked }
-  @change_bench(kit, copy @blocked, fitted)
+  @change_bench(kit, lost, copy @blocked, fitted)
 }
 
 pub spec fn Visit.can_change_holes(self, blocked: Places, seen: Layout?) -> Bool {
@@ -459,13 +468,13 @@ pub fn Visit.change_holes(edit self, blocked: Places, seen: Layout?) {
   claim succeeds == (old self).can_change_holes(blocked, seen)
   claim if fails { identical(self, old self) }
   claim if succeeds { @blocked == blocked and @fitted == (seen else old @fitted) }
-  claim @kit == old @kit
+  claim (@kit, @lost) == (old @kit, old @lost)
 
   fitted = @weights_on(seen)
   check_blocked(@profile.planes, blocked)
   @bench().check(fitted)
   if @would_need_unsafe_baseline(blocked, fitted) { fail Refusal.unsafe_weights }
-  @change_bench(copy @kit, blocked, fitted)
+  @change_bench(copy @kit, copy @lost, blocked, fitted)
 }
 
 fn Visit.would_need_unsafe_baseline(self, blocked: Places, fitted: Layout) -> Bool {
@@ -488,21 +497,21 @@ fn Visit.weights_on(self, seen: Layout?) -> Layout {
 }
 
 // A waiting run goes ahead, but an instruction or a dead end is worked out again.
-fn Visit.change_bench(edit self, kit: Kit, blocked: Places, fitted: Layout) {
+fn Visit.change_bench(edit self, kit: Kit, lost: Lost, blocked: Places, fitted: Layout) {
   proved require not @has_ended() and (@step is :fit(_, _) or fitted == @fitted)
   proved require has_places(@profile.planes, blocked)
-  proved require Bench { ..@bench(), kit }.allows(fitted)
-  claim (@kit, @blocked, @fitted) == (kit, blocked, fitted)
+  proved require were_found(lost, @found) and Bench { ..@bench(), kit, lost }.allows(fitted)
+  claim (@kit, @lost, @blocked, @fitted) == (kit, lost, blocked, fitted)
 
   if @step is :measure(_) {
-    self = Visit { ..self, kit, blocked }
+    self = Visit { ..self, kit, lost, blocked }
     return
   }
 
   var findings = @findings else panic("an instruction or a dead end follows a run")
-  step = next_step(@profile, Bench { ..@bench(), kit, blocked }, @runs, fitted, edit findings)
+  step = next_step(@profile, Bench { ..@bench(), kit, lost, blocked }, @runs, fitted, edit findings)
   is_held_back = @stays_held_back(step, fitted)
-  self = Visit { ..self, kit, blocked, fitted, step, is_held_back, findings }
+  self = Visit { ..self, kit, lost, blocked, fitted, step, is_held_back, findings }
 }
 
 fn Visit.stays_held_back(self, step: Step, fitted: Layout) -> Bool {
@@ -601,6 +610,7 @@ pub data StoredVisit {
   blocked: Places = [],
   is_held_back: Bool = false,
   prior: Findings? = none,
+  lost: Lost = [],
 }
 
 pub Visit is StandIn {
@@ -617,6 +627,7 @@ pub Visit is StandIn {
       blocked,
       is_held_back,
       prior,
+      lost,
     } = self
 
     StoredVisit {
@@ -631,6 +642,7 @@ pub Visit is StandIn {
       blocked,
       is_held_back,
       prior,
+      lost,
     }
   }
 
@@ -647,9 +659,10 @@ pub Visit is StandIn {
       blocked,
       is_held_back,
       prior,
+      lost,
     } = take stored
 
-    bench = Bench { planes: profile.planes, kit, found }
+    bench = Bench { planes: profile.planes, kit, found, lost }
     {
       if step is :stopped { check_holes(profile.planes, fitted) } else { bench.check(fitted) }
       if step is :fit(_, layout) { bench.check(layout) }
@@ -657,6 +670,7 @@ pub Visit is StandIn {
 
       for run in runs { check_holes(profile.planes, run.sample.fitted) }
       check_blocked(profile.planes, blocked)
+      check_lost(lost, found)
     } catch _ {
       return none
     }
@@ -675,7 +689,20 @@ pub Visit is StandIn {
       if not passes(reading, profile.tolerance) { return none }
     }
 
-    Visit { profile, kit, found, saved, fitted, step, runs, findings, blocked, is_held_back, prior }
+    Visit {
+      profile,
+      kit,
+      found,
+      saved,
+      fitted,
+      step,
+      runs,
+      findings,
+      blocked,
+      is_held_back,
+      prior,
+      lost,
+    }
   }
 }
 

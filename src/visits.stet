@@ -13,7 +13,7 @@ import ./trial { Trial }
 import ./views { VisitSummary, VisitView }
 import ./visit { Refusal, Visit }
 import ./weights {
-  HoleNumber, Kit, Layout, Misfit, Place, Places, PlaneNumber, fits_holes, in_order,
+  HoleNumber, Kit, Layout, Lost, Misfit, Place, Places, PlaneNumber, fits_holes, in_order,
 }
 
 pub fn add_routes(edit router: http.Router<Text>) {
@@ -203,10 +203,10 @@ fn confirm(caller: SignedIn<Text>, request: Request, id: Str, done: Confirmation
   take_step(caller, request, id, done.step, :confirm(done.fitted))
 }
 
-data NewKit is Json { step: Int, kit: Kit, fitted: Layout? }
+data NewKit is Json { step: Int, kit: Kit, fitted: Layout?, lost: Lost? }
 
 fn change_kit(caller: SignedIn<Text>, request: Request, id: Str, new: NewKit) -> Response {
-  take_step(caller, request, id, new.step, :change_kit(new.kit, new.fitted))
+  take_step(caller, request, id, new.step, :change_kit(new.kit, new.fitted, new.lost))
 }
 
 data NewHoles is Json { step: Int, blocked: List<ListedHole>, fitted: Layout? }
@@ -225,7 +225,7 @@ type Event =
   | record(Reading)
   | amend(Reading, Layout?)
   | confirm(Layout?)
-  | change_kit(Kit, Layout?)
+  | change_kit(Kit, Layout?, Lost?)
   | change_holes(Places, Layout?)
   | stop(Layout?)
 
@@ -261,8 +261,9 @@ fn next_row(row: VisitRow, step: Int, event: Event, now: Stamp) -> VisitRow {
         and result.visit.kit == was.kit
       :confirm(none) => was.step is :fit(_, layout) and result.visit.fitted == layout
       :confirm(some(listed)) => is_permutation(result.visit.fitted, listed)
-      :change_kit(kit, seen) =>
-        result.visit.fitted == (seen else was.fitted) and result.visit.kit == kit
+      :change_kit(kit, seen, lost) => result.visit.fitted == (seen else was.fitted)
+        and result.visit.kit == kit
+        and result.visit.lost == (lost else was.lost)
       :change_holes(blocked, seen) =>
         result.visit.fitted == (seen else was.fitted) and result.visit.blocked == blocked
       :stop(seen) => result.visit.fitted == (seen else was.fitted) and result.visit.step is :stopped
@@ -270,6 +271,9 @@ fn next_row(row: VisitRow, step: Int, event: Event, now: Stamp) -> VisitRow {
   }
 
   claim if succeeds and event is not :change_holes(_, _) { result.visit.blocked == was.blocked }
+  claim if succeeds and event is not :change_kit(_, _, _) {
+    (result.visit.kit, result.visit.lost) == (was.kit, was.lost)
+  }
 
   // An instruction may be partly carried out, so it's only dropped if someone says what's on.
   claim if succeeds and was.step is :fit(_, _) and event is not :confirm(_) {
@@ -299,14 +303,14 @@ spec fn is_acceptable(visit: Visit, event: Event) -> Bool {
     :record(reading) => visit.step is :measure(_) and reading.size == visit.profile.planes.size
     :amend(reading, seen) => visit.can_amend(reading, seen)
     :confirm(seen) => visit.can_confirm(seen)
-    :change_kit(kit, seen) => visit.can_change_kit(kit, seen)
+    :change_kit(kit, seen, lost) => visit.can_change_kit(kit, seen, lost)
     :change_holes(blocked, seen) => visit.can_change_holes(blocked, seen)
     :stop(seen) => visit.can_stop(seen)
   }
 }
 
 spec fn listed_weights(event: Event) -> Layout? {
-  if event is :change_kit(_, seen) | :change_holes(_, seen) | :stop(seen) { seen } else { none }
+  if event is :change_kit(_, seen, _) | :change_holes(_, seen) | :stop(seen) { seen } else { none }
 }
 
 fn apply(edit visit: Visit, event: Event) {
@@ -314,7 +318,7 @@ fn apply(edit visit: Visit, event: Event) {
     :record(reading) => visit.record(reading)
     :amend(reading, seen) => visit.amend(reading, seen)
     :confirm(seen) => visit.confirm(seen)
-    :change_kit(kit, seen) => visit.change_kit(kit, seen)
+    :change_kit(kit, seen, lost) => visit.change_kit(kit, seen, lost)
     :change_holes(blocked, seen) => visit.change_holes(blocked, seen)
     :stop(seen) => visit.stop(seen)
   }
@@ -354,9 +358,11 @@ fn misfit_error(misfit: Misfit) -> error.Error {
     )
     :over_limit => error.bad_request("A hole would hold more than its limit.", code: "over_limit")
     :not_available => error.bad_request(
-      "A weight is neither in the kit nor one that was found.",
+      "A weight is neither in the kit nor one that was found, or it's listed as lost.",
       code: "not_available",
     )
+    :lost_but_not_found =>
+      error.bad_request("`lost` lists more of a size than were found.", code: "not_available")
     :too_many_weights => error.bad_request("There are too many weights.", code: "too_many_weights")
   }
 }

@@ -30,9 +30,13 @@ pub Supply is Json
 
 pub type Kit = List<Supply> where it.size <= 24
 
+// The found weights that can't be used any more. They may have more sizes than a kit has lines.
+pub type Lost = List<Supply>
+
 // What an engineer has to work with: the rotor's holes, the kit that they brought, and the weights
-// that they found on the rotor, which may be moved. Nothing goes into a blocked hole or comes out.
-pub data Bench { planes: Planes, kit: Kit, found: Layout, blocked: Places = [] }
+// that they found on the rotor, which may be moved unless they're lost. Nothing goes into a blocked
+// hole or comes out.
+pub data Bench { planes: Planes, kit: Kit, found: Layout, lost: Lost = [], blocked: Places = [] }
 
 pub fn Bench.is_free(self, plane: PlaneNumber, hole: HoleNumber) -> Bool {
   not @blocked.has(Place { plane, hole })
@@ -75,17 +79,26 @@ pub spec fn fits_holes(planes: Planes, layout: [Weight]) -> Bool {
   }
 }
 
-// No size is used more often than the kit and the found weights supply it.
-pub spec fn is_available(kit: [Supply], found: [Weight], layout: [Weight]) -> Bool {
+// No size is used more often than the kit and the remaining found weights supply it.
+pub spec fn is_available(kit: [Supply], found: [Weight], lost: [Supply], layout: [Weight]) -> Bool {
   every weight in layout {
     layout.count(w => w.grams == weight.grams)
       <= kit.sum(supply => if supply.grams == weight.grams { supply.count } else { 0 })
         + found.count(w => w.grams == weight.grams)
+        - lost.sum(supply => if supply.grams == weight.grams { supply.count } else { 0 })
+  }
+}
+
+// No more of a size is lost than was found.
+pub spec fn were_found(lost: [Supply], found: [Weight]) -> Bool {
+  every line in lost {
+    lost.sum(supply => if supply.grams == line.grams { supply.count } else { 0 })
+      <= found.count(w => w.grams == line.grams)
   }
 }
 
 pub spec fn Bench.allows(self, layout: [Weight]) -> Bool {
-  fits_holes(@planes, layout) and is_available(@kit, @found, layout)
+  fits_holes(@planes, layout) and is_available(@kit, @found, @lost, layout)
 }
 
 pub type Misfit =
@@ -93,6 +106,7 @@ pub type Misfit =
   | no_such_hole_to_block
   | over_limit
   | not_available
+  | lost_but_not_found
   | too_many_weights
 
 // How much more a hole can take, in hundredths of a gram.
@@ -117,6 +131,20 @@ pub fn check_blocked(planes: Planes, blocked: Places) {
       fail Misfit.no_such_hole_to_block
     }
   }
+}
+
+pub fn check_lost(lost: Lost, found: Layout) {
+  claim succeeds == were_found(lost, found)
+
+  for line in lost {
+    if count_in(lost, line.grams) > found.count(w => w.grams == line.grams) {
+      fail Misfit.lost_but_not_found
+    }
+  }
+}
+
+fn count_in(supplies: [Supply], grams: Grams) -> Int {
+  supplies.sum(supply => if supply.grams == grams { supply.count } else { 0 })
 }
 
 pub fn in_order(take places: List<Place>) -> Places {
@@ -152,8 +180,9 @@ pub spec fn is_overloaded(planes: Planes, layout: [Weight], place: Place) -> Boo
 
 // How many weights of this size aren't on the rotor.
 pub fn Bench.spare(self, layout: Layout, grams: Grams) -> Int {
-  @kit.sum(supply => if supply.grams == grams { supply.count } else { 0 })
+  count_in(@kit, grams)
     + @found.count(w => w.grams == grams)
+    - count_in(@lost, grams)
     - layout.count(w => w.grams == grams)
 }
 
