@@ -1120,6 +1120,27 @@ test "a kit weight that's dropped can leave the kit, and is never asked for" wit
   })
 }
 
+test "if every weight in the kit is too heavy, the trial takes a found one off" with scenarios {
+  with_server(() => {
+    (ann, machine) = (hire("ann"), approved_machine(Profile { ..fan([ring(3, 500)]), rpm: 2960 }))
+    first = start_visit(ann, machine, listing("found", [weight(1, 1, 50)]), kit_of(9, [100]))
+    trial = send(ann, first, typed(8, 0))
+    expect is_told(trial, "trial", [weight(1, 1, 50)], [])
+
+    report = report_of(ann, send_all(ann, trial, [0]))
+    expect report.json_at("passed") == "true" and report.json_at("fitted") == "[]"
+  })
+}
+
+test "if every free hole is full, the trial takes a found weight off" with scenarios {
+  with_server(() => {
+    (ann, machine) = (hire("ann"), approved_machine(fan([ring(8, 100)])))
+    found = listing("found", List.filled_by(3, i => weight(1, i + 1, 100)))
+    first = start_visit(ann, machine, found + blocking([4, 5, 6, 7, 8]), ample_kit())
+    expect is_told(send(ann, first, typed(8, 0)), "trial", [weight(1, 1, 100)], [])
+  })
+}
+
 test "when an amendment races with the next reading, just one counts" with scenarios {
   with_server(() => {
     ann = hire("ann")
