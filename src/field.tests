@@ -650,6 +650,32 @@ test "the guide doesn't run out of trials while a clearly heavier stack of weigh
   }
 }
 
+test "the guide doesn't run out of trials while a clearly heavier weight can safely come off" (
+  seed: u32,
+) {
+  var rng = random.new(seed)
+  planes: Planes = List.filled_by(rng.between(1, 2), _ => {
+    Plane { ..ring(rng.between(4, 8), 80), radius_mm: rng.between(300, 1500) }
+  })
+
+  (profile, found) = (fan(planes), random_found(planes, edit rng))
+  kit = kit_of(1, [Hundredths(rng.between(5, 150))])
+  var engineer = Engineer(planes, kit, found)
+  engineer.blocked = List.filled_by(rng.below(12), _ => engineer.any_hole(edit rng))
+  var visit = Visit.start(profile, kit, found, [], in_order(engineer.blocked))
+  while visit.step is not :stuck(_) {
+    engineer.make_run(edit visit, _ => planes.map(_ => shown(8, 40)))
+  }
+
+  expect visit.step is :stuck(:no_usable_trial)
+  for on in found {
+    if engineer.blocked.has(on.place()) { continue }
+    hardest = visit.runs.map(run => pull(profile, on.plane, found, run.sample.fitted)).max()
+      else panic("there's no baseline")
+    expect not hardest * 1.21 < pull(profile, on.plane, [on], []) < 0.999
+  }
+}
+
 // The safe maximum is 17 g, and 10 g barely shows.
 test "a rotor that only responds near the safe maximum is balanced" {
   rotor = Rotor { planes: [ring(8, 100)], heavy: [(45, 200)], gains: [[(0.3, 0)]] }
