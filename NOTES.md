@@ -33,6 +33,7 @@
 - A trial barely changed the reading unless it's clear. It's clear if some sensor's vibration moved by a quarter of the worst amplitude before it. Its movement is the larger of the change in amplitude, and the smaller amplitude times the change in phase as a share of 60° (up to all of it).
 - The first trial aims at a tenth of the safe maximum, and one that's too small is followed by one that aims at twice as much, and is at least a fifth heavier. They go on up to that maximum. If I fit a lighter one than an earlier one that was too small, the next is sized from the heavier.
 - Each trial starts from the weights before the trials, and may move or take off weights that are already there.
+- Where the guide finds no other trial on a plane, it has me take one weight out of a free hole. That's the heaviest whose removal is safe, from the lowest-numbered hole on a tie. It still has to be at least a fifth heavier than a trial there that was too small, whose weight the guide knows to within 0.01 g.
 - A passing reading ends the visit, even on a trial. The trial weight then stays on, and is in the report.
 
 **Corrections**

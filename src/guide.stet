@@ -6,14 +6,11 @@ import ./response { Influence, largest, predict, weight_added }
 import ./safety { is_safe_baseline, is_safe_change, is_safe_on_every_plane, safe_maximum }
 import ./trial { Sample, Trial, is_clear_change }
 import ./trial_weight { trial_layout }
+import ./vector { rounding }
 import ./weights { Bench, Layout, PlaneNumber, agree_in, agree_on, differ_only_on }
 
 pub const max_runs = 100
 pub const max_failed_corrections = 3
-
-// Sines and cosines are rounded, which mustn't count against weights that are just enough. This is
-// far below the smallest step of a weight or a reading.
-const rounding = 0.000_001
 
 // Why a run is made. `baseline` is the first, or one that replaces a base that the rotor can't go
 // back to. `undo` goes back to earlier weights, and measures them again.

@@ -4,7 +4,7 @@ import ./response { weight_added }
 import ./safety { Limit }
 import ./split { net_weight, split }
 import ./trial { Sample }
-import ./vector { Vector, polar }
+import ./vector { Vector, polar, rounding }
 import ./weights { Bench, HoleNumber, Layout, PlaneNumber, Weight, agree_in, differ_only_on, room }
 
 // A first trial aims at this share of the heaviest, which is the usual rule in the field.
@@ -62,7 +62,44 @@ pub fn trial_layout(
   // size is tiny beside its aim.
   stack = heaviest_stack(bench, base.fitted, plane, heaviest)
   grams = weight_added(bench.planes, plane, base.fitted, stack).size()
-  if lightest <= grams and limit.allows(bench.planes, plane, stack) { stack } else { none }
+  if lightest <= grams and limit.allows(bench.planes, plane, stack) { return stack }
+  heaviest_removal(bench, base.fitted, plane, too_light, heaviest)
+}
+
+// Takes off the heaviest weight that it safely can, from the lowest-numbered hole on a tie.
+fn heaviest_removal(
+  bench: Bench,
+  start: Layout,
+  plane: PlaneNumber,
+  too_light: F64,
+  heaviest: F64,
+) -> Layout? {
+  claim if bench.allows(start) and result is some(layout) { bench.allows(layout) }
+  claim if result is some(layout) {
+    differ_only_on(plane, start, layout)
+      and agree_in(bench.blocked, start, layout)
+      and min_grams <= weight_added(bench.planes, plane, start, layout).size()
+      and Limit(start, heaviest).allows(bench.planes, plane, layout)
+  }
+
+  for weight in start.sorted_by(each => (-each.grams.units, each.hole)) {
+    if weight.plane != plane or not bench.is_free(plane, weight.hole) { continue }
+    if not is_worth_removing(F64(weight.grams), too_light) { continue }
+    layout = bench.without(start, start.find(weight) else panic("it's one of those weights"))
+    grams = weight_added(bench.planes, plane, start, layout).size()
+    if min_grams <= grams and Limit(start, heaviest).allows(bench.planes, plane, layout) {
+      return layout
+    }
+  }
+
+  none
+}
+
+// `too_light` is rounded up to a hundredth, so the error in a sine can put a trial of 50 g on
+// record as 50.01 g. That mustn't count against a weight of just 60 g.
+fn is_worth_removing(grams: F64, too_light: F64) -> Bool {
+  is_just_enough = (grams - (too_light - 0.01) * min_growth).abs() < rounding and grams > too_light
+  is_just_enough or grams + rounding >= too_light * min_growth
 }
 
 // Adds as much as it safely can of one size, in the free hole that has the most room.

@@ -57,3 +57,23 @@ test "a stack doesn't go in a blocked hole, however much room it has" {
 test "taking off a weight is a trial too" {
   expect proposed(ring(4, 20), [], found: [weight(1, 2, 20)]) == some([])
 }
+
+test "the last resort takes off the heaviest safe weight in a free hole, from the lowest on a tie" {
+  found: Layout = [
+    weight(1, 1, 200.01),
+    weight(1, 2, 190),
+    weight(2, 3, 180),
+    weight(1, 3, 50),
+    weight(1, 7, 150),
+    weight(1, 5, 150),
+  ]
+
+  bench = Bench { planes: [ring(8, 500), ring(8, 500)], kit: [], found, blocked: holes([2]) }
+  expect heaviest_removal(bench, found, 1, each(0.0, 125.0), 200) == found[..5]
+  expect heaviest_removal(bench, found, 1, 125.02, 200) is none
+}
+
+test "no weight is worth taking off twice, however light it is" {
+  grams = F64(each(1..=20)) / 100
+  expect is_worth_removing(grams, 0) and not is_worth_removing(grams, grams)
+}

@@ -1,6 +1,10 @@
 // Complex numbers. A vibration and a weight each have a size and an angle, and add as these do.
 import ./profile { Degrees }
 
+// Sines and cosines are rounded, which mustn't count against weights that are just enough. This is
+// far below the smallest step of a weight or a reading.
+pub const rounding = 0.000_001
+
 pub data Vector { x: F64 = 0, y: F64 = 0 }
 
 pub fn polar(size: F64, degrees: Degrees) -> Vector {

@@ -608,3 +608,16 @@ test "a kit that calls for an unsafe baseline is a dead end, until the weights t
   visit.change_kit(ample_kit(), none)
   expect visit.step == asked and wording.say(visit).starts_with("Do not run the machine as it is")
 }
+
+test "a weight that's just a fifth heavier than a trial that was too small comes off" {
+  (hole, grams) = (each(2..=72), each<Grams>(59.99, 60))
+  var plane = ring(72, 0)
+  (plane.holes[0].max_grams, plane.holes[hole - 1].max_grams) = (60, 50)
+  var visit = Visit.start(fan([plane]), kit_of(1, [50]), [weight(1, 1, grams)], [])
+  visit.record([shown(8, F64(plane.holes[hole - 1].degrees) + 180)])
+  visit.confirm(visit.found + [weight(1, hole, 50)])
+  visit.record(copy visit.runs[0].sample.reading)
+  visit.change_kit([], copy visit.found)
+  expect visit.step
+    == if grams == 60 { Step.fit(:trial(1), []) } else { Step.stuck(:no_usable_trial) }
+}
