@@ -1141,6 +1141,17 @@ test "if every free hole is full, the trial takes a found weight off" with scena
   })
 }
 
+test "the same weights in another order cost no run before a dead end" with scenarios {
+  with_server(() => {
+    (ann, machine) = (hire("ann"), approved_machine(fan(roomy_rotor(40).planes)))
+    found: List<Weight> = [weight(1, 1, 10), weight(1, 2, 10)]
+    trial = send(ann, start_visit(ann, machine, listing("found", found), ample_kit()), typed(8))
+    fitted = listing("fitted", each(found, found.reversed()))
+    stuck = answer(ann, trial, "holes", blocking([1, 2, 3, 4, 5, 6, 7, 8]) + fitted)
+    expect is_stuck(stuck, "no_usable_trial")
+  })
+}
+
 test "when an amendment races with the next reading, just one counts" with scenarios {
   with_server(() => {
     ann = hire("ann")
