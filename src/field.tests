@@ -3,9 +3,9 @@
 import random { Rng }
 import ./profile { Hundredths, Plane, Planes, Profile }
 import ./reading { Reading, worst }
-import ./samples { Rotor, fan, kit_of, load, pull, ring, shown, weight }
+import ./samples { Rotor, fan, holes, kit_of, load, pull, ring, shown, weight }
 import ./trial { Sample, Trial }
-import ./visit { Refusal, Visit }
+import ./visit { Refusal, Step, Visit }
 import ./weights { Grams, Instruction, Kit, Layout, Lost, Place, PlaneNumber, Weight, in_order }
 import ./wording { say }
 
@@ -549,6 +549,41 @@ test "a stop at any step warns of just the weights that are unsafe, and haven't 
     engineer.try_stopping(visit, edit rng)
     engineer.take_any_turn(edit visit, rotor, edit rng)
     if visit.has_ended() { break }
+  }
+}
+
+// The step that each request that lists these weights would lead to. No other weight or hole is
+// left to use, which makes dead ends likely.
+fn steps_after_listing(visit: Visit, on_rotor: Layout) -> List<Step> {
+  var visits = List.filled(5, visit)
+  planes = visit.profile.planes
+  every_hole = List.filled_by(planes.size, i => {
+    holes(List.filled_by(planes[i].holes.size, at => at + 1), i + 1)
+  })
+
+  visits[0].confirm(on_rotor)
+  visits[1].amend(planes.map(_ => shown(0.9, 0)), on_rotor)
+  visits[2].amend(planes.map(_ => shown(8, 0)), on_rotor)
+  (kit, lost) = (on_rotor.map(each => each.grams), visit.found.map(each => each.grams))
+  visits[3].change_kit(kit_of(1, kit), on_rotor, kit_of(1, lost))
+  visits[4].change_holes(every_hole.flat_map(each => each), on_rotor)
+  visits.map(each => each.step)
+}
+
+test "the order in which the weights are listed never decides the next step" (seed: u32) {
+  var rng = random.new(seed)
+  rotor = random_rotor(edit rng)
+  (kit, found) = (random_kit(edit rng), random_found(rotor.planes, edit rng))
+  var visit = Visit.start(fan(rotor.planes), kit, found, [])
+  var engineer = Engineer(rotor.planes, kit, found)
+  while visit.step is not (:passed | :stuck(_)) and visit.runs.size < 6 {
+    engineer.make_run(edit visit, fitted => with_noise(rotor.read(fitted), edit rng, 0.2))
+    :fit(_, asked) = copy visit.step else continue
+    for on_rotor in [base_of(visit), visit.fitted, asked] {
+      var shuffled: List<Weight> = copy on_rotor
+      rng.shuffle(edit shuffled)
+      expect steps_after_listing(visit, shuffled) == steps_after_listing(visit, on_rotor)
+    }
   }
 }
 

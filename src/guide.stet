@@ -204,6 +204,9 @@ pub fn Findings.advise(
   claim if @has_started_over != old @has_started_over { @trials.is_empty() }
   claim result is not :stuck(:unsafe_weights)
 
+  // If the base's weights are on, in any order, they're only run again for a fresh reading.
+  claim if result is :run(:undo, _) and is_permutation(fitted, @base.fitted) { @must_undo }
+
   claim if failure_count >= max_failed_corrections {
     result is :run(:undo, _) | :stuck(:corrections_failed)
   } else {
