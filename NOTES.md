@@ -84,6 +84,7 @@
 - Changing the kit replaces a waiting instruction with one that starts from the listed weights. The new kit and the remaining found weights need only cover the weights that are on.
 - If they don't cover the run that the guide calculates from, a new baseline replaces the next instruction or dead end. A waiting run still goes ahead.
 - A report has no final reading if the weights were changed after the last run.
+- The order in which I list the same weights never decides whether a run is needed.
 
 **Profiles and people**
 - A profile is one machine and not a model, so the weights that a visit leaves on it count against the holes' limits at the next.

@@ -232,7 +232,11 @@ pub fn Findings.advise(
   }
 
   // The guide doesn't give up with a trial weight still on.
-  if advice is :stuck(_) and fitted != @base.fitted { :run(:undo, @base.fitted) } else { advice }
+  if advice is :stuck(_) and fitted.sorted() != @base.fitted.sorted() {
+    :run(:undo, @base.fitted)
+  } else {
+    advice
+  }
 }
 
 fn Findings.next_run(self, profile: Profile, bench: Bench) -> Advice {
