@@ -1,6 +1,7 @@
 // Takes the built server through two visits with the largest profile, kit and number of weights,
 // and kills it partway. In the second, holes are blocked, each confirmation lists the weights, and
-// each reading is mistyped and then amended.
+// each reading is mistyped and then amended. In a third, every found weight is lost, and the stop
+// is unsafe.
 // It's run in an empty folder, with the program's path in PROGRAM, a free port in PORT, and its
 // address in URL.
 import exec
@@ -26,10 +27,11 @@ data Visit is Json {
   status: Text,
   fitted: List<Weight>,
   blocked: List<Place>,
+  lost: List<Supply>,
   instruction: Instruction?,
 }
 
-data Report is Json { passed: Bool, fitted: List<Weight> }
+data Report is Json { passed: Bool, unsafe: Bool, fitted: List<Weight> }
 
 // Starts the server, and waits until it says that it's ready.
 fn start() -> exec.Child {
@@ -131,15 +133,39 @@ fn followed(visit: Visit) -> List<Weight> {
   fitted
 }
 
+fn approved_machine(api: web.Client) -> Text {
+  machine = api.post_json<Machine>("/machines", largest_profile()).id
+  _ = api.post_json<Machine>("/machines/{machine}/approval", `{"revision":1}`)
+  machine
+}
+
+fn lose_everything_and_stop(api: web.Client) {
+  machine = approved_machine(api)
+  first = api.post_json<Visit>("/machines/{machine}/visits", largest_visit())
+  told = mistype_and_amend(api, first)
+  lost = first.fitted.map(weight => Supply { grams: weight.grams, count: 1 })
+  kit = json.object()
+    .put("step", told.step)
+    .put("kit", List<Supply>())
+    .put("fitted", List<Weight>())
+    .put("lost", lost)
+  bare = api.post_json<Visit>("/visits/{told.id}/kit", kit.finish())
+  if bare.lost != lost or bare.status != "measure" { panic("there's no new baseline") }
+
+  heavy = first.fitted.map(weight => Weight { ..weight, grams: 100_000 })
+  stop = json.object().put("step", bare.step).put("fitted", heavy)
+  _ = api.post_json<Visit>("/visits/{bare.id}/stop", stop.finish())
+  if not api.get_json<Report>("/visits/{bare.id}/report").unsafe { panic("there's no warning") }
+  _ = api.post_json<Visit>("/machines/{machine}/visits", largest_visit())
+}
+
 fn main() {
   url = settings.url("URL") else panic("URL isn't set")
   var api = web.Client { site: web.site(url) }, server = start()
   token = api.post_json<Login>("/login", `{"name":"boss","password":"a long password"}`).token
   api.auth = web.bearer_from_secret(copy token, url)
   for is_blocking in [false, true] {
-    machine = api.post_json<Machine>("/machines", largest_profile()).id
-    _ = api.post_json<Machine>("/machines/{machine}/approval", `{"revision":1}`)
-
+    machine = approved_machine(api)
     var visit = api.post_json<Visit>("/machines/{machine}/visits", largest_visit())
     while visit.status is "fit" | "measure" {
       visit = if visit.status == "fit" {
@@ -173,5 +199,6 @@ fn main() {
     }
   }
 
+  lose_everything_and_stop(api)
   if exec.stop(server, :term, 10s) is not :exited(0) { panic("the server didn't stop cleanly") }
 }
