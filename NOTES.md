@@ -1,7 +1,7 @@
 # Notes
 
 ## Open questions
-- Should I be able to amend a reading that passed by mistake, such as 0.8 for 8? Amending works until I send another reading, but that one has ended the visit, and its report never changes (rule 4). For now it gets 409 `wrong_step`, and I start a new visit.
+- If only the kit has left a visit stuck with `unsafe_weights`, should every change of holes get 409? For now it only does if a hole that it blocks would call for that baseline too. Otherwise the holes are accepted, and the visit stays stuck.
 
 ## What must always hold
 1. I'm never told to use a hole that isn't there, or to load a hole past its limit.
@@ -45,7 +45,8 @@
 - What's in a blocked hole stays, counts in every calculation and against the kit, and is in the report.
 - A change of holes gives the whole list. Like a change of kit, it replaces a waiting instruction, leaves a waiting run as it is, and tries again from a dead end. It drops no trial by itself, but if it leaves no correction, trials that haven't been borne out are repeated once, as before any dead end.
 - If a blocked hole holds something other than it did in the run that the guide calculates from, a `baseline` with the weights as they are takes the place of the next instruction or dead end, and the guide then calculates from that. Kept trials, trials that were too small and failed corrections all still count. Once it's asked for, freeing the hole doesn't call it off.
-- If that run would be an unsafe change, the change of holes gets 409 `unsafe_weights`, even at the dead end of that name. If only the kit calls for that run, the holes are accepted, and the visit stays stuck.
+- A new baseline adopts all the weights that are on, including a trial's in free holes.
+- If that run would be an unsafe change, the change of holes gets 409 `unsafe_weights`, even at the dead end of that name.
 - A confirmation, a change of kit or an amendment whose `fitted` alters a blocked hole gets 409 `hole_blocked`, unless it gets a 400 first. A stop may alter one. So may a change of holes, even if the hole was blocked already.
 - Without `blocked`, a visit starts with the blocked holes in the machine's last report, or none if the planes have been revised since.
 - At a dead end, `say` names each blocked hole.
@@ -60,10 +61,11 @@
 - The run is judged again by what the guide knew before it. The instruction, run or dead end that was waiting is worked out again, from the weights, kit and blocked holes as they are now. That goes for a run with weights of my own, and for a new baseline.
 - A passing reading only ends the visit if that run's weights are on (rule 5). Otherwise the run's verdict is `passed`, and I get an `undo` to its weights, which are measured again.
 - The new reading may change which run the guide calculates from. If the kit no longer has that run's weights, or a blocked hole holds something else, a new baseline is asked for (rules 2 and 13). If that would be an unsafe change, the amendment still counts, and the dead end is `unsafe_weights` (rule 9).
+- A reading that passed has ended the visit, so amending it gets 409 `wrong_step`. I start a new visit.
 - A reading that an earlier build took gets 409 `reading_too_old`, unless it's the visit's first.
 
 **Dead ends**
-- Before giving up, the guide has any trial weight taken off and the machine measured again, unless it's off already at a change of kit or holes or an amendment, or its hole is blocked. If it finds no correction from trials that no correction has borne out, it repeats them once.
+- Before giving up, the guide has any trial weight taken off and the machine measured again, unless it's off already at a change of kit or holes or an amendment, or a new baseline has adopted it. If it finds no correction from trials that no correction has borne out, it repeats them once.
 - After a visit's third correction with the verdict `unexpected`, in a row or not, it asks for no more trials or corrections. If that one made the reading worse, it's undone and measured first, or measured as it is if a blocked hole prevents that. Unless that reading passes, the dead end is `corrections_failed`, which comes before every other but `unsafe_weights`. A change of kit or holes doesn't lift it. Amending that correction's reading can, until the next one is sent.
 - If a new baseline is needed but would be unsafe, the dead end is `unsafe_weights`, which comes before every other. Its `say` begins "Do not run the machine". A change of kit or holes, or an amendment, tries again.
 - A stuck visit stays open, until its kit, holes or last reading are changed or it's stopped. After 100 runs, and one more for an undo or a new baseline, it's stuck for good.
@@ -74,15 +76,15 @@
 - After an unsafe stop, starting without `found` gets 409 `weights_unknown`. A `found` that would also have been unsafe at that stop gets 409 `unsafe_weights`, unless it gets a 400 first. Both say not to run the machine. If the planes have been revised since, `found` is still required, and is trusted.
 
 **Weights**
-- The available weights are the kit that the engineer lists for the visit, with a count of each size, and those that were already on the rotor.
+- The available weights are the kit that the engineer lists for the visit, with a count of each size, and those that were already on the rotor and aren't lost.
 - A change of kit may give `lost`, the whole list of found weights that I can't use any more. It starts empty, and stays as it was if it's left out. Listing more of a size than were found gets 400 `not_available`. It isn't held to a kit's 24 lines, since 64 sizes may be found.
 - On a machine with two planes, `say` gives each weight's plane by number as well as by name, since the names may be the same.
 - Without `found`, a visit starts with the weights in the machine's last report. `found` is required if they were unsafe or a hole was overloaded, or if there were weights and the planes have been revised since.
 - A stop takes any weights in holes that exist, and lists 64 at most. If a hole is over its limit, `say` names it, and says not to run the machine until that's put right.
-- The weights in `found`, or in any `fitted` but a stop's, have to be in holes that exist, within their limits. The latter also have to come from the kit or `found`.
+- The weights in `found`, or in any `fitted` but a stop's, have to be in holes that exist, within their limits. The latter also have to be available.
 - Stopping, amending, or changing the kit or holes, while an instruction is waiting requires `fitted`, since it may have been partly carried out. At other times only a stop takes `fitted`.
 - Changing the kit replaces a waiting instruction with one that starts from the listed weights. The new kit and the remaining found weights need only cover the weights that are on.
-- If they don't cover the run that the guide calculates from, a new baseline replaces the next instruction or dead end. A waiting run still goes ahead.
+- If they don't cover the run that the guide calculates from, a new baseline replaces the next instruction or dead end. A waiting run still goes ahead, so finding the weight again doesn't call that baseline off.
 - A report has no final reading if the weights were changed after the last run.
 - The order in which I list the same weights never decides whether a run is needed.
 
