@@ -266,8 +266,13 @@ fn next_row(row: VisitRow, step: Int, event: Event, now: Stamp) -> VisitRow {
         and result.visit.lost == (lost else was.lost)
       :change_holes(blocked, seen) =>
         result.visit.fitted == (seen else was.fitted) and result.visit.blocked == blocked
-      :stop(seen) => result.visit.fitted == (seen else was.fitted) and result.visit.step is :stopped
+      :stop(seen) => result.visit.fitted == (seen else was.fitted) and result.visit.runs == was.runs
     }
+  }
+
+  claim if succeeds { (result.visit.step is :stopped) == (event is :stop(_)) }
+  claim if succeeds and event is not :stop(_) and was.step is not :fit(_, _) {
+    result.visit.fitted.sorted() == was.fitted.sorted()
   }
 
   claim if succeeds and event is not :change_holes(_, _) { result.visit.blocked == was.blocked }
