@@ -9,7 +9,7 @@ import ./samples {
   Rotor, ample_kit, fan, holes, kit_of, narrow_rotor, pull, ring, roomy_rotor, usual_kit, weight,
   wide_rotor,
 }
-import ./weights { HoleNumber, Kit, Supply, Weight }
+import ./weights { Grams, HoleNumber, Kit, Supply, Weight }
 
 fn with_server(scenario: fn()) {
   scenarios.run(main, settings: ["ADMIN_NAME=boss", "ADMIN_PASSWORD=boss password"], scenario)
@@ -73,6 +73,14 @@ test "people can replace the password that they were given" with scenarios {
     expect hire("ann").post("/password", change).status() == 200
     expect try_login("ann", "ann password").status() == 401
     expect try_login("ann", "only Ann knows").status() == 200
+  })
+}
+
+test "logging out ends that session, and no other" with scenarios {
+  with_server(() => {
+    (first, second) = (hire("ann"), log_in("ann"))
+    expect first.post("/logout", "").status() == 204
+    expect first.get("/machines").status() == 401 and second.get("/machines").status() == 200
   })
 }
 
@@ -1149,6 +1157,151 @@ test "the same weights in another order cost no run before a dead end" with scen
     fitted = listing("fitted", each(found, found.reversed()))
     stuck = answer(ann, trial, "holes", blocking([1, 2, 3, 4, 5, 6, 7, 8]) + fitted)
     expect is_stuck(stuck, "no_usable_trial")
+  })
+}
+
+test "weights that aren't available get their 400 before a blocked hole's 409" with scenarios {
+  with_server(() => {
+    (ann, machine) = (hire("ann"), approved_machine(fan(roomy_rotor(40).planes)))
+    trial = send(ann, start_visit(ann, machine, blocking([5]), ample_kit()), typed(8))
+    strange = listing("fitted", [weight(1, 5, 25)])
+    for refused in [
+      answer(ann, trial, "confirm", strange),
+      answer(ann, trial, "kit", supplying("kit", ample_kit()) + strange),
+      amend(ann, trial, typed(8), strange),
+    ] {
+      expect is_refused(refused, 400, "not_available")
+    }
+
+    expect is_unchanged(ann, trial)
+  })
+}
+
+test "a request's other fields are checked before the weights that it lists" with scenarios {
+  with_server(() => {
+    (ann, machine) = (hire("ann"), approved_machine(fan(roomy_rotor(40).planes)))
+    trial = send(ann, start_visit(ann, machine, blocking([5]), ample_kit()), typed(8))
+    (two, strange) = (json.encode(wide_rotor().read([])), listing("fitted", [weight(1, 5, 25)]))
+    expect is_refused(amend(ann, trial, two), 409, "weights_unknown")
+    expect is_refused(amend(ann, trial, two, strange), 400, "wrong_sensors")
+
+    nowhere = listing("fitted", [weight(1, 9, 20)])
+    kit = supplying("kit", ample_kit()) + supplying("lost", kit_of(1, [20]))
+    expect answer(ann, trial, "kit", kit + nowhere).text_at("message")
+      == "`lost` lists more of a size than were found."
+    expect answer(ann, trial, "holes", blocking([9]) + nowhere).text_at("message")
+      == "A blocked hole is one that the profile doesn't have."
+    expect is_unchanged(ann, trial)
+  })
+}
+
+test "after a wrong confirmation, only a stop takes the weights that are really on" with scenarios {
+  with_server(() => {
+    (ann, fitted) = (hire("ann"), listing("fitted", [weight(1, 2, 20)]))
+    running = answer(ann, told_a_trial(ann), "confirm")
+    for refused in [
+      answer(ann, running, "confirm", fitted),
+      answer(ann, running, "kit", supplying("kit", ample_kit()) + fitted),
+      answer(ann, running, "holes", blocking([]) + fitted),
+      amend(ann, running, typed(8), fitted),
+    ] {
+      expect is_refused(refused, 409, "wrong_step")
+    }
+
+    report = report_of(ann, answer(ann, running, "stop", fitted))
+    expect weights_at(report, "fitted") == [weight(1, 2, 20)]
+  })
+}
+
+test "once a reading is amended, a new baseline isn't blamed on a blocked hole alone"
+    with scenarios {
+  with_server(() => {
+    (ann, seized) = (hire("ann"), blocking([1]) + listing("fitted", [weight(1, 1, 20)]))
+    baseline = answer(ann, told_a_correction(ann), "holes", seized)
+    expect baseline.text_at("say").starts_with("A blocked hole holds something other")
+
+    amended = amend(ann, baseline, typed(4))
+    expect amended.text_at("status") == "measure" and amended.text_at("purpose") == "baseline"
+    expect amended.text_at("say").starts_with("With these holes and this kit")
+  })
+}
+
+// Revises the machine's only plane to be called "Wheel", and approves that.
+fn rename_plane(machine: Str, take profile: Profile) {
+  boss = log_in("boss")
+  profile.planes[0].name = "Wheel"
+  expect boss.put(machine, json.encode(profile)).status() == 200
+  expect boss.post("{machine}/approval", `{"revision":2}`).status() == 200
+}
+
+test "renaming a plane frees its blocked holes" with scenarios {
+  with_server(() => {
+    (ann, profile) = (hire("ann"), fan(roomy_rotor(40).planes))
+    machine = approved_machine(profile)
+    expect answer(ann, start_visit(ann, machine, blocking([1]), ample_kit()), "stop").status()
+      == 200
+    rename_plane(machine, profile)
+
+    next = start_visit(ann, machine, kit: ample_kit())
+    expect next.json_at("blocked") == "[]"
+    expect send(ann, next, typed(8)).text_at("say").contains("Fit 20 g in Wheel hole 1")
+  })
+}
+
+test "`found` is asked for because of unsafe weights, or else new planes, or else an overload"
+    with scenarios {
+  with_server(() => {
+    (grams, at_first, once_renamed) = each<(Grams, Str, Str)>(
+      (60, "The last visit left a hole overloaded", "The planes have been revised"),
+      (300, "Do not run the machine", "Do not run the machine"),
+    )
+
+    (ann, profile) = (hire("ann"), fan([ring(8, 50)]))
+    (machine, left) = (approved_machine(profile), [weight(1, 1, grams)])
+    first = start_visit(ann, machine, kit: ample_kit())
+    expect answer(ann, first, "stop", listing("fitted", left)).status() == 200
+    seized = start_visit(ann, machine, listing("found", left) + blocking([1]), ample_kit())
+    expect is_refused(seized, 400, "over_limit")
+
+    before = start_visit(ann, machine, kit: ample_kit())
+    rename_plane(machine, profile)
+    after = start_visit(ann, machine, kit: ample_kit())
+    for (refused, reason) in [(before, at_first), (after, once_renamed)] {
+      expect is_refused(refused, 409, "weights_unknown")
+      expect refused.text_at("message").starts_with(reason)
+    }
+  })
+}
+
+test "a profile that's sent again unchanged is a new draft, and loses its response" with scenarios {
+  with_server(() => {
+    (ann, sue) = (hire("ann"), hire("sue", "supervisor"))
+    passed = send_all(ann, new_visit(ann), [8, 4, 0])
+    machine = machine_of(passed)
+    expect save_response(sue, machine, passed).status() == 200
+
+    draft = sue.put(machine, json.encode(fan(roomy_rotor(40).planes)))
+    expect draft.int_at("revision") == 2
+    expect draft.json_at("approval") == "null" and draft.json_at("response") == "null"
+    expect sue.post("{machine}/approval", `{"revision":2}`).status() == 200
+    expect is_refused(save_response(sue, machine, passed), 409, "wrong_revision")
+  })
+}
+
+test "a machine's visits are listed from the newest, a page at a time" with scenarios {
+  with_server(() => {
+    (ann, machine) = (hire("ann"), approved_machine(fan(roomy_rotor(40).planes)))
+    ids = List.filled_by(3, _ => answer(ann, start_visit(ann, machine), "stop").text_at("id"))
+    page = ann.get("{machine}/visits?limit=2")
+    expect page.int_at("items.size") == 2
+    expect (page.text_at("items.0.id"), page.text_at("items.1.id")) == (ids[2], ids[1])
+
+    rest = ann.get("{machine}/visits?limit=2&from={page.text_at("next")}")
+    expect rest.int_at("items.size") == 1 and rest.text_at("items.0.id") == ids[0]
+    expect rest.json_at("next") == "null"
+    for limit in [0, 201] {
+      expect ann.get("{machine}/visits?limit={limit}").status() == 400
+    }
   })
 }
 
