@@ -7,7 +7,7 @@ import ./safety { is_safe_baseline, is_safe_change, is_safe_on_every_plane, safe
 import ./trial { Sample, Trial, is_clear_change }
 import ./trial_weight { trial_layout }
 import ./vector { rounding }
-import ./weights { Bench, Layout, PlaneNumber, agree_in, agree_on, differ_only_on }
+import ./weights { Bench, Layout, PlaneNumber, agree_in, agree_on, differ_only_on, same_weights }
 
 pub const max_runs = 100
 pub const max_failed_corrections = 3
@@ -52,7 +52,7 @@ pub fn Findings.supports(self, purpose: Purpose, layout: Layout) -> Bool {
     :correction => not @trials.is_empty() and every plane in 1..=max_planes {
       @trials.any(trial => trial.plane == plane) or agree_on(plane, @base.fitted, layout)
     }
-    :undo => every plane in 1..=max_planes { agree_on(plane, @base.fitted, layout) }
+    :undo => same_weights(@base.fitted, layout)
   }
 }
 
@@ -232,7 +232,7 @@ pub fn Findings.advise(
   }
 
   // The guide doesn't give up with a trial weight still on.
-  if advice is :stuck(_) and fitted.sorted() != @base.fitted.sorted() {
+  if advice is :stuck(_) and not same_weights(fitted, @base.fitted) {
     :run(:undo, @base.fitted)
   } else {
     advice

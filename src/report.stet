@@ -3,7 +3,7 @@ import json { Json }
 import ./profile { Profile }
 import ./reading { Reading }
 import ./state { Stamp, VisitRow }
-import ./weights { Layout, Place, Places, is_overloaded }
+import ./weights { Layout, Place, Places, is_overloaded, same_weights }
 
 // `final_reading` is the last one, unless the weights were changed after it.
 pub data Report {
@@ -58,21 +58,26 @@ pub fn report(row: VisitRow) -> Report? {
   }
 
   visit = row.visit
-  fitted = visit.fitted.sorted()
-  last = visit.runs.last()?.sample
+  final_reading: Reading? = if visit.runs.last() is some(run)
+      and same_weights(run.sample.fitted, visit.fitted) {
+    run.sample.reading
+  } else {
+    none
+  }
+
   Report {
     machine: row.machine,
     revision: row.revision,
     started: row.started,
     ended: try row.ended,
     passed: visit.step is :passed,
-    fitted,
+    fitted: visit.fitted.sorted(),
     overloaded: visit.overloaded(),
     unsafe: visit.was_left_unsafe(),
     blocked: visit.blocked,
     runs: visit.runs.size,
     first_reading: visit.runs.first()?.sample.reading,
-    final_reading: if last?.fitted.sorted() == fitted { last?.reading } else { none },
+    final_reading,
     profile: visit.profile,
   }
 }

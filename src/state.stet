@@ -6,6 +6,7 @@ import ./access
 import ./profile { Profile }
 import ./trial { Trial }
 import ./visit { Run, Visit }
+import ./weights { same_weights }
 
 // `by` is a member's id.
 pub data Stamp { by: Text, at: Moment }
@@ -88,7 +89,7 @@ fn is_fair_change_of_weights(was: Visit, now: Visit) -> Bool {
     return (now.kit, now.lost, now.blocked, now.runs) == (was.kit, was.lost, was.blocked, was.runs)
   }
 
-  now.fitted.sorted() == was.fitted.sorted() or was.step is :fit(_, _)
+  same_weights(now.fitted, was.fitted) or was.step is :fit(_, _)
 }
 
 fn is_fair_change_of_runs(was: Visit, now: Visit) -> Bool {

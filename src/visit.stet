@@ -8,7 +8,7 @@ import ./trial { Sample, Trial }
 import ./weights {
   Bench, Instruction, Kit, Layout, Lost, Place, Places, Weight, agree_in, check_blocked,
   check_holes, check_lost, fits_holes, has_holes_for, has_places, instruction, is_available,
-  were_found,
+  same_weights, were_found,
 }
 
 // What the visit is waiting for. A `fit` step has the layout that its instruction leads to.
@@ -215,8 +215,7 @@ pub fn Visit.is_unsafe_to_leave(self, layout: Layout) -> Bool {
     == (not is_safe_baseline(@profile, @base_weights(), layout)
       and every run in @runs { not is_permutation(run.sample.fitted, layout) })
 
-  sorted = layout.sorted()
-  if @runs.any(run => run.sample.fitted.sorted() == sorted) { return false }
+  if @runs.any(run => same_weights(run.sample.fitted, layout)) { return false }
   not is_safe_baseline(@profile, @base_weights(), layout)
 }
 
@@ -265,11 +264,11 @@ pub fn Visit.confirm(edit self, seen: Layout? = none) {
   if seen is some(listed) {
     @bench().check(listed)
     if not agree_in(@blocked, @fitted, listed) { fail Refusal.hole_blocked }
-    if listed.sorted() != asked.sorted() { fitted = listed }
+    fitted = @bench().ordered_like(listed, asked)
   }
 
   findings = @findings else panic("an instruction follows a run")
-  is_as_asked = fitted == asked
+  is_as_asked = same_weights(fitted, asked)
   is_worth_running = is_as_asked or findings.is_served_by(@profile, purpose, asked, fitted)
   step: Step = if is_worth_running and findings.is_safe(@profile, purpose, fitted) {
     :measure(purpose)
@@ -360,7 +359,9 @@ pub fn Visit.amend(edit self, reading: Reading, seen: Layout?) {
   sample = Sample { ..last.sample, reading }
   var (verdict, findings) = @judge(@prior, last.purpose, sample)
 
-  // The same weights in another order are no reason for another run.
+  // If the base's weights are on, the visit shows them in its order, as it would have if the
+  // reading had been typed right. A visit that has passed always lists them just as its last run
+  // does.
   fitted = @bench().ordered_like(fitted, findings.base.fitted)
 
   first_sent = last.first_sent else last.sample.reading
@@ -397,7 +398,9 @@ fn Visit.judge(self, known: Findings?, purpose: Purpose, sample: Sample) -> (Ver
 fn Visit.step_after(self, runs: [Run], fitted: Layout, edit findings: Findings) -> Step {
   claim findings.base == (old findings).base
   claim (result is :passed)
-    == (runs.last() is some(run) and run.verdict is :passed and run.sample.fitted == fitted)
+    == (runs.last() is some(run)
+      and run.verdict is :passed
+      and is_permutation(run.sample.fitted, fitted))
   claim findings.trials == (old findings).trials or findings.trials.is_empty()
   claim is_supported(result, fitted, findings) and result is not :stopped
   claim if result is :fit(purpose, layout) {
@@ -420,7 +423,9 @@ fn Visit.step_after(self, runs: [Run], fitted: Layout, edit findings: Findings) 
     (result is :measure(_)) == findings.is_safe(@profile, :baseline, fitted)
   }
 
-  if runs.last() is some(run) and run.verdict is :passed and run.sample.fitted == fitted {
+  if runs.last() is some(run)
+      and run.verdict is :passed
+      and same_weights(run.sample.fitted, fitted) {
     return :passed
   }
 
@@ -515,9 +520,7 @@ fn Visit.change_bench(edit self, kit: Kit, lost: Lost, blocked: Places, fitted: 
 }
 
 fn Visit.stays_held_back(self, step: Step, fitted: Layout) -> Bool {
-  @is_held_back
-    and step is :fit(_, _) | :stuck(:unsafe_weights)
-    and fitted.sorted() == @fitted.sorted()
+  @is_held_back and step is :fit(_, _) | :stuck(:unsafe_weights) and same_weights(fitted, @fitted)
 }
 
 fn next_step(
@@ -565,7 +568,7 @@ fn next_step(
 }
 
 fn step_toward(purpose: Purpose, layout: Layout, fitted: Layout) -> Step {
-  if layout.sorted() == fitted.sorted() { :measure(purpose) } else { :fit(purpose, layout) }
+  if same_weights(layout, fitted) { :measure(purpose) } else { :fit(purpose, layout) }
 }
 
 // `seen` is the weights that are on the rotor, if someone has looked, whatever they are. That's

@@ -272,7 +272,7 @@ fn next_row(row: VisitRow, step: Int, event: Event, now: Stamp) -> VisitRow {
 
   claim if succeeds { (result.visit.step is :stopped) == (event is :stop(_)) }
   claim if succeeds and event is not :stop(_) and was.step is not :fit(_, _) {
-    result.visit.fitted.sorted() == was.fitted.sorted()
+    is_permutation(result.visit.fitted, was.fitted)
   }
 
   claim if succeeds and event is not :change_holes(_, _) { result.visit.blocked == was.blocked }

@@ -21,8 +21,17 @@ pub fn Weight.place(self) -> Place { Place { plane: @plane, hole: @hole } }
 // Holes by plane and then by number, without repeats.
 pub type Places = List<Place> where every i in 1..it.size { it[i - 1] < it[i] }
 
-// The weights on a rotor. A hole may hold several.
+// The weights on a rotor. A hole may hold several. Their order makes no difference to the rotor, so
+// compare layouts with `same_weights`. It's kept because a visit shows it, and it can break a tie
+// in the search.
 pub type Layout = List<Weight> where it.size <= max_weights
+
+// Whether both have the same weights, in any order.
+pub fn same_weights(a: Layout, b: Layout) -> Bool {
+  claim result == is_permutation(a, b)
+
+  a.sorted() == b.sorted()
+}
 
 pub type Count = Int where 1 <= it <= 10_000
 pub data Supply { grams: Grams, count: Count }
@@ -260,7 +269,7 @@ pub fn Bench.ordered_like(self, layout: Layout, other: Layout) -> Layout {
     @can_reach(layout, other) and @can_reach(other, other)
   }
 
-  if layout.sorted() == other.sorted() { other } else { layout }
+  if same_weights(layout, other) { other } else { layout }
 }
 
 // The weights of `layout` that `other` doesn't have, counting repeats.

@@ -23,6 +23,13 @@ test "a weight comes from the kit or the rotor, and is used once" {
   expect bench().check([at(1, 5)]) fails :not_available
 }
 
+test "layouts have the same weights in any order, counting repeats" {
+  layout: Layout = [at(1, 10), at(2, 5), at(1, 10)]
+  expect same_weights(layout, [at(2, 5), at(1, 10), at(1, 10)])
+  expect not same_weights(layout, [at(2, 5), at(2, 5), at(1, 10)])
+  expect not same_weights(layout, layout[..2])
+}
+
 test "layouts agree on a plane if it has the same weights, counting repeats" {
   layout: Layout = [at(1, 10), at(2, 5)]
   expect agree_on(1, layout, [at(2, 5), Weight { plane: 2, hole: 1, grams: 10 }, at(1, 10)])
