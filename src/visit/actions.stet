@@ -42,8 +42,7 @@ pub fn Visit.confirm(edit self, seen: Layout? = none) {
   :fit(purpose, asked) = copy @step else fail Refusal.wrong_step
   var fitted = copy asked
   if seen is some(listed) {
-    @bench().check(listed)
-    if not agree_in(@blocked, @fitted, listed) { fail Refusal.hole_blocked }
+    @check_listed(@bench(), listed)
     fitted = @bench().ordered_like(listed, asked)
   }
 
@@ -130,8 +129,7 @@ pub fn Visit.amend(edit self, reading: Reading, seen: Layout?) {
   last = copy (@runs.last() else fail Refusal.wrong_step)
   var fitted = @weights_on(seen)
   if reading.size != @profile.planes.size { fail Refusal.wrong_sensors }
-  @bench().check(fitted)
-  if not agree_in(@blocked, @fitted, fitted) { fail Refusal.hole_blocked }
+  @check_listed(@bench(), fitted)
   if @prior is none and not (@runs.size == 1 and last.purpose is :baseline) {
     fail Refusal.reading_too_old
   }
@@ -178,11 +176,10 @@ pub fn Visit.change_kit(edit self, kit: Kit, seen: Layout?, listed_lost: Lost? =
   claim @blocked == old @blocked
 
   fitted = @weights_on(seen)
-  lost = copy (listed_lost else @lost)
-  check_lost(lost, @found)
-  Bench { ..@bench(), kit, lost }.check(fitted)
-  if not agree_in(@blocked, @fitted, fitted) { fail Refusal.hole_blocked }
-  @change_bench(kit, lost, copy @blocked, fitted)
+  bench = Bench { ..@bench(), kit, lost: listed_lost else @lost }
+  check_lost(bench.lost, @found)
+  @check_listed(bench, fitted)
+  @change_bench(bench, fitted)
 }
 
 pub spec fn Visit.can_change_holes(self, blocked: Places, seen: Layout?) -> Bool {
@@ -193,7 +190,8 @@ pub spec fn Visit.can_change_holes(self, blocked: Places, seen: Layout?) -> Bool
     and not @would_need_unsafe_baseline(blocked, seen else @fitted)
 }
 
-// The engineer lists every hole that they can't use. `seen` is as for a change of kit.
+// The engineer lists every hole that they can't use. `seen` is as for a change of kit, but it may
+// put right what was said to be in a blocked hole.
 pub fn Visit.change_holes(edit self, blocked: Places, seen: Layout?) {
   claim succeeds == (old self).can_change_holes(blocked, seen)
   claim if fails { identical(self, old self) }
@@ -201,10 +199,11 @@ pub fn Visit.change_holes(edit self, blocked: Places, seen: Layout?) {
   claim (@kit, @lost) == (old @kit, old @lost)
 
   fitted = @weights_on(seen)
-  check_blocked(@profile.planes, blocked)
-  @bench().check(fitted)
+  bench = Bench { ..@bench(), blocked }
+  check_blocked(bench.planes, blocked)
+  bench.check(fitted)
   if @would_need_unsafe_baseline(blocked, fitted) { fail Refusal.unsafe_weights }
-  @change_bench(copy @kit, copy @lost, blocked, fitted)
+  @change_bench(bench, fitted)
 }
 
 fn Visit.would_need_unsafe_baseline(self, blocked: Places, fitted: Layout) -> Bool {
@@ -226,20 +225,29 @@ fn Visit.weights_on(self, seen: Layout?) -> Layout {
   seen else @fitted
 }
 
-// A waiting run goes ahead, but an instruction or a dead end is worked out again.
-fn Visit.change_bench(edit self, kit: Kit, lost: Lost, blocked: Places, fitted: Layout) {
-  proved require not @has_ended() and (@step is :fit(_, _) or fitted == @fitted)
-  proved require has_places(@profile.planes, blocked)
-  proved require were_found(lost, @found) and Bench { ..@bench(), kit, lost }.allows(fitted)
-  claim (@kit, @lost, @blocked, @fitted) == (kit, lost, blocked, fitted)
+// Fails unless `bench` allows the weights that the engineer has listed, and they leave each blocked
+// hole as it is.
+fn Visit.check_listed(self, bench: Bench, listed: Layout) {
+  bench.check(listed)
+  if not agree_in(@blocked, @fitted, listed) { fail Refusal.hole_blocked }
+}
 
+// A waiting run goes ahead, but an instruction or a dead end is worked out again.
+fn Visit.change_bench(edit self, bench: Bench, fitted: Layout) {
+  proved require not @has_ended() and (@step is :fit(_, _) or fitted == @fitted)
+  proved require (bench.planes, bench.found) == (@profile.planes, @found)
+  proved require has_places(bench.planes, bench.blocked)
+  proved require were_found(bench.lost, bench.found) and bench.allows(fitted)
+  claim (@kit, @lost, @blocked, @fitted) == (bench.kit, bench.lost, bench.blocked, fitted)
+
+  Bench { kit, lost, blocked, .. } = bench
   if @step is :measure(_) {
     self = Visit { ..self, kit, lost, blocked }
     return
   }
 
   var findings = @findings else panic("an instruction or a dead end follows a run")
-  step = next_step(@profile, Bench { ..@bench(), kit, lost, blocked }, @runs, fitted, edit findings)
+  step = next_step(@profile, bench, @runs, fitted, edit findings)
   is_held_back = @stays_held_back(step, fitted)
   self = Visit { ..self, kit, lost, blocked, fitted, step, is_held_back, findings }
 }
