@@ -18,34 +18,13 @@ fn Visit.judge(self, known: Findings?, purpose: Purpose, sample: Sample) -> (Ver
   (verdict, findings)
 }
 
-// What follows the last of `runs`, with `fitted` on the rotor.
+// What follows the last of `runs`, with `fitted` on the rotor. Unless that's a pass, the claims on
+// `next_step` cover it.
 fn Visit.step_after(self, runs: [Run], fitted: Layout, edit findings: Findings) -> Step {
-  claim findings.base == (old findings).base
   claim (result is :passed)
     == (runs.last() is some(run)
       and run.verdict is :passed
       and is_permutation(run.sample.fitted, fitted))
-  claim findings.trials == (old findings).trials or findings.trials.is_empty()
-  claim is_supported(result, fitted, findings) and result is not :stopped
-  claim if result is :fit(purpose, layout) {
-    @bench().allows(layout)
-      and agree_in(@blocked, fitted, layout)
-      and findings.is_safe(@profile, purpose, layout)
-  }
-
-  claim if runs.count(run => run.verdict is :unexpected) >= 3
-      and result is :fit(purpose, _) | :measure(purpose) {
-    purpose is :undo | :baseline
-  }
-
-  claim if result is not :passed {
-    (result is :measure(:baseline) | :stuck(:unsafe_weights))
-      == not @bench().can_reach(fitted, findings.base.fitted)
-  }
-
-  claim if result is :measure(:baseline) | :stuck(:unsafe_weights) {
-    (result is :measure(_)) == findings.is_safe(@profile, :baseline, fitted)
-  }
 
   if runs.last() is some(run)
       and run.verdict is :passed
@@ -56,6 +35,8 @@ fn Visit.step_after(self, runs: [Run], fitted: Layout, edit findings: Findings) 
   next_step(@profile, @bench(), runs, fitted, edit findings)
 }
 
+// The next step of a visit that goes on. A change of kit or holes comes straight here, since only a
+// reading can pass a visit.
 fn next_step(
   profile: Profile,
   bench: Bench,
