@@ -4,8 +4,8 @@ import json { Json }
 import server/http { Created, Reply, Request, Response, SignedIn }
 import server/verbs { Verbs }
 import ./access
+import ./handover { Doubt, Handover, StillUnsafe }
 import ./paging { Page, Wanted }
-import ./profile { Profile }
 import ./reading { Reading }
 import ./report { Report, report }
 import ./state { database, Stamp, stamp, State, VisitRow }
@@ -125,22 +125,14 @@ fn first_row(
   }
 
   state.check_no_open_visit(id)
-  previous = last_visit(state, id)
-  found = new.found else left_behind(previous, machine.profile)
-  blocked = listed_holes else left_blocked(previous, machine.profile)
+  left = Handover(last_visit(state, id), machine.profile.planes)
   saved: List<Trial> = if new.fresh_trials { [] } else { machine.response?.trials else [] }
-  visit = Visit.start(machine.profile, new.kit, found, saved, blocked) catch e {
-    fail misfit_error(e)
-  }
-
-  if previous is some(last)
-      and last.profile.planes == machine.profile.planes
-      and last.was_left_unsafe()
-      and last.is_unsafe_to_leave(found) {
-    fail error.conflict(
-      "Do not run the machine: the last visit left unsafe weights on, and those in `found` are unsafe too. Put that right, and list them again.",
-      code: "unsafe_weights",
-    )
+  visit = left.start_visit(machine.profile, new.kit, new.found, saved, listed_holes) catch e {
+    match e {
+      Doubt(doubt) => fail doubt_error(doubt)
+      Misfit(misfit) => fail misfit_error(misfit)
+      StillUnsafe(_) => fail still_unsafe_error()
+    }
   }
 
   VisitRow { machine: id, revision: machine.revision, started, visit }
@@ -150,39 +142,6 @@ fn last_visit(state: State, machine: Str) -> Visit? {
   id = try state.last_visit_id(machine)
   row = state.visits.get(id) else panic("the index only has visits that exist")
   row.visit
-}
-
-// The weights that the machine's last visit left on the rotor.
-fn left_behind(previous: Visit?, profile: Profile) -> Layout {
-  last = previous else return []
-  if last.was_left_unsafe() {
-    fail error.conflict(
-      "Do not run the machine: the last visit left unsafe weights on. Put that right, and list the weights that are then on in `found`.",
-      code: "weights_unknown",
-    )
-  }
-
-  if last.profile.planes != profile.planes and not last.fitted.is_empty() {
-    fail error.conflict(
-      "The planes have been revised, so list the weights that are on in `found`.",
-      code: "weights_unknown",
-    )
-  }
-
-  if not last.overloaded().is_empty() {
-    fail error.conflict(
-      "The last visit left a hole overloaded, so list the weights that are on in `found`.",
-      code: "weights_unknown",
-    )
-  }
-
-  last.fitted
-}
-
-// The holes that were blocked when the machine's last visit ended, if they're still the same holes.
-fn left_blocked(previous: Visit?, profile: Profile) -> Places {
-  last = previous else return []
-  if last.profile.planes == profile.planes { last.blocked } else { [] }
 }
 
 data NewReading is Json { step: Int, reading: Reading }
@@ -327,6 +286,30 @@ fn apply(edit visit: Visit, event: Event) {
     :change_holes(blocked, seen) => visit.change_holes(blocked, seen)
     :stop(seen) => visit.stop(seen)
   }
+}
+
+fn doubt_error(doubt: Doubt) -> error.Error {
+  match doubt {
+    :left_unsafe => error.conflict(
+      "Do not run the machine: the last visit left unsafe weights on. Put that right, and list the weights that are then on in `found`.",
+      code: "weights_unknown",
+    )
+    :planes_revised => error.conflict(
+      "The planes have been revised, so list the weights that are on in `found`.",
+      code: "weights_unknown",
+    )
+    :left_overloaded => error.conflict(
+      "The last visit left a hole overloaded, so list the weights that are on in `found`.",
+      code: "weights_unknown",
+    )
+  }
+}
+
+fn still_unsafe_error() -> error.Error {
+  error.conflict(
+    "Do not run the machine: the last visit left unsafe weights on, and those in `found` are unsafe too. Put that right, and list them again.",
+    code: "unsafe_weights",
+  )
 }
 
 fn refusal_error(refusal: Refusal) -> error.Error {
