@@ -241,11 +241,7 @@ fn next_row(row: VisitRow, step: Int, event: Event, now: Stamp) -> VisitRow {
 
   // An instruction may be partly carried out, so it's only dropped if someone says what's on.
   claim if succeeds and was.step is :fit(_, _) and event is not :confirm(_) {
-    if event is :amend(_, seen) {
-      seen is not none
-    } else {
-      listed_weights(event) == result.visit.fitted
-    }
+    listed_weights(event) is some(listed) and is_permutation(result.visit.fitted, listed)
   }
 
   if step != row.step_number { fail refusal_error(:wrong_step) }
@@ -274,7 +270,11 @@ spec fn is_acceptable(visit: Visit, event: Event) -> Bool {
 }
 
 spec fn listed_weights(event: Event) -> Layout? {
-  if event is :change_kit(_, seen, _) | :change_holes(_, seen) | :stop(seen) { seen } else { none }
+  match event {
+    :record(_) => none
+    :amend(_, seen) | :confirm(seen) | :stop(seen) => seen
+    :change_kit(_, seen, _) | :change_holes(_, seen) => seen
+  }
 }
 
 fn apply(edit visit: Visit, event: Event) {
