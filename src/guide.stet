@@ -19,6 +19,8 @@ pub type Purpose = baseline | trial(PlaneNumber) | correction | undo
 // What a run showed.
 pub type Verdict = passed | measured | trial_accepted | trial_too_small | improved | unexpected
 
+// `unsafe_weights` means that a new baseline is needed, but isn't safe to run. The visit finds that
+// before it asks for advice. Unlike `Refusal.unsafe_weights`, it follows a request that succeeded.
 pub type DeadEnd =
   | no_usable_trial
   | no_better_weights

@@ -1,5 +1,6 @@
 // One engineer's work on one machine, from the first reading to the last. The engineer and the
-// guide take turns, and the visit keeps track of which weights are on the rotor.
+// guide take turns, and the visit keeps track of which weights are on the rotor. This file has what
+// must hold of every visit, and its parts have the code that changes one.
 part visit/actions, visit/next_step, visit/stored, visit/proofs
 
 import ./guide { DeadEnd, Findings, Purpose, Verdict }
@@ -16,9 +17,13 @@ import ./weights {
 // What the visit is waiting for. A `fit` step has the layout that its instruction leads to.
 pub type Step = fit(Purpose, Layout) | measure(Purpose) | stuck(DeadEnd) | passed | stopped
 
-// `first_sent` is the reading that the run had before it was first amended. It's only for show.
+// `first_sent` is the reading that the run had before it was first amended. No calculation uses it,
+// but the visit shows it, and `say_new_baseline` goes by whether there is one.
 pub data Run { purpose: Purpose, sample: Sample, verdict: Verdict, first_sent: Reading? = none }
 
+// Why a request was refused, which leaves the visit as it was. `unsafe_weights` refuses a change of
+// holes that would itself call for an unsafe baseline. A reading, an amendment or a smaller kit is
+// accepted even if it calls for one, and leads to the dead end of that name instead.
 pub type Refusal =
   | wrong_step
   | wrong_sensors
@@ -27,10 +32,13 @@ pub type Refusal =
   | unsafe_weights
   | reading_too_old
 
-// `findings` is none until the first run. `saved` is the response that the visit began with.
-// `is_held_back` is set while an instruction waits with weights on that were confirmed, but can't
-// be run, and outlasts the dead end `unsafe_weights`. `prior` is what `findings` was just before
-// the last run, unless an earlier build took that.
+// - `found` is the weights that were on at the start. They can be used along with the kit, apart
+//   from those that the engineer has since listed as `lost`.
+// - `saved` is the response that the visit began with.
+// - `is_held_back` is set while an instruction waits with weights on that were confirmed, but can't
+//   be run, and outlasts the dead end `unsafe_weights`.
+// - `findings` is none until the first run. `prior` is what it was just before the last run, unless
+//   an earlier build took that.
 pub type Visit {
   pub readonly profile: Profile,
   pub readonly kit: Kit,

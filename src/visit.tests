@@ -400,7 +400,7 @@ fn Visit.amend_to(edit self, amplitude: F64) {
 
 fn Visit.without_first_sent(self) -> Visit {
   runs = @runs.map(run => Run { ..run, first_sent: none })
-  Visit.from_stand_in(StoredVisit { ..@stand_in(), runs }) else panic("it's only for show")
+  Visit.from_stand_in(StoredVisit { ..@stand_in(), runs }) else panic("no claim is about it")
 }
 
 // These runs have every purpose and verdict, and end in the third failed correction.

@@ -1,4 +1,5 @@
-// Weights, and where they may go. Every layout that the guide proposes is built by `Bench.add`.
+// Weights, and where they may go. The guide builds each layout that it proposes from an earlier
+// one, by `Bench.add` and `Bench.without`.
 import json { Json }
 import ./profile { Hole, Hundredths, Planes, max_holes, max_planes }
 

@@ -20,6 +20,9 @@ fn say_run(visit: Visit) -> Text {
   "Run the machine at {visit.profile.rpm} rpm, and send each sensor's amplitude in {visit.profile.unit} and its phase."
 }
 
+// A blocked hole is only named as the reason if the last run has no `first_sent`. An amendment may
+// have changed which run is the base, and then it's the cause as much as any hole. So an amended
+// run gets the reason that's true either way.
 fn say_new_baseline(visit: Visit) -> Text {
   var sentences = List<Text>()
   if visit.runs.last() is some(run) and remark(run.verdict) is some(text) { sentences.push(text) }

@@ -137,9 +137,8 @@ pub fn Visit.amend(edit self, reading: Reading, seen: Layout?) {
   sample = Sample { ..last.sample, reading }
   var (verdict, findings) = @judge(@prior, last.purpose, sample)
 
-  // If the base's weights are on, the visit shows them in its order, as it would have if the
-  // reading had been typed right. A visit that has passed always lists them just as its last run
-  // does.
+  // A visit that has passed lists its weights in the order of its last run. That run is then the
+  // base, so whenever the base's weights are on, they're put in its order.
   fitted = @bench().ordered_like(fitted, findings.base.fitted)
 
   first_sent = last.first_sent else last.sample.reading
