@@ -1,15 +1,16 @@
 // These tests run the real server on a simulated network, disk and clock.
-import json
+import json { Json }
 import tasks
 import server/access_test { Customer }
 import server/request_search
 import server/scenarios { Reply, TestClient, anonymous, as_user, kill, move_clock, start }
 import ./profile { Profile }
+import ./reading { Reading }
 import ./samples {
   Rotor, ample_kit, fan, holes, kit_of, narrow_rotor, pull, ring, roomy_rotor, usual_kit, weight,
   wide_rotor,
 }
-import ./weights { Grams, HoleNumber, Kit, Supply, Weight }
+import ./weights { Grams, Kit, Place, Weight }
 
 fn with_server(scenario: fn()) {
   scenarios.run(main, settings: ["ADMIN_NAME=boss", "ADMIN_PASSWORD=boss password"], scenario)
@@ -108,14 +109,18 @@ fn approved_machine(profile: Profile) -> Text {
   machine
 }
 
-// `more` is further fields of the body, each after a comma.
+data NewVisit is Json { kit: Kit, found: List<Weight>?, blocked: List<Place>?, fresh_trials: Bool? }
+
+// A field that's none is left out of the request.
 fn start_visit(
   engineer: TestClient,
   machine: Str,
-  more: Str = "",
   kit: Kit = usual_kit(),
+  found: List<Weight>? = none,
+  blocked: List<Place>? = none,
+  fresh_trials: Bool? = none,
 ) -> Reply {
-  engineer.post("{machine}/visits", `{"kit":` + json.encode(kit) + more + "\}")
+  engineer.post("{machine}/visits", json.encode(NewVisit { kit, found, blocked, fresh_trials }))
 }
 
 test "a visit needs an approved profile, and found weights that fit it" with scenarios {
@@ -125,10 +130,8 @@ test "a visit needs an approved profile, and found weights that fit it" with sce
     expect start_visit(ann, draft).text_at("error") == "not_approved"
 
     machine = approved_machine(fan([ring(8, 60)]))
-    expect start_visit(ann, machine, `,"found":[{"plane":1,"hole":9,"grams":5}]`).text_at("error")
-      == "no_such_hole"
-    expect start_visit(ann, machine, `,"found":[{"plane":1,"hole":8,"grams":61}]`).text_at("error")
-      == "over_limit"
+    expect start_visit(ann, machine, found: [weight(1, 9, 5)]).text_at("error") == "no_such_hole"
+    expect start_visit(ann, machine, found: [weight(1, 8, 61)]).text_at("error") == "over_limit"
 
     id = start_visit(ann, machine).text_at("id")
     expect ann.get("/visits/{id}").text_at("status") == "measure"
@@ -146,20 +149,32 @@ test "of two engineers who start on a machine at once, one is refused" with scen
   })
 }
 
-// Answers the step that `shown` is at.
-fn answer(engineer: TestClient, shown: Reply, action: Str, more: Str = "") -> Reply {
-  engineer.post(
-    "/visits/{shown.text_at("id")}/{action}",
-    "\{\"step\":{shown.int_at("step")}{more}\}",
-  )
+data Answer is Json {
+  step: Int,
+  reading: Reading?,
+  kit: Kit?,
+  lost: Kit?,
+  blocked: List<Place>?,
+  fitted: List<Weight>?,
+}
+
+// Answers the step that `shown` is at. A field that's none is left out of the request.
+fn answer(
+  engineer: TestClient,
+  shown: Reply,
+  action: Str,
+  reading: Reading? = none,
+  kit: Kit? = none,
+  lost: Kit? = none,
+  blocked: List<Place>? = none,
+  fitted: List<Weight>? = none,
+) -> Reply {
+  body = Answer { step: shown.int_at("step"), reading, kit, lost, blocked, fitted }
+  engineer.post("/visits/{shown.text_at("id")}/{action}", json.encode(body))
 }
 
 fn weights_at(reply: Reply, path: Str) -> List<Weight> {
   json.try_decode<List<Weight>>(reply.json_at(path)) else panic("those aren't weights")
-}
-
-fn measure(engineer: TestClient, shown: Reply, rotor: Rotor, on_rotor: [Weight] = []) -> Reply {
-  answer(engineer, shown, "readings", `,"reading":` + json.encode(rotor.read(on_rotor)))
 }
 
 // Follows the replies' instructions until the visit passes or is stuck, and returns the last reply.
@@ -175,7 +190,7 @@ fn work(engineer: TestClient, first: Reply, rotor: Rotor, edit on_rotor: List<We
       shown = answer(engineer, shown, "confirm")
     }
 
-    shown = measure(engineer, shown, rotor, on_rotor)
+    shown = send(engineer, shown, rotor.read(on_rotor))
   }
 
   shown
@@ -195,12 +210,12 @@ test "an engineer who follows the instructions balances both ends" with scenario
 test "a trial that barely shows is said to be unused, and replaced" with scenarios {
   with_server(() => {
     (ann, rotor) = (hire("ann"), narrow_rotor())
-    trial = measure(ann, start_visit(ann, approved_machine(fan(rotor.planes))), rotor)
+    trial = send(ann, start_visit(ann, approved_machine(fan(rotor.planes))), rotor.read([]))
     expect trial.text_at("say")
       == "Stop and isolate the machine for a trial. Fit 20 g in wheel hole 2 (45°). "
         + "Check that the rotor has 1 weight in all, and confirm."
 
-    again = measure(ann, answer(ann, trial, "confirm"), rotor)
+    again = send(ann, answer(ann, trial, "confirm"), rotor.read([]))
     expect again.text_at("runs.1.verdict") == "trial_too_small"
       and again.text_at("purpose") == "trial"
     expect again.text_at("say").starts_with("That trial barely changed the reading")
@@ -212,12 +227,13 @@ test "a step is answered once, by its engineer, in turn" with scenarios {
     (ann, bob, sue) = (hire("ann"), hire("bob"), hire("sue", "supervisor"))
     rotor = narrow_rotor()
     first = start_visit(ann, approved_machine(fan(rotor.planes)))
-    expect measure(bob, first, rotor).status() == 403 and measure(sue, first, rotor).status() == 403
+    expect send(bob, first, rotor.read([])).status() == 403
+      and send(sue, first, rotor.read([])).status() == 403
     expect answer(ann, first, "confirm").text_at("error") == "wrong_step"
-    expect measure(ann, first, wide_rotor()).text_at("error") == "wrong_sensors"
+    expect send(ann, first, wide_rotor().read([])).text_at("error") == "wrong_sensors"
 
-    running = answer(ann, measure(ann, first, rotor), "confirm")
-    expect measure(ann, first, rotor).text_at("error") == "wrong_step"
+    running = answer(ann, send(ann, first, rotor.read([])), "confirm")
+    expect send(ann, first, rotor.read([])).text_at("error") == "wrong_step"
     expect answer(bob, running, "stop").status() == 403
     expect answer(sue, running, "stop").text_at("status") == "stopped"
   })
@@ -271,10 +287,10 @@ test "the report says who worked on which revision, and how the machine shook be
     expect boss.put(machine, kiln_fan()).status() == 200
     expect boss.post("{machine}/approval", `{"revision":2}`).status() == 200
 
-    trial = measure(ann, start_visit(ann, machine), rotor)
+    trial = send(ann, start_visit(ann, machine), rotor.read([]))
     on_rotor = weights_at(trial, "instruction.fit")
-    told = measure(ann, answer(ann, trial, "confirm"), rotor, on_rotor)
-    report = report_of(ann, answer(boss, told, "stop", `,"fitted":` + json.encode(on_rotor)))
+    told = send(ann, answer(ann, trial, "confirm"), rotor.read(on_rotor))
+    report = report_of(ann, answer(boss, told, "stop", fitted: on_rotor))
     expect "/machines/{report.text_at("machine")}" == machine and report.int_at("revision") == 2
     expect report.json_at("profile") == kiln_fan()
     expect report.text_at("started.by") == id_of(ann, "ann")
@@ -288,7 +304,7 @@ test "the report says who worked on which revision, and how the machine shook be
 test "a stopped visit's report has the trial weight that was left on" with scenarios {
   with_server(() => {
     (ann, rotor) = (hire("ann"), narrow_rotor())
-    trial = measure(ann, start_visit(ann, approved_machine(fan(rotor.planes))), rotor)
+    trial = send(ann, start_visit(ann, approved_machine(fan(rotor.planes))), rotor.read([]))
     expect answer(ann, trial, "stop").text_at("error") == "weights_unknown"
 
     report = report_of(ann, answer(ann, answer(ann, trial, "confirm"), "stop"))
@@ -297,17 +313,14 @@ test "a stopped visit's report has the trial weight that was left on" with scena
   })
 }
 
-// A field of a request that lists these weights.
-fn listing(field: Str, weights: [Weight]) -> Text { ",\"{field}\":{json.encode(weights)}" }
-
 test "a stop records an overloaded hole, and no visit starts until it's put right" with scenarios {
   with_server(() => {
     (ann, sue, rotor) = (hire("ann"), hire("sue", "supervisor"), roomy_rotor(40))
     machine = approved_machine(fan(rotor.planes))
-    trial = measure(ann, start_visit(ann, machine, kit: ample_kit()), rotor)
+    trial = send(ann, start_visit(ann, machine, kit: ample_kit()), rotor.read([]))
     opposed = List.filled(6, weight(1, 3, 100)) + List.filled(5, weight(1, 7, 100))
     on_rotor: List<Weight> = [weight(1, 2, 25)] + opposed
-    stopped = answer(sue, trial, "stop", listing("fitted", on_rotor))
+    stopped = answer(sue, trial, "stop", fitted: on_rotor)
     expect stopped.status() == 200
     expect stopped.text_at("say").contains("hole 3") and not stopped.contains("hole 2")
 
@@ -321,9 +334,9 @@ test "a stop records an overloaded hole, and no visit starts until it's put righ
 
     unlisted = start_visit(ann, machine)
     expect unlisted.status() == 409 and unlisted.text_at("error") == "weights_unknown"
-    overloaded = start_visit(ann, machine, listing("found", on_rotor))
+    overloaded = start_visit(ann, machine, found: on_rotor)
     expect overloaded.status() == 400 and overloaded.text_at("error") == "over_limit"
-    expect start_visit(ann, machine, listing("found", opposed[1..])).status() == 201
+    expect start_visit(ann, machine, found: opposed[1..]).status() == 201
   })
 }
 
@@ -332,15 +345,15 @@ test "a stop records weights from outside the kit, and the next visit starts wit
   with_server(() => {
     (boss, rotor) = (log_in("boss"), roomy_rotor(40))
     machine = approved_machine(fan(rotor.planes))
-    trial = measure(boss, start_visit(boss, machine, kit: ample_kit()), rotor)
+    trial = send(boss, start_visit(boss, machine, kit: ample_kit()), rotor.read([]))
     for bad in [List.filled(1, weight(1, 9, 25)), List.filled(65, weight(1, 2, 1))] {
-      expect answer(boss, trial, "stop", listing("fitted", bad)).status() == 400
+      expect answer(boss, trial, "stop", fitted: bad).status() == 400
       expect boss.get("/visits/{trial.text_at("id")}").body == trial.body
     }
 
     on_rotor: List<Weight> =
       [weight(1, 2, 25)] + List.filled(4, weight(1, 3, 125)) + List.filled(4, weight(1, 7, 125))
-    stopped = answer(boss, trial, "stop", listing("fitted", on_rotor))
+    stopped = answer(boss, trial, "stop", fitted: on_rotor)
     expect stopped.status() == 200
     expect report_of(boss, stopped).json_at("overloaded") == "[]"
     expect weights_at(start_visit(boss, machine), "fitted") == on_rotor
@@ -359,8 +372,7 @@ test "each machine's weights carry over, through restarts and a clock that's set
       expect first.json_at("kit") == json.encode(usual_kit())
 
       on_rotors[turn % 2] = [Weight { plane: 1, hole: turn, grams: 5 }]
-      fitted = `,"fitted":` + json.encode(on_rotors[turn % 2])
-      expect answer(boss, first, "stop", fitted).status() == 200
+      expect answer(boss, first, "stop", fitted: on_rotors[turn % 2]).status() == 200
       move_clock(-2h)
       if turn % 3 == 0 {
         kill()
@@ -374,13 +386,13 @@ test "once the holes are revised, the engineer has to say where the old weights 
     with scenarios {
   with_server(() => {
     (boss, machine) = (log_in("boss"), approved_machine(fan([ring(4, 60)])))
-    first = start_visit(boss, machine, `,"found":[{"plane":1,"hole":2,"grams":5}]`)
+    first = start_visit(boss, machine, found: [weight(1, 2, 5)])
     expect answer(boss, first, "stop").status() == 200
     expect boss.put(machine, kiln_fan()).status() == 200
     expect boss.post("{machine}/approval", `{"revision":2}`).status() == 200
 
     expect start_visit(boss, machine).text_at("error") == "weights_unknown"
-    expect start_visit(boss, machine, `,"found":[{"plane":1,"hole":3,"grams":5}]`).status() == 201
+    expect start_visit(boss, machine, found: [weight(1, 3, 5)]).status() == 201
   })
 }
 
@@ -403,9 +415,10 @@ test "an approval and a saved response name the supervisor who gave them" with s
 }
 
 // Returns the purpose of the first instruction of a new visit, and stops it.
-fn first_purpose(engineer: TestClient, machine: Str, more: Str = "") -> Text {
-  told = measure(engineer, start_visit(engineer, machine, `,"found":[]` + more), wide_rotor())
-  expect answer(engineer, told, "stop", `,"fitted":[]`).status() == 200
+fn first_purpose(engineer: TestClient, machine: Str, fresh_trials: Bool? = none) -> Text {
+  first = start_visit(engineer, machine, found: [], fresh_trials: fresh_trials)
+  told = send(engineer, first, wide_rotor().read([]))
+  expect answer(engineer, told, "stop", fitted: []).status() == 200
   told.text_at("purpose")
 }
 
@@ -423,7 +436,7 @@ test "a response spares later trials only while a supervisor has it saved" with 
     expect later.text_at("status") == "passed" and later.int_at("runs.size") == 2
     expect save_response(sue, machine, later).text_at("error") == "no_trials"
     expect first_purpose(ann, machine) == "correction"
-    expect first_purpose(ann, machine, `,"fresh_trials":true`) == "trial"
+    expect first_purpose(ann, machine, fresh_trials: true) == "trial"
 
     expect ann.delete("{machine}/response").status() == 403
     expect sue.delete("{machine}/response").status() == 204
@@ -450,7 +463,7 @@ test "a response comes from a passed visit to the same revision of the same mach
     expect save_response(boss, machine, passed).text_at("error") == "wrong_revision"
 
     on_rotor.clear()
-    again = work(boss, start_visit(boss, machine, `,"found":[]`), narrow_rotor(), edit on_rotor)
+    again = work(boss, start_visit(boss, machine, found: []), narrow_rotor(), edit on_rotor)
     expect save_response(boss, machine, again).json_at("response.planes") == "[1]"
   })
 }
@@ -484,7 +497,7 @@ test "a reading ten times as large gets a safe correction, and more of them if i
     expect passed.int_at("runs.size") == 3 and save_response(boss, machine, passed).status() == 200
 
     on_rotor.clear()
-    told = measure(boss, start_visit(boss, machine, `,"found":[]`, ample_kit()), roomy_rotor(400))
+    told = send(boss, start_visit(boss, machine, ample_kit(), found: []), roomy_rotor(400).read([]))
     expect told.text_at("purpose") == "correction"
     expect pull(profile, 1, [], weights_at(told, "instruction.fit")) <= 1
 
@@ -514,13 +527,12 @@ test "two planes that are far out are corrected in safe steps" with scenarios {
 test "a visit that's stuck goes on when the engineer fetches more weights" with scenarios {
   with_server(() => {
     (ann, rotor) = (hire("ann"), narrow_rotor())
-    first =
-      ann.post("{approved_machine(fan(rotor.planes))}/visits", `{"kit":[{"grams":20,"count":1}]}`)
+    first = start_visit(ann, approved_machine(fan(rotor.planes)), kit_of(1, [20]))
     var on_rotor = List<Weight>()
     stuck = work(ann, first, rotor, edit on_rotor)
     expect stuck.text_at("dead_end") == "no_better_weights"
 
-    resumed = answer(ann, stuck, "kit", `,"kit":` + json.encode(usual_kit()))
+    resumed = answer(ann, stuck, "kit", kit: usual_kit())
     expect resumed.text_at("purpose") == "correction"
     expect work(ann, resumed, rotor, edit on_rotor).text_at("status") == "passed"
   })
@@ -531,7 +543,7 @@ fn send_all(engineer: TestClient, first: Reply, amplitudes: [F64]) -> Reply {
   var last = copy first
   for amplitude in amplitudes {
     if last.text_at("status") == "fit" { last = answer(engineer, last, "confirm") }
-    last = measure(engineer, last, roomy_rotor(5 * amplitude))
+    last = send(engineer, last, typed(amplitude))
   }
 
   last
@@ -559,7 +571,7 @@ test "after three corrections have failed, the last is undone and the visit is s
 
     kill()
     start([])
-    changed = answer(boss, stuck, "kit", `,"kit":` + json.encode(usual_kit()))
+    changed = answer(boss, stuck, "kit", kit: usual_kit())
     expect changed.text_at("dead_end") == "corrections_failed"
   })
 }
@@ -576,10 +588,10 @@ test "a third correction may still pass, and so may the run that undoes it" with
 test "a kit of huge weights gives no trial, until small ones are added" with scenarios {
   with_server(() => {
     (boss, machine) = (log_in("boss"), approved_machine(fan([ring(72, 1000)])))
-    stuck = measure(boss, start_visit(boss, machine, kit: kit_of(4, [1000])), roomy_rotor(40))
+    stuck = send(boss, start_visit(boss, machine, kit: kit_of(4, [1000])), typed(8))
     expect stuck.text_at("status") == "stuck" and stuck.text_at("dead_end") == "no_usable_trial"
 
-    trial = answer(boss, stuck, "kit", `,"kit":` + json.encode(kit_of(4, [1000, 20])))
+    trial = answer(boss, stuck, "kit", kit: kit_of(4, [1000, 20]))
     expect trial.text_at("purpose") == "trial"
     expect weights_at(trial, "instruction.fit") == [Weight { plane: 1, hole: 1, grams: 20 }]
   })
@@ -588,33 +600,32 @@ test "a kit of huge weights gives no trial, until small ones are added" with sce
 test "a weight that was fitted just before a change of kit isn't forgotten" with scenarios {
   with_server(() => {
     (ann, machine) = (hire("ann"), approved_machine(fan([ring(8, 20)])))
-    first = ann.post("{machine}/visits", `{"kit":[{"grams":10,"count":2}]}`)
-    trial = measure(ann, first, narrow_rotor())
+    first = start_visit(ann, machine, kit_of(2, [10]))
+    trial = send(ann, first, narrow_rotor().read([]))
     ten = Weight { plane: 1, hole: 2, grams: 10 }
     expect weights_at(trial, "instruction.fit") == [ten, ten]
 
     // Ann fits one, and can't find the other. The hole has no room for her 20 g as well.
-    kit = `,"kit":[{"grams":10,"count":1},{"grams":20,"count":1}]`
-    expect answer(ann, trial, "kit", kit).status() == 409
-    replaced = answer(ann, trial, "kit", kit + `,"fitted":` + json.encode([ten]))
+    kit = kit_of(1, [10, 20])
+    expect answer(ann, trial, "kit", kit: kit).status() == 409
+    replaced = answer(ann, trial, "kit", kit: kit, fitted: [ten])
     expect weights_at(replaced, "instruction.remove") == [ten]
     expect weights_at(replaced, "instruction.fit") == [Weight { ..ten, grams: 20 }]
   })
 }
 
-// A field of a request that lists these holes of plane 1 as blocked.
-fn blocking(numbers: [HoleNumber]) -> Text { `,"blocked":` + json.encode(holes(numbers)) }
-
 test "blocked holes carry over to the next visit, until the planes are revised" with scenarios {
   with_server(() => {
     (boss, rotor) = (log_in("boss"), roomy_rotor(40))
     machine = approved_machine(fan(rotor.planes))
-    for bad in [(1, 9), (2, 1), (1, 73), (3, 1), (1, 0)] {
-      refused = start_visit(boss, machine, ",\"blocked\":[\{\"plane\":{bad.0},\"hole\":{bad.1}\}]")
+    for (plane, hole) in [(1, 9), (2, 1), (1, 73), (3, 1), (1, 0)] {
+      // Some of these can't be a Place, so the request is written out.
+      body = "\{\"kit\":[],\"blocked\":[\{\"plane\":{plane},\"hole\":{hole}\}]\}"
+      refused = boss.post("{machine}/visits", body)
       expect refused.status() == 400 and refused.text_at("error") == "no_such_hole"
     }
 
-    first = start_visit(boss, machine, blocking([5, 1, 5]))
+    first = start_visit(boss, machine, blocked: holes([5, 1, 5]))
     expect first.json_at("blocked") == `[{"plane":1,"hole":1},{"plane":1,"hole":5}]`
     expect report_of(boss, answer(boss, first, "stop")).json_at("blocked")
       == first.json_at("blocked")
@@ -622,7 +633,7 @@ test "blocked holes carry over to the next visit, until the planes are revised" 
     for revision, planes in [rotor.planes, [ring(6, 500)]] {
       expect boss.put(machine, json.encode(Profile { ..fan(planes), rpm: 990 })).status() == 200
       expect boss.post("{machine}/approval", "\{\"revision\":{revision + 2}\}").status() == 200
-      next = start_visit(boss, machine, `,"found":[]`)
+      next = start_visit(boss, machine, found: [])
       expect next.json_at("blocked")
         == if planes == rotor.planes { first.json_at("blocked") } else { "[]" }
       expect answer(boss, next, "stop").status() == 200
@@ -633,7 +644,7 @@ test "blocked holes carry over to the next visit, until the planes are revised" 
 // A visit to a new fan that reads 8 at 180°, which has been told to fit 20 g in hole 1.
 fn told_a_trial(engineer: TestClient) -> Reply {
   machine = approved_machine(fan(roomy_rotor(40).planes))
-  trial = measure(engineer, start_visit(engineer, machine, kit: ample_kit()), roomy_rotor(40))
+  trial = send(engineer, start_visit(engineer, machine, kit: ample_kit()), typed(8))
   expect weights_at(trial, "instruction.fit") == [weight(1, 1, 20)]
   trial
 }
@@ -641,7 +652,7 @@ fn told_a_trial(engineer: TestClient) -> Reply {
 // The same visit, once that trial has read 4 at 180°.
 fn told_a_correction(engineer: TestClient) -> Reply {
   running = answer(engineer, told_a_trial(engineer), "confirm")
-  measure(engineer, running, roomy_rotor(40), [weight(1, 1, 20)])
+  send(engineer, running, roomy_rotor(40).read([weight(1, 1, 20)]))
 }
 
 fn is_refused(reply: Reply, status: Int, code: Str) -> Bool {
@@ -658,9 +669,9 @@ test "a trial whose hole is blocked goes elsewhere, and the visit passes without
     ann = hire("ann")
     trial = told_a_trial(ann)
     expect trial.json_at("blocked") == "[]"
-    expect is_refused(answer(ann, trial, "holes", blocking([1])), 409, "weights_unknown")
+    expect is_refused(answer(ann, trial, "holes", blocked: holes([1])), 409, "weights_unknown")
 
-    moved = answer(ann, trial, "holes", blocking([1]) + listing("fitted", []))
+    moved = answer(ann, trial, "holes", blocked: holes([1]), fitted: [])
     expect moved.text_at("purpose") == "trial"
     var on_rotor = List<Weight>()
     last = work(ann, moved, roomy_rotor(40), edit on_rotor)
@@ -670,7 +681,7 @@ test "a trial whose hole is blocked goes elsewhere, and the visit passes without
     }
 
     expect report_of(ann, last).json_at("blocked") == `[{"plane":1,"hole":1}]`
-    expect is_refused(answer(ann, last, "holes", blocking([])), 409, "wrong_step")
+    expect is_refused(answer(ann, last, "holes", blocked: []), 409, "wrong_step")
   })
 }
 
@@ -678,18 +689,16 @@ test "a trial weight that seizes stays on, and costs one run but no trial" with 
   with_server(() => {
     (ann, sue, rotor) = (hire("ann"), hire("sue", "supervisor"), roomy_rotor(40))
     seized = weight(1, 1, 20)
-    baseline =
-      answer(ann, told_a_correction(ann), "holes", blocking([1]) + listing("fitted", [seized]))
+    baseline = answer(ann, told_a_correction(ann), "holes", blocked: holes([1]), fitted: [seized])
     expect baseline.text_at("status") == "measure" and baseline.text_at("purpose") == "baseline"
 
-    told = measure(ann, baseline, rotor, [seized])
+    told = send(ann, baseline, rotor.read([seized]))
     expect told.text_at("purpose") == "correction"
     expect (weights_at(told, "instruction.remove") + weights_at(told, "instruction.fit")).all(
       each => each.hole != 1
     )
-    expect is_refused(answer(ann, told, "confirm", listing("fitted", [])), 409, "hole_blocked")
-    kit = `,"kit":` + json.encode(ample_kit())
-    expect is_refused(answer(ann, told, "kit", kit + listing("fitted", [])), 409, "hole_blocked")
+    expect is_refused(answer(ann, told, "confirm", fitted: []), 409, "hole_blocked")
+    expect is_refused(answer(ann, told, "kit", kit: ample_kit(), fitted: []), 409, "hole_blocked")
 
     var on_rotor: List<Weight> = [seized]
     passed = work(ann, told, rotor, edit on_rotor)
@@ -707,8 +716,8 @@ test "a trial weight that seizes stays on, and costs one run but no trial" with 
 
     next = start_visit(ann, machine)
     expect next.json_at("blocked") == `[{"plane":1,"hole":1}]`
-    expect answer(ann, next, "stop", listing("fitted", [])).status() == 200
-    expect start_visit(ann, machine, blocking([])).json_at("blocked") == "[]"
+    expect answer(ann, next, "stop", fitted: []).status() == 200
+    expect start_visit(ann, machine, blocked: []).json_at("blocked") == "[]"
   })
 }
 
@@ -716,15 +725,15 @@ test "with every hole blocked a visit is stuck, until its engineer frees them" w
   with_server(() => {
     (ann, sue, rotor) = (hire("ann"), hire("sue", "supervisor"), roomy_rotor(40))
     machine = approved_machine(fan(rotor.planes))
-    first = start_visit(ann, machine, blocking([8, 7, 6, 5, 4, 3, 3, 2, 1]), ample_kit())
+    first = start_visit(ann, machine, ample_kit(), blocked: holes([8, 7, 6, 5, 4, 3, 3, 2, 1]))
     expect first.json_at("blocked") == json.encode(holes([1, 2, 3, 4, 5, 6, 7, 8]))
 
-    stuck = measure(ann, first, rotor)
+    stuck = send(ann, first, rotor.read([]))
     expect stuck.text_at("status") == "stuck" and stuck.text_at("dead_end") == "no_usable_trial"
     expect stuck.text_at("say").contains("blocked: wheel hole 1 (0°), ")
-    expect is_refused(answer(ann, stuck, "holes", blocking([9])), 400, "no_such_hole")
-    expect answer(sue, stuck, "holes", blocking([])).status() == 403
-    expect weights_at(answer(ann, stuck, "holes", blocking([])), "instruction.fit")
+    expect is_refused(answer(ann, stuck, "holes", blocked: holes([9])), 400, "no_such_hole")
+    expect answer(sue, stuck, "holes", blocked: []).status() == 403
+    expect weights_at(answer(ann, stuck, "holes", blocked: []), "instruction.fit")
       == [weight(1, 1, 20)]
   })
 }
@@ -733,11 +742,11 @@ test "a hole can't be blocked with unsafe weights in it, but the visit can be st
     with scenarios {
   with_server(() => {
     ann = hire("ann")
-    (trial, fitted) = (told_a_trial(ann), listing("fitted", List.filled(3, weight(1, 1, 100))))
-    refused = answer(ann, trial, "holes", blocking([1]) + fitted)
+    (trial, fitted) = (told_a_trial(ann), hundreds(3))
+    refused = answer(ann, trial, "holes", blocked: holes([1]), fitted: fitted)
     expect is_refused(refused, 409, "unsafe_weights") and is_unchanged(ann, trial)
     expect refused.text_at("message").starts_with("Do not run the machine")
-    expect answer(ann, trial, "stop", fitted).status() == 200
+    expect answer(ann, trial, "stop", fitted: fitted).status() == 200
   })
 }
 
@@ -746,8 +755,8 @@ test "a trial that went in another hole is recorded and calculated from as it wa
   with_server(() => {
     (ann, rotor) = (hire("ann"), roomy_rotor(40))
     var on_rotor: List<Weight> = [weight(1, 3, 20)]
-    running = answer(ann, told_a_trial(ann), "confirm", listing("fitted", on_rotor))
-    told = measure(ann, running, rotor, on_rotor)
+    running = answer(ann, told_a_trial(ann), "confirm", fitted: on_rotor)
+    told = send(ann, running, rotor.read(on_rotor))
     expect weights_at(told, "runs.1.fitted") == on_rotor
     expect told.json_at("runs.1.reading") == `[{"amplitude":8.944,"degrees":153.43}]`
     expect told.text_at("runs.1.verdict") == "trial_accepted"
@@ -760,13 +769,13 @@ test "a trial that went in another hole is recorded and calculated from as it wa
 test "another trial is only run if it's from the kit, safe and heavy enough" with scenarios {
   with_server(() => {
     ann = hire("ann")
-    half = answer(ann, told_a_trial(ann), "confirm", listing("fitted", [weight(1, 1, 10)]))
+    half = answer(ann, told_a_trial(ann), "confirm", fitted: [weight(1, 1, 10)])
     expect half.text_at("status") == "measure" and half.text_at("purpose") == "trial"
 
     opposed: List<Weight> = [weight(1, 1, 20), weight(1, 5, 20)]
     for on_rotor in [opposed, List.filled(3, weight(1, 1, 100))] {
       trial = told_a_trial(ann)
-      held = answer(ann, trial, "confirm", listing("fitted", on_rotor))
+      held = answer(ann, trial, "confirm", fitted: on_rotor)
       expect weights_at(held, "fitted") == on_rotor and held.text_at("status") == "fit"
       expect held.int_at("step") == trial.int_at("step") + 1
       expect held.text_at("say").starts_with("Do not run the machine as it is")
@@ -774,12 +783,12 @@ test "another trial is only run if it's from the kit, safe and heavy enough" wit
       kill()
       start([])
       expect is_unchanged(ann, held)
-      expect is_refused(measure(ann, held, roomy_rotor(40)), 409, "wrong_step")
+      expect is_refused(send(ann, held, typed(8)), 409, "wrong_step")
       expect weights_at(answer(ann, held, "confirm"), "fitted") == [weight(1, 1, 20)]
     }
 
     trial = told_a_trial(ann)
-    strange = answer(ann, trial, "confirm", listing("fitted", [weight(1, 1, 25)]))
+    strange = answer(ann, trial, "confirm", fitted: [weight(1, 1, 25)])
     expect is_refused(strange, 400, "not_available") and is_unchanged(ann, trial)
   })
 }
@@ -787,28 +796,31 @@ test "another trial is only run if it's from the kit, safe and heavy enough" wit
 test "another correction is only run if it promises a gain" with scenarios {
   with_server(() => {
     (ann, pair) = (hire("ann"), List.filled(2, weight(1, 1, 20)))
-    running = answer(ann, told_a_correction(ann), "confirm", listing("fitted", pair))
+    running = answer(ann, told_a_correction(ann), "confirm", fitted: pair)
     expect running.text_at("status") == "measure" and running.text_at("purpose") == "correction"
-    report = report_of(ann, measure(ann, running, roomy_rotor(40), pair))
+    report = report_of(ann, send(ann, running, roomy_rotor(40).read(pair)))
     expect report.json_at("passed") == "true" and weights_at(report, "fitted") == pair
 
-    held = answer(ann, told_a_correction(ann), "confirm", listing("fitted", [weight(1, 5, 50)]))
+    held = answer(ann, told_a_correction(ann), "confirm", fitted: [weight(1, 5, 50)])
     expect held.text_at("status") == "fit" and held.int_at("runs.size") == 2
     expect held.text_at("say").contains("Take 50 g out of wheel hole 5 (180°).")
   })
 }
 
-// A reading of one vibration, in JSON.
-fn typed(amplitude: F64, degrees: F64 = 180) -> Text {
-  json.encode([samples.shown(amplitude, degrees)])
+// A reading of one vibration.
+fn typed(amplitude: F64, degrees: F64 = 180) -> Reading { [samples.shown(amplitude, degrees)] }
+
+fn send(engineer: TestClient, shown: Reply, reading: Reading) -> Reply {
+  answer(engineer, shown, "readings", reading)
 }
 
-fn send(engineer: TestClient, shown: Reply, reading: Str) -> Reply {
-  answer(engineer, shown, "readings", `,"reading":` + reading)
-}
-
-fn amend(engineer: TestClient, shown: Reply, reading: Str, more: Str = "") -> Reply {
-  answer(engineer, shown, "amend", `,"reading":` + reading + more)
+fn amend(
+  engineer: TestClient,
+  shown: Reply,
+  reading: Reading,
+  fitted: List<Weight>? = none,
+) -> Reply {
+  answer(engineer, shown, "amend", reading, fitted: fitted)
 }
 
 fn new_visit(engineer: TestClient) -> Reply {
@@ -829,10 +841,10 @@ test "a first reading that's amended is the one that the visit and its report go
     expect not mistyped.contains("first_sent")
     expect is_refused(amend(ann, mistyped, typed(8)), 409, "weights_unknown")
 
-    trial = amend(ann, mistyped, typed(8), listing("fitted", []))
+    trial = amend(ann, mistyped, typed(8), fitted: [])
     expect trial.int_at("step") == mistyped.int_at("step") + 1 and trial.int_at("runs.size") == 1
-    expect trial.json_at("runs.0.reading") == typed(8)
-    expect trial.json_at("runs.0.first_sent") == typed(80)
+    expect trial.json_at("runs.0.reading") == json.encode(typed(8))
+    expect trial.json_at("runs.0.first_sent") == json.encode(typed(80))
     expect is_told(trial, "trial", [], [weight(1, 1, 20)])
 
     told = send_all(ann, trial, [4])
@@ -840,22 +852,22 @@ test "a first reading that's amended is the one that the visit and its report go
     passed = send_all(ann, told, [0])
     report = report_of(ann, passed)
     expect report.json_at("passed") == "true" and report.int_at("runs") == 3
-    expect report.json_at("first_reading") == typed(8)
+    expect report.json_at("first_reading") == json.encode(typed(8))
     expect is_refused(amend(ann, passed, typed(8)), 409, "wrong_step")
   })
 }
 
 test "a trial can be amended twice, after a change of holes and a restart" with scenarios {
   with_server(() => {
-    (ann, fitted) = (hire("ann"), listing("fitted", [weight(1, 1, 20)]))
+    (ann, fitted) = (hire("ann"), List.filled(1, weight(1, 1, 20)))
     mistyped = send(ann, answer(ann, told_a_trial(ann), "confirm"), typed(4, 280))
-    blocked = answer(ann, mistyped, "holes", blocking([5]) + fitted)
+    blocked = answer(ann, mistyped, "holes", blocked: holes([5]), fitted: fitted)
     kill()
     start([])
 
     told = amend(ann, amend(ann, blocked, typed(4, 108), fitted), typed(4), fitted)
     expect told.int_at("runs.size") == 2 and not told.json_at("runs.0").contains("first_sent")
-    expect told.json_at("runs.1.first_sent") == typed(4, 280)
+    expect told.json_at("runs.1.first_sent") == json.encode(typed(4, 280))
     expect told.json_at("blocked") == json.encode(holes([5]))
     expect is_told(told, "correction", [], [weight(1, 1, 20)])
   })
@@ -889,7 +901,7 @@ fn correction_weights() -> List<Weight> { [weight(1, 1, 50), weight(1, 5, 10)] }
 test "a correction that's amended to an improvement needs no undo and no new trial" with scenarios {
   with_server(() => {
     ann = hire("ann")
-    told = amend(ann, told_to_undo(ann), typed(2), listing("fitted", correction_weights()))
+    told = amend(ann, told_to_undo(ann), typed(2), fitted: correction_weights())
     expect told.text_at("runs.2.verdict") == "improved"
     expect is_told(told, "correction", [weight(1, 5, 10)], [])
   })
@@ -898,27 +910,27 @@ test "a correction that's amended to an improvement needs no undo and no new tri
 test "a correction that's amended to a pass ends the visit" with scenarios {
   with_server(() => {
     ann = hire("ann")
-    fitted = listing("fitted", each(correction_weights(), correction_weights().reversed()))
+    fitted = each(correction_weights(), correction_weights().reversed())
     passed = amend(ann, told_to_undo(ann), typed(0.9), fitted)
     expect passed.text_at("status") == "passed"
 
     report = report_of(ann, passed)
     expect report.int_at("runs") == 3 and weights_at(report, "fitted") == correction_weights()
-    expect report.json_at("final_reading") == typed(0.9)
+    expect report.json_at("final_reading") == json.encode(typed(0.9))
   })
 }
 
 test "an amendment that's early, late, malformed or someone else's changes nothing" with scenarios {
   with_server(() => {
-    (ann, sue, bare) = (hire("ann"), hire("sue", "supervisor"), listing("fitted", []))
+    (ann, sue) = (hire("ann"), hire("sue", "supervisor"))
     first = new_visit(ann)
     expect is_refused(amend(ann, first, typed(8)), 409, "wrong_step") and is_unchanged(ann, first)
 
     trial = send(ann, first, typed(8))
-    expect is_refused(amend(ann, first, typed(4), bare), 409, "wrong_step")
-    two = json.encode(wide_rotor().read([]))
-    expect is_refused(amend(ann, trial, two, bare), 400, "wrong_sensors")
-    expect amend(sue, trial, typed(4), bare).status() == 403
+    expect is_refused(amend(ann, first, typed(4), fitted: []), 409, "wrong_step")
+    two = wide_rotor().read([])
+    expect is_refused(amend(ann, trial, two, fitted: []), 400, "wrong_sensors")
+    expect amend(sue, trial, typed(4), fitted: []).status() == 403
     expect is_unchanged(ann, trial)
   })
 }
@@ -934,23 +946,28 @@ fn is_warned(reply: Reply, code: Str) -> Bool {
 
 test "after a stop with unsafe weights, no visit starts until safe ones are listed" with scenarios {
   with_server(() => {
-    (ann, fitted) = (hire("ann"), listing("fitted", hundreds(5)))
-    stopped = answer(ann, answer(ann, told_a_trial(ann), "confirm", fitted), "stop", fitted)
+    (ann, fitted) = (hire("ann"), hundreds(5))
+    stopped =
+      answer(ann, answer(ann, told_a_trial(ann), "confirm", fitted: fitted), "stop", fitted: fitted)
     kill()
     start([])
 
     machine = machine_of(stopped)
     expect is_warned(start_visit(ann, machine), "weights_unknown")
     for count in [5, 3] {
-      found = listing("found", hundreds(count))
-      expect is_warned(start_visit(ann, machine, found), "unsafe_weights")
-      expect is_refused(start_visit(ann, machine, found + blocking([9])), 400, "no_such_hole")
+      found = hundreds(count)
+      expect is_warned(start_visit(ann, machine, found: found), "unsafe_weights")
+      expect is_refused(
+        start_visit(ann, machine, found: found, blocked: holes([9])),
+        400,
+        "no_such_hole",
+      )
     }
 
-    expect is_refused(start_visit(ann, machine, listing("found", hundreds(6))), 400, "over_limit")
-    nowhere = listing("found", [weight(1, 9, 500)])
-    expect is_refused(start_visit(ann, machine, nowhere), 400, "no_such_hole")
-    expect start_visit(ann, machine, listing("found", hundreds(2))).status() == 201
+    expect is_refused(start_visit(ann, machine, found: hundreds(6)), 400, "over_limit")
+    nowhere: List<Weight> = [weight(1, 9, 500)]
+    expect is_refused(start_visit(ann, machine, found: nowhere), 400, "no_such_hole")
+    expect start_visit(ann, machine, found: hundreds(2)).status() == 201
 
     expect stopped.text_at("say")
       .starts_with("The visit was stopped before it passed. Do not run the machine")
@@ -968,7 +985,7 @@ test "a stop is judged by its net change and by each weight, even before any run
       (hundreds(0) + [weight(1, 1, 250), weight(1, 5, 250)], true),
     ] {
       for open in [told_a_trial(ann), new_visit(ann)] {
-        stopped = answer(ann, open, "stop", listing("fitted", on_rotor))
+        stopped = answer(ann, open, "stop", fitted: on_rotor)
         expect (stopped.text_at("say") != "The visit was stopped before it passed.") == is_unsafe
         expect report_of(ann, stopped).json_at("unsafe") == "{is_unsafe}"
 
@@ -996,7 +1013,7 @@ test "a stop with the weights of an earlier run is safe, however far back that i
   with_server(() => {
     ann = hire("ann")
     told = send(ann, far_from_bare(ann), typed(1.5))
-    stopped = answer(ann, told, "stop", listing("fitted", []))
+    stopped = answer(ann, told, "stop", fitted: [])
     expect report_of(ann, stopped).json_at("unsafe") == "false"
     expect start_visit(ann, machine_of(stopped)).status() == 201
   })
@@ -1007,14 +1024,14 @@ test "after an unsafe stop, `found` is only trusted once the planes have been re
   with_server(() => {
     (boss, planes) = (log_in("boss"), roomy_rotor(40).planes)
     machine = approved_machine(fan(planes))
-    first = start_visit(boss, machine, listing("found", hundreds(3)))
-    expect answer(boss, first, "stop", listing("fitted", [])).status() == 200
+    first = start_visit(boss, machine, found: hundreds(3))
+    expect answer(boss, first, "stop", fitted: []).status() == 200
 
     for at, revised in [Profile { ..fan(planes), rpm: 100 }, fan([ring(6, 500)])] {
       expect boss.put(machine, json.encode(revised)).status() == 200
       expect boss.post("{machine}/approval", "\{\"revision\":{at + 2}\}").status() == 200
       expect is_warned(start_visit(boss, machine), "weights_unknown")
-      next = start_visit(boss, machine, listing("found", []))
+      next = start_visit(boss, machine, found: [])
       expect if revised.planes == planes {
         is_warned(next, "unsafe_weights")
       } else {
@@ -1027,9 +1044,9 @@ test "after an unsafe stop, `found` is only trusted once the planes have been re
 test "a stop doesn't deny that there was a passing reading" with scenarios {
   with_server(() => {
     ann = hire("ann")
-    undo = amend(ann, told_to_undo(ann), typed(0.9), listing("fitted", []))
-    stopped = answer(ann, undo, "stop", listing("fitted", correction_weights()))
-    expect report_of(ann, stopped).json_at("final_reading") == typed(0.9)
+    undo = amend(ann, told_to_undo(ann), typed(0.9), fitted: [])
+    stopped = answer(ann, undo, "stop", fitted: correction_weights())
+    expect report_of(ann, stopped).json_at("final_reading") == json.encode(typed(0.9))
     expect stopped.text_at("say") == "The visit was stopped before it passed."
   })
 }
@@ -1042,21 +1059,21 @@ test "an amendment that makes the weights unsafe is kept, and the visit says not
     with scenarios {
   with_server(() => {
     ann = hire("ann")
-    running = answer(ann, far_from_bare(ann), "holes", blocking([1]))
+    running = answer(ann, far_from_bare(ann), "holes", blocked: holes([1]))
     stuck = amend(ann, running, typed(12))
     expect stuck.status() == 200 and is_stuck(stuck, "unsafe_weights")
     expect stuck.text_at("say").starts_with("Do not run the machine")
-    expect stuck.json_at("runs.5.reading") == typed(12)
-    expect stuck.json_at("runs.5.first_sent") == typed(4.34, 178)
+    expect stuck.json_at("runs.5.reading") == json.encode(typed(12))
+    expect stuck.json_at("runs.5.first_sent") == json.encode(typed(4.34, 178))
 
     kill()
     start([])
     expect is_refused(send(ann, stuck, typed(1)), 409, "wrong_step")
-    expect is_warned(answer(ann, stuck, "holes", blocking([1, 5])), "unsafe_weights")
+    expect is_warned(answer(ann, stuck, "holes", blocked: holes([1, 5])), "unsafe_weights")
     expect is_unchanged(ann, stuck)
     match each("free", "amend", "stop") {
       "free" => {
-        undo = answer(ann, stuck, "holes", blocking([]))
+        undo = answer(ann, stuck, "holes", blocked: [])
         expect is_told(undo, "undo", weights_at(running, "fitted").sorted(), [])
       }
       "amend" => {
@@ -1069,24 +1086,21 @@ test "an amendment that makes the weights unsafe is kept, and the visit says not
   })
 }
 
-// A field of a request that lists these sizes and counts.
-fn supplying(field: Str, supplies: [Supply]) -> Text { ",\"{field}\":{json.encode(supplies)}" }
-
 test "a found weight that's listed as lost is never asked for" with scenarios {
   with_server(() => {
     (ann, machine) = (hire("ann"), approved_machine(fan(roomy_rotor(40).planes)))
-    first = start_visit(ann, machine, listing("found", [weight(1, 3, 20)]), [])
-    (trial, bare) = (send(ann, first, typed(8)), supplying("kit", []) + listing("fitted", []))
-    baseline = answer(ann, trial, "kit", bare + supplying("lost", kit_of(1, [20])))
+    first = start_visit(ann, machine, kit: [], found: [weight(1, 3, 20)])
+    trial = send(ann, first, typed(8))
+    baseline = answer(ann, trial, "kit", kit: [], lost: kit_of(1, [20]), fitted: [])
     expect baseline.text_at("status") == "measure" and baseline.text_at("purpose") == "baseline"
     expect first.json_at("lost") == "[]"
       and baseline.json_at("lost") == json.encode(kit_of(1, [20]))
 
     kill()
     start([])
-    stuck = answer(ann, send(ann, baseline, typed(8)), "kit", supplying("kit", []))
+    stuck = answer(ann, send(ann, baseline, typed(8)), "kit", kit: [])
     expect is_stuck(stuck, "no_usable_trial") and stuck.json_at("lost") == baseline.json_at("lost")
-    turned_up = answer(ann, stuck, "kit", supplying("kit", []) + supplying("lost", []))
+    turned_up = answer(ann, stuck, "kit", kit: [], lost: [])
     expect is_told(turned_up, "trial", [], [weight(1, 1, 20)])
   })
 }
@@ -1095,7 +1109,7 @@ test "only a weight that was found, and is off, can be lost" with scenarios {
   with_server(() => {
     (ann, machine) = (hire("ann"), approved_machine(fan(roomy_rotor(40).planes)))
     found: List<Weight> = [weight(1, 3, 20)]
-    trial = send(ann, start_visit(ann, machine, listing("found", found), []), typed(8))
+    trial = send(ann, start_visit(ann, machine, kit: [], found: found), typed(8))
     (kit, lost, fitted) = each<(Kit, Kit, List<Weight>)>(
       ([], kit_of(2, [20]), []),
       (ample_kit(), kit_of(1, [20, 20]), []),
@@ -1103,8 +1117,8 @@ test "only a weight that was found, and is off, can be lost" with scenarios {
       ([], kit_of(1, [20]), found),
     )
 
-    body = supplying("kit", kit) + supplying("lost", lost) + listing("fitted", fitted)
-    expect is_refused(answer(ann, trial, "kit", body), 400, "not_available")
+    refused = answer(ann, trial, "kit", kit: kit, lost: lost, fitted: fitted)
+    expect is_refused(refused, 400, "not_available")
     expect is_unchanged(ann, trial)
   })
 }
@@ -1115,8 +1129,7 @@ test "a kit weight that's dropped can leave the kit, and is never asked for" wit
     told = send_all(ann, start_visit(ann, machine, kit: kit_of(1, [10, 20, 50])), [8, 4, 2])
     expect is_told(told, "correction", [weight(1, 5, 10)], [])
 
-    body = supplying("kit", kit_of(1, [20, 50])) + listing("fitted", [weight(1, 1, 50)])
-    var shown = answer(ann, told, "kit", body)
+    var shown = answer(ann, told, "kit", kit: kit_of(1, [20, 50]), fitted: [weight(1, 1, 50)])
     expect shown.status() == 200
     expect shown.text_at("status") == "measure" and shown.text_at("purpose") == "baseline"
     while shown.text_at("status") != "stuck" {
@@ -1131,7 +1144,7 @@ test "a kit weight that's dropped can leave the kit, and is never asked for" wit
 test "if every weight in the kit is too heavy, the trial takes a found one off" with scenarios {
   with_server(() => {
     (ann, machine) = (hire("ann"), approved_machine(Profile { ..fan([ring(3, 500)]), rpm: 2960 }))
-    first = start_visit(ann, machine, listing("found", [weight(1, 1, 50)]), kit_of(9, [100]))
+    first = start_visit(ann, machine, kit_of(9, [100]), found: [weight(1, 1, 50)])
     trial = send(ann, first, typed(8, 0))
     expect is_told(trial, "trial", [weight(1, 1, 50)], [])
 
@@ -1143,8 +1156,8 @@ test "if every weight in the kit is too heavy, the trial takes a found one off" 
 test "if every free hole is full, the trial takes a found weight off" with scenarios {
   with_server(() => {
     (ann, machine) = (hire("ann"), approved_machine(fan([ring(8, 100)])))
-    found = listing("found", List.filled_by(3, i => weight(1, i + 1, 100)))
-    first = start_visit(ann, machine, found + blocking([4, 5, 6, 7, 8]), ample_kit())
+    found = List.filled_by(3, i => weight(1, i + 1, 100))
+    first = start_visit(ann, machine, ample_kit(), found: found, blocked: holes([4, 5, 6, 7, 8]))
     expect is_told(send(ann, first, typed(8, 0)), "trial", [weight(1, 1, 100)], [])
   })
 }
@@ -1153,9 +1166,9 @@ test "the same weights in another order cost no run before a dead end" with scen
   with_server(() => {
     (ann, machine) = (hire("ann"), approved_machine(fan(roomy_rotor(40).planes)))
     found: List<Weight> = [weight(1, 1, 10), weight(1, 2, 10)]
-    trial = send(ann, start_visit(ann, machine, listing("found", found), ample_kit()), typed(8))
-    fitted = listing("fitted", each(found, found.reversed()))
-    stuck = answer(ann, trial, "holes", blocking([1, 2, 3, 4, 5, 6, 7, 8]) + fitted)
+    trial = send(ann, start_visit(ann, machine, ample_kit(), found: found), typed(8))
+    fitted = each(found, found.reversed())
+    stuck = answer(ann, trial, "holes", blocked: holes([1, 2, 3, 4, 5, 6, 7, 8]), fitted: fitted)
     expect is_stuck(stuck, "no_usable_trial")
   })
 }
@@ -1163,12 +1176,12 @@ test "the same weights in another order cost no run before a dead end" with scen
 test "weights that aren't available get their 400 before a blocked hole's 409" with scenarios {
   with_server(() => {
     (ann, machine) = (hire("ann"), approved_machine(fan(roomy_rotor(40).planes)))
-    trial = send(ann, start_visit(ann, machine, blocking([5]), ample_kit()), typed(8))
-    strange = listing("fitted", [weight(1, 5, 25)])
+    trial = send(ann, start_visit(ann, machine, ample_kit(), blocked: holes([5])), typed(8))
+    strange: List<Weight> = [weight(1, 5, 25)]
     for refused in [
-      answer(ann, trial, "confirm", strange),
-      answer(ann, trial, "kit", supplying("kit", ample_kit()) + strange),
-      amend(ann, trial, typed(8), strange),
+      answer(ann, trial, "confirm", fitted: strange),
+      answer(ann, trial, "kit", kit: ample_kit(), fitted: strange),
+      amend(ann, trial, typed(8), fitted: strange),
     ] {
       expect is_refused(refused, 400, "not_available")
     }
@@ -1180,16 +1193,15 @@ test "weights that aren't available get their 400 before a blocked hole's 409" w
 test "a request's other fields are checked before the weights that it lists" with scenarios {
   with_server(() => {
     (ann, machine) = (hire("ann"), approved_machine(fan(roomy_rotor(40).planes)))
-    trial = send(ann, start_visit(ann, machine, blocking([5]), ample_kit()), typed(8))
-    (two, strange) = (json.encode(wide_rotor().read([])), listing("fitted", [weight(1, 5, 25)]))
+    trial = send(ann, start_visit(ann, machine, ample_kit(), blocked: holes([5])), typed(8))
+    two = wide_rotor().read([])
     expect is_refused(amend(ann, trial, two), 409, "weights_unknown")
-    expect is_refused(amend(ann, trial, two, strange), 400, "wrong_sensors")
+    expect is_refused(amend(ann, trial, two, fitted: [weight(1, 5, 25)]), 400, "wrong_sensors")
 
-    nowhere = listing("fitted", [weight(1, 9, 20)])
-    kit = supplying("kit", ample_kit()) + supplying("lost", kit_of(1, [20]))
-    expect answer(ann, trial, "kit", kit + nowhere).text_at("message")
-      == "`lost` lists more of a size than were found."
-    expect answer(ann, trial, "holes", blocking([9]) + nowhere).text_at("message")
+    nowhere: List<Weight> = [weight(1, 9, 20)]
+    lost = answer(ann, trial, "kit", kit: ample_kit(), lost: kit_of(1, [20]), fitted: nowhere)
+    expect lost.text_at("message") == "`lost` lists more of a size than were found."
+    expect answer(ann, trial, "holes", blocked: holes([9]), fitted: nowhere).text_at("message")
       == "A blocked hole is one that the profile doesn't have."
     expect is_unchanged(ann, trial)
   })
@@ -1197,27 +1209,27 @@ test "a request's other fields are checked before the weights that it lists" wit
 
 test "after a wrong confirmation, only a stop takes the weights that are really on" with scenarios {
   with_server(() => {
-    (ann, fitted) = (hire("ann"), listing("fitted", [weight(1, 2, 20)]))
+    (ann, fitted) = (hire("ann"), List.filled(1, weight(1, 2, 20)))
     running = answer(ann, told_a_trial(ann), "confirm")
     for refused in [
-      answer(ann, running, "confirm", fitted),
-      answer(ann, running, "kit", supplying("kit", ample_kit()) + fitted),
-      answer(ann, running, "holes", blocking([]) + fitted),
+      answer(ann, running, "confirm", fitted: fitted),
+      answer(ann, running, "kit", kit: ample_kit(), fitted: fitted),
+      answer(ann, running, "holes", blocked: [], fitted: fitted),
       amend(ann, running, typed(8), fitted),
     ] {
       expect is_refused(refused, 409, "wrong_step")
     }
 
-    report = report_of(ann, answer(ann, running, "stop", fitted))
-    expect weights_at(report, "fitted") == [weight(1, 2, 20)]
+    report = report_of(ann, answer(ann, running, "stop", fitted: fitted))
+    expect weights_at(report, "fitted") == fitted
   })
 }
 
 test "once a reading is amended, a new baseline isn't blamed on a blocked hole alone"
     with scenarios {
   with_server(() => {
-    (ann, seized) = (hire("ann"), blocking([1]) + listing("fitted", [weight(1, 1, 20)]))
-    baseline = answer(ann, told_a_correction(ann), "holes", seized)
+    (ann, seized) = (hire("ann"), weight(1, 1, 20))
+    baseline = answer(ann, told_a_correction(ann), "holes", blocked: holes([1]), fitted: [seized])
     expect baseline.text_at("say").starts_with("A blocked hole holds something other")
 
     amended = amend(ann, baseline, typed(4))
@@ -1238,7 +1250,7 @@ test "renaming a plane frees its blocked holes" with scenarios {
   with_server(() => {
     (ann, profile) = (hire("ann"), fan(roomy_rotor(40).planes))
     machine = approved_machine(profile)
-    expect answer(ann, start_visit(ann, machine, blocking([1]), ample_kit()), "stop").status()
+    expect answer(ann, start_visit(ann, machine, ample_kit(), blocked: holes([1])), "stop").status()
       == 200
     rename_plane(machine, profile)
 
@@ -1259,8 +1271,8 @@ test "`found` is asked for because of unsafe weights, or else new planes, or els
     (ann, profile) = (hire("ann"), fan([ring(8, 50)]))
     (machine, left) = (approved_machine(profile), [weight(1, 1, grams)])
     first = start_visit(ann, machine, kit: ample_kit())
-    expect answer(ann, first, "stop", listing("fitted", left)).status() == 200
-    seized = start_visit(ann, machine, listing("found", left) + blocking([1]), ample_kit())
+    expect answer(ann, first, "stop", fitted: left).status() == 200
+    seized = start_visit(ann, machine, ample_kit(), found: left, blocked: holes([1]))
     expect is_refused(seized, 400, "over_limit")
 
     before = start_visit(ann, machine, kit: ample_kit())
@@ -1316,7 +1328,7 @@ test "when an amendment races with the next reading, just one counts" with scena
     expect statuses.sorted() == [200, 409]
     shown = ann.get("/visits/{running.text_at("id")}")
     expect (shown.int_at("runs.size"), shown.json_at("runs.0.reading"))
-      == if statuses[0] == 200 { (1, typed(9)) } else { (2, typed(8)) }
+      == if statuses[0] == 200 { (1, json.encode(typed(9))) } else { (2, json.encode(typed(8))) }
   })
 }
 
@@ -1327,7 +1339,7 @@ test "when blocking a hole races with the confirmation that fills it, just one c
     trial = told_a_trial(ann)
     statuses = simulate(only: [], () => tasks.map_index(2, i => {
       if i == 0 {
-        answer(ann, trial, "holes", blocking([1]) + listing("fitted", [])).status()
+        answer(ann, trial, "holes", blocked: holes([1]), fitted: []).status()
       } else {
         answer(ann, trial, "confirm").status()
       }
@@ -1343,10 +1355,10 @@ test "when blocking a hole races with the confirmation that fills it, just one c
 test "when a confirmation races with its repeat and a stop, just one counts" with scenarios {
   with_server(() => {
     (ann, boss, rotor) = (hire("ann"), log_in("boss"), narrow_rotor())
-    trial = measure(ann, start_visit(ann, approved_machine(fan(rotor.planes))), rotor)
+    trial = send(ann, start_visit(ann, approved_machine(fan(rotor.planes))), rotor.read([]))
     statuses = simulate(only: [], () => tasks.map_index(3, i => {
       if i == 0 {
-        answer(boss, trial, "stop", `,"fitted":[]`).status()
+        answer(boss, trial, "stop", fitted: []).status()
       } else {
         answer(ann, trial, "confirm").status()
       }
@@ -1364,7 +1376,7 @@ test "whatever fails, an acknowledged weight is kept, and a retry doesn't fit it
     with scenarios {
   with_server(() => {
     (ann, rotor) = (hire("ann"), narrow_rotor())
-    trial = measure(ann, start_visit(ann, approved_machine(fan(rotor.planes))), rotor)
+    trial = send(ann, start_visit(ann, approved_machine(fan(rotor.planes))), rotor.read([]))
     (visit, retrying) = ("/visits/{trial.text_at("id")}", ann.with_header("idempotency-key", "k"))
     reply = simulate(() => answer(retrying, trial, "confirm"))
     if reply.end is :status(200) { expect ann.get(visit).body == reply.body }
@@ -1377,9 +1389,9 @@ test "whatever fails, an acknowledged weight is kept, and a retry doesn't fit it
 test "a visit goes on from where it was after a crash" with scenarios {
   with_server(() => {
     (ann, rotor) = (hire("ann"), wide_rotor())
-    trial = measure(ann, start_visit(ann, approved_machine(fan(rotor.planes))), rotor)
+    trial = send(ann, start_visit(ann, approved_machine(fan(rotor.planes))), rotor.read([]))
     var on_rotor = weights_at(trial, "instruction.fit")
-    second = measure(ann, answer(ann, trial, "confirm"), rotor, on_rotor)
+    second = send(ann, answer(ann, trial, "confirm"), rotor.read(on_rotor))
 
     kill()
     start([])
@@ -1398,15 +1410,15 @@ fn set_up_staff(name: Str) -> Customer {
   expect engineer.put(machine, json.encode(profile)).status() == 200
   expect supervisor.post("{machine}/approval", `{"revision":2}`).status() == 200
   var on_rotor = List<Weight>()
-  first =
-    answer(engineer, start_visit(engineer, machine), "kit", `,"kit":` + json.encode(usual_kit()))
-  passed = work(engineer, answer(engineer, first, "holes", blocking([5])), rotor, edit on_rotor)
+  first = answer(engineer, start_visit(engineer, machine), "kit", kit: usual_kit())
+  passed =
+    work(engineer, answer(engineer, first, "holes", blocked: holes([5])), rotor, edit on_rotor)
   expect save_response(supervisor, machine, passed).status() == 200
   expect answer(engineer, start_visit(engineer, machine), "stop").status() == 200
 
   // This visit stays open, so the profile can't be revised, and the response can still be saved.
-  told = measure(engineer, start_visit(engineer, machine), rotor)
-  expect amend(engineer, told, typed(9), `,"fitted":` + told.json_at("fitted")).status() == 200
+  told = send(engineer, start_visit(engineer, machine), rotor.read([]))
+  expect amend(engineer, told, typed(9), weights_at(told, "fitted")).status() == 200
   expect supervisor.delete("{machine}/response").status() == 204
   expect save_response(supervisor, machine, passed).status() == 200
 
