@@ -7,8 +7,8 @@ import server/scenarios { Reply, TestClient, anonymous, as_user, kill, move_cloc
 import ./profile { Profile }
 import ./reading { Reading }
 import ./samples {
-  Rotor, ample_kit, fan, holes, kit_of, narrow_rotor, pull, ring, roomy_rotor, usual_kit, weight,
-  wide_rotor,
+  Rotor, ample_kit, fan, holes, hundreds, kit_of, narrow_rotor, pull, ring, roomy_fan, roomy_rotor,
+  usual_kit, weight, wide_rotor,
 }
 import ./weights { Grams, Kit, Place, Weight }
 
@@ -107,6 +107,14 @@ fn approved_machine(profile: Profile) -> Text {
   machine = "/machines/{boss.post("/machines", json.encode(profile)).text_at("id")}"
   expect boss.post("{machine}/approval", `{"revision":1}`).status() == 200
   machine
+}
+
+// The admin makes this the machine's next revision, and approves it.
+fn revise(machine: Str, profile: Profile) {
+  boss = log_in("boss")
+  revision = boss.get(machine).int_at("revision") + 1
+  expect boss.put(machine, json.encode(profile)).status() == 200
+  expect boss.post("{machine}/approval", "\{\"revision\":{revision}\}").status() == 200
 }
 
 data NewVisit is Json { kit: Kit, found: List<Weight>?, blocked: List<Place>?, fresh_trials: Bool? }
@@ -284,14 +292,13 @@ test "the report says who worked on which revision, and how the machine shook be
   with_server(() => {
     (ann, boss, rotor) = (hire("ann"), log_in("boss"), narrow_rotor())
     machine = approved_machine(fan([ring(4, 60)]))
-    expect boss.put(machine, kiln_fan()).status() == 200
-    expect boss.post("{machine}/approval", `{"revision":2}`).status() == 200
+    revise(machine, fan([ring(8, 60)]))
 
     trial = send(ann, start_visit(ann, machine), rotor.read([]))
     on_rotor = weights_at(trial, "instruction.fit")
     told = send(ann, answer(ann, trial, "confirm"), rotor.read(on_rotor))
     report = report_of(ann, answer(boss, told, "stop", fitted: on_rotor))
-    expect "/machines/{report.text_at("machine")}" == machine and report.int_at("revision") == 2
+    expect machine_of(report) == machine and report.int_at("revision") == 2
     expect report.json_at("profile") == kiln_fan()
     expect report.text_at("started.by") == id_of(ann, "ann")
     expect report.text_at("ended.by") == id_of(ann, "boss")
@@ -388,8 +395,7 @@ test "once the holes are revised, the engineer has to say where the old weights 
     (boss, machine) = (log_in("boss"), approved_machine(fan([ring(4, 60)])))
     first = start_visit(boss, machine, found: [weight(1, 2, 5)])
     expect answer(boss, first, "stop").status() == 200
-    expect boss.put(machine, kiln_fan()).status() == 200
-    expect boss.post("{machine}/approval", `{"revision":2}`).status() == 200
+    revise(machine, fan([ring(8, 60)]))
 
     expect start_visit(boss, machine).text_at("error") == "weights_unknown"
     expect start_visit(boss, machine, found: [weight(1, 3, 5)]).status() == 201
@@ -488,7 +494,7 @@ fn hardest_correction(shown: Reply, profile: Profile) -> F64 {
 test "a reading ten times as large gets a safe correction, and more of them if it's real"
     with scenarios {
   with_server(() => {
-    (boss, profile) = (log_in("boss"), fan(roomy_rotor(40).planes))
+    (boss, profile) = (log_in("boss"), roomy_fan())
     machine = approved_machine(profile)
     var on_rotor = List<Weight>()
     passed =
@@ -551,8 +557,7 @@ fn send_all(engineer: TestClient, first: Reply, amplitudes: [F64]) -> Reply {
 
 // Its next run is its third correction, and the first two made things worse.
 fn twice_failed(boss: TestClient) -> Reply {
-  first = start_visit(boss, approved_machine(fan(roomy_rotor(40).planes)), kit: ample_kit())
-  send_all(boss, first, [8, 4, 12, 8, 4, 12, 8, 4])
+  send_all(boss, new_visit(boss), [8, 4, 12, 8, 4, 12, 8, 4])
 }
 
 test "after three corrections have failed, the last is undone and the visit is stuck for good"
@@ -630,9 +635,8 @@ test "blocked holes carry over to the next visit, until the planes are revised" 
     expect report_of(boss, answer(boss, first, "stop")).json_at("blocked")
       == first.json_at("blocked")
 
-    for revision, planes in [rotor.planes, [ring(6, 500)]] {
-      expect boss.put(machine, json.encode(Profile { ..fan(planes), rpm: 990 })).status() == 200
-      expect boss.post("{machine}/approval", "\{\"revision\":{revision + 2}\}").status() == 200
+    for planes in [rotor.planes, [ring(6, 500)]] {
+      revise(machine, Profile { ..fan(planes), rpm: 990 })
       next = start_visit(boss, machine, found: [])
       expect next.json_at("blocked")
         == if planes == rotor.planes { first.json_at("blocked") } else { "[]" }
@@ -643,16 +647,14 @@ test "blocked holes carry over to the next visit, until the planes are revised" 
 
 // A visit to a new fan that reads 8 at 180°, which has been told to fit 20 g in hole 1.
 fn told_a_trial(engineer: TestClient) -> Reply {
-  machine = approved_machine(fan(roomy_rotor(40).planes))
-  trial = send(engineer, start_visit(engineer, machine, kit: ample_kit()), typed(8))
+  trial = send(engineer, new_visit(engineer), typed(8))
   expect weights_at(trial, "instruction.fit") == [weight(1, 1, 20)]
   trial
 }
 
 // The same visit, once that trial has read 4 at 180°.
 fn told_a_correction(engineer: TestClient) -> Reply {
-  running = answer(engineer, told_a_trial(engineer), "confirm")
-  send(engineer, running, roomy_rotor(40).read([weight(1, 1, 20)]))
+  send_all(engineer, told_a_trial(engineer), [4])
 }
 
 fn is_refused(reply: Reply, status: Int, code: Str) -> Bool {
@@ -707,7 +709,7 @@ test "a trial weight that seizes stays on, and costs one run but no trial" with 
       == ["baseline", "trial", "baseline", "correction"]
     expect weights_at(report_of(ann, passed), "fitted").filter(each => each.hole == 1) == [seized]
 
-    machine = "/machines/{passed.text_at("machine")}"
+    machine = machine_of(passed)
     expect save_response(sue, machine, passed).status() == 200
     kill()
     start([])
@@ -773,7 +775,7 @@ test "another trial is only run if it's from the kit, safe and heavy enough" wit
     expect half.text_at("status") == "measure" and half.text_at("purpose") == "trial"
 
     opposed: List<Weight> = [weight(1, 1, 20), weight(1, 5, 20)]
-    for on_rotor in [opposed, List.filled(3, weight(1, 1, 100))] {
+    for on_rotor in [opposed, hundreds(3)] {
       trial = told_a_trial(ann)
       held = answer(ann, trial, "confirm", fitted: on_rotor)
       expect weights_at(held, "fitted") == on_rotor and held.text_at("status") == "fit"
@@ -823,8 +825,9 @@ fn amend(
   answer(engineer, shown, "amend", reading, fitted: fitted)
 }
 
+// A visit to a new `roomy_fan`, with `ample_kit`.
 fn new_visit(engineer: TestClient) -> Reply {
-  start_visit(engineer, approved_machine(fan(roomy_rotor(40).planes)), kit: ample_kit())
+  start_visit(engineer, approved_machine(roomy_fan()), kit: ample_kit())
 }
 
 fn is_told(shown: Reply, purpose: Str, remove: [Weight], fit: [Weight]) -> Bool {
@@ -859,7 +862,8 @@ test "a first reading that's amended is the one that the visit and its report go
 
 test "a trial can be amended twice, after a change of holes and a restart" with scenarios {
   with_server(() => {
-    (ann, fitted) = (hire("ann"), List.filled(1, weight(1, 1, 20)))
+    ann = hire("ann")
+    fitted: List<Weight> = [weight(1, 1, 20)]
     mistyped = send(ann, answer(ann, told_a_trial(ann), "confirm"), typed(4, 280))
     blocked = answer(ann, mistyped, "holes", blocked: holes([5]), fitted: fitted)
     kill()
@@ -937,9 +941,6 @@ test "an amendment that's early, late, malformed or someone else's changes nothi
 
 fn machine_of(shown: Reply) -> Text { "/machines/{shown.text_at("machine")}" }
 
-// This many weights of 100 g, in hole 1.
-fn hundreds(count: Int) -> List<Weight> { List.filled(count, weight(1, 1, 100)) }
-
 fn is_warned(reply: Reply, code: Str) -> Bool {
   is_refused(reply, 409, code) and reply.text_at("message").starts_with("Do not run the machine")
 }
@@ -957,11 +958,8 @@ test "after a stop with unsafe weights, no visit starts until safe ones are list
     for count in [5, 3] {
       found = hundreds(count)
       expect is_warned(start_visit(ann, machine, found: found), "unsafe_weights")
-      expect is_refused(
-        start_visit(ann, machine, found: found, blocked: holes([9])),
-        400,
-        "no_such_hole",
-      )
+      misplaced = start_visit(ann, machine, found: found, blocked: holes([9]))
+      expect is_refused(misplaced, 400, "no_such_hole")
     }
 
     expect is_refused(start_visit(ann, machine, found: hundreds(6)), 400, "over_limit")
@@ -1027,9 +1025,8 @@ test "after an unsafe stop, `found` is only trusted once the planes have been re
     first = start_visit(boss, machine, found: hundreds(3))
     expect answer(boss, first, "stop", fitted: []).status() == 200
 
-    for at, revised in [Profile { ..fan(planes), rpm: 100 }, fan([ring(6, 500)])] {
-      expect boss.put(machine, json.encode(revised)).status() == 200
-      expect boss.post("{machine}/approval", "\{\"revision\":{at + 2}\}").status() == 200
+    for revised in [Profile { ..fan(planes), rpm: 100 }, fan([ring(6, 500)])] {
+      revise(machine, revised)
       expect is_warned(start_visit(boss, machine), "weights_unknown")
       next = start_visit(boss, machine, found: [])
       expect if revised.planes == planes {
@@ -1088,7 +1085,7 @@ test "an amendment that makes the weights unsafe is kept, and the visit says not
 
 test "a found weight that's listed as lost is never asked for" with scenarios {
   with_server(() => {
-    (ann, machine) = (hire("ann"), approved_machine(fan(roomy_rotor(40).planes)))
+    (ann, machine) = (hire("ann"), approved_machine(roomy_fan()))
     first = start_visit(ann, machine, kit: [], found: [weight(1, 3, 20)])
     trial = send(ann, first, typed(8))
     baseline = answer(ann, trial, "kit", kit: [], lost: kit_of(1, [20]), fitted: [])
@@ -1107,7 +1104,7 @@ test "a found weight that's listed as lost is never asked for" with scenarios {
 
 test "only a weight that was found, and is off, can be lost" with scenarios {
   with_server(() => {
-    (ann, machine) = (hire("ann"), approved_machine(fan(roomy_rotor(40).planes)))
+    (ann, machine) = (hire("ann"), approved_machine(roomy_fan()))
     found: List<Weight> = [weight(1, 3, 20)]
     trial = send(ann, start_visit(ann, machine, kit: [], found: found), typed(8))
     (kit, lost, fitted) = each<(Kit, Kit, List<Weight>)>(
@@ -1125,7 +1122,7 @@ test "only a weight that was found, and is off, can be lost" with scenarios {
 
 test "a kit weight that's dropped can leave the kit, and is never asked for" with scenarios {
   with_server(() => {
-    (ann, machine) = (hire("ann"), approved_machine(fan(roomy_rotor(40).planes)))
+    (ann, machine) = (hire("ann"), approved_machine(roomy_fan()))
     told = send_all(ann, start_visit(ann, machine, kit: kit_of(1, [10, 20, 50])), [8, 4, 2])
     expect is_told(told, "correction", [weight(1, 5, 10)], [])
 
@@ -1164,7 +1161,7 @@ test "if every free hole is full, the trial takes a found weight off" with scena
 
 test "the same weights in another order cost no run before a dead end" with scenarios {
   with_server(() => {
-    (ann, machine) = (hire("ann"), approved_machine(fan(roomy_rotor(40).planes)))
+    (ann, machine) = (hire("ann"), approved_machine(roomy_fan()))
     found: List<Weight> = [weight(1, 1, 10), weight(1, 2, 10)]
     trial = send(ann, start_visit(ann, machine, ample_kit(), found: found), typed(8))
     fitted = each(found, found.reversed())
@@ -1175,7 +1172,7 @@ test "the same weights in another order cost no run before a dead end" with scen
 
 test "weights that aren't available get their 400 before a blocked hole's 409" with scenarios {
   with_server(() => {
-    (ann, machine) = (hire("ann"), approved_machine(fan(roomy_rotor(40).planes)))
+    (ann, machine) = (hire("ann"), approved_machine(roomy_fan()))
     trial = send(ann, start_visit(ann, machine, ample_kit(), blocked: holes([5])), typed(8))
     strange: List<Weight> = [weight(1, 5, 25)]
     for refused in [
@@ -1192,7 +1189,7 @@ test "weights that aren't available get their 400 before a blocked hole's 409" w
 
 test "a request's other fields are checked before the weights that it lists" with scenarios {
   with_server(() => {
-    (ann, machine) = (hire("ann"), approved_machine(fan(roomy_rotor(40).planes)))
+    (ann, machine) = (hire("ann"), approved_machine(roomy_fan()))
     trial = send(ann, start_visit(ann, machine, ample_kit(), blocked: holes([5])), typed(8))
     two = wide_rotor().read([])
     expect is_refused(amend(ann, trial, two), 409, "weights_unknown")
@@ -1209,7 +1206,8 @@ test "a request's other fields are checked before the weights that it lists" wit
 
 test "after a wrong confirmation, only a stop takes the weights that are really on" with scenarios {
   with_server(() => {
-    (ann, fitted) = (hire("ann"), List.filled(1, weight(1, 2, 20)))
+    ann = hire("ann")
+    fitted: List<Weight> = [weight(1, 2, 20)]
     running = answer(ann, told_a_trial(ann), "confirm")
     for refused in [
       answer(ann, running, "confirm", fitted: fitted),
@@ -1240,18 +1238,16 @@ test "once a reading is amended, a new baseline isn't blamed on a blocked hole a
 
 // Revises the machine's only plane to be called "Wheel", and approves that.
 fn rename_plane(machine: Str, take profile: Profile) {
-  boss = log_in("boss")
   profile.planes[0].name = "Wheel"
-  expect boss.put(machine, json.encode(profile)).status() == 200
-  expect boss.post("{machine}/approval", `{"revision":2}`).status() == 200
+  revise(machine, profile)
 }
 
 test "renaming a plane frees its blocked holes" with scenarios {
   with_server(() => {
-    (ann, profile) = (hire("ann"), fan(roomy_rotor(40).planes))
+    (ann, profile) = (hire("ann"), roomy_fan())
     machine = approved_machine(profile)
-    expect answer(ann, start_visit(ann, machine, ample_kit(), blocked: holes([1])), "stop").status()
-      == 200
+    first = start_visit(ann, machine, ample_kit(), blocked: holes([1]))
+    expect answer(ann, first, "stop").status() == 200
     rename_plane(machine, profile)
 
     next = start_visit(ann, machine, kit: ample_kit())
@@ -1292,7 +1288,7 @@ test "a profile that's sent again unchanged is a new draft, and loses its respon
     machine = machine_of(passed)
     expect save_response(sue, machine, passed).status() == 200
 
-    draft = sue.put(machine, json.encode(fan(roomy_rotor(40).planes)))
+    draft = sue.put(machine, json.encode(roomy_fan()))
     expect draft.int_at("revision") == 2
     expect draft.json_at("approval") == "null" and draft.json_at("response") == "null"
     expect sue.post("{machine}/approval", `{"revision":2}`).status() == 200
@@ -1302,7 +1298,7 @@ test "a profile that's sent again unchanged is a new draft, and loses its respon
 
 test "a machine's visits are listed from the newest, a page at a time" with scenarios {
   with_server(() => {
-    (ann, machine) = (hire("ann"), approved_machine(fan(roomy_rotor(40).planes)))
+    (ann, machine) = (hire("ann"), approved_machine(roomy_fan()))
     ids = List.filled_by(3, _ => answer(ann, start_visit(ann, machine), "stop").text_at("id"))
     page = ann.get("{machine}/visits?limit=2")
     expect page.int_at("items.size") == 2

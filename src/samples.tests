@@ -1,7 +1,8 @@
-// Machines that the tests share, and a simulated rotor to balance.
+// Machines, weights and visits that the tests share, and a simulated rotor to balance.
 import math { pi }
 import ./profile { Degrees, Hole, Hundredths, LoadLimit, Plane, Planes, Profile, Thousandths }
-import ./reading { Reading, Vibration }
+import ./reading { Amplitude, Reading, Vibration }
+import ./visit { Visit }
 import ./weights { Grams, HoleNumber, Kit, Place, PlaneNumber, Supply, Weight }
 
 // A plane whose holes are evenly spaced, with hole 1 at 0°.
@@ -25,6 +26,9 @@ pub fn kit_of(count: Int, sizes: [Grams]) -> Kit { sizes.map(grams => Supply { g
 pub fn weight(plane: PlaneNumber, hole: HoleNumber, grams: Grams) -> Weight {
   Weight { plane, hole, grams }
 }
+
+// This many weights of 100 g, in hole 1.
+pub fn hundreds(count: Int) -> List<Weight> { List.filled(count, weight(1, 1, 100)) }
 
 pub fn holes(numbers: [HoleNumber], plane: PlaneNumber = 1) -> List<Place> {
   numbers.map(hole => Place { plane, hole })
@@ -80,6 +84,10 @@ pub fn Rotor.read(self, fitted: [Weight]) -> Reading {
   })
 }
 
+pub fn vibration(amplitude: Amplitude, degrees: Degrees) -> Vibration {
+  Vibration { amplitude, degrees }
+}
+
 // What a meter shows for this vibration.
 pub fn shown(amplitude: F64, degrees: F64) -> Vibration {
   Vibration {
@@ -110,4 +118,17 @@ pub fn roomy_rotor(grams: F64) -> Rotor {
   Rotor { planes: [ring(8, 500)], heavy: [(grams, 180)], gains: [[(0.2, 0)]] }
 }
 
+pub fn roomy_fan() -> Profile { fan([ring(8, 500)]) }
+
 pub fn ample_kit() -> Kit { kit_of(9, [10, 20, 50, 100]) }
+
+// The visit once it has been sent each of these amplitudes, at this phase. An instruction is only
+// confirmed when there's a reading to follow it.
+pub fn with_readings(take visit: Visit, amplitudes: [F64], degrees: F64 = 180) -> Visit {
+  for amplitude in amplitudes {
+    if visit.step is :fit(_, _) { visit.confirm() }
+    visit.record([shown(amplitude, degrees)])
+  }
+
+  visit
+}

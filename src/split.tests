@@ -1,9 +1,6 @@
 import random
 import ./profile { Hundredths }
-import ./samples { holes, kit_of, ring }
-import ./weights { HoleNumber }
-
-fn at(hole: HoleNumber, grams: Grams) -> Weight { Weight { plane: 1, hole, grams } }
+import ./samples { holes, kit_of, ring, weight }
 
 fn miss(bench: Bench, layout: Layout, target: Vector) -> F64 {
   target.minus(net_weight(bench.planes, layout, 1)).size()
@@ -15,41 +12,44 @@ fn unlimited(bench: Bench, start: Layout, target: Vector, close_enough: F64) -> 
 
 test "a weight that falls between two holes is shared by them" {
   bench = Bench { planes: [ring(4, 100)], kit: kit_of(5, [10, 30, 40, 50]), found: [] }
-  expect unlimited(bench, [], Vector { x: 40, y: 30 }, 1).sorted() == [at(1, 40), at(2, 30)]
+  expect unlimited(bench, [], Vector { x: 40, y: 30 }, 1).sorted()
+    == [weight(1, 1, 40), weight(1, 2, 30)]
 }
 
 test "what a full hole can't take goes to its neighbors" {
   bench = Bench { planes: [ring(6, 20)], kit: kit_of(5, [20]), found: [] }
-  expect unlimited(bench, [], polar(40, 0), 1).sorted() == [at(1, 20), at(2, 20), at(6, 20)]
+  expect unlimited(bench, [], polar(40, 0), 1).sorted()
+    == [weight(1, 1, 20), weight(1, 2, 20), weight(1, 6, 20)]
 }
 
 test "two weights that nearly cancel stand in for one that's too small to be in the kit" {
   bench = Bench { planes: [ring(4, 50)], kit: kit_of(1, [20, 25]), found: [] }
-  expect unlimited(bench, [], polar(5, 90), 1).sorted() == [at(2, 25), at(4, 20)]
+  expect unlimited(bench, [], polar(5, 90), 1).sorted() == [weight(1, 2, 25), weight(1, 4, 20)]
 }
 
 test "a weight that's on the rotor may be moved, but not from the other plane" {
-  found: Layout = [at(1, 20), Weight { plane: 2, hole: 1, grams: 5 }]
+  found: Layout = [weight(1, 1, 20), weight(2, 1, 5)]
   bench = Bench { planes: [ring(4, 50), ring(4, 50)], kit: [], found }
-  expect unlimited(bench, found, polar(25, 180), 1).sorted() == [at(3, 20), found[1]]
+  expect unlimited(bench, found, polar(25, 180), 1).sorted() == [weight(1, 3, 20), found[1]]
 }
 
 test "a search that starts past the limit comes back within it" {
-  found: Layout = List.filled(4, at(1, 50))
+  found: Layout = List.filled(4, weight(1, 1, 50))
   bench = Bench { planes: [ring(4, 200)], kit: [], found }
   expect split(bench, [], 1, Vector {}, 1, Limit(found, 60)) == found[..3]
 }
 
 test "a blocked hole gets no weight, and keeps the one that it has" {
-  found: Layout = [at(4, 20)]
+  found: Layout = [weight(1, 4, 20)]
   bench = Bench { planes: [ring(6, 50)], kit: kit_of(5, [20]), found, blocked: holes([1, 4]) }
-  expect unlimited(bench, found, Vector {}, 1).sorted() == [at(2, 20), at(4, 20), at(6, 20)]
+  expect unlimited(bench, found, Vector {}, 1).sorted()
+    == [weight(1, 2, 20), weight(1, 4, 20), weight(1, 6, 20)]
 }
 
 test "a hole that's blocked on one plane is free on the other" {
   planes: Planes = [ring(4, 50), ring(4, 50)]
   bench = Bench { planes, kit: kit_of(5, [20]), found: [], blocked: holes([1], plane: 2) }
-  expect unlimited(bench, [], polar(20, 0), 1) == [at(1, 20)]
+  expect unlimited(bench, [], polar(20, 0), 1) == [weight(1, 1, 20)]
 }
 
 // The smallest miss of any layout, by trying each loose weight in each hole and in none.
@@ -57,9 +57,9 @@ fn best_miss(bench: Bench, layout: Layout, loose: [Grams], target: Vector) -> F6
   grams = loose.first() else return miss(bench, layout, target)
   var best = best_miss(bench, layout, loose[1..], target)
   for index, hole in bench.planes[0].holes {
-    load = layout.sum(weight => if weight.hole == index + 1 { weight.grams.units } else { 0 })
+    load = layout.sum(each => if each.hole == index + 1 { each.grams.units } else { 0 })
     if load + grams.units <= hole.max_grams.units {
-      best = min(best, best_miss(bench, layout + [at(index + 1, grams)], loose[1..], target))
+      best = min(best, best_miss(bench, layout + [weight(1, index + 1, grams)], loose[1..], target))
     }
   }
 

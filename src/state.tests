@@ -1,6 +1,6 @@
 // These tests break each rule in `State.rules` on purpose. The routes never do, so nothing else
 // would notice if a rule were weakened or removed.
-import ./samples { fan, holes, kit_of, ring, shown, usual_kit, weight }
+import ./samples { fan, holes, kit_of, ring, shown, usual_kit, weight, with_readings }
 import ./visit { StoredVisit }
 
 fn by(name: Str) -> Stamp { Stamp { by: name, at: Moment.epoch() } }
@@ -134,15 +134,9 @@ test "a visit moves on, and keeps what it started from" {
   }
 }
 
-// Ann's visit after each of these readings. She confirms each instruction only when there's a
-// reading to follow it.
+// Ann's visit after each of these amplitudes, at 0°.
 fn after_readings(amplitudes: [F64]) -> VisitRow {
-  var visit = Visit.start(approved().profile, usual_kit(), [], [])
-  for amplitude in amplitudes {
-    if visit.step is :fit(_, _) { visit.confirm() }
-    visit.record([shown(amplitude, 0)])
-  }
-
+  visit = with_readings(Visit.start(approved().profile, usual_kit(), [], []), amplitudes, 0)
   ended = if visit.has_ended() { some(by("ann")) } else { none }
   VisitRow { ..anns_visit("visited"), ended, visit }
 }

@@ -1,5 +1,6 @@
 import ./samples {
-  ample_kit, fan, holes, kit_of, narrow_rotor, ring, shown, usual_kit, weight, wide_rotor,
+  ample_kit, fan, holes, hundreds, kit_of, narrow_rotor, ring, roomy_fan, shown, usual_kit, weight,
+  wide_rotor, with_readings,
 }
 import ./weights { Grams }
 import ./wording
@@ -143,25 +144,16 @@ test "heavy weights that a trial takes off may be put back where they were" {
 }
 
 test "failed corrections needn't be in a row, and one that did no harm stays on" {
-  var visit = Visit.start(fan([ring(8, 500)]), kit_of(9, [10, 20, 50, 100]), [], [])
-  for amplitude in [16, 8, 15, 7, 5, 5, 2, 5] {
-    if visit.step is :fit(_, _) { visit.confirm() }
-    visit.record([shown(F64(amplitude), 180)])
-  }
-
+  visit = after([16, 8, 15, 7, 5, 5, 2, 5])
   expect visit.runs.filter(run => run.purpose is :correction).map(run => run.verdict.name)
     == ["unexpected", "improved", "unexpected", "unexpected"]
   expect visit.step is :stuck(:corrections_failed) and visit.fitted == visit.runs[7].sample.fitted
 }
 
 test "an unsafe instruction that an earlier build saved is undone without being run" {
-  var visit = Visit.start(fan([ring(8, 500)]), kit_of(9, [20, 100, 300]), [], [])
-  visit.record([shown(8, 180)])
-  visit.confirm()
-  visit.record([shown(4, 180)])
-
+  var visit = with_readings(Visit.start(roomy_fan(), kit_of(9, [20, 100, 300]), [], []), [8, 4])
   purpose = each(Purpose.correction, :trial(1))
-  layout: Layout = each(List.filled(4, weight(1, 1, 100)), [weight(1, 1, 300), weight(1, 5, 300)])
+  layout: Layout = each(hundreds(4), [weight(1, 1, 300), weight(1, 5, 300)])
   waiting = StoredVisit { ..visit.stand_in(), step: :fit(purpose, layout) }
   visit = Visit.from_stand_in(waiting) else panic("it still has to be read")
   visit.confirm()
@@ -196,13 +188,7 @@ test "a stored visit's blocked holes exist, and its instruction leaves them alon
 // Does as it's told on a fan with roomy holes, and sends each of these amplitudes at 180°. Its
 // first trial is 20 g in hole 1.
 fn after(amplitudes: [F64]) -> Visit {
-  var visit = Visit.start(fan([ring(8, 500)]), ample_kit(), [], [])
-  for amplitude in amplitudes {
-    if visit.step is :fit(_, _) { visit.confirm() }
-    visit.record([shown(amplitude, 180)])
-  }
-
-  visit
+  with_readings(Visit.start(roomy_fan(), ample_kit(), [], []), amplitudes)
 }
 
 test "a hole that's blocked while a run waits leaves that run as it is" {
@@ -257,7 +243,7 @@ test "unsafe weights are refused just when they'd have to be run as a baseline" 
 }
 
 test "a baseline isn't run with huge weights that cancel" {
-  var visit = Visit.start(fan([ring(8, 500)]), kit_of(2, [20, 300]), [], [])
+  var visit = Visit.start(roomy_fan(), kit_of(2, [20, 300]), [], [])
   visit.record([shown(8, 180)])
   expect visit.change_holes(holes([1]), [
     weight(1, 1, 300),
@@ -286,7 +272,7 @@ test "other weights are refused as a change of kit's would be" {
   var visit = after([8])
   visit.change_holes(holes([5]), [])
   expect visit.confirm([weight(1, 9, 20)]) fails :no_such_hole
-  expect visit.confirm(List.filled(6, weight(1, 1, 100))) fails :over_limit
+  expect visit.confirm(hundreds(6)) fails :over_limit
   expect visit.confirm([weight(1, 1, 20), weight(1, 5, 10)]) fails :hole_blocked
 }
 
@@ -376,7 +362,7 @@ test "an undo has to be exact" {
 
 test "the warning lasts while an instruction waits with those weights on" {
   var visit = after([8])
-  heavy: Layout = List.filled(3, weight(1, 1, 100))
+  heavy: Layout = hundreds(3)
   visit.confirm(heavy)
   visit.change_holes(holes([5]), heavy)
   expect visit.is_held_back
@@ -385,7 +371,7 @@ test "the warning lasts while an instruction waits with those weights on" {
 }
 
 test "an unsafe instruction that an earlier build saved isn't given again" {
-  unsafe: Layout = List.filled(4, weight(1, 1, 100))
+  unsafe: Layout = hundreds(4)
   waiting = StoredVisit { ..after([8, 4]).stand_in(), step: :fit(:correction, unsafe) }
   var visit = Visit.from_stand_in(waiting) else panic("it still has to be read")
   visit.confirm(unsafe[..3])
@@ -440,10 +426,7 @@ test "amending the third failed correction lifts its dead end, and amending it b
 
 test "amending brings back a saved response that the slip had dropped" {
   saved = after([8, 4]).trials()
-  var visit = Visit.start(fan([ring(8, 500)]), ample_kit(), [], saved)
-  visit.record([shown(8, 180)])
-  visit.confirm()
-  visit.record([shown(20, 180)])
+  var visit = with_readings(Visit.start(roomy_fan(), ample_kit(), [], saved), [8, 20])
   expect visit.trials().is_empty()
   visit.amend_to(2)
   expect visit.trials() == saved
@@ -455,7 +438,7 @@ test "an amendment's weights are checked as a change of kit's are" {
   reading: Reading = [shown(4, 180)]
   expect visit.amend(reading, [weight(1, 9, 20)]) fails :no_such_hole
   expect visit.amend(reading, [weight(1, 1, 25)]) fails :not_available
-  expect visit.amend(reading, List.filled(6, weight(1, 1, 100))) fails :over_limit
+  expect visit.amend(reading, hundreds(6)) fails :over_limit
   expect visit.amend(reading, [weight(1, 5, 10)]) fails :hole_blocked
 
   visit.amend(reading, [weight(1, 1, 20)])
@@ -488,7 +471,7 @@ test "a reading that's amended to a pass only ends the visit with its own weight
 
 test "the warning not to run the machine outlasts an amendment" {
   var visit = after([80])
-  visit.confirm(List.filled(3, weight(1, 1, 100)))
+  visit.confirm(hundreds(3))
   visit.amend_to(8)
   expect visit.is_held_back
   visit.amend([shown(8, 180)], [])

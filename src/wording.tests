@@ -1,4 +1,6 @@
-import ./samples { fan, holes, kit_of, ring, shown, usual_kit, weight, wide_rotor }
+import ./samples {
+  fan, holes, kit_of, ring, roomy_fan, shown, usual_kit, weight, wide_rotor, with_readings,
+}
 
 test "a weight's size is given in full, and a plane by its name" {
   var profile = fan([ring(7, 100)])
@@ -97,13 +99,7 @@ test "a new baseline is explained" {
 }
 
 test "a new baseline that the kit called for isn't blamed on a blocked hole" {
-  var visit = Visit.start(fan([ring(8, 500)]), kit_of(1, [10, 20, 50]), [], [])
-  for amplitude in [8.0, 4.0] {
-    visit.record([shown(amplitude, 180)])
-    visit.confirm()
-  }
-
-  visit.record([shown(2, 180)])
+  var visit = with_readings(Visit.start(roomy_fan(), kit_of(1, [10, 20, 50]), [], []), [8, 4, 2])
   visit.change_kit(kit_of(1, [20, 50]), [weight(1, 1, 50)])
   expect say(visit).starts_with("With these holes and this kit, the rotor can't go back")
   visit.change_kit(kit_of(1, [10, 20, 50]), none)
