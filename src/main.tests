@@ -1,38 +1,25 @@
 // These tests run the real server on a simulated network, disk and clock.
-import json { Json }
+import json
 import tasks
 import server/access_test { Customer }
 import server/request_search
-import server/scenarios { Reply, TestClient, anonymous, as_user, kill, move_clock, start }
+import server/scenarios { Reply, TestClient, anonymous, kill, move_clock, start }
 import ./profile { Profile }
-import ./reading { Reading }
 import ./samples {
   Rotor, ample_kit, fan, holes, hundreds, kit_of, narrow_rotor, pull, ring, roomy_fan, roomy_rotor,
   usual_kit, weight, wide_rotor,
 }
-import ./weights { Grams, Kit, Place, Weight }
+import ./weights { Grams, Kit, Weight }
+import ./scenes/client {
+  add_person, amend, answer, approved_machine, correction_weights, far_from_bare, hire, id_of,
+  is_refused, is_stuck, is_told, is_unchanged, is_warned, kiln_fan, log_in, machine_of, new_visit,
+  report_of, revise, save_response, send, send_all, start_visit, told_a_correction, told_a_trial,
+  told_to_undo, try_login, typed, weights_at, work,
+}
 
 fn with_server(scenario: fn()) {
   scenarios.run(main, settings: ["ADMIN_NAME=boss", "ADMIN_PASSWORD=boss password"], scenario)
 }
-
-fn try_login(name: Str, password: Str) -> Reply {
-  anonymous().post("/login", json.object().put("name", name).put("password", password).finish())
-}
-
-fn log_in(name: Str) -> TestClient { as_user(name).with_login(try_login(name, "{name} password")) }
-
-fn add_person(by: TestClient, name: Str, role: Str) -> Reply {
-  body = json.object().put("name", name).put("password", "{name} password").put("role", role)
-  by.post("/people", body.finish())
-}
-
-fn hire(name: Str, role: Str = "engineer") -> TestClient {
-  expect add_person(log_in("boss"), name, role).status() == 201
-  log_in(name)
-}
-
-fn kiln_fan() -> Text { json.encode(fan([ring(8, 60)])) }
 
 test "a profile is checked as it comes in" with scenarios {
   with_server(() => {
@@ -101,36 +88,6 @@ test "a supervisor approves the revision that they read" with scenarios {
   })
 }
 
-// Returns the path of a new machine, which the admin has approved.
-fn approved_machine(profile: Profile) -> Text {
-  boss = log_in("boss")
-  machine = "/machines/{boss.post("/machines", json.encode(profile)).text_at("id")}"
-  expect boss.post("{machine}/approval", `{"revision":1}`).status() == 200
-  machine
-}
-
-// The admin makes this the machine's next revision, and approves it.
-fn revise(machine: Str, profile: Profile) {
-  boss = log_in("boss")
-  revision = boss.get(machine).int_at("revision") + 1
-  expect boss.put(machine, json.encode(profile)).status() == 200
-  expect boss.post("{machine}/approval", "\{\"revision\":{revision}\}").status() == 200
-}
-
-data NewVisit is Json { kit: Kit, found: List<Weight>?, blocked: List<Place>?, fresh_trials: Bool? }
-
-// A field that's none is left out of the request.
-fn start_visit(
-  engineer: TestClient,
-  machine: Str,
-  kit: Kit = usual_kit(),
-  found: List<Weight>? = none,
-  blocked: List<Place>? = none,
-  fresh_trials: Bool? = none,
-) -> Reply {
-  engineer.post("{machine}/visits", json.encode(NewVisit { kit, found, blocked, fresh_trials }))
-}
-
 test "a visit needs an approved profile, and found weights that fit it" with scenarios {
   with_server(() => {
     ann = hire("ann")
@@ -155,53 +112,6 @@ test "of two engineers who start on a machine at once, one is refused" with scen
       simulate(only: [], () => tasks.map_index(2, i => start_visit(engineers[i], machine).status()))
     expect statuses.sorted() == [201, 409]
   })
-}
-
-data Answer is Json {
-  step: Int,
-  reading: Reading?,
-  kit: Kit?,
-  lost: Kit?,
-  blocked: List<Place>?,
-  fitted: List<Weight>?,
-}
-
-// Answers the step that `shown` is at. A field that's none is left out of the request.
-fn answer(
-  engineer: TestClient,
-  shown: Reply,
-  action: Str,
-  reading: Reading? = none,
-  kit: Kit? = none,
-  lost: Kit? = none,
-  blocked: List<Place>? = none,
-  fitted: List<Weight>? = none,
-) -> Reply {
-  body = Answer { step: shown.int_at("step"), reading, kit, lost, blocked, fitted }
-  engineer.post("/visits/{shown.text_at("id")}/{action}", json.encode(body))
-}
-
-fn weights_at(reply: Reply, path: Str) -> List<Weight> {
-  json.try_decode<List<Weight>>(reply.json_at(path)) else panic("those aren't weights")
-}
-
-// Follows the replies' instructions until the visit passes or is stuck, and returns the last reply.
-fn work(engineer: TestClient, first: Reply, rotor: Rotor, edit on_rotor: List<Weight>) -> Reply {
-  var shown = copy first
-  while shown.text_at("status") is "measure" | "fit" {
-    if shown.text_at("status") == "fit" {
-      for removed in weights_at(shown, "instruction.remove") {
-        _ = on_rotor.remove(on_rotor.find(removed) else panic("that weight isn't on the rotor"))
-      }
-
-      on_rotor += weights_at(shown, "instruction.fit")
-      shown = answer(engineer, shown, "confirm")
-    }
-
-    shown = send(engineer, shown, rotor.read(on_rotor))
-  }
-
-  shown
 }
 
 test "an engineer who follows the instructions balances both ends" with scenarios {
@@ -247,10 +157,6 @@ test "a step is answered once, by its engineer, in turn" with scenarios {
   })
 }
 
-fn report_of(reader: TestClient, shown: Reply) -> Reply {
-  reader.get("/visits/{shown.text_at("id")}/report")
-}
-
 test "the report lists the weights that are on, and the next visit starts with them"
     with scenarios {
   with_server(() => {
@@ -276,15 +182,6 @@ test "the report lists the weights that are on, and the next visit starts with t
     expect log_in("boss").put(machine, kiln_fan()).status() == 200
     for (visit, body) in reports { expect report_of(ann, visit).body == body }
   })
-}
-
-fn id_of(reader: TestClient, name: Str) -> Text {
-  people = reader.get("/people")
-  for at in 0..people.int_at("items.size") {
-    if people.text_at("items.{at}.name") == name { return people.text_at("items.{at}.id") }
-  }
-
-  panic("nobody has that name")
 }
 
 test "the report says who worked on which revision, and how the machine shook before and after"
@@ -400,10 +297,6 @@ test "once the holes are revised, the engineer has to say where the old weights 
     expect start_visit(boss, machine).text_at("error") == "weights_unknown"
     expect start_visit(boss, machine, found: [weight(1, 3, 5)]).status() == 201
   })
-}
-
-fn save_response(by: TestClient, machine: Str, shown: Reply) -> Reply {
-  by.put("{machine}/response", json.object().put("visit", shown.text_at("id")).finish())
 }
 
 test "an approval and a saved response name the supervisor who gave them" with scenarios {
@@ -544,17 +437,6 @@ test "a visit that's stuck goes on when the engineer fetches more weights" with 
   })
 }
 
-// Does as it's told, and sends each of these amplitudes at 180°.
-fn send_all(engineer: TestClient, first: Reply, amplitudes: [F64]) -> Reply {
-  var last = copy first
-  for amplitude in amplitudes {
-    if last.text_at("status") == "fit" { last = answer(engineer, last, "confirm") }
-    last = send(engineer, last, typed(amplitude))
-  }
-
-  last
-}
-
 // Its next run is its third correction, and the first two made things worse.
 fn twice_failed(boss: TestClient) -> Reply {
   send_all(boss, new_visit(boss), [8, 4, 12, 8, 4, 12, 8, 4])
@@ -643,26 +525,6 @@ test "blocked holes carry over to the next visit, until the planes are revised" 
       expect answer(boss, next, "stop").status() == 200
     }
   })
-}
-
-// A visit to a new fan that reads 8 at 180°, which has been told to fit 20 g in hole 1.
-fn told_a_trial(engineer: TestClient) -> Reply {
-  trial = send(engineer, new_visit(engineer), typed(8))
-  expect weights_at(trial, "instruction.fit") == [weight(1, 1, 20)]
-  trial
-}
-
-// The same visit, once that trial has read 4 at 180°.
-fn told_a_correction(engineer: TestClient) -> Reply {
-  send_all(engineer, told_a_trial(engineer), [4])
-}
-
-fn is_refused(reply: Reply, status: Int, code: Str) -> Bool {
-  reply.status() == status and reply.text_at("error") == code
-}
-
-fn is_unchanged(reader: TestClient, shown: Reply) -> Bool {
-  reader.get("/visits/{shown.text_at("id")}").body == shown.body
 }
 
 test "a trial whose hole is blocked goes elsewhere, and the visit passes without that hole"
@@ -809,33 +671,6 @@ test "another correction is only run if it promises a gain" with scenarios {
   })
 }
 
-// A reading of one vibration.
-fn typed(amplitude: F64, degrees: F64 = 180) -> Reading { [samples.shown(amplitude, degrees)] }
-
-fn send(engineer: TestClient, shown: Reply, reading: Reading) -> Reply {
-  answer(engineer, shown, "readings", reading)
-}
-
-fn amend(
-  engineer: TestClient,
-  shown: Reply,
-  reading: Reading,
-  fitted: List<Weight>? = none,
-) -> Reply {
-  answer(engineer, shown, "amend", reading, fitted: fitted)
-}
-
-// A visit to a new `roomy_fan`, with `ample_kit`.
-fn new_visit(engineer: TestClient) -> Reply {
-  start_visit(engineer, approved_machine(roomy_fan()), kit: ample_kit())
-}
-
-fn is_told(shown: Reply, purpose: Str, remove: [Weight], fit: [Weight]) -> Bool {
-  (shown.text_at("status"), shown.text_at("purpose")) == ("fit", purpose)
-    and weights_at(shown, "instruction.remove") == remove
-    and weights_at(shown, "instruction.fit") == fit
-}
-
 test "a first reading that's amended is the one that the visit and its report go by"
     with scenarios {
   with_server(() => {
@@ -892,16 +727,6 @@ test "a trial can be amended after the next one has been confirmed" with scenari
   })
 }
 
-// A visit whose correction, of `correction_weights`, was sent as 9 at 180°.
-fn told_to_undo(engineer: TestClient) -> Reply {
-  undo = send_all(engineer, told_a_correction(engineer), [9])
-  expect undo.text_at("runs.2.verdict") == "unexpected"
-  expect is_told(undo, "undo", correction_weights(), [])
-  undo
-}
-
-fn correction_weights() -> List<Weight> { [weight(1, 1, 50), weight(1, 5, 10)] }
-
 test "a correction that's amended to an improvement needs no undo and no new trial" with scenarios {
   with_server(() => {
     ann = hire("ann")
@@ -937,12 +762,6 @@ test "an amendment that's early, late, malformed or someone else's changes nothi
     expect amend(sue, trial, typed(4), fitted: []).status() == 403
     expect is_unchanged(ann, trial)
   })
-}
-
-fn machine_of(shown: Reply) -> Text { "/machines/{shown.text_at("machine")}" }
-
-fn is_warned(reply: Reply, code: Str) -> Bool {
-  is_refused(reply, 409, code) and reply.text_at("message").starts_with("Do not run the machine")
 }
 
 test "after a stop with unsafe weights, no visit starts until safe ones are listed" with scenarios {
@@ -998,15 +817,6 @@ test "a stop is judged by its net change and by each weight, even before any run
   })
 }
 
-// A visit that waits to run its second correction, which leaves eight weights with a net 407 g.
-fn far_from_bare(engineer: TestClient) -> Reply {
-  first = send_all(engineer, new_visit(engineer), [8.4, 8, 7.4, 6.4, 5.4])
-  second = send(engineer, answer(engineer, first, "confirm"), typed(4.34, 178))
-  running = answer(engineer, second, "confirm")
-  expect running.text_at("purpose") == "correction" and running.int_at("fitted.size") == 8
-  running
-}
-
 test "a stop with the weights of an earlier run is safe, however far back that is" with scenarios {
   with_server(() => {
     ann = hire("ann")
@@ -1046,10 +856,6 @@ test "a stop doesn't deny that there was a passing reading" with scenarios {
     expect report_of(ann, stopped).json_at("final_reading") == json.encode(typed(0.9))
     expect stopped.text_at("say") == "The visit was stopped before it passed."
   })
-}
-
-fn is_stuck(shown: Reply, dead_end: Str) -> Bool {
-  shown.text_at("status") == "stuck" and shown.text_at("dead_end") == dead_end
 }
 
 test "an amendment that makes the weights unsafe is kept, and the visit says not to run them"
