@@ -3,106 +3,22 @@ import json
 import tasks
 import server/access_test { Customer }
 import server/request_search
-import server/scenarios { Reply, TestClient, anonymous, kill, move_clock, start }
+import server/scenarios { Reply, kill, move_clock, start }
 import ./profile { Profile }
 import ./samples {
-  Rotor, ample_kit, fan, holes, hundreds, kit_of, narrow_rotor, pull, ring, roomy_fan, roomy_rotor,
+  Rotor, ample_kit, fan, holes, hundreds, kit_of, narrow_rotor, ring, roomy_fan, roomy_rotor,
   usual_kit, weight, wide_rotor,
 }
 import ./weights { Grams, Kit, Weight }
 import ./scenes/client {
-  add_person, amend, answer, approved_machine, correction_weights, far_from_bare, hire, id_of,
-  is_refused, is_stuck, is_told, is_unchanged, is_warned, kiln_fan, log_in, machine_of, new_visit,
-  report_of, revise, save_response, send, send_all, start_visit, told_a_correction, told_a_trial,
-  told_to_undo, try_login, typed, weights_at, work,
+  amend, answer, approved_machine, correction_weights, far_from_bare, hire, id_of, is_refused,
+  is_stuck, is_told, is_unchanged, is_warned, kiln_fan, log_in, machine_of, new_visit, report_of,
+  revise, save_response, send, send_all, start_visit, told_a_correction, told_a_trial, told_to_undo,
+  typed, weights_at, work,
 }
 
-fn with_server(scenario: fn()) {
+pub fn with_server(scenario: fn()) {
   scenarios.run(main, settings: ["ADMIN_NAME=boss", "ADMIN_PASSWORD=boss password"], scenario)
-}
-
-test "a profile is checked as it comes in" with scenarios {
-  with_server(() => {
-    ann = hire("ann")
-    expect anonymous().post("/machines", kiln_fan()).status() == 401
-    expect ann.post("/machines", kiln_fan()).int_at("profile.planes.0.holes.size") == 8
-    for (good, bad) in [("45.00", "360"), ("60.00", "-1"), ("1480", "0"), ("1.000", "0")] {
-      expect ann.post("/machines", kiln_fan().replace(good, bad)).status() == 400
-    }
-  })
-}
-
-test "only a supervisor adds people, and never above their own role" with scenarios {
-  with_server(() => {
-    (ann, sue) = (hire("ann"), hire("sue", "supervisor"))
-    expect add_person(ann, "bob", "engineer").status() == 403
-    expect add_person(sue, "bob", "admin").status() == 403
-    expect add_person(sue, "bob", "engineer").status() == 201
-    expect add_person(sue, "bob", "engineer").status() == 409
-    expect ann.get("/people").text_at("items.2.role") == "supervisor"
-  })
-}
-
-test "someone who is disabled is shut out at once" with scenarios {
-  with_server(() => {
-    (ann, sue) = (hire("ann"), hire("sue", "supervisor"))
-    people = ann.get("/people")
-    expect ann.delete("/people/{people.text_at("items.2.id")}").status() == 403
-    expect sue.delete("/people/{people.text_at("items.0.id")}").status() == 403
-    expect sue.delete("/people/{people.text_at("items.1.id")}").status() == 204
-    expect ann.get("/people").status() == 401
-    expect try_login("ann", "ann password").status() == 403
-  })
-}
-
-test "people can replace the password that they were given" with scenarios {
-  with_server(() => {
-    change = `{"old_password":"ann password","password":"only Ann knows"}`
-    expect hire("ann").post("/password", change).status() == 200
-    expect try_login("ann", "ann password").status() == 401
-    expect try_login("ann", "only Ann knows").status() == 200
-  })
-}
-
-test "logging out ends that session, and no other" with scenarios {
-  with_server(() => {
-    (first, second) = (hire("ann"), log_in("ann"))
-    expect first.post("/logout", "").status() == 204
-    expect first.get("/machines").status() == 401 and second.get("/machines").status() == 200
-  })
-}
-
-test "a supervisor approves the revision that they read" with scenarios {
-  with_server(() => {
-    (ann, sue) = (hire("ann"), hire("sue", "supervisor"))
-    machine = "/machines/{ann.post("/machines", kiln_fan()).text_at("id")}"
-    expect ann.post("{machine}/approval", `{"revision":1}`).status() == 403
-    expect ann.put(machine, kiln_fan().replace("60.00", "600")).int_at("revision") == 2
-    expect sue.post("{machine}/approval", `{"revision":1}`).text_at("error") == "wrong_revision"
-    expect sue.post("{machine}/approval", `{"revision":2}`).status() == 200
-    expect ann.get("/machines").json_at("items.0.approved") == "true"
-
-    expect ann.put(machine, kiln_fan()).status() == 403
-    expect sue.put(machine, kiln_fan()).status() == 200
-    expect ann.get(machine).json_at("approval") == "null"
-  })
-}
-
-test "a visit needs an approved profile, and found weights that fit it" with scenarios {
-  with_server(() => {
-    ann = hire("ann")
-    draft = "/machines/{ann.post("/machines", kiln_fan()).text_at("id")}"
-    expect start_visit(ann, draft).text_at("error") == "not_approved"
-
-    machine = approved_machine(fan([ring(8, 60)]))
-    expect start_visit(ann, machine, found: [weight(1, 9, 5)]).text_at("error") == "no_such_hole"
-    expect start_visit(ann, machine, found: [weight(1, 8, 61)]).text_at("error") == "over_limit"
-
-    id = start_visit(ann, machine).text_at("id")
-    expect ann.get("/visits/{id}").text_at("status") == "measure"
-    expect ann.get("{machine}/visits").text_at("items.0.id") == id
-    expect log_in("boss").put(machine, kiln_fan()).text_at("error") == "visit_open"
-  })
 }
 
 test "of two engineers who start on a machine at once, one is refused" with scenarios {
@@ -111,49 +27,6 @@ test "of two engineers who start on a machine at once, one is refused" with scen
     statuses =
       simulate(only: [], () => tasks.map_index(2, i => start_visit(engineers[i], machine).status()))
     expect statuses.sorted() == [201, 409]
-  })
-}
-
-test "an engineer who follows the instructions balances both ends" with scenarios {
-  with_server(() => {
-    (ann, rotor) = (hire("ann"), wide_rotor())
-    var on_rotor = List<Weight>()
-    last = work(ann, start_visit(ann, approved_machine(fan(rotor.planes))), rotor, edit on_rotor)
-    expect last.text_at("status") == "passed" and last.int_at("runs.size") == 4
-    expect weights_at(last, "fitted").sorted() == on_rotor.sorted()
-    expect answer(ann, last, "stop").text_at("error") == "wrong_step"
-  })
-}
-
-test "a trial that barely shows is said to be unused, and replaced" with scenarios {
-  with_server(() => {
-    (ann, rotor) = (hire("ann"), narrow_rotor())
-    trial = send(ann, start_visit(ann, approved_machine(fan(rotor.planes))), rotor.read([]))
-    expect trial.text_at("say")
-      == "Stop and isolate the machine for a trial. Fit 20 g in wheel hole 2 (45°). "
-        + "Check that the rotor has 1 weight in all, and confirm."
-
-    again = send(ann, answer(ann, trial, "confirm"), rotor.read([]))
-    expect again.text_at("runs.1.verdict") == "trial_too_small"
-      and again.text_at("purpose") == "trial"
-    expect again.text_at("say").starts_with("That trial barely changed the reading")
-  })
-}
-
-test "a step is answered once, by its engineer, in turn" with scenarios {
-  with_server(() => {
-    (ann, bob, sue) = (hire("ann"), hire("bob"), hire("sue", "supervisor"))
-    rotor = narrow_rotor()
-    first = start_visit(ann, approved_machine(fan(rotor.planes)))
-    expect send(bob, first, rotor.read([])).status() == 403
-      and send(sue, first, rotor.read([])).status() == 403
-    expect answer(ann, first, "confirm").text_at("error") == "wrong_step"
-    expect send(ann, first, wide_rotor().read([])).text_at("error") == "wrong_sensors"
-
-    running = answer(ann, send(ann, first, rotor.read([])), "confirm")
-    expect send(ann, first, rotor.read([])).text_at("error") == "wrong_step"
-    expect answer(bob, running, "stop").status() == 403
-    expect answer(sue, running, "stop").text_at("status") == "stopped"
   })
 }
 
@@ -299,130 +172,6 @@ test "once the holes are revised, the engineer has to say where the old weights 
   })
 }
 
-test "an approval and a saved response name the supervisor who gave them" with scenarios {
-  with_server(() => {
-    (ann, sue) = (hire("ann"), hire("sue", "supervisor"))
-    machine = approved_machine(fan(narrow_rotor().planes))
-    expect sue.post("{machine}/approval", `{"revision":1}`).status() == 200
-
-    var on_rotor = List<Weight>()
-    passed = work(ann, start_visit(ann, machine), narrow_rotor(), edit on_rotor)
-    saved = save_response(sue, machine, passed)
-    expect saved.text_at("approval.by") == id_of(ann, "boss")
-    expect saved.text_at("response.approval.by") == id_of(ann, "sue")
-  })
-}
-
-// Returns the purpose of the first instruction of a new visit, and stops it.
-fn first_purpose(engineer: TestClient, machine: Str, fresh_trials: Bool? = none) -> Text {
-  first = start_visit(engineer, machine, found: [], fresh_trials: fresh_trials)
-  told = send(engineer, first, wide_rotor().read([]))
-  expect answer(engineer, told, "stop", fitted: []).status() == 200
-  told.text_at("purpose")
-}
-
-test "a response spares later trials only while a supervisor has it saved" with scenarios {
-  with_server(() => {
-    (ann, sue) = (hire("ann"), hire("sue", "supervisor"))
-    machine = approved_machine(fan(wide_rotor().planes))
-    var on_rotor = List<Weight>()
-    passed = work(ann, start_visit(ann, machine), wide_rotor(), edit on_rotor)
-    expect save_response(ann, machine, passed).status() == 403
-    expect save_response(sue, machine, passed).json_at("response.planes") == "[1,2]"
-
-    worn = Rotor { ..wide_rotor(), heavy: [(60, 190), (25, 300)] }
-    later = work(ann, start_visit(ann, machine), worn, edit on_rotor)
-    expect later.text_at("status") == "passed" and later.int_at("runs.size") == 2
-    expect save_response(sue, machine, later).text_at("error") == "no_trials"
-    expect first_purpose(ann, machine) == "correction"
-    expect first_purpose(ann, machine, fresh_trials: true) == "trial"
-
-    expect ann.delete("{machine}/response").status() == 403
-    expect sue.delete("{machine}/response").status() == 204
-    expect first_purpose(ann, machine) == "trial"
-  })
-}
-
-test "a response comes from a passed visit to the same revision of the same machine"
-    with scenarios {
-  with_server(() => {
-    (boss, profile) = (log_in("boss"), fan(wide_rotor().planes))
-    machine = approved_machine(profile)
-    first = start_visit(boss, machine)
-    expect save_response(boss, machine, first).text_at("error") == "not_passed"
-
-    var on_rotor = List<Weight>()
-    passed = work(boss, first, wide_rotor(), edit on_rotor)
-    expect save_response(boss, approved_machine(profile), passed).text_at("error")
-      == "wrong_revision"
-    expect save_response(boss, machine, passed).status() == 200
-
-    expect boss.put(machine, kiln_fan()).json_at("response") == "null"
-    expect boss.post("{machine}/approval", `{"revision":2}`).status() == 200
-    expect save_response(boss, machine, passed).text_at("error") == "wrong_revision"
-
-    on_rotor.clear()
-    again = work(boss, start_visit(boss, machine, found: []), narrow_rotor(), edit on_rotor)
-    expect save_response(boss, machine, again).json_at("response.planes") == "[1]"
-  })
-}
-
-// The hardest that any of a visit's corrections pulled on a plane, as a share of what's safe.
-fn hardest_correction(shown: Reply, profile: Profile) -> F64 {
-  var base = List<Weight>(), hardest = 0.0
-  for at in 0..shown.int_at("runs.size") {
-    (purpose, fitted) = (shown.text_at("runs.{at}.purpose"), weights_at(shown, "runs.{at}.fitted"))
-    if purpose == "correction" {
-      for plane in 1..=profile.planes.size {
-        hardest = max(hardest, pull(profile, plane, base, fitted))
-      }
-    }
-
-    if purpose != "trial" { base = fitted }
-  }
-
-  hardest
-}
-
-test "a reading ten times as large gets a safe correction, and more of them if it's real"
-    with scenarios {
-  with_server(() => {
-    (boss, profile) = (log_in("boss"), roomy_fan())
-    machine = approved_machine(profile)
-    var on_rotor = List<Weight>()
-    passed =
-      work(boss, start_visit(boss, machine, kit: ample_kit()), roomy_rotor(40), edit on_rotor)
-    expect passed.json_at("runs.1.fitted") == json.encode([Weight { plane: 1, hole: 1, grams: 20 }])
-    expect passed.int_at("runs.size") == 3 and save_response(boss, machine, passed).status() == 200
-
-    on_rotor.clear()
-    told = send(boss, start_visit(boss, machine, ample_kit(), found: []), roomy_rotor(400).read([]))
-    expect told.text_at("purpose") == "correction"
-    expect pull(profile, 1, [], weights_at(told, "instruction.fit")) <= 1
-
-    last = work(boss, told, roomy_rotor(400), edit on_rotor)
-    expect last.text_at("status") == "passed" and last.int_at("runs.size") == 3
-    expect hardest_correction(last, profile) <= 1
-  })
-}
-
-test "two planes that are far out are corrected in safe steps" with scenarios {
-  with_server(() => {
-    rotor = Rotor {
-      planes: [ring(8, 500), ring(8, 500)],
-      heavy: [(250, 180), (150, 90)],
-      gains: [[(0.2, 0), (0.05, 0)], [(0.05, 0), (0.2, 0)]],
-    }
-
-    (boss, profile) = (log_in("boss"), fan(rotor.planes))
-    var on_rotor = List<Weight>()
-    first = start_visit(boss, approved_machine(profile), kit: ample_kit())
-    last = work(boss, first, rotor, edit on_rotor)
-    expect last.text_at("status") == "passed"
-    expect hardest_correction(last, profile) <= 1
-  })
-}
-
 test "a visit that's stuck goes on when the engineer fetches more weights" with scenarios {
   with_server(() => {
     (ann, rotor) = (hire("ann"), narrow_rotor())
@@ -434,41 +183,6 @@ test "a visit that's stuck goes on when the engineer fetches more weights" with 
     resumed = answer(ann, stuck, "kit", kit: usual_kit())
     expect resumed.text_at("purpose") == "correction"
     expect work(ann, resumed, rotor, edit on_rotor).text_at("status") == "passed"
-  })
-}
-
-// Its next run is its third correction, and the first two made things worse.
-fn twice_failed(boss: TestClient) -> Reply {
-  send_all(boss, new_visit(boss), [8, 4, 12, 8, 4, 12, 8, 4])
-}
-
-test "after three corrections have failed, the last is undone and the visit is stuck for good"
-    with scenarios {
-  with_server(() => {
-    boss = log_in("boss")
-    undo = send_all(boss, twice_failed(boss), [12])
-    expect undo.text_at("purpose") == "undo"
-
-    stuck = send_all(boss, undo, [8])
-    expect stuck.text_at("status") == "stuck" and stuck.text_at("dead_end") == "corrections_failed"
-    expect stuck.int_at("runs.size") == 10 and stuck.json_at("fitted") == "[]"
-    for advice in ["direction", "angles", "sensors", "phase mark", "loose parts"] {
-      expect stuck.text_at("say").contains(advice)
-    }
-
-    kill()
-    start([])
-    changed = answer(boss, stuck, "kit", kit: usual_kit())
-    expect changed.text_at("dead_end") == "corrections_failed"
-  })
-}
-
-test "a third correction may still pass, and so may the run that undoes it" with scenarios {
-  with_server(() => {
-    boss = log_in("boss")
-    passed = send_all(boss, twice_failed(boss), [0.5])
-    expect passed.text_at("status") == "passed" and passed.int_at("runs.size") == 9
-    expect send_all(boss, twice_failed(boss), [12, 0.5]).text_at("status") == "passed"
   })
 }
 
@@ -944,27 +658,6 @@ test "a kit weight that's dropped can leave the kit, and is never asked for" wit
   })
 }
 
-test "if every weight in the kit is too heavy, the trial takes a found one off" with scenarios {
-  with_server(() => {
-    (ann, machine) = (hire("ann"), approved_machine(Profile { ..fan([ring(3, 500)]), rpm: 2960 }))
-    first = start_visit(ann, machine, kit_of(9, [100]), found: [weight(1, 1, 50)])
-    trial = send(ann, first, typed(8, 0))
-    expect is_told(trial, "trial", [weight(1, 1, 50)], [])
-
-    report = report_of(ann, send_all(ann, trial, [0]))
-    expect report.json_at("passed") == "true" and report.json_at("fitted") == "[]"
-  })
-}
-
-test "if every free hole is full, the trial takes a found weight off" with scenarios {
-  with_server(() => {
-    (ann, machine) = (hire("ann"), approved_machine(fan([ring(8, 100)])))
-    found = List.filled_by(3, i => weight(1, i + 1, 100))
-    first = start_visit(ann, machine, ample_kit(), found: found, blocked: holes([4, 5, 6, 7, 8]))
-    expect is_told(send(ann, first, typed(8, 0)), "trial", [weight(1, 1, 100)], [])
-  })
-}
-
 test "the same weights in another order cost no run before a dead end" with scenarios {
   with_server(() => {
     (ann, machine) = (hire("ann"), approved_machine(roomy_fan()))
@@ -973,40 +666,6 @@ test "the same weights in another order cost no run before a dead end" with scen
     fitted = each(found, found.reversed())
     stuck = answer(ann, trial, "holes", blocked: holes([1, 2, 3, 4, 5, 6, 7, 8]), fitted: fitted)
     expect is_stuck(stuck, "no_usable_trial")
-  })
-}
-
-test "weights that aren't available get their 400 before a blocked hole's 409" with scenarios {
-  with_server(() => {
-    (ann, machine) = (hire("ann"), approved_machine(roomy_fan()))
-    trial = send(ann, start_visit(ann, machine, ample_kit(), blocked: holes([5])), typed(8))
-    strange: List<Weight> = [weight(1, 5, 25)]
-    for refused in [
-      answer(ann, trial, "confirm", fitted: strange),
-      answer(ann, trial, "kit", kit: ample_kit(), fitted: strange),
-      amend(ann, trial, typed(8), fitted: strange),
-    ] {
-      expect is_refused(refused, 400, "not_available")
-    }
-
-    expect is_unchanged(ann, trial)
-  })
-}
-
-test "a request's other fields are checked before the weights that it lists" with scenarios {
-  with_server(() => {
-    (ann, machine) = (hire("ann"), approved_machine(roomy_fan()))
-    trial = send(ann, start_visit(ann, machine, ample_kit(), blocked: holes([5])), typed(8))
-    two = wide_rotor().read([])
-    expect is_refused(amend(ann, trial, two), 409, "weights_unknown")
-    expect is_refused(amend(ann, trial, two, fitted: [weight(1, 5, 25)]), 400, "wrong_sensors")
-
-    nowhere: List<Weight> = [weight(1, 9, 20)]
-    lost = answer(ann, trial, "kit", kit: ample_kit(), lost: kit_of(1, [20]), fitted: nowhere)
-    expect lost.text_at("message") == "`lost` lists more of a size than were found."
-    expect answer(ann, trial, "holes", blocked: holes([9]), fitted: nowhere).text_at("message")
-      == "A blocked hole is one that the profile doesn't have."
-    expect is_unchanged(ann, trial)
   })
 }
 
@@ -1083,38 +742,6 @@ test "`found` is asked for because of unsafe weights, or else new planes, or els
     for (refused, reason) in [(before, at_first), (after, once_renamed)] {
       expect is_refused(refused, 409, "weights_unknown")
       expect refused.text_at("message").starts_with(reason)
-    }
-  })
-}
-
-test "a profile that's sent again unchanged is a new draft, and loses its response" with scenarios {
-  with_server(() => {
-    (ann, sue) = (hire("ann"), hire("sue", "supervisor"))
-    passed = send_all(ann, new_visit(ann), [8, 4, 0])
-    machine = machine_of(passed)
-    expect save_response(sue, machine, passed).status() == 200
-
-    draft = sue.put(machine, json.encode(roomy_fan()))
-    expect draft.int_at("revision") == 2
-    expect draft.json_at("approval") == "null" and draft.json_at("response") == "null"
-    expect sue.post("{machine}/approval", `{"revision":2}`).status() == 200
-    expect is_refused(save_response(sue, machine, passed), 409, "wrong_revision")
-  })
-}
-
-test "a machine's visits are listed from the newest, a page at a time" with scenarios {
-  with_server(() => {
-    (ann, machine) = (hire("ann"), approved_machine(roomy_fan()))
-    ids = List.filled_by(3, _ => answer(ann, start_visit(ann, machine), "stop").text_at("id"))
-    page = ann.get("{machine}/visits?limit=2")
-    expect page.int_at("items.size") == 2
-    expect (page.text_at("items.0.id"), page.text_at("items.1.id")) == (ids[2], ids[1])
-
-    rest = ann.get("{machine}/visits?limit=2&from={page.text_at("next")}")
-    expect rest.int_at("items.size") == 1 and rest.text_at("items.0.id") == ids[0]
-    expect rest.json_at("next") == "null"
-    for limit in [0, 201] {
-      expect ann.get("{machine}/visits?limit={limit}").status() == 400
     }
   })
 }
