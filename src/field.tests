@@ -17,10 +17,23 @@ type Engineer {
   lost: List<Grams> = [],
 }
 
-fn Engineer.new(planes: Planes, kit: Kit, found: [Weight]) -> Engineer {
-  in_box = kit.flat_map(supply => List.filled(supply.count, supply.grams))
-  Engineer { planes, on_rotor: found, in_box }
+fn box_of(kit: Kit) -> List<Grams> {
+  kit.flat_map(supply => List.filled(supply.count, supply.grams))
 }
+
+// A new visit, and an engineer who has its kit in their box.
+fn start(
+  profile: Profile,
+  kit: Kit,
+  found: Layout = [],
+  saved: List<Trial> = [],
+  blocked: List<Place> = [],
+) -> (Visit, Engineer) {
+  engineer = Engineer { planes: profile.planes, on_rotor: found, in_box: box_of(kit), blocked }
+  (Visit.start(profile, kit, found, saved, in_order(blocked)), engineer)
+}
+
+fn goes_on(visit: Visit) -> Bool { visit.step is not (:passed | :stuck(_)) }
 
 fn Engineer.take_off(edit self, weight: Weight) {
   expect not @blocked.has(weight.place())
@@ -149,13 +162,16 @@ fn Engineer.make_run(edit self, edit visit: Visit, meter: fn([Weight]) -> Readin
 }
 
 // Works until the visit passes or the guide is stuck.
-fn work(profile: Profile, kit: Kit, meter: fn([Weight]) -> Reading) -> Visit {
-  work_with([], profile, kit, meter)
-}
-
-fn work_with(saved: [Trial], profile: Profile, kit: Kit, meter: fn([Weight]) -> Reading) -> Visit {
-  var visit = Visit.start(profile, kit, [], saved), engineer = Engineer(profile.planes, kit, [])
-  while visit.step is not (:passed | :stuck(_)) { engineer.make_run(edit visit, meter) }
+fn work(
+  profile: Profile,
+  kit: Kit,
+  meter: fn([Weight]) -> Reading,
+  found: Layout = [],
+  saved: List<Trial> = [],
+  blocked: List<Place> = [],
+) -> Visit {
+  var (visit, engineer) = start(profile, kit, found, saved, blocked)
+  while goes_on(visit) { engineer.make_run(edit visit, meter) }
 
   visit
 }
@@ -173,6 +189,19 @@ fn random_rotor(edit rng: Rng) -> Rotor {
   }
 }
 
+// Its safe maximums range from about 10 g to more than its holes can take.
+fn rotor_of_any_radius(edit rng: Rng) -> Rotor {
+  var rotor = random_rotor(edit rng)
+  for edit plane in rotor.planes { plane.radius_mm = rng.between(100, 3000) }
+
+  rotor
+}
+
+fn fine_kit() -> Kit { kit_of(6, [1, 2, 5, 10, 20, 50]) }
+
+// It always has a light size, and one that may be too heavy to be safe.
+fn uneven_kit(edit rng: Rng) -> Kit { random_kit(edit rng) + kit_of(2, [5, 70]) }
+
 fn with_noise(reading: Reading, edit rng: Rng, share: F64) -> Reading {
   reading.map(vibration => {
     amplitude = F64(vibration.amplitude) * (1 + share * rng.normal())
@@ -185,7 +214,7 @@ test "ordinary rotors take one correction, or on average under two with a noisy 
   var rng = random.new(7), corrections = 0
   for _ in 0..100 {
     rotor = random_rotor(edit rng)
-    visit = work(fan(rotor.planes), kit_of(6, [1, 2, 5, 10, 20, 50]), fitted => {
+    visit = work(fan(rotor.planes), fine_kit(), fitted => {
       with_noise(rotor.read(fitted), edit rng, noise)
     })
 
@@ -202,7 +231,7 @@ test "one mistyped reading costs some runs, but not the pass" {
   for _ in 0..25 {
     rotor = random_rotor(edit rng)
     var run = 0
-    visit = work(fan(rotor.planes), kit_of(6, [1, 2, 5, 10, 20, 50]), fitted => {
+    visit = work(fan(rotor.planes), fine_kit(), fitted => {
       run += 1
       reading = rotor.read(fitted)
       if run != mistyped_run { return reading }
@@ -240,7 +269,7 @@ test "a rotor that's up to seven times its safe maximum out is balanced in safe 
     heavy.0 = 7 * rng.float() / pull(profile, i + 1, [], [weight(i + 1, 1, 1)])
   }
 
-  visit = work_with(saved, profile, kit, fitted => rotor.read(fitted))
+  visit = work(profile, kit, fitted => rotor.read(fitted), saved: saved)
   expect visit.step is :passed and visit.runs[1..].all(run => run.purpose is :correction)
 }
 
@@ -318,7 +347,7 @@ fn Engineer.change_kit(edit self, edit visit: Visit, edit rng: Rng) {
     }
   }
 
-  partway.in_box = Engineer(@planes, kit, []).in_box + visit.found.map(weight => weight.grams)
+  partway.in_box = box_of(kit) + visit.found.map(weight => weight.grams)
   var lost: Lost? = none
   if rng.below(2) == 0 {
     partway.lost = visit.found.filter(_ => rng.below(3) == 0).map(weight => weight.grams)
@@ -344,16 +373,13 @@ fn Engineer.change_kit(edit self, edit visit: Visit, edit rng: Rng) {
 test "instructions hold up over several visits, with old weights, old trials and changes of kit" (
   seed: u32,
 ) {
-  var rng = random.new(seed), rotor = random_rotor(edit rng)
-  for edit plane in rotor.planes { plane.radius_mm = rng.between(100, 3000) }
-
+  var rng = random.new(seed), rotor = rotor_of_any_radius(edit rng)
   var found = List<Weight>(), saved = List<Trial>()
   for _ in 0..3 {
     for edit heavy in rotor.heavy { heavy.1 += 90 * rng.float() }
 
     kit = random_kit(edit rng)
-    var visit = Visit.start(fan(rotor.planes), kit, found, saved)
-    var engineer = Engineer(rotor.planes, kit, found)
+    var (visit, engineer) = start(fan(rotor.planes), kit, found, saved)
     for _ in 0..12 {
       if visit.step is :stuck(_) or rng.below(4) == 0 {
         engineer.change_kit(edit visit, edit rng)
@@ -369,9 +395,9 @@ test "instructions hold up over several visits, with old weights, old trials and
   }
 }
 
-fn Engineer.any_hole(self, edit rng: Rng) -> Place {
-  plane = rng.between(1, @planes.size)
-  Place { plane, hole: rng.between(1, @planes[plane - 1].holes.size) }
+fn random_hole(planes: Planes, edit rng: Rng) -> Place {
+  plane = rng.between(1, planes.size)
+  Place { plane, hole: rng.between(1, planes[plane - 1].holes.size) }
 }
 
 // Takes off a weight or fits one, at random, where the holes let them.
@@ -381,7 +407,7 @@ fn Engineer.slip(edit self, edit rng: Rng) {
     return
   }
 
-  (at, grams) = (@any_hole(edit rng), copy (rng.choice(@in_box) else return))
+  (at, grams) = (random_hole(@planes, edit rng), copy (rng.choice(@in_box) else return))
   limit = @planes[at.plane - 1].holes[at.hole - 1].max_grams
   has_room = load(@on_rotor, at.plane, at.hole) + grams.units <= limit.units
   if has_room and not @blocked.has(at) { @fit(weight(at.plane, at.hole, grams)) }
@@ -411,7 +437,7 @@ fn Engineer.change_holes(edit self, edit visit: Visit, edit rng: Rng) {
     seen = partway.on_rotor
   }
 
-  partway.blocked = @blocked.filter(_ => rng.below(4) > 0) + [@any_hole(edit rng)]
+  partway.blocked = @blocked.filter(_ => rng.below(4) > 0) + [random_hole(@planes, edit rng)]
   if rng.choice(partway.on_rotor) is some(seized) { partway.blocked.push(seized.place()) }
   visit.change_holes(in_order(partway.blocked), seen) catch Refusal.unsafe_weights { return }
   self = partway
@@ -421,12 +447,9 @@ fn Engineer.change_holes(edit self, edit visit: Visit, edit rng: Rng) {
 test "instructions stay possible and runs stay safe, as holes seize and other weights are fitted" (
   seed: u32,
 ) {
-  var rng = random.new(seed), rotor = random_rotor(edit rng)
-  for edit plane in rotor.planes { plane.radius_mm = rng.between(100, 3000) }
-
-  kit = random_kit(edit rng) + kit_of(2, [5, 70])
-  var visit = Visit.start(fan(rotor.planes), kit, [], [])
-  var engineer = Engineer(rotor.planes, kit, [])
+  var rng = random.new(seed)
+  rotor = rotor_of_any_radius(edit rng)
+  var (visit, engineer) = start(fan(rotor.planes), uneven_kit(edit rng))
   for _ in 0..30 {
     if visit.step is :stuck(_) or rng.below(4) == 0 {
       engineer.change_holes(edit visit, edit rng)
@@ -490,12 +513,9 @@ fn Engineer.take_any_turn(edit self, edit visit: Visit, rotor: Rotor, edit rng: 
 test "instructions stay possible and runs stay safe, as readings are amended among other changes" (
   seed: u32,
 ) {
-  var rng = random.new(seed), rotor = random_rotor(edit rng)
-  for edit plane in rotor.planes { plane.radius_mm = rng.between(100, 3000) }
-
-  kit = random_kit(edit rng) + kit_of(2, [5, 70])
-  var visit = Visit.start(fan(rotor.planes), kit, [], [])
-  var engineer = Engineer(rotor.planes, kit, [])
+  var rng = random.new(seed)
+  rotor = rotor_of_any_radius(edit rng)
+  var (visit, engineer) = start(fan(rotor.planes), uneven_kit(edit rng))
   for _ in 0..40 {
     engineer.take_any_turn(edit visit, rotor, edit rng)
     expect Visit.from_stand_in(visit.stand_in()) == visit
@@ -510,9 +530,7 @@ test "no amendment leads to an unsafe run, on a rotor that's far out and has a s
   var rng = random.new(seed), rotor = random_rotor(edit rng)
   for edit plane in rotor.planes { plane.radius_mm = 4000 / rotor.planes.size }
 
-  kit = kit_of(9, [1, 2, 5, 10])
-  var visit = Visit.start(fan(rotor.planes), kit, [], [])
-  var engineer = Engineer(rotor.planes, kit, [])
+  var (visit, engineer) = start(fan(rotor.planes), kit_of(9, [1, 2, 5, 10]))
   loop {
     engineer.make_run(edit visit, fitted => rotor.read(fitted))
     if visit.step is not :fit(_, _) { break }
@@ -538,13 +556,10 @@ fn Engineer.try_stopping(take self, take visit: Visit, edit rng: Rng) {
 test "a stop at any step warns of just the weights that are unsafe, and haven't been run" (
   seed: u32,
 ) {
-  var rng = random.new(seed), rotor = random_rotor(edit rng)
-  for edit plane in rotor.planes { plane.radius_mm = rng.between(100, 3000) }
-
-  kit = random_kit(edit rng) + kit_of(2, [5, 70])
-  found = random_found(rotor.planes, edit rng)
-  var visit = Visit.start(fan(rotor.planes), kit, found, [])
-  var engineer = Engineer(rotor.planes, kit, found)
+  var rng = random.new(seed)
+  rotor = rotor_of_any_radius(edit rng)
+  (kit, found) = (uneven_kit(edit rng), random_found(rotor.planes, edit rng))
+  var (visit, engineer) = start(fan(rotor.planes), kit, found)
   for _ in 0..20 {
     engineer.try_stopping(visit, edit rng)
     engineer.take_any_turn(edit visit, rotor, edit rng)
@@ -574,9 +589,8 @@ test "the order in which the weights are listed never decides the next step" (se
   var rng = random.new(seed)
   rotor = random_rotor(edit rng)
   (kit, found) = (random_kit(edit rng), random_found(rotor.planes, edit rng))
-  var visit = Visit.start(fan(rotor.planes), kit, found, [])
-  var engineer = Engineer(rotor.planes, kit, found)
-  while visit.step is not (:passed | :stuck(_)) and visit.runs.size < 6 {
+  var (visit, engineer) = start(fan(rotor.planes), kit, found)
+  while goes_on(visit) and visit.runs.size < 6 {
     engineer.make_run(edit visit, fitted => with_noise(rotor.read(fitted), edit rng, 0.2))
     :fit(_, asked) = copy visit.step else continue
     for on_rotor in [base_of(visit), visit.fitted, asked] {
@@ -590,10 +604,9 @@ test "the order in which the weights are listed never decides the next step" (se
 test "slips that are amended cost no run, even if the next instruction has been confirmed" {
   var rng = random.new(12)
   for _ in 0..50 {
-    (rotor, kit) = (random_rotor(edit rng), kit_of(6, [1, 2, 5, 10, 20, 50]))
-    var visit = Visit.start(fan(rotor.planes), kit, [], [])
-    var engineer = Engineer(rotor.planes, kit, [])
-    while visit.step is not (:passed | :stuck(_)) {
+    (rotor, kit) = (random_rotor(edit rng), fine_kit())
+    var (visit, engineer) = start(fan(rotor.planes), kit)
+    while goes_on(visit) {
       engineer.make_run(edit visit, fitted => mistyped(rotor.read(fitted), edit rng))
       real = rotor.read(engineer.on_rotor)
       if visit.step is :fit(_, _) and worst(real) > 1 and rng.below(2) == 0 {
@@ -617,10 +630,8 @@ test "ordinary rotors still pass when their first trial weight seizes" {
     var rotor = random_rotor(edit rng)
     for edit plane in rotor.planes { plane = ring(rng.between(8, 24), 80) }
 
-    kit = kit_of(6, [1, 2, 5, 10, 20, 50])
-    var visit = Visit.start(fan(rotor.planes), kit, [], [])
-    var engineer = Engineer(rotor.planes, kit, [])
-    while visit.step is not (:passed | :stuck(_)) {
+    var (visit, engineer) = start(fan(rotor.planes), fine_kit())
+    while goes_on(visit) {
       if visit.runs.size == 2 {
         engineer.blocked = [visit.fitted[0].place()]
         visit.change_holes(in_order(engineer.blocked), copy visit.fitted)
@@ -646,11 +657,7 @@ test "weights above the safe maximum, in the kit or on the rotor, are never adde
   }
 
   kit = random_kit(edit rng) + kit_of(rng.between(1, 4), [Hundredths(rng.between(20, 250))])
-  var visit = Visit.start(fan(rotor.planes), kit, found, [])
-  var engineer = Engineer(rotor.planes, kit, found)
-  while visit.step is not (:passed | :stuck(_)) {
-    engineer.make_run(edit visit, fitted => rotor.read(fitted))
-  }
+  _ = work(fan(rotor.planes), kit, fitted => rotor.read(fitted), found)
 }
 
 test "trials that show nothing grow toward each plane's own safe maximum, and stop there" {
@@ -695,16 +702,11 @@ test "the guide doesn't run out of trials while a clearly heavier weight can saf
 
   (profile, found) = (fan(planes), random_found(planes, edit rng))
   kit = kit_of(1, [Hundredths(rng.between(5, 150))])
-  var engineer = Engineer(planes, kit, found)
-  engineer.blocked = List.filled_by(rng.below(12), _ => engineer.any_hole(edit rng))
-  var visit = Visit.start(profile, kit, found, [], in_order(engineer.blocked))
-  while visit.step is not :stuck(_) {
-    engineer.make_run(edit visit, _ => planes.map(_ => shown(8, 40)))
-  }
-
+  blocked = List.filled_by(rng.below(12), _ => random_hole(planes, edit rng))
+  visit = work(profile, kit, _ => planes.map(_ => shown(8, 40)), found, blocked: blocked)
   expect visit.step is :stuck(:no_usable_trial)
   for on in found {
-    if engineer.blocked.has(on.place()) { continue }
+    if blocked.has(on.place()) { continue }
     hardest = visit.runs.map(run => pull(profile, on.plane, found, run.sample.fitted)).max()
       else panic("there's no baseline")
     expect not hardest * 1.21 < pull(profile, on.plane, [on], []) < 0.999
@@ -749,7 +751,7 @@ test "holes that are counted the wrong way round don't take many runs" {
       }
     }
 
-    runs += work(profile, kit_of(6, [1, 2, 5, 10, 20, 50]), fitted => rotor.read(fitted)).runs.size
+    runs += work(profile, fine_kit(), fitted => rotor.read(fitted)).runs.size
   }
 
   expect runs <= 40 * 20
