@@ -1,7 +1,4 @@
-// Takes the built server through two visits with the largest profile, kit and number of weights,
-// and kills it partway. In the second, holes are blocked, each confirmation lists the weights, and
-// each reading is mistyped and then amended. In a third, every found weight is lost, and the stop
-// is unsafe.
+// Takes the built server through three visits with the largest profile, kit and number of weights.
 // It's run in an empty folder, with the program's path in PROGRAM, a free port in PORT, and its
 // address in URL.
 import exec
@@ -105,6 +102,11 @@ fn largest_blocking(visit: Visit) -> Text {
   json.object().put("step", visit.step).put("blocked", blocked).put("fitted", visit.fitted).finish()
 }
 
+fn measure(api: web.Client, visit: Visit) -> Visit {
+  body = json.object().put("step", visit.step).put("reading", reading(visit.fitted))
+  api.post_json<Visit>("/visits/{visit.id}/readings", body.finish())
+}
+
 // Sends a reading that's far too large, and then puts it right.
 fn mistype_and_amend(api: web.Client, visit: Visit) -> Visit {
   right = reading(visit.fitted)
@@ -114,6 +116,15 @@ fn mistype_and_amend(api: web.Client, visit: Visit) -> Visit {
   var body = json.object().put("step", next.step).put("reading", right)
   if next.status == "fit" { body = body.put("fitted", next.fitted) }
   api.post_json<Visit>("/visits/{visit.id}/amend", body.finish())
+}
+
+fn confirm(api: web.Client, visit: Visit) -> Visit {
+  api.post_json<Visit>("/visits/{visit.id}/confirm", json.object().put("step", visit.step).finish())
+}
+
+fn confirm_by_listing(api: web.Client, visit: Visit) -> Visit {
+  body = json.object().put("step", visit.step).put("fitted", followed(visit))
+  api.post_json<Visit>("/visits/{visit.id}/confirm", body.finish())
 }
 
 // The weights that are on once the instruction has been carried out.
@@ -139,9 +150,59 @@ fn approved_machine(api: web.Client) -> Text {
   machine
 }
 
+fn start_visit(api: web.Client, machine: Str) -> Visit {
+  api.post_json<Visit>("/machines/{machine}/visits", largest_visit())
+}
+
+fn kill_and_restart(api: web.Client, edit server: exec.Child, visit: Visit) {
+  _ = exec.stop(server, :kill, 0s)
+  server = start()
+  if api.get_json<Visit>("/visits/{visit.id}") != visit { panic("a step was lost") }
+}
+
+fn check_passed(api: web.Client, visit: Visit) {
+  report = api.get_json<Report>("/visits/{visit.id}/report")
+  if not report.passed { panic("the visit didn't pass") }
+  if report.fitted != visit.fitted.sorted_by(weight => (weight.plane, weight.hole, weight.grams)) {
+    panic("the report has other weights")
+  }
+}
+
+// The engineer does as they're told. The server is killed while the second trial waits to be run.
+fn balance_plainly(api: web.Client, edit server: exec.Child) {
+  first_trial = confirm(api, measure(api, start_visit(api, approved_machine(api))))
+  var visit = confirm(api, measure(api, first_trial))
+  kill_and_restart(api, edit server, visit)
+  while visit.status is "fit" | "measure" {
+    visit = if visit.status == "fit" { confirm(api, visit) } else { measure(api, visit) }
+  }
+
+  check_passed(api, visit)
+}
+
+// Each reading is mistyped and then amended, and each confirmation lists the weights. Once the
+// first trial has been run, holes are blocked and the server is killed.
+fn balance_with_setbacks(api: web.Client, edit server: exec.Child) {
+  told = mistype_and_amend(api, start_visit(api, approved_machine(api)))
+  tried = mistype_and_amend(api, confirm_by_listing(api, told))
+  var visit = api.post_json<Visit>("/visits/{tried.id}/holes", largest_blocking(tried))
+  if visit.blocked.size != 36 { panic("other holes are blocked") }
+  kill_and_restart(api, edit server, visit)
+  while visit.status is "fit" | "measure" {
+    visit = if visit.status == "fit" {
+      confirm_by_listing(api, visit)
+    } else {
+      mistype_and_amend(api, visit)
+    }
+  }
+
+  check_passed(api, visit)
+}
+
+// Every found weight is lost, and the stop is unsafe. The next visit lists safe weights.
 fn lose_everything_and_stop(api: web.Client) {
   machine = approved_machine(api)
-  first = api.post_json<Visit>("/machines/{machine}/visits", largest_visit())
+  first = start_visit(api, machine)
   told = mistype_and_amend(api, first)
   lost = first.fitted.map(weight => Supply { grams: weight.grams, count: 1 })
   kit = json.object()
@@ -156,7 +217,7 @@ fn lose_everything_and_stop(api: web.Client) {
   stop = json.object().put("step", bare.step).put("fitted", heavy)
   _ = api.post_json<Visit>("/visits/{bare.id}/stop", stop.finish())
   if not api.get_json<Report>("/visits/{bare.id}/report").unsafe { panic("there's no warning") }
-  _ = api.post_json<Visit>("/machines/{machine}/visits", largest_visit())
+  _ = start_visit(api, machine)
 }
 
 fn main() {
@@ -164,41 +225,8 @@ fn main() {
   var api = web.Client { site: web.site(url) }, server = start()
   token = api.post_json<Login>("/login", `{"name":"boss","password":"a long password"}`).token
   api.auth = web.bearer_from_secret(copy token, url)
-  for is_blocking in [false, true] {
-    machine = approved_machine(api)
-    var visit = api.post_json<Visit>("/machines/{machine}/visits", largest_visit())
-    while visit.status is "fit" | "measure" {
-      visit = if visit.status == "fit" {
-        var body = json.object().put("step", visit.step)
-        if is_blocking { body = body.put("fitted", followed(visit)) }
-        api.post_json<Visit>("/visits/{visit.id}/confirm", body.finish())
-      } else if is_blocking {
-        mistype_and_amend(api, visit)
-      } else {
-        body = json.object().put("step", visit.step).put("reading", reading(visit.fitted)).finish()
-        api.post_json<Visit>("/visits/{visit.id}/readings", body)
-      }
-
-      if is_blocking and visit.step == 6 {
-        visit = api.post_json<Visit>("/visits/{visit.id}/holes", largest_blocking(visit))
-        if visit.blocked.size != 36 { panic("other holes are blocked") }
-      }
-
-      if visit.step == if is_blocking { 7 } else { 5 } {
-        _ = exec.stop(server, :kill, 0s)
-        server = start()
-        if api.get_json<Visit>("/visits/{visit.id}") != visit { panic("a step was lost") }
-      }
-    }
-
-    report = api.get_json<Report>("/visits/{visit.id}/report")
-    if not report.passed { panic("the visit didn't pass") }
-    if report.fitted
-        != visit.fitted.sorted_by(weight => (weight.plane, weight.hole, weight.grams)) {
-      panic("the report has other weights")
-    }
-  }
-
+  balance_plainly(api, edit server)
+  balance_with_setbacks(api, edit server)
   lose_everything_and_stop(api)
   if exec.stop(server, :term, 10s) is not :exited(0) { panic("the server didn't stop cleanly") }
 }
