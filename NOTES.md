@@ -16,12 +16,10 @@
 13. A reading that I've replaced plays no part in any later calculation. Amending never changes a run's weights or purpose, nor anything in an earlier run.
 
 ## Other rules
-The *base* is the run that the guide calculates from.
+README.md explains the base, the safe maximum and the kinds of run.
 
 **The safe maximum**
-- A plane's safe maximum is the weight that pulls as hard at speed as that plane's share of the rotor weighs.
-- A trial, a correction or a new baseline changes each plane's net weight by no more than that, counted from the base. Going back to earlier weights has no limit.
-- None of them adds a single weight that's heavier than the maximum, or moves one to another hole. One that's on in the base may stay, be taken off, or be put back where it was. A weight is judged by the plane that it goes on.
+- A weight that's heavier than the maximum is never added, or moved to another hole. One that's on in the base may stay, or be taken off or put back where it was if the net change is safe. A weight is judged by the plane that it goes on.
 
 **Trials**
 - A trial barely changed the reading unless some sensor's vibration moved by a quarter of the worst amplitude before it. Its movement is the larger of the change in amplitude, and the smaller amplitude times the change in phase as a share of 60° (up to all of it).
@@ -31,7 +29,7 @@ The *base* is the run that the guide calculates from.
 - A passing reading ends the visit, even on a trial, whose weight then stays on.
 
 **Corrections**
-- A correction aims at half the tolerance with few changes, and is only proposed if it should pass or lower the worst reading by a tenth. If more is needed than is safe, it goes part of the way, and further corrections follow.
+- A correction aims at half the tolerance with few changes, and is only proposed if it should pass or lower the worst reading by a tenth.
 - If one end gives no usable trial, the other is corrected alone. Two ends with nearly the same effect aren't solved as a pair.
 - A correction that gains less than half of what was predicted has failed, and the visit drops its trials, saved or not, and measures new ones. If it made the reading worse, it's undone first. The machine keeps its saved response until a supervisor changes it.
 
@@ -45,7 +43,7 @@ The *base* is the run that the guide calculates from.
 **Listing weights**
 - The available weights are the visit's kit, and those that were found on the rotor and aren't lost.
 - The weights in `found`, or in any `fitted` but a stop's, have to be in holes that exist, within their limits. The latter also have to be available.
-- Only a stop takes `fitted` when no instruction is waiting.
+- While an instruction is waiting, leaving out a `fitted` that's needed gets 409 `weights_unknown`. At other times, any request but a stop that has one gets 409 `wrong_step`.
 - The order in which I list the same weights never decides whether a run is needed.
 
 **Changing the kit or the holes**
@@ -76,9 +74,8 @@ The *base* is the run that the guide calculates from.
 - A report has no final reading if the weights were changed after the last run.
 
 **The next visit**
-- Without `found`, a visit starts with the weights in the machine's last report. It gets 409 `weights_unknown` if they were unsafe, or else if there were some and the planes have been revised since, or else if a hole was overloaded.
+- Starting without `found` gets 409 `weights_unknown` if the weights in the machine's last report were unsafe, or else if there were some and the planes have been revised since, or else if a hole was overloaded.
 - A `found` that would also have been unsafe at an unsafe stop gets 409 `unsafe_weights`, unless it gets a 400 first. After such a stop, both 409s say not to run the machine.
-- Without `blocked`, a visit starts with the blocked holes in the last report, or none if the planes have been revised since.
 
 **Visits that an earlier build saved**
 - If it left an unsafe instruction waiting, confirming that leads to an undo, with no run in between, and so does confirming other weights that can't be run. If it had been confirmed already, `say` tells me not to run the machine, but to undo it and stop the visit.
@@ -88,7 +85,7 @@ The *base* is the run that the guide calculates from.
 **Profiles and people**
 - A profile is one machine and not a model, so the weights that a visit leaves on it count against the holes' limits at the next.
 - A plane's name may be any text that a supervisor approves, and goes into `say` as it is. On a machine with two planes, `say` gives the plane's number too, since the names may be the same.
-- Revising a profile drops its saved response. A supervisor may approve their own draft, or save their own visit's response.
+- A supervisor may approve their own draft, or save their own visit's response.
 - A response may cover one end of two, and later visits then trial the other. An open visit keeps the response that it started with, even if that's withdrawn.
 - One company uses the service, so everyone who's signed in sees every machine and visit.
 - Nobody can give a role above their own, and accounts are never deleted.

@@ -1,5 +1,5 @@
 // A service that guides a field engineer through balancing a fan. NOTES.md lists what must always
-// hold, and README.md says what makes sure of each rule.
+// hold, and README.md says what's proved and what's only tested.
 import cores
 import settings
 import system
