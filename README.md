@@ -106,7 +106,7 @@ What's called proved here holds for every input. The proofs trust the server lib
 **A pass is a real reading, and the report is exact.** It's proved that a visit passes only if its last reading is within tolerance at every sensor, and was taken with the final weights on. A new reading within tolerance always passes. The report lists exactly the fitted weights, and the overloaded and blocked holes, and says whether the weights are unsafe. It has the visit's own revision, profile, people, outcome and first reading, and any final reading was taken with the reported weights on. A visit that has ended never changes.
 
 **The visit goes by what you tell it.** All of this is proved.
-- A request is accepted just when it names the current step and is valid at that step. The visit then records what you sent, or the instruction's weights after a plain confirmation.
+- A reading, amendment, confirmation, change of kit or holes, or stop is accepted just when it names the current step and is valid at that step. The visit then records what you sent, or the instruction's weights after a plain confirmation.
 - The weights only change while an instruction is waiting, or at a stop. An instruction that you don't confirm is only dropped if you list the weights that are on. Each run is recorded with the weights that are then on.
 - You can stop at any step, with any list of up to 64 weights in holes that exist. Only a stop can leave a hole overloaded, or list a weight that's neither from the kit nor found.
 - A new kit and the remaining found weights need only cover the weights that are on. No other request changes the kit or `lost`, and only a list of holes changes which are blocked.
